@@ -9,11 +9,13 @@ import server/http
 import server/members
 import server/saved_state
 import ./routes/accounts
+import ./routes/buildings
 import ./routes/contractors
 import ./state { database, manager_role }
 
 fn add_routes(edit router: http.Router<Text>) {
   accounts.add_routes(edit router)
+  buildings.add_routes(edit router)
   contractors.add_routes(edit router)
   router.health("/healthz", () => true)
 }

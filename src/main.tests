@@ -38,3 +38,49 @@ test "a contractor replaces the password that the manager chose" with scenarios 
     expect anonymous().post("/login", `{"name":"ann","password":"only mine now"}`).status() == 200
   })
 }
+
+// The JSON for a building of 10 m by 10 m, with its south-west corner at (x, y).
+fn house(id: Str, x: Int, y: Int, complexity: Int) -> Text {
+  outline: List<(Int, Int)> = [(x, y), (x + 10, y), (x + 10, y + 10), (x, y + 10)]
+  json.object().put("id", id).put("outline", outline).put("complexity", complexity).finish()
+}
+
+fn upload(manager: TestClient, buildings: [Text]) -> Reply {
+  manager.post("/buildings", `{"buildings":[` + buildings.join(",") + "]}")
+}
+
+test "uploaded buildings and their walls outlast a crash" with scenarios {
+  with_server(() => {
+    meg = log_in("meg")
+    expect upload(meg, [house("a", 0, 0, 7), house("b", 50, 0, 8)]).body
+      == `{"buildings":2,"credit":15}`
+    annex = `{"id":"annex","outline":[[10.0004,1.5],[14.1236,2],[10,4],[10,1.5]],"complexity":2}`
+    expect upload(meg, [annex]).status() == 201
+
+    kill()
+    start([])
+    expect meg.get("/buildings/annex").json_at("outline") == "[[10,1.5],[14.124,2],[10,4]]"
+    expect meg.get("/buildings/a").json_at("shares_wall_with") == `["annex"]`
+    expect meg.get("/buildings/b").json_at("shares_wall_with") == "[]"
+  })
+}
+
+test "an upload with one bad building names it, and saves nothing" with scenarios {
+  with_server(() => {
+    meg = log_in("meg")
+    expect upload(meg, [house("old", 0, 0, 1)]).status() == 201
+    cases: List<(Text, Int, Text)> = [
+      (house("old", 50, 0, 1), 409, "id"),
+      (house("new", 50, 0, 1), 409, "id"),
+      (house("..", 50, 0, 1), 400, "id"),
+      (house("free", 50, 0, 0), 400, "complexity"),
+      (house("far", 100_000_001, 0, 1), 400, "outline[0][0]"),
+      (`{"id":"flat","outline":[[0,0],[1,1],[2,2]],"complexity":1}`, 400, "outline"),
+    ]
+    for (bad, status, field) in cases {
+      reply = upload(meg, [house("new", 10, 0, 1), bad])
+      expect reply.status() == status and reply.text_at("field") == "buildings[1].{field}"
+      expect meg.get("/buildings/new").status() == 404
+    }
+  })
+}

@@ -1,0 +1,67 @@
+// The routes by which a manager uploads buildings and looks them up.
+import error
+import json { Json }
+import server/http { Created, Request, Response, Staff }
+import server/verbs { Verbs }
+import /src/outlines { Flaw, Outline, max_corners, max_width }
+import /src/geometry { meter }
+import /src/state { UploadRefusal, database }
+import /src/survey { Building, BuildingId, Complexity }
+import ./views { BuildingView, Position }
+
+// An upload is one change, which other writers wait for. So a city comes in several.
+const max_upload = 5_000
+
+pub fn add_routes(edit router: http.Router<Text>) {
+  router.read("GET /buildings/:id", show)
+  router.with(http.Options { max_body: 8 << 20, cpu: 20s }, group => {
+    group.write("POST /buildings", upload)
+  })
+}
+
+data NewBuilding { id: BuildingId, outline: List<Position>, complexity: Complexity }
+type NewBuildings = List<NewBuilding> where it.size <= max_upload
+data Upload is Json { buildings: NewBuildings }
+data Uploaded is Json { buildings: Int, credit: Int }
+
+fn upload(manager: Staff<Text>, request: Request, body: Upload) -> Response {
+  var buildings = List<(Text, Building)>()
+  for index, new in body.buildings {
+    outline = Outline(new.outline.map(views.to_point)) catch flaw {
+      fail error.with_field(flaw_error(flaw), "buildings[{index}].outline")
+    }
+
+    buildings.push((new.id, Building { outline, complexity: new.complexity }))
+  }
+
+  database.write(request, manager, (state, _tx) => {
+    state.upload(buildings) catch refusal { fail refusal_error(refusal) }
+    credit = body.buildings.sum(new => new.complexity)
+    Created(Uploaded { buildings: buildings.size, credit }).respond()
+  })
+}
+
+fn flaw_error(flaw: Flaw) -> error.Error {
+  match flaw {
+    :too_many_corners => error.bad_request("may have {max_corners} corners at most", code: "{flaw}")
+    :too_wide => error.bad_request("may be {max_width / meter} m wide at most", code: "{flaw}")
+    :no_area =>
+      error.bad_request("must enclose an area, and be in meters, not degrees", code: "{flaw}")
+  }
+}
+
+fn refusal_error(refusal: UploadRefusal) -> error.Error {
+  match refusal {
+    :id_taken(index) => error.with_field(
+      error.conflict("is already in use", code: "id_taken"),
+      "buildings[{index}].id",
+    )
+  }
+}
+
+fn show(_: Staff<Text>, request: Request, id: Str) -> BuildingView {
+  database.read(request, state => {
+    if not state.survey.buildings.has(id) { fail error.not_found() }
+    views.building_view(state.survey, id)
+  })
+}
