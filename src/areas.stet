@@ -1,0 +1,87 @@
+// How blocks are shared out among squares. Nothing here is stored, and no block is ever opened.
+import ./blocks { Block, Tally }
+import ./squares { Side, Square }
+
+// How many points of complexity make a day's work.
+pub type DayEffort = Int where it >= 1
+
+// The work of one job. A block belongs to the square that its center is in, though its buildings
+// may reach outside.
+pub data Area { square: Square, blocks: List<Block> }
+
+pub fn Area.credit(self) -> Int { credit_of(@blocks) }
+
+pub spec fn Area.tally(self, what: Tally) -> Int { tally_of(@blocks, what) }
+
+pub spec fn tally_of(blocks: [Block], what: Tally) -> Int { blocks.sum(block => block.tally(what)) }
+
+fn credit_of(blocks: [Block]) -> Int {
+  claim result == tally_of(blocks, :credit)
+
+  blocks.sum(block => block.credit())
+}
+
+// Shares out the blocks in `square` among the largest squares that are each at most a day's work. A
+// square that surrounds one of those in `held` is always cut, since part of it is someone's job.
+pub fn cut(square: Square, blocks: [Block], held: [Square], day: DayEffort) -> List<Area> {
+  claim every what: Tally {
+    result.sum(area => area.tally(what)) == tally_of(blocks, what)
+  }
+
+  claim every area in result {
+    every block in area.blocks { blocks.has(block) }
+  }
+
+  claim every area in result {
+    area.blocks.size == 1 or (area.blocks.size > 1 and area.tally(:credit) <= day)
+  }
+
+  if blocks.is_empty() { return [] }
+
+  is_small_enough = blocks.size == 1 or credit_of(blocks) <= day
+  if is_small_enough and not held.any(other => square.surrounds(other)) {
+    return [Area { square, blocks }]
+  }
+
+  // No square can part blocks with the same center, such as a ring of houses and a kiosk inside it.
+  if square.size == 1 { return blocks.map(block => Area { square, blocks: [block] }) }
+
+  quarters = by_square(blocks, square.size / 2)
+  var areas = List<Area>()
+  for done, quarter in quarters {
+    invariant every what: Tally {
+      areas.sum(area => area.tally(what)) == quarters[..done].sum(area => area.tally(what))
+    }
+
+    areas.append(cut(quarter.square, quarter.blocks, held, day))
+  }
+
+  areas
+}
+
+// Sorts blocks into the squares of this size that they're in.
+pub fn by_square(blocks: [Block], size: Side) -> List<Area> {
+  claim every what: Tally {
+    result.sum(area => area.tally(what)) == tally_of(blocks, what)
+  }
+
+  claim every area in result {
+    every block in area.blocks { blocks.has(block) }
+  }
+
+  var areas = List<Area>()
+  for done, block in blocks {
+    invariant every what: Tally {
+      areas.sum(area => area.tally(what)) == tally_of(blocks[..done], what)
+    }
+
+    square = Square.around(block.center, size)
+    if areas.find_where(area => area.square == square) is some(index) {
+      areas[index].blocks.push(block)
+    } else {
+      areas.push(Area { square, blocks: [block] })
+    }
+  }
+
+  areas
+}
