@@ -1,5 +1,5 @@
 // How blocks are shared out among squares. Nothing here is stored, and no block is ever opened.
-import ./blocks { Block, Tally }
+import ./blocks { Block, Site, Tally }
 import ./squares { Side, Square }
 
 // How many points of complexity make a day's work.
@@ -10,6 +10,16 @@ pub type DayEffort = Int where it >= 1
 pub data Area { square: Square, blocks: List<Block> }
 
 pub fn Area.credit(self) -> Int { credit_of(@blocks) }
+
+pub fn Area.building_count(self) -> Int { @blocks.sum(block => block.sites.size) }
+
+pub fn Area.sites(self) -> List<Site> {
+  claim every what: Tally { result.sum(site => site.tally(what)) == @tally(what) }
+
+  var sites = List<Site>()
+  for block in @blocks { sites.extend(block.sites) }
+  sites
+}
 
 pub spec fn Area.tally(self, what: Tally) -> Int { tally_of(@blocks, what) }
 

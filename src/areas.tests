@@ -1,4 +1,3 @@
-import ./blocks { Site }
 import ./samples { at }
 import ./survey { Complexity }
 

@@ -11,12 +11,14 @@ import server/saved_state
 import ./routes/accounts
 import ./routes/buildings
 import ./routes/contractors
+import ./routes/jobs
 import ./state { database, manager_role }
 
 fn add_routes(edit router: http.Router<Text>) {
   accounts.add_routes(edit router)
   buildings.add_routes(edit router)
   contractors.add_routes(edit router)
+  jobs.add_routes(edit router)
   router.health("/healthz", () => true)
 }
 

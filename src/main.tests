@@ -84,3 +84,49 @@ test "an upload with one bad building names it, and saves nothing" with scenario
     }
   })
 }
+
+// Each job that a path lists, as its buildings' ids, such as "a+b".
+fn listed_jobs(client: TestClient, path: Str = "/jobs") -> List<Text> {
+  page = client.get(path)
+  List
+    .filled_by(page.int_at("jobs.size"), i => contents(client, page.text_at("jobs.{i}.id")))
+    .sorted()
+}
+
+fn contents(client: TestClient, job_id: Str) -> Text {
+  job = client.get("/jobs/{job_id}")
+  List
+    .filled_by(job.int_at("buildings.size"), i => job.text_at("buildings.{i}.id"))
+    .sorted()
+    .join("+")
+}
+
+test "uploads are cut into jobs of a day, and a terrace across two districts stays whole"
+    with scenarios {
+  with_server(() => {
+    meg = log_in("meg")
+    _ = upload(meg, [house("a", 0, 0, 50), house("b", 600, 0, 50)])
+    expect listed_jobs(meg) == ["a+b"]
+    expect meg.get("/jobs").json_at("jobs.0.square") == `{"x":0,"y":0,"size":1024}`
+
+    _ = upload(meg, [house("c", 1_013, 900, 80), house("d", 1_023, 900, 80)])
+    expect listed_jobs(meg) == ["a", "b", "c+d"]
+
+    next = meg.get("/jobs?limit=2").text_at("next")
+    expect meg.get("/jobs?from={next}").int_at("jobs.size") == 1
+  })
+}
+
+test "a building that fills a gap joins the jobs on either side, and leaves the others alone"
+    with scenarios {
+  with_server(() => {
+    meg = log_in("meg")
+    _ = upload(meg, [house("far", 900, 900, 60), house("a", 0, 0, 60), house("c", 20, 0, 60)])
+    expect listed_jobs(meg) == ["a", "c", "far"]
+    far = meg.get("/jobs").text_at("jobs.0.id")
+
+    _ = upload(meg, [house("b", 10, 0, 60)])
+    expect listed_jobs(meg) == ["a+b+c", "far"]
+    expect contents(meg, far) == "far"
+  })
+}

@@ -34,8 +34,8 @@ fn upload(manager: Staff<Text>, request: Request, body: Upload) -> Response {
     buildings.push((new.id, Building { outline, complexity: new.complexity }))
   }
 
-  database.write(request, manager, (state, _tx) => {
-    state.upload(buildings) catch refusal { fail refusal_error(refusal) }
+  database.write(request, manager, (state, tx) => {
+    state.upload(edit tx, buildings) catch refusal { fail refusal_error(refusal) }
     credit = body.buildings.sum(new => new.complexity)
     Created(Uploaded { buildings: buildings.size, credit }).respond()
   })

@@ -3,6 +3,8 @@ import json { Json }
 import /src/geometry { Point, map_reach, meter }
 import /src/survey { Survey }
 
+pub type PageSize = Int where 1 <= it <= 200
+
 const reach_in_meters = F64(map_reach / meter)
 
 pub type Meters = F64 where -reach_in_meters <= it <= reach_in_meters

@@ -1,0 +1,123 @@
+// The jobs, which between them list every unfinished building.
+//
+// A district's open jobs are always what `areas.cut` makes of its open blocks. So there's no code
+// just for merging: after work comes or goes, the district is cut again, and sparse squares come
+// out as one.
+import server/saved_state { Tx }
+import server/store
+import ./areas { Area, DayEffort, tally_of }
+import ./blocks { Block, Site, Tally }
+import ./squares { Square, district_size }
+
+// A job is open until a contractor holds it.
+pub data Job { area: Area, holder: Text? = none }
+
+pub data JobIndexes { building: store.Index<Text>, district: store.Index<Square> }
+
+pub JobIndexes is store.Indexes<Text, Job> {
+  fn add_keys(edit self, _id: Text, job: Job) {
+    for site in job.area.sites() { @building.add_unique(site.id) }
+    @district.add(job.area.square.district())
+  }
+}
+
+pub const default_day = 100
+
+pub type Board {
+  pub readonly jobs: store.Table<Text, Job, store.InMemory, JobIndexes> = store.Table(),
+  pub readonly day: DayEffort = default_day,
+}
+
+pub Board is store.Tables
+
+pub fn Board.new() -> Board { Board {} }
+
+pub spec fn Board.tally(self, what: Tally) -> Int { @jobs.sum(job => job.area.tally(what)) }
+
+// The id of the job that lists this building.
+pub fn Board.job_of(self, building: Str) -> Text? {
+  @jobs.all_with_key(it => it.building, building).keys().first()
+}
+
+// Looks up a job by an id that was just read from the board.
+pub fn Board.job(self, id: Str) -> Job { @jobs.get(id) else panic("the job is on the board") }
+
+// Removes a job, and leaves it to the caller to find a place for its work.
+pub fn Board.close(edit self, id: Str) -> Area {
+  claim every what: Tally { @tally(what) == (old self).tally(what) - result.tally(what) }
+
+  area = @job(id).area
+  @jobs.remove(id)
+  area
+}
+
+// Puts blocks on offer, and plans again both where they land and around the squares of the jobs
+// that were just `closed`.
+pub fn Board.offer(edit self, edit tx: Tx, blocks: [Block], closed: [Square]) {
+  claim every what: Tally {
+    @tally(what) == (old self).tally(what) + tally_of(blocks, what)
+  }
+
+  var arrivals = areas.by_square(blocks, district_size)
+  for square in closed {
+    district = square.district()
+    if not arrivals.any(area => area.square == district) {
+      arrivals.push(Area { square: district, blocks: [] })
+    }
+  }
+
+  for done, arrival in arrivals {
+    invariant every what: Tally {
+      @tally(what) == (old self).tally(what) + arrivals[..done].sum(area => area.tally(what))
+    }
+
+    @plan(edit tx, arrival.square, arrival.blocks)
+  }
+}
+
+// Cuts a district's open work again, along with the blocks that are arriving. A job that comes out
+// the same is left alone, and any other gets a new id, so nobody claims a job that has changed
+// since they looked.
+fn Board.plan(edit self, edit tx: Tx, district: Square, arriving: [Block]) {
+  claim every what: Tally {
+    @tally(what) == (old self).tally(what) + tally_of(arriving, what)
+  }
+
+  current = @jobs.all_with_key(it => it.district, district).to_list()
+  var open = copy arriving, held = List<Square>()
+  for done, (_, job) in current {
+    invariant every what: Tally {
+      tally_of(open, what) == tally_of(arriving, what) + open_tally(current[..done], what)
+    }
+
+    if job.holder is none { open.extend(job.area.blocks) } else { held.push(job.area.square) }
+  }
+
+  var planned = areas.cut(district, open, held, @day)
+  for done, (id, job) in current {
+    invariant every i in done..current.size {
+      identical(@jobs.row(current[i].0), some(current[i].1))
+    }
+
+    invariant every what: Tally {
+      @tally(what) + planned.sum(area => area.tally(what)) + open_tally(current[..done], what)
+        == (old self).tally(what) + tally_of(open, what)
+    }
+
+    if job.holder is not none { continue }
+    if planned.find(job.area) is some(index) { _ = planned.remove(index) } else { _ = @close(id) }
+  }
+
+  for done, area in planned {
+    invariant every what: Tally {
+      @tally(what) + planned[done..].sum(it => it.tally(what))
+        == (old self).tally(what) + tally_of(arriving, what)
+    }
+
+    @jobs.insert(tx.new_id(), Job { area })
+  }
+}
+
+spec fn open_tally(jobs: [(Text, Job)], what: Tally) -> Int {
+  jobs.sum(((_, job)) => if job.holder is none { job.area.tally(what) } else { 0 })
+}
