@@ -1,5 +1,6 @@
 // How blocks are shared out among squares. Nothing here is stored, and no block is ever opened.
 import ./blocks { Block, Site, Tally }
+import ./geometry { Point }
 import ./squares { Side, Square }
 
 // How many points of complexity make a day's work.
@@ -19,6 +20,10 @@ pub fn Area.sites(self) -> List<Site> {
   var sites = List<Site>()
   for block in @blocks { sites.extend(block.sites) }
   sites
+}
+
+pub fn Area.nearest_block(self, point: Point) -> read Block {
+  @blocks.min_by(block => block.center.squared_distance(point)) else panic("no job is empty")
 }
 
 pub spec fn Area.tally(self, what: Tally) -> Int { tally_of(@blocks, what) }

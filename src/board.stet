@@ -7,17 +7,25 @@ import server/saved_state { Tx }
 import server/store
 import ./areas { Area, DayEffort, tally_of }
 import ./blocks { Block, Site, Tally }
+import ./geometry { Point }
 import ./squares { Square, district_size }
 
 // A job is open until a contractor holds it.
 pub data Job { area: Area, holder: Text? = none }
 
-pub data JobIndexes { building: store.Index<Text>, district: store.Index<Square> }
+pub data JobIndexes {
+  building: store.Index<Text>,
+  district: store.Index<Square>,
+  open_in: store.Index<Square>,
+  holder: store.Index<Text>,
+}
 
 pub JobIndexes is store.Indexes<Text, Job> {
   fn add_keys(edit self, _id: Text, job: Job) {
     for site in job.area.sites() { @building.add_unique(site.id) }
-    @district.add(job.area.square.district())
+    district = job.area.square.district()
+    @district.add(district)
+    if job.holder is some(contractor) { @holder.add(contractor) } else { @open_in.add(district) }
   }
 }
 
@@ -41,6 +49,51 @@ pub fn Board.job_of(self, building: Str) -> Text? {
 
 // Looks up a job by an id that was just read from the board.
 pub fn Board.job(self, id: Str) -> Job { @jobs.get(id) else panic("the job is on the board") }
+
+pub type Refusal = no_such_job | no_open_job | already_claimed
+
+pub fn Board.assign(edit self, id: Str, contractor: Str) {
+  claim succeeds == ((old self).jobs.row(id) is some(was) and was.holder is none)
+  claim if succeeds {
+    @jobs.row(id) is some(now) and now.holder == some(contractor)
+  }
+
+  claim every what: Tally { @tally(what) == (old self).tally(what) }
+
+  job = @jobs.get(id) else fail Refusal.no_such_job
+  if job.holder is not none { fail Refusal.already_claimed }
+  @jobs.put(id, Job { ..job, holder: contractor })
+}
+
+// The open job that has the nearest block to `point`. A tie goes to the older job.
+pub fn Board.nearest_open(self, point: Point) -> Text? {
+  var best: (i128, Text)? = none
+  for district in @open_districts().sorted_by(it => it.squared_distance(point)) {
+    if best is some((distance, _)) and distance < district.squared_distance(point) { break }
+
+    for row in @jobs.all_with_key(it => it.open_in, district) {
+      job = row.value()
+      candidate = (job.area.nearest_block(point).center.squared_distance(point), row.key())
+      if best is some(so_far) and so_far < candidate { continue }
+      best = candidate
+    }
+  }
+
+  best.map(((_, id)) => id)
+}
+
+// Any open job, for a contractor who has no earlier work to be near.
+pub fn Board.first_open(self) -> Text? { @jobs.all_by(it => it.open_in).limit(1).keys().first() }
+
+// The districts that have an open job. This reads one job in each.
+pub fn Board.open_districts(self) -> List<Square> {
+  var districts = List<Square>()
+  while @jobs.all_by(it => it.open_in).after(districts.last()).limit(1).values() is [job] {
+    districts.push(job.area.square.district())
+  }
+
+  districts
+}
 
 // Removes a job, and leaves it to the caller to find a place for its work.
 pub fn Board.close(edit self, id: Str) -> Area {

@@ -1,5 +1,6 @@
 // These tests run the real server on a simulated network, disk and clock.
 import json
+import tasks
 import server/scenarios { Reply, TestClient, anonymous, as_user, kill, start }
 
 const manager_settings: List<Text> = ["MANAGER_NAME=meg", "MANAGER_PASSWORD=meg password"]
@@ -128,5 +129,64 @@ test "a building that fills a gap joins the jobs on either side, and leaves the 
     _ = upload(meg, [house("b", 10, 0, 60)])
     expect listed_jobs(meg) == ["a+b+c", "far"]
     expect contents(meg, far) == "far"
+  })
+}
+
+fn claim_job(contractor: TestClient, job_id: Str) -> Reply {
+  contractor.post("/claims", json.object().put("job", job_id).finish())
+}
+
+// Lets the service choose a job, and returns its id.
+fn claim_next(contractor: TestClient) -> Text { contractor.post("/claims", `{}`).text_at("id") }
+
+test "a contractor claims a job, and then nobody else can" with scenarios {
+  with_server(() => {
+    meg = log_in("meg")
+    (ann, bob) = (hire(meg, "ann"), hire(meg, "bob"))
+    _ = upload(meg, [house("a", 0, 0, 60), house("b", 600, 0, 60)])
+    expect meg.post("/claims", `{}`).status() == 403
+
+    job = claim_next(ann)
+    expect claim_job(bob, job).text_at("error") == "already_claimed"
+    expect claim_job(bob, "nothing").status() == 404
+    expect listed_jobs(ann, "/jobs?only=mine") == ["a"]
+      and listed_jobs(bob, "/jobs?only=mine") == []
+    expect listed_jobs(meg, "/jobs?only=claimed") == ["a"]
+      and listed_jobs(bob, "/jobs?only=open") == ["b"]
+
+    expect claim_job(bob, bob.get("/jobs?only=open").text_at("jobs.0.id")).status() == 200
+    expect ann.post("/claims", `{}`).text_at("error") == "no_open_job"
+  })
+}
+
+test "contractors who claim at the same time get different jobs" with scenarios {
+  with_server(() => {
+    meg = log_in("meg")
+    crew = ["ann", "bob", "cat"].map(name => hire(meg, name))
+    _ = upload(meg, [house("a", 0, 0, 60), house("b", 600, 0, 60)])
+    replies = simulate(only: [], () => tasks.map_index(3, i => crew[i].post("/claims", `{}`)))
+    outcomes =
+      replies.map(it => it.text_at(if it.status() == 200 { "buildings.0.id" } else { "error" }))
+    expect outcomes.sorted() == ["a", "b", "no_open_job"]
+  })
+}
+
+test "an upload can't put a wall between two contractors" with scenarios {
+  with_server(() => {
+    meg = log_in("meg")
+    _ = upload(meg, [house("a", 0, 0, 60), house("c", 20, 0, 60)])
+    for name in ["ann", "bob"] { _ = claim_next(hire(meg, name)) }
+    expect upload(meg, [house("b", 10, 0, 1)]).text_at("error") == "adjoins_claimed_job"
+    expect meg.get("/buildings/b").status() == 404
+  })
+}
+
+test "a new building in a claimed square is offered as a job of its own" with scenarios {
+  with_server(() => {
+    meg = log_in("meg")
+    _ = upload(meg, [house("a", 0, 0, 1)])
+    job = claim_next(hire(meg, "ann"))
+    _ = upload(meg, [house("b", 30, 0, 1)])
+    expect contents(meg, job) == "a" and listed_jobs(meg, "/jobs?only=open") == ["b"]
   })
 }

@@ -40,5 +40,12 @@ pub fn Square.surrounds(self, other: Square) -> Bool {
   other.size < @size and @x <= other.x < @x + @size and @y <= other.y < @y + @size
 }
 
+// From the point to the nearest part of the square, in square millimeters.
+pub fn Square.squared_distance(self, point: Point) -> i128 {
+  east = i128(point.x - point.x.clamp(@x * meter, (@x + @size) * meter))
+  north = i128(point.y - point.y.clamp(@y * meter, (@y + @size) * meter))
+  east * east + north * north
+}
+
 expect district_of(Point { x: -1, y: 1_024_000 }) == Square { x: -1_024, y: 1_024, size: 1_024 }
 expect Square { x: -8, y: 1_016, size: 8 }.district() == Square { x: -1_024, y: 0, size: 1_024 }

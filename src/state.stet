@@ -2,14 +2,16 @@
 import server/saved_state { Tx }
 import server/store
 import ./blocks { Block, Site, Tally, Wall }
-import ./board { Board }
+import ./board { Board, Refusal }
+import ./geometry { Point }
 import ./squares { Square }
 import ./survey { Building, Survey }
 
 // Contractors have the role 0.
 pub const manager_role = 1
 
-pub data Contractor { name: Text }
+// `last_worked_at` is the center of the building that they finished most recently.
+pub data Contractor { name: Text, last_worked_at: Point? = none }
 
 pub type State {
   pub readonly survey: Survey = Survey(),
@@ -22,7 +24,7 @@ pub State is store.Tables
 pub const database = saved_state.Database<State>.new()
 
 // Each case has the building's position in the upload.
-pub type UploadRefusal = | id_taken(Size)
+pub type UploadRefusal = id_taken(Size) | adjoins_claimed_job(Size)
 
 // Adds buildings to the survey, and puts them on offer. A refusal can come partway through, and
 // relies on the store to discard the change.
@@ -33,7 +35,9 @@ pub fn State.upload(edit self, edit tx: Tx, buildings: [(Text, Building)]) {
     @survey.add(id, building)
     for neighbor in @survey.neighbors(id) {
       job_id = @board.job_of(neighbor) else continue
-      adjoining_jobs.add(job_id)
+      if adjoining_jobs.add(job_id) and @board.job(job_id).holder is not none {
+        fail UploadRefusal.adjoins_claimed_job(index)
+      }
     }
   }
 
@@ -50,6 +54,26 @@ pub fn State.upload(edit self, edit tx: Tx, buildings: [(Text, Building)]) {
   }
 
   @board.offer(edit tx, blocks_of(@survey, sites), closed)
+}
+
+// Looks up a contractor by the id that they signed in with.
+pub fn State.contractor(self, id: Str) -> Contractor {
+  @contractors.get(id) else panic("every member is a manager or a contractor")
+}
+
+// Gives a contractor the job that they chose, or else the nearest to their earlier work. Returns
+// its id.
+pub fn State.claim_job(edit self, contractor: Str, chosen: Text?) -> Text {
+  claim every what: Tally { @board.tally(what) == (old self).board.tally(what) }
+
+  id = chosen else @suggest_job(contractor) else fail Refusal.no_open_job
+  @board.assign(id, contractor)
+  id
+}
+
+fn State.suggest_job(self, contractor: Str) -> Text? {
+  point = @contractor(contractor).last_worked_at else return @board.first_open()
+  @board.nearest_open(point)
 }
 
 fn blocks_of(survey: Survey, sites: [Site]) -> List<Block> {

@@ -52,6 +52,10 @@ fn flaw_error(flaw: Flaw) -> error.Error {
 
 fn refusal_error(refusal: UploadRefusal) -> error.Error {
   match refusal {
+    :adjoins_claimed_job(index) => error.with_field(
+      error.conflict("shares a wall with a building in a claimed job", code: "adjoins_claimed_job"),
+      "buildings[{index}].outline",
+    )
     :id_taken(index) => error.with_field(
       error.conflict("is already in use", code: "id_taken"),
       "buildings[{index}].id",

@@ -4,23 +4,34 @@ import format
 import json { Json }
 import server/http { Request, Response, SignedIn }
 import server/verbs { Verbs }
-import /src/board { Job }
+import /src/board { Job, Refusal }
 import /src/squares { Square }
 import /src/state { State, database }
+import ./callers { AsContractor }
 import ./views { BuildingView, PageSize }
 
 pub fn add_routes(edit router: http.Router<Text>) {
   router.read("GET /jobs", list)
   router.read("GET /jobs/:id", show)
+  router.write("POST /claims", claim_job)
 }
 
-data JobSummary { id: Text, square: Square, credit: Int, building_count: Int, block_count: Int }
+data JobSummary {
+  id: Text,
+  square: Square,
+  holder: Text?,
+  credit: Int,
+  building_count: Int,
+  block_count: Int,
+}
+
 JobSummary is Json { writes_null = true }
 
 fn summary(id: Str, job: Job) -> JobSummary {
   JobSummary {
     id,
     square: job.area.square,
+    holder: job.holder,
     credit: job.area.credit(),
     building_count: job.area.building_count(),
     block_count: job.area.blocks.size,
@@ -29,21 +40,52 @@ fn summary(id: Str, job: Job) -> JobSummary {
 
 data JobView is Json { summary: format.Flat<JobSummary>, buildings: List<BuildingView> }
 
-data Listing is http.Query { from: Text = "", limit: PageSize = 50 }
+fn job_view(state: State, id: Str) -> JobView {
+  job = error.found(state.board.jobs.get(id))
+  buildings = job.area.sites().map(site => views.building_view(state.survey, site.id))
+  JobView { summary: format.Flat { value: summary(id, job) }, buildings }
+}
+
+type Selection = open | claimed | mine
+data Listing is http.Query { only: Selection?, from: Text = "", limit: PageSize = 50 }
 data JobPage { jobs: List<JobSummary>, next: Text? }
 JobPage is Json { writes_null = true }
 
-fn list(_: SignedIn<Text>, request: Request, listing: Listing) -> JobPage {
+fn list(caller: SignedIn<Text>, request: Request, listing: Listing) -> JobPage {
+  Listing { only, from, limit } = listing
   database.read(request, state => {
-    page = state.board.jobs.all().page(listing.from, listing.limit, (id, job) => summary(id, job))
+    jobs = state.board.jobs
+    page = match only {
+      none => jobs.all().page(from, limit, (id, job) => summary(id, job))
+      some(:open) => jobs.all_by(it => it.open_in).page(from, limit, (id, job) => summary(id, job))
+      some(:claimed) =>
+        jobs.all_by(it => it.holder).page(from, limit, (id, job) => summary(id, job))
+      some(:mine) => jobs
+        .all_with_key(it => it.holder, caller.id)
+        .page(from, limit, (id, job) => summary(id, job))
+    }
+
     JobPage { jobs: page.items, next: page.next }
   })
 }
 
 fn show(_: SignedIn<Text>, request: Request, id: Str) -> JobView {
-  database.read(request, state => {
-    job = error.found(state.board.jobs.get(id))
-    buildings = job.area.sites().map(site => views.building_view(state.survey, site.id))
-    JobView { summary: format.Flat { value: summary(id, job) }, buildings }
+  database.read(request, state => job_view(state, id))
+}
+
+data NewClaim is Json { job: Text? }
+
+fn claim_job(contractor: AsContractor, request: Request, new: NewClaim) -> Response {
+  database.write(request, contractor.caller, (state, tx) => {
+    id = state.claim_job(tx.user_id, new.job) catch refusal { fail refusal_error(refusal) }
+    http.json_of(200, job_view(state, id))
   })
+}
+
+fn refusal_error(refusal: Refusal) -> error.Error {
+  match refusal {
+    :no_such_job => error.not_found()
+    :no_open_job => error.conflict("No job is open.", code: "no_open_job")
+    :already_claimed => error.conflict("That job is already claimed.", code: "already_claimed")
+  }
 }
