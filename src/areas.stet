@@ -51,6 +51,9 @@ pub fn cut(square: Square, blocks: [Block], held: [Square], day: DayEffort) -> L
     area.blocks.size == 1 or (area.blocks.size > 1 and area.tally(:credit) <= day)
   }
 
+  claim terminates
+  decreases square.size
+
   if blocks.is_empty() { return [] }
 
   is_small_enough = blocks.size == 1 or credit_of(blocks) <= day
@@ -76,6 +79,7 @@ pub fn cut(square: Square, blocks: [Block], held: [Square], day: DayEffort) -> L
 
 // Sorts blocks into the squares of this size that they're in.
 pub fn by_square(blocks: [Block], size: Side) -> List<Area> {
+  claim every area in result { area.square.size == size }
   claim every what: Tally {
     result.sum(area => area.tally(what)) == tally_of(blocks, what)
   }

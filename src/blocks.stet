@@ -2,7 +2,7 @@
 // alone. Jobs are made of whole blocks, which is what keeps a wall's two sides together.
 import graph { UnionFind }
 import ./geometry { Bounds, Point }
-import ./survey { Complexity }
+import ./survey { Complexity, Survey }
 
 // As much of an unfinished building as planning needs.
 pub data Site { id: Text, complexity: Complexity, center: Point }
@@ -26,6 +26,15 @@ pub spec fn Site.tally(self, what: Tally) -> Int {
 }
 
 pub spec fn Block.tally(self, what: Tally) -> Int { @sites.sum(site => site.tally(what)) }
+
+pub fn walls_of(sites: [Site], survey: Survey) -> List<Wall> {
+  var walls = List<Wall>()
+  for site in sites {
+    for neighbor in survey.neighbors(site.id) { walls.push((site.id, neighbor)) }
+  }
+
+  walls
+}
 
 // Groups sites into the smallest blocks that keep each wall inside one. A wall joins nothing unless
 // both of its buildings are among `sites`, so a finished building cuts its terrace in two.

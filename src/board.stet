@@ -9,6 +9,7 @@ import ./areas { Area, DayEffort, tally_of }
 import ./blocks { Block, Site, Tally }
 import ./geometry { Point }
 import ./squares { Square, district_size }
+import ./survey { Survey }
 
 // A job is open until a contractor holds it.
 pub data Job { area: Area, holder: Text? = none }
@@ -50,7 +51,8 @@ pub fn Board.job_of(self, building: Str) -> Text? {
 // Looks up a job by an id that was just read from the board.
 pub fn Board.job(self, id: Str) -> Job { @jobs.get(id) else panic("the job is on the board") }
 
-pub type Refusal = no_such_job | no_open_job | already_claimed
+// `not_in_job` has the position of the building in the report.
+pub type Refusal = no_such_job | no_open_job | already_claimed | not_holder | not_in_job(Size)
 
 pub fn Board.assign(edit self, id: Str, contractor: Str) {
   claim succeeds == ((old self).jobs.row(id) is some(was) and was.holder is none)
@@ -95,6 +97,55 @@ pub fn Board.open_districts(self) -> List<Square> {
   districts
 }
 
+fn Board.held_job(self, id: Str, contractor: Str) -> Job {
+  job = @jobs.get(id) else fail Refusal.no_such_job
+  if job.holder != some(contractor) { fail Refusal.not_holder }
+  job
+}
+
+// Takes buildings out of the caller's job, and returns them. The job ends with its last building.
+pub fn Board.remove_finished(
+  edit self,
+  edit tx: Tx,
+  id: Str,
+  buildings: [Text],
+  survey: Survey,
+) -> List<Site> {
+  claim if succeeds { (old self).is_held_by(id, old tx.user_id) }
+  claim if succeeds {
+    every what: Tally {
+      @tally(what) + result.sum(site => site.tally(what)) == (old self).tally(what)
+    }
+  }
+
+  job = @held_job(id, tx.user_id)
+  sites = job.area.sites()
+  in_job = Set.of(sites.map(site => site.id))
+  if buildings.find_where(building => not in_job.has(building)) is some(index) {
+    fail Refusal.not_in_job(index)
+  }
+
+  reported = Set.of(buildings)
+  left = sites.filter(site => not reported.has(site.id))
+  if left.is_empty() {
+    _ = @close(id)
+    @offer(edit tx, [], [job.area.square])
+  } else {
+    area = Area {
+      square: job.area.square,
+      blocks: blocks.group(left, blocks.walls_of(left, survey)),
+    }
+
+    @jobs.put(id, Job { area, holder: job.holder })
+  }
+
+  sites.filter(site => reported.has(site.id))
+}
+
+pub spec fn Board.is_held_by(self, id: Str, contractor: Str) -> Bool {
+  @jobs.row(id) is some(job) and job.holder == some(contractor)
+}
+
 // Removes a job, and leaves it to the caller to find a place for its work.
 pub fn Board.close(edit self, id: Str) -> Area {
   claim every what: Tally { @tally(what) == (old self).tally(what) - result.tally(what) }
@@ -106,12 +157,12 @@ pub fn Board.close(edit self, id: Str) -> Area {
 
 // Puts blocks on offer, and plans again both where they land and around the squares of the jobs
 // that were just `closed`.
-pub fn Board.offer(edit self, edit tx: Tx, blocks: [Block], closed: [Square]) {
+pub fn Board.offer(edit self, edit tx: Tx, work: [Block], closed: [Square]) {
   claim every what: Tally {
-    @tally(what) == (old self).tally(what) + tally_of(blocks, what)
+    @tally(what) == (old self).tally(what) + tally_of(work, what)
   }
 
-  var arrivals = areas.by_square(blocks, district_size)
+  var arrivals = areas.by_square(work, district_size)
   for square in closed {
     district = square.district()
     if not arrivals.any(area => area.square == district) {

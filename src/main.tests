@@ -190,3 +190,39 @@ test "a new building in a claimed square is offered as a job of its own" with sc
     expect contents(meg, job) == "a" and listed_jobs(meg, "/jobs?only=open") == ["b"]
   })
 }
+
+fn finish(contractor: TestClient, job_id: Str, buildings: List<Text>) -> Reply {
+  contractor.post("/jobs/{job_id}/finish", json.object().put("buildings", buildings).finish())
+}
+
+test "a building is paid for once, and only to the contractor who holds it" with scenarios {
+  with_server(() => {
+    meg = log_in("meg")
+    (ann, bob) = (hire(meg, "ann"), hire(meg, "bob"))
+    _ = upload(meg, [house("a", 0, 0, 30), house("b", 10, 0, 40), house("other", 600, 0, 60)])
+    job = claim_next(ann)
+    expect finish(bob, job, ["a"]).text_at("error") == "not_holder"
+    expect finish(ann, job, []).status() == 400
+    expect finish(ann, job, ["a", "other"]).text_at("field") == "buildings[1]"
+
+    first = finish(ann, job, ["a", "a"])
+    expect first.int_at("earned") == 30 and first.int_at("job.credit") == 40
+    expect finish(ann, job, ["a"]).text_at("error") == "not_in_job"
+    expect finish(ann, job, ["b"]).body == `{"earned":40,"job":null}`
+    expect listed_jobs(meg) == ["other"]
+  })
+}
+
+test "a contractor's next job is the nearest to the building that they finished last"
+    with scenarios {
+  with_server(() => {
+    meg = log_in("meg")
+    ann = hire(meg, "ann")
+    _ = upload(meg, [house("a", 0, 0, 1), house("b", 1_000, 0, 1)])
+    job = claim_next(ann)
+    _ = upload(meg, [house("west", -100, 0, 1), house("east", 1_100, 0, 1)])
+    (first, last, expected) = each(("a", "b", "east"), ("b", "a", "west"))
+    _ = finish(ann, job, [first, last])
+    expect contents(ann, claim_next(ann)) == expected
+  })
+}

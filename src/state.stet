@@ -1,11 +1,11 @@
 // The stored data, and the rules that every change to it has to pass.
 import server/saved_state { Tx }
 import server/store
-import ./blocks { Block, Site, Tally, Wall }
+import ./blocks { Site, Tally }
 import ./board { Board, Refusal }
 import ./geometry { Point }
 import ./squares { Square }
-import ./survey { Building, Survey }
+import ./survey { Building, Complexity, Survey }
 
 // Contractors have the role 0.
 pub const manager_role = 1
@@ -13,9 +13,22 @@ pub const manager_role = 1
 // `last_worked_at` is the center of the building that they finished most recently.
 pub data Contractor { name: Text, last_worked_at: Point? = none }
 
+// The record that a building was finished, and paid for.
+pub data Completion { contractor: Text, at: Moment, credit: Complexity }
+
+pub data CompletionIndexes { contractor: store.Index<Text> }
+
+pub CompletionIndexes is store.Indexes<Text, Completion> {
+  fn add_keys(edit self, _building: Text, completion: Completion) {
+    @contractor.add_amount(completion.contractor, completion.credit)
+  }
+}
+
 pub type State {
   pub readonly survey: Survey = Survey(),
   pub readonly board: Board = Board(),
+  pub readonly finished: store.Table<Text, Completion, store.InMemory, CompletionIndexes> =
+    store.Table(),
   pub contractors: store.Table<Text, Contractor> = store.Table(),
 }
 
@@ -43,7 +56,7 @@ pub fn State.upload(edit self, edit tx: Tx, buildings: [(Text, Building)]) {
 
   // A new building can join blocks that were in different jobs, so those jobs are made again.
   var sites = buildings.map(((id, building)) => {
-    Site { id, complexity: building.complexity, center: building.outline.bounds.center() }
+    Site { id, complexity: building.complexity, center: building.center() }
   })
 
   var closed = List<Square>()
@@ -53,12 +66,16 @@ pub fn State.upload(edit self, edit tx: Tx, buildings: [(Text, Building)]) {
     closed.push(area.square)
   }
 
-  @board.offer(edit tx, blocks_of(@survey, sites), closed)
+  @board.offer(edit tx, blocks.group(sites, blocks.walls_of(sites, @survey)), closed)
 }
 
 // Looks up a contractor by the id that they signed in with.
 pub fn State.contractor(self, id: Str) -> Contractor {
   @contractors.get(id) else panic("every member is a manager or a contractor")
+}
+
+pub fn State.earned_by(self, contractor: Str) -> Int {
+  @finished.sum_by(it => it.contractor, contractor)
 }
 
 // Gives a contractor the job that they chose, or else the nearest to their earlier work. Returns
@@ -76,20 +93,35 @@ fn State.suggest_job(self, contractor: Str) -> Text? {
   @board.nearest_open(point)
 }
 
-fn blocks_of(survey: Survey, sites: [Site]) -> List<Block> {
-  var walls = List<Wall>()
-  for site in sites {
-    for neighbor in survey.neighbors(site.id) { walls.push((site.id, neighbor)) }
+// Pays a contractor for buildings in a job that they hold, and takes those off the board.
+pub fn State.finish(edit self, edit tx: Tx, job_id: Str, buildings: [Text]) {
+  require not buildings.is_empty()
+  claim if succeeds { @total_credit() == (old self).total_credit() }
+
+  contractor = tx.user_id
+  sites = @board.remove_finished(edit tx, job_id, buildings, @survey)
+  for done, site in sites {
+    invariant @finished.sum(it => it.credit)
+      == (old self).finished.sum(it => it.credit) + sites[..done].sum(it => it.tally(:credit))
+
+    @finished.insert(site.id, Completion { contractor, at: tx.now, credit: site.complexity })
   }
 
-  blocks.group(sites, walls)
+  latest = @survey.building(buildings[buildings.size - 1])
+  @contractors.put(contractor, Contractor {
+    ..@contractor(contractor),
+    last_worked_at: latest.center(),
+  })
 }
+
+// The credit that's still available, plus what has been earned.
+spec fn State.total_credit(self) -> Int { @board.tally(:credit) + @finished.sum(it => it.credit) }
 
 pub State is saved_state.Stored {
   keeps_members = true
 
   fn rules(before: State, after: State, edit tx: Tx) {
-    State { survey: _, board: _, contractors } = after
+    State { survey: _, board: _, finished: _, contractors } = after
 
     nobody_removed = contractors.all_changes(before.contractors, (_, _, now) => now is not none)
     tx.guard_rule("a contractor's record is never removed", nobody_removed)

@@ -1,6 +1,6 @@
 // What managers have uploaded: the buildings, and the walls that they share. It only ever grows.
 import server/store
-import ./geometry { Bounds, meter }
+import ./geometry { Bounds, Point, meter }
 import ./outlines { Outline, wall_gap }
 
 // An id has to fit in a URL's path.
@@ -17,6 +17,8 @@ fn is_building_id(text: Str) -> Bool {
 pub type Complexity = Int where 1 <= it <= 1_000_000
 
 pub data Building { outline: Outline, complexity: Complexity }
+
+pub fn Building.center(self) -> Point { @outline.bounds.center() }
 
 // Neighbors are looked up in a grid. Its cells' size affects only the speed.
 const cell_size = 50 * meter

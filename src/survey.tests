@@ -1,4 +1,3 @@
-import ./geometry { Point }
 import ./samples { at, house }
 
 test "a wall is found when its gap lies across two cells of the grid" {

@@ -14,6 +14,7 @@ pub fn add_routes(edit router: http.Router<Text>) {
   router.read("GET /jobs", list)
   router.read("GET /jobs/:id", show)
   router.write("POST /claims", claim_job)
+  router.write("POST /jobs/:id/finish", finish)
 }
 
 data JobSummary {
@@ -82,10 +83,34 @@ fn claim_job(contractor: AsContractor, request: Request, new: NewClaim) -> Respo
   })
 }
 
+type BuildingIds = List<Text> where not it.is_empty(), "must name a building"
+data Report is Json { buildings: BuildingIds }
+
+// `job` is what's left of it, if anything is.
+data Receipt { earned: Int, job: JobSummary? }
+Receipt is Json { writes_null = true }
+
+fn finish(contractor: AsContractor, request: Request, id: Str, report: Report) -> Response {
+  database.write(request, contractor.caller, (state, tx) => {
+    earned_before = state.earned_by(tx.user_id)
+    state.finish(edit tx, id, report.buildings) catch refusal { fail refusal_error(refusal) }
+    earned = state.earned_by(tx.user_id) - earned_before
+    http.json_of(200, Receipt {
+      earned,
+      job: state.board.jobs.get(id).map(job => summary(id, job)),
+    })
+  })
+}
+
 fn refusal_error(refusal: Refusal) -> error.Error {
   match refusal {
     :no_such_job => error.not_found()
     :no_open_job => error.conflict("No job is open.", code: "no_open_job")
     :already_claimed => error.conflict("That job is already claimed.", code: "already_claimed")
+    :not_holder => error.forbidden("You don't hold that job.", code: "not_holder")
+    :not_in_job(index) => error.with_field(
+      error.conflict("isn't an unfinished building of this job", code: "not_in_job"),
+      "buildings[{index}]",
+    )
   }
 }
