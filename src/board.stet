@@ -52,7 +52,13 @@ pub fn Board.job_of(self, building: Str) -> Text? {
 pub fn Board.job(self, id: Str) -> Job { @jobs.get(id) else panic("the job is on the board") }
 
 // `not_in_job` has the position of the building in the report.
-pub type Refusal = no_such_job | no_open_job | already_claimed | not_holder | not_in_job(Size)
+pub type Refusal =
+  | no_such_job
+  | no_open_job
+  | already_claimed
+  | not_claimed
+  | not_holder
+  | not_in_job(Size)
 
 pub fn Board.assign(edit self, id: Str, contractor: Str) {
   claim succeeds == ((old self).jobs.row(id) is some(was) and was.holder is none)
@@ -140,6 +146,31 @@ pub fn Board.remove_finished(
   }
 
   sites.filter(site => reported.has(site.id))
+}
+
+// Puts what's left of the caller's job back on offer.
+pub fn Board.hand_back(edit self, edit tx: Tx, id: Str) {
+  claim succeeds == (old self).is_held_by(id, old tx.user_id)
+  claim every what: Tally { @tally(what) == (old self).tally(what) }
+
+  _ = @held_job(id, tx.user_id)
+  @reopen(edit tx, id)
+}
+
+// The same for a manager, whoever holds the job.
+pub fn Board.take_back(edit self, edit tx: Tx, id: Str) {
+  claim every what: Tally { @tally(what) == (old self).tally(what) }
+
+  job = @jobs.get(id) else fail Refusal.no_such_job
+  if job.holder is none { fail Refusal.not_claimed }
+  @reopen(edit tx, id)
+}
+
+fn Board.reopen(edit self, edit tx: Tx, id: Str) {
+  claim every what: Tally { @tally(what) == (old self).tally(what) }
+
+  area = @close(id)
+  @offer(edit tx, area.blocks, [area.square])
 }
 
 pub spec fn Board.is_held_by(self, id: Str, contractor: Str) -> Bool {

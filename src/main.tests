@@ -226,3 +226,53 @@ test "a contractor's next job is the nearest to the building that they finished 
     expect contents(ann, claim_next(ann)) == expected
   })
 }
+
+fn hand_back(contractor: TestClient, job_id: Str) -> Reply {
+  contractor.post("/jobs/{job_id}/hand-back", "")
+}
+
+test "sparse leftovers rejoin" with scenarios {
+  with_server(() => {
+    meg = log_in("meg")
+    (ann, bob) = (hire(meg, "ann"), hire(meg, "bob"))
+    _ = upload(meg, [
+      house("a", 0, 0, 70),
+      house("b", 50, 0, 20),
+      house("c", 600, 0, 70),
+      house("d", 650, 0, 20),
+    ])
+    (anns, bobs) = (claim_next(ann), claim_next(bob))
+    expect finish(ann, anns, ["a"]).status() == 200 and finish(bob, bobs, ["c"]).status() == 200
+    expect hand_back(bob, anns).status() == 403
+
+    expect hand_back(ann, anns).status() == 204
+    expect listed_jobs(meg, "/jobs?only=open") == ["b"] and contents(meg, bobs) == "d"
+    expect hand_back(bob, bobs).status() == 204
+    expect listed_jobs(meg) == ["b+d"]
+  })
+}
+
+test "squares rejoin once the job between them is finished" with scenarios {
+  with_server(() => {
+    meg = log_in("meg")
+    ann = hire(meg, "ann")
+    _ = upload(meg, [house("a", 0, 0, 90), house("b", 600, 0, 20), house("c", 0, 600, 20)])
+    expect listed_jobs(meg) == ["a", "b", "c"]
+    _ = finish(ann, claim_next(ann), ["a"])
+    expect listed_jobs(meg) == ["b+c"]
+  })
+}
+
+test "a manager takes back a job, and its holder can't be paid for it afterward" with scenarios {
+  with_server(() => {
+    meg = log_in("meg")
+    ann = hire(meg, "ann")
+    _ = upload(meg, [house("a", 0, 0, 90)])
+    job = meg.get("/jobs").text_at("jobs.0.id")
+    expect meg.post("/jobs/{job}/take-back", "").text_at("error") == "not_claimed"
+    _ = claim_job(ann, job)
+    expect meg.post("/jobs/{job}/take-back", "").status() == 204
+    expect finish(ann, job, ["a"]).status() == 404
+    expect listed_jobs(meg, "/jobs?only=open") == ["a"]
+  })
+}

@@ -26,7 +26,7 @@ pub CompletionIndexes is store.Indexes<Text, Completion> {
 
 pub type State {
   pub readonly survey: Survey = Survey(),
-  pub readonly board: Board = Board(),
+  pub board: Board = Board(),
   pub readonly finished: store.Table<Text, Completion, store.InMemory, CompletionIndexes> =
     store.Table(),
   pub contractors: store.Table<Text, Contractor> = store.Table(),

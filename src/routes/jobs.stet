@@ -2,7 +2,7 @@
 import error
 import format
 import json { Json }
-import server/http { Request, Response, SignedIn }
+import server/http { Request, Response, SignedIn, Staff }
 import server/verbs { Verbs }
 import /src/board { Job, Refusal }
 import /src/squares { Square }
@@ -15,6 +15,8 @@ pub fn add_routes(edit router: http.Router<Text>) {
   router.read("GET /jobs/:id", show)
   router.write("POST /claims", claim_job)
   router.write("POST /jobs/:id/finish", finish)
+  router.write("POST /jobs/:id/hand-back", hand_back)
+  router.write("POST /jobs/:id/take-back", take_back)
 }
 
 data JobSummary {
@@ -102,11 +104,26 @@ fn finish(contractor: AsContractor, request: Request, id: Str, report: Report) -
   })
 }
 
+fn hand_back(contractor: AsContractor, request: Request, id: Str) -> Response {
+  database.write(request, contractor.caller, (state, tx) => {
+    state.board.hand_back(edit tx, id) catch refusal { fail refusal_error(refusal) }
+    http.empty(204)
+  })
+}
+
+fn take_back(manager: Staff<Text>, request: Request, id: Str) -> Response {
+  database.write(request, manager, (state, tx) => {
+    state.board.take_back(edit tx, id) catch refusal { fail refusal_error(refusal) }
+    http.empty(204)
+  })
+}
+
 fn refusal_error(refusal: Refusal) -> error.Error {
   match refusal {
     :no_such_job => error.not_found()
     :no_open_job => error.conflict("No job is open.", code: "no_open_job")
     :already_claimed => error.conflict("That job is already claimed.", code: "already_claimed")
+    :not_claimed => error.conflict("Nobody holds that job.", code: "not_claimed")
     :not_holder => error.forbidden("You don't hold that job.", code: "not_holder")
     :not_in_job(index) => error.with_field(
       error.conflict("isn't an unfinished building of this job", code: "not_in_job"),
