@@ -22,8 +22,12 @@ pub fn Area.sites(self) -> List<Site> {
   sites
 }
 
-pub fn Area.nearest_block(self, point: Point) -> read Block {
-  @blocks.min_by(block => block.center.squared_distance(point)) else panic("no job is empty")
+pub fn Area.find_nearest_block(self, point: Point) -> Size {
+  @blocks.find_min_by(block => block.center.squared_distance(point)) else panic("no job is empty")
+}
+
+pub fn Area.find_block_with(self, building: Str) -> Size? {
+  @blocks.find_where(block => block.sites.any(site => site.id == building))
 }
 
 pub spec fn Area.tally(self, what: Tally) -> Int { tally_of(@blocks, what) }
@@ -75,6 +79,49 @@ pub fn cut(square: Square, blocks: [Block], held: [Square], day: DayEffort) -> L
   }
 
   areas
+}
+
+pub data Split { kept: Area, released: List<Block> }
+
+// Narrows an area to the largest square around its block `wanted` that leaves some other block out.
+// Returns none if there is no other.
+pub fn Area.split(self, wanted: Size) -> Split? {
+  require wanted < @blocks.size
+  claim (result is none) == (@blocks.size == 1)
+  claim if result is some(parts) {
+    parts.kept.blocks.has(@blocks[wanted]) and not parts.released.is_empty()
+  }
+
+  claim if result is some(parts) {
+    every what: Tally {
+      parts.kept.tally(what) + tally_of(parts.released, what) == @tally(what)
+    }
+  }
+
+  claim if result is some(parts) {
+    every block in parts.kept.blocks + parts.released { @blocks.has(block) }
+  }
+
+  if @blocks.size == 1 { return none }
+
+  center = @blocks[wanted].center
+  var size = @square.size
+  loop {
+    square = Square.around(center, size)
+    outside = @blocks.filter(block => Square.around(block.center, size) != square)
+    if not outside.is_empty() {
+      inside = @blocks.filter(block => Square.around(block.center, size) == square)
+      return Split { kept: Area { square, blocks: inside }, released: outside }
+    }
+
+    if size == 1 { break }
+    size /= 2
+  }
+
+  // As in `cut`, blocks that no square can part are parted anyway.
+  var others = copy @blocks
+  alone = others.remove(wanted)
+  Split { kept: Area { square: Square.around(center, 1), blocks: [alone] }, released: others }
 }
 
 // Sorts blocks into the squares of this size that they're in.

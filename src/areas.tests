@@ -43,3 +43,13 @@ test "no job is drawn around a square that someone holds" {
   expect cut_for_ten([lone("a", 0, 0, 1), lone("b", 900, 900, 1)], held)
     == ["a in 512 at 0,0", "b in 256 at 768,768"]
 }
+
+test "a split goes down as far as it takes to leave something out" {
+  blocks: List<Block> = [lone("a", 10, 10, 1), lone("b", 40, 10, 1), lone("c", 50, 10, 1)]
+  expect Area { square: district, blocks }.split(1).map(it => describe(it.kept))
+    == "bc in 32 at 32,0"
+
+  stacked: List<Block> = [lone("a", 7, 7, 1), lone("b", 7, 7, 1)]
+  expect Area { square: district, blocks: stacked }.split(1).map(it => describe(it.kept))
+    == "b in 1 at 7,7"
+}

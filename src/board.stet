@@ -51,14 +51,15 @@ pub fn Board.job_of(self, building: Str) -> Text? {
 // Looks up a job by an id that was just read from the board.
 pub fn Board.job(self, id: Str) -> Job { @jobs.get(id) else panic("the job is on the board") }
 
-// `not_in_job` has the position of the building in the report.
 pub type Refusal =
   | no_such_job
   | no_open_job
   | already_claimed
   | not_claimed
   | not_holder
-  | not_in_job(Size)
+  | not_in_job(Size)  // This has the building's position in the report.
+  | cannot_keep
+  | indivisible
 
 pub fn Board.assign(edit self, id: Str, contractor: Str) {
   claim succeeds == ((old self).jobs.row(id) is some(was) and was.holder is none)
@@ -80,8 +81,9 @@ pub fn Board.nearest_open(self, point: Point) -> Text? {
     if best is some((distance, _)) and distance < district.squared_distance(point) { break }
 
     for row in @jobs.all_with_key(it => it.open_in, district) {
-      job = row.value()
-      candidate = (job.area.nearest_block(point).center.squared_distance(point), row.key())
+      area = row.value().area
+      nearest = area.blocks[area.find_nearest_block(point)]
+      candidate = (nearest.center.squared_distance(point), row.key())
       if best is some(so_far) and so_far < candidate { continue }
       best = candidate
     }
@@ -148,6 +150,27 @@ pub fn Board.remove_finished(
   sites.filter(site => reported.has(site.id))
 }
 
+// Splits the caller's job, and returns the id of the part that they keep. That's the part with the
+// building `keep`, or else the nearest to their earlier work. The rest goes on offer.
+pub fn Board.split(edit self, edit tx: Tx, id: Str, keep: Text?, last_worked_at: Point?) -> Text {
+  claim if succeeds { (old self).is_held_by(id, old tx.user_id) }
+  claim every what: Tally { @tally(what) == (old self).tally(what) }
+
+  Job { area, holder } = @held_job(id, tx.user_id)
+  wanted = match (keep, last_worked_at) {
+    (some(building), _) => area.find_block_with(building) else fail Refusal.cannot_keep
+    (none, some(point)) => area.find_nearest_block(point)
+    (none, none) => 0
+  }
+
+  parts = area.split(wanted) else fail Refusal.indivisible
+  _ = @close(id)
+  kept_id = tx.new_id()
+  @jobs.insert(kept_id, Job { area: parts.kept, holder })
+  @offer(edit tx, parts.released, [area.square, parts.kept.square])
+  kept_id
+}
+
 // Puts what's left of the caller's job back on offer.
 pub fn Board.hand_back(edit self, edit tx: Tx, id: Str) {
   claim succeeds == (old self).is_held_by(id, old tx.user_id)
@@ -186,15 +209,15 @@ pub fn Board.close(edit self, id: Str) -> Area {
   area
 }
 
-// Puts blocks on offer, and plans again both where they land and around the squares of the jobs
-// that were just `closed`.
-pub fn Board.offer(edit self, edit tx: Tx, work: [Block], closed: [Square]) {
+// Puts blocks on offer, and plans again both where they land and around the squares whose jobs have
+// just `changed`.
+pub fn Board.offer(edit self, edit tx: Tx, work: [Block], changed: [Square]) {
   claim every what: Tally {
     @tally(what) == (old self).tally(what) + tally_of(work, what)
   }
 
   var arrivals = areas.by_square(work, district_size)
-  for square in closed {
+  for square in changed {
     district = square.district()
     if not arrivals.any(area => area.square == district) {
       arrivals.push(Area { square: district, blocks: [] })

@@ -276,3 +276,46 @@ test "a manager takes back a job, and its holder can't be paid for it afterward"
     expect listed_jobs(meg, "/jobs?only=open") == ["a"]
   })
 }
+
+test "a contractor splits a hard square, and keeps the part that they choose" with scenarios {
+  with_server(() => {
+    meg = log_in("meg")
+    (ann, bob) = (hire(meg, "ann"), hire(meg, "bob"))
+
+    // The wall between b and c is on the line that the square is cut along.
+    _ = upload(meg, [
+      house("a", 0, 0, 9),
+      house("b", 502, 0, 9),
+      house("c", 512, 0, 9),
+      house("d", 0, 600, 9),
+    ])
+    job = claim_next(ann)
+    expect bob.post("/jobs/{job}/split", `{}`).status() == 403
+    expect ann.post("/jobs/{job}/split", `{"keep":"z"}`).text_at("error") == "not_in_job"
+
+    kept = ann.post("/jobs/{job}/split", `{"keep":"b"}`)
+    expect kept.json_at("square") == `{"x":512,"y":0,"size":512}`
+    expect listed_jobs(ann, "/jobs?only=mine") == ["b+c"]
+    expect listed_jobs(ann, "/jobs?only=open") == ["a", "d"]
+  })
+}
+
+test "a terrace can be split only once a building in its middle is finished" with scenarios {
+  with_server(() => {
+    meg = log_in("meg")
+    ann = hire(meg, "ann")
+    _ = upload(meg, [
+      house("a", 0, 0, 90),
+      house("b", 10, 0, 90),
+      house("c", 20, 0, 90),
+      house("d", 30, 0, 90),
+    ])
+    job = claim_next(ann)
+    expect ann.post("/jobs/{job}/split", `{}`).text_at("error") == "indivisible"
+
+    _ = finish(ann, job, ["c"])
+    expect ann.post("/jobs/{job}/split", `{}`).status() == 200
+    expect listed_jobs(ann, "/jobs?only=mine") == ["d"]  // It's the nearer part to c.
+    expect listed_jobs(ann, "/jobs?only=open") == ["a+b"]
+  })
+}

@@ -15,6 +15,7 @@ pub fn add_routes(edit router: http.Router<Text>) {
   router.read("GET /jobs/:id", show)
   router.write("POST /claims", claim_job)
   router.write("POST /jobs/:id/finish", finish)
+  router.write("POST /jobs/:id/split", split)
   router.write("POST /jobs/:id/hand-back", hand_back)
   router.write("POST /jobs/:id/take-back", take_back)
 }
@@ -104,6 +105,19 @@ fn finish(contractor: AsContractor, request: Request, id: Str, report: Report) -
   })
 }
 
+data SplitChoice is Json { keep: Text? }
+
+fn split(contractor: AsContractor, request: Request, id: Str, choice: SplitChoice) -> Response {
+  database.write(request, contractor.caller, (state, tx) => {
+    last_worked_at = state.contractor(tx.user_id).last_worked_at
+    kept = state.board.split(edit tx, id, choice.keep, last_worked_at) catch refusal {
+      fail refusal_error(refusal)
+    }
+
+    http.json_of(200, job_view(state, kept))
+  })
+}
+
 fn hand_back(contractor: AsContractor, request: Request, id: Str) -> Response {
   database.write(request, contractor.caller, (state, tx) => {
     state.board.hand_back(edit tx, id) catch refusal { fail refusal_error(refusal) }
@@ -125,9 +139,18 @@ fn refusal_error(refusal: Refusal) -> error.Error {
     :already_claimed => error.conflict("That job is already claimed.", code: "already_claimed")
     :not_claimed => error.conflict("Nobody holds that job.", code: "not_claimed")
     :not_holder => error.forbidden("You don't hold that job.", code: "not_holder")
-    :not_in_job(index) => error.with_field(
-      error.conflict("isn't an unfinished building of this job", code: "not_in_job"),
-      "buildings[{index}]",
+    :indivisible => error.conflict(
+      "The job is one building, or shared walls join all of it.",
+      code: "indivisible",
     )
+    :cannot_keep => not_in_job("keep")
+    :not_in_job(index) => not_in_job("buildings[{index}]")
   }
+}
+
+fn not_in_job(field: Str) -> error.Error {
+  error.with_field(
+    error.conflict("isn't an unfinished building of this job", code: "not_in_job"),
+    field,
+  )
 }
