@@ -4,6 +4,7 @@ import server/store
 import ./blocks { Site, Tally }
 import ./board { Board, Refusal }
 import ./geometry { Point }
+import ./invariants
 import ./squares { Square }
 import ./survey { Building, Complexity, Survey }
 
@@ -121,9 +122,29 @@ pub State is saved_state.Stored {
   keeps_members = true
 
   fn rules(before: State, after: State, edit tx: Tx) {
-    State { survey: _, board: _, finished: _, contractors } = after
+    tx.guard_rule(
+      "every unfinished building is in exactly one job",
+      invariants.each_building_has_its_place(before, after),
+    )
+    tx.guard_rule(
+      "unfinished buildings that share a wall are in the same job",
+      invariants.walls_stay_inside_jobs(before, after),
+    )
+    tx.guard_rule(
+      "the credit that's available or earned is what was uploaded",
+      invariants.credit_adds_up(before, after),
+    )
+    tx.guard_rule(
+      "a building is paid for once, in full, to its holder",
+      invariants.holders_are_paid_once(before, after),
+    )
+    tx.guard_rule(
+      "only its holder or a manager changes a claimed job",
+      invariants.only_holders_change_jobs(before, after, tx.user_id, tx.role),
+    )
 
-    nobody_removed = contractors.all_changes(before.contractors, (_, _, now) => now is not none)
+    nobody_removed =
+      after.contractors.all_changes(before.contractors, (_, _, now) => now is not none)
     tx.guard_rule("a contractor's record is never removed", nobody_removed)
   }
 }

@@ -1,0 +1,83 @@
+// These tests break each rule in `State.rules` on purpose. The routes never do, so nothing else
+// would notice if a rule were weakened.
+import ./samples { house }
+
+fn tx_for(user: Str) -> Tx {
+  saved_state.fake_tx(user, Moment.epoch(), if user == "meg" { manager_role } else { 0 })
+}
+
+// Ann holds the terrace of a and b. The terrace of c and d is open, and so is e. Returns the rule
+// that `user` breaks by this change, or "".
+fn broken_by(user: Str, change: fn(edit State, edit Tx)) -> Text {
+  var before = State {}, tx = tx_for(user)
+  before.upload(edit tx, [
+    ("a", house(0, 0, 30)),
+    ("b", house(10, 0, 30)),
+    ("c", house(600, 0, 30)),
+    ("d", house(610, 0, 30)),
+    ("e", house(0, 600, 30)),
+  ])
+  before.board.assign(before.job_with("a"), "ann")
+
+  var after = copy before
+  change(edit after, edit tx)
+  saved_state.run_rules(before, after, edit tx)
+  tx.broken_rule.map(rule => "{rule.text()}") else ""
+}
+
+fn State.job_with(self, building: Str) -> Text {
+  @board.job_of(building) else panic("it's unfinished")
+}
+
+fn State.pay(edit self, building: Str, contractor: Str, credit: Complexity) {
+  @finished.put(building, Completion { contractor, at: Moment.epoch(), credit })
+}
+
+test "a building can't be lost, left off the board, or finished and still on it" {
+  rule = "every unfinished building is in exactly one job"
+  expect broken_by("meg", (city, _) => { _ = city.board.close(city.job_with("e")) }) == rule
+  expect broken_by("meg", (city, _) => city.survey.add("f", house(90, 90))) == rule
+  expect broken_by("ann", (city, _) => city.pay("a", "ann", 30)) == rule
+}
+
+test "a terrace can't be cut through a wall" {
+  broken = broken_by("meg", (city, tx) => {
+    sites = city.board.close(city.job_with("c")).sites()
+    city.board.offer(edit tx, blocks.group(sites[..1], []), [])
+    city.board.assign(city.job_with("c"), "bob")
+    city.board.offer(edit tx, blocks.group(sites[1..], []), [])
+  })
+
+  expect broken == "unfinished buildings that share a wall are in the same job"
+}
+
+test "a job can't gain or lose credit" {
+  broken = broken_by("meg", (city, tx) => {
+    site = city.board.close(city.job_with("e")).sites()[0]
+    city.board.offer(edit tx, blocks.group([Site { ..site, complexity: each(29, 31) }], []), [])
+  })
+
+  expect broken == "the credit that's available or earned is what was uploaded"
+}
+
+test "only the holder can be paid, and only what each building is worth" {
+  rule = "a building is paid for once, in full, to its holder"
+  (payee, for_a, expected) = each(("ann", 30, ""), ("bob", 30, rule), ("ann", 29, rule))
+  broken = broken_by("ann", (city, tx) => {
+    _ = city.board.remove_finished(edit tx, city.job_with("a"), ["a", "b"], city.survey)
+    city.pay("a", payee, for_a)
+    city.pay("b", payee, 60 - for_a)
+  })
+
+  expect broken == expected
+}
+
+test "a contractor can't take away another's job, or give them one" {
+  rule = "only its holder or a manager changes a claimed job"
+  expect broken_by("bob", (city, tx) => city.board.take_back(edit tx, city.job_with("a"))) == rule
+  expect broken_by("bob", (city, _) => city.board.assign(city.job_with("e"), "ann")) == rule
+  expect broken_by(
+    each("ann", "meg"),
+    (city, tx) => city.board.take_back(edit tx, city.job_with("a")),
+  ) == ""
+}
