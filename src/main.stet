@@ -11,6 +11,7 @@ import server/saved_state
 import ./routes/accounts
 import ./routes/buildings
 import ./routes/contractors
+import ./routes/coverage
 import ./routes/jobs
 import ./state { database, manager_role }
 
@@ -18,6 +19,7 @@ fn add_routes(edit router: http.Router<Text>) {
   accounts.add_routes(edit router)
   buildings.add_routes(edit router)
   contractors.add_routes(edit router)
+  coverage.add_routes(edit router)
   jobs.add_routes(edit router)
   router.health("/healthz", () => true)
 }

@@ -319,3 +319,40 @@ test "a terrace can be split only once a building in its middle is finished" wit
     expect listed_jobs(ann, "/jobs?only=open") == ["a+b"]
   })
 }
+
+test "the manager sees coverage, and what each contractor has earned" with scenarios {
+  with_server(() => {
+    meg = log_in("meg")
+    (ann, bob) = (hire(meg, "ann"), hire(meg, "bob"))
+    expect meg.get("/coverage").json_at("total") == `{"buildings":0,"credit":0}`
+
+    _ = upload(meg, [
+      house("a", -90, 0, 1),
+      house("b", -60, 0, 2),
+      house("c", -30, 0, 4),
+      house("d", 0, 0, 8),
+    ])
+    job = claim_next(ann)
+    _ = finish(ann, job, ["a", "b"])
+
+    report = meg.get("/coverage")
+    expect report.json_at("total") == `{"buildings":4,"credit":15}`
+    expect report.json_at("finished") == `{"buildings":2,"credit":3}`
+    expect report.json_at("claimed") == `{"buildings":1,"credit":4}`
+    expect report.json_at("open") == `{"buildings":1,"credit":8}`
+    expect report.int_at("districts.0.square.x") == -1_024
+    expect report.int_at("districts.0.total.credit") == 7
+      and report.int_at("districts.0.finished.credit") == 3
+    expect report.int_at("districts.1.total.credit") == 8
+      and report.int_at("districts.1.finished.credit") == 0
+
+    (anns, bobs) = (ann.get("/me"), bob.get("/me"))
+    expect ["credit_earned", "buildings_finished", "jobs_held"].map(field => anns.int_at(field))
+      == [3, 2, 1]
+    expect bobs.int_at("credit_earned") == 0
+    expect meg.get("/contractors").json_at("contractors") == "[{anns.body},{bobs.body}]"
+
+    expect meg.get("/buildings/a").text_at("finished.contractor") == anns.text_at("id")
+    expect meg.get("/buildings/c").text_at("job") == job
+  })
+}

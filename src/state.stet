@@ -5,7 +5,7 @@ import ./blocks { Site, Tally }
 import ./board { Board, Refusal }
 import ./geometry { Point }
 import ./invariants
-import ./squares { Square }
+import ./squares { Square, district_of }
 import ./survey { Building, Complexity, Survey }
 
 // Contractors have the role 0.
@@ -15,13 +15,14 @@ pub const manager_role = 1
 pub data Contractor { name: Text, last_worked_at: Point? = none }
 
 // The record that a building was finished, and paid for.
-pub data Completion { contractor: Text, at: Moment, credit: Complexity }
+pub data Completion { contractor: Text, at: Moment, credit: Complexity, district: Square }
 
-pub data CompletionIndexes { contractor: store.Index<Text> }
+pub data CompletionIndexes { contractor: store.Index<Text>, district: store.Index<Square> }
 
 pub CompletionIndexes is store.Indexes<Text, Completion> {
   fn add_keys(edit self, _building: Text, completion: Completion) {
     @contractor.add_amount(completion.contractor, completion.credit)
+    @district.add_amount(completion.district, completion.credit)
   }
 }
 
@@ -105,7 +106,12 @@ pub fn State.finish(edit self, edit tx: Tx, job_id: Str, buildings: [Text]) {
     invariant @finished.sum(it => it.credit)
       == (old self).finished.sum(it => it.credit) + sites[..done].sum(it => it.tally(:credit))
 
-    @finished.insert(site.id, Completion { contractor, at: tx.now, credit: site.complexity })
+    @finished.insert(site.id, Completion {
+      contractor,
+      at: tx.now,
+      credit: site.complexity,
+      district: district_of(site.center),
+    })
   }
 
   latest = @survey.building(buildings[buildings.size - 1])

@@ -30,7 +30,8 @@ fn State.job_with(self, building: Str) -> Text {
 }
 
 fn State.pay(edit self, building: Str, contractor: Str, credit: Complexity) {
-  @finished.put(building, Completion { contractor, at: Moment.epoch(), credit })
+  district = district_of(@survey.building(building).center())
+  @finished.put(building, Completion { contractor, at: Moment.epoch(), credit, district })
 }
 
 test "a building can't be lost, left off the board, or finished and still on it" {

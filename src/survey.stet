@@ -2,6 +2,7 @@
 import server/store
 import ./geometry { Bounds, Point, meter }
 import ./outlines { Outline, wall_gap }
+import ./squares { Square, district_of }
 
 // An id has to fit in a URL's path.
 pub type BuildingId = Text
@@ -38,11 +39,12 @@ fn cells_near(bounds: Bounds, gap: Int) -> List<(Int, Int)> {
   cells
 }
 
-pub data BuildingIndexes { cell: store.Index<(Int, Int)> }
+pub data BuildingIndexes { cell: store.Index<(Int, Int)>, district: store.Index<Square> }
 
 pub BuildingIndexes is store.Indexes<Text, Building> {
   fn add_keys(edit self, _id: Text, building: Building) {
     for cell in cells_near(building.outline.bounds, 0) { @cell.add(cell) }
+    @district.add_amount(district_of(building.center()), building.complexity)
   }
 }
 
@@ -84,4 +86,15 @@ pub fn Survey.building(self, id: Str) -> Building {
 // The buildings that share a wall with this one, whether or not they're finished.
 pub fn Survey.neighbors(self, id: Str) -> List<Text> {
   @walls.all().under(id).keys().map(((_, neighbor)) => neighbor)
+}
+
+// The districts that have a building. This reads one building in each.
+pub fn Survey.districts(self) -> List<Square> {
+  var districts = List<Square>()
+  while @buildings.all_by(it => it.district).after(districts.last()).limit(1).values()
+      is [building] {
+    districts.push(district_of(building.center()))
+  }
+
+  districts
 }

@@ -1,5 +1,6 @@
 // The routes by which a manager uploads buildings and looks them up.
 import error
+import format
 import json { Json }
 import server/http { Created, Request, Response, Staff }
 import server/verbs { Verbs }
@@ -63,9 +64,18 @@ fn refusal_error(refusal: UploadRefusal) -> error.Error {
   }
 }
 
-fn show(_: Staff<Text>, request: Request, id: Str) -> BuildingView {
+data Finished { contractor: Text, at: Moment }
+
+// Exactly one of `job` and `finished` is set.
+data BuildingStatus is Json { building: format.Flat<BuildingView>, job: Text?, finished: Finished? }
+
+fn show(_: Staff<Text>, request: Request, id: Str) -> BuildingStatus {
   database.read(request, state => {
     if not state.survey.buildings.has(id) { fail error.not_found() }
-    views.building_view(state.survey, id)
+    BuildingStatus {
+      building: format.Flat { value: views.building_view(state.survey, id) },
+      job: state.board.job_of(id),
+      finished: state.finished.get(id).map(it => Finished { contractor: it.contractor, at: it.at }),
+    }
   })
 }

@@ -3,20 +3,56 @@ import json { Json }
 import server/http { Created, Request, Response, Staff }
 import server/members
 import server/verbs { Verbs }
-import /src/state { Contractor, database }
+import /src/state { Contractor, State, database }
+import ./callers { AsContractor }
+import ./views { PageSize }
 
 pub fn add_routes(edit router: http.Router<Text>) {
+  router.read("GET /me", show_self)
+  router.read("GET /contractors", list)
   router.with(members.slow, group => group.write("POST /contractors", hire))
 }
 
+data ContractorView is Json {
+  id: Text,
+  name: Text,
+  credit_earned: Int,
+  buildings_finished: Int,
+  jobs_held: Int,
+}
+
+fn view(state: State, id: Str) -> ContractorView {
+  ContractorView {
+    id,
+    name: state.contractor(id).name,
+    credit_earned: state.earned_by(id),
+    buildings_finished: state.finished.count_by(it => it.contractor, id),
+    jobs_held: state.board.jobs.count_by(it => it.holder, id),
+  }
+}
+
+fn show_self(contractor: AsContractor, request: Request) -> ContractorView {
+  database.read(request, state => view(state, contractor.caller.id))
+}
+
+data Listing is http.Query { from: Text = "", limit: PageSize = 50 }
+data ContractorPage { contractors: List<ContractorView>, next: Text? }
+ContractorPage is Json { writes_null = true }
+
+fn list(_: Staff<Text>, request: Request, listing: Listing) -> ContractorPage {
+  database.read(request, state => {
+    page = state.contractors.all().page(listing.from, listing.limit, (id, _) => view(state, id))
+    ContractorPage { contractors: page.items, next: page.next }
+  })
+}
+
 data NewContractor is Json { name: Text, password: Text }
-data ContractorView is Json { id: Text, name: Text }
 
 fn hire(manager: Staff<Text>, request: Request, new: NewContractor) -> Response {
   password = members.hash_password(new.password, database)
   database.write(request, manager, (state, tx) => {
     member = members.add_account(edit tx, new.name, password, database)
     state.contractors.insert(member.id, Contractor { name: member.name })
-    Created(ContractorView { id: member.id, name: member.name }).respond()
+    Created(view(state, member.id)).respond()
   })
 }

@@ -1,0 +1,58 @@
+// How much of the city has been modeled, in all and in each district.
+import json { Json }
+import server/http { Request, Staff }
+import server/verbs { Verbs }
+import /src/squares { Square }
+import /src/state { State, database }
+
+pub fn add_routes(edit router: http.Router<Text>) { router.read("GET /coverage", show) }
+
+data Work { buildings: Int, credit: Int }
+
+// A building counts in the district that its own center is in.
+data DistrictCoverage { square: Square, total: Work, finished: Work }
+
+data Coverage is Json {
+  total: Work,
+  finished: Work,
+  claimed: Work,
+  open: Work,
+  districts: List<DistrictCoverage>,
+}
+
+fn show(_: Staff<Text>, request: Request) -> Coverage {
+  database.read(request, state => {
+    districts = state.survey.districts().map(square => district_coverage(state, square))
+    total = sum_of(districts.map(district => district.total))
+    finished = sum_of(districts.map(district => district.finished))
+    claimed = sum_of(state.board.jobs.all_by(it => it.holder).map(row => {
+      area = row.value().area
+      Work { buildings: area.building_count(), credit: area.credit() }
+    }))
+
+    open = Work {
+      buildings: total.buildings - finished.buildings - claimed.buildings,
+      credit: total.credit - finished.credit - claimed.credit,
+    }
+
+    Coverage { total, finished, claimed, open, districts }
+  })
+}
+
+fn district_coverage(state: State, square: Square) -> DistrictCoverage {
+  DistrictCoverage {
+    square,
+    total: Work {
+      buildings: state.survey.buildings.count_by(it => it.district, square),
+      credit: state.survey.buildings.sum_by(it => it.district, square),
+    },
+    finished: Work {
+      buildings: state.finished.count_by(it => it.district, square),
+      credit: state.finished.sum_by(it => it.district, square),
+    },
+  }
+}
+
+fn sum_of(parts: [Work]) -> Work {
+  Work { buildings: parts.sum(part => part.buildings), credit: parts.sum(part => part.credit) }
+}
