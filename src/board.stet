@@ -194,6 +194,12 @@ pub fn Board.take_back(edit self, edit tx: Tx, id: Str) {
   @reopen(edit tx, id)
 }
 
+pub fn Board.take_back_all(edit self, edit tx: Tx, contractor: Str) {
+  claim every what: Tally { @tally(what) == (old self).tally(what) }
+
+  for id in @jobs.all_with_key(it => it.holder, contractor).keys() { @reopen(edit tx, id) }
+}
+
 fn Board.reopen(edit self, edit tx: Tx, id: Str) {
   claim every what: Tally { @tally(what) == (old self).tally(what) }
 

@@ -356,3 +356,20 @@ test "the manager sees coverage, and what each contractor has earned" with scena
     expect meg.get("/buildings/c").text_at("job") == job
   })
 }
+
+test "a dismissed contractor loses their jobs and their login, and keeps their credit"
+    with scenarios {
+  with_server(() => {
+    meg = log_in("meg")
+    ann = hire(meg, "ann")
+    _ = upload(meg, [house("a", 0, 0, 5), house("b", 50, 0, 5), house("c", 2_000, 0, 5)])
+    _ = finish(ann, claim_next(ann), ["a"])
+    _ = claim_next(ann)
+
+    expect meg.post("/contractors/{ann.get("/me").text_at("id")}/dismiss", "").status() == 204
+    expect ann.get("/jobs").status() == 401
+    expect anonymous().post("/login", credentials("ann")).status() == 403
+    expect listed_jobs(meg, "/jobs?only=open") == ["b", "c"]
+    expect meg.get("/contractors").int_at("contractors.0.credit_earned") == 5
+  })
+}

@@ -1,4 +1,5 @@
 // The routes about contractors.
+import error
 import json { Json }
 import server/http { Created, Request, Response, Staff }
 import server/members
@@ -10,6 +11,7 @@ import ./views { PageSize }
 pub fn add_routes(edit router: http.Router<Text>) {
   router.read("GET /me", show_self)
   router.read("GET /contractors", list)
+  router.write("POST /contractors/:id/dismiss", dismiss)
   router.with(members.slow, group => group.write("POST /contractors", hire))
 }
 
@@ -54,5 +56,15 @@ fn hire(manager: Staff<Text>, request: Request, new: NewContractor) -> Response 
     member = members.add_account(edit tx, new.name, password, database)
     state.contractors.insert(member.id, Contractor { name: member.name })
     Created(view(state, member.id)).respond()
+  })
+}
+
+// Shuts a contractor out and takes back their jobs. They keep the credit that they've earned.
+fn dismiss(manager: Staff<Text>, request: Request, id: Str) -> Response {
+  database.write(request, manager, (state, tx) => {
+    if not state.contractors.has(id) { fail error.not_found() }
+    members.disable(edit tx, id, members.as_staff(manager), database)
+    state.board.take_back_all(edit tx, id)
+    http.empty(204)
   })
 }
