@@ -34,7 +34,7 @@ pub const default_day = 100
 
 pub type Board {
   pub readonly jobs: store.Table<Text, Job, store.InMemory, JobIndexes> = store.Table(),
-  pub readonly day: DayEffort = default_day,
+  pub day: DayEffort = default_day,
 }
 
 pub Board is store.Tables

@@ -7,7 +7,10 @@ import server/auth
 import server/config
 import server/http
 import server/members
+import server/rules
 import server/saved_state
+import ./areas { DayEffort }
+import ./board { default_day }
 import ./routes/accounts
 import ./routes/buildings
 import ./routes/contractors
@@ -28,16 +31,30 @@ fn sign_in(request: http.SignInRequest) -> auth.SignIn<Text> {
   members.identify_caller(request, database.members())
 }
 
+// Cuts the open jobs to suit the length of a day, in a change for each district. It looks at them
+// all even if the setting is as it was, since the last start may have been stopped partway through.
+fn apply_day_effort(day: DayEffort) {
+  if database.state().board.day != day {
+    database.change(rules.no_caller(), (state, _) => state.board.day = day)
+  }
+
+  for district in database.state().board.open_districts() {
+    database.change(rules.no_caller(), (state, tx) => state.board.offer(edit tx, [], [district]))
+  }
+}
+
 fn main() {
   system.private_file_modes()  // so that this machine's other users can't read what it saves
   host = settings.host("HOST") else "127.0.0.1"
   port = settings.port("PORT") else 8080
+  day = settings.int("DAY_EFFORT", min: 1) else default_day
   http_config = http.Config { max_body: 65_536, staff_role: manager_role, logged_params: ["id"] }
 
   // Check the settings first, since opening the data may upgrade it, and that can't be undone.
   http_config.validate(host)
   with saved_state.Store = database.open() {
     members.add_admin_from_env("MANAGER_NAME", "MANAGER_PASSWORD", database, manager_role)
+    apply_day_effort(day)
     cores.each(config.core_count(port), _ => {
       http.serve(
         host,

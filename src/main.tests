@@ -373,3 +373,24 @@ test "a dismissed contractor loses their jobs and their login, and keeps their c
     expect meg.get("/contractors").int_at("contractors.0.credit_earned") == 5
   })
 }
+
+test "a new length of day cuts the open jobs again, and leaves the claimed ones" with scenarios {
+  with_server(() => {
+    meg = log_in("meg")
+    _ = upload(meg, [
+      house("a", -90, 0, 40),
+      house("b", -50, 0, 40),
+      house("c", 0, 0, 40),
+      house("d", 50, 0, 40),
+    ])
+    _ = claim_next(hire(meg, "ann"))
+
+    kill()
+    start(["DAY_EFFORT=79"])
+    expect listed_jobs(meg) == ["a+b", "c", "d"]
+
+    kill()
+    start(["DAY_EFFORT=80"])
+    expect listed_jobs(meg) == ["a+b", "c+d"]
+  })
+}
