@@ -1,6 +1,8 @@
 // These tests run the real server on a simulated network, disk and clock.
 import json
 import tasks
+import server/access_test { Customer }
+import server/request_search
 import server/scenarios { Reply, TestClient, anonymous, as_user, kill, start }
 
 const manager_settings: List<Text> = ["MANAGER_NAME=meg", "MANAGER_PASSWORD=meg password"]
@@ -393,4 +395,97 @@ test "a new length of day cuts the open jobs again, and leaves the claimed ones"
     start(["DAY_EFFORT=80"])
     expect listed_jobs(meg) == ["a+b", "c+d"]
   })
+}
+
+test "when a report races a take-back, the building is either paid for or on offer" with scenarios {
+  with_server(() => {
+    meg = log_in("meg")
+    ann = hire(meg, "ann")
+    _ = upload(meg, [house("a", 0, 0, 5), house("b", 10, 0, 7)])
+    job = claim_next(ann)
+    replies = simulate(only: [], () => tasks.map_index(3, i => {
+      if i == 0 { meg.post("/jobs/{job}/take-back", "") } else { finish(ann, job, ["a"]) }
+    }))
+
+    times_paid = replies.count(reply => reply.status() == 200)
+    expect times_paid <= 1 and ann.get("/me").int_at("credit_earned") == 5 * times_paid
+    expect listed_jobs(meg, "/jobs?only=open") == [if times_paid == 1 { "b" } else { "a+b" }]
+  })
+}
+
+// This runs many times, each with a different crash, power loss or disk fault.
+test "whatever fails, acknowledged work is kept and a retry doesn't do it twice" with scenarios {
+  set_time_limit(120s)
+  with_server(() => {
+    meg = log_in("meg")
+    ann = hire(meg, "ann")
+    _ = upload(meg, [house("a", 0, 0, 1), house("b", 10, 0, 2), house("c", 20, 0, 4)])
+    job = claim_next(ann)
+
+    (report, _) = simulate(() => finish_b_and_split(ann, job))
+    if report.end is :status(200) { expect ann.get("/me").int_at("credit_earned") == 2 }
+    expect listed_jobs(meg).join(" ") is "a+b+c" | "a+c" | "a c"
+
+    (again, split) = finish_b_and_split(ann, job)
+    expect again.status() == 200 and split.status() == 200
+    expect ann.get("/me").int_at("credit_earned") == 2
+    expect listed_jobs(ann, "/jobs?only=mine") == ["c"]
+      and listed_jobs(meg, "/jobs?only=open") == ["a"]
+  })
+}
+
+fn finish_b_and_split(contractor: TestClient, job_id: Str) -> (Reply, Reply) {
+  report = finish(contractor.with_header("idempotency-key", "report"), job_id, ["b"])
+  split =
+    contractor.with_header("idempotency-key", "split").post("/jobs/{job_id}/split", `{"keep":"c"}`)
+  (report, split)
+}
+
+// Takes one contractor through each kind of request, in a district of their own.
+fn set_up_contractor(name: Str) -> Customer {
+  meg = log_in("meg")
+  (contractor, spare) = (hire(meg, name), hire(meg, "{name}-spare"))
+  y = 2_048 * meg.get("/contractors").int_at("contractors.size")
+  _ = upload(meg, [0, 10, 20, 100, 200, 600, 1_100].map(x => house("lot-{x}-{y}", x, y, 15)))
+  whole = meg.get("/buildings/lot-0-{y}").text_at("job")
+  _ = claim_job(contractor, whole)
+  _ = finish(contractor, whole, ["lot-10-{y}"])
+  _ = contractor.post("/jobs/{whole}/split", `{}`)
+  _ = hand_back(contractor, claim_next(contractor))
+  _ = meg.post("/jobs/{claim_next(contractor)}/take-back", "")
+  _ = claim_next(spare)
+
+  same_password =
+    json.object().put("password", "{name} password").put("new_password", "{name} password").finish()
+  _ = contractor.post("/password", same_password)
+
+  dismissal = meg.new_request("POST", "/contractors/{spare.get("/me").text_at("id")}/dismiss", "")
+  Customer {
+    people: [log_in(name)],
+    staff: [meg],
+    staff_only: ["/buildings/*", "/contractors/*", "/coverage", "/jobs/:id/take-back"],
+    leavers: [(spare, dismissal)],
+  }
+}
+
+test "a contractor can't act on another's work, or use a manager's routes" with scenarios {
+  set_time_limit(5m)
+  access_test.run(with_server, set_up_contractor, [
+    :shared("GET /jobs"),
+    :shared("GET /jobs/:id"),
+    :shared("POST /claims"),
+  ])
+}
+
+// The test above can't try this, since an upload works only once.
+test "a contractor can't upload buildings" with scenarios {
+  with_server(() => {
+    ann = hire(log_in("meg"), "ann")
+    expect upload(ann, [house("a", 0, 0, 1_000_000)]).status() == 403
+  })
+}
+
+test "no sequence of requests breaks a rule or gets a 500" (seed: request_search.Seed)
+    with scenarios {
+  request_search.run(with_server, seed, set_up_contractor)
 }
