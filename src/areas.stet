@@ -32,6 +32,11 @@ pub fn Area.find_block_with(self, building: Str) -> Size? {
 
 pub spec fn Area.tally(self, what: Tally) -> Int { tally_of(@blocks, what) }
 
+// Whether it's a day's work at most, or else a single block, which can't be cut. It isn't empty.
+pub spec fn Area.fits(self, day: Int) -> Bool {
+  @blocks.size == 1 or (@blocks.size > 1 and @tally(:credit) <= day)
+}
+
 pub spec fn tally_of(blocks: [Block], what: Tally) -> Int { blocks.sum(block => block.tally(what)) }
 
 fn credit_of(blocks: [Block]) -> Int {
@@ -51,9 +56,7 @@ pub fn cut(square: Square, blocks: [Block], held: [Square], day: DayEffort) -> L
     every block in area.blocks { blocks.has(block) }
   }
 
-  claim every area in result {
-    area.blocks.size == 1 or (area.blocks.size > 1 and area.tally(:credit) <= day)
-  }
+  claim every area in result { area.fits(day) }
 
   claim terminates
   decreases square.size

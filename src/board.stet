@@ -223,6 +223,7 @@ pub fn Board.close(edit self, id: Str) -> Area {
 // Puts blocks on offer, and plans again both where they land and around the squares whose jobs have
 // just `changed`.
 pub fn Board.offer(edit self, edit tx: Tx, work: [Block], changed: [Square]) {
+  claim @is_replanned_from(old self)
   claim every what: Tally {
     @tally(what) == (old self).tally(what) + tally_of(work, what)
   }
@@ -236,6 +237,7 @@ pub fn Board.offer(edit self, edit tx: Tx, work: [Block], changed: [Square]) {
   }
 
   for done, arrival in arrivals {
+    invariant @is_replanned_from(old self)
     invariant every what: Tally {
       @tally(what) == (old self).tally(what) + arrivals[..done].sum(area => area.tally(what))
     }
@@ -248,6 +250,7 @@ pub fn Board.offer(edit self, edit tx: Tx, work: [Block], changed: [Square]) {
 // the same is left alone, and any other gets a new id, so nobody claims a job that has changed
 // since they looked.
 fn Board.plan(edit self, edit tx: Tx, district: Square, arriving: [Block]) {
+  claim @is_replanned_from(old self)
   claim every what: Tally {
     @tally(what) == (old self).tally(what) + tally_of(arriving, what)
   }
@@ -264,6 +267,7 @@ fn Board.plan(edit self, edit tx: Tx, district: Square, arriving: [Block]) {
 
   var planned = areas.cut(district, open, held, @day)
   for done, (id, job) in current {
+    invariant @is_replanned_from(old self)
     invariant every i in done..current.size {
       identical(@jobs.row(current[i].0), some(current[i].1))
     }
@@ -278,12 +282,23 @@ fn Board.plan(edit self, edit tx: Tx, district: Square, arriving: [Block]) {
   }
 
   for done, area in planned {
+    invariant @is_replanned_from(old self)
     invariant every what: Tally {
       @tally(what) + planned[done..].sum(it => it.tally(what))
         == (old self).tally(what) + tally_of(arriving, what)
     }
 
     @jobs.insert(tx.new_id(), Job { area })
+  }
+}
+
+// Every claimed job is as it was, and every new job is open, and is one block or at most a day's
+// work.
+pub spec fn Board.is_replanned_from(self, was: Board) -> Bool {
+  @day == was.day and every id: Text {
+    identical(@jobs.row(id), was.jobs.row(id))
+      or (was.jobs.row(id)?.holder is none
+        and if @jobs.row(id) is some(job) { job.holder is none and job.area.fits(@day) })
   }
 }
 

@@ -46,6 +46,16 @@ pub type UploadRefusal = id_taken(Size) | adjoins_claimed_job(Size)
 // Adds buildings to the survey, and puts them on offer. A refusal can come partway through, and
 // relies on the store to discard the change.
 pub fn State.upload(edit self, edit tx: Tx, buildings: [(Text, Building)]) {
+  claim if succeeds {
+    every what: Tally {
+      @board.tally(what)
+        == (old self).board.tally(what) + buildings.sum(((id, building)) => match what {
+          :credit => building.complexity
+          :building(counted) => Int(id == counted)
+        })
+    }
+  }
+
   var adjoining_jobs = Set<Text>()
   for index, (id, building) in buildings {
     if @survey.buildings.has(id) { fail UploadRefusal.id_taken(index) }
@@ -64,7 +74,13 @@ pub fn State.upload(edit self, edit tx: Tx, buildings: [(Text, Building)]) {
   })
 
   var closed = List<Square>()
+  spec uploaded = sites
   for job_id in adjoining_jobs {
+    invariant every what: Tally {
+      @board.tally(what) + sites.sum(site => site.tally(what))
+        == (old self).board.tally(what) + uploaded.sum(site => site.tally(what))
+    }
+
     area = @board.close(job_id)
     sites.append(area.sites())
     closed.push(area.square)
