@@ -197,7 +197,19 @@ pub fn Board.take_back(edit self, edit tx: Tx, id: Str) {
 pub fn Board.take_back_all(edit self, edit tx: Tx, contractor: Str) {
   claim every what: Tally { @tally(what) == (old self).tally(what) }
 
-  for id in @jobs.all_with_key(it => it.holder, contractor).keys() { @reopen(edit tx, id) }
+  // They're offered together, so that each district is planned only once.
+  var work = List<Block>(), closed = List<Square>()
+  for id in @jobs.all_with_key(it => it.holder, contractor).keys() {
+    invariant every what: Tally {
+      @tally(what) + tally_of(work, what) == (old self).tally(what)
+    }
+
+    area = @close(id)
+    work.extend(area.blocks)
+    closed.push(area.square)
+  }
+
+  @offer(edit tx, work, closed)
 }
 
 fn Board.reopen(edit self, edit tx: Tx, id: Str) {

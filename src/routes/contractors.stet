@@ -11,8 +11,13 @@ import ./views { PageSize }
 pub fn add_routes(edit router: http.Router<Text>) {
   router.read("GET /me", show_self)
   router.read("GET /contractors", list)
-  router.write("POST /contractors/:id/dismiss", dismiss)
   router.with(members.slow, group => group.write("POST /contractors", hire))
+
+  // The contractor may have claimed every job in the city.
+  router.with(
+    http.Options { cpu: 60s, memory: 2 << 30 },
+    group => group.write("POST /contractors/:id/dismiss", dismiss),
+  )
 }
 
 data ContractorView is Json {
