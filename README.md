@@ -1,3 +1,110 @@
 # Splitting City Modeling Areas
 
-An HTTP service that cuts a city into modeling jobs of about a day's work, for contractors to claim.
+An HTTP service that cuts a city into modeling jobs. A manager uploads building outlines with
+complexity scores. The service finds the walls that they share, and divides the map into nested
+squares of up to a day's work. Contractors claim squares near their earlier work, report the
+buildings that they finish, split hard squares and hand back the rest. Sparse leftovers rejoin, and
+the manager sees coverage and each contractor's credit.
+
+## Running it
+
+    stet build
+    MANAGER_NAME=meg MANAGER_PASSWORD='a long password' tmp/main
+
+| Setting | Meaning | Default |
+|-|-|-|
+| `MANAGER_NAME`, `MANAGER_PASSWORD` | Adds a manager, the first time that the name is used | |
+| `DAY_EFFORT` | The points of complexity in a day's work | 100 |
+| `HOST`, `PORT` | Where it listens | 127.0.0.1, 8080 |
+| `HOSTS` | The domain names that it answers to | |
+| `DATA` | The folder for its data | data |
+
+Then, in another shell:
+
+```sh
+field() { python3 -c "import json, sys; print(json.load(sys.stdin)['$1'])"; }
+log_in() { curl -s 127.0.0.1:8080/login --json "$1" | field token; }
+call() { curl -s -w '\n' -H "Authorization: Bearer $1" "127.0.0.1:8080$2" ${3:+--json "$3"}; }
+
+meg=$(log_in '{"name": "meg", "password": "a long password"}')
+call $meg /contractors '{"name": "ann", "password": "another password"}'
+call $meg /buildings '{"buildings": [
+  {"id": "bakery", "complexity": 20, "outline": [[0, 0], [10, 0], [10, 8], [0, 8]]},
+  {"id": "bank",   "complexity": 30, "outline": [[10, 0], [25, 0], [25, 8], [10, 8]]},
+  {"id": "church", "complexity": 45, "outline": [[70, 0], [90, 0], [90, 40], [70, 40]]}]}'
+
+ann=$(log_in '{"name": "ann", "password": "another password"}')
+job=$(call $ann /claims '{}' | field id)                          # all three buildings
+job=$(call $ann /jobs/$job/split '{"keep": "bank"}' | field id)   # the bank, and so the bakery too
+call $ann /jobs/$job/finish '{"buildings": ["bakery"]}'           # earns 20
+call $ann /jobs/$job/hand-back '{}'                               # the bank rejoins the church
+call $meg /jobs
+call $meg /coverage
+```
+
+## How jobs are made
+
+Unfinished buildings that are joined by shared walls form a *block*, and a job is made of whole
+blocks. The map is a grid of *districts*, 1,024 m on a side. A square with more than a day's work is
+cut into quarters, and each block goes to the quarter that its center is in. Whenever work is
+uploaded, split off or handed back, or a job is completed, the district's open work is cut again, so
+squares that now fit in one day come out as one job. Claimed jobs are left as they are.
+
+## Routes
+
+Bodies are JSON. Send the token from `/login` as `Authorization: Bearer TOKEN`. A write to jobs or
+buildings can be retried safely if it has an `Idempotency-Key` header.
+
+| Route | Who | Body | What it does |
+|-|-|-|-|
+| `POST /login` | anyone | `name`, `password` | Returns a `token` |
+| `POST /logout` | both | | Ends the session |
+| `POST /password` | both | `password`, `new_password` | Changes the password, and returns a new `token` |
+| `POST /buildings` | manager | `buildings` | Adds all of the buildings, or none |
+| `GET /buildings/:id` | manager | | A building, its walls, and its job or who finished it |
+| `GET /coverage` | manager | | Finished, claimed and open work, and each district's progress |
+| `POST /contractors` | manager | `name`, `password` | Adds a contractor |
+| `GET /contractors` | manager | | The credit that each contractor has earned |
+| `POST /contractors/:id/dismiss` | manager | | Shuts them out, and takes back their jobs |
+| `GET /me` | contractor | | Their own credit |
+| `GET /jobs` | both | | Lists the jobs, or `?only=open`, `claimed` or `mine` |
+| `GET /jobs/:id` | both | | A job, with its buildings' outlines |
+| `POST /claims` | contractor | `job`, optional | Claims that job, or else the nearest to their earlier work |
+| `POST /jobs/:id/finish` | its holder | `buildings` | Reports these ids as finished, and earns their credit |
+| `POST /jobs/:id/split` | its holder | `keep`, optional | Returns the part with that building, or else the nearest part. The rest goes on offer |
+| `POST /jobs/:id/hand-back` | its holder | | Puts what's left back on offer |
+| `POST /jobs/:id/take-back` | manager | | The same, for anyone's job |
+| `GET /healthz` | anyone | | Says that the server is up |
+
+An outline is a list of `[x, y]` corners, **in meters** on a flat map such as UTM, and not in degrees.
+It may have 1,000 corners and be 2 km wide. A complexity is a whole number from 1 to 1,000,000. One
+upload may have 5,000 buildings and 8 MiB, so send a city in several. Walls are found across uploads.
+
+Lists come in pages: pass `limit` (up to 200), and a page's `next` as `from`. An error looks like
+`{"error": "id_taken", "message": "…", "field": "buildings[3].id"}`.
+
+In a trial with 500,000 buildings, each upload of 5,000 took about 0.2 s, and a claim, split, report
+or hand-back a few milliseconds, in 170 MB of memory.
+
+## How sure it is
+
+**Proved,** for every call that returns, and taking the store's tables on trust:
+
+- Claiming, splitting, merging, handing back and taking back never lose a building or list it again,
+  and never change the total credit available. An upload adds just its own buildings and credit.
+- What a report earns is exactly the credit that it takes out of the jobs.
+- A job can be claimed just when it's open, and only its holder can report on it, split it or hand it
+  back.
+- Given a list of shared walls, grouping puts both sides of each in one block. Cutting or splitting a
+  square moves only whole blocks. Finding the walls is only tested.
+- Cutting a district again leaves each claimed job as it was, and each job that it makes is a single
+  block or at most a day's work.
+
+**Checked before every change is saved** (src/invariants.stet): each unfinished building is in exactly
+one job; the unfinished sides of each known wall are in the same job; available and earned credit add
+up to what was uploaded; a building is paid for once, in full, to its holder; and only its holder or
+a manager changes a claimed job.
+
+**Only tested:** telling from outlines which buildings share a wall; which square a block goes to;
+that sparse squares do rejoin; choosing the nearest job; the figures in replies; which role may call
+each route; and what survives races, crashes and disk faults.
