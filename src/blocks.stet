@@ -27,6 +27,17 @@ pub spec fn Site.tally(self, what: Tally) -> Int {
 
 pub spec fn Block.tally(self, what: Tally) -> Int { @sites.sum(site => site.tally(what)) }
 
+// Returns the sites that have these ids, and the rest.
+pub fn pick_out(sites: [Site], ids: [Text]) -> (List<Site>, List<Site>) {
+  claim every what: Tally {
+    result.0.sum(it => it.tally(what)) + result.1.sum(it => it.tally(what))
+      == sites.sum(it => it.tally(what))
+  }
+
+  wanted = Set.of(ids)
+  (sites.filter(site => wanted.has(site.id)), sites.filter(site => not wanted.has(site.id)))
+}
+
 pub fn walls_of(sites: [Site], survey: Survey) -> List<Wall> {
   var walls = List<Wall>()
   for site in sites {

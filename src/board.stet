@@ -138,8 +138,7 @@ pub fn Board.remove_finished(
     fail Refusal.not_in_job(index)
   }
 
-  reported = Set.of(buildings)
-  left = sites.filter(site => not reported.has(site.id))
+  (finished, left) = blocks.pick_out(sites, buildings)
   if left.is_empty() {
     _ = @close(id)
     @offer(edit tx, [], [job.area.square])
@@ -152,7 +151,7 @@ pub fn Board.remove_finished(
     @jobs.put(id, Job { area, holder: job.holder })
   }
 
-  sites.filter(site => reported.has(site.id))
+  finished
 }
 
 // Splits the caller's job, and returns the id of the part that they keep. That's the part with the
