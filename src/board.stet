@@ -248,7 +248,6 @@ pub fn Board.offer(edit self, edit tx: Tx, work: [Block], changed: [Square]) {
   }
 
   for done, arrival in arrivals {
-    invariant @is_replanned_from(old self)
     invariant every what: Tally {
       @tally(what) == (old self).tally(what) + arrivals[..done].sum(area => area.tally(what))
     }

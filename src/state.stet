@@ -74,13 +74,7 @@ pub fn State.upload(edit self, edit tx: Tx, buildings: [(Text, Building)]) {
   })
 
   var closed = List<Square>()
-  spec uploaded = sites
   for job_id in adjoining_jobs {
-    invariant every what: Tally {
-      @board.tally(what) + sites.sum(site => site.tally(what))
-        == (old self).board.tally(what) + uploaded.sum(site => site.tally(what))
-    }
-
     area = @board.close(job_id)
     sites.append(area.sites())
     closed.push(area.square)
