@@ -487,5 +487,6 @@ test "a contractor can't upload buildings" with scenarios {
 
 test "no sequence of requests breaks a rule or gets a 500" (seed: request_search.Seed)
     with scenarios {
+  set_time_limit(120s)
   request_search.run(with_server, seed, set_up_contractor)
 }
