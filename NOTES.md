@@ -1,23 +1,5 @@
 # Notes
 
-## Open questions
-
-- **How much is a day's work, and what does a building pay?** The spec gives no scale for
-  complexity. Here one point of complexity is one unit of effort and earns one credit, and the
-  operator sets how many points make a day.
-- **Does the manager check a model before it's paid?** The spec has no such step, so a contractor's
-  report is trusted, and it's final.
-- **Is "near their earlier work" a preference or a restriction?** Here it's a preference: the service
-  picks the nearest job, but a contractor may ask for any open one.
-- **How similar must jobs be?** Squares are cut into equal quarters, so a day is a ceiling and there's
-  no floor. In an evenly built trial city, the median job was 0.4 days, and four in five were between
-  0.1 and 0.9. A tighter spread would take jobs that aren't squares.
-- **What if a new building shares a wall with one in a claimed job?** It could join two contractors'
-  work, so the upload is refused, until that neighbor is finished or its job is handed or taken back.
-- **Should a split last?** Scores don't change when a square proves hard. So once the contractor's part
-  is finished or handed back, the parts that are still open rejoin if they fit in a day.
-- **Can an upload be corrected?** The spec doesn't ask for it, so a building can't be changed or removed.
-
 ## Rules that must always hold
 
 1. Every unfinished building is in exactly one job, however jobs are split and merged.
@@ -29,6 +11,15 @@
 
 ## Other rules
 
+- One point of complexity is one unit of effort, and earns one credit.
+- A contractor's report is trusted, and it's final.
+- Working near earlier work is a preference: a contractor may ask for any open job.
+- Squares are cut into equal quarters, so a day is a ceiling on a job, and there's no floor.
+- An upload that shares a wall with a building in a claimed job is refused, until that neighbor is
+  finished or its job is handed or taken back.
+- A split doesn't change scores. Once the contractor's part is finished or handed back, the parts
+  that are still open rejoin if they fit in a day.
+- An uploaded building can't be changed or removed.
 - Corners are rounded to the millimeter.
 - Two buildings share a wall if their edges coincide for any length, or stay within 2 cm for at least
   10 cm. Touching at a corner isn't enough.
