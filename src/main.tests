@@ -322,6 +322,41 @@ test "a terrace can be split only once a building in its middle is finished" wit
   })
 }
 
+// The JSON for a building of complexity 60. Two are more than a day's work, so only a shared wall
+// keeps them in one job.
+fn drawn(id: Str, outline: Str) -> Text {
+  `{"id":"` + id + `","complexity":60,"outline":` + outline + "}"
+}
+
+const plain_house = "[[0,0],[10,0],[10,10],[0,10]]"
+
+// Tries each building first, in one upload and in two.
+fn upload_pair(manager: TestClient, a: Str, b: Str) {
+  var buildings = [drawn("a", a), drawn("b", b)]
+  if each(false, true) { buildings.reverse() }
+  for batch in buildings.chunks(each(1, 2)) { expect upload(manager, batch).status() == 201 }
+}
+
+fn expect_one_contractor_gets_both(a: Str, b: Str) {
+  meg = log_in("meg")
+  upload_pair(meg, a, b)
+  expect meg.get("/buildings/a").json_at("shares_wall_with") == `["b"]`
+  expect meg.get("/buildings/b").json_at("shares_wall_with") == `["a"]`
+  expect listed_jobs(meg) == ["a+b"]
+
+  (ann, bob) = (hire(meg, "ann"), hire(meg, "bob"))
+  job = ann.post("/claims", `{}`)
+  expect job.int_at("credit") == 120 and job.int_at("block_count") == 1
+  split = ann.post("/jobs/{job.text_at("id")}/split", `{}`)
+  expect split.status() == 409 and split.text_at("error") == "indivisible"
+  second = bob.post("/claims", `{}`)
+  expect second.status() == 409 and second.text_at("error") == "no_open_job"
+}
+
+test "a tower goes with the house that it stands on" with scenarios {
+  with_server(() => expect_one_contractor_gets_both(plain_house, "[[5,0],[10,5],[5,10],[0,5]]"))
+}
+
 test "the manager sees coverage, and what each contractor has earned" with scenarios {
   with_server(() => {
     meg = log_in("meg")
