@@ -38,10 +38,10 @@ pub fn Outline.new(take corners: List<Point>) -> Outline {
 pub fn Outline.shares_wall(self, other: Outline) -> Bool {
   if not @bounds.is_near(other.bounds, wall_gap) { return false }
 
-  their_edges = other.edges_near(@bounds)
-  @edges_near(other.bounds).any(mine => their_edges.any(theirs => mine.joins(theirs)))
-    or @corners.any(corner => other.encloses(corner))
-    or other.corners.any(corner => @encloses(corner))
+  (my_edges, their_edges) = (@edges_near(other.bounds), other.edges_near(@bounds))
+  my_edges.any(mine => their_edges.any(theirs => mine.joins(theirs)))
+    or my_edges.any(edge => other.encloses_part_of(edge))
+    or their_edges.any(edge => @encloses_part_of(edge))
 }
 
 fn Outline.edge(self, index: Size) -> Edge {
@@ -54,21 +54,36 @@ fn Outline.edges_near(self, bounds: Bounds) -> List<Edge> {
     .filter(edge => edge.bounds().is_near(bounds, wall_gap))
 }
 
-// Whether the point is inside, and not on an edge. It is if a ray going east from it crosses an odd
-// number of edges.
-fn Outline.encloses(self, point: Point) -> Bool {
-  spot = Bounds { low: point, high: point }
-  if not @bounds.is_near(spot, 0) { return false }
+// For an edge that crosses none of this outline's. It can then go in or out only at a corner, so
+// each piece between the corners that it passes is wholly inside, or not at all.
+fn Outline.encloses_part_of(self, edge: Edge) -> Bool {
+  var stops = @corners.filter(corner => edge.has(corner))
+  stops.sort_by(stop => edge.start.squared_distance(stop))
 
+  var from = edge.start
+  for stop in stops {
+    if @encloses_midpoint(from, stop) { return true }
+    from = stop
+  }
+
+  @encloses_midpoint(from, edge.end)
+}
+
+// Whether the point halfway between these is inside, and not on an edge. It is if a ray going east
+// from it crosses an odd number of edges.
+fn Outline.encloses_midpoint(self, a: Point, b: Point) -> Bool {
+  (x, y) = (a.x + b.x, a.y + b.y)  // These are doubled, to keep them whole.
   var is_inside = false
   for index in 0..@corners.size {
     edge = @edge(index)
-    side = edge.side_of(point)
-    if side == 0 and edge.bounds().is_near(spot, 0) { return false }
+    Bounds { low, high } = edge.bounds()
+    if y < 2 * low.y or y > 2 * high.y { continue }
 
-    passes_northward = edge.start.y <= point.y < edge.end.y and side > 0
-    passes_southward = edge.end.y <= point.y < edge.start.y and side < 0
-    if passes_northward or passes_southward { is_inside = not is_inside }
+    side = edge.side_of(a) + edge.side_of(b)
+    if side == 0 and 2 * low.x <= x <= 2 * high.x { return false }
+
+    is_to_the_east = if edge.start.y < edge.end.y { side > 0 } else { side < 0 }
+    if is_to_the_east and y < 2 * high.y { is_inside = not is_inside }
   }
 
   is_inside
@@ -81,6 +96,10 @@ fn Edge.bounds(self) -> Bounds { Bounds.around([@start, @end]) }
 // The point's distance from the edge's line, times the edge's length. It's positive on the left.
 fn Edge.side_of(self, point: Point) -> i128 {
   i128(@end.x - @start.x) * (point.y - @start.y) - i128(@end.y - @start.y) * (point.x - @start.x)
+}
+
+fn Edge.has(self, point: Point) -> Bool {
+  @bounds().is_near(Bounds { low: point, high: point }, 0) and @side_of(point) == 0
 }
 
 fn Edge.joins(self, other: Edge) -> Bool {
