@@ -357,6 +357,48 @@ test "a tower goes with the house that it stands on" with scenarios {
   with_server(() => expect_one_contractor_gets_both(plain_house, "[[5,0],[10,5],[5,10],[0,5]]"))
 }
 
+const askew_neighbor = "[[10,0],[20,0],[20,10],[10.03,10]]"
+
+test "houses go together if just part of a wall is within 2 cm" with scenarios {
+  neighbor = each(askew_neighbor, "[[10.01,0],[20,0],[20,10],[10.04,10]]")
+  with_server(() => expect_one_contractor_gets_both(plain_house, neighbor))
+}
+
+test "houses go together if their wall is drawn with a corner every 5 cm" with scenarios {
+  heights = List.filled_by(201, i => F64(i) / 20.0)
+  west = "[[0,0]," + heights.map(y => "[10,{y}]").join(",") + ",[0,10]]"
+  east = "[[20,0],[20,10]," + heights.reversed().map(y => "[10.01,{y}]").join(",") + "]"
+  with_server(() => expect_one_contractor_gets_both(west, east))
+}
+
+test "houses are separate jobs if they're 3 cm apart, or come close only at corners"
+    with scenarios {
+  neighbor =
+    each("[[10.03,0],[20,0],[20,10],[10.05,10]]", "[[10.01,2],[13,5],[10.01,8],[20,10],[20,0]]")
+  with_server(() => {
+    meg = log_in("meg")
+    upload_pair(meg, plain_house, neighbor)
+    for id in ["a", "b"] {
+      expect meg.get("/buildings/{id}").json_at("shares_wall_with") == "[]"
+    }
+
+    expect listed_jobs(meg) == ["a", "b"]
+    for i in 0..2 { expect meg.get("/jobs").int_at("jobs.{i}.credit") == 60 }
+  })
+}
+
+test "an upload is refused if just part of its wall is within 2 cm of a claimed house"
+    with scenarios {
+  with_server(() => {
+    meg = log_in("meg")
+    _ = upload(meg, [drawn("a", plain_house)])
+    _ = claim_next(hire(meg, "ann"))
+    reply = upload(meg, [drawn("b", askew_neighbor)])
+    expect reply.status() == 409 and reply.text_at("error") == "adjoins_claimed_job"
+    expect meg.get("/coverage").json_at("total") == `{"buildings":1,"credit":60}`
+  })
+}
+
 test "the manager sees coverage, and what each contractor has earned" with scenarios {
   with_server(() => {
     meg = log_in("meg")
