@@ -1,3 +1,4 @@
+import math { tau }
 import random { Rng }
 import ./geometry { map_reach }
 
@@ -122,6 +123,9 @@ fn share_more_than_a_point(a: Triangle, b: Triangle) -> Bool {
   not are_parted(a, b, 0) or common.any(point => point != common[0])
 }
 
+// It's coarse, so that one shape's corners often fall on another's edges and corners.
+const grid: List<Corner> = List.filled_by(25, i => (i % 5, i / 5))
+
 // A shape of three to five of these points, which needn't be convex.
 fn random_shape(edit rng: Rng, points: [Corner]) -> List<Corner> {
   loop {
@@ -147,9 +151,6 @@ fn redrawn(edit rng: Rng, shape: [Corner]) -> Outline {
 
 test "shapes with any ground or length of edge in common are joined" (seed: u64) {
   var rng = random.new(seed)
-
-  // The grid is coarse, so that corners often fall on the other shape's edges and corners.
-  grid: List<Corner> = List.filled_by(25, i => (i % 5, i / 5))
   for _ in 0..30 {
     first = random_shape(edit rng, grid)
     covered = grid.filter(point => fan(first).any(triangle => covers(triangle, point)))
@@ -160,5 +161,169 @@ test "shapes with any ground or length of edge in common are joined" (seed: u64)
     } else if fan(first).all(one => fan(second).all(other => are_parted(one, other, 1))) {
       expect not are_joined(a, b)
     }
+  }
+}
+
+// A ragged line that goes north, with corners from a few millimeters to 20 cm apart.
+fn ragged_line(edit rng: Rng, length: Int) -> List<Corner> {
+  (step, sway) = ([8, 25, 60, 200][rng.below(4)], [0, 4, 15, 60][rng.below(4)])
+  var line: List<Corner> = [(0, 0)]
+  while line.last() is some((x, y)) and y < length {
+    line.push((x + rng.between(-sway, sway), y + rng.between(2, step)))
+  }
+
+  line
+}
+
+// Closes a front that goes north with a back wall, at this x. The result goes counterclockwise,
+// from the back.
+fn building_behind(front: [Corner], back: Int) -> List<Corner> {
+  var shape: List<Corner> = [(back, front[0].1)]
+  shape.extend(front)
+  shape.push((back, front[front.size - 1].1))
+  if back > front[0].0 { shape.reverse() }
+  shape
+}
+
+// Two small buildings on either side of a ragged line. They don't touch, and their gap varies.
+fn ragged_pair(edit rng: Rng) -> (List<Corner>, List<Corner>) {
+  line = ragged_line(edit rng, rng.between(40, 160))
+  setback = rng.between(2, 30)
+  west = line.map(((x, y)) => (x - rng.between(1, setback), y))
+  east = line.map(((x, y)) => (x + rng.between(1, setback), y))
+  xs = line.map(((x, _)) => x).sorted()
+  (west_start, east_end) = (rng.below(line.size / 2), line.size - rng.below(line.size / 2))
+  (
+    building_behind(west[west_start..], xs[0] - 60),
+    building_behind(east[..east_end], xs[xs.size - 1] + 60),
+  )
+}
+
+test "a wall that's traced twice, up to 2 cm apart, is shared however ragged it is" (seed: u64) {
+  var rng = random.new(seed)
+  for _ in 0..10 {
+    // A slanted end can lose 2 cm to the shift.
+    line = ragged_line(edit rng, 140)
+    shift = rng.between(0, 20)
+    west = building_behind(line, -10_000)
+    east = building_behind(line.map(((x, y)) => (x + shift, y)), 10_000)
+    expect are_joined(redrawn(edit rng, west), redrawn(edit rng, east))
+  }
+}
+
+// The same shape, with up to 20 more corners exactly on each edge.
+fn with_more_corners(edit rng: Rng, shape: [Corner]) -> List<Corner> {
+  var corners = List<Corner>()
+  for i, (x, y) in shape {
+    next = shape[(i + 1) % shape.size]
+    (east, north) = (next.0 - x, next.1 - y)
+    steps = east.gcd(north)
+    corners.push((x, y))
+    for step in List.filled_by(rng.below(21), _ => rng.below(steps)).sorted() {
+      corners.push((x + east / steps * step, y + north / steps * step))
+    }
+  }
+
+  corners
+}
+
+test "more corners on the same edges never change whether a wall is shared" (seed: u64) {
+  var rng = random.new(seed)
+  for _ in 0..10 {
+    (a, b) = if rng.chance(0.5) {
+      ragged_pair(edit rng)
+    } else {
+      (in_meters(random_shape(edit rng, grid)), in_meters(random_shape(edit rng, grid)))
+    }
+
+    (busy_a, busy_b) = (with_more_corners(edit rng, a), with_more_corners(edit rng, b))
+    expect are_joined(redrawn(edit rng, busy_a), redrawn(edit rng, busy_b))
+      == are_joined(polygon(a), polygon(b))
+  }
+}
+
+// A plain model of a stretch. It paces around an outline a millimeter at a time, and at each step
+// measures the gap and looks straight out. Its `benefit` of the doubt is 0.5 mm to be sure of
+// finding too much, or -0.5 mm to be sure of finding too little.
+type Spot = (F64, F64)
+
+fn sides(shape: [Corner]) -> List<(Spot, Spot)> {
+  spots = shape.map(((x, y)) => (F64(x), F64(y)))
+  List.filled_by(spots.size, i => (spots[i], spots[(i + 1) % spots.size]))
+}
+
+fn heading(from: Spot, to: Spot) -> F64 { (to.1 - from.1).atan2(to.0 - from.0) }
+
+fn moved(spot: Spot, angle: F64, length: F64) -> Spot {
+  (spot.0 + length * angle.cos(), spot.1 + length * angle.sin())
+}
+
+fn distance_to_side(spot: Spot, a: Spot, b: Spot) -> F64 {
+  (x, y, east, north) = (spot.0 - a.0, spot.1 - a.1, b.0 - a.0, b.1 - a.1)
+  nearest = ((x * east + y * north) / (east * east + north * north)).clamp(0.0, 1.0)
+  (x - nearest * east).hypot(y - nearest * north)
+}
+
+fn is_left_of(spot: Spot, a: Spot, b: Spot) -> Bool {
+  (b.0 - a.0) * (spot.1 - a.1) > (b.1 - a.1) * (spot.0 - a.0)
+}
+
+// Each place where the pacer stands, and the way that they look. They turn on the spot at a corner
+// that juts out.
+fn paces(shape: [Corner]) -> List<(Spot, F64)> {
+  walls = sides(shape)
+  var all = List<(Spot, F64)>()
+  for i, (from, to) in walls {
+    (ahead, length) = (heading(from, to), (to.0 - from.0).hypot(to.1 - from.1))
+    outward = ahead - tau / 4.0
+    var walked = 0.0
+    while walked < length {
+      all.push((moved(from, ahead, walked), outward))
+      walked += 1.0
+    }
+
+    all.push((to, outward))
+    bend = (heading(to, walls[(i + 1) % walls.size].1) - ahead).floor_mod(tau)
+    if bend < tau / 2.0 {
+      for step in 1..=64 { all.push((to, outward + bend * F64(step) / 64.0)) }
+    }
+  }
+
+  all
+}
+
+fn paced_stretch(shape: [Corner], other: [Corner], benefit: F64) -> F64 {
+  theirs = sides(other)
+  var longest = 0.0, stretch: F64? = none, previous: Spot = (0.0, 0.0)
+  for (eye, angle) in paces(shape) {
+    stretch = stretch.map(length => length + (eye.0 - previous.0).hypot(eye.1 - previous.1))
+    previous = eye
+    close = theirs.filter(((a, b)) => distance_to_side(eye, a, b) <= 20.0 + benefit)
+    if close.is_empty() { stretch = none }
+
+    tip = moved(eye, angle, 20.0 + benefit)
+    is_facing = close.any(((a, b)) => {
+      (is_left_of(a, eye, tip) != is_left_of(b, eye, tip)
+          and is_left_of(eye, a, b) != is_left_of(tip, a, b))
+        or min(distance_to_side(a, eye, tip), distance_to_side(tip, a, b)) <= benefit
+    })
+
+    if is_facing {
+      length = stretch else 0.0
+      stretch = length
+      longest = max(longest, length)
+    }
+  }
+
+  longest
+}
+
+test "ragged neighbors are joined just if pacing around one finds a stretch of 10 cm" (seed: u64) {
+  var rng = random.new(seed)
+  (a, b) = ragged_pair(edit rng)
+  if are_joined(redrawn(edit rng, a), redrawn(edit rng, b)) {
+    expect max(paced_stretch(a, b, 0.5), paced_stretch(b, a, 0.5)) >= 99.0
+  } else {
+    expect max(paced_stretch(a, b, -0.5), paced_stretch(b, a, -0.5)) < 100.0
   }
 }
