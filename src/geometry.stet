@@ -1,5 +1,5 @@
-// Points and rectangles on a flat map. They're in whole millimeters, so every test on them is
-// exact.
+// Points, rectangles and edges on a flat map. They're in whole millimeters, so every test on them
+// is exact.
 
 pub const meter = 1_000
 
@@ -41,4 +41,44 @@ pub fn Bounds.longer_side(self) -> Int { max(@high.x - @low.x, @high.y - @low.y)
 pub fn Bounds.is_near(self, other: Bounds, gap: Int) -> Bool {
   max(@low.x - other.high.x, other.low.x - @high.x) <= gap
     and max(@low.y - other.high.y, other.low.y - @high.y) <= gap
+}
+
+pub data Edge { start: Point, end: Point }
+
+pub fn Edge.bounds(self) -> Bounds { Bounds.around([@start, @end]) }
+
+// The point's distance from the edge's line, times the edge's length. It's positive on the left.
+pub fn Edge.side_of(self, point: Point) -> i128 {
+  i128(@end.x - @start.x) * (point.y - @start.y) - i128(@end.y - @start.y) * (point.x - @start.x)
+}
+
+// How far the point is ahead of the edge's start, times the edge's length.
+pub fn Edge.progress_of(self, point: Point) -> i128 {
+  i128(@end.x - @start.x) * (point.x - @start.x) + i128(@end.y - @start.y) * (point.y - @start.y)
+}
+
+pub fn Edge.has(self, point: Point) -> Bool {
+  @bounds().is_near(Bounds { low: point, high: point }, 0) and @side_of(point) == 0
+}
+
+// Whether the point is straight ahead, past the edge's end.
+pub fn Edge.heads_on_to(self, point: Point) -> Bool {
+  @side_of(point) == 0 and @progress_of(point) > @progress_of(@end)
+}
+
+// It isn't enough for an end of one to touch the other.
+pub fn Edge.crosses_or_coincides_with(self, other: Edge) -> Bool {
+  if not @bounds().is_near(other.bounds(), 0) { return false }
+
+  if @side_of(other.start) == 0 and @side_of(other.end) == 0 {
+    (first, second) = (@progress_of(other.start), @progress_of(other.end))
+    return max(first, second) > 0 and min(first, second) < @progress_of(@end)
+  }
+
+  @separates_ends_of(other) and other.separates_ends_of(self)
+}
+
+fn Edge.separates_ends_of(self, other: Edge) -> Bool {
+  (first, second) = (@side_of(other.start), @side_of(other.end))
+  min(first, second) < 0 < max(first, second)
 }

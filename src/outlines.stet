@@ -1,16 +1,10 @@
 // A building's outline, and the test of whether two buildings share a wall.
 import server/store
-import ./geometry { Bounds, Point, meter }
+import ./geometry { Bounds, Edge, Point, meter }
+import ./stretches { runs_beside, wall_gap }
 
 pub const max_corners = 1_000
 pub const max_width = 2_000 * meter
-
-// Rounding moves a corner off the slanted wall that it stands on, so edges this close count as one
-// wall...
-pub const wall_gap = 20
-
-// ...if they stay that close for this long. Otherwise they only meet at a corner.
-const shortest_inexact_wall = 100
 
 // A polygon, whose last corner is joined to its first.
 pub type Outline { pub readonly corners: List<Point>, pub readonly bounds: Bounds }
@@ -38,20 +32,30 @@ pub fn Outline.new(take corners: List<Point>) -> Outline {
 pub fn Outline.shares_wall(self, other: Outline) -> Bool {
   if not @bounds.is_near(other.bounds, wall_gap) { return false }
 
-  (my_edges, their_edges) = (@edges_near(other.bounds), other.edges_near(@bounds))
-  my_edges.any(mine => their_edges.any(theirs => mine.joins(theirs)))
-    or my_edges.any(edge => other.encloses_part_of(edge))
-    or their_edges.any(edge => @encloses_part_of(edge))
+  (mine, theirs) = (@walls(), other.walls())
+  my_nearby = mine.filter(wall => wall.bounds().is_near(other.bounds, wall_gap))
+  their_nearby = theirs.filter(wall => wall.bounds().is_near(@bounds, wall_gap))
+  my_nearby.any(a => their_nearby.any(b => a.crosses_or_coincides_with(b)))
+    or runs_beside(mine, their_nearby)
+    or runs_beside(theirs, my_nearby)
+    or my_nearby.any(wall => other.encloses_part_of(wall))
+    or their_nearby.any(wall => @encloses_part_of(wall))
 }
 
 fn Outline.edge(self, index: Size) -> Edge {
   Edge { start: @corners[index], end: @corners[(index + 1) % @corners.size] }
 }
 
-fn Outline.edges_near(self, bounds: Bounds) -> List<Edge> {
-  List
-    .filled_by(@corners.size, index => @edge(index))
-    .filter(edge => edge.bounds().is_near(bounds, wall_gap))
+// The edges from each bend to the next. Corners that are drawn along the way make no difference.
+fn Outline.walls(self) -> List<Edge> {
+  var bends = List<Point>(), arriving = @edge(@corners.size - 1)
+  for index in 0..@corners.size {
+    leaving = @edge(index)
+    if not arriving.heads_on_to(leaving.end) { bends.push(leaving.start) }
+    arriving = leaving
+  }
+
+  List.filled_by(bends.size, i => Edge { start: bends[i], end: bends[(i + 1) % bends.size] })
 }
 
 // For an edge that crosses none of this outline's. It can then go in or out only at a corner, so
@@ -87,49 +91,4 @@ fn Outline.encloses_midpoint(self, a: Point, b: Point) -> Bool {
   }
 
   is_inside
-}
-
-data Edge { start: Point, end: Point }
-
-fn Edge.bounds(self) -> Bounds { Bounds.around([@start, @end]) }
-
-// The point's distance from the edge's line, times the edge's length. It's positive on the left.
-fn Edge.side_of(self, point: Point) -> i128 {
-  i128(@end.x - @start.x) * (point.y - @start.y) - i128(@end.y - @start.y) * (point.x - @start.x)
-}
-
-fn Edge.has(self, point: Point) -> Bool {
-  @bounds().is_near(Bounds { low: point, high: point }, 0) and @side_of(point) == 0
-}
-
-fn Edge.joins(self, other: Edge) -> Bool {
-  if not @bounds().is_near(other.bounds(), wall_gap) { return false }
-
-  @runs_along(other, gap: 0, length: 1)
-    or @runs_along(other, gap: wall_gap, length: shortest_inexact_wall)
-    or (@separates_ends_of(other) and other.separates_ends_of(self))
-}
-
-fn Edge.separates_ends_of(self, other: Edge) -> Bool {
-  (first, second) = (@side_of(other.start), @side_of(other.end))
-  min(first, second) < 0 < max(first, second)
-}
-
-// A stretch that two edges have in common begins and ends at ends of theirs. So this looks for two
-// ends that are each within `gap` of the other edge, and at least `length` apart.
-fn Edge.runs_along(self, other: Edge, gap: Int, length: Int) -> Bool {
-  contacts = [@start, @end].filter(point => other.is_near(point, gap))
-    + [other.start, other.end].filter(point => @is_near(point, gap))
-  contacts.any(a => contacts.any(b => a.squared_distance(b) >= length * length))
-}
-
-fn Edge.is_near(self, point: Point, gap: Int) -> Bool {
-  squared_length = @start.squared_distance(@end)
-  along =
-    i128(@end.x - @start.x) * (point.x - @start.x) + i128(@end.y - @start.y) * (point.y - @start.y)
-  if along <= 0 { return point.squared_distance(@start) <= gap * gap }
-  if along >= squared_length { return point.squared_distance(@end) <= gap * gap }
-
-  side = @side_of(point)
-  side * side <= squared_length * gap * gap
 }

@@ -31,6 +31,48 @@ test "a gap of up to 2 cm is closed, if it's at least 10 cm long" {
   expect not are_joined(house(), rectangle(10_001, 9_901, 10_000, 10_000))
 }
 
+test "a stretch can end in the middle of a wall" {
+  // The gap widens by 1 mm in 10 cm, or a little faster.
+  widening = [(10_019, 0), (20_000, 0)]
+  expect are_joined(house(), polygon(widening + [(10_029, 1_000)]))
+  expect not are_joined(house(), polygon(widening + [(10_029, 990)]))
+}
+
+test "the limits of 2 cm and 10 cm are exact on a slanted wall" {
+  // Each step is 5 mm.
+  fixed = turned_rectangle(0, 0, 2_000, 2_000, 4, 3)
+  expect are_joined(fixed, turned_rectangle(2_004, 1_980, 2_000, 2_000, 4, 3))
+  expect not are_joined(fixed, turned_rectangle(2_004, 1_981, 2_000, 2_000, 4, 3))
+  expect not are_joined(fixed, turned_rectangle(2_005, 0, 2_000, 2_000, 4, 3))
+}
+
+test "a stretch goes on around a corner, even the outline's first" {
+  // The stretch is 2 mm longer on the outside of the bend.
+  (reach, is_shared) = each((48, true), (47, false))
+  nook = [(-1, -1), (-1, 50), (-900, 50), (-900, -900), (reach, -900), (reach, -1)]
+  expect are_joined(house(), polygon(nook)) == is_shared
+}
+
+test "stretches with a break between them don't add up" {
+  front = [(10_010, 0), (10_010, 90), (10_030, 90), (10_030, 140), (10_010, 140), (10_010, 230)]
+  expect not are_joined(house(), polygon(building_behind(front, 20_000)))
+}
+
+test "the back of a thin building doesn't face its neighbor" {
+  (y, is_shared) = each((9_900, true), (9_901, false))
+  wedge = polygon([(10_001, y), (10_501, 20_000), (10_001, 20_000)])
+  expect are_joined(house(), wedge) == is_shared
+  expect are_joined(house(), rectangle(10_001, 5_000, 5, 10_000 - y)) == is_shared
+}
+
+test "outlines that cross themselves can share a wall on either loop" {
+  // The loops that face each other are the smaller ones, which go the other way around.
+  west = polygon([(0, 0), (0, 1_000), (-9_000, -3_000), (-9_000, 4_000)])
+  (gap, is_shared) = each((20, true), (21, false))
+  east = polygon([(gap, 0), (gap, 1_000), (9_000, -3_000), (9_000, 4_000)])
+  expect are_joined(west, east) == is_shared
+}
+
 test "a slanted wall is shared although its corners were rounded" {
   wedge = polygon([(0, 0), (30_000, 10_000), (0, 10_000)])
   expect are_joined(wedge, polygon([(10_000, 3_333), (20_000, 6_666), (20_000, 0)]))

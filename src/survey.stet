@@ -1,8 +1,9 @@
 // What managers have uploaded: the buildings, and the walls that they share. It only ever grows.
 import server/store
 import ./geometry { Bounds, Point, meter }
-import ./outlines { Outline, wall_gap }
+import ./outlines { Outline }
 import ./squares { Square, district_of }
+import ./stretches { wall_gap }
 
 // An id has to fit in a URL's path.
 pub type BuildingId = Text

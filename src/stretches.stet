@@ -1,0 +1,211 @@
+// Finds where one outline stays close to another for long enough to share a wall with it.
+//
+// A point of an outline is *close* if it's within 2 cm of the other outline. It's *facing* if the
+// other is within 2 cm straight out from it. A *stretch* goes along the outline from one facing
+// point to another, and is close all the way.
+//
+// A stretch can end between millimeters, so it's measured in floating point.
+import ./geometry { Edge, Point }
+
+// Surveyed corners are a little off, so walls this close count as one...
+pub const wall_gap = 20
+
+// ...if they stay that close for this long. Otherwise they only meet at a corner.
+const shortest_stretch = 100.0
+
+const gap = F64(wall_gap)
+
+// Limits are eased by a nanometer, so that rounding can't fail what's exactly on one.
+const slack = 1e-6
+
+// Whether an outline has a long enough stretch beside these walls of another. `walls` has all of
+// its own, in order.
+pub fn runs_beside(walls: [Edge], others: [Edge]) -> Bool {
+  close = spans_around(walls, others, (wall, _, other) => close_parts(wall, other))
+    .filter(span => is_long_enough(span.length()))
+  if close.is_empty() { return false }
+
+  // Where an outline crosses itself, its outside changes sides.
+  is_counterclockwise = walls.sum(wall => wall.side_of(walls[0].start)) > 0
+  outside = if is_counterclockwise { Side.right } else { Side.left }
+  Side.all.any(side => {
+    facing =
+      spans_around(walls, others, (wall, next, other) => facing_parts(wall, next, other, side))
+    close.any(span => is_long_enough(stretch_in(span, facing, walls.sum(length_of))))
+      and (side == outside or meets_itself(walls))
+  })
+}
+
+fn is_long_enough(length: F64) -> Bool { length >= shortest_stretch - slack }
+
+fn meets_itself(walls: [Edge]) -> Bool {
+  for i, wall in walls {
+    for j, other in walls {
+      if i != j and wall.crosses_or_coincides_with(other) { return true }
+    }
+
+    if walls.count(other => other.has(wall.start)) > 2 { return true }
+  }
+
+  false
+}
+
+// The length from the first facing point of a close span to its last.
+fn stretch_in(close: Span, facing: [Span], perimeter: F64) -> F64 {
+  inside = facing.filter(span => span.meets(close))
+  if inside.is_empty() { return 0.0 }
+  if close.length() <= perimeter { return inside[inside.size - 1].to - inside[0].from }
+
+  // All of the outline is close, so the stretch ends on either side of its longest blind part.
+  var blind = 0.0
+  for i in 1..inside.size { blind = max(blind, inside[i].from - inside[i - 1].to) }
+  perimeter - blind
+}
+
+// Gathers parts of each wall into unbroken spans, by their distance along the outline. It goes
+// around twice, so that the first corner doesn't break one. `parts` is given a wall, the next one,
+// and one of `others`.
+fn spans_around(
+  walls: [Edge],
+  others: [Edge],
+  parts: fn(Edge, Edge, Edge) -> [Span?; 2],
+) -> List<Span> {
+  var spans = List<Span>(), walked = 0.0
+  for index, wall in walls {
+    (next, bounds) = (walls[(index + 1) % walls.size], wall.bounds())
+    for other in others {
+      if not bounds.is_near(other.bounds(), wall_gap) { continue }
+      for part in parts(wall, next, other) {
+        if part is some(span) { spans.push(span.moved(walked)) }
+      }
+    }
+
+    walked += length_of(wall)
+  }
+
+  lap = merged(spans)
+  merged(lap + lap.map(span => span.moved(walked)))
+}
+
+// What's close to the other wall's side, and to its start. Its end is the start of another.
+fn close_parts(wall: Edge, other: Edge) -> [Span?; 2] {
+  [part_beside(wall, other, -gap, gap), part_near(wall, other.start)]
+}
+
+table Side | sign: Int {
+  left     | 1
+  right    | -1
+}
+
+// What faces the other wall, if the outside is on this side: part of the wall, and its last corner.
+fn facing_parts(wall: Edge, next: Edge, other: Edge, side: Side) -> [Span?; 2] {
+  outward = F64(side.sign) * gap
+  opposite = part_beside(other, wall, min(outward, 0.0), max(outward, 0.0)).map(seen => {
+    (first, last) = (ahead(other, wall).at(seen.from), ahead(other, wall).at(seen.to))
+    Span { from: min(first, last), to: max(first, last) }
+  })
+
+  juts_out = wall.side_of(next.end) * side.sign <= 0
+  if not juts_out or part_off_corner(other, wall, next) is none { return [opposite, none] }
+  [opposite, Span { from: length_of(wall), to: length_of(wall) }]
+}
+
+// The part of an edge that's level with a wall, and between these distances to its left.
+fn part_beside(edge: Edge, wall: Edge, low: F64, high: F64) -> Span? {
+  level = try ahead(edge, wall).between(0.0, length_of(wall))
+  level.common(try leftward(edge, wall).between(low, high))
+}
+
+// The part of an edge that's close to a point.
+fn part_near(edge: Edge, point: Point) -> Span? {
+  (middle, away) = (distance_ahead(point, edge), distance_left(point, edge))
+  radius = gap + slack
+  if away.abs() > radius { return none }
+
+  half = (radius * radius - away * away).sqrt()
+  Span { from: middle - half, to: middle + half }.common(Span { from: 0.0, to: length_of(edge) })
+}
+
+// The part of an edge that a jutting corner faces. That's the wedge between what its walls face.
+fn part_off_corner(edge: Edge, arriving: Edge, leaving: Edge) -> Span? {
+  near = try part_near(edge, arriving.end)
+  past = try ahead(edge, arriving).between(length_of(arriving), F64.infinity())
+  before = try ahead(edge, leaving).between(-F64.infinity(), 0.0)
+  near.common(try past.common(before))
+}
+
+fn length_of(edge: Edge) -> F64 { F64(Int(edge.start.squared_distance(edge.end))).sqrt() }
+
+fn distance_ahead(point: Point, wall: Edge) -> F64 {
+  F64(Int(wall.progress_of(point))) / length_of(wall)
+}
+
+fn distance_left(point: Point, wall: Edge) -> F64 {
+  F64(Int(wall.side_of(point))) / length_of(wall)
+}
+
+// A distance that changes steadily from one end of an edge to the other.
+data Ramp { first: F64, last: F64, length: F64 }
+
+// How far an edge is ahead of a wall's start.
+fn ahead(edge: Edge, wall: Edge) -> Ramp {
+  Ramp {
+    first: distance_ahead(edge.start, wall),
+    last: distance_ahead(edge.end, wall),
+    length: length_of(edge),
+  }
+}
+
+// How far an edge is to the left of a wall's line.
+fn leftward(edge: Edge, wall: Edge) -> Ramp {
+  Ramp {
+    first: distance_left(edge.start, wall),
+    last: distance_left(edge.end, wall),
+    length: length_of(edge),
+  }
+}
+
+fn Ramp.at(self, position: F64) -> F64 { @first + (@last - @first) * position / @length }
+
+// The part of the edge where the distance is within these limits.
+fn Ramp.between(self, low: F64, high: F64) -> Span? {
+  (least, most) = (low - slack, high + slack)
+  whole = Span { from: 0.0, to: @length }
+  if @first == @last {
+    return if least <= @first <= most { whole } else { none }
+  }
+
+  slope = (@last - @first) / @length
+  (one, other) = ((least - @first) / slope, (most - @first) / slope)
+  whole.common(Span { from: min(one, other), to: max(one, other) })
+}
+
+// Part of an edge or an outline, in millimeters from its start. It can be a single point.
+data Span { from: F64, to: F64 }
+
+fn Span.length(self) -> F64 { @to - @from }
+
+fn Span.moved(self, distance: F64) -> Span { Span { from: @from + distance, to: @to + distance } }
+
+fn Span.meets(self, other: Span) -> Bool { max(@from, other.from) <= min(@to, other.to) + slack }
+
+fn Span.common(self, other: Span) -> Span? {
+  (from, to) = (max(@from, other.from), min(@to, other.to))
+  if from <= to { Span { from, to } } else { none }
+}
+
+// Puts spans in order, and makes one of those that meet.
+fn merged(take spans: List<Span>) -> List<Span> {
+  spans.sort_by(span => span.from)
+
+  var unbroken = List<Span>()
+  for span in spans {
+    if edit unbroken.last() is some(last) and last.meets(span) {
+      last.to = max(last.to, span.to)
+    } else {
+      unbroken.push(span)
+    }
+  }
+
+  unbroken
+}
