@@ -1,7 +1,7 @@
 // A building's outline, and the test of whether two buildings share a wall.
 import server/store
 import ./geometry { Bounds, Edge, Point, meter }
-import ./stretches { runs_beside, wall_gap }
+import ./stretches { Pair, runs_beside, wall_gap }
 
 pub const max_corners = 1_000
 pub const max_width = 2_000 * meter
@@ -33,13 +33,30 @@ pub fn Outline.shares_wall(self, other: Outline) -> Bool {
   if not @bounds.is_near(other.bounds, wall_gap) { return false }
 
   (mine, theirs) = (@walls(), other.walls())
-  my_nearby = mine.filter(wall => wall.bounds().is_near(other.bounds, wall_gap))
-  their_nearby = theirs.filter(wall => wall.bounds().is_near(@bounds, wall_gap))
-  my_nearby.any(a => their_nearby.any(b => a.crosses_or_coincides_with(b)))
-    or runs_beside(mine, their_nearby)
-    or runs_beside(theirs, my_nearby)
-    or my_nearby.any(wall => other.encloses_part_of(wall))
-    or their_nearby.any(wall => @encloses_part_of(wall))
+  (my_nearby, their_nearby) = (positions_near(mine, other.bounds), positions_near(theirs, @bounds))
+  var pairs = List<Pair>()
+  for i in my_nearby {
+    bounds = mine[i].bounds()
+    for j in their_nearby {
+      if not bounds.is_near(theirs[j].bounds(), wall_gap) { continue }
+      if mine[i].crosses_or_coincides_with(theirs[j]) { return true }
+      pairs.push((i, j))
+    }
+  }
+
+  runs_beside(mine, theirs, pairs)
+    or runs_beside(theirs, mine, pairs.map(((i, j)) => (j, i)))
+    or my_nearby.any(i => other.encloses_part_of(mine[i]))
+    or their_nearby.any(j => @encloses_part_of(theirs[j]))
+}
+
+fn positions_near(walls: [Edge], bounds: Bounds) -> List<Size> {
+  var positions = List<Size>()
+  for position, wall in walls {
+    if wall.bounds().is_near(bounds, wall_gap) { positions.push(position) }
+  }
+
+  positions
 }
 
 fn Outline.edge(self, index: Size) -> Edge {

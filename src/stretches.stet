@@ -18,20 +18,34 @@ const gap = F64(wall_gap)
 // Limits are eased by a nanometer, so that rounding can't fail what's exactly on one.
 const slack = 1e-6
 
-// Whether an outline has a long enough stretch beside these walls of another. `walls` has all of
-// its own, in order.
-pub fn runs_beside(walls: [Edge], others: [Edge]) -> Bool {
-  close = spans_around(walls, others, (wall, _, other) => close_parts(wall, other))
+// The positions of two walls, one in each outline.
+pub type Pair = (Size, Size)
+
+// Whether one outline has a long enough stretch beside another, given their walls in order. `pairs`
+// has to include all that come within 2 cm.
+pub fn runs_beside(walls: [Edge], others: [Edge], pairs: [Pair]) -> Bool {
+  is_counterclockwise = walls.sum(wall => wall.side_of(walls[0].start)) > 0
+  outside = if is_counterclockwise { Side.right } else { Side.left }
+
+  // This only saves time, since one pair of walls usually settles it.
+  for (i, j) in pairs {
+    if part_facing(walls[i], others[j], outside) is some(span) and is_long_enough(span.length()) {
+      return true
+    }
+  }
+
+  close = spans_around(walls, pairs, ((i, j)) => close_parts(walls[i], others[j]))
     .filter(span => is_long_enough(span.length()))
   if close.is_empty() { return false }
 
   // Where an outline crosses itself, its outside changes sides.
-  is_counterclockwise = walls.sum(wall => wall.side_of(walls[0].start)) > 0
-  outside = if is_counterclockwise { Side.right } else { Side.left }
+  perimeter = walls.sum(length_of)
   Side.all.any(side => {
-    facing =
-      spans_around(walls, others, (wall, next, other) => facing_parts(wall, next, other, side))
-    close.any(span => is_long_enough(stretch_in(span, facing, walls.sum(length_of))))
+    facing = spans_around(walls, pairs, ((i, j)) => {
+      facing_parts(walls[i], walls[(i + 1) % walls.size], others[j], side)
+    })
+
+    close.any(span => is_long_enough(stretch_in(span, facing, perimeter)))
       and (side == outside or meets_itself(walls))
   })
 }
@@ -62,25 +76,20 @@ fn stretch_in(close: Span, facing: [Span], perimeter: F64) -> F64 {
   perimeter - blind
 }
 
-// Gathers parts of each wall into unbroken spans, by their distance along the outline. It goes
-// around twice, so that the first corner doesn't break one. `parts` is given a wall, the next one,
-// and one of `others`.
-fn spans_around(
-  walls: [Edge],
-  others: [Edge],
-  parts: fn(Edge, Edge, Edge) -> [Span?; 2],
-) -> List<Span> {
-  var spans = List<Span>(), walked = 0.0
-  for index, wall in walls {
-    (next, bounds) = (walls[(index + 1) % walls.size], wall.bounds())
-    for other in others {
-      if not bounds.is_near(other.bounds(), wall_gap) { continue }
-      for part in parts(wall, next, other) {
-        if part is some(span) { spans.push(span.moved(walked)) }
-      }
-    }
-
+// Gathers parts of each pair's first wall into unbroken spans, by their distance along the outline.
+// It goes around twice, so that the first corner doesn't break one.
+fn spans_around(walls: [Edge], pairs: [Pair], parts: fn(Pair) -> [Span?; 2]) -> List<Span> {
+  var starts = List<F64>(), walked = 0.0
+  for wall in walls {
+    starts.push(walked)
     walked += length_of(wall)
+  }
+
+  var spans = List<Span>()
+  for pair in pairs {
+    for part in parts(pair) {
+      if part is some(span) { spans.push(span.moved(starts[pair.0])) }
+    }
   }
 
   lap = merged(spans)
@@ -99,15 +108,17 @@ table Side | sign: Int {
 
 // What faces the other wall, if the outside is on this side: part of the wall, and its last corner.
 fn facing_parts(wall: Edge, next: Edge, other: Edge, side: Side) -> [Span?; 2] {
-  outward = F64(side.sign) * gap
-  opposite = part_beside(other, wall, min(outward, 0.0), max(outward, 0.0)).map(seen => {
-    (first, last) = (ahead(other, wall).at(seen.from), ahead(other, wall).at(seen.to))
-    Span { from: min(first, last), to: max(first, last) }
-  })
-
+  opposite = part_facing(wall, other, side)
   juts_out = wall.side_of(next.end) * side.sign <= 0
   if not juts_out or part_off_corner(other, wall, next) is none { return [opposite, none] }
   [opposite, Span { from: length_of(wall), to: length_of(wall) }]
+}
+
+fn part_facing(wall: Edge, other: Edge, side: Side) -> Span? {
+  outward = F64(side.sign) * gap
+  seen = try part_beside(other, wall, min(outward, 0.0), max(outward, 0.0))
+  position = ahead(other, wall)
+  Span.between(position.at(seen.from), position.at(seen.to))
 }
 
 // The part of an edge that's level with a wall, and between these distances to its left.
@@ -176,12 +187,13 @@ fn Ramp.between(self, low: F64, high: F64) -> Span? {
   }
 
   slope = (@last - @first) / @length
-  (one, other) = ((least - @first) / slope, (most - @first) / slope)
-  whole.common(Span { from: min(one, other), to: max(one, other) })
+  whole.common(Span.between((least - @first) / slope, (most - @first) / slope))
 }
 
 // Part of an edge or an outline, in millimeters from its start. It can be a single point.
 data Span { from: F64, to: F64 }
+
+fn Span.between(a: F64, b: F64) -> Span { Span { from: min(a, b), to: max(a, b) } }
 
 fn Span.length(self) -> F64 { @to - @from }
 
