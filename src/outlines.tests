@@ -61,15 +61,27 @@ test "stretches with a break between them don't add up" {
 test "the back of a thin building doesn't face its neighbor" {
   (y, is_shared) = each((9_900, true), (9_901, false))
   wedge = polygon([(10_001, y), (10_501, 20_000), (10_001, 20_000)])
+  hollow_wedge = polygon([(10_001, y), (10_002, 9_950), (10_501, 20_000), (10_001, 20_000)])
   expect are_joined(house(), wedge) == is_shared
+  expect are_joined(house(), hollow_wedge) == is_shared
   expect are_joined(house(), rectangle(10_001, 5_000, 5, 10_000 - y)) == is_shared
 }
 
 test "outlines that cross themselves can share a wall on either loop" {
   // The loops that face each other are the smaller ones, which go the other way around.
-  west = polygon([(0, 0), (0, 1_000), (-9_000, -3_000), (-9_000, 4_000)])
+  bow = [(0, 0), (0, 1_000), (9_000, -3_000), (9_000, 4_000)]
+  crossing_at_a_corner = [
+    (0, 0),
+    (0, 1_000),
+    (500, 500),
+    (9_000, -3_000),
+    (9_000, 4_000),
+    (500, 500),
+  ]
+  shape = each(bow[..], crossing_at_a_corner[..])
   (gap, is_shared) = each((20, true), (21, false))
-  east = polygon([(gap, 0), (gap, 1_000), (9_000, -3_000), (9_000, 4_000)])
+  west = polygon(shape.map(((x, y)) => (-x, y)))
+  east = polygon(shape.map(((x, y)) => (x + gap, y)))
   expect are_joined(west, east) == is_shared
 }
 
