@@ -1,13 +1,25 @@
 # Notes
 
+## Open questions
+
+- **Is a very blunt corner only a corner?** One of more than about 136° that touches a wall stays
+  within 2 cm of it for 10 cm. Here the figures win, so those buildings share a wall.
+- **Which side of a bent stretch is measured?** The outside of a bend is longer, and so is a ragged
+  wall. Here 10 cm along either outline is enough, since a needless join does less harm.
+- **What about an added corner that rounding moves off its edge?** On a slanted edge it can move by
+  0.7 mm. Here that makes a different outline, which can change an answer that was that near a limit,
+  such as whether two buildings touch.
+
 ## Rules that must always hold
 
 1. Every unfinished building is in exactly one job, however jobs are split and merged.
-2. Unfinished buildings that share a wall are never given to different contractors.
+2. Unfinished buildings that share a wall are never given to different contractors. They share one if
+   their outlines overlap, coincide for any length, or stay within 2 cm for at least 10 cm.
 3. Splitting or merging never changes the total credit available.
 4. A building is paid for once, in full, to the contractor who held it when it was finished.
 5. Nobody but me or a manager can change a job that I hold, or take it from me.
 6. No job on offer is more than a day's work, unless shared walls make it impossible to cut.
+7. Drawing the same outline with more corners on its edges never changes which walls it shares.
 
 ## Other rules
 
@@ -21,10 +33,12 @@
   that are still open rejoin if they fit in a day.
 - An uploaded building can't be changed or removed.
 - Corners are rounded to the millimeter.
-- Two buildings share a wall if their edges coincide for any length, or stay within 2 cm for at least
-  10 cm. Touching at a corner isn't enough.
-- Outlines that overlap count as sharing a wall. Outlines have no holes, so that includes a building
-  in another's courtyard.
+- The 10 cm of a shared wall is one unbroken stretch. It may go around corners, and begin and end
+  anywhere on a wall. Meeting at a corner isn't enough.
+- A stretch is measured between the first and last places where it faces the neighbor, which is where
+  the neighbor is within 2 cm straight out.
+- Outlines have no holes, so a building in another's courtyard overlaps it.
+- Two buildings are compared once, when the later one is uploaded. Saved walls aren't looked for again.
 - A finished building joins nothing, so finishing the middle of a terrace lets its ends be split.
 - A job's list of buildings says what's in it. They can reach outside its square.
 - A job is never larger than a district, and squares don't rejoin around a claimed one.

@@ -44,6 +44,9 @@ call $meg /coverage
 
 ## How jobs are made
 
+Two buildings share a wall if their outlines overlap, coincide for any length, or face each other
+within 2 cm for an unbroken 10 cm.
+
 Unfinished buildings that are joined by shared walls form a *block*, and a job is made of whole
 blocks. The map is a grid of *districts*, 1,024 m on a side. A square with more than a day's work is
 cut into quarters, and each block goes to the quarter that its center is in. Whenever work is
@@ -105,6 +108,7 @@ one job; the unfinished sides of each known wall are in the same job; available 
 up to what was uploaded; a building is paid for once, in full, to its holder; and only its holder or
 a manager changes a claimed job.
 
-**Only tested:** telling from outlines which buildings share a wall; which square a block goes to;
-that sparse squares do rejoin; choosing the nearest job; the figures in replies; which role may call
-each route; and what survives races, crashes and disk faults.
+**Only tested:** telling from outlines which buildings share a wall, against plain models on random
+shapes; that more corners on an edge don't change that; which square a block goes to; that sparse
+squares do rejoin; choosing the nearest job; the figures in replies; which role may call each route;
+and what survives races, crashes and disk faults.
