@@ -21,6 +21,9 @@ pub data Bounds { low: Point, high: Point }
 
 pub fn Bounds.around(points: [Point]) -> Bounds {
   require not points.is_empty()
+  claim every point in points { result.has(point) }
+  claim points.any(it => it.x == result.low.x) and points.any(it => it.x == result.high.x)
+  claim points.any(it => it.y == result.low.y) and points.any(it => it.y == result.high.y)
 
   var low = points[0], high = points[0]
   for point in points {
@@ -31,6 +34,12 @@ pub fn Bounds.around(points: [Point]) -> Bounds {
   Bounds { low, high }
 }
 
+pub spec fn Bounds.has(self, point: Point) -> Bool {
+  @low.x <= point.x <= @high.x and @low.y <= point.y <= @high.y
+}
+
+pub spec fn Bounds.is_empty(self) -> Bool { @low.x > @high.x or @low.y > @high.y }
+
 pub fn Bounds.center(self) -> Point {
   Point { x: (@low.x + @high.x).floor_div(2), y: (@low.y + @high.y).floor_div(2) }
 }
@@ -39,6 +48,14 @@ pub fn Bounds.longer_side(self) -> Int { max(@high.x - @low.x, @high.y - @low.y)
 
 // Whether the two are at most `gap` apart along both axes.
 pub fn Bounds.is_near(self, other: Bounds, gap: Int) -> Bool {
+  claim every a: Point {
+    every b: Point {
+      if @has(a) and other.has(b) and (a.x - b.x).abs() <= gap and (a.y - b.y).abs() <= gap {
+        result
+      }
+    }
+  }
+
   max(@low.x - other.high.x, other.low.x - @high.x) <= gap
     and max(@low.y - other.high.y, other.low.y - @high.y) <= gap
 }

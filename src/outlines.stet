@@ -14,6 +14,10 @@ pub type Flaw = too_many_corners | no_area | too_wide
 
 // The list may end by repeating its first corner, as a ring in GeoJSON does.
 pub fn Outline.new(take corners: List<Point>) -> Outline {
+  claim if succeeds {
+    not result.bounds.is_empty() and every corner in result.corners { result.bounds.has(corner) }
+  }
+
   corners.dedup()
   if corners.first() == corners.last() { _ = corners.pop() }
   if corners.size > max_corners { fail Flaw.too_many_corners }
@@ -30,6 +34,8 @@ pub fn Outline.new(take corners: List<Point>) -> Outline {
 
 // Outlines that overlap count as sharing a wall, since they can't be modeled apart either.
 pub fn Outline.shares_wall(self, other: Outline) -> Bool {
+  claim if result { @bounds.is_near(other.bounds, wall_gap) }
+
   if not @bounds.is_near(other.bounds, wall_gap) { return false }
 
   (mine, theirs) = (@walls(), other.walls())

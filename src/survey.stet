@@ -25,14 +25,35 @@ pub fn Building.center(self) -> Point { @outline.bounds.center() }
 // Neighbors are looked up in a grid. Its cells' size affects only the speed.
 const cell_size = 50 * meter
 
-fn cells_near(bounds: Bounds, gap: Int) -> List<(Int, Int)> {
-  var cells = List<(Int, Int)>()
+// A cell's column and row.
+pub type Cell = (Int, Int)
+
+// Whether some part of the cell is at most `gap` from the bounds, along both axes.
+spec fn is_cell_near(cell: Cell, bounds: Bounds, gap: Int) -> Bool {
+  cell.0 * cell_size <= bounds.high.x + gap
+    and bounds.low.x - gap < (cell.0 + 1) * cell_size
+    and cell.1 * cell_size <= bounds.high.y + gap
+    and bounds.low.y - gap < (cell.1 + 1) * cell_size
+}
+
+fn cells_near(bounds: Bounds, gap: Int) -> List<Cell> {
+  claim every cell: Cell { result.has(cell) == is_cell_near(cell, bounds, gap) }
+
+  var cells = List<Cell>()
   for column in (bounds.low.x - gap).floor_div(cell_size)..=(bounds.high.x + gap).floor_div(
     cell_size
   ) {
+    invariant every cell: Cell {
+      cells.has(cell) == (is_cell_near(cell, bounds, gap) and cell.0 < column)
+    }
+
     for row in (bounds.low.y - gap).floor_div(cell_size)..=(bounds.high.y + gap).floor_div(
       cell_size
     ) {
+      invariant every cell: Cell {
+        cells.has(cell) == (is_cell_near(cell, bounds, gap) and cell < (column, row))
+      }
+
       cells.push((column, row))
     }
   }
@@ -40,11 +61,24 @@ fn cells_near(bounds: Bounds, gap: Int) -> List<(Int, Int)> {
   cells
 }
 
-pub data BuildingIndexes { cell: store.Index<(Int, Int)>, district: store.Index<Square> }
+pub data BuildingIndexes { cell: store.Index<Cell>, district: store.Index<Square> }
 
 pub BuildingIndexes is store.Indexes<Text, Building> {
   fn add_keys(edit self, _id: Text, building: Building) {
-    for cell in cells_near(building.outline.bounds, 0) { @cell.add(cell) }
+    claim every cell: Cell {
+      @cell.has(cell)
+        == ((old self).cell.has(cell) or is_cell_near(cell, building.outline.bounds, 0))
+    }
+
+    cells = cells_near(building.outline.bounds, 0)
+    for done, cell in cells {
+      invariant every key: Cell {
+        @cell.has(key) == ((old self).cell.has(key) or cells[..done].has(key))
+      }
+
+      @cell.add(cell)
+    }
+
     @district.add_amount(district_of(building.center()), building.complexity)
   }
 }
@@ -60,9 +94,71 @@ pub Survey is store.Tables
 
 pub fn Survey.new() -> Survey { Survey {} }
 
+pub spec fn Survey.has(self, id: Text) -> Bool { @buildings.row(id) is not none }
+
+pub spec fn Survey.has_wall(self, a: Text, b: Text) -> Bool { @walls.row((a, b)) is not none }
+
+// Each wall is between two known buildings, and is saved from both sides.
+pub spec fn Survey.is_valid(self) -> Bool {
+  every a: Text {
+    every b: Text {
+      if @has_wall(a, b) { @has(a) and @has(b) and @has_wall(b, a) }
+    }
+  }
+}
+
+// This is true of any building whose outline came from `Outline.new`.
+spec fn Survey.has_bounds(self, id: Text) -> Bool {
+  @buildings.row(id) is some(building) and not building.outline.bounds.is_empty()
+}
+
+// Whether the building with this id shares a wall with the outline. It doesn't use the grid.
+spec fn Survey.adjoins(self, id: Text, outline: Outline) -> Bool {
+  @buildings.row(id) is some(building)
+    and building.outline.shares_wall(outline) returns _
+    and building.outline.shares_wall(outline)
+}
+
 // Adds a building under a new id, and records the walls that it shares with those already here.
 pub fn Survey.add(edit self, id: Str, take building: Building) {
-  for neighbor in @sharing_a_wall(building.outline) {
+  claim not (old self).has(id) and identical(@buildings.row(id), some(building))
+  claim @buildings.differs_only_at((old self).buildings, id)
+
+  // No other wall comes or goes.
+  claim every a: Text {
+    every b: Text {
+      if a != id and b != id { @has_wall(a, b) == (old self).has_wall(a, b) }
+    }
+  }
+
+  // A wall is saved from both sides, and only if the outlines share one.
+  claim if (old self).is_valid() { @is_valid() }
+  claim if (old self).is_valid() {
+    every other: Text {
+      if @has_wall(id, other) { (old self).adjoins(other, building.outline) }
+    }
+  }
+
+  // None is missed.
+  claim every other: Text {
+    if (old self).adjoins(other, building.outline)
+        and (old self).has_bounds(other)
+        and @has_bounds(id) {
+      @has_wall(id, other) and @has_wall(other, id)
+    }
+  }
+
+  neighbors = @sharing_a_wall(building.outline)
+  for done, neighbor in neighbors {
+    invariant every a: Text {
+      every b: Text {
+        @has_wall(a, b)
+          == ((old self).has_wall(a, b)
+            or (a == id and neighbors[..done].has(b))
+            or (b == id and neighbors[..done].has(a)))
+      }
+    }
+
     @walls.insert((id, neighbor), ())
     @walls.insert((neighbor, id), ())
   }
@@ -71,12 +167,74 @@ pub fn Survey.add(edit self, id: Str, take building: Building) {
 }
 
 fn Survey.sharing_a_wall(self, outline: Outline) -> List<Text> {
+  claim every id in result { @adjoins(id, outline) }
+  claim every id: Text {
+    if @adjoins(id, outline) and @has_bounds(id) and not outline.bounds.is_empty() {
+      result.has(id)
+    }
+  }
+
+  var found = List<Text>()
+  nearby = @near(outline.bounds)
+  for done, id in nearby {
+    invariant every other in found { @adjoins(other, outline) }
+    invariant every other in nearby[..done] {
+      if @adjoins(other, outline) { found.has(other) }
+    }
+
+    if @building(id).outline.shares_wall(outline) { found.push(id) }
+  }
+
+  found
+}
+
+// Every building whose bounds come within 2 cm of these, and perhaps some others.
+fn Survey.near(self, bounds: Bounds) -> List<Text> {
+  claim every id: Text {
+    if @buildings.row(id) is some(it)
+        and it.outline.bounds.is_near(bounds, wall_gap)
+        and @has_bounds(id)
+        and not bounds.is_empty() {
+      result.has(id)
+    }
+  }
+
   var nearby = Set<Text>()
-  for cell in cells_near(outline.bounds, wall_gap) {
+  cells = cells_near(bounds, wall_gap)
+  for done, cell in cells {
+    invariant every id: Text {
+      every searched in cells[..done] {
+        if @buildings.row(id) is some(it) and is_cell_near(searched, it.outline.bounds, 0) {
+          nearby.has(id)
+        }
+      }
+    }
+
     nearby.extend(@buildings.all_with_key(it => it.cell, cell).keys())
   }
 
-  nearby.keys().filter(id => @building(id).outline.shares_wall(outline))
+  prove every id: Text {
+    if @buildings.row(id) is some(it)
+        and it.outline.bounds.is_near(bounds, wall_gap)
+        and @has_bounds(id)
+        and not bounds.is_empty() {
+      cells.has(meeting_cell(it.outline.bounds, bounds)) and nearby.has(id)
+    }
+  }
+
+  nearby.keys()
+}
+
+// A cell that the first is listed in, and that a search around the second looks in.
+spec fn meeting_cell(listed: Bounds, sought: Bounds) -> Cell {
+  claim if listed.is_near(sought, wall_gap) and not listed.is_empty() and not sought.is_empty() {
+    is_cell_near(result, listed, 0) and is_cell_near(result, sought, wall_gap)
+  }
+
+  (
+    max(listed.low.x, sought.low.x - wall_gap).floor_div(cell_size),
+    max(listed.low.y, sought.low.y - wall_gap).floor_div(cell_size),
+  )
 }
 
 // Looks up a building by an id that was stored.
@@ -86,6 +244,8 @@ pub fn Survey.building(self, id: Str) -> Building {
 
 // The buildings that share a wall with this one, whether or not they're finished.
 pub fn Survey.neighbors(self, id: Str) -> List<Text> {
+  claim every other: Text { result.has(other) == @has_wall(id, other) }
+
   @walls.all().under(id).keys().map(((_, neighbor)) => neighbor)
 }
 
