@@ -1,5 +1,7 @@
 // A block is a group of unfinished buildings that are joined by shared walls, or one that stands
 // alone. Jobs are made of whole blocks, which is what keeps a wall's two sides together.
+part proofs/blocks
+
 import graph { UnionFind }
 import ./geometry { Bounds, Point }
 import ./survey { Complexity, Survey }
@@ -27,6 +29,30 @@ pub spec fn Site.tally(self, what: Tally) -> Int {
 
 pub spec fn Block.tally(self, what: Tally) -> Int { @sites.sum(site => site.tally(what)) }
 
+pub spec fn lists(sites: [Site], id: Text) -> Bool {
+  any site in sites { site.id == id }
+}
+
+// Whether `part` has some of the block's buildings, but not all.
+spec fn Block.is_divided_by(self, part: SpecSet<Text>) -> Bool {
+  (any site in @sites { part.has(site.id) }) and (any site in @sites { not part.has(site.id) })
+}
+
+// However the block is divided, that cuts a saved wall between two of its buildings.
+pub spec fn Block.is_indivisible(self, survey: Survey) -> Bool {
+  not @sites.is_empty() and every part: SpecSet<Text> {
+    if @is_divided_by(part) {
+      any wall: Wall {
+        survey.has_wall(wall.0, wall.1) and @encloses(wall) and is_cut(wall, part)
+      }
+    }
+  }
+}
+
+spec fn Block.encloses(self, wall: Wall) -> Bool { lists(@sites, wall.0) and lists(@sites, wall.1) }
+
+spec fn is_cut(wall: Wall, part: SpecSet<Text>) -> Bool { part.has(wall.0) != part.has(wall.1) }
+
 // Returns the sites that have these ids, and the rest.
 pub fn pick_out(sites: [Site], ids: [Text]) -> (List<Site>, List<Site>) {
   claim every what: Tally {
@@ -38,13 +64,41 @@ pub fn pick_out(sites: [Site], ids: [Text]) -> (List<Site>, List<Site>) {
   (sites.filter(site => wanted.has(site.id)), sites.filter(site => not wanted.has(site.id)))
 }
 
-pub fn walls_of(sites: [Site], survey: Survey) -> List<Wall> {
+// Every saved wall of these sites.
+fn walls_of(sites: [Site], survey: Survey) -> List<Wall> {
+  claim every wall: Wall {
+    result.has(wall) == (lists(sites, wall.0) and survey.has_wall(wall.0, wall.1))
+  }
+
   var walls = List<Wall>()
-  for site in sites {
-    for neighbor in survey.neighbors(site.id) { walls.push((site.id, neighbor)) }
+  for done, site in sites {
+    invariant every wall: Wall {
+      walls.has(wall) == (lists(sites[..done], wall.0) and survey.has_wall(wall.0, wall.1))
+    }
+
+    walls.append(survey.neighbors(site.id).map(neighbor => (site.id, neighbor)))
   }
 
   walls
+}
+
+// The smallest blocks that keep each saved wall between these sites inside one.
+pub fn of(sites: [Site], survey: Survey) -> List<Block> {
+  claim every what: Tally {
+    result.sum(block => block.tally(what)) == sites.sum(site => site.tally(what))
+  }
+
+  claim every block in result {
+    every a in block.sites {
+      sites.has(a) and every b in sites {
+        if survey.has_wall(a.id, b.id) { block.sites.has(b) }
+      }
+    }
+  }
+
+  claim every block in result { block.is_indivisible(survey) }
+
+  group(sites, walls_of(sites, survey))
 }
 
 // Groups sites into the smallest blocks that keep each wall inside one. A wall joins nothing unless
@@ -62,6 +116,19 @@ pub fn group(sites: [Site], walls: [Wall]) -> List<Block> {
     }
   }
 
+  claim every block in result {
+    not block.sites.is_empty() and every site in block.sites { sites.has(site) }
+  }
+
+  // No block could be smaller: however it's divided, that cuts one of its own walls.
+  claim every block in result {
+    every part: SpecSet<Text> {
+      if block.is_divided_by(part) {
+        any wall in walls { block.encloses(wall) and is_cut(wall, part) }
+      }
+    }
+  }
+
   labels = block_labels(sites, walls)
   groups = sites.group_by(site => labels.get(site.id))
   prove every what: Tally {
@@ -71,18 +138,64 @@ pub fn group(sites: [Site], walls: [Wall]) -> List<Block> {
     sum_by_groups(sites, site => labels.get(site.id), groups, site => site.tally(what))
   }
 
-  groups.entry_list().map(entry => Block { sites: entry.value, center: center_of(entry.value) })
+  blocks =
+    groups.entry_list().map(entry => Block { sites: entry.value, center: center_of(entry.value) })
+  prove every block in blocks {
+    every site in block.sites {
+      labels.has(site.id) and every id: Text {
+        lists(block.sites, id) == (labels.get(id) == labels.get(site.id))
+      }
+    }
+  }
+
+  prove every block in blocks {
+    every part: SpecSet<Text> {
+      if block.is_divided_by(part) {
+        any wall in walls { block.encloses(wall) and is_cut(wall, part) }
+      }
+    }
+  } by {
+    if block.sites.first_where(it => part.has(it.id)) is some(a)
+        and block.sites.first_where(it => not part.has(it.id)) is some(b) {
+      prove is_cut((a.id, b.id), part) and labels.has(a.id) and labels.get(a.id) == labels.get(b.id)
+      prove any wall in walls {
+        labels.get(wall.0) == labels.get(a.id)
+          and labels.get(wall.1) == labels.get(a.id)
+          and is_cut(wall, part)
+      }
+    }
+  }
+
+  blocks
 }
 
 // Labels each site's id with a number, which is the same for those that walls join.
 fn block_labels(sites: [Site], walls: [Wall]) -> Map<Text, Size> {
   claim every site in sites { result.has(site.id) }
+  claim every id, _ in result { lists(sites, id) }
   claim every wall in walls {
     if result.has(wall.0) and result.has(wall.1) { result.get(wall.0) == result.get(wall.1) }
   }
 
+  claim every part: SpecSet<Text> {
+    every pair: Wall {
+      if result.has(pair.0) and result.get(pair.0) == result.get(pair.1) and is_cut(pair, part) {
+        any wall in walls {
+          result.get(wall.0) == result.get(pair.0)
+            and result.get(wall.1) == result.get(pair.0)
+            and is_cut(wall, part)
+        }
+      }
+    }
+  }
+
   var numbers = Map<Text, Size>()
-  for number, site in sites { numbers[site.id] = number }
+  for number, site in sites {
+    invariant every id, n in numbers { n < number and sites[n].id == id }
+    invariant every earlier in sites[..number] { numbers.has(earlier.id) }
+
+    numbers[site.id] = number
+  }
 
   var joined = UnionFind()
   for done, (a, b) in walls {
@@ -92,7 +205,19 @@ fn block_labels(sites: [Site], walls: [Wall]) -> Map<Text, Size> {
       }
     }
 
-    if numbers.get(a) is some(i) and numbers.get(b) is some(j) { _ = joined.union(i, j) }
+    invariant every part: SpecSet<Text> {
+      every pair: Wall { is_linked(pair, part, walls, numbers, joined) }
+    }
+
+    if numbers.get(a) is some(i) and numbers.get(b) is some(j) {
+      spec before = joined
+      _ = joined.union(i, j)
+      prove every part: SpecSet<Text> {
+        every pair: Wall { is_linked(pair, part, walls, numbers, joined) }
+      } by {
+        stays_linked(pair, part, walls, numbers, before, joined, walls[done])
+      }
+    }
   }
 
   var labels = Map<Text, Size>()

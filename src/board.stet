@@ -143,10 +143,7 @@ pub fn Board.remove_finished(
     _ = @close(id)
     @offer(edit tx, [], [job.area.square])
   } else {
-    area = Area {
-      square: job.area.square,
-      blocks: blocks.group(left, blocks.walls_of(left, survey)),
-    }
+    area = Area { square: job.area.square, blocks: blocks.of(left, survey) }
 
     @jobs.put(id, Job { area, holder: job.holder })
   }

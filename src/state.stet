@@ -80,7 +80,7 @@ pub fn State.upload(edit self, edit tx: Tx, buildings: [(Text, Building)]) {
     closed.push(area.square)
   }
 
-  @board.offer(edit tx, blocks.group(sites, blocks.walls_of(sites, @survey)), closed)
+  @board.offer(edit tx, blocks.of(sites, @survey), closed)
 }
 
 // Looks up a contractor by the id that they signed in with.
