@@ -1,7 +1,7 @@
 // How blocks are shared out among squares. Nothing here is stored, and no block is ever opened.
 import ./blocks { Block, Site, Tally }
 import ./geometry { Point }
-import ./squares { Side, Square }
+import ./squares { Side, Square, is_halving, squares_nest }
 
 // How many points of complexity make a day's work.
 pub type DayEffort = Int where it >= 1
@@ -37,6 +37,37 @@ pub spec fn Area.fits(self, day: Int) -> Bool {
   @blocks.size == 1 or (@blocks.size > 1 and @tally(:credit) <= day)
 }
 
+// Whether it's a square of the grid, and has the center of each of its blocks.
+pub spec fn Area.is_centered(self) -> Bool { are_centered_in(@square, @blocks) }
+
+pub spec fn are_centered_in(square: Square, blocks: [Block]) -> Bool {
+  square.is_on_grid() and every block in blocks { square.has(block.center) }
+}
+
+// What can be added up over the areas that lie in a square.
+pub spec type Measure = jobs(Square) | work(Square)
+
+pub spec fn Area.measure(self, what: Measure) -> Int {
+  claim result >= 0
+
+  match what {
+    :jobs(square) => Int(square.covers(@square))
+    :work(square) => if square.covers(@square) { @tally(:credit) } else { 0 }
+  }
+}
+
+pub spec fn measure_of(areas: [Area], what: Measure) -> Int {
+  areas.sum(area => area.measure(what))
+}
+
+// Whether the square has several of these areas, though they'd fit in one day and nothing's `held`
+// between them.
+pub spec fn is_needlessly_cut(square: Square, areas: [Area], held: [Square], day: Int) -> Bool {
+  measure_of(areas, :jobs(square)) > 1
+    and measure_of(areas, :work(square)) <= day
+    and every other in held { not square.is_around(other) }
+}
+
 pub spec fn tally_of(blocks: [Block], what: Tally) -> Int { blocks.sum(block => block.tally(what)) }
 
 fn credit_of(blocks: [Block]) -> Int {
@@ -57,6 +88,15 @@ pub fn cut(square: Square, blocks: [Block], held: [Square], day: DayEffort) -> L
   }
 
   claim every area in result { area.fits(day) }
+  claim if are_centered_in(square, blocks) {
+    every area in result { area.is_centered() and square.covers(area.square) }
+  }
+
+  claim every inner: Square {
+    if are_centered_in(square, blocks) and inner.is_on_grid() and square.covers(inner) {
+      not is_needlessly_cut(inner, result, held, day)
+    }
+  }
 
   claim terminates
   decreases square.size
@@ -78,7 +118,42 @@ pub fn cut(square: Square, blocks: [Block], held: [Square], day: DayEffort) -> L
       areas.sum(area => area.tally(what)) == quarters[..done].sum(area => area.tally(what))
     }
 
-    areas.append(cut(quarter.square, quarter.blocks, held, day))
+    invariant if are_centered_in(square, blocks) {
+      every area in areas { area.is_centered() and square.covers(area.square) }
+    }
+
+    invariant every inner: Square {
+      if are_centered_in(square, blocks) and inner.is_on_grid() and inner.size < square.size {
+        not is_needlessly_cut(inner, areas, held, day)
+          and (measure_of(areas, :jobs(inner)) == 0
+            or any i in 0..done { quarters[i].square.covers(inner) })
+      }
+    }
+
+    parts = cut(quarter.square, quarter.blocks, held, day)
+    prove if are_centered_in(square, blocks) {
+      quarter.is_centered() and square.covers(quarter.square)
+    } by {
+      squares_nest(quarter.square, square)
+      prove square.has(quarter.blocks[0].center)
+    }
+
+    prove every inner: Square {
+      if are_centered_in(square, blocks) and inner.is_on_grid() and inner.size < square.size {
+        if quarter.square.covers(inner) {
+          every i in 0..done { not quarters[i].square.covers(inner) }
+        } else {
+          measure_of(parts, :jobs(inner)) == 0
+        }
+      }
+    } by {
+      squares_nest(inner, quarter.square)
+      prove every i in 0..done { not quarters[i].square.overlaps(quarter.square) } by {
+        squares_nest(quarters[i].square, quarter.square)
+      }
+    }
+
+    areas.append(parts)
   }
 
   areas
@@ -105,6 +180,8 @@ pub fn Area.split(self, wanted: Size) -> Split? {
     every block in parts.kept.blocks + parts.released { @blocks.has(block) }
   }
 
+  claim if result is some(parts) and @square.is_on_grid() { parts.kept.is_centered() }
+
   if @blocks.size == 1 { return none }
 
   center = @blocks[wanted].center
@@ -129,7 +206,15 @@ pub fn Area.split(self, wanted: Size) -> Split? {
 
 // Sorts blocks into the squares of this size that they're in.
 pub fn by_square(blocks: [Block], size: Side) -> List<Area> {
-  claim every area in result { area.square.size == size }
+  claim every area in result { area.square.size == size and not area.blocks.is_empty() }
+  claim if is_halving(size) {
+    every area in result { area.is_centered() }
+  }
+
+  claim every j in 0..result.size {
+    every i in 0..j { result[i].square != result[j].square }
+  }
+
   claim every what: Tally {
     result.sum(area => area.tally(what)) == tally_of(blocks, what)
   }

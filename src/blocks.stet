@@ -27,7 +27,11 @@ pub spec fn Site.tally(self, what: Tally) -> Int {
   }
 }
 
-pub spec fn Block.tally(self, what: Tally) -> Int { @sites.sum(site => site.tally(what)) }
+pub spec fn Block.tally(self, what: Tally) -> Int {
+  claim result >= 0
+
+  @sites.sum(site => site.tally(what))
+}
 
 pub spec fn lists(sites: [Site], id: Text) -> Bool {
   any site in sites { site.id == id }

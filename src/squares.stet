@@ -13,6 +13,7 @@ pub Square is Ordered
 // The square of this size that the point is in.
 pub fn Square.around(point: Point, size: Side) -> Square {
   claim result.size == size and result.has(point)
+  claim if is_halving(size) { result.is_on_grid() }
 
   Square {
     x: point.x.floor_div(size * meter) * size,
@@ -33,6 +34,53 @@ pub fn Square.district(self) -> Square {
 
 pub spec fn Square.has(self, point: Point) -> Bool {
   @x * meter <= point.x < (@x + @size) * meter and @y * meter <= point.y < (@y + @size) * meter
+}
+
+pub spec fn is_halving(size: Int) -> Bool {
+  size is 1 | 2 | 4 | 8 | 16 | 32 | 64 | 128 | 256 | 512 | 1_024
+}
+
+// Whether it's a district, or a quarter of one, or a quarter of that, and so on.
+pub spec fn Square.is_on_grid(self) -> Bool {
+  is_halving(@size) and @x.floor_mod(@size) == 0 and @y.floor_mod(@size) == 0
+}
+
+pub spec fn Square.covers(self, other: Square) -> Bool {
+  @x <= other.x
+    and other.x + other.size <= @x + @size
+    and @y <= other.y
+    and other.y + other.size <= @y + @size
+}
+
+pub spec fn Square.is_around(self, other: Square) -> Bool {
+  other.size < @size and @x <= other.x < @x + @size and @y <= other.y < @y + @size
+}
+
+pub spec fn Square.overlaps(self, other: Square) -> Bool {
+  @x < other.x + other.size
+    and other.x < @x + @size
+    and @y < other.y + other.size
+    and other.y < @y + @size
+}
+
+// Squares on the grid never overlap just in part.
+pub proof fn squares_nest(inner: Square, outer: Square) {
+  require inner.is_on_grid() and outer.is_on_grid() and inner.size <= outer.size
+  claim if inner.overlaps(outer) { outer.covers(inner) }
+
+  spans_nest(inner.x, inner.size, outer.x, outer.size)
+  spans_nest(inner.y, inner.size, outer.y, outer.size)
+}
+
+proof fn spans_nest(start: Int, size: Int, outer_start: Int, outer_size: Int) {
+  require is_halving(size) and is_halving(outer_size) and size <= outer_size
+  require start.floor_mod(size) == 0 and outer_start.floor_mod(outer_size) == 0
+  claim if start < outer_start + outer_size and outer_start < start + size {
+    outer_start <= start and start + size <= outer_start + outer_size
+  }
+
+  prove outer_size.floor_mod(size) == 0
+  prove outer_start.floor_mod(size) == 0
 }
 
 // Whether `other` is one of the smaller squares that are nested in this one.
