@@ -1,5 +1,5 @@
 // How blocks are shared out among squares. Nothing here is stored, and no block is ever opened.
-import ./blocks { Block, Site, Tally }
+import ./blocks { Block, Site, Tally, lists }
 import ./geometry { Point }
 import ./squares { Side, Square, is_halving, squares_nest }
 
@@ -16,6 +16,11 @@ pub fn Area.building_count(self) -> Int { @blocks.sum(block => block.sites.size)
 
 pub fn Area.sites(self) -> List<Site> {
   claim every what: Tally { result.sum(site => site.tally(what)) == @tally(what) }
+  claim every site: Site {
+    result.has(site) == any block in @blocks { block.sites.has(site) }
+  }
+
+  claim every id: Text { lists(result, id) == @lists(id) }
 
   var sites = List<Site>()
   for block in @blocks { sites.extend(block.sites) }
@@ -30,7 +35,15 @@ pub fn Area.find_block_with(self, building: Str) -> Size? {
   @blocks.find_where(block => block.sites.any(site => site.id == building))
 }
 
-pub spec fn Area.tally(self, what: Tally) -> Int { tally_of(@blocks, what) }
+pub spec fn Area.tally(self, what: Tally) -> Int {
+  claim result >= 0
+
+  tally_of(@blocks, what)
+}
+
+pub spec fn Area.lists(self, building: Text) -> Bool {
+  any block in @blocks { lists(block.sites, building) }
+}
 
 // Whether it's a day's work at most, or else a single block, which can't be cut. It isn't empty.
 pub spec fn Area.fits(self, day: Int) -> Bool {

@@ -18,7 +18,7 @@ pub fn Block.credit(self) -> Int { @sites.sum(site => site.complexity) }
 
 // The totals that no rearranging of work may change: the credit, and the number of times that each
 // building is listed.
-pub spec type Tally = credit | building(Text)
+pub type Tally = credit | building(Text)
 
 pub spec fn Site.tally(self, what: Tally) -> Int {
   match what {

@@ -3,6 +3,8 @@
 // A district's open jobs are always what `areas.cut` makes of its open blocks. So there's no code
 // just for merging: after work comes or goes, the district is cut again, and sparse squares come
 // out as one.
+part proofs/board
+
 import server/saved_state { Tx }
 import server/store
 import ./areas { Area, DayEffort, tally_of }
@@ -23,7 +25,19 @@ pub data JobIndexes {
 
 pub JobIndexes is store.Indexes<Text, Job> {
   fn add_keys(edit self, _id: Text, job: Job) {
-    for site in job.area.sites() { @building.add_unique(site.id) }
+    claim every id: Text {
+      @building.has(id) == ((old self).building.has(id) or job.area.lists(id))
+    }
+
+    sites = job.area.sites()
+    for done, site in sites {
+      invariant every id: Text {
+        @building.has(id) == ((old self).building.has(id) or blocks.lists(sites[..done], id))
+      }
+
+      @building.add_unique(site.id)
+    }
+
     district = job.area.square.district()
     @district.add(district)
     if job.holder is some(contractor) { @holder.add(contractor) } else { @open_in.add(district) }
@@ -41,10 +55,24 @@ pub Board is store.Tables
 
 pub fn Board.new() -> Board { Board {} }
 
-pub spec fn Board.tally(self, what: Tally) -> Int { @jobs.sum(job => job.area.tally(what)) }
+pub spec fn Board.tally(self, what: Tally) -> Int {
+  claim result >= 0
+
+  @jobs.sum(job => job.area.tally(what))
+}
+
+pub spec fn Board.lists(self, id: Text, building: Text) -> Bool {
+  @jobs.row(id) is some(job) and job.area.lists(building)
+}
 
 // The id of the job that lists this building.
 pub fn Board.job_of(self, building: Str) -> Text? {
+  claim if result is some(id) {
+    @lists(id, building)
+  } else {
+    every id: Text { not @lists(id, building) }
+  }
+
   @jobs.all_with_key(it => it.building, building).keys().first()
 }
 

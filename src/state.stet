@@ -1,4 +1,6 @@
 // The stored data, and the rules that every change to it has to pass.
+part validity
+
 import server/saved_state { Tx }
 import server/store
 import ./blocks { Site, Tally }
@@ -46,27 +48,14 @@ pub type UploadRefusal = id_taken(Size) | adjoins_claimed_job(Size)
 // Adds buildings to the survey, and puts them on offer. A refusal can come partway through, and
 // relies on the store to discard the change.
 pub fn State.upload(edit self, edit tx: Tx, buildings: [(Text, Building)]) {
+  claim if succeeds and (old self).is_valid() { @is_valid() }
   claim if succeeds {
     every what: Tally {
-      @board.tally(what)
-        == (old self).board.tally(what) + buildings.sum(((id, building)) => match what {
-          :credit => building.complexity
-          :building(counted) => Int(id == counted)
-        })
+      @board.tally(what) == (old self).board.tally(what) + upload_tally(buildings, what)
     }
   }
 
-  var adjoining_jobs = Set<Text>()
-  for index, (id, building) in buildings {
-    if @survey.buildings.has(id) { fail UploadRefusal.id_taken(index) }
-    @survey.add(id, building)
-    for neighbor in @survey.neighbors(id) {
-      job_id = @board.job_of(neighbor) else continue
-      if adjoining_jobs.add(job_id) and @board.job(job_id).holder is not none {
-        fail UploadRefusal.adjoins_claimed_job(index)
-      }
-    }
-  }
+  adjoining_jobs = add_to_survey(edit @survey, buildings, @board)
 
   // A new building can join blocks that were in different jobs, so those jobs are made again.
   var sites = buildings.map(((id, building)) => {
@@ -75,12 +64,54 @@ pub fn State.upload(edit self, edit tx: Tx, buildings: [(Text, Building)]) {
 
   var closed = List<Square>()
   for job_id in adjoining_jobs {
+    invariant every what: Tally {
+      @board.tally(what) + sites.sum(site => site.tally(what))
+        == (old self).board.tally(what) + upload_tally(buildings, what)
+    }
+
     area = @board.close(job_id)
     sites.append(area.sites())
     closed.push(area.square)
   }
 
   @board.offer(edit tx, blocks.of(sites, @survey), closed)
+}
+
+// Returns the ids of the jobs that the new buildings share walls with. They have to be open.
+fn add_to_survey(edit survey: Survey, buildings: [(Text, Building)], board: Board) -> List<Text> {
+  claim if succeeds and (old survey).is_valid() { survey.is_valid() }
+  claim if succeeds {
+    every what: Tally {
+      survey_tally(survey, what) == survey_tally(old survey, what) + upload_tally(buildings, what)
+    }
+  }
+
+  var adjoining_jobs = Set<Text>()
+  for index, (id, building) in buildings {
+    invariant if (old survey).is_valid() { survey.is_valid() }
+    invariant every what: Tally {
+      survey_tally(survey, what)
+        == survey_tally(old survey, what) + upload_tally(buildings[..index], what)
+    }
+
+    if survey.buildings.has(id) { fail UploadRefusal.id_taken(index) }
+    survey.add(id, building)
+    for neighbor in survey.neighbors(id) {
+      job_id = board.job_of(neighbor) else continue
+      if adjoining_jobs.add(job_id) and board.job(job_id).holder is not none {
+        fail UploadRefusal.adjoins_claimed_job(index)
+      }
+    }
+  }
+
+  adjoining_jobs.keys()
+}
+
+spec fn upload_tally(buildings: [(Text, Building)], what: Tally) -> Int {
+  buildings.sum(((id, building)) => match what {
+    :credit => building.complexity
+    :building(counted) => Int(id == counted)
+  })
 }
 
 // Looks up a contractor by the id that they signed in with.
@@ -110,13 +141,16 @@ fn State.suggest_job(self, contractor: Str) -> Text? {
 // Pays a contractor for buildings in a job that they hold, and takes those off the board.
 pub fn State.finish(edit self, edit tx: Tx, job_id: Str, buildings: [Text]) {
   require not buildings.is_empty()
+  claim if succeeds and (old self).is_valid() { @is_valid() }
   claim if succeeds { @total_credit() == (old self).total_credit() }
 
   contractor = tx.user_id
   sites = @board.remove_finished(edit tx, job_id, buildings, @survey)
   for done, site in sites {
-    invariant @finished.sum(it => it.credit)
-      == (old self).finished.sum(it => it.credit) + sites[..done].sum(it => it.tally(:credit))
+    invariant every what: Tally {
+      @finished_tally(what)
+        == (old self).finished_tally(what) + sites[..done].sum(it => it.tally(what))
+    }
 
     @finished.insert(site.id, Completion {
       contractor,
@@ -132,9 +166,6 @@ pub fn State.finish(edit self, edit tx: Tx, job_id: Str, buildings: [Text]) {
     last_worked_at: latest.center(),
   })
 }
-
-// The credit that's still available, plus what has been earned.
-spec fn State.total_credit(self) -> Int { @board.tally(:credit) + @finished.sum(it => it.credit) }
 
 pub State is saved_state.Stored {
   keeps_members = true
@@ -164,5 +195,10 @@ pub State is saved_state.Stored {
     nobody_removed =
       after.contractors.all_changes(before.contractors, (_, _, now) => now is not none)
     tx.guard_rule("a contractor's record is never removed", nobody_removed)
+
+    // This never runs. It's proved of every change, including any that's added later.
+    if not tx.skips_proof {
+      proved require if before.is_valid() { after.is_valid() }
+    }
   }
 }
