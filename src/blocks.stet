@@ -64,6 +64,11 @@ pub fn pick_out(sites: [Site], ids: [Text]) -> (List<Site>, List<Site>) {
       == sites.sum(it => it.tally(what))
   }
 
+  claim every site: Site {
+    result.0.has(site) == (sites.has(site) and ids.has(site.id))
+      and result.1.has(site) == (sites.has(site) and not ids.has(site.id))
+  }
+
   wanted = Set.of(ids)
   (sites.filter(site => wanted.has(site.id)), sites.filter(site => not wanted.has(site.id)))
 }

@@ -152,7 +152,13 @@ pub fn Board.remove_finished(
   buildings: [Text],
   survey: Survey,
 ) -> List<Site> {
-  claim if succeeds { (old self).is_held_by(id, old tx.user_id) }
+  claim succeeds
+    == ((old self).is_held_by(id, old tx.user_id)
+      and every building in buildings { (old self).lists(id, building) })
+  claim if succeeds {
+    every building: Text { blocks.lists(result, building) == buildings.has(building) }
+  }
+
   claim if succeeds {
     every what: Tally {
       @tally(what) + result.sum(site => site.tally(what)) == (old self).tally(what)
@@ -211,6 +217,7 @@ pub fn Board.hand_back(edit self, edit tx: Tx, id: Str) {
 
 // The same for a manager, whoever holds the job.
 pub fn Board.take_back(edit self, edit tx: Tx, id: Str) {
+  claim succeeds == ((old self).jobs.row(id)?.holder is not none)
   claim every what: Tally { @tally(what) == (old self).tally(what) }
 
   job = @jobs.get(id) else fail Refusal.no_such_job

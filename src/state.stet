@@ -144,12 +144,40 @@ pub fn State.finish(edit self, edit tx: Tx, job_id: Str, buildings: [Text]) {
   claim if succeeds and (old self).is_valid() { @is_valid() }
   claim if succeeds { @total_credit() == (old self).total_credit() }
 
+  // A report is accepted just if it's from the holder, and names only that job's buildings.
+  claim succeeds
+    == ((old self).board.is_held_by(job_id, old tx.user_id)
+      and every id in buildings { (old self).board.lists(job_id, id) })
+
+  // Those buildings are recorded as the holder's work, for the first time, and no others are.
+  claim if succeeds {
+    every id: Text {
+      if buildings.has(id) {
+        not (old self).is_finished(id)
+          and @finished.row(id) is some(paid)
+          and paid.contractor == old tx.user_id
+      } else {
+        identical(@finished.row(id), (old self).finished.row(id))
+      }
+    }
+  }
+
   contractor = tx.user_id
   sites = @board.remove_finished(edit tx, job_id, buildings, @survey)
   for done, site in sites {
     invariant every what: Tally {
       @finished_tally(what)
         == (old self).finished_tally(what) + sites[..done].sum(it => it.tally(what))
+    }
+
+    invariant every id: Text {
+      if blocks.lists(sites[..done], id) {
+        not (old self).is_finished(id)
+          and @finished.row(id) is some(paid)
+          and paid.contractor == contractor
+      } else {
+        identical(@finished.row(id), (old self).finished.row(id))
+      }
     }
 
     @finished.insert(site.id, Completion {
