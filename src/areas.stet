@@ -16,9 +16,7 @@ pub fn Area.building_count(self) -> Int { @blocks.sum(block => block.sites.size)
 
 pub fn Area.sites(self) -> List<Site> {
   claim every what: Tally { result.sum(site => site.tally(what)) == @tally(what) }
-  claim every site: Site {
-    result.has(site) == any block in @blocks { block.sites.has(site) }
-  }
+  claim every site: Site { result.has(site) == @has(site) }
 
   claim every id: Text { lists(result, id) == @lists(id) }
 
@@ -39,6 +37,10 @@ pub spec fn Area.tally(self, what: Tally) -> Int {
   claim result >= 0
 
   tally_of(@blocks, what)
+}
+
+pub spec fn Area.has(self, site: Site) -> Bool {
+  any block in @blocks { block.sites.has(site) }
 }
 
 pub spec fn Area.lists(self, building: Text) -> Bool {

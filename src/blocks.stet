@@ -44,6 +44,7 @@ spec fn Block.is_divided_by(self, part: SpecSet<Text>) -> Bool {
 
 // However the block is divided, that cuts a saved wall between two of its buildings.
 pub spec fn Block.is_indivisible(self, survey: Survey) -> Bool {
+  opaque
   not @sites.is_empty() and every part: SpecSet<Text> {
     if @is_divided_by(part) {
       any wall: Wall {

@@ -65,6 +65,17 @@ pub spec fn Board.lists(self, id: Text, building: Text) -> Bool {
   @jobs.row(id) is some(job) and job.area.lists(building)
 }
 
+pub spec fn Board.has(self, block: Block) -> Bool {
+  any id: Text { @jobs.row(id) is some(job) and job.area.blocks.has(block) }
+}
+
+// Each block was already on the board, or is one of those `arriving`.
+pub spec fn Board.draws_on(self, was: Board, arriving: [Block]) -> Bool {
+  every block: Block {
+    if @has(block) { was.has(block) or arriving.has(block) }
+  }
+}
+
 // The id of the job that lists this building.
 pub fn Board.job_of(self, building: Str) -> Text? {
   claim if result is some(id) {
@@ -95,6 +106,7 @@ pub type Refusal =
   | indivisible
 
 pub fn Board.assign(edit self, id: Str, contractor: Str) {
+  claim @draws_on(old self, [])
   claim succeeds == ((old self).jobs.row(id) is some(was) and was.holder is none)
   claim if succeeds {
     @jobs.row(id) is some(now) and now.holder == some(contractor)
@@ -165,6 +177,14 @@ pub fn Board.remove_finished(
     }
   }
 
+  claim if succeeds and (old self).jobs.row(id) is some(was) {
+    every block: Block {
+      if @has(block) {
+        (old self).has(block) or is_left_of(block, was.area, buildings, survey)
+      }
+    }
+  }
+
   job = @held_job(id, tx.user_id)
   sites = job.area.sites()
   in_job = Set.of(sites.map(site => site.id))
@@ -179,15 +199,32 @@ pub fn Board.remove_finished(
   } else {
     area = Area { square: job.area.square, blocks: blocks.of(left, survey) }
 
+    prove every other: Text {
+      blocks.lists(left, other) == (blocks.lists(sites, other) and not buildings.has(other))
+    }
+
+    prove every block in area.blocks { is_left_of(block, job.area, buildings, survey) }
     @jobs.put(id, Job { area, holder: job.holder })
   }
 
   finished
 }
 
+// Whether this is a block of the area, once the `finished` buildings are gone.
+pub spec fn is_left_of(block: Block, area: Area, finished: [Text], survey: Survey) -> Bool {
+  block.is_indivisible(survey) and every site in block.sites {
+    area.has(site) and every other: Text {
+      if survey.has_wall(site.id, other) and area.lists(other) {
+        finished.has(other) or blocks.lists(block.sites, other)
+      }
+    }
+  }
+}
+
 // Splits the caller's job, and returns the id of the part that they keep. That's the part with the
 // building `keep`, or else the nearest to their earlier work. The rest goes on offer.
 pub fn Board.split(edit self, edit tx: Tx, id: Str, keep: Text?, last_worked_at: Point?) -> Text {
+  claim @draws_on(old self, [])
   claim if succeeds { (old self).is_held_by(id, old tx.user_id) }
   claim every what: Tally { @tally(what) == (old self).tally(what) }
 
@@ -208,6 +245,7 @@ pub fn Board.split(edit self, edit tx: Tx, id: Str, keep: Text?, last_worked_at:
 
 // Puts what's left of the caller's job back on offer.
 pub fn Board.hand_back(edit self, edit tx: Tx, id: Str) {
+  claim @draws_on(old self, [])
   claim succeeds == (old self).is_held_by(id, old tx.user_id)
   claim every what: Tally { @tally(what) == (old self).tally(what) }
 
@@ -217,6 +255,7 @@ pub fn Board.hand_back(edit self, edit tx: Tx, id: Str) {
 
 // The same for a manager, whoever holds the job.
 pub fn Board.take_back(edit self, edit tx: Tx, id: Str) {
+  claim @draws_on(old self, [])
   claim succeeds == ((old self).jobs.row(id)?.holder is not none)
   claim every what: Tally { @tally(what) == (old self).tally(what) }
 
@@ -226,11 +265,13 @@ pub fn Board.take_back(edit self, edit tx: Tx, id: Str) {
 }
 
 pub fn Board.take_back_all(edit self, edit tx: Tx, contractor: Str) {
+  claim @draws_on(old self, [])
   claim every what: Tally { @tally(what) == (old self).tally(what) }
 
   // They're offered together, so that each district is planned only once.
   var work = List<Block>(), closed = List<Square>()
   for id in @jobs.all_with_key(it => it.holder, contractor).keys() {
+    invariant @draws_on(old self, []) and every block in work { (old self).has(block) }
     invariant every what: Tally {
       @tally(what) + tally_of(work, what) == (old self).tally(what)
     }
@@ -244,6 +285,7 @@ pub fn Board.take_back_all(edit self, edit tx: Tx, contractor: Str) {
 }
 
 fn Board.reopen(edit self, edit tx: Tx, id: Str) {
+  claim @draws_on(old self, [])
   claim every what: Tally { @tally(what) == (old self).tally(what) }
 
   area = @close(id)
@@ -256,6 +298,9 @@ pub spec fn Board.is_held_by(self, id: Str, contractor: Str) -> Bool {
 
 // Removes a job, and leaves it to the caller to find a place for its work.
 pub fn Board.close(edit self, id: Str) -> Area {
+  claim (old self).jobs.row(id) is some(job) and identical(job.area, result)
+  claim @jobs.row(id) is none and @jobs.differs_only_at((old self).jobs, id)
+  claim @draws_on(old self, [])
   claim every what: Tally { @tally(what) == (old self).tally(what) - result.tally(what) }
 
   area = @job(id).area
@@ -266,6 +311,7 @@ pub fn Board.close(edit self, id: Str) -> Area {
 // Puts blocks on offer, and plans again both where they land and around the squares whose jobs have
 // just `changed`.
 pub fn Board.offer(edit self, edit tx: Tx, work: [Block], changed: [Square]) {
+  claim @draws_on(old self, work)
   claim @is_replanned_from(old self)
   claim every what: Tally {
     @tally(what) == (old self).tally(what) + tally_of(work, what)
@@ -273,6 +319,10 @@ pub fn Board.offer(edit self, edit tx: Tx, work: [Block], changed: [Square]) {
 
   var arrivals = areas.by_square(work, district_size)
   for square in changed {
+    invariant every area in arrivals {
+      every block in area.blocks { work.has(block) }
+    }
+
     district = square.district()
     if not arrivals.any(area => area.square == district) {
       arrivals.push(Area { square: district, blocks: [] })
@@ -280,6 +330,7 @@ pub fn Board.offer(edit self, edit tx: Tx, work: [Block], changed: [Square]) {
   }
 
   for done, arrival in arrivals {
+    invariant @draws_on(old self, work)
     invariant every what: Tally {
       @tally(what) == (old self).tally(what) + arrivals[..done].sum(area => area.tally(what))
     }
@@ -292,6 +343,7 @@ pub fn Board.offer(edit self, edit tx: Tx, work: [Block], changed: [Square]) {
 // the same is left alone, and any other gets a new id, so nobody claims a job that has changed
 // since they looked.
 fn Board.plan(edit self, edit tx: Tx, district: Square, arriving: [Block]) {
+  claim @draws_on(old self, arriving)
   claim @is_replanned_from(old self)
   claim every what: Tally {
     @tally(what) == (old self).tally(what) + tally_of(arriving, what)
@@ -300,6 +352,7 @@ fn Board.plan(edit self, edit tx: Tx, district: Square, arriving: [Block]) {
   current = @jobs.all_with_key(it => it.district, district).to_list()
   var open = copy arriving, held = List<Square>()
   for done, (_, job) in current {
+    invariant every block in open { (old self).has(block) or arriving.has(block) }
     invariant every what: Tally {
       tally_of(open, what) == tally_of(arriving, what) + open_tally(current[..done], what)
     }
@@ -309,6 +362,11 @@ fn Board.plan(edit self, edit tx: Tx, district: Square, arriving: [Block]) {
 
   var planned = areas.cut(district, open, held, @day)
   for done, (id, job) in current {
+    invariant @draws_on(old self, [])
+    invariant every area in planned {
+      every block in area.blocks { open.has(block) }
+    }
+
     invariant @is_replanned_from(old self)
     invariant every i in done..current.size {
       identical(@jobs.row(current[i].0), some(current[i].1))
@@ -324,6 +382,7 @@ fn Board.plan(edit self, edit tx: Tx, district: Square, arriving: [Block]) {
   }
 
   for done, area in planned {
+    invariant @draws_on(old self, arriving)
     invariant @is_replanned_from(old self)
     invariant every what: Tally {
       @tally(what) + planned[done..].sum(it => it.tally(what))

@@ -1,9 +1,10 @@
 // The stored data, and the rules that every change to it has to pass.
-part validity
+part validity, proofs/state
 
 import server/saved_state { Tx }
 import server/store
-import ./blocks { Site, Tally }
+import ./areas { Area }
+import ./blocks { Block, Site, Tally }
 import ./board { Board, Refusal }
 import ./geometry { Point }
 import ./invariants
@@ -63,7 +64,8 @@ pub fn State.upload(edit self, edit tx: Tx, buildings: [(Text, Building)]) {
   })
 
   var closed = List<Square>()
-  for job_id in adjoining_jobs {
+  for done, job_id in adjoining_jobs {
+    invariant has_gathered(sites, @board, (old self).board, buildings, adjoining_jobs[..done])
     invariant every what: Tally {
       @board.tally(what) + sites.sum(site => site.tally(what))
         == (old self).board.tally(what) + upload_tally(buildings, what)
@@ -74,12 +76,22 @@ pub fn State.upload(edit self, edit tx: Tx, buildings: [(Text, Building)]) {
     closed.push(area.square)
   }
 
-  @board.offer(edit tx, blocks.of(sites, @survey), closed)
+  work = blocks.of(sites, @survey)
+  prove if (old self).is_valid() {
+    @has_sound_blocks() and every block in work { @is_sound(block) }
+  } by {
+    upload_gathers_neighbors(old self, self, buildings, adjoining_jobs, sites)
+    upload_spares_other_blocks(old self, self, buildings, adjoining_jobs, sites)
+  }
+
+  @board.offer(edit tx, work, closed)
 }
 
 // Returns the ids of the jobs that the new buildings share walls with. They have to be open.
 fn add_to_survey(edit survey: Survey, buildings: [(Text, Building)], board: Board) -> List<Text> {
   claim if succeeds and (old survey).is_valid() { survey.is_valid() }
+  claim if succeeds { has_added(survey, old survey, buildings) }
+  claim if succeeds and (old survey).is_valid() { are_adjoining(result, board, survey, old survey) }
   claim if succeeds {
     every what: Tally {
       survey_tally(survey, what) == survey_tally(old survey, what) + upload_tally(buildings, what)
@@ -89,14 +101,19 @@ fn add_to_survey(edit survey: Survey, buildings: [(Text, Building)], board: Boar
   var adjoining_jobs = Set<Text>()
   for index, (id, building) in buildings {
     invariant if (old survey).is_valid() { survey.is_valid() }
-    invariant every what: Tally {
-      survey_tally(survey, what)
-        == survey_tally(old survey, what) + upload_tally(buildings[..index], what)
+    invariant has_added(survey, old survey, buildings[..index])
+    invariant if (old survey).is_valid() {
+      are_adjoining(adjoining_jobs.keys(), board, survey, old survey)
     }
 
     if survey.buildings.has(id) { fail UploadRefusal.id_taken(index) }
     survey.add(id, building)
-    for neighbor in survey.neighbors(id) {
+    spec so_far = adjoining_jobs.keys()
+    neighbors = survey.neighbors(id)
+    for done, neighbor in neighbors {
+      invariant every job in so_far { adjoining_jobs.keys().has(job) }
+      invariant every other in neighbors[..done] { has_job_of(other, adjoining_jobs.keys(), board) }
+
       job_id = board.job_of(neighbor) else continue
       if adjoining_jobs.add(job_id) and board.job(job_id).holder is not none {
         fail UploadRefusal.adjoins_claimed_job(index)
@@ -126,6 +143,7 @@ pub fn State.earned_by(self, contractor: Str) -> Int {
 // Gives a contractor the job that they chose, or else the nearest to their earlier work. Returns
 // its id.
 pub fn State.claim_job(edit self, contractor: Str, chosen: Text?) -> Text {
+  claim @board.draws_on((old self).board, [])
   claim every what: Tally { @board.tally(what) == (old self).board.tally(what) }
 
   id = chosen else @suggest_job(contractor) else fail Refusal.no_open_job
@@ -186,6 +204,20 @@ pub fn State.finish(edit self, edit tx: Tx, job_id: Str, buildings: [Text]) {
       credit: site.complexity,
       district: district_of(site.center),
     })
+  }
+
+  prove if (old self).is_valid() { @has_sound_blocks() } by {
+    if (old self).board.jobs.row(job_id) is some(job) {
+      prove every block in job.area.blocks {
+        (old self).board.has(block) and (old self).is_sound(block)
+      }
+
+      prove every block: Block {
+        if @board.has(block) { @is_sound(block) }
+      } by {
+        report_leaves_sound_block(old self, self, job.area, buildings, block)
+      }
+    }
   }
 
   latest = @survey.building(buildings[buildings.size - 1])

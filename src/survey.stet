@@ -107,6 +107,41 @@ pub spec fn Survey.is_valid(self) -> Bool {
   }
 }
 
+// `add` keeps this true, and nothing else can edit a Survey.
+pub spec fn Survey.has_every_wall(self) -> Bool {
+  every a: Text {
+    every b: Text {
+      if @outlines_share_wall(a, b) { @has_wall(a, b) }
+    }
+  }
+}
+
+// Whether `shares_wall` says so of two buildings, whichever of them is asked.
+pub spec fn Survey.outlines_share_wall(self, a: Text, b: Text) -> Bool {
+  a != b
+    and @has_bounds(a)
+    and @has_bounds(b)
+    and @buildings.row(a) is some(one)
+    and @buildings.row(b) is some(other)
+    and @adjoins(a, other.outline)
+    and @adjoins(b, one.outline)
+}
+
+pub spec fn Survey.is_worth(self, id: Text, credit: Int) -> Bool {
+  @buildings.row(id) is some(building) and building.complexity == credit
+}
+
+// The buildings that it had are unchanged, and so are the walls between them.
+pub spec fn Survey.extends(self, was: Survey) -> Bool {
+  every a: Text {
+    if was.has(a) {
+      identical(@buildings.row(a), was.buildings.row(a)) and every b: Text {
+        if was.has(b) { @has_wall(a, b) == was.has_wall(a, b) }
+      }
+    }
+  }
+}
+
 // This is true of any building whose outline came from `Outline.new`.
 spec fn Survey.has_bounds(self, id: Text) -> Bool {
   @buildings.row(id) is some(building) and not building.outline.bounds.is_empty()
@@ -140,6 +175,7 @@ pub fn Survey.add(edit self, id: Str, take building: Building) {
   }
 
   // None is missed.
+  claim if (old self).has_every_wall() { @has_every_wall() }
   claim every other: Text {
     if (old self).adjoins(other, building.outline)
         and (old self).has_bounds(other)

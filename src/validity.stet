@@ -2,9 +2,13 @@
 // `State.rules` has every change prove that it keeps it so.
 part of state
 
-pub spec fn State.is_valid(self) -> Bool { @survey.is_valid() and @adds_up() }
+pub spec fn State.is_valid(self) -> Bool {
+  @survey.is_valid() and @adds_up() and @has_sound_blocks()
+}
 
-pub proof fn new_state_is_valid() { claim State {}.is_valid() }
+pub proof fn new_state_is_valid() {
+  claim State {}.is_valid() and State {}.survey.has_every_wall()
+}
 
 // Each building and each point of credit that was uploaded is either on the board or finished.
 spec fn State.adds_up(self) -> Bool {
@@ -32,6 +36,26 @@ spec fn State.is_finished(self, building: Text) -> Bool { @finished.row(building
 // The credit that's still available, plus what has been earned.
 spec fn State.total_credit(self) -> Int { @board.tally(:credit) + @finished.sum(it => it.credit) }
 
+spec fn State.has_sound_blocks(self) -> Bool {
+  every block: Block {
+    if @board.has(block) { @is_sound(block) }
+  }
+}
+
+// A block can't be cut, has its buildings at their uploaded scores, and has all of their unfinished
+// neighbors.
+spec fn State.is_sound(self, block: Block) -> Bool {
+  block.is_indivisible(@survey) and every site in block.sites {
+    @survey.is_worth(site.id, site.complexity) and @has_neighbors_in(site.id, block.sites)
+  }
+}
+
+spec fn State.has_neighbors_in(self, building: Text, sites: [Site]) -> Bool {
+  every other: Text {
+    if @survey.has_wall(building, other) { @is_finished(other) or blocks.lists(sites, other) }
+  }
+}
+
 // ## The spec's rules, in its own words
 
 pub proof fn unfinished_building_is_in_exactly_one_job(city: State, building: Text) {
@@ -52,4 +76,25 @@ pub proof fn unfinished_building_is_in_exactly_one_job(city: State, building: Te
   } by {
     board.tally_counts_jobs(city.board, building, job, job)
   }
+}
+
+pub proof fn unfinished_neighbors_are_in_the_same_job(
+  city: State,
+  a: Text,
+  b: Text,
+  job_of_a: Text,
+  job_of_b: Text,
+) {
+  require city.is_valid()
+  require city.survey.has_wall(a, b)
+    or (city.survey.has_every_wall() and city.survey.outlines_share_wall(a, b))
+  require city.board.lists(job_of_a, a) and city.board.lists(job_of_b, b)
+  claim job_of_a == job_of_b
+
+  unfinished_building_is_in_exactly_one_job(city, b)
+  if city.board.jobs.row(job_of_a) is some(job) {
+    prove every block in job.area.blocks { city.board.has(block) and city.is_sound(block) }
+  }
+
+  prove city.board.lists(job_of_a, b)
 }

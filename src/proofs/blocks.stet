@@ -61,3 +61,8 @@ proof fn stays_linked(
     prove is_linked((far, pair.1), part, walls, numbers, before)
   }
 }
+
+pub proof fn stays_indivisible(block: Block, was: Survey, survey: Survey) {
+  require was.is_valid() and survey.extends(was) and block.is_indivisible(was)
+  claim block.is_indivisible(survey)
+}
