@@ -29,6 +29,10 @@ pub JobIndexes is store.Indexes<Text, Job> {
       @building.has(id) == ((old self).building.has(id) or job.area.lists(id))
     }
 
+    claim every id: Text {
+      @holder.has(id) == ((old self).holder.has(id) or job.holder == some(id))
+    }
+
     sites = job.area.sites()
     for done, site in sites {
       invariant every id: Text {
@@ -69,6 +73,18 @@ pub spec fn Board.has(self, block: Block) -> Bool {
   any id: Text { @jobs.row(id) is some(job) and job.area.blocks.has(block) }
 }
 
+// Every job that anyone but this contractor holds, or held, is as it was.
+pub spec fn Board.is_changed_only_for(self, contractor: Text, was: Board) -> Bool {
+  every id: Text {
+    identical(@jobs.row(id), was.jobs.row(id))
+      or not (@is_held_by_another(id, contractor) or was.is_held_by_another(id, contractor))
+  }
+}
+
+spec fn Board.is_held_by_another(self, id: Text, contractor: Text) -> Bool {
+  @jobs.row(id)?.holder is some(holder) and holder != contractor
+}
+
 // Each block was already on the board, or is one of those `arriving`.
 pub spec fn Board.draws_on(self, was: Board, arriving: [Block]) -> Bool {
   every block: Block {
@@ -106,6 +122,7 @@ pub type Refusal =
   | indivisible
 
 pub fn Board.assign(edit self, id: Str, contractor: Str) {
+  claim @is_changed_only_for(contractor, old self)
   claim @draws_on(old self, [])
   claim succeeds == ((old self).jobs.row(id) is some(was) and was.holder is none)
   claim if succeeds {
@@ -164,6 +181,7 @@ pub fn Board.remove_finished(
   buildings: [Text],
   survey: Survey,
 ) -> List<Site> {
+  claim @is_changed_only_for(old tx.user_id, old self)
   claim succeeds
     == ((old self).is_held_by(id, old tx.user_id)
       and every building in buildings { (old self).lists(id, building) })
@@ -175,6 +193,10 @@ pub fn Board.remove_finished(
     every what: Tally {
       @tally(what) + result.sum(site => site.tally(what)) == (old self).tally(what)
     }
+  }
+
+  claim if succeeds and (old self).jobs.row(id) is some(was) {
+    every site in result { was.area.has(site) }
   }
 
   claim if succeeds and (old self).jobs.row(id) is some(was) {
@@ -224,6 +246,7 @@ pub spec fn is_left_of(block: Block, area: Area, finished: [Text], survey: Surve
 // Splits the caller's job, and returns the id of the part that they keep. That's the part with the
 // building `keep`, or else the nearest to their earlier work. The rest goes on offer.
 pub fn Board.split(edit self, edit tx: Tx, id: Str, keep: Text?, last_worked_at: Point?) -> Text {
+  claim @is_changed_only_for(old tx.user_id, old self)
   claim @draws_on(old self, [])
   claim if succeeds { (old self).is_held_by(id, old tx.user_id) }
   claim every what: Tally { @tally(what) == (old self).tally(what) }
@@ -245,6 +268,7 @@ pub fn Board.split(edit self, edit tx: Tx, id: Str, keep: Text?, last_worked_at:
 
 // Puts what's left of the caller's job back on offer.
 pub fn Board.hand_back(edit self, edit tx: Tx, id: Str) {
+  claim @is_changed_only_for(old tx.user_id, old self)
   claim @draws_on(old self, [])
   claim succeeds == (old self).is_held_by(id, old tx.user_id)
   claim every what: Tally { @tally(what) == (old self).tally(what) }
@@ -265,12 +289,20 @@ pub fn Board.take_back(edit self, edit tx: Tx, id: Str) {
 }
 
 pub fn Board.take_back_all(edit self, edit tx: Tx, contractor: Str) {
+  claim @is_changed_only_for(contractor, old self)
+  claim every id: Text { not @is_held_by(id, contractor) }
   claim @draws_on(old self, [])
   claim every what: Tally { @tally(what) == (old self).tally(what) }
 
   // They're offered together, so that each district is planned only once.
   var work = List<Block>(), closed = List<Square>()
-  for id in @jobs.all_with_key(it => it.holder, contractor).keys() {
+  held = @jobs.all_with_key(it => it.holder, contractor).keys()
+  for done, id in held {
+    invariant @is_changed_only_for(contractor, old self)
+    invariant every other: Text {
+      if @is_held_by(other, contractor) { held[done..].has(other) }
+    }
+
     invariant @draws_on(old self, []) and every block in work { (old self).has(block) }
     invariant every what: Tally {
       @tally(what) + tally_of(work, what) == (old self).tally(what)
@@ -285,6 +317,10 @@ pub fn Board.take_back_all(edit self, edit tx: Tx, contractor: Str) {
 }
 
 fn Board.reopen(edit self, edit tx: Tx, id: Str) {
+  claim if (old self).jobs.row(id)?.holder is some(holder) {
+    @is_changed_only_for(holder, old self)
+  }
+
   claim @draws_on(old self, [])
   claim every what: Tally { @tally(what) == (old self).tally(what) }
 

@@ -49,6 +49,7 @@ pub type UploadRefusal = id_taken(Size) | adjoins_claimed_job(Size)
 // Adds buildings to the survey, and puts them on offer. A refusal can come partway through, and
 // relies on the store to discard the change.
 pub fn State.upload(edit self, edit tx: Tx, buildings: [(Text, Building)]) {
+  claim if succeeds { @survey.extends((old self).survey) }
   claim if succeeds and (old self).is_valid() { @is_valid() }
   claim if succeeds {
     every what: Tally {
@@ -143,6 +144,7 @@ pub fn State.earned_by(self, contractor: Str) -> Int {
 // Gives a contractor the job that they chose, or else the nearest to their earlier work. Returns
 // its id.
 pub fn State.claim_job(edit self, contractor: Str, chosen: Text?) -> Text {
+  claim @board.is_changed_only_for(contractor, (old self).board)
   claim @board.draws_on((old self).board, [])
   claim every what: Tally { @board.tally(what) == (old self).board.tally(what) }
 
@@ -159,6 +161,8 @@ fn State.suggest_job(self, contractor: Str) -> Text? {
 // Pays a contractor for buildings in a job that they hold, and takes those off the board.
 pub fn State.finish(edit self, edit tx: Tx, job_id: Str, buildings: [Text]) {
   require not buildings.is_empty()
+  claim if succeeds and (old self).is_valid() { @pays_fairly(old self, old tx.user_id) }
+  claim @board.is_changed_only_for(old tx.user_id, (old self).board)
   claim if succeeds and (old self).is_valid() { @is_valid() }
   claim if succeeds { @total_credit() == (old self).total_credit() }
 
@@ -193,6 +197,7 @@ pub fn State.finish(edit self, edit tx: Tx, job_id: Str, buildings: [Text]) {
         not (old self).is_finished(id)
           and @finished.row(id) is some(paid)
           and paid.contractor == contractor
+          and any it in sites { it.id == id and it.complexity == paid.credit }
       } else {
         identical(@finished.row(id), (old self).finished.row(id))
       }
@@ -256,9 +261,13 @@ pub State is saved_state.Stored {
       after.contractors.all_changes(before.contractors, (_, _, now) => now is not none)
     tx.guard_rule("a contractor's record is never removed", nobody_removed)
 
-    // This never runs. It's proved of every change, including any that's added later.
+    // These never run. They're proved of every change, including any that's added later.
     if not tx.skips_proof {
       proved require if before.is_valid() { after.is_valid() }
+      proved require if before.is_valid() { after.pays_fairly(before, tx.user_id) }
+      proved require after.survey.extends(before.survey)
+      proved require tx.role >= manager_role
+        or after.board.is_changed_only_for(tx.user_id, before.board)
     }
   }
 }

@@ -56,6 +56,21 @@ spec fn State.has_neighbors_in(self, building: Text, sites: [Site]) -> Bool {
   }
 }
 
+// No record of pay is changed or removed. A new one is for the building's whole score, and goes to
+// the user, who held it.
+spec fn State.pays_fairly(self, before: State, user: Text) -> Bool {
+  every id: Text {
+    identical(@finished.row(id), before.finished.row(id))
+      or (not before.is_finished(id)
+        and @finished.row(id) is some(paid)
+        and paid.contractor == user
+        and before.survey.is_worth(id, paid.credit)
+        and any job: Text {
+          before.board.is_held_by(job, user) and before.board.lists(job, id)
+        })
+  }
+}
+
 // ## The spec's rules, in its own words
 
 pub proof fn unfinished_building_is_in_exactly_one_job(city: State, building: Text) {
