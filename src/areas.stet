@@ -6,7 +6,7 @@ import ./squares { Side, Square, is_halving, squares_nest }
 // How many points of complexity make a day's work.
 pub type DayEffort = Int where it >= 1
 
-// The work of one job. A block belongs to the square that its center is in, though its buildings
+// The work of one job. A block is offered in the square that its center is in, though its buildings
 // may reach outside.
 pub data Area { square: Square, blocks: List<Block> }
 

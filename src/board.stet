@@ -3,11 +3,11 @@
 // A district's open jobs are always what `areas.cut` makes of its open blocks. So there's no code
 // just for merging: after work comes or goes, the district is cut again, and sparse squares come
 // out as one.
-part proofs/board
+part layout, proofs/board
 
 import server/saved_state { Tx }
 import server/store
-import ./areas { Area, DayEffort, tally_of }
+import ./areas { Area, DayEffort, Measure, measure_of, tally_of }
 import ./blocks { Block, Site, Tally }
 import ./geometry { Point }
 import ./squares { Square, district_size }
@@ -31,6 +31,12 @@ pub JobIndexes is store.Indexes<Text, Job> {
 
     claim every id: Text {
       @holder.has(id) == ((old self).holder.has(id) or job.holder == some(id))
+    }
+
+    claim every key: Square {
+      @district.has(key)
+        == ((old self).district.has(key)
+          or (key.is_district() and key.shares_district(job.area.square)))
     }
 
     sites = job.area.sites()
@@ -122,6 +128,7 @@ pub type Refusal =
   | indivisible
 
 pub fn Board.assign(edit self, id: Str, contractor: Str) {
+  claim @keeps_layout_of(old self, [])
   claim @is_changed_only_for(contractor, old self)
   claim @draws_on(old self, [])
   claim succeeds == ((old self).jobs.row(id) is some(was) and was.holder is none)
@@ -181,6 +188,7 @@ pub fn Board.remove_finished(
   buildings: [Text],
   survey: Survey,
 ) -> List<Site> {
+  claim @keeps_layout_of(old self, [])
   claim @is_changed_only_for(old tx.user_id, old self)
   claim succeeds
     == ((old self).is_held_by(id, old tx.user_id)
@@ -246,6 +254,7 @@ pub spec fn is_left_of(block: Block, area: Area, finished: [Text], survey: Surve
 // Splits the caller's job, and returns the id of the part that they keep. That's the part with the
 // building `keep`, or else the nearest to their earlier work. The rest goes on offer.
 pub fn Board.split(edit self, edit tx: Tx, id: Str, keep: Text?, last_worked_at: Point?) -> Text {
+  claim @keeps_layout_of(old self, [])
   claim @is_changed_only_for(old tx.user_id, old self)
   claim @draws_on(old self, [])
   claim if succeeds { (old self).is_held_by(id, old tx.user_id) }
@@ -261,13 +270,16 @@ pub fn Board.split(edit self, edit tx: Tx, id: Str, keep: Text?, last_worked_at:
   parts = area.split(wanted) else fail Refusal.indivisible
   _ = @close(id)
   kept_id = tx.new_id()
+  spec without_job = self
   @jobs.insert(kept_id, Job { area: parts.kept, holder })
+  proof edit_spares_other_districts(without_job, self, kept_id, parts.kept.square)
   @offer(edit tx, parts.released, [area.square, parts.kept.square])
   kept_id
 }
 
 // Puts what's left of the caller's job back on offer.
 pub fn Board.hand_back(edit self, edit tx: Tx, id: Str) {
+  claim @keeps_layout_of(old self, [])
   claim @is_changed_only_for(old tx.user_id, old self)
   claim @draws_on(old self, [])
   claim succeeds == (old self).is_held_by(id, old tx.user_id)
@@ -279,6 +291,7 @@ pub fn Board.hand_back(edit self, edit tx: Tx, id: Str) {
 
 // The same for a manager, whoever holds the job.
 pub fn Board.take_back(edit self, edit tx: Tx, id: Str) {
+  claim @keeps_layout_of(old self, [])
   claim @draws_on(old self, [])
   claim succeeds == ((old self).jobs.row(id)?.holder is not none)
   claim every what: Tally { @tally(what) == (old self).tally(what) }
@@ -289,6 +302,7 @@ pub fn Board.take_back(edit self, edit tx: Tx, id: Str) {
 }
 
 pub fn Board.take_back_all(edit self, edit tx: Tx, contractor: Str) {
+  claim @keeps_layout_of(old self, [])
   claim @is_changed_only_for(contractor, old self)
   claim every id: Text { not @is_held_by(id, contractor) }
   claim @draws_on(old self, [])
@@ -298,6 +312,7 @@ pub fn Board.take_back_all(edit self, edit tx: Tx, contractor: Str) {
   var work = List<Block>(), closed = List<Square>()
   held = @jobs.all_with_key(it => it.holder, contractor).keys()
   for done, id in held {
+    invariant @keeps_layout_of(old self, closed)
     invariant @is_changed_only_for(contractor, old self)
     invariant every other: Text {
       if @is_held_by(other, contractor) { held[done..].has(other) }
@@ -317,6 +332,7 @@ pub fn Board.take_back_all(edit self, edit tx: Tx, contractor: Str) {
 }
 
 fn Board.reopen(edit self, edit tx: Tx, id: Str) {
+  claim @keeps_layout_of(old self, [])
   claim if (old self).jobs.row(id)?.holder is some(holder) {
     @is_changed_only_for(holder, old self)
   }
@@ -334,6 +350,7 @@ pub spec fn Board.is_held_by(self, id: Str, contractor: Str) -> Bool {
 
 // Removes a job, and leaves it to the caller to find a place for its work.
 pub fn Board.close(edit self, id: Str) -> Area {
+  claim @keeps_layout_of(old self, [result.square])
   claim (old self).jobs.row(id) is some(job) and identical(job.area, result)
   claim @jobs.row(id) is none and @jobs.differs_only_at((old self).jobs, id)
   claim @draws_on(old self, [])
@@ -341,12 +358,18 @@ pub fn Board.close(edit self, id: Str) -> Area {
 
   area = @job(id).area
   @jobs.remove(id)
+  proof edit_spares_other_districts(old self, self, id, area.square)
   area
 }
 
 // Puts blocks on offer, and plans again both where they land and around the squares whose jobs have
 // just `changed`.
 pub fn Board.offer(edit self, edit tx: Tx, work: [Block], changed: [Square]) {
+  claim @keeps_layout_of(old self, [])
+  claim if (old self).is_on_grid() {
+    every square in changed { @is_well_cut_around(square) }
+  }
+
   claim @draws_on(old self, work)
   claim @is_replanned_from(old self)
   claim every what: Tally {
@@ -354,7 +377,12 @@ pub fn Board.offer(edit self, edit tx: Tx, work: [Block], changed: [Square]) {
   }
 
   var arrivals = areas.by_square(work, district_size)
-  for square in changed {
+  for done, square in changed {
+    invariant every area in arrivals { area.square.is_district() and area.is_centered() }
+    invariant every earlier in changed[..done] {
+      any area in arrivals { area.square.shares_district(earlier) }
+    }
+
     invariant every area in arrivals {
       every block in area.blocks { work.has(block) }
     }
@@ -366,6 +394,11 @@ pub fn Board.offer(edit self, edit tx: Tx, work: [Block], changed: [Square]) {
   }
 
   for done, arrival in arrivals {
+    invariant @keeps_layout_of(old self, [])
+    invariant if (old self).is_on_grid() {
+      every area in arrivals[..done] { @is_well_cut_around(area.square) }
+    }
+
     invariant @draws_on(old self, work)
     invariant every what: Tally {
       @tally(what) == (old self).tally(what) + arrivals[..done].sum(area => area.tally(what))
@@ -379,6 +412,9 @@ pub fn Board.offer(edit self, edit tx: Tx, work: [Block], changed: [Square]) {
 // the same is left alone, and any other gets a new id, so nobody claims a job that has changed
 // since they looked.
 fn Board.plan(edit self, edit tx: Tx, district: Square, arriving: [Block]) {
+  proved require district.is_district() and areas.are_centered_in(district, arriving)
+  claim @keeps_layout_of(old self, [])
+  claim if (old self).is_on_grid() { @is_well_cut_around(district) }
   claim @draws_on(old self, arriving)
   claim @is_replanned_from(old self)
   claim every what: Tally {
@@ -386,18 +422,37 @@ fn Board.plan(edit self, edit tx: Tx, district: Square, arriving: [Block]) {
   }
 
   current = @jobs.all_with_key(it => it.district, district).to_list()
+  prove lists_district(current, old self, district)
   var open = copy arriving, held = List<Square>()
   for done, (_, job) in current {
+    invariant if @is_on_grid() { areas.are_centered_in(district, open) }
+    invariant every square in held { @is_claimed(square) }
     invariant every block in open { (old self).has(block) or arriving.has(block) }
     invariant every what: Tally {
       tally_of(open, what) == tally_of(arriving, what) + open_tally(current[..done], what)
+    }
+
+    proof {
+      if @is_on_grid() { squares.district_covers(district, job.area.square) }
     }
 
     if job.holder is none { open.extend(job.area.blocks) } else { held.push(job.area.square) }
   }
 
   var planned = areas.cut(district, open, held, @day)
+  spec whole_cut = planned
   for done, (id, job) in current {
+    invariant if (old self).is_on_grid() { @is_on_grid() }
+    invariant every area in planned { whole_cut.has(area) }
+    invariant every i in 0..done {
+      if @jobs.row(current[i].0) is some(kept) and kept.holder is none { kept.area.fits(@day) }
+    }
+
+    invariant every what: Measure {
+      @measure(what) + measure_of(planned, what) + open_measure(current[..done], what)
+        == (old self).measure(what) + measure_of(whole_cut, what)
+    }
+
     invariant @draws_on(old self, [])
     invariant every area in planned {
       every block in area.blocks { open.has(block) }
@@ -418,6 +473,13 @@ fn Board.plan(edit self, edit tx: Tx, district: Square, arriving: [Block]) {
   }
 
   for done, area in planned {
+    invariant if (old self).is_on_grid() { @is_on_grid() }
+    invariant @fits_in(district)
+    invariant every what: Measure {
+      @measure(what) + measure_of(planned[done..], what) + open_measure(current, what)
+        == (old self).measure(what) + measure_of(whole_cut, what)
+    }
+
     invariant @draws_on(old self, arriving)
     invariant @is_replanned_from(old self)
     invariant every what: Tally {
@@ -426,6 +488,16 @@ fn Board.plan(edit self, edit tx: Tx, district: Square, arriving: [Block]) {
     }
 
     @jobs.insert(tx.new_id(), Job { area })
+  }
+
+  prove every square: Square {
+    if (old self).is_on_grid()
+        and square.is_on_grid()
+        and (district.shares_district(square) or (old self).is_well_cut_in(square)) {
+      @is_well_cut_in(square)
+    }
+  } by {
+    plan_cuts_well(old self, self, district, current, whole_cut, held, square)
   }
 }
 

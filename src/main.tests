@@ -322,6 +322,27 @@ test "a terrace can be split only once a building in its middle is finished" wit
   })
 }
 
+test "a claimed job keeps its square when only the far end of a terrace is left" with scenarios {
+  with_server(() => {
+    meg = log_in("meg")
+    ann = hire(meg, "ann")
+
+    // Of the terrace, only c is centered in the eastern district.
+    _ = upload(meg, [
+      house("a", 1_000, 0, 1),
+      house("b", 1_010, 0, 1),
+      house("c", 1_020, 0, 1),
+      house("d", 2_000, 0, 1),
+    ])
+    job = claim_next(ann)
+    expect finish(ann, job, ["a", "b"]).json_at("job.square") == `{"x":0,"y":0,"size":1024}`
+
+    expect hand_back(ann, job).status() == 204
+    expect listed_jobs(meg) == ["c+d"]
+    expect meg.get("/jobs").json_at("jobs.0.square") == `{"x":1024,"y":0,"size":1024}`
+  })
+}
+
 // The JSON for a building of complexity 60. Two are more than a day's work, so only a shared wall
 // keeps them in one job.
 fn drawn(id: Str, outline: Str) -> Text {

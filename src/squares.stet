@@ -25,6 +25,8 @@ pub fn Square.around(point: Point, size: Side) -> Square {
 pub fn district_of(point: Point) -> Square { Square.around(point, district_size) }
 
 pub fn Square.district(self) -> Square {
+  claim result.is_district() and result.shares_district(self)
+
   Square {
     x: @x - @x.floor_mod(district_size),
     y: @y - @y.floor_mod(district_size),
@@ -43,6 +45,13 @@ pub spec fn is_halving(size: Int) -> Bool {
 // Whether it's a district, or a quarter of one, or a quarter of that, and so on.
 pub spec fn Square.is_on_grid(self) -> Bool {
   is_halving(@size) and @x.floor_mod(@size) == 0 and @y.floor_mod(@size) == 0
+}
+
+pub spec fn Square.is_district(self) -> Bool { @size == district_size and @is_on_grid() }
+
+pub spec fn Square.shares_district(self, other: Square) -> Bool {
+  @x.floor_div(district_size) == other.x.floor_div(district_size)
+    and @y.floor_div(district_size) == other.y.floor_div(district_size)
 }
 
 pub spec fn Square.covers(self, other: Square) -> Bool {
@@ -70,6 +79,23 @@ pub proof fn squares_nest(inner: Square, outer: Square) {
 
   spans_nest(inner.x, inner.size, outer.x, outer.size)
   spans_nest(inner.y, inner.size, outer.y, outer.size)
+}
+
+pub proof fn district_covers(district: Square, square: Square) {
+  require district.is_district() and square.is_on_grid()
+  claim district.covers(square) == district.shares_district(square)
+  claim district.covers(square) or not district.overlaps(square)
+
+  squares_nest(square, district)
+}
+
+pub proof fn covered_shares_district(outer: Square, inner: Square) {
+  claim if outer.is_on_grid() and outer.covers(inner) { inner.shares_district(outer) }
+
+  if outer.is_on_grid() {
+    spans_nest(outer.x, outer.size, outer.x.floor_div(district_size) * district_size, district_size)
+    spans_nest(outer.y, outer.size, outer.y.floor_div(district_size) * district_size, district_size)
+  }
 }
 
 proof fn spans_nest(start: Int, size: Int, outer_start: Int, outer_size: Int) {

@@ -49,6 +49,7 @@ pub type UploadRefusal = id_taken(Size) | adjoins_claimed_job(Size)
 // Adds buildings to the survey, and puts them on offer. A refusal can come partway through, and
 // relies on the store to discard the change.
 pub fn State.upload(edit self, edit tx: Tx, buildings: [(Text, Building)]) {
+  claim @board.keeps_layout_of((old self).board, [])
   claim if succeeds { @survey.extends((old self).survey) }
   claim if succeeds and (old self).is_valid() { @is_valid() }
   claim if succeeds {
@@ -66,6 +67,7 @@ pub fn State.upload(edit self, edit tx: Tx, buildings: [(Text, Building)]) {
 
   var closed = List<Square>()
   for done, job_id in adjoining_jobs {
+    invariant @board.keeps_layout_of((old self).board, closed)
     invariant has_gathered(sites, @board, (old self).board, buildings, adjoining_jobs[..done])
     invariant every what: Tally {
       @board.tally(what) + sites.sum(site => site.tally(what))
@@ -144,6 +146,7 @@ pub fn State.earned_by(self, contractor: Str) -> Int {
 // Gives a contractor the job that they chose, or else the nearest to their earlier work. Returns
 // its id.
 pub fn State.claim_job(edit self, contractor: Str, chosen: Text?) -> Text {
+  claim @board.keeps_layout_of((old self).board, [])
   claim @board.is_changed_only_for(contractor, (old self).board)
   claim @board.draws_on((old self).board, [])
   claim every what: Tally { @board.tally(what) == (old self).board.tally(what) }
@@ -161,6 +164,7 @@ fn State.suggest_job(self, contractor: Str) -> Text? {
 // Pays a contractor for buildings in a job that they hold, and takes those off the board.
 pub fn State.finish(edit self, edit tx: Tx, job_id: Str, buildings: [Text]) {
   require not buildings.is_empty()
+  claim @board.keeps_layout_of((old self).board, [])
   claim if succeeds and (old self).is_valid() { @pays_fairly(old self, old tx.user_id) }
   claim @board.is_changed_only_for(old tx.user_id, (old self).board)
   claim if succeeds and (old self).is_valid() { @is_valid() }
@@ -265,6 +269,8 @@ pub State is saved_state.Stored {
     if not tx.skips_proof {
       proved require if before.is_valid() { after.is_valid() }
       proved require if before.is_valid() { after.pays_fairly(before, tx.user_id) }
+      proved require after.board.day != before.board.day
+        or after.board.keeps_layout_of(before.board, [])
       proved require after.survey.extends(before.survey)
       proved require tx.role >= manager_role
         or after.board.is_changed_only_for(tx.user_id, before.board)

@@ -3,11 +3,12 @@
 part of state
 
 pub spec fn State.is_valid(self) -> Bool {
-  @survey.is_valid() and @adds_up() and @has_sound_blocks()
+  @survey.is_valid() and @board.is_on_grid() and @adds_up() and @has_sound_blocks()
 }
 
 pub proof fn new_state_is_valid() {
   claim State {}.is_valid() and State {}.survey.has_every_wall()
+  claim every square: Square { State {}.board.is_well_cut_in(square) }
 }
 
 // Each building and each point of credit that was uploaded is either on the board or finished.
@@ -112,4 +113,20 @@ pub proof fn unfinished_neighbors_are_in_the_same_job(
   }
 
   prove city.board.lists(job_of_a, b)
+}
+
+pub proof fn open_job_is_a_days_work_or_indivisible(city: State, id: Text) {
+  require city.is_valid() and every square: Square {
+    if square.is_on_grid() { city.board.is_well_cut_in(square) }
+  }
+
+  claim if city.board.jobs.row(id) is some(job) and job.holder is none {
+    job.area.tally(:credit) <= city.board.day
+      or (job.area.blocks is [block] and block.is_indivisible(city.survey))
+  }
+
+  if city.board.jobs.row(id) is some(job) {
+    prove city.board.is_well_cut_in(job.area.square)
+    prove every block in job.area.blocks { city.board.has(block) }
+  }
 }

@@ -41,3 +41,130 @@ proof fn tally_counts_listed(area: Area, building: Text) {
     blocks.lists(block.sites, building) == (block.tally(:building(building)) > 0)
   }
 }
+
+// A total over all of the jobs can be taken over any list that has each one that counts, once.
+proof fn sum_over_listed(all: SpecMap<Text, Job>, listed: [(Text, Job)], amount: fn(Job) -> Int) {
+  require every (id, job) in listed { identical(all.get(id), some(job)) }
+  require every j in 0..listed.size {
+    every i in 0..j { listed[i].0 != listed[j].0 }
+  }
+
+  require every entry in all.entry_list() {
+    amount(entry.value) == 0 or any it in listed { it.0 == entry.key }
+  }
+
+  claim all.entry_list().sum(entry => amount(entry.value)) == listed.sum(it => amount(it.1))
+  decreases listed.size
+
+  if listed.last() is some((id, _)) {
+    sum_over_listed(all.without(id), listed[..listed.size - 1], amount)
+  }
+}
+
+proof fn edit_spares_other_districts(was: Board, board: Board, id: Text, place: Square) {
+  require board.day == was.day and board.jobs.differs_only_at(was.jobs, id)
+  require if was.jobs.row(id) is some(job) { job.area.square == place }
+  require if board.jobs.row(id) is some(job) { job.area.square == place }
+  claim every square: Square {
+    if square.is_on_grid() and was.is_well_cut_in(square) and not place.shares_district(square) {
+      board.is_well_cut_in(square)
+    }
+  } by {
+    squares.covered_shares_district(square, place)
+  }
+}
+
+// Whether `current` has each of the district's jobs, once.
+spec fn lists_district(current: [(Text, Job)], board: Board, district: Square) -> Bool {
+  (every (id, job) in current {
+    identical(board.jobs.row(id), some(job)) and district.shares_district(job.area.square)
+  })
+    and (every j in 0..current.size {
+      every i in 0..j { current[i].0 != current[j].0 }
+    })
+    and every id: Text {
+      if board.jobs.row(id) is some(job) and district.shares_district(job.area.square) {
+        any it in current { it.0 == id }
+      }
+    }
+}
+
+spec fn Board.is_claimed(self, square: Square) -> Bool {
+  any id: Text {
+    @jobs.row(id) is some(job) and job.holder is not none and job.area.square == square
+  }
+}
+
+spec fn Board.fits_in(self, district: Square) -> Bool {
+  every id: Text {
+    if @jobs.row(id) is some(job)
+        and job.holder is none
+        and district.shares_district(job.area.square) {
+      job.area.fits(@day)
+    }
+  }
+}
+
+spec fn open_measure(jobs: [(Text, Job)], what: Measure) -> Int {
+  jobs.sum(((_, job)) => if job.holder is none { job.area.measure(what) } else { 0 })
+}
+
+// Planning swaps a district's open jobs for the areas of a `cut`. So a square there with no claimed
+// job has just what the cut gave it, and a square elsewhere has what it had.
+proof fn plan_cuts_well(
+  was: Board,
+  board: Board,
+  district: Square,
+  current: [(Text, Job)],
+  cut: [Area],
+  held: [Square],
+  square: Square,
+) {
+  require was.is_on_grid() and district.is_district() and square.is_on_grid()
+  require lists_district(current, was, district) and every it in held { was.is_claimed(it) }
+  require board.is_replanned_from(was) and board.fits_in(district)
+  require every area in cut { district.covers(area.square) }
+  require if district.covers(square) { not areas.is_needlessly_cut(square, cut, held, was.day) }
+  require every what: Measure {
+    board.measure(what) + open_measure(current, what) == was.measure(what) + measure_of(cut, what)
+  }
+
+  require district.shares_district(square) or was.is_well_cut_in(square)
+  claim board.is_well_cut_in(square)
+
+  squares.district_covers(district, square)
+  prove board.has_claim_in(square) == was.has_claim_in(square)
+  if not district.covers(square) {
+    prove every it in current { not square.covers(it.1.area.square) }
+    prove open_measure(current, :jobs(square)) == 0 and open_measure(current, :work(square)) == 0
+    prove measure_of(cut, :jobs(square)) == 0 and measure_of(cut, :work(square)) == 0
+  } else if not was.has_claim_in(square) {
+    measure_is_open(was, district, current, square, :jobs(square))
+    measure_is_open(was, district, current, square, :work(square))
+    prove every it in held { not square.is_around(it) } by {
+      if it.size < square.size { squares.squares_nest(it, square) }
+    }
+  }
+}
+
+proof fn measure_is_open(
+  board: Board,
+  district: Square,
+  current: [(Text, Job)],
+  square: Square,
+  what: Measure,
+) {
+  require district.is_district()
+    and district.covers(square)
+    and lists_district(current, board, district)
+  require not board.has_claim_in(square) and (what == :jobs(square) or what == :work(square))
+  claim board.measure(what) == open_measure(current, what)
+
+  all = board.jobs.contents()
+  prove every entry in all.entry_list() {
+    identical(all.get(entry.key), some(entry.value))
+      and identical(board.jobs.row(entry.key), some(entry.value))
+  }
+
+  sum_over_listed(all, current, job => job.area.measure(what))
+}
