@@ -85,6 +85,8 @@ pub fn Edge.heads_on_to(self, point: Point) -> Bool {
 
 // It isn't enough for an end of one to touch the other.
 pub fn Edge.crosses_or_coincides_with(self, other: Edge) -> Bool {
+  claim if result { @bounds().is_near(other.bounds(), 0) }
+
   if not @bounds().is_near(other.bounds(), 0) { return false }
 
   if @side_of(other.start) == 0 and @side_of(other.end) == 0 {

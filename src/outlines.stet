@@ -14,9 +14,7 @@ pub type Flaw = too_many_corners | no_area | too_wide
 
 // The list may end by repeating its first corner, as a ring in GeoJSON does.
 pub fn Outline.new(take corners: List<Point>) -> Outline {
-  claim if succeeds {
-    not result.bounds.is_empty() and every corner in result.corners { result.bounds.has(corner) }
-  }
+  claim if succeeds { result.is_bounded() }
 
   corners.dedup()
   if corners.first() == corners.last() { _ = corners.pop() }
@@ -32,18 +30,37 @@ pub fn Outline.new(take corners: List<Point>) -> Outline {
   Outline { corners, bounds }
 }
 
+pub spec fn Outline.is_bounded(self) -> Bool {
+  not @bounds.is_empty() and every corner in @corners { @bounds.has(corner) }
+}
+
 // Outlines that overlap count as sharing a wall, since they can't be modeled apart either.
 pub fn Outline.shares_wall(self, other: Outline) -> Bool {
   claim if result { @bounds.is_near(other.bounds, wall_gap) }
+
+  // The shortcuts by bounds never pass over two walls that cross or coincide.
+  claim if @is_bounded() and other.is_bounded() and not result {
+    every a in @walls() {
+      every b in other.walls() { not a.crosses_or_coincides_with(b) }
+    }
+  }
 
   if not @bounds.is_near(other.bounds, wall_gap) { return false }
 
   (mine, theirs) = (@walls(), other.walls())
   (my_nearby, their_nearby) = (positions_near(mine, other.bounds), positions_near(theirs, @bounds))
   var pairs = List<Pair>()
-  for i in my_nearby {
+  for done, i in my_nearby {
+    invariant every a in my_nearby[..done] {
+      every b in their_nearby { not mine[a].crosses_or_coincides_with(theirs[b]) }
+    }
+
     bounds = mine[i].bounds()
-    for j in their_nearby {
+    for tried, j in their_nearby {
+      invariant every b in their_nearby[..tried] {
+        not mine[i].crosses_or_coincides_with(theirs[b])
+      }
+
       if not bounds.is_near(theirs[j].bounds(), wall_gap) { continue }
       if mine[i].crosses_or_coincides_with(theirs[j]) { return true }
       pairs.push((i, j))
@@ -57,6 +74,10 @@ pub fn Outline.shares_wall(self, other: Outline) -> Bool {
 }
 
 fn positions_near(walls: [Edge], bounds: Bounds) -> List<Size> {
+  claim every i: Size {
+    result.has(i) == (i < walls.size and walls[i].bounds().is_near(bounds, wall_gap))
+  }
+
   var positions = List<Size>()
   for position, wall in walls {
     if wall.bounds().is_near(bounds, wall_gap) { positions.push(position) }
@@ -71,6 +92,8 @@ fn Outline.edge(self, index: Size) -> Edge {
 
 // The edges from each bend to the next. Corners that are drawn along the way make no difference.
 fn Outline.walls(self) -> List<Edge> {
+  claim every wall in result { @corners.has(wall.start) and @corners.has(wall.end) }
+
   var bends = List<Point>(), arriving = @edge(@corners.size - 1)
   for index in 0..@corners.size {
     leaving = @edge(index)
