@@ -3,83 +3,212 @@
 // The houses stand on a grid of lots, so two share a wall just when their lots are side by side.
 // The grid lies across the corner of four districts.
 import random
-import server/saved_state
-import ./board { Job }
-import ./samples { house }
+import server/saved_state { Tx }
+import ./board { Job, Refusal }
+import ./samples { at, house }
 import ./squares { Square }
-import ./state { State, manager_role }
+import ./state { State, UploadRefusal, manager_role }
 
-const day = 100
-const crew: List<Text> = ["ann", "bob", "cat"]
+const manager = "meg"
 
 data Lot { column: Int, row: Int, complexity: Int, finished_by: Text? = none }
 
-type Run { city: State, lots: Map<Text, Lot> = Map(), rng: random.Rng }
+// Each of their `jobs` is a sorted list of buildings.
+data Worker { jobs: List<List<Text>> = [], last_reported: Text? = none, is_dismissed: Bool = false }
 
-test "the rules hold through any sequence of uploads, claims, splits, reports and hand-backs" (
-  seed: u64,
-) {
+type Run {
+  city: State,
+  lots: Map<Text, Lot> = Map(),
+  crew: Map<Text, Worker> = Map(),
+  day: Int = 100,
+  changes: Int = 0,
+  rng: random.Rng,
+}
+
+test "the rules hold through any sequence of work by contractors and managers" (seed: u64) {
+  set_time_limit(120s)
   var run = Run { city: State(), rng: random.new(seed) }
-  for name in crew { run.city.contractors.insert(name, state.Contractor { name }) }
+  for _ in 0..3 { run.hire() }
 
-  for step in 0..150 {
-    user = crew[run.rng.below(crew.size)]
-    others_jobs = run.held_by_others(user)
-
-    // Fake changes that are made at the same moment would repeat one another's ids.
-    run.take_step(user, Moment.from_seconds(step))
-    expect run.held_by_others(user) == others_jobs
+  for _ in 0..150 {
+    run.take_step()
     run.expect_spec_holds()
     run.expect_jobs_are_well_sized()
   }
 }
 
-fn Run.take_step(edit self, user: Str, now: Moment) {
-  var tx = saved_state.fake_tx(user, now)
-  mine = @city.board.jobs.all().to_list().filter(((_, job)) => job.holder == some(user))
-  kind = @rng.below(if mine.is_empty() { 3 } else { 8 })
-  if kind < 2 { return @upload_house(now) }
-  if kind == 2 {
-    open = @city.board.jobs.all().to_list().filter(((_, job)) => job.holder is none)
-    if @rng.choice(open) is some((id, _)) { expect @city.claim_job(user, id) == id }
-    return
+fn Run.take_step(edit self) {
+  user = @pick(@crew.keys().filter(name => not @crew[name].is_dismissed))
+  others_jobs = @held_by_others(user)
+  mine = @rows().filter(((_, job)) => job.holder == some(user))
+  match @rng.below(if mine.is_empty() { 10 } else { 26 }) {
+    0..=3 => @upload_houses()
+    4..=6 => @claim_any_job(user)
+    7 | 8 => @claim_nearest_job(user)
+    9 => @change_day()
+    10..=12 => @report(user, @pick(mine))
+    13..=18 => @split(user, @pick(mine))
+    19..=22 => @hand_back(user, @pick(mine))
+    23 | 24 => @take_back(user, @pick(mine))
+    else => @dismiss(user)
   }
 
-  (id, job) = mine[@rng.below(mine.size)]
-  buildings = buildings_of(job)
-  building = buildings[@rng.below(buildings.size)]
-  match kind {
-    3 => {
-      @city.finish(edit tx, id, [building])
-      @lots[building].finished_by = user
-    }
-    4 | 5 => @city.board.hand_back(edit tx, id)
-    else => if @are_all_joined(buildings) {
-      expect @city.board.split(edit tx, id, building, none) fails :indivisible
-    } else {
-      kept_id = @city.board.split(edit tx, id, building, none)
-      kept = buildings_of(@city.board.job(kept_id))
-      expect kept.has(building) and kept.size < buildings.size
-    }
-  }
+  expect @held_by_others(user) == others_jobs
 }
 
-fn Run.upload_house(edit self, now: Moment) {
-  lot = Lot { column: @rng.below(8) - 2, row: @rng.below(8) - 2, complexity: 1 + @rng.below(50) }
-  id = "{lot.column}:{lot.row}"
-  should_refuse = @lots.has(id) or @jobs().any(job => {
-    job.holder is not none and buildings_of(job).any(other => @lots[other].adjoins(lot))
+fn Run.pick<T: Copy>(edit self, choices: [T]) -> T { choices[@rng.below(choices.size)] }
+
+// Makes a change as the store would: it's discarded if it fails, and has to pass `State.rules`.
+fn Run.change<T, E>(edit self, user: Str, make: fn(edit State, edit Tx) -> T fails E) -> T fails E {
+  // Fake changes that are made at the same moment would repeat one another's ids.
+  @changes += 1
+  role = if user == manager { manager_role } else { 0 }
+  var draft = copy @city, tx = saved_state.fake_tx(user, Moment.from_seconds(@changes), role)
+  answer = make(edit draft, edit tx)
+  saved_state.run_rules(@city, draft, edit tx)
+  expect tx.broken_rule is none
+  @city = draft
+  answer
+}
+
+fn Run.hire(edit self) {
+  name = "worker {@crew.size}"
+  @change(manager, (city, _) => city.contractors.insert(name, state.Contractor { name }))
+  @crew[name] = Worker {}
+}
+
+fn Run.upload_houses(edit self) {
+  lots = List.filled_by(@pick([1, 1, 2, 4]), _ => {
+    Lot { column: @rng.below(8) - 2, row: @rng.below(8) - 2, complexity: 1 + @rng.below(50) }
   })
 
-  var draft = copy @city, tx = saved_state.fake_tx("meg", now, manager_role)
-  draft.upload(edit tx, [(id, house(10 * lot.column, 10 * lot.row, lot.complexity))]) catch _ {
-    expect should_refuse
+  // Like a manager, it leaves out a building that's refused, and tries again.
+  var batch = copy lots
+  while @refusal_of(batch) is some(refusal) {
+    expect @upload(batch) fails UploadRefusal(found) and found == refusal
+    :id_taken(index) | :adjoins_claimed_job(index) = refusal
+    batch.remove(index)
+  }
+
+  @upload(batch)
+  for lot in batch { @lots[lot.id()] = lot }
+}
+
+fn Run.refusal_of(self, batch: [Lot]) -> UploadRefusal? {
+  held = @crew.values().flat_map(worker => worker.jobs.flat_map(job => job))
+  for index, lot in batch {
+    if @lots.has(lot.id()) or batch[..index].any(it => it.id() == lot.id()) {
+      return :id_taken(index)
+    }
+
+    if held.any(id => @lots[id].adjoins(lot)) { return :adjoins_claimed_job(index) }
+  }
+
+  none
+}
+
+fn Run.upload(edit self, batch: [Lot]) {
+  houses = batch.map(lot => (lot.id(), house(10 * lot.column, 10 * lot.row, lot.complexity)))
+  @change(manager, (city, tx) => city.upload(edit tx, houses))
+}
+
+fn Run.claim_any_job(edit self, user: Str) {
+  if @rows().is_empty() { return }
+  (id, job) = @pick(@rows())
+  if job.holder is not none {
+    expect @change(user, (city, _) => city.claim_job(user, id)) fails :already_claimed
     return
   }
 
-  expect not should_refuse
-  @city = draft
-  @lots[id] = lot
+  expect @change(user, (city, _) => city.claim_job(user, id)) == id
+  @crew[user].jobs.push(buildings_of(job))
+}
+
+fn Run.claim_nearest_job(edit self, user: Str) {
+  // The rows are from oldest to newest, and `min_by` takes the first of any that tie.
+  open = @rows().filter(((_, job)) => job.holder is none)
+  nearest = match @crew[user].last_reported {
+    some(last) => open.min_by(
+      ((_, job)) => @blocks_of(buildings_of(job)).map(block => @distance(last, block)).sorted()[0]
+    )
+    none => open.min_by(
+      ((_, job)) => (job.area.square.x.floor_div(1_024), job.area.square.y.floor_div(1_024))
+    )
+  }
+
+  (id, job) = nearest else {
+    expect @change(user, (city, _) => city.claim_job(user, none)) fails :no_open_job
+    return
+  }
+
+  expect @change(user, (city, _) => city.claim_job(user, none)) == id
+  @crew[user].jobs.push(buildings_of(job))
+}
+
+// A report may name a building twice. It's first tried with one from elsewhere, if that's drawn.
+fn Run.report(edit self, user: Str, row: (Text, Job)) {
+  buildings = buildings_of(row.1)
+  named = List.filled_by(@pick([1, 1, 2, 4]), _ => @pick(buildings))
+  stray = @pick(@lots.keys())
+  if not buildings.has(stray) {
+    expect @change(
+      user,
+      (city, tx) => city.finish(edit tx, row.0, named + [stray]),
+    ) fails :not_in_job(_)
+  }
+
+  @change(user, (city, tx) => city.finish(edit tx, row.0, named))
+  for id in named { @lots[id].finished_by = user }
+  @crew[user].last_reported = named[named.size - 1]
+  @crew[user].shrink_job(buildings, buildings.filter(id => not named.has(id)))
+}
+
+fn Run.split(edit self, user: Str, row: (Text, Job)) {
+  buildings = buildings_of(row.1)
+  wanted = @pick(buildings)
+  if @blocks_of(buildings).size == 1 {
+    expect @change(
+      user,
+      (city, tx) => city.board.split(edit tx, row.0, wanted, none),
+    ) fails :indivisible
+    return
+  }
+
+  kept_id = @change(user, (city, tx) => city.board.split(edit tx, row.0, wanted, none))
+  kept = buildings_of(@city.board.job(kept_id))
+  expect kept.has(wanted) and kept.size < buildings.size and kept.all(id => buildings.has(id))
+  @crew[user].shrink_job(buildings, kept)
+}
+
+fn Run.hand_back(edit self, user: Str, row: (Text, Job)) {
+  @change(user, (city, tx) => city.board.hand_back(edit tx, row.0))
+  @crew[user].shrink_job(buildings_of(row.1), [])
+}
+
+fn Run.take_back(edit self, holder: Str, row: (Text, Job)) {
+  @change(manager, (city, tx) => city.board.take_back(edit tx, row.0))
+  @crew[holder].shrink_job(buildings_of(row.1), [])
+}
+
+fn Run.dismiss(edit self, name: Str) {
+  @change(manager, (city, tx) => city.board.take_back_all(edit tx, name))
+  @crew[name] = Worker { is_dismissed: true }
+  @hire()
+}
+
+fn Run.change_day(edit self) {
+  day = @pick([40, 100, 250])
+  @change(manager, (city, tx) => {
+    city.board.day = day
+    city.board.offer(edit tx, [], city.board.open_districts())
+  })
+
+  @day = day
+}
+
+fn Worker.shrink_job(edit self, job: [Text], take left: List<Text>) {
+  @jobs.retain(it => it != job)
+  if not left.is_empty() { @jobs.push(left) }
 }
 
 fn Run.expect_spec_holds(self) {
@@ -90,12 +219,15 @@ fn Run.expect_spec_holds(self) {
   for job in jobs {
     inside = buildings_of(job)
     expect job.area.credit() == inside.sum(id => @lots[id].complexity)
+    expect job.area.blocks.size == @blocks_of(inside).size
     for outsider in unfinished.filter(id => not inside.has(id)) {
       expect not inside.any(id => @lots[id].adjoins(@lots[outsider]))
     }
   }
 
-  for name in crew {
+  for name, worker in @crew {
+    expect jobs.filter(job => job.holder == some(name)).map(buildings_of).sorted()
+      == worker.jobs.sorted()
     expect @city.earned_by(name)
       == @lots.values().filter(lot => lot.finished_by == some(name)).sum(lot => lot.complexity)
   }
@@ -105,8 +237,9 @@ fn Run.expect_jobs_are_well_sized(self) {
   jobs = @jobs()
   open = jobs.filter(job => job.holder is none)
   for job in open {
-    square = job.area.square
-    expect 1 <= job.area.credit() <= day or @are_all_joined(buildings_of(job))
+    (square, blocks) = (job.area.square, @blocks_of(buildings_of(job)))
+    expect 1 <= job.area.credit() <= @day or blocks.size == 1
+    expect blocks.all(block => is_within(@center_of(block), square))
     expect open.count(other => is_within(other.area.square, square)) == 1
 
     // The next larger square has to have a reason not to be one job.
@@ -119,7 +252,7 @@ fn Run.expect_jobs_are_well_sized(self) {
     }
 
     is_too_much =
-      open.filter(it => is_within(it.area.square, parent)).sum(it => it.area.credit()) > day
+      open.filter(it => is_within(it.area.square, parent)).sum(it => it.area.credit()) > @day
     expect is_too_much
       or jobs.any(it => it.holder is not none and is_within(it.area.square, parent))
   }
@@ -130,27 +263,45 @@ fn is_within(inner: Square, outer: Square) -> Bool {
     and 0 <= inner.y - outer.y <= outer.size - inner.size
 }
 
+fn Lot.id(self) -> Text { "{@column}:{@row}" }
+
 fn Lot.adjoins(self, other: Lot) -> Bool {
   (@column - other.column).abs() + (@row - other.row).abs() == 1
 }
 
-fn Run.are_all_joined(self, buildings: [Text]) -> Bool {
-  var reached: List<Text> = [buildings[0]]
-  for _ in buildings {
-    for id in buildings {
-      if reached.any(other => @lots[other].adjoins(@lots[id])) { reached.push_unique(id) }
-    }
+fn Run.blocks_of(self, buildings: [Text]) -> List<List<Text>> {
+  var blocks = List<List<Text>>()
+  for id in buildings {
+    touching = blocks.filter(block => block.any(other => @lots[other].adjoins(@lots[id])))
+    blocks.retain(block => not touching.has(block))
+    blocks.push(touching.flat_map(block => block) + [id])
   }
 
-  reached.size == buildings.size
+  blocks
+}
+
+// The square meter that the middle of a block is in.
+fn Run.center_of(self, block: [Text]) -> Square {
+  (columns, rows) =
+    (block.map(id => @lots[id].column).sorted(), block.map(id => @lots[id].row).sorted())
+  last = block.size - 1
+  Square { x: 5 * (columns[0] + columns[last] + 1), y: 5 * (rows[0] + rows[last] + 1), size: 1 }
+}
+
+// The square of the distance from a building to a block.
+fn Run.distance(self, building: Text, block: [Text]) -> Int {
+  (from, to) = (@center_of([building]), @center_of(block))
+  (to.x - from.x).pow(2) + (to.y - from.y).pow(2)
 }
 
 fn Run.jobs(self) -> List<Job> { @city.board.jobs.all().values() }
 
+fn Run.rows(self) -> List<(Text, Job)> { @city.board.jobs.all().to_list() }
+
 fn Run.held_by_others(self, user: Str) -> List<(Text, Job)> {
-  @city.board.jobs.all().to_list().filter(((_, job)) => job.holder is some(name) and name != user)
+  @rows().filter(((_, job)) => job.holder is some(name) and name != user)
 }
 
 fn buildings_of(job: Job) -> List<Text> {
-  job.area.blocks.flat_map(block => block.sites.map(site => site.id))
+  job.area.blocks.flat_map(block => block.sites.map(site => site.id)).sorted()
 }
