@@ -16,6 +16,7 @@ import ./routes/buildings
 import ./routes/contractors
 import ./routes/coverage
 import ./routes/jobs
+import ./routes/privacy
 import ./state { database, manager_role }
 
 fn add_routes(edit router: http.Router<Text>) {

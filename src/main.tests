@@ -4,6 +4,7 @@ import tasks
 import server/access_test { Customer }
 import server/request_search
 import server/scenarios { Reply, TestClient, anonymous, as_user, kill, start }
+import server/two_worlds
 
 const manager_settings: List<Text> = ["MANAGER_NAME=meg", "MANAGER_PASSWORD=meg password"]
 
@@ -537,6 +538,58 @@ fn finish_b_and_split(contractor: TestClient, job_id: Str) -> (Reply, Reply) {
   split =
     contractor.with_header("idempotency-key", "split").post("/jobs/{job_id}/split", `{"keep":"c"}`)
   (report, split)
+}
+
+// The logins that it makes up would have the right password, so the scene tries a wrong one
+// instead.
+test "a contractor can't learn another's name" with scenarios {
+  set_time_limit(120s)
+  two_worlds.run(
+    with_server,
+    worlds => {
+      meg = log_in("meg")
+      bob = set_up_onlooker(meg)
+      _ = worlds.secretly_either(
+        owner: meg,
+        outsiders: [bob, anonymous()],
+        () => earn_and_claim(meg, "annabel", 5),
+        () => earn_and_claim(meg, "clement", 5),
+      )
+
+      expect bob.post("/login", `{"name":"annabel","password":"a wrong guess"}`).status() == 401
+    },
+    except: ["POST /login"],
+  )
+}
+
+test "a contractor can't learn what another earned while they weren't watching" with scenarios {
+  set_time_limit(120s)
+  two_worlds.run(with_server, worlds => {
+    meg = log_in("meg")
+    bob = set_up_onlooker(meg)
+    _ = worlds.secretly_either(
+      owner: meg,
+      outsiders: [bob, anonymous()],
+      () => earn_and_claim(meg, "ann", 5),
+      () => earn_and_claim(meg, "ann", 70),
+    )
+  })
+}
+
+// Bob holds a partly finished job, and two more are open.
+fn set_up_onlooker(manager: TestClient) -> TestClient {
+  bob = hire(manager, "bob")
+  _ = upload(manager, [0, 50, 600, 2_000, 4_000].map(x => house("lot-{x}", x, 0, 10)))
+  expect finish(bob, claim_next(bob), ["lot-0"]).status() == 200
+  bob
+}
+
+// A new contractor finishes one job, and is left holding another.
+fn earn_and_claim(manager: TestClient, name: Str, credit: Int) -> Reply {
+  contractor = hire(manager, name)
+  _ = upload(manager, [house("west", -500, 0, credit)])
+  expect finish(contractor, claim_next(contractor), ["west"]).int_at("earned") == credit
+  contractor.post("/claims", `{}`)
 }
 
 // Takes one contractor through each kind of request, in a district of their own.

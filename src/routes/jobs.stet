@@ -20,7 +20,7 @@ pub fn add_routes(edit router: http.Router<Text>) {
   router.write("POST /jobs/:id/take-back", take_back)
 }
 
-data JobSummary {
+internal data JobSummary {
   id: Text,
   square: Square,
   holder: Text?,
@@ -42,35 +42,35 @@ fn summary(id: Str, job: Job) -> JobSummary {
   }
 }
 
-data JobView is Json { summary: format.Flat<JobSummary>, buildings: List<BuildingView> }
+internal data JobView is Json { summary: format.Flat<JobSummary>, buildings: List<BuildingView> }
 
-fn job_view(state: State, id: Str) -> JobView {
+internal fn job_view(state: State, id: Str) -> JobView {
   job = error.found(state.board.jobs.get(id))
   buildings = job.area.sites().map(site => views.building_view(state.survey, site.id))
   JobView { summary: format.Flat { value: summary(id, job) }, buildings }
 }
 
-type Selection = open | claimed | mine
-data Listing is http.Query { only: Selection?, from: Text = "", limit: PageSize = 50 }
-data JobPage { jobs: List<JobSummary>, next: Text? }
+internal type Selection = open | claimed | mine
+internal data Listing is http.Query { only: Selection?, from: Text = "", limit: PageSize = 50 }
+internal data JobPage { jobs: List<JobSummary>, next: Text? }
 JobPage is Json { writes_null = true }
 
 fn list(caller: SignedIn<Text>, request: Request, listing: Listing) -> JobPage {
-  Listing { only, from, limit } = listing
-  database.read(request, state => {
-    jobs = state.board.jobs
-    page = match only {
-      none => jobs.all().page(from, limit, (id, job) => summary(id, job))
-      some(:open) => jobs.all_by(it => it.open_in).page(from, limit, (id, job) => summary(id, job))
-      some(:claimed) =>
-        jobs.all_by(it => it.holder).page(from, limit, (id, job) => summary(id, job))
-      some(:mine) => jobs
-        .all_with_key(it => it.holder, caller.id)
-        .page(from, limit, (id, job) => summary(id, job))
-    }
+  database.read(request, state => job_page(state, caller.id, listing))
+}
 
-    JobPage { jobs: page.items, next: page.next }
-  })
+internal fn job_page(state: State, viewer: Str, listing: Listing) -> JobPage {
+  Listing { only, from, limit } = listing
+  jobs = state.board.jobs
+  page = match only {
+    none => jobs.all().page(from, limit, (id, job) => summary(id, job))
+    some(:open) => jobs.all_by(it => it.open_in).page(from, limit, (id, job) => summary(id, job))
+    some(:claimed) => jobs.all_by(it => it.holder).page(from, limit, (id, job) => summary(id, job))
+    some(:mine) =>
+      jobs.all_with_key(it => it.holder, viewer).page(from, limit, (id, job) => summary(id, job))
+  }
+
+  JobPage { jobs: page.items, next: page.next }
 }
 
 fn show(_: SignedIn<Text>, request: Request, id: Str) -> JobView {
