@@ -512,6 +512,60 @@ test "when a report races a take-back, the building is either paid for or on off
   })
 }
 
+test "when claims race an upload that joins their jobs, no wall ends up between contractors"
+    with scenarios {
+  with_server(() => {
+    meg = log_in("meg")
+    crew = ["ann", "bob"].map(name => hire(meg, name))
+    _ = upload(meg, [house("a", 0, 0, 60), house("c", 20, 0, 60)])
+    replies = simulate(only: [], () => tasks.map_index(3, i => {
+      if i == 0 { upload(meg, [house("b", 10, 0, 1)]) } else { crew[i - 1].post("/claims", `{}`) }
+    }))
+
+    claimed = listed_jobs(meg, "/jobs?only=claimed")
+    expect replies.count(reply => reply.status() == 200) == claimed.size
+    if replies[0].status() == 201 {
+      expect claimed == ["a+b+c"]
+    } else {
+      expect replies[0].text_at("error") == "adjoins_claimed_job" and claimed == ["a", "c"]
+    }
+  })
+}
+
+test "when claims race a dismissal, the contractor is left with no job" with scenarios {
+  with_server(() => {
+    meg = log_in("meg")
+    ann = hire(meg, "ann")
+    id = ann.get("/me").text_at("id")
+    _ = upload(meg, [house("a", 0, 0, 60), house("b", 600, 0, 60)])
+    replies = simulate(only: [], () => tasks.map_index(3, i => {
+      if i == 0 { meg.post("/contractors/{id}/dismiss", "") } else { ann.post("/claims", `{}`) }
+    }))
+
+    expect replies[0].status() == 204 and replies[1..].all(reply => reply.status() is 200 | 401)
+    expect listed_jobs(meg, "/jobs?only=open") == ["a", "b"]
+  })
+}
+
+test "whatever fails, an upload is saved with its walls and jobs, or not at all" with scenarios {
+  set_time_limit(120s)
+  with_server(() => {
+    meg = log_in("meg")
+    _ = upload(meg, [house("a", 0, 0, 60), house("c", 20, 0, 60)])
+    (retrying, batch) =
+      (meg.with_header("idempotency-key", "gap"), [house("b", 10, 0, 1), house("d", 2_000, 0, 1)])
+
+    reply = simulate(() => upload(retrying, batch))
+    is_saved = meg.get("/buildings/b").status() == 200
+    if reply.end is :status(201) { expect is_saved }
+    expect listed_jobs(meg) == if is_saved { ["a+b+c", "d"] } else { ["a", "c"] }
+    expect meg.get("/buildings/a").int_at("shares_wall_with.size") == Int(is_saved)
+
+    expect upload(retrying, batch).status() == 201
+    expect listed_jobs(meg) == ["a+b+c", "d"]
+  })
+}
+
 // This runs many times, each with a different crash, power loss or disk fault.
 test "whatever fails, acknowledged work is kept and a retry doesn't do it twice" with scenarios {
   set_time_limit(120s)

@@ -6,8 +6,8 @@ fn tx_for(user: Str) -> Tx {
   saved_state.fake_tx(user, Moment.epoch(), if user == "meg" { manager_role } else { 0 })
 }
 
-// Ann holds the terrace of a and b. The terrace of c and d is open, and so is e. Returns the rule
-// that `user` breaks by this change, or "".
+// Ann has finished one house, and holds the terrace of a and b. The terrace of c and d is open, and
+// so is e. Returns the rule that `user` breaks by this change, or "".
 fn broken_by(user: Str, change: fn(edit State, edit Tx)) -> Text {
   var before = State {}, tx = tx_for(user)
   before.upload(edit tx, [
@@ -16,8 +16,12 @@ fn broken_by(user: Str, change: fn(edit State, edit Tx)) -> Text {
     ("c", house(600, 0, 30)),
     ("d", house(610, 0, 30)),
     ("e", house(0, 600, 30)),
+    ("done", house(50, 0)),
   ])
   before.board.assign(before.job_with("a"), "ann")
+  before.contractors.insert("ann", Contractor { name: "ann" })
+  var report = tx_for("ann")
+  before.finish(edit report, before.job_with("a"), ["done"])
 
   var after = copy before
   change(edit after, edit tx)
@@ -81,4 +85,25 @@ test "a contractor can't take away another's job, or give them one" {
     each("ann", "meg"),
     (city, tx) => city.board.take_back(edit tx, city.job_with("a")),
   ) == ""
+}
+
+test "a new building's wall can't be left between two jobs" {
+  broken = broken_by("meg", (city, tx) => {
+    annex = house(20, 0)
+    city.survey.add("annex", annex)
+    site = Site { id: "annex", complexity: 1, center: annex.center() }
+    city.board.offer(edit tx, blocks.of([site], city.survey), [])
+  })
+
+  expect broken == "unfinished buildings that share a wall are in the same job"
+}
+
+test "a record of pay can't be given to someone else" {
+  expect broken_by("meg", (city, _) => city.pay("done", "bob", 1))
+    == "a building is paid for once, in full, to its holder"
+}
+
+test "a contractor can't be removed" {
+  expect broken_by("meg", (city, _) => city.contractors.remove("ann"))
+    == "a contractor's record is never removed"
 }
