@@ -376,23 +376,7 @@ pub fn Board.offer(edit self, edit tx: Tx, work: [Block], changed: [Square]) {
     @tally(what) == (old self).tally(what) + tally_of(work, what)
   }
 
-  var arrivals = areas.by_square(work, district_size)
-  for done, square in changed {
-    invariant every area in arrivals { area.square.is_district() and area.is_centered() }
-    invariant every earlier in changed[..done] {
-      any area in arrivals { area.square.shares_district(earlier) }
-    }
-
-    invariant every area in arrivals {
-      every block in area.blocks { work.has(block) }
-    }
-
-    district = square.district()
-    if not arrivals.any(area => area.square == district) {
-      arrivals.push(Area { square: district, blocks: [] })
-    }
-  }
-
+  arrivals = by_district(work, changed)
   for done, arrival in arrivals {
     invariant @keeps_layout_of(old self, [])
     invariant if (old self).is_on_grid() {
@@ -406,6 +390,39 @@ pub fn Board.offer(edit self, edit tx: Tx, work: [Block], changed: [Square]) {
 
     @plan(edit tx, arrival.square, arrival.blocks)
   }
+}
+
+// Sorts work into its districts, and adds an empty area for any other district that has `changed`.
+fn by_district(work: [Block], changed: [Square]) -> List<Area> {
+  claim every area in result { area.square.is_district() and area.is_centered() }
+  claim every area in result {
+    every block in area.blocks { work.has(block) }
+  }
+
+  claim every square in changed {
+    any area in result { area.square.shares_district(square) }
+  }
+
+  claim every what: Tally { result.sum(area => area.tally(what)) == tally_of(work, what) }
+
+  var arrivals = areas.by_square(work, district_size)
+  for done, square in changed {
+    invariant every area in arrivals { area.square.is_district() and area.is_centered() }
+    invariant every earlier in changed[..done] {
+      any area in arrivals { area.square.shares_district(earlier) }
+    }
+
+    invariant every what: Tally {
+      arrivals.sum(area => area.tally(what)) == tally_of(work, what)
+    }
+
+    district = square.district()
+    if not arrivals.any(area => area.square == district) {
+      arrivals.push(Area { square: district, blocks: [] })
+    }
+  }
+
+  arrivals
 }
 
 // Cuts a district's open work again, along with the blocks that are arriving. A job that comes out
@@ -439,57 +456,12 @@ fn Board.plan(edit self, edit tx: Tx, district: Square, arriving: [Block]) {
     if job.holder is none { open.extend(job.area.blocks) } else { held.push(job.area.square) }
   }
 
-  var planned = areas.cut(district, open, held, @day)
+  planned = areas.cut(district, open, held, @day)
   spec whole_cut = planned
-  for done, (id, job) in current {
-    invariant if (old self).is_on_grid() { @is_on_grid() }
-    invariant every area in planned { whole_cut.has(area) }
-    invariant every i in 0..done {
-      if @jobs.row(current[i].0) is some(kept) and kept.holder is none { kept.area.fits(@day) }
-    }
+  missing = @close_unplanned(current, planned)
+  @add_open_jobs(edit tx, missing)
 
-    invariant every what: Measure {
-      @measure(what) + measure_of(planned, what) + open_measure(current[..done], what)
-        == (old self).measure(what) + measure_of(whole_cut, what)
-    }
-
-    invariant @draws_on(old self, [])
-    invariant every area in planned {
-      every block in area.blocks { open.has(block) }
-    }
-
-    invariant @is_replanned_from(old self)
-    invariant every i in done..current.size {
-      identical(@jobs.row(current[i].0), some(current[i].1))
-    }
-
-    invariant every what: Tally {
-      @tally(what) + planned.sum(area => area.tally(what)) + open_tally(current[..done], what)
-        == (old self).tally(what) + tally_of(open, what)
-    }
-
-    if job.holder is not none { continue }
-    if planned.find(job.area) is some(index) { _ = planned.remove(index) } else { _ = @close(id) }
-  }
-
-  for done, area in planned {
-    invariant if (old self).is_on_grid() { @is_on_grid() }
-    invariant @fits_in(district)
-    invariant every what: Measure {
-      @measure(what) + measure_of(planned[done..], what) + open_measure(current, what)
-        == (old self).measure(what) + measure_of(whole_cut, what)
-    }
-
-    invariant @draws_on(old self, arriving)
-    invariant @is_replanned_from(old self)
-    invariant every what: Tally {
-      @tally(what) + planned[done..].sum(it => it.tally(what))
-        == (old self).tally(what) + tally_of(arriving, what)
-    }
-
-    @jobs.insert(tx.new_id(), Job { area })
-  }
-
+  prove @fits_in(district)
   prove every square: Square {
     if (old self).is_on_grid()
         and square.is_on_grid()
@@ -498,6 +470,44 @@ fn Board.plan(edit self, edit tx: Tx, district: Square, arriving: [Block]) {
     }
   } by {
     plan_cuts_well(old self, self, district, current, whole_cut, held, square)
+  }
+}
+
+// Closes those of the `current` jobs that are open and aren't in the plan. Returns the areas of the
+// plan that have no job yet.
+fn Board.close_unplanned(
+  edit self,
+  current: [(Text, Job)],
+  take planned: List<Area>,
+) -> List<Area> {
+  proved require @has_each_once(current) and every area in planned { area.fits(@day) }
+  claim @has_dropped_open_jobs(old self, current)
+    and every area in result { (old planned).has(area) }
+  claim @is_on_course(old self, current, old planned, result)
+
+  for done, (id, job) in current {
+    invariant @has_dropped_open_jobs(old self, current[..done])
+    invariant every area in planned { (old planned).has(area) }
+    invariant every i in done..current.size {
+      identical(@jobs.row(current[i].0), some(current[i].1))
+    }
+
+    invariant @is_on_course(old self, current[..done], old planned, planned)
+
+    if job.holder is not none { continue }
+    if planned.find(job.area) is some(index) { _ = planned.remove(index) } else { @jobs.remove(id) }
+  }
+
+  planned
+}
+
+fn Board.add_open_jobs(edit self, edit tx: Tx, new: [Area]) {
+  claim @has_added(old self, new)
+
+  for done, area in new {
+    invariant @has_added(old self, new[..done])
+
+    @jobs.insert(tx.new_id(), Job { area })
   }
 }
 
