@@ -257,7 +257,15 @@ pub fn Board.split(edit self, edit tx: Tx, id: Str, keep: Text?, last_worked_at:
   claim @keeps_layout_of(old self, [])
   claim @is_changed_only_for(old tx.user_id, old self)
   claim @draws_on(old self, [])
-  claim if succeeds { (old self).is_held_by(id, old tx.user_id) }
+  claim succeeds
+    == ((old self).is_held_by(id, old tx.user_id)
+      and (old self).jobs.row(id) is some(was)
+      and was.area.blocks.size > 1
+      and if keep is some(building) { was.area.lists(building) })
+  claim if succeeds {
+    @is_held_by(result, old tx.user_id) and if keep is some(building) { @lists(result, building) }
+  }
+
   claim every what: Tally { @tally(what) == (old self).tally(what) }
 
   Job { area, holder } = @held_job(id, tx.user_id)
@@ -283,6 +291,7 @@ pub fn Board.hand_back(edit self, edit tx: Tx, id: Str) {
   claim @is_changed_only_for(old tx.user_id, old self)
   claim @draws_on(old self, [])
   claim succeeds == (old self).is_held_by(id, old tx.user_id)
+  claim if succeeds { @jobs.row(id)?.holder is none }
   claim every what: Tally { @tally(what) == (old self).tally(what) }
 
   _ = @held_job(id, tx.user_id)
@@ -294,6 +303,7 @@ pub fn Board.take_back(edit self, edit tx: Tx, id: Str) {
   claim @keeps_layout_of(old self, [])
   claim @draws_on(old self, [])
   claim succeeds == ((old self).jobs.row(id)?.holder is not none)
+  claim if succeeds { @jobs.row(id)?.holder is none }
   claim every what: Tally { @tally(what) == (old self).tally(what) }
 
   job = @jobs.get(id) else fail Refusal.no_such_job
@@ -332,6 +342,7 @@ pub fn Board.take_back_all(edit self, edit tx: Tx, contractor: Str) {
 }
 
 fn Board.reopen(edit self, edit tx: Tx, id: Str) {
+  claim @jobs.row(id)?.holder is none
   claim @keeps_layout_of(old self, [])
   claim if (old self).jobs.row(id)?.holder is some(holder) {
     @is_changed_only_for(holder, old self)
