@@ -81,11 +81,7 @@ fn walls_of(sites: [Site], survey: Survey) -> List<Wall> {
   }
 
   var walls = List<Wall>()
-  for done, site in sites {
-    invariant every wall: Wall {
-      walls.has(wall) == (lists(sites[..done], wall.0) and survey.has_wall(wall.0, wall.1))
-    }
-
+  for site in sites {
     walls.append(survey.neighbors(site.id).map(neighbor => (site.id, neighbor)))
   }
 

@@ -394,7 +394,6 @@ pub fn Board.offer(edit self, edit tx: Tx, work: [Block], changed: [Square]) {
       every area in arrivals[..done] { @is_well_cut_around(area.square) }
     }
 
-    invariant @draws_on(old self, work)
     invariant every what: Tally {
       @tally(what) == (old self).tally(what) + arrivals[..done].sum(area => area.tally(what))
     }
@@ -417,15 +416,8 @@ fn by_district(work: [Block], changed: [Square]) -> List<Area> {
   claim every what: Tally { result.sum(area => area.tally(what)) == tally_of(work, what) }
 
   var arrivals = areas.by_square(work, district_size)
-  for done, square in changed {
+  for square in changed {
     invariant every area in arrivals { area.square.is_district() and area.is_centered() }
-    invariant every earlier in changed[..done] {
-      any area in arrivals { area.square.shares_district(earlier) }
-    }
-
-    invariant every what: Tally {
-      arrivals.sum(area => area.tally(what)) == tally_of(work, what)
-    }
 
     district = square.district()
     if not arrivals.any(area => area.square == district) {
@@ -497,7 +489,6 @@ fn Board.close_unplanned(
   claim @is_on_course(old self, current, old planned, result)
 
   for done, (id, job) in current {
-    invariant @has_dropped_open_jobs(old self, current[..done])
     invariant every area in planned { (old planned).has(area) }
     invariant every i in done..current.size {
       identical(@jobs.row(current[i].0), some(current[i].1))

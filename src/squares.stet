@@ -93,6 +93,7 @@ pub proof fn covered_shares_district(outer: Square, inner: Square) {
   claim if outer.is_on_grid() and outer.covers(inner) { inner.shares_district(outer) }
 
   if outer.is_on_grid() {
+    // Along each axis, the outer square stays inside one district.
     spans_nest(outer.x, outer.size, outer.x.floor_div(district_size) * district_size, district_size)
     spans_nest(outer.y, outer.size, outer.y.floor_div(district_size) * district_size, district_size)
   }

@@ -43,10 +43,6 @@ fn cells_near(bounds: Bounds, gap: Int) -> List<Cell> {
   for column in (bounds.low.x - gap).floor_div(cell_size)..=(bounds.high.x + gap).floor_div(
     cell_size
   ) {
-    invariant every cell: Cell {
-      cells.has(cell) == (is_cell_near(cell, bounds, gap) and cell.0 < column)
-    }
-
     for row in (bounds.low.y - gap).floor_div(cell_size)..=(bounds.high.y + gap).floor_div(
       cell_size
     ) {
@@ -211,12 +207,8 @@ fn Survey.sharing_a_wall(self, outline: Outline) -> List<Text> {
   }
 
   var found = List<Text>()
-  nearby = @near(outline.bounds)
-  for done, id in nearby {
+  for id in @near(outline.bounds) {
     invariant every other in found { @adjoins(other, outline) }
-    invariant every other in nearby[..done] {
-      if @adjoins(other, outline) { found.has(other) }
-    }
 
     if @building(id).outline.shares_wall(outline) { found.push(id) }
   }

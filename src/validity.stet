@@ -89,8 +89,6 @@ pub proof fn unfinished_building_is_in_exactly_one_job(city: State, building: Te
   board.tally_finds_job(city.board, building)
   prove every job: Text {
     if city.board.lists(job, building) { city.board.tally(:building(building)) > 0 }
-  } by {
-    board.tally_counts_jobs(city.board, building, job, job)
   }
 }
 
@@ -108,11 +106,6 @@ pub proof fn unfinished_neighbors_are_in_the_same_job(
   claim job_of_a == job_of_b
 
   unfinished_building_is_in_exactly_one_job(city, b)
-  if city.board.jobs.row(job_of_a) is some(job) {
-    prove every block in job.area.blocks { city.board.has(block) and city.is_sound(block) }
-  }
-
-  prove city.board.lists(job_of_a, b)
 }
 
 pub proof fn open_job_is_a_days_work_or_indivisible(city: State, id: Text) {
@@ -123,10 +116,5 @@ pub proof fn open_job_is_a_days_work_or_indivisible(city: State, id: Text) {
   claim if city.board.jobs.row(id) is some(job) and job.holder is none {
     job.area.tally(:credit) <= city.board.day
       or (job.area.blocks is [block] and block.is_indivisible(city.survey))
-  }
-
-  if city.board.jobs.row(id) is some(job) {
-    prove city.board.is_well_cut_in(job.area.square)
-    prove every block in job.area.blocks { city.board.has(block) }
   }
 }

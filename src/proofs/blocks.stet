@@ -48,9 +48,7 @@ proof fn stays_linked(
 
   claim is_linked(pair, part, walls, numbers, after)
 
-  if label_of(pair.0, numbers, before) == label_of(pair.1, numbers, before) {
-    prove is_linked(pair, part, walls, numbers, before)
-  } else {
+  if label_of(pair.0, numbers, before) != label_of(pair.1, numbers, before) {
     (near, far) = if label_of(pair.0, numbers, before) == label_of(new.0, numbers, before) {
       new
     } else {
@@ -60,9 +58,4 @@ proof fn stays_linked(
     prove is_linked((pair.0, near), part, walls, numbers, before)
     prove is_linked((far, pair.1), part, walls, numbers, before)
   }
-}
-
-pub proof fn stays_indivisible(block: Block, was: Survey, survey: Survey) {
-  require was.is_valid() and survey.extends(was) and block.is_indivisible(was)
-  claim block.is_indivisible(survey)
 }

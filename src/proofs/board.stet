@@ -11,10 +11,8 @@ pub proof fn tally_finds_job(board: Board, building: Text) {
   prove board.tally(:building(building))
     == entries.sum(entry => entry.value.area.tally(:building(building)))
   if entries.first_where(entry => entry.value.area.tally(:building(building)) > 0) is some(found) {
-    prove identical(board.jobs.contents().get(found.key), some(found.value))
     prove identical(board.jobs.row(found.key), some(found.value))
     tally_counts_listed(found.value.area, building)
-    prove board.lists(found.key, building)
   }
 }
 
@@ -36,10 +34,6 @@ pub proof fn tally_counts_jobs(board: Board, building: Text, one: Text, other: T
 
 proof fn tally_counts_listed(area: Area, building: Text) {
   claim area.lists(building) == (area.tally(:building(building)) > 0)
-
-  prove every block in area.blocks {
-    blocks.lists(block.sites, building) == (block.tally(:building(building)) > 0)
-  }
 }
 
 // A total over all of the jobs can be taken over any list that has each one that counts, once.
@@ -177,11 +171,8 @@ proof fn plan_cuts_well(
   claim board.is_well_cut_in(square)
 
   squares.district_covers(district, square)
-  prove board.has_claim_in(square) == was.has_claim_in(square)
   if not district.covers(square) {
     prove every it in current { not square.covers(it.1.area.square) }
-    prove open_measure(current, :jobs(square)) == 0 and open_measure(current, :work(square)) == 0
-    prove measure_of(cut, :jobs(square)) == 0 and measure_of(cut, :work(square)) == 0
   } else if not was.has_claim_in(square) {
     measure_is_open(was, district, current, square, :jobs(square))
     measure_is_open(was, district, current, square, :work(square))

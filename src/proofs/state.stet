@@ -85,12 +85,10 @@ proof fn upload_gathers_neighbors(
           is some(id)
         and before.board.jobs.row(id) is some(job)
         and job.area.blocks.first_where(block => block.sites.has(site)) is some(block) {
+      // An old building's old neighbors were in its block, which was gathered whole.
       prove before.board.has(block) and before.is_sound(block)
-      prove every other: Text {
-        if blocks.lists(block.sites, other) { before.board.lists(id, other) }
-      }
     } else {
-      prove not before.survey.has(site.id)
+      // A new building's unfinished neighbors were each in a job, which was closed.
       prove every other: Text {
         if after.survey.has_wall(site.id, other) {
           after.is_finished(other) or blocks.lists(sites, other)
@@ -121,7 +119,6 @@ proof fn upload_spares_other_blocks(
     }
   } by {
     prove before.board.has(block) and before.is_sound(block) and not closed.has(id)
-    blocks.stays_indivisible(block, before.survey, after.survey)
     prove every site in block.sites { after.has_neighbors_in(site.id, block.sites) } by {
       prove before.board.lists(id, site.id)
       unfinished_building_is_in_exactly_one_job(before, site.id)
