@@ -9,6 +9,9 @@
 - **What about an added corner that rounding moves off its edge?** On a slanted edge it can move by
   0.7 mm. Here that makes a different outline, which can change an answer that was that near a limit,
   such as whether two buildings touch.
+- **How private is a contractor's credit?** No reply shows it to another contractor. But everyone sees
+  each job's holder and credit, so someone who keeps listing the jobs can add up what a holder's id
+  earns as their jobs shrink. Here that's allowed. Hiding others' holder ids would stop it.
 
 ## Rules that must always hold
 
@@ -41,6 +44,8 @@
 - Two buildings are compared once, when the later one is uploaded. Saved walls aren't looked for again.
 - A finished building joins nothing, so finishing the middle of a terrace lets its ends be split.
 - A job's list of buildings says what's in it. They can reach outside its square.
+- A claimed job keeps its square, even if all that's left of it lies outside. When it's handed back,
+  each block goes to the square that it's now centered in.
 - A job is never larger than a district, and squares don't rejoin around a claimed one.
 - Work that lands in a claimed square is offered as a separate job, so those two squares can overlap.
 - Blocks that are centered in the same square meter can be separate jobs with the same square.

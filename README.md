@@ -91,24 +91,53 @@ or hand-back a few milliseconds, in 170 MB of memory.
 
 ## How sure it is
 
-**Proved,** for every call that returns, and taking the store's tables on trust:
+The proofs cover the calls that return, and take the store's tables and sign-in on trust.
 
-- Claiming, splitting, merging, handing back and taking back never lose a building or list it again,
-  and never change the total credit available. An upload adds just its own buildings and credit.
-- What a report earns is exactly the credit that it takes out of the jobs.
-- A job can be claimed just when it's open, and only its holder can report on it, split it or hand it
-  back.
-- Given a list of shared walls, grouping puts both sides of each in one block. Cutting or splitting a
-  square moves only whole blocks. Finding the walls is only tested.
-- Cutting a district again leaves each claimed job as it was, and each job that it makes is a single
-  block or at most a day's work.
+**Proved of every change,** by any route, including one that's added later. `State.rules` asks for the
+proofs, and src/validity.stet and src/layout.stet state them. They start from an empty store, so they
+don't vouch for data that an earlier build saved.
 
-**Checked before every change is saved** (src/invariants.stet): each unfinished building is in exactly
-one job; the unfinished sides of each known wall are in the same job; available and earned credit add
-up to what was uploaded; a building is paid for once, in full, to its holder; and only its holder or
-a manager changes a claimed job.
+- Every unfinished building is in exactly one job, and no finished one is in any.
+- Unfinished buildings with a saved wall between them are in the same job.
+- A job counts each building at its uploaded score, and available and earned credit add up to what
+  was uploaded.
+- A building is paid for once, in full, to the contractor who held it and reported it. That record
+  never changes, and nor does an uploaded building or a saved wall.
+- Only its holder or a manager changes a claimed job, and no contractor can give another a job.
+- An open job is at most a day's work, or else it can't be divided without cutting a shared wall.
+- Sparse squares rejoin: a square has several jobs only if they add up to more than a day, or one of
+  them is claimed.
+- Each block of an open job is centered in the job's square. What's left of a claimed one may not be.
 
-**Only tested:** telling from outlines which buildings share a wall, against plain models on random
-shapes; that more corners on an edge don't change that; which square a block goes to; that sparse
-squares do rejoin; choosing the nearest job; the figures in replies; which role may call each route;
-and what survives races, crashes and disk faults.
+A new `DAY_EFFORT` interrupts the two rules about a day. Cutting a district again is proved to restore
+them there. That a start cuts every district again is only tested.
+
+**Proved of single steps:**
+
+- A claim of a chosen job is accepted just when the job is open, a hand-back just when it's from the
+  holder, and a take-back just when the job is claimed. A dismissal takes back all of the contractor's
+  jobs, and nobody else's.
+- A report is accepted just when it's from the holder and names only that job's buildings. It finishes
+  those buildings and no others.
+- A split is accepted just when it's from the holder, and the job has several blocks and the building
+  to keep, if one is named. They then hold the part with that building.
+- An upload adds just its own buildings and credit.
+- A new building gets a wall, saved from both sides, with just those buildings whose outlines
+  `shares_wall` accepts. The grid misses none of them, and the shortcuts by bounding box never skip
+  two walls that the test for crossing or coinciding would accept. Whether those two tests are right
+  about a pair of shapes is only tested.
+- What `GET /jobs` and `GET /jobs/:id` read from the store doesn't depend on any contractor's name or
+  record of pay.
+
+**Also checked before every change is saved** (src/invariants.stet), on the rows that it edits: each
+unfinished building is in exactly one job; the unfinished sides of each known wall are in the same job;
+available and earned credit add up to what was uploaded; a building is paid for once, in full, to its
+holder; and only its holder or a manager changes a claimed job. That no contractor's record is removed
+is checked there too, and isn't proved.
+
+**Only tested:** telling from two outlines whether they share a wall, against plain models on random
+shapes; that more corners on an edge don't change that; which uploads are accepted; working out a
+block's center; that an open job's square has no smaller open one inside it; choosing the nearest job;
+that routes pass on what was asked, and the figures in their replies; which role may call each route;
+that no other reply tells a contractor another's name or credit; and what survives races, crashes and
+disk faults.

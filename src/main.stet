@@ -1,5 +1,5 @@
 // A service that cuts a city into modeling jobs. NOTES.md lists the rules that must always hold,
-// and `State.rules` checks them before any change is saved.
+// and README.md says how each is proved, checked or tested.
 import cores
 import settings
 import system
