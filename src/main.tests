@@ -379,6 +379,13 @@ test "a tower goes with the house that it stands on" with scenarios {
   with_server(() => expect_one_contractor_gets_both(plain_house, "[[5,0],[10,5],[5,10],[0,5]]"))
 }
 
+test "a tower goes with a house whose outline goes around it twice" with scenarios {
+  traced_twice = "[[0,0],[10,0],[10,10],[0,10],[0,0],[10,0],[10,10],[0,10]]"
+  star = "[[25,5],[-11,17],[11,-14],[11,24],[-11,-7]]"
+  outline = each(traced_twice, star)
+  with_server(() => expect_one_contractor_gets_both(outline, "[[4,4],[6,4],[6,6],[4,6]]"))
+}
+
 const askew_neighbor = "[[10,0],[20,0],[20,10],[10.03,10]]"
 
 test "houses go together if just part of a wall is within 2 cm" with scenarios {
