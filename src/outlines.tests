@@ -218,6 +218,30 @@ test "shapes with any ground or length of edge in common are joined" (seed: u64)
   }
 }
 
+// How many times someone who stands on this spot turns, as they watch the outline being drawn.
+fn turns_around(spot: Spot, shape: [Corner]) -> F64 {
+  sides(shape).sum(((from, to)) => {
+    (heading(spot, to) - heading(spot, from) + tau / 2.0).floor_mod(tau) / tau - 0.5
+  })
+}
+
+test "a shed is joined to any outline that goes around it, however tangled" (seed: u64) {
+  var rng = random.new(seed)
+  for _ in 0..30 {
+    // Any line through five of the grid's points may be flat, but not one through six.
+    lap = in_meters(rng.sample(grid, rng.between(6, 12)))
+    shape = if rng.chance(0.2) { lap + lap } else { lap }
+
+    // The shed is often level with a corner, and is kept clear of the walls.
+    (x, y) = (250 * rng.below(17), 250 * rng.below(17))
+    spot = (F64(x), F64(y))
+    if sides(shape).any(((a, b)) => distance_to_side(spot, a, b) < 50.0) { continue }
+
+    expect are_joined(redrawn(edit rng, shape), rectangle(x, y, 5, 5))
+      == (turns_around(spot, shape).abs() > 0.5)
+  }
+}
+
 // A ragged line that goes north, with corners from a few millimeters to 20 cm apart.
 fn ragged_line(edit rng: Rng, length: Int) -> List<Corner> {
   (step, sway) = ([8, 25, 60, 200][rng.below(4)], [0, 4, 15, 60][rng.below(4)])
