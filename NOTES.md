@@ -40,7 +40,8 @@
   anywhere on a wall. Meeting at a corner isn't enough.
 - A stretch is measured between the first and last places where it faces the neighbor, which is where
   the neighbor is within 2 cm straight out.
-- Outlines have no holes, so a building in another's courtyard overlaps it.
+- A building covers all the ground that its outline goes around, once or more. So one in another's
+  courtyard overlaps it, unless that outline goes in and around the courtyard the opposite way.
 - Two buildings are compared once, when the later one is uploaded. Saved walls aren't looked for again.
 - A finished building joins nothing, so finishing the middle of a terrace lets its ends be split.
 - A job's list of buildings says what's in it. They can reach outside its square.

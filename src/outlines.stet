@@ -119,11 +119,11 @@ fn Outline.encloses_part_of(self, edge: Edge) -> Bool {
   @encloses_midpoint(from, edge.end)
 }
 
-// Whether the point halfway between these is inside, and not on an edge. It is if a ray going east
-// from it crosses an odd number of edges.
+// Whether the point halfway between these is inside, and not on an edge. It is if the outline goes
+// around it, once or more. Then a ray going east from it crosses more edges one way than the other.
 fn Outline.encloses_midpoint(self, a: Point, b: Point) -> Bool {
   (x, y) = (a.x + b.x, a.y + b.y)  // These are doubled, to keep them whole.
-  var is_inside = false
+  var turns = 0
   for index in 0..@corners.size {
     edge = @edge(index)
     Bounds { low, high } = edge.bounds()
@@ -132,9 +132,12 @@ fn Outline.encloses_midpoint(self, a: Point, b: Point) -> Bool {
     side = edge.side_of(a) + edge.side_of(b)
     if side == 0 and 2 * low.x <= x <= 2 * high.x { return false }
 
-    is_to_the_east = if edge.start.y < edge.end.y { side > 0 } else { side < 0 }
-    if is_to_the_east and y < 2 * high.y { is_inside = not is_inside }
+    goes_north = edge.start.y < edge.end.y
+    is_to_the_east = if goes_north { side > 0 } else { side < 0 }
+    if is_to_the_east and y < 2 * high.y {
+      turns += if goes_north { 1 } else { -1 }
+    }
   }
 
-  is_inside
+  turns != 0
 }

@@ -105,6 +105,14 @@ test "a shed in the bay of a U-shaped building stands alone" {
   )
 }
 
+test "a courtyard is left out only if it's drawn the opposite way around" {
+  var courtyard: List<(Int, Int)> = [(2, 2), (8, 2), (8, 8), (2, 8), (2, 2)]
+  is_left_out = each(false, true)
+  if is_left_out { courtyard.reverse() }
+  ring = in_meters([(0, 0), (10, 0), (10, 10), (0, 10), (0, 0)][..] + courtyard)
+  expect are_joined(polygon(ring), rectangle(4_000, 4_000, 2_000, 2_000)) != is_left_out
+}
+
 test "the largest outlines are compared in the map's corner" {
   (x, y) = (map_reach - max_width, -map_reach)
   expect are_joined(
