@@ -400,6 +400,27 @@ test "houses go together if their wall is drawn with a corner every 5 cm" with s
   with_server(() => expect_one_contractor_gets_both(west, east))
 }
 
+// The first edge rises 1 m in 3, so most points on it are between millimeters.
+const wedge = "[[0,0],[30,10],[0,10]]"
+const wedge_with_corner_at_a_third = "[[0,0],[10,3.3333333333333335],[30,10],[0,10]]"
+const wedge_with_corner_near_half = "[[0,0],[15.0015,5.0005],[30,10],[0,10]]"
+
+test "houses whose slanted walls coincide go together, even with a corner drawn on one"
+    with scenarios {
+  (outline, neighbor) =
+    (each(wedge, wedge_with_corner_near_half), "[[15,5],[15.06,5.02],[20,-5],[12,-5]]")
+  with_server(() => expect_one_contractor_gets_both(outline, neighbor))
+}
+
+test "a corner that touches a slanted wall shares nothing, even with a corner drawn on that wall"
+    with scenarios {
+  with_server(() => {
+    meg = log_in("meg")
+    upload_pair(meg, each(wedge, wedge_with_corner_at_a_third), "[[15,5],[20,-5],[12,-5]]")
+    expect listed_jobs(meg) == ["a", "b"]
+  })
+}
+
 test "houses are separate jobs if they're 3 cm apart, or come close only at corners"
     with scenarios {
   neighbor =
