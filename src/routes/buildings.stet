@@ -4,11 +4,12 @@ import format
 import json { Json }
 import server/http { Created, Request, Response, Staff }
 import server/verbs { Verbs }
-import /src/outlines { Flaw, Outline, max_corners, max_width }
+import /src/outlines { Flaw, max_corners, max_width }
 import /src/geometry { meter }
+import /src/positions { Position, to_outline }
 import /src/state { UploadRefusal, database }
 import /src/survey { Building, BuildingId, Complexity }
-import ./views { BuildingView, Position }
+import ./views { BuildingView }
 
 // An upload is one change, which other writers wait for. So a city comes in several.
 const max_upload = 5_000
@@ -28,7 +29,7 @@ data Uploaded is Json { buildings: Int, credit: Int }
 fn upload(manager: Staff<Text>, request: Request, body: Upload) -> Response {
   var buildings = List<(Text, Building)>()
   for index, new in body.buildings {
-    outline = Outline(new.outline.map(views.to_point)) catch flaw {
+    outline = to_outline(new.outline) catch flaw {
       fail error.with_field(flaw_error(flaw), "buildings[{index}].outline")
     }
 

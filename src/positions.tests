@@ -1,0 +1,49 @@
+import math { tau }
+import random { Rng }
+import ./geometry { Edge }
+
+// Three to eight corners around some spot on the map. Each is a clear bend.
+fn random_drawing(edit rng: Rng) -> List<Position> {
+  (x, y) = [(0.0, 0.0), (500_000.0, 9_000_000.0), (-99_999_000.0, 99_999_000.0)][rng.below(3)]
+  (count, radius) = (rng.between(3, 8), [0.5, 10.0, 900.0][rng.below(3)])
+  drawn: List<Position> = List.filled_by(count, i => {
+    angle = tau * (F64(i) + rng.float() / 2.0) / F64(count)
+    (x + radius * angle.cos(), y + radius * angle.sin())
+  })
+
+  if rng.chance(0.5) { drawn } else { drawn.map(it => to_position(to_point(it))) }
+}
+
+// The same drawing from any corner, with up to 20 more on each edge.
+fn with_more_corners(edit rng: Rng, drawn: [Position]) -> List<Position> {
+  var busy = List<Position>()
+  for i, (x, y) in drawn {
+    next = drawn[(i + 1) % drawn.size]
+    busy.push((x, y))
+    for step in List.filled_by(rng.below(21), _ => rng.below(3_000)).sorted() {
+      share = F64(step) / 3_000.0
+      busy.push((x + (next.0 - x) * share, y + (next.1 - y) * share))
+    }
+  }
+
+  first = rng.below(busy.size)
+  busy[first..] + busy[..first]
+}
+
+// outlines.tests takes it from here, and shows that such corners change no wall.
+test "more corners on the edges are saved exactly on them, or not at all" (seed: u64) {
+  var rng = random.new(seed)
+  drawn = random_drawing(edit rng)
+  bends = drawn.map(to_point)
+  saved = to_outline(with_more_corners(edit rng, drawn)).corners
+  first = saved.find(bends[0]) else panic("a bend was lost")
+
+  var reached = 0
+  for corner in saved[first + 1..] + saved[..first] {
+    edge = Edge { start: bends[reached], end: bends[(reached + 1) % bends.size] }
+    expect edge.has(corner)
+    if corner == edge.end { reached += 1 }
+  }
+
+  expect reached == bends.size - 1
+}
