@@ -6,9 +6,10 @@
   within 2 cm of it for 10 cm. Here the figures win, so those buildings share a wall.
 - **Which side of a bent stretch is measured?** The outside of a bend is longer, and so is a ragged
   wall. Here 10 cm along either outline is enough, since a needless join does less harm.
-- **What about an added corner that rounding moves off its edge?** On a slanted edge it can move by
-  0.7 mm. Here that makes a different outline, which can change an answer that was that near a limit,
-  such as whether two buildings touch.
+- **What about an added corner that was rounded before it was uploaded?** If the manager's own
+  software has moved it off its edge, by more than 0.0001 mm, here it's a bend. That can change an
+  answer that was that near a limit, such as whether two buildings touch. Ignoring all bends of under
+  a millimeter would stop that, but would move some real walls.
 - **How private is a contractor's credit?** No reply shows it to another contractor. But everyone sees
   each job's holder and credit, so someone who keeps listing the jobs can add up what a holder's id
   earns as their jobs shrink. Here that's allowed. Hiding others' holder ids would stop it.
@@ -35,7 +36,8 @@
 - A split doesn't change scores. Once the contractor's part is finished or handed back, the parts
   that are still open rejoin if they fit in a day.
 - An uploaded building can't be changed or removed.
-- Corners are rounded to the millimeter.
+- Corners are rounded to the millimeter. One that's drawn along an edge is left out of the saved
+  outline if that would move it off the edge.
 - The 10 cm of a shared wall is one unbroken stretch. It may go around corners, and begin and end
   anywhere on a wall. Meeting at a corner isn't enough.
 - A stretch is measured between the first and last places where it faces the neighbor, which is where

@@ -1,5 +1,5 @@
 // Between the meters that are uploaded and shown, and the whole millimeters that are saved.
-import ./geometry { Point, map_reach, meter }
+import ./geometry { Edge, Point, map_reach, meter }
 import ./outlines { Outline }
 
 const reach_in_meters = F64(map_reach / meter)
@@ -9,7 +9,53 @@ pub type Meters = F64 where -reach_in_meters <= it <= reach_in_meters
 // [x, y], as in GeoJSON.
 pub type Position = (Meters, Meters)
 
-pub fn to_outline(drawn: [Position]) -> Outline { Outline(drawn.map(to_point)) }
+// A corner that's this many meters from an edge is on it, as nearly as an F64 can say at the far
+// side of the map.
+const float_error = 1e-7
+
+// Rounds the corners. One that's drawn along an edge is left out if rounding moves it off that
+// edge, since the new bend could make or break a shared wall.
+pub fn to_outline(drawn: [Position]) -> Outline {
+  rounded = drawn.map(to_point)
+  if rounded.map(to_position) == drawn { return Outline(rounded) }
+
+  var kept = rounded.map(corner => some(corner))
+  bends = find_bends(drawn)
+  for i, from in bends {
+    to = bends[(i + 1) % bends.size]
+    edge = Edge { start: rounded[from], end: rounded[to] }
+    for step in 1..(to - from).floor_mod(drawn.size) {
+      index = (from + step) % drawn.size
+      if not edge.has(rounded[index]) { kept[index] = none }
+    }
+  }
+
+  Outline(kept.filter_map(corner => corner))
+}
+
+// The indexes of the corners where the drawing changes direction, in order around it.
+fn find_bends(drawn: [Position]) -> List<Size> {
+  // The furthest corner from another can't be in the middle of an edge.
+  first = drawn.find_max_by(it => distance(it, drawn[0])) else return []
+  var bends: List<Size> = [first]
+  for step in 1..drawn.size {
+    index = (first + step) % drawn.size
+    (from, to) = (drawn[bends[bends.size - 1]], drawn[(index + 1) % drawn.size])
+    if distance_to_edge(drawn[index], from, to) > float_error { bends.push(index) }
+  }
+
+  bends
+}
+
+fn distance(a: Position, b: Position) -> F64 { (b.0 - a.0).hypot(b.1 - a.1) }
+
+fn distance_to_edge(position: Position, from: Position, to: Position) -> F64 {
+  (x, y, east, north) = (position.0 - from.0, position.1 - from.1, to.0 - from.0, to.1 - from.1)
+  (progress, whole) = (x * east + y * north, east * east + north * north)
+  if progress <= 0.0 { return distance(position, from) }
+  if progress >= whole { return distance(position, to) }
+  (east * y - north * x).abs() / whole.sqrt()
+}
 
 fn to_point(position: Position) -> Point {
   Point { x: to_millimeters(position.0), y: to_millimeters(position.1) }

@@ -1,6 +1,6 @@
 import math { tau }
 import random { Rng }
-import ./geometry { Edge }
+import ./outlines { max_corners }
 
 // Three to eight corners around some spot on the map. Each is a clear bend.
 fn random_drawing(edit rng: Rng) -> List<Position> {
@@ -46,4 +46,28 @@ test "more corners on the edges are saved exactly on them, or not at all" (seed:
   }
 
   expect reached == bends.size - 1
+}
+
+test "every corner of a curve is saved, even if it bends by less than a millimeter at each" {
+  curve: List<Position> = List.filled_by(max_corners, i => {
+    angle = tau * F64(i) / F64(max_corners)
+    (5.0 * angle.cos(), 5.0 * angle.sin())
+  })
+
+  expect to_outline(curve).corners == curve.map(to_point)
+}
+
+test "a corner on an edge is saved if it stays there, and so is the tip of a spike" {
+  drawn: List<Position> = [(0.0, 0.0), (3.3333, 0.0), (12.0, 0.0), (10.0, 0.0), (0.0, 10.0)]
+  expect to_outline(drawn).corners == drawn.map(to_point)
+}
+
+test "a drawing in whole millimeters is saved as it is, however slightly it bends" {
+  drawn: List<Position> = [(0.0, 0.0), (100.0, 0.001), (200.001, 0.002), (0.0, 10.0)]
+  expect to_outline(drawn).corners == drawn.map(to_point)
+}
+
+test "a drawing that has no area is refused" {
+  line: List<Position> = [(0.0, 0.0), (10.0, 10.0 / 3.0), (30.0, 10.0)]
+  expect to_outline(line[each(0..=3)..]) fails :no_area
 }
