@@ -38,7 +38,7 @@ fn credentials(name: Str) -> Login { Login { name, password: "{name} password" }
 
 pub fn log_in(name: Str) -> web.Client {
   url = settings.url("URL") else panic("URL isn't set")
-  var client = web.Client { site: web.site(url) }
+  var client = web.Client { site: web.site(url), timeout: 10m }
   token = client.post_json<Session>("/login", json.encode(credentials(name))).token
   client.auth = web.bearer_from_secret(copy token, url)
   client
