@@ -311,7 +311,15 @@ pub fn Board.take_back(edit self, edit tx: Tx, id: Str) {
   @reopen(edit tx, id)
 }
 
+// A contractor can hold more than the store can rewrite in one change. So a change takes back at
+// most this many buildings, or else a single job.
+pub const take_back_limit = 1_000
+
 pub fn Board.take_back_all(edit self, edit tx: Tx, contractor: Str) {
+  claim before Board.offer(_, _, work, closed) {
+    closed.size == 1 or work.sum(block => block.sites.size) <= take_back_limit
+  }
+
   claim @keeps_layout_of(old self, [])
   claim @is_changed_only_for(contractor, old self)
   claim every id: Text { not @is_held_by(id, contractor) }
