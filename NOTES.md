@@ -63,4 +63,6 @@
   named twice in one report is paid once.
 - Contractors see every job and its holder's id, but not one another's names or credit.
 - Managers can't claim jobs. Dismissal is permanent, and leaves earned credit on record.
+- A dismissal shuts the contractor out first, and takes back up to 1,000 buildings, or one job, at a
+  time. If it's interrupted, some jobs can stay in their name until the manager sends it again.
 - A new `DAY_EFFORT` applies to open jobs at the next start, and to claimed ones when they come back.

@@ -311,29 +311,51 @@ pub fn Board.take_back(edit self, edit tx: Tx, id: Str) {
   @reopen(edit tx, id)
 }
 
+// The ids of a contractor's jobs, with each district's together.
+pub fn Board.jobs_of(self, contractor: Str) -> List<Text> {
+  claim every id: Text { result.has(id) == @is_held_by(id, contractor) }
+
+  @jobs
+    .all_with_key(it => it.holder, contractor)
+    .keys()
+    .sorted_by(id => @job(id).area.square.district())
+}
+
 // A contractor can hold more than the store can rewrite in one change. So a change takes back at
 // most this many buildings, or else a single job.
-pub const take_back_limit = 1_000
+const take_back_limit = 1_000
 
-pub fn Board.take_back_all(edit self, edit tx: Tx, contractor: Str) {
+// Takes back the first of these jobs, up to `take_back_limit`, and returns how many it got through.
+// It passes over any that the contractor no longer holds.
+pub fn Board.take_back_some(edit self, edit tx: Tx, contractor: Str, ids: [Text]) -> Size {
   claim before Board.offer(_, _, work, closed) {
     closed.size == 1 or work.sum(block => block.sites.size) <= take_back_limit
   }
 
+  claim min(1, ids.size) <= result <= ids.size
+  claim every id: Text {
+    if @is_held_by(id, contractor) {
+      (old self).is_held_by(id, contractor) and not ids[..result].has(id)
+    }
+  }
+
   claim @keeps_layout_of(old self, [])
   claim @is_changed_only_for(contractor, old self)
-  claim every id: Text { not @is_held_by(id, contractor) }
   claim @draws_on(old self, [])
   claim every what: Tally { @tally(what) == (old self).tally(what) }
 
   // They're offered together, so that each district is planned only once.
-  var work = List<Block>(), closed = List<Square>()
-  held = @jobs.all_with_key(it => it.holder, contractor).keys()
-  for done, id in held {
+  var work = List<Block>(), closed = List<Square>(), buildings = 0, done: Size = 0
+  while done < ids.size {
+    invariant closed.size <= done <= ids.size
+    invariant buildings == work.sum(block => block.sites.size)
+    invariant closed.size == 1 or buildings <= take_back_limit
     invariant @keeps_layout_of(old self, closed)
     invariant @is_changed_only_for(contractor, old self)
-    invariant every other: Text {
-      if @is_held_by(other, contractor) { held[done..].has(other) }
+    invariant every id: Text {
+      if @is_held_by(id, contractor) {
+        (old self).is_held_by(id, contractor) and not ids[..done].has(id)
+      }
     }
 
     invariant @draws_on(old self, []) and every block in work { (old self).has(block) }
@@ -341,12 +363,21 @@ pub fn Board.take_back_all(edit self, edit tx: Tx, contractor: Str) {
       @tally(what) + tally_of(work, what) == (old self).tally(what)
     }
 
-    area = @close(id)
-    work.extend(area.blocks)
-    closed.push(area.square)
+    if @jobs.get(ids[done]) is some(job) and job.holder == some(contractor) {
+      size = job.area.building_count()
+      if not closed.is_empty() and buildings + size > take_back_limit { break }
+
+      area = @close(ids[done])
+      work.extend(area.blocks)
+      closed.push(area.square)
+      buildings += size
+    }
+
+    done += 1
   }
 
   @offer(edit tx, work, closed)
+  done
 }
 
 fn Board.reopen(edit self, edit tx: Tx, id: Str) {

@@ -503,6 +503,73 @@ test "a dismissed contractor loses their jobs and their login, and keeps their c
   })
 }
 
+// Ann claims three districts. Any two are too many buildings to take back in one change. Returns
+// the path that dismisses her.
+fn set_up_hoarder(manager: TestClient, ann: TestClient) -> Text {
+  for district in 0..3 {
+    _ = upload(manager, List.filled_by(501, i => {
+      house("{district}-{i}", 1_024 * district + 30 * (i / 32), 30 * (i % 32), 1)
+    }))
+
+    _ = claim_next(ann)
+  }
+
+  "/contractors/{ann.get("/me").text_at("id")}/dismiss"
+}
+
+fn with_long_days(scene: fn()) {
+  scenarios.run(main, settings: manager_settings + ["DAY_EFFORT=1000"], scene)
+}
+
+test "whatever fails, a long dismissal shuts them out first, and a retry finishes it"
+    with scenarios {
+  set_time_limit(5m)
+  with_long_days(() => {
+    meg = log_in("meg")
+    ann = hire(meg, "ann")
+    (path, retrying) = (set_up_hoarder(meg, ann), meg.with_header("idempotency-key", "dismissal"))
+
+    reply = simulate(() => retrying.post(path, ""))
+    held = meg.get("/jobs?only=claimed").int_at("jobs.size")
+    if reply.end is :status(204) { expect held == 0 }
+    expect ann.get("/me").status() == if held == 3 { 200 } else { 401 }
+
+    expect retrying.post(path, "").status() == 204
+    expect meg.get("/coverage").json_at("open") == `{"buildings":1503,"credit":1503}`
+  })
+}
+
+test "a long dismissal spares a job that someone else gets in the meantime" with scenarios {
+  set_time_limit(5m)
+  with_long_days(() => {
+    meg = log_in("meg")
+    (ann, bob) = (hire(meg, "ann"), hire(meg, "bob"))
+    path = set_up_hoarder(meg, ann)
+    last = meg.get("/buildings/2-0").text_at("job")
+    replies = simulate(only: [], () => tasks.map_index(2, i => {
+      if i == 0 { return meg.post(path, "") }
+      _ = meg.post("/jobs/{last}/take-back", "")
+      bob.post("/claims", `{}`)
+    }))
+
+    expect replies[0].status() == 204 and replies[1].status() == 200
+    expect bob.get("/me").int_at("jobs_held") == 1
+    expect meg.get("/jobs?only=open").int_at("jobs.size") == 2
+  })
+}
+
+test "a dismissal that's refused takes nothing back" with scenarios {
+  with_server(() => {
+    meg = log_in("meg").with_header("idempotency-key", "used")
+    ann = hire(log_in("meg"), "ann")
+    _ = upload(meg, [house("a", 0, 0, 5)])
+    _ = claim_next(ann)
+    expect meg.post("/contractors/{ann.get("/me").text_at("id")}/dismiss", "").text_at("error")
+      == "key_reused"
+    expect listed_jobs(ann, "/jobs?only=mine") == ["a"]
+  })
+}
+
 test "a new length of day cuts the open jobs again, and leaves the claimed ones" with scenarios {
   with_server(() => {
     meg = log_in("meg")

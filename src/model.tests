@@ -191,7 +191,8 @@ fn Run.take_back(edit self, holder: Str, row: (Text, Job)) {
 }
 
 fn Run.dismiss(edit self, name: Str) {
-  @change(manager, (city, tx) => city.board.take_back_all(edit tx, name))
+  held = @city.board.jobs_of(name)
+  expect @change(manager, (city, tx) => city.board.take_back_some(edit tx, name, held)) == held.size
   @crew[name] = Worker { is_dismissed: true }
   @hire()
 }

@@ -15,7 +15,7 @@ pub fn add_routes(edit router: http.Router<Text>) {
 
   // The contractor may have claimed every job in the city.
   router.with(
-    http.Options { cpu: 60s, memory: 2 << 30 },
+    http.Options { cpu: 60s, memory: 2 << 30, time_limit: 10m },
     group => group.write("POST /contractors/:id/dismiss", dismiss),
   )
 }
@@ -66,10 +66,22 @@ fn hire(manager: Staff<Text>, request: Request, new: NewContractor) -> Response 
 
 // Shuts a contractor out and takes back their jobs. They keep the credit that they've earned.
 fn dismiss(manager: Staff<Text>, request: Request, id: Str) -> Response {
-  database.write(request, manager, (state, tx) => {
+  response = database.write(request, manager, (state, tx) => {
     if not state.contractors.has(id) { fail error.not_found() }
     members.disable(edit tx, id, members.as_staff(manager), database)
-    state.board.take_back_all(edit tx, id)
+    _ = state.board.take_back_some(edit tx, id, state.board.jobs_of(id))
     http.empty(204)
   })
+
+  // They can't claim any more now. A repeat of the request gets here too, and finishes the work.
+  left = database.read(request, state => state.board.jobs_of(id))
+  var done = 0
+  while done < left.size {
+    done += database.change(
+      manager,
+      (state, tx) => state.board.take_back_some(edit tx, id, left[done..]),
+    )
+  }
+
+  response
 }

@@ -1,8 +1,8 @@
 // Dismisses a contractor who has claimed every job in a city of 600,000 buildings, which is more
-// than the store can rewrite in one change. README.md says how to run it.
+// than the store can rewrite in one change.
 import exec
 import web
-import /test/harness { Coverage, Job, hire, log_in, post, square_house, start, upload }
+import ./harness { Coverage, Job, hire, log_in, post, square_house, start, upload }
 
 const district_count = 600
 const houses_per_district = 1_000
