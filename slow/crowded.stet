@@ -1,0 +1,44 @@
+// Works on jobs where each change has the most to do: in a district of 62,500 jobs, and in a block
+// of 80,000 buildings.
+import exec
+import json { Json }
+import web
+import /test/harness { Job, Receipt, Report, hire, log_in, post, square_house, start, upload }
+
+data Place is Json { job: Text }
+
+fn claim_job(contractor: web.Client) -> Job { contractor.post_json<Job>("/claims", `{}`) }
+
+// Each hut is a job of its own.
+fn fill_district(manager: web.Client, x: Int, per_row: Int) {
+  step = 1_000 / per_row
+  upload(manager, List.filled_by(per_row * per_row, i => {
+    square_house("{x}-{i}", x + step * (i / per_row), step * (i % per_row), 3, 60)
+  }))
+}
+
+fn main() {
+  server = start()
+  meg = log_in("meg")
+  _ = hire(meg, "ann")
+  ann = log_in("ann")
+
+  // A newcomer gets a job in the westernmost district, which is always the latest here.
+  upload(meg, List.filled_by(80_000, i => {
+    square_house("{i}", 10_240 + 10 * (i / 200), 10 * (i % 200), 10, 1)
+  }))
+
+  block = claim_job(ann)
+  if block.building_count != 80_000 { panic("the block isn't one job") }
+  post(ann, "/jobs/{block.id}/hand-back")
+
+  fill_district(meg, 0, 250)
+  post(ann, "/jobs/{claim_job(ann).id}/hand-back")
+
+  hut = ann.post_json<Job>("/claims", json.encode(meg.get_json<Place>("/buildings/0-0")))
+  receipt =
+    ann.post_json<Receipt>("/jobs/{hut.id}/finish", json.encode(Report { buildings: ["0-0"] }))
+  if receipt.earned != 60 { panic("the pay is wrong") }
+
+  if exec.stop(server, :term, 10s) is not :exited(0) { panic("the server didn't stop cleanly") }
+}
