@@ -17,6 +17,19 @@ fn fill_district(manager: web.Client, x: Int, per_row: Int) {
   }))
 }
 
+// The quickest of five in the westernmost district, once half of its jobs are claimed.
+fn time_hand_back(contractor: web.Client, job_count: Int) -> Duration {
+  for _ in 0..job_count / 2 { _ = claim_job(contractor) }
+  times = List.filled_by(5, _ => {
+    job = claim_job(contractor)
+    began = Clock.monotonic()
+    post(contractor, "/jobs/{job.id}/hand-back")
+    Clock.monotonic() - began
+  })
+
+  times.sorted()[0]
+}
+
 fn main() {
   server = start()
   meg = log_in("meg")
@@ -24,6 +37,13 @@ fn main() {
   ann = log_in("ann")
 
   // A newcomer gets a job in the westernmost district, which is always the latest here.
+  fill_district(meg, 40_960, 50)
+  few = time_hand_back(ann, 2_500)
+  fill_district(meg, 20_480, 200)
+  many = time_hand_back(ann, 40_000)
+  Console.print("A hand-back takes {few} among 2,500 jobs, and {many} among 16 times as many.")
+  if many > few * 60 { panic("planning grows much faster than the district") }
+
   upload(meg, List.filled_by(80_000, i => {
     square_house("{i}", 10_240 + 10 * (i / 200), 10 * (i % 200), 10, 1)
   }))
