@@ -119,9 +119,8 @@ pub fn cut(square: Square, blocks: [Block], held: [Square], day: DayEffort) -> L
   if blocks.is_empty() { return [] }
 
   is_small_enough = blocks.size == 1 or credit_of(blocks) <= day
-  if is_small_enough and not held.any(other => square.surrounds(other)) {
-    return [Area { square, blocks }]
-  }
+  held_inside = held.filter(other => square.surrounds(other))
+  if is_small_enough and held_inside.is_empty() { return [Area { square, blocks }] }
 
   // No square can part blocks with the same center, such as a ring of houses and a kiosk inside it.
   if square.size == 1 { return blocks.map(block => Area { square, blocks: [block] }) }
@@ -145,7 +144,7 @@ pub fn cut(square: Square, blocks: [Block], held: [Square], day: DayEffort) -> L
       }
     }
 
-    parts = cut(quarter.square, quarter.blocks, held, day)
+    parts = cut(quarter.square, quarter.blocks, held_inside, day)
     prove if are_centered_in(square, blocks) {
       quarter.is_centered() and square.covers(quarter.square)
     } by {

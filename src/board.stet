@@ -499,7 +499,6 @@ fn Board.plan(edit self, edit tx: Tx, district: Square, arriving: [Block]) {
   }
 
   planned = areas.cut(district, open, held, @day)
-  spec whole_cut = planned
   missing = @close_unplanned(current, planned)
   @add_open_jobs(edit tx, missing)
 
@@ -511,35 +510,44 @@ fn Board.plan(edit self, edit tx: Tx, district: Square, arriving: [Block]) {
       @is_well_cut_in(square)
     }
   } by {
-    plan_cuts_well(old self, self, district, current, whole_cut, held, square)
+    plan_cuts_well(old self, self, district, current, planned, held, square)
   }
 }
 
 // Closes those of the `current` jobs that are open and aren't in the plan. Returns the areas of the
 // plan that have no job yet.
-fn Board.close_unplanned(
-  edit self,
-  current: [(Text, Job)],
-  take planned: List<Area>,
-) -> List<Area> {
+fn Board.close_unplanned(edit self, current: [(Text, Job)], planned: [Area]) -> List<Area> {
   proved require @has_each_once(current) and every area in planned { area.fits(@day) }
-  claim @has_dropped_open_jobs(old self, current)
-    and every area in result { (old planned).has(area) }
-  claim @is_on_course(old self, current, old planned, result)
+  claim @has_dropped_open_jobs(old self, current) and every area in result { planned.has(area) }
+  claim @is_on_course(old self, current, planned, result)
+
+  var positions = Map<Area, Size>(), missing = Map<Size, Area>()
+  for position, area in planned {
+    invariant every earlier, it in missing { earlier < position and planned.has(it) }
+    invariant @is_on_course(old self, [], planned[..position], missing.values())
+
+    positions[area] = position
+    missing[position] = area
+  }
 
   for done, (id, job) in current {
-    invariant every area in planned { (old planned).has(area) }
+    invariant every _, area in missing { planned.has(area) }
     invariant every i in done..current.size {
       identical(@jobs.row(current[i].0), some(current[i].1))
     }
 
-    invariant @is_on_course(old self, current[..done], old planned, planned)
+    invariant @is_on_course(old self, current[..done], planned, missing.values())
 
     if job.holder is not none { continue }
-    if planned.find(job.area) is some(index) { _ = planned.remove(index) } else { @jobs.remove(id) }
+    if positions.get(job.area) is some(position) and missing.get(position) == some(job.area) {
+      _ = missing.swap_remove(position)
+    } else {
+      @jobs.remove(id)
+    }
   }
 
-  planned
+  // They go back into the plan's order, which decides the order of their ids.
+  missing.entry_list().sorted_by(entry => entry.key).map(entry => entry.value)
 }
 
 fn Board.add_open_jobs(edit self, edit tx: Tx, new: [Area]) {

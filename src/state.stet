@@ -43,6 +43,9 @@ pub fn State.new() -> State { State {} }
 
 pub const database = saved_state.Database<State>.new()
 
+// The CPU time for a request that changes jobs. Its work grows with their blocks and districts.
+pub const change_cpu = 20s
+
 // Each case has the building's position in the upload.
 pub type UploadRefusal = id_taken(Size) | adjoins_claimed_job(Size)
 

@@ -7,7 +7,7 @@ import server/verbs { Verbs }
 import /src/outlines { Flaw, max_corners, max_width }
 import /src/geometry { meter }
 import /src/positions { Position, to_outline }
-import /src/state { UploadRefusal, database }
+import /src/state { UploadRefusal, change_cpu, database }
 import /src/survey { Building, BuildingId, Complexity }
 import ./views { BuildingView }
 
@@ -16,7 +16,7 @@ const max_upload = 5_000
 
 pub fn add_routes(edit router: http.Router<Text>) {
   router.read("GET /buildings/:id", show)
-  router.with(http.Options { max_body: 8 << 20, cpu: 20s }, group => {
+  router.with(http.Options { max_body: 8 << 20, cpu: change_cpu }, group => {
     group.write("POST /buildings", upload)
   })
 }

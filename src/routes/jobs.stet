@@ -6,18 +6,22 @@ import server/http { Request, Response, SignedIn, Staff }
 import server/verbs { Verbs }
 import /src/board { Job, Refusal }
 import /src/squares { Square }
-import /src/state { State, database }
+import /src/state { State, change_cpu, database }
 import ./callers { AsContractor }
 import ./views { BuildingView, PageSize }
 
 pub fn add_routes(edit router: http.Router<Text>) {
   router.read("GET /jobs", list)
   router.read("GET /jobs/:id", show)
-  router.write("POST /claims", claim_job)
-  router.write("POST /jobs/:id/finish", finish)
-  router.write("POST /jobs/:id/split", split)
-  router.write("POST /jobs/:id/hand-back", hand_back)
-  router.write("POST /jobs/:id/take-back", take_back)
+
+  // These have as long as an upload, so that any job that it could make can also be worked on.
+  router.with(http.Options { cpu: change_cpu }, group => {
+    group.write("POST /claims", claim_job)
+    group.write("POST /jobs/:id/finish", finish)
+    group.write("POST /jobs/:id/split", split)
+    group.write("POST /jobs/:id/hand-back", hand_back)
+    group.write("POST /jobs/:id/take-back", take_back)
+  })
 }
 
 internal data JobSummary {
