@@ -181,7 +181,9 @@ pub fn Area.split(self, wanted: Size) -> Split? {
   require wanted < @blocks.size
   claim (result is none) == (@blocks.size == 1)
   claim if result is some(parts) {
-    parts.kept.blocks.has(@blocks[wanted]) and not parts.released.is_empty()
+    parts.kept.blocks.has(@blocks[wanted])
+      and parts.kept.blocks.size < @blocks.size
+      and not parts.released.is_empty()
   }
 
   claim if result is some(parts) {

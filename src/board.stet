@@ -87,6 +87,18 @@ pub spec fn Board.is_changed_only_for(self, contractor: Text, was: Board) -> Boo
   }
 }
 
+// Nobody has gained a job, and every claimed one but those that are `released` is as it was.
+pub spec fn Board.keeps_claims_of(self, was: Board, released: [Text]) -> Bool {
+  every id: Text {
+    if released.has(id) {
+      @jobs.row(id)?.holder is none
+    } else {
+      identical(@jobs.row(id), was.jobs.row(id))
+        or (@jobs.row(id)?.holder is none and was.jobs.row(id)?.holder is none)
+    }
+  }
+}
+
 spec fn Board.is_held_by_another(self, id: Text, contractor: Text) -> Bool {
   @jobs.row(id)?.holder is some(holder) and holder != contractor
 }
@@ -266,6 +278,19 @@ pub fn Board.split(edit self, edit tx: Tx, id: Str, keep: Text?, last_worked_at:
     @is_held_by(result, old tx.user_id) and if keep is some(building) { @lists(result, building) }
   }
 
+  // The part is smaller, and takes the place of the whole.
+  claim if succeeds and (old self).jobs.row(id) is some(was) {
+    @jobs.row(result) is some(part) and part.area.blocks.size < was.area.blocks.size
+  }
+
+  claim if succeeds {
+    every other: Text {
+      if @is_held_by(other, old tx.user_id) {
+        other == result or (other != id and (old self).is_held_by(other, old tx.user_id))
+      }
+    }
+  }
+
   claim every what: Tally { @tally(what) == (old self).tally(what) }
 
   Job { area, holder } = @held_job(id, tx.user_id)
@@ -291,7 +316,7 @@ pub fn Board.hand_back(edit self, edit tx: Tx, id: Str) {
   claim @is_changed_only_for(old tx.user_id, old self)
   claim @draws_on(old self, [])
   claim succeeds == (old self).is_held_by(id, old tx.user_id)
-  claim if succeeds { @jobs.row(id)?.holder is none }
+  claim if succeeds { @keeps_claims_of(old self, [id]) }
   claim every what: Tally { @tally(what) == (old self).tally(what) }
 
   _ = @held_job(id, tx.user_id)
@@ -303,7 +328,7 @@ pub fn Board.take_back(edit self, edit tx: Tx, id: Str) {
   claim @keeps_layout_of(old self, [])
   claim @draws_on(old self, [])
   claim succeeds == ((old self).jobs.row(id)?.holder is not none)
-  claim if succeeds { @jobs.row(id)?.holder is none }
+  claim if succeeds { @keeps_claims_of(old self, [id]) }
   claim every what: Tally { @tally(what) == (old self).tally(what) }
 
   job = @jobs.get(id) else fail Refusal.no_such_job
@@ -381,7 +406,7 @@ pub fn Board.take_back_some(edit self, edit tx: Tx, contractor: Str, ids: [Text]
 }
 
 fn Board.reopen(edit self, edit tx: Tx, id: Str) {
-  claim @jobs.row(id)?.holder is none
+  claim @keeps_claims_of(old self, [id])
   claim @keeps_layout_of(old self, [])
   claim if (old self).jobs.row(id)?.holder is some(holder) {
     @is_changed_only_for(holder, old self)

@@ -53,6 +53,7 @@ pub type UploadRefusal = id_taken(Size) | adjoins_claimed_job(Size)
 // relies on the store to discard the change.
 pub fn State.upload(edit self, edit tx: Tx, buildings: [(Text, Building)]) {
   claim @board.keeps_layout_of((old self).board, [])
+  claim if succeeds { @board.keeps_claims_of((old self).board, []) }
   claim if succeeds { @survey.extends((old self).survey) }
   claim if succeeds and (old self).is_valid() { @is_valid() }
   claim if succeeds {
@@ -71,6 +72,7 @@ pub fn State.upload(edit self, edit tx: Tx, buildings: [(Text, Building)]) {
   var closed = List<Square>()
   for done, job_id in adjoining_jobs {
     invariant @board.keeps_layout_of((old self).board, closed)
+    invariant @board.keeps_claims_of((old self).board, [])
     invariant has_gathered(sites, @board, (old self).board, buildings, adjoining_jobs[..done])
     invariant every what: Tally {
       @board.tally(what) + sites.sum(site => site.tally(what))
@@ -97,6 +99,10 @@ pub fn State.upload(edit self, edit tx: Tx, buildings: [(Text, Building)]) {
 fn add_to_survey(edit survey: Survey, buildings: [(Text, Building)], board: Board) -> List<Text> {
   claim if succeeds and (old survey).is_valid() { survey.is_valid() }
   claim if succeeds { has_added(survey, old survey, buildings) }
+  claim if succeeds {
+    every job in result { board.jobs.row(job)?.holder is none }
+  }
+
   claim if succeeds and (old survey).is_valid() { are_adjoining(result, board, survey, old survey) }
   claim if succeeds {
     every what: Tally {
@@ -108,6 +114,7 @@ fn add_to_survey(edit survey: Survey, buildings: [(Text, Building)], board: Boar
   for index, (id, building) in buildings {
     invariant if (old survey).is_valid() { survey.is_valid() }
     invariant has_added(survey, old survey, buildings[..index])
+    invariant every job in adjoining_jobs.keys() { board.jobs.row(job)?.holder is none }
     invariant if (old survey).is_valid() {
       are_adjoining(adjoining_jobs.keys(), board, survey, old survey)
     }
@@ -117,6 +124,7 @@ fn add_to_survey(edit survey: Survey, buildings: [(Text, Building)], board: Boar
     spec so_far = adjoining_jobs.keys()
     neighbors = survey.neighbors(id)
     for done, neighbor in neighbors {
+      invariant every job in adjoining_jobs.keys() { board.jobs.row(job)?.holder is none }
       invariant every job in so_far { adjoining_jobs.keys().has(job) }
       invariant every other in neighbors[..done] { has_job_of(other, adjoining_jobs.keys(), board) }
 
@@ -154,6 +162,17 @@ pub fn State.claim_job(edit self, contractor: Str, chosen: Text?) -> Text {
   claim @board.draws_on((old self).board, [])
   claim every what: Tally { @board.tally(what) == (old self).board.tally(what) }
 
+  // They get the job that they chose, just if it's open, and no other job changes.
+  claim if chosen is some(wanted) {
+    succeeds == ((old self).board.jobs.row(wanted) is some(was) and was.holder is none)
+      and if succeeds { result == wanted }
+  }
+
+  claim if succeeds {
+    @board.is_held_by(result, contractor)
+      and @board.jobs.differs_only_at((old self).board.jobs, result)
+  }
+
   id = chosen else @suggest_job(contractor) else fail Refusal.no_open_job
   @board.assign(id, contractor)
   id
@@ -172,6 +191,9 @@ pub fn State.finish(edit self, edit tx: Tx, job_id: Str, buildings: [Text]) {
   claim @board.is_changed_only_for(old tx.user_id, (old self).board)
   claim if succeeds and (old self).is_valid() { @is_valid() }
   claim if succeeds { @total_credit() == (old self).total_credit() }
+  claim every id: Text {
+    if (old self).contractors.row(id) is not none { @contractors.row(id) is not none }
+  }
 
   // A report is accepted just if it's from the holder, and names only that job's buildings.
   claim succeeds
@@ -272,8 +294,9 @@ pub State is saved_state.Stored {
     if not tx.skips_proof {
       proved require if before.is_valid() { after.is_valid() }
       proved require if before.is_valid() { after.pays_fairly(before, tx.user_id) }
-      proved require after.board.day != before.board.day
-        or after.board.keeps_layout_of(before.board, [])
+      proved require after.board.keeps_layout_of(before.board, [])
+        or (after.board.day != before.board.day and tx.user_id == "")
+      proved require nobody_removed
       proved require after.survey.extends(before.survey)
       proved require tx.role >= manager_role
         or after.board.is_changed_only_for(tx.user_id, before.board)
