@@ -13,6 +13,12 @@
 - **How private is a contractor's credit?** No reply shows it to another contractor. But everyone sees
   each job's holder and credit, so someone who keeps listing the jobs can add up what a holder's id
   earns as their jobs shrink. Here that's allowed. Hiding others' holder ids would stop it.
+- **Should a manager be able to remove another, or reset a password?** Here nobody can. A manager who
+  leaves keeps their access, and a new `MANAGER_PASSWORD` doesn't change an existing one. A contractor
+  who forgets theirs needs a new account. The alternative is a route for each.
+- **Should more mistaken outlines be refused?** An upload is permanent. Here one is accepted if it only
+  goes out and back along a bent line, or is a large building in degrees, which rounds to a millimeter
+  or so. The alternative is a smallest area, such as 1 m².
 
 ## Rules that must always hold
 

@@ -56,7 +56,8 @@ squares that now fit in one day come out as one job. Claimed jobs are left as th
 ## Routes
 
 Bodies are JSON. Send the token from `/login` as `Authorization: Bearer TOKEN`. A write to jobs or
-buildings can be retried safely if it has an `Idempotency-Key` header.
+buildings can be retried safely if it has an `Idempotency-Key` header. If the first reply was too
+large to keep, the retry gets 409 `already_done`.
 
 | Route | Who | Body | What it does |
 |-|-|-|-|
@@ -82,12 +83,15 @@ buildings can be retried safely if it has an `Idempotency-Key` header.
 An outline is a list of `[x, y]` corners, **in meters** on a flat map such as UTM, and not in degrees.
 It may have 1,000 corners and be 2 km wide. A complexity is a whole number from 1 to 1,000,000. One
 upload may have 5,000 buildings and 8 MiB, so send a city in several. Walls are found across uploads.
+Any other body may have 64 KiB, so report thousands of buildings in several calls.
 
 Lists come in pages: pass `limit` (up to 200), and a page's `next` as `from`. An error looks like
 `{"error": "id_taken", "message": "…", "field": "buildings[3].id"}`.
 
 In a trial with 500,000 buildings, each upload of 5,000 took about 0.2 s, and a claim, split, report
-or hand-back a few milliseconds, in 170 MB of memory.
+or hand-back a few milliseconds, in 170 MB of memory. Those grow with the district and the block: a
+hand-back takes 30 ms in a district of 40,000 jobs, and about 2 s for one block of 80,000 buildings.
+Other writers wait meanwhile.
 
 ## How sure it is
 
@@ -104,24 +108,28 @@ don't vouch for data that an earlier build saved.
 - A building is paid for once, in full, to the contractor who held it and reported it. That record
   never changes, and nor does an uploaded building or a saved wall.
 - Only its holder or a manager changes a claimed job, and no contractor can give another a job.
+- No contractor's record is removed.
 - An open job is at most a day's work, or else it can't be divided without cutting a shared wall.
 - Sparse squares rejoin: a square has several jobs only if they add up to more than a day, or one of
   them is claimed.
 - Each block of an open job is centered in the job's square. What's left of a claimed one may not be.
 
-A new `DAY_EFFORT` interrupts the two rules about a day. Cutting a district again is proved to restore
-them there. That a start cuts every district again is only tested.
+A new `DAY_EFFORT` interrupts the two rules about a day, and no change that's made for a signed-in user
+can set one. Cutting a district again is proved to restore them there. That a start cuts every district
+again is only tested.
 
 **Proved of single steps:**
 
 - A claim of a chosen job is accepted just when the job is open, a hand-back just when it's from the
-  holder, and a take-back just when the job is claimed. A dismissal takes back all of the contractor's
-  jobs, and nobody else's.
+  holder, and a take-back just when the job is claimed. None of them changes who holds any other job.
+- Each step of a dismissal takes back the next of the contractor's jobs, and nobody else's: one job, or
+  up to 1,000 buildings. The list that it works from has them all. That the route goes on to the end of
+  the list is only tested.
 - A report is accepted just when it's from the holder and names only that job's buildings. It finishes
   those buildings and no others.
 - A split is accepted just when it's from the holder, and the job has several blocks and the building
-  to keep, if one is named. They then hold the part with that building.
-- An upload adds just its own buildings and credit.
+  to keep, if one is named. They then hold a smaller part, with that building, in its place.
+- An upload adds just its own buildings and credit, and leaves every claimed job as it was.
 - A new building gets a wall, saved from both sides, with just those buildings whose outlines
   `shares_wall` accepts. The grid misses none of them, and the shortcuts by bounding box never skip
   two walls that the test for crossing or coinciding would accept. Whether those two tests are right
@@ -132,12 +140,17 @@ them there. That a start cuts every district again is only tested.
 **Also checked before every change is saved** (src/invariants.stet), on the rows that it edits: each
 unfinished building is in exactly one job; the unfinished sides of each known wall are in the same job;
 available and earned credit add up to what was uploaded; a building is paid for once, in full, to its
-holder; and only its holder or a manager changes a claimed job. That no contractor's record is removed
-is checked there too, and isn't proved.
+holder; and only its holder or a manager changes a claimed job. So is the rule that no contractor's
+record is removed.
 
 **Only tested:** telling from two outlines whether they share a wall, against plain models on random
-shapes; that more corners on an edge don't change that; which uploads are accepted; working out a
-block's center; that an open job's square has no smaller open one inside it; choosing the nearest job;
-that routes pass on what was asked, and the figures in their replies; which role may call each route;
-that no other reply tells a contractor another's name or credit; and what survives races, crashes and
-disk faults.
+shapes; that more corners on an edge don't change that, before or after rounding; which uploads are
+accepted; working out a block's center; that an open job's square has no smaller open one inside it;
+choosing the nearest job; that routes pass on what was asked, and the figures in their replies; which
+role may call each route; that no other reply tells a contractor another's name or credit; and what
+survives races, crashes and disk faults.
+
+The gate doesn't run slow/crowded.stet, which compares timings in crowded districts. On a quiet machine:
+
+    stet build && stet build slow/crowded.stet -o tmp/crowded
+    (top=$PWD; cd "$(mktemp -d)"; PROGRAM=$top/tmp/main PORT=8111 URL=http://127.0.0.1:8111 $top/tmp/crowded)
