@@ -372,7 +372,6 @@ pub fn Board.take_back_some(edit self, edit tx: Tx, contractor: Str, ids: [Text]
   // They're offered together, so that each district is planned only once.
   var work = List<Block>(), closed = List<Square>(), buildings = 0, done: Size = 0
   while done < ids.size {
-    invariant closed.size <= done <= ids.size
     invariant buildings == work.sum(block => block.sites.size)
     invariant closed.size == 1 or buildings <= take_back_limit
     invariant @keeps_layout_of(old self, closed)

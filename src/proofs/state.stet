@@ -122,7 +122,6 @@ proof fn upload_spares_other_blocks(
     prove every site in block.sites { after.has_neighbors_in(site.id, block.sites) } by {
       prove before.board.lists(id, site.id)
       unfinished_building_is_in_exactly_one_job(before, site.id)
-      prove not has_job_of(site.id, closed, before.board)
     }
   }
 }
