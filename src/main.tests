@@ -449,6 +449,54 @@ test "an upload is refused if just part of its wall is within 2 cm of a claimed 
   })
 }
 
+test "a house in degrees is refused, and can be sent again in meters" with scenarios {
+  with_server(() => {
+    meg = log_in("meg")
+    in_degrees = "[[13.4054,52.5204],[13.4056,52.5204],[13.4056,52.5206],[13.4054,52.5206]]"
+    refusal = upload(meg, [house("a", 0, 0, 10), drawn("b", in_degrees)])
+    expect refusal.status() == 400 and refusal.text_at("error") == "no_area"
+    expect refusal.text_at("field") == "buildings[1].outline"
+    expect meg.get("/coverage").int_at("total.buildings") == 0
+
+    corrected = upload(meg, [house("a", 0, 0, 10), house("b", 30, 0, 10)])
+    expect corrected.status() == 201 and corrected.int_at("credit") == 20
+  })
+}
+
+test "an outline is refused if it's under 10 cm both ways, or covers no ground" with scenarios {
+  outlines: List<Text> = [
+    "[[200,0],[210,0],[200,0],[200,10]]",
+    "[[0,0],[10,0],[10,10],[10,0],[5,0]]",
+    "[[0,0],[10,0],[10,10],[0,0],[10,10],[10,0]]",
+    "[[0,0],[0.099,0],[0.099,0.099],[0,0.099]]",
+    // On the way back along a slanted line, these pass, branch off or turn between millimeters.
+    "[[0,0],[30,10],[30,20],[30,10],[15.0015,5.0005]]",
+    "[[0,0],[15.0015,5.0005],[30,10],[15.0015,5.0005],[15,20],[15.0015,5.0005]]",
+    "[[0,0],[30,10],[15.0015,5.0005],[21,7]]",
+  ]
+  with_server(() => {
+    meg = log_in("meg")
+    for outline in outlines {
+      reply = upload(meg, [drawn("a", outline)])
+      expect reply.status() == 400 and reply.text_at("error") == "no_area"
+    }
+  })
+}
+
+test "an outline may be small, thin, crossed, traced twice or spiked" with scenarios {
+  outlines: List<Text> = [
+    "[[0,0],[0.1,0],[0.1,0.05],[0,0.05]]",
+    "[[100,0],[100.001,0],[100.001,10],[100,10]]",
+    "[[200,0],[210,10],[210,0],[200,10]]",
+    "[[300,0],[310,0],[310,10],[300,10],[300,0],[310,0],[310,10],[300,10]]",
+    "[[400,0],[420,0],[410,0],[410,10],[400,10]]",
+  ]
+  with_server(() => {
+    meg = log_in("meg")
+    for i, outline in outlines { expect upload(meg, [drawn("{i}", outline)]).status() == 201 }
+  })
+}
+
 test "the manager sees coverage, and what each contractor has earned" with scenarios {
   with_server(() => {
     meg = log_in("meg")
