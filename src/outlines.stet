@@ -16,6 +16,13 @@ pub type Flaw = too_many_corners | no_area | too_wide
 pub fn Outline.new(take corners: List<Point>) -> Outline {
   claim if succeeds { result.is_bounded() }
 
+  // It spans at least 10 cm, from west to east or from south to north.
+  claim if succeeds {
+    any a in result.corners {
+      any b in result.corners { b.x - a.x >= 100 or b.y - a.y >= 100 }
+    }
+  }
+
   corners.dedup()
   if corners.first() == corners.last() { _ = corners.pop() }
   if corners.size > max_corners { fail Flaw.too_many_corners }

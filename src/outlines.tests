@@ -155,6 +155,34 @@ test "a flawed outline is refused" {
   expect polygon(List.filled_by(max_corners + 1, i => (Int(i), i * i))) fails :too_many_corners
 }
 
+// Whether each smallest step along the way is taken as often in one direction as in the other.
+fn undoes_every_step(shape: [Corner]) -> Bool {
+  var steps = List<(Corner, Corner)>()
+  for i, (x, y) in shape {
+    next = shape[(i + 1) % shape.size]
+    count = (next.0 - x).gcd(next.1 - y)
+    for done in 0..count {
+      (east, north) = ((next.0 - x) / count, (next.1 - y) / count)
+      from = (x + east * done, y + north * done)
+      steps.push((from, (from.0 + east, from.1 + north)))
+    }
+  }
+
+  steps.sorted() == steps.map(((from, to)) => (to, from)).sorted()
+}
+
+test "of all paths with six corners on a small grid, just those that undo every step are refused" {
+  points: List<Corner> = [(0, 0), (1, 1), (2, 2), (3, 3), (2, 0), (0, 2)]
+  for number in 0..6.pow(6) {
+    shape = List.filled_by(6, i => points[number / 6.pow(i) % 6])
+    if undoes_every_step(shape) {
+      expect polygon(in_meters(shape)) fails :no_area
+    } else {
+      _ = polygon(in_meters(shape))
+    }
+  }
+}
+
 // A plain model of contact. A shape is a fan of triangles around its first corner, and two shapes
 // have more than a point in common if two of their triangles do.
 type Corner = (Int, Int)

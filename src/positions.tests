@@ -71,3 +71,86 @@ test "a drawing that has no area is refused" {
   line: List<Position> = [(0.0, 0.0), (10.0, 10.0 / 3.0), (30.0, 10.0)]
   expect to_outline(line[each(0..=3)..]) fails :no_area
 }
+
+test "a drawing is refused just if it's under 10 cm both ways once it's rounded" (seed: u64) {
+  var rng = random.new(seed)
+  for _ in 0..30 {
+    // The smallest of these is 40 m, in degrees.
+    sizes = [0.000_36, 0.05, 0.099, 0.099_5, 0.1, 10.0]
+    (west, south) = (360.0 * rng.float() - 180.0, 180.0 * rng.float() - 90.0)
+    (east, north) = (west + sizes[rng.below(6)], south + sizes[rng.below(6)])
+    drawn: List<Position> = [(west, south), (east, south), (east, north), (west, north)]
+    (low, high) = (to_point(drawn[0]), to_point(drawn[2]))
+    spans = [high.x - low.x, high.y - low.y]
+    if spans.all(span => span < 100) or spans.has(0) {
+      expect to_outline(drawn) fails :no_area
+    } else {
+      expect to_outline(drawn).corners == drawn.map(to_point)
+    }
+  }
+}
+
+// A path on a grid of 5 by 5. It's made of detours that come back the way they went, and loops,
+// most of which are later undone.
+fn random_scribble(edit rng: Rng) -> List<Position> {
+  grid: List<Position> = List.filled_by(25, i => (F64(i % 5), F64(i / 5)))
+  var path = rng.sample(grid, 1)
+  for _ in 0..rng.between(1, 4) {
+    at = rng.below(path.size)
+    [a, b, c] = rng.sample(grid, 3) else panic("the grid has more than three points")
+    here = path[at]
+    halfway: Position = ((here.0 + a.0) / 2.0, (here.1 + a.1) / 2.0)
+    detour: List<Position> = match rng.below(6) {
+      0 => [here, a]
+      1 => [here, a, b, a]
+      2 => [here, a, halfway, b, halfway]
+      3 => [here, a, halfway, a]
+      4 => [here, a, b, here, c, here, b, a]
+      else => [here, a, b]
+    }
+
+    path = path[..at] + detour + path[at..]
+  }
+
+  path
+}
+
+// Whether the path goes around any of the spots that lie just beside its edges.
+fn covers_ground(path: [Position]) -> Bool {
+  edges = List.filled_by(path.size, i => (path[i], path[(i + 1) % path.size]))
+  for (a, b) in edges.filter(((from, to)) => from != to) {
+    for i in 0..20 {
+      (along, aside) = ((F64(i / 2) + 1.0 / tau) / 10.0, if i % 2 == 0 { 1e-6 } else { -1e-6 })
+      x = a.0 + along * (b.0 - a.0) - aside * (b.1 - a.1)
+      y = a.1 + along * (b.1 - a.1) + aside * (b.0 - a.0)
+      turns = edges.sum(((from, to)) => {
+        angle = (to.1 - y).atan2(to.0 - x) - (from.1 - y).atan2(from.0 - x)
+        (angle / tau + 0.5).floor_mod(1.0) - 0.5
+      })
+
+      if turns.abs() > 0.5 { return true }
+    }
+  }
+
+  false
+}
+
+// The same path, enlarged, perhaps turned, and put somewhere on the map.
+fn placed(edit rng: Rng, path: [Position]) -> List<Position> {
+  (x, y) = [(0.0, 0.0), (500_000.0, 9_000_000.0), (-99_997_000.0, 99_997_000.0)][rng.below(3)]
+  (scale, angle) = ([1.0, 10.0, 300.0][rng.below(3)], [0.0, tau * rng.float()][rng.below(2)])
+  (cosine, sine) = (scale * angle.cos(), scale * angle.sin())
+  path.map(it => (x + it.0 * cosine - it.1 * sine, y + it.0 * sine + it.1 * cosine))
+}
+
+test "a drawing is refused just if it covers no ground, with any corners on its edges" (seed: u64) {
+  var rng = random.new(seed)
+  for _ in 0..10 {
+    path = random_scribble(edit rng)
+    plain = placed(edit rng, path)
+    is_building = covers_ground(path)
+    for drawn in [with_more_corners(edit rng, plain), plain] {
+      if is_building { _ = to_outline(drawn) } else { expect to_outline(drawn) fails :no_area }
+    }
+  }
+}
