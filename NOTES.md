@@ -16,9 +16,6 @@
 - **Should a manager be able to remove another, or reset a password?** Here nobody can. A manager who
   leaves keeps their access, and a new `MANAGER_PASSWORD` doesn't change an existing one. A contractor
   who forgets theirs needs a new account. The alternative is a route for each.
-- **Should more mistaken outlines be refused?** An upload is permanent. Here one is accepted if it only
-  goes out and back along a bent line, or is a large building in degrees, which rounds to a millimeter
-  or so. The alternative is a smallest area, such as 1 m².
 
 ## Rules that must always hold
 
@@ -30,6 +27,7 @@
 5. Nobody but me or a manager can change a job that I hold, or take it from me.
 6. No job on offer is more than a day's work, unless shared walls make it impossible to cut.
 7. Drawing the same outline with more corners on its edges never changes which walls it shares.
+8. No upload adds an outline that covers no ground, however many corners are drawn on its edges.
 
 ## Other rules
 
@@ -44,6 +42,7 @@
 - An uploaded building can't be changed or removed.
 - Corners are rounded to the millimeter. One that's drawn along an edge is left out of the saved
   outline if that would move it off the edge.
+- An outline that covers no ground as it's drawn is refused, even if rounding would open a sliver in it.
 - The 10 cm of a shared wall is one unbroken stretch. It may go around corners, and begin and end
   anywhere on a wall. Meeting at a corner isn't enough.
 - A stretch is measured between the first and last places where it faces the neighbor, which is where

@@ -85,6 +85,11 @@ It may have 1,000 corners and be 2 km wide. A complexity is a whole number from 
 upload may have 5,000 buildings and 8 MiB, so send a city in several. Walls are found across uploads.
 Any other body may have 64 KiB, so report thousands of buildings in several calls.
 
+An outline gets 400 `no_area` if, once it's rounded to the millimeter, it spans under 10 cm both from
+west to east and from south to north, or covers no ground because it goes back over every stretch as
+often as it goes forward. It may be thin, or have a spike, a crossing or two laps. Buildings that are
+already saved aren't tested again.
+
 Lists come in pages: pass `limit` (up to 200), and a page's `next` as `from`. An error looks like
 `{"error": "id_taken", "message": "…", "field": "buildings[3].id"}`.
 

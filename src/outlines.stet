@@ -1,12 +1,16 @@
 // A building's outline, and the test of whether two buildings share a wall.
 import server/store
-import ./geometry { Bounds, Edge, Point, meter }
+import ./geometry { Bounds, Edge, Point, meter, undoes_itself }
 import ./stretches { Pair, runs_beside, wall_gap }
 
 pub const max_corners = 1_000
 pub const max_width = 2_000 * meter
 
-// A polygon, whose last corner is joined to its first.
+// An outline has to span this much, from west to east or from south to north.
+const min_width = meter / 10
+
+// A polygon, whose last corner is joined to its first. One that an earlier build saved may be under
+// `min_width`, or cover no ground.
 pub type Outline { pub readonly corners: List<Point>, pub readonly bounds: Bounds }
 pub Outline is store.Row
 
@@ -30,11 +34,14 @@ pub fn Outline.new(take corners: List<Point>) -> Outline {
 
   bounds = Bounds.around(corners)
   if bounds.longer_side() > max_width { fail Flaw.too_wide }
-
-  first_edge = Edge { start: corners[0], end: corners[1] }
-  if corners.all(corner => first_edge.side_of(corner) == 0) { fail Flaw.no_area }
+  if bounds.longer_side() < min_width { fail Flaw.no_area }
+  if covers_no_ground(corners) { fail Flaw.no_area }
 
   Outline { corners, bounds }
+}
+
+fn covers_no_ground(corners: [Point]) -> Bool {
+  undoes_itself(corners, (a, b) => a == b, (a, b, c) => Edge { start: a, end: b }.side_of(c) == 0)
 }
 
 pub spec fn Outline.is_bounded(self) -> Bool {

@@ -2,7 +2,17 @@ import math { tau }
 import random { Rng }
 import ./geometry { map_reach }
 
-fn polygon(corners: [(Int, Int)]) -> Outline { Outline(corners.map(((x, y)) => Point { x, y })) }
+fn new_outline(corners: [(Int, Int)]) -> Outline {
+  Outline(corners.map(((x, y)) => Point { x, y }))
+}
+
+// This isn't tested for flaws, since walls are also found with outlines that were saved earlier.
+fn polygon(shape: [(Int, Int)]) -> Outline {
+  var corners = shape.map(((x, y)) => Point { x, y })
+  corners.dedup()
+  if corners.first() == corners.last() { _ = corners.pop() }
+  Outline { bounds: Bounds.around(corners), corners }
+}
 
 fn rectangle(x: Int, y: Int, width: Int, depth: Int) -> Outline {
   polygon([(x, y), (x + width, y), (x + width, y + depth), (x, y + depth)])
@@ -97,6 +107,11 @@ test "outlines that overlap are joined" {
   expect are_joined(house(), rectangle(-5_000, 4_000, 20_000, 2_000))
 }
 
+test "a saved outline that would now be refused is still joined to a house around it" {
+  expect are_joined(house(), rectangle(4_000, 4_000, 1, 1))
+  expect are_joined(house(), polygon(in_meters([(2, 2), (8, 2), (2, 2), (2, 8)])))
+}
+
 test "a shed in the bay of a U-shaped building stands alone" {
   u = [(0, 0), (9, 0), (9, 9), (7, 9), (7, 2), (2, 2), (2, 9), (0, 9)]
   expect not are_joined(
@@ -116,8 +131,8 @@ test "a courtyard is left out only if it's drawn the opposite way around" {
 test "the largest outlines are compared in the map's corner" {
   (x, y) = (map_reach - max_width, -map_reach)
   expect are_joined(
-    rectangle(x, y, max_width, max_width),
-    rectangle(x - max_width, y, max_width, max_width),
+    Outline(rectangle(x, y, max_width, max_width).corners),
+    Outline(rectangle(x - max_width, y, max_width, max_width).corners),
   )
 }
 
@@ -144,15 +159,16 @@ fn turned_rectangle(x: Int, y: Int, width: Int, depth: Int, cosine: Int, sine: I
 }
 
 test "repeated corners are dropped" {
-  expect polygon([(0, 0), (5, 0), (5, 0), (0, 5), (0, 0)]) == polygon([(0, 0), (5, 0), (0, 5)])
+  expect new_outline([(0, 0), (500, 0), (500, 0), (0, 5), (0, 0)])
+    == new_outline([(0, 0), (500, 0), (0, 5)])
 }
 
 test "a flawed outline is refused" {
-  expect polygon([]) fails :no_area
-  expect polygon([(1, 1), (1, 1), (1, 1)]) fails :no_area
-  expect polygon([(0, 0), (1, 1), (5, 5)]) fails :no_area
-  expect rectangle(0, 0, 1, max_width + 1) fails :too_wide
-  expect polygon(List.filled_by(max_corners + 1, i => (Int(i), i * i))) fails :too_many_corners
+  expect new_outline([]) fails :no_area
+  expect new_outline([(1, 1), (1, 1), (1, 1)]) fails :no_area
+  expect new_outline([(0, 0), (1, 1), (5, 5)]) fails :no_area
+  expect Outline(rectangle(0, 0, 1, max_width + 1).corners) fails :too_wide
+  expect new_outline(List.filled_by(max_corners + 1, i => (Int(i), i * i))) fails :too_many_corners
 }
 
 // Whether each smallest step along the way is taken as often in one direction as in the other.
@@ -176,9 +192,9 @@ test "of all paths with six corners on a small grid, just those that undo every 
   for number in 0..6.pow(6) {
     shape = List.filled_by(6, i => points[number / 6.pow(i) % 6])
     if undoes_every_step(shape) {
-      expect polygon(in_meters(shape)) fails :no_area
+      expect new_outline(in_meters(shape)) fails :no_area
     } else {
-      _ = polygon(in_meters(shape))
+      _ = new_outline(in_meters(shape))
     }
   }
 }

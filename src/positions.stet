@@ -1,6 +1,6 @@
 // Between the meters that are uploaded and shown, and the whole millimeters that are saved.
-import ./geometry { Edge, Point, map_reach, meter }
-import ./outlines { Outline }
+import ./geometry { Edge, Point, map_reach, meter, undoes_itself }
+import ./outlines { Flaw, Outline }
 
 const reach_in_meters = F64(map_reach / meter)
 
@@ -30,7 +30,13 @@ pub fn to_outline(drawn: [Position]) -> Outline {
     }
   }
 
-  Outline(kept.filter_map(corner => corner))
+  outline = Outline(kept.filter_map(corner => corner))
+
+  // A drawing that covers no ground can gain a sliver, where one edge has another's bend on it and
+  // rounding parts them. This is tested last, once the number of bends is known to be limited.
+  if undoes_itself(bends.map(index => drawn[index]), are_same, are_in_line) { fail Flaw.no_area }
+
+  outline
 }
 
 // The indexes of the corners where the drawing changes direction, in order around it.
@@ -55,6 +61,20 @@ fn distance_to_edge(position: Position, from: Position, to: Position) -> F64 {
   if progress <= 0.0 { return distance(position, from) }
   if progress >= whole { return distance(position, to) }
   (east * y - north * x).abs() / whole.sqrt()
+}
+
+fn squared_distance(a: Position, b: Position) -> F64 {
+  (east, north) = (b.0 - a.0, b.1 - a.1)
+  east * east + north * north
+}
+
+fn are_same(a: Position, b: Position) -> Bool {
+  squared_distance(a, b) <= float_error * float_error
+}
+
+fn are_in_line(a: Position, b: Position, c: Position) -> Bool {
+  twice_area = (b.0 - a.0) * (c.1 - a.1) - (b.1 - a.1) * (c.0 - a.0)
+  twice_area.abs() <= float_error * max(squared_distance(a, b), squared_distance(a, c)).sqrt()
 }
 
 fn to_point(position: Position) -> Point {

@@ -47,8 +47,10 @@ fn flaw_error(flaw: Flaw) -> error.Error {
   match flaw {
     :too_many_corners => error.bad_request("may have {max_corners} corners at most", code: "{flaw}")
     :too_wide => error.bad_request("may be {max_width / meter} m wide at most", code: "{flaw}")
-    :no_area =>
-      error.bad_request("must enclose an area, and be in meters, not degrees", code: "{flaw}")
+    :no_area => error.bad_request(
+      "must enclose an area, span 10 cm, and be in meters, not degrees",
+      code: "{flaw}",
+    )
   }
 }
 
