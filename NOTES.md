@@ -2,20 +2,12 @@
 
 ## Open questions
 
-- **Is a very blunt corner only a corner?** One of more than about 136° that touches a wall stays
-  within 2 cm of it for 10 cm. Here the figures win, so those buildings share a wall.
-- **Which side of a bent stretch is measured?** The outside of a bend is longer, and so is a ragged
-  wall. Here 10 cm along either outline is enough, since a needless join does less harm.
-- **What about an added corner that was rounded before it was uploaded?** If the manager's own
-  software has moved it off its edge, by more than 0.0001 mm, here it's a bend. That can change an
-  answer that was that near a limit, such as whether two buildings touch. Ignoring all bends of under
-  a millimeter would stop that, but would move some real walls.
-- **How private is a contractor's credit?** No reply shows it to another contractor. But everyone sees
-  each job's holder and credit, so someone who keeps listing the jobs can add up what a holder's id
-  earns as their jobs shrink. Here that's allowed. Hiding others' holder ids would stop it.
-- **Should a manager be able to remove another, or reset a password?** Here nobody can. A manager who
-  leaves keeps their access, and a new `MANAGER_PASSWORD` doesn't change an existing one. A contractor
-  who forgets theirs needs a new account. The alternative is a route for each.
+- **Should the last manager be protected from `FORMER_MANAGER`?** Here they can be shut out, if
+  `MANAGER_NAME` is unset or adds nobody. A start with a new name then adds another. The alternative
+  is to refuse a start that would leave no manager who can log in.
+- **What about the contractors' passwords that a former manager chose?** Here they still work, so that
+  manager can sign in as a contractor until the password is changed or reset. The alternative is to
+  make contractors choose their own at their first login.
 
 ## Rules that must always hold
 
@@ -28,6 +20,9 @@
 6. No job on offer is more than a day's work, unless shared walls make it impossible to cut.
 7. Drawing the same outline with more corners on its edges never changes which walls it shares.
 8. No upload adds an outline that covers no ground, however many corners are drawn on its edges.
+9. Someone who has been shut out, manager or contractor, can never again use any route that needs
+   signing in.
+10. Resetting a password or shutting out a manager changes no job and nobody's credit.
 
 ## Other rules
 
@@ -41,10 +36,13 @@
   that are still open rejoin if they fit in a day.
 - An uploaded building can't be changed or removed.
 - Corners are rounded to the millimeter. One that's drawn along an edge is left out of the saved
-  outline if that would move it off the edge.
+  outline if that would move it off the edge. One that's uploaded more than 0.0001 mm off its edge,
+  as when it was rounded beforehand, is a bend.
 - An outline that covers no ground as it's drawn is refused, even if rounding would open a sliver in it.
 - The 10 cm of a shared wall is one unbroken stretch. It may go around corners, and begin and end
-  anywhere on a wall. Meeting at a corner isn't enough.
+  anywhere on a wall. 10 cm along either outline is enough.
+- Meeting at a corner isn't sharing a wall, unless the corner is so blunt (over about 136°) that it
+  stays within 2 cm for 10 cm.
 - A stretch is measured between the first and last places where it faces the neighbor, which is where
   the neighbor is within 2 cm straight out.
 - A building covers all the ground that its outline goes around, once or more. So one in another's
@@ -71,3 +69,4 @@
 - A dismissal shuts the contractor out first, and takes back up to 1,000 buildings, or one job, at a
   time. If it's interrupted, some jobs can stay in their name until the manager sends it again.
 - A new `DAY_EFFORT` applies to open jobs at the next start, and to claimed ones when they come back.
+- An empty `FORMER_MANAGER` is the same as none. A start that refuses one adds no manager either.

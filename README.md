@@ -90,13 +90,17 @@ west to east and from south to north, or covers no ground because it goes back o
 often as it goes forward. It may be thin, or have a spike, a crossing or two laps. Buildings that are
 already saved aren't tested again.
 
+Contractors see each job's credit and its holder's id, so one who keeps watching the jobs can work out
+what an id earns.
+
 Lists come in pages: pass `limit` (up to 200), and a page's `next` as `from`. An error looks like
 `{"error": "id_taken", "message": "…", "field": "buildings[3].id"}`.
 
 In a trial with 500,000 buildings, each upload of 5,000 took about 0.2 s, and a claim, split, report
 or hand-back a few milliseconds, in 170 MB of memory. Those grow with the district and the block: a
 hand-back takes 30 ms in a district of 40,000 jobs, and about 2 s for one block of 80,000 buildings.
-Other writers wait meanwhile.
+Other writers wait meanwhile. An upload of thousands of stacked or 2 km outlines may be refused with
+413, after holding up other writers for seconds.
 
 ## How sure it is
 
