@@ -7,3 +7,6 @@ limits src/main.stet
   // `including` lets an operator link a subfolder to another disk, which they name in MORE_DATA.
   may edit ($DATA or data) including $MORE_DATA
   nobody may use saved_state.Tx.skip_proof
+  // Nobody who's shut out is let back in, and only a start has the right to shut out a manager.
+  nobody may use members.enable
+  only src/main may use members.allowed_by_app

@@ -32,6 +32,27 @@ fn sign_in(request: http.SignInRequest) -> auth.SignIn<Text> {
   members.identify_caller(request, database.members())
 }
 
+// Ends their sessions, and refuses their logins for good. `current` is the name in MANAGER_NAME.
+fn shut_out_manager(name: Str, current: Str) {
+  everyone = database.members()
+  former = everyone.by_name(name) else fail not_a_manager()
+  if former.role < manager_role { fail not_a_manager() }
+  if everyone.by_name(current)?.id == some(former.id) {
+    fail settings.invalid("FORMER_MANAGER", "is the same account as MANAGER_NAME")
+  }
+
+  if former.disabled { return }
+  database.change(rules.no_caller(), (state, tx) => {
+    claim identical(state, old state)
+
+    members.disable(edit tx, former.id, members.allowed_by_app(), database)
+  })
+}
+
+fn not_a_manager() -> settings.Invalid {
+  settings.invalid("FORMER_MANAGER", "isn't a manager's name")
+}
+
 // Cuts the open jobs to suit the length of a day, in a change for each district. It looks at them
 // all even if the setting is as it was, since the last start may have been stopped partway through.
 fn apply_day_effort(day: DayEffort) {
@@ -49,11 +70,14 @@ fn main() {
   host = settings.host("HOST") else "127.0.0.1"
   port = settings.port("PORT") else 8080
   day = settings.int("DAY_EFFORT", min: 1) else default_day
+  manager = settings.text("MANAGER_NAME") else ""
+  former_manager = settings.text("FORMER_MANAGER")
   http_config = http.Config { max_body: 65_536, staff_role: manager_role, logged_params: ["id"] }
 
   // Check the settings first, since opening the data may upgrade it, and that can't be undone.
   http_config.validate(host)
   with saved_state.Store = database.open() {
+    if former_manager is some(name) { shut_out_manager(name, manager) }
     members.add_admin_from_env("MANAGER_NAME", "MANAGER_PASSWORD", database, manager_role)
     apply_day_effort(day)
     cores.each(config.core_count(port), _ => {

@@ -3,7 +3,9 @@ import json
 import tasks
 import server/access_test { Customer }
 import server/request_search
-import server/scenarios { Reply, TestClient, anonymous, as_user, kill, start }
+import server/scenarios {
+  Reply, TestClient, anonymous, as_user, kill, power_loss, run_command, served_routes, start,
+}
 import server/two_worlds
 
 const manager_settings: List<Text> = ["MANAGER_NAME=meg", "MANAGER_PASSWORD=meg password"]
@@ -615,6 +617,106 @@ test "a dismissal that's refused takes nothing back" with scenarios {
     expect meg.post("/contractors/{ann.get("/me").text_at("id")}/dismiss", "").text_at("error")
       == "key_reused"
     expect listed_jobs(ann, "/jobs?only=mine") == ["a"]
+  })
+}
+
+// Tries every route that needs signing in, including any that's added later.
+fn expect_no_route_admits(client: TestClient) {
+  routes = served_routes().filter(((_, path)) => path is not "/login" | "/healthz")
+  expect routes.has(("POST", "/password"))
+  for (method, path) in routes {
+    body = if method == "GET" { "" } else { `{}` }
+    expect client.call(method, path.replace(":id", "a"), body).status() == 401
+  }
+}
+
+fn expect_shut_out(client: TestClient, login: Str) {
+  expect_no_route_admits(client)
+  refusal = anonymous().post("/login", login)
+  expect refusal.status() == 403 and refusal.text_at("error") == "shut_out"
+}
+
+// Ann holds a job of two houses, and has finished one. Returns her and the job's id.
+fn set_up_half_done_job(manager: TestClient) -> (TestClient, Text) {
+  ann = hire(manager, "ann")
+  _ = upload(manager, [house("a", 0, 0, 10), house("b", 30, 0, 10), house("open", 2_000, 0, 10)])
+  job = claim_next(ann)
+  expect finish(ann, job, ["a"]).status() == 200
+  (ann, job)
+}
+
+fn jobs_and_credit(manager: TestClient) -> List<Text> {
+  ["/jobs", "/contractors", "/coverage"].map(path => manager.get(path).body)
+}
+
+const max_replaces_meg: List<Text> = [
+  "MANAGER_NAME=max",
+  "MANAGER_PASSWORD=max password",
+  "FORMER_MANAGER=meg",
+]
+
+test "a former manager is shut out for good, and their work and contractors stay" with scenarios {
+  with_server(() => {
+    meg = log_in("meg")
+    (ann, job) = set_up_half_done_job(meg)
+    earlier = jobs_and_credit(meg)
+
+    for settings in [max_replaces_meg, max_replaces_meg, manager_settings + ["FORMER_MANAGER="]] {
+      start(settings)
+      expect_shut_out(meg, credentials("meg"))
+      expect jobs_and_credit(log_in("max")) == earlier
+      expect ann.get("/me").int_at("credit_earned") == 10
+      expect ann.get("/jobs?only=mine").text_at("jobs.0.id") == job
+    }
+  })
+}
+
+test "a start fails if the former manager isn't one, or is the current one" with scenarios {
+  with_server(() => {
+    meg = log_in("meg")
+    ann = hire(meg, "ann")
+    kill()
+    for (current, former) in [
+      ("meg", "nobody"),
+      ("meg", "ann"),
+      ("meg", "meg"),
+      ("meg", "MEG"),
+      ("MEG", "meg"),
+      ("max", "max"),
+    ] {
+      outcome = run_command("MANAGER_NAME={current} FORMER_MANAGER={former}")
+      expect outcome.exit_code == 2 and outcome.stderr.contains("FORMER_MANAGER")
+    }
+
+    start([])
+    expect meg.get("/coverage").status() == 200 and ann.get("/me").status() == 200
+    expect anonymous().post("/login", `{"name":"max","password":"meg password"}`).status() == 401
+  })
+}
+
+test "a manager can't dismiss another" with scenarios {
+  with_server(() => {
+    id = anonymous().post("/login", credentials("meg")).text_at("id")
+    start(max_replaces_meg[..2])
+    expect log_in("max").post("/contractors/{id}/dismiss", "").status() == 404
+    expect log_in("meg").get("/coverage").status() == 200
+  })
+}
+
+test "whatever fails during a start, a former manager is never served" with scenarios {
+  set_time_limit(120s)
+  with_server(() => {
+    meg = log_in("meg")
+    reply = simulate(() => {
+      start(max_replaces_meg)
+      meg.get("/coverage")
+    })
+
+    expect reply.end is not :status(200)
+    power_loss()
+    start(["FORMER_MANAGER="])
+    expect_shut_out(meg, credentials("meg"))
+    expect log_in("max").get("/coverage").status() == 200
   })
 }
 
