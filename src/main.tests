@@ -720,6 +720,101 @@ test "whatever fails during a start, a former manager is never served" with scen
   })
 }
 
+fn set_password(client: TestClient, id: Str, password: Str = "a fresh password") -> Reply {
+  client.post("/contractors/{id}/password", json.object().put("password", password).finish())
+}
+
+const fresh_login = `{"name":"ann","password":"a fresh password"}`
+
+test "a contractor whose password is reset keeps their id, jobs and credit" with scenarios {
+  with_server(() => {
+    meg = log_in("meg")
+    (ann, job) = set_up_half_done_job(meg)
+    (herself, earlier, other_session) = (ann.get("/me"), jobs_and_credit(meg), log_in("ann"))
+
+    expect set_password(meg, herself.text_at("id")).status() == 204
+    for session in [ann, other_session] { expect_no_route_admits(session) }
+    expect anonymous().post("/login", credentials("ann")).status() == 401
+    expect jobs_and_credit(meg) == earlier
+
+    back = as_user("ann").with_login(anonymous().post("/login", fresh_login))
+    expect back.get("/me").body == herself.body
+    expect finish(back, job, ["b"]).status() == 200
+    expect back.get("/me").int_at("credit_earned") == 20
+  })
+}
+
+test "a reset that's refused changes nothing" with scenarios {
+  with_server(() => {
+    login = anonymous().post("/login", credentials("meg"))
+    meg = as_user("meg").with_login(login)
+    (ann, bob) = (hire(meg, "ann"), hire(meg, "bob"))
+    id = ann.get("/me").text_at("id")
+
+    short = set_password(meg, id, "short")
+    expect short.status() == 400 and short.text_at("error") == "bad_password"
+    expect set_password(bob, id).status() == 403 and set_password(ann, id).status() == 403
+    expect set_password(meg, login.text_at("id")).status() == 404
+    expect set_password(meg, "nobody").status() == 404
+    for client in [ann, log_in("ann"), meg, log_in("meg")] {
+      expect client.get("/jobs").status() == 200
+    }
+  })
+}
+
+test "a reset doesn't let a dismissed contractor back in" with scenarios {
+  with_server(() => {
+    meg = log_in("meg")
+    ann = hire(meg, "ann")
+    id = ann.get("/me").text_at("id")
+    expect meg.post("/contractors/{id}/dismiss", "").status() == 204
+    expect set_password(meg, id).status() == 204
+    expect_shut_out(ann, fresh_login)
+
+    // Nor does naming her as a manager.
+    start(["MANAGER_NAME=ann", "MANAGER_PASSWORD=a fresh password"])
+    expect_shut_out(ann, fresh_login)
+  })
+}
+
+test "when a reset races uses of the old password, only the new one works afterward"
+    with scenarios {
+  with_server(() => {
+    meg = log_in("meg")
+    ann = hire(meg, "ann")
+    id = ann.get("/me").text_at("id")
+    replies = simulate(only: [], () => tasks.map_index(3, i => match i {
+      0 => anonymous().post("/login", credentials("ann"))
+      1 => ann.post("/password", `{"password":"ann password","new_password":"only mine now"}`)
+      else => set_password(meg, id)
+    }))
+
+    expect replies[2].status() == 204
+    for reply in replies.filter(it => it.status() == 200) {
+      expect as_user("ann").with_login(reply).get("/me").status() == 401
+    }
+
+    expect anonymous().post("/login", fresh_login).status() == 200
+  })
+}
+
+test "when a reset and a login race a dismissal, the contractor ends up shut out" with scenarios {
+  with_server(() => {
+    meg = log_in("meg")
+    ann = hire(meg, "ann")
+    id = ann.get("/me").text_at("id")
+    replies = simulate(only: [], () => tasks.map_index(2, i => {
+      if i == 0 { return meg.post("/contractors/{id}/dismiss", "") }
+      expect set_password(meg, id).status() == 204
+      anonymous().post("/login", fresh_login)
+    }))
+
+    expect replies[0].status() == 204
+    latest = if replies[1].status() == 200 { as_user("ann").with_login(replies[1]) } else { ann }
+    expect_shut_out(latest, fresh_login)
+  })
+}
+
 test "a new length of day cuts the open jobs again, and leaves the claimed ones" with scenarios {
   with_server(() => {
     meg = log_in("meg")

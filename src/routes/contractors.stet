@@ -11,7 +11,10 @@ import ./views { PageSize }
 pub fn add_routes(edit router: http.Router<Text>) {
   router.read("GET /me", show_self)
   router.read("GET /contractors", list)
-  router.with(members.slow, group => group.write("POST /contractors", hire))
+  router.with(members.slow, group => {
+    group.write("POST /contractors", hire)
+    group.write("POST /contractors/:id/password", reset_password)
+  })
 
   // The contractor may have claimed every job in the city.
   router.with(
@@ -61,6 +64,20 @@ fn hire(manager: Staff<Text>, request: Request, new: NewContractor) -> Response 
     member = members.add_account(edit tx, new.name, password, database)
     state.contractors.insert(member.id, Contractor { name: member.name })
     Created(view(state, member.id)).respond()
+  })
+}
+
+data NewPassword is Json { password: Text }
+
+// This ends the contractor's sessions. One who has been dismissed stays shut out.
+fn reset_password(manager: Staff<Text>, request: Request, id: Str, new: NewPassword) -> Response {
+  password = members.hash_password(new.password, database)
+  database.write(request, manager, (state, tx) => {
+    claim identical(state, old state)
+
+    if not state.contractors.has(id) { fail error.not_found() }
+    members.set_password(edit tx, id, password, members.as_staff(manager), database)
+    http.empty(204)
   })
 }
 
