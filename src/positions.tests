@@ -154,3 +154,14 @@ test "a drawing is refused just if it covers no ground, with any corners on its 
     }
   }
 }
+
+test "a line with a slight bend is refused, even with a corner just past the bend on the way back" {
+  line: List<Position> = [
+    (0.0, 0.0),
+    (100.0, 0.001),
+    (200.0, 0.0),
+    (100.0, 0.001),
+    (99.996, 0.000_999_96),
+  ]
+  expect to_outline(line) fails :no_area
+}
