@@ -165,3 +165,21 @@ test "a line with a slight bend is refused, even with a corner just past the ben
   ]
   expect to_outline(line) fails :no_area
 }
+
+test "a bend is saved however slight it is, and however closely corners crowd it" (seed: u64) {
+  var rng = random.new(seed)
+  (length, rise) = (rng.between(10, 900), [0.000_6, 0.002, 0.05, 3.0][rng.below(4)])
+  (west, east): (Position, Position) = ((0.0, 0.0), (2.0 * F64(length), 0.0))
+  bend: Position = (F64(length) + rng.float(), rise)
+  (count, share) = (rng.between(1, 200), [1e-7, 1e-5, 1e-3][rng.below(3)])
+  var way_out: List<Position> = [west, bend, east]
+  for end in [west, east] {
+    for i in 1..=count {
+      way_out.push((bend.0 + (end.0 - bend.0) * share * F64(i), rise * (1.0 - share * F64(i))))
+    }
+  }
+
+  way_out.sort_by(it => it.0)
+  expect to_outline(way_out).corners.has(to_point(bend))
+  expect to_outline(way_out + [bend]) fails :no_area
+}
