@@ -44,10 +44,24 @@ fn find_bends(drawn: [Position]) -> List<Size> {
   // The furthest corner from another can't be in the middle of an edge.
   first = drawn.find_max_by(it => distance(it, drawn[0])) else return []
   var bends: List<Size> = [first]
+
+  // A slight bend may show only when the drawing is several corners past it. So this remembers the
+  // corner that has stood out most since the last bend.
+  var suspect = first
   for step in 1..drawn.size {
     index = (first + step) % drawn.size
     (from, to) = (drawn[bends[bends.size - 1]], drawn[(index + 1) % drawn.size])
-    if distance_to_edge(drawn[index], from, to) > float_error { bends.push(index) }
+    offset = distance_to_edge(drawn[suspect], from, to)
+    if offset <= distance_to_edge(drawn[index], from, to) {
+      suspect = index
+    } else if offset > float_error {
+      bends.push(suspect)
+      suspect = index
+    }
+
+    if distance_to_edge(drawn[index], drawn[bends[bends.size - 1]], to) > float_error {
+      bends.push(index)
+    }
   }
 
   bends
