@@ -14,6 +14,7 @@ the manager sees coverage and each contractor's credit.
 | Setting | Meaning | Default |
 |-|-|-|
 | `MANAGER_NAME`, `MANAGER_PASSWORD` | Adds a manager, the first time that the name is used | |
+| `FORMER_MANAGER` | Shuts out the manager of this name, for good | |
 | `DAY_EFFORT` | The points of complexity in a day's work | 100 |
 | `HOST`, `PORT` | Where it listens | 127.0.0.1, 8080 |
 | `HOSTS` | The domain names that it answers to | |
@@ -42,6 +43,12 @@ call $meg /jobs
 call $meg /coverage
 ```
 
+When a manager leaves, start once with their name in `FORMER_MANAGER`. Their sessions end before any
+request is served, and from then on their login gets 403 `shut_out`, whatever the settings are. If the
+name isn't a manager's, or is the same account as `MANAGER_NAME`, the start fails and shuts nobody out.
+Their uploads and contractors stay. Whoever chose a contractor's password can sign in with it, so reset
+any that they still know.
+
 ## How jobs are made
 
 Two buildings share a wall if their outlines overlap, coincide for any length, or face each other
@@ -69,6 +76,7 @@ large to keep, the retry gets 409 `already_done`.
 | `GET /coverage` | manager | | Finished, claimed and open work, and each district's progress |
 | `POST /contractors` | manager | `name`, `password` | Adds a contractor |
 | `GET /contractors` | manager | | The credit that each contractor has earned |
+| `POST /contractors/:id/password` | manager | `password` | Sets their password, and ends their sessions. It doesn't undo a dismissal |
 | `POST /contractors/:id/dismiss` | manager | | Shuts them out, and takes back their jobs |
 | `GET /me` | contractor | | Their own credit |
 | `GET /jobs` | both | | Lists the jobs, or `?only=open`, `claimed` or `mine` |
@@ -139,10 +147,13 @@ again is only tested.
 - A split is accepted just when it's from the holder, and the job has several blocks and the building
   to keep, if one is named. They then hold a smaller part, with that building, in its place.
 - An upload adds just its own buildings and credit, and leaves every claimed job as it was.
+- A new outline spans at least 10 cm, from west to east or from south to north.
 - A new building gets a wall, saved from both sides, with just those buildings whose outlines
   `shares_wall` accepts. The grid misses none of them, and the shortcuts by bounding box never skip
   two walls that the test for crossing or coinciding would accept. Whether those two tests are right
   about a pair of shapes is only tested.
+- The change that resets a password, or shuts out a manager, leaves every building, job and record of
+  pay as it was.
 - What `GET /jobs` and `GET /jobs/:id` read from the store doesn't depend on any contractor's name or
   record of pay.
 
@@ -152,12 +163,13 @@ available and earned credit add up to what was uploaded; a building is paid for 
 holder; and only its holder or a manager changes a claimed job. So is the rule that no contractor's
 record is removed.
 
-**Only tested:** telling from two outlines whether they share a wall, against plain models on random
-shapes; that more corners on an edge don't change that, before or after rounding; which uploads are
-accepted; working out a block's center; that an open job's square has no smaller open one inside it;
-choosing the nearest job; that routes pass on what was asked, and the figures in their replies; which
-role may call each route; that no other reply tells a contractor another's name or credit; and what
-survives races, crashes and disk faults.
+**Only tested:** telling from two outlines whether they share a wall, and from one whether it covers any
+ground, against plain models on random shapes; that more corners on an edge change neither, before or
+after rounding; which other uploads are accepted; working out a block's center; that an open job's
+square has no smaller open one inside it; choosing the nearest job; that routes pass on what was asked,
+and the figures in their replies; which role may call each route; that every route refuses someone who's
+shut out (package.stet also forbids the library's call that lets them back in); that no other reply
+tells a contractor another's name or credit; and what survives races, crashes and disk faults.
 
 The gate doesn't run slow/crowded.stet, which compares timings in crowded districts. On a quiet machine:
 
