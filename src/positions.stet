@@ -67,7 +67,11 @@ fn find_bends(drawn: [Position]) -> List<Size> {
   bends
 }
 
-fn distance(a: Position, b: Position) -> F64 { (b.0 - a.0).hypot(b.1 - a.1) }
+// `hypot` is slower, and nothing on the map can overflow.
+fn distance(a: Position, b: Position) -> F64 {
+  (east, north) = (b.0 - a.0, b.1 - a.1)
+  (east * east + north * north).sqrt()
+}
 
 fn distance_to_edge(position: Position, from: Position, to: Position) -> F64 {
   (x, y, east, north) = (position.0 - from.0, position.1 - from.1, to.0 - from.0, to.1 - from.1)
@@ -77,18 +81,11 @@ fn distance_to_edge(position: Position, from: Position, to: Position) -> F64 {
   (east * y - north * x).abs() / whole.sqrt()
 }
 
-fn squared_distance(a: Position, b: Position) -> F64 {
-  (east, north) = (b.0 - a.0, b.1 - a.1)
-  east * east + north * north
-}
-
-fn are_same(a: Position, b: Position) -> Bool {
-  squared_distance(a, b) <= float_error * float_error
-}
+fn are_same(a: Position, b: Position) -> Bool { distance(a, b) <= float_error }
 
 fn are_in_line(a: Position, b: Position, c: Position) -> Bool {
   twice_area = (b.0 - a.0) * (c.1 - a.1) - (b.1 - a.1) * (c.0 - a.0)
-  twice_area.abs() <= float_error * max(squared_distance(a, b), squared_distance(a, c)).sqrt()
+  twice_area.abs() <= float_error * max(distance(a, b), distance(a, c))
 }
 
 fn to_point(position: Position) -> Point {
