@@ -39,6 +39,7 @@
   outline if that would move it off the edge. One that's uploaded more than 0.0001 mm off its edge,
   as when it was rounded beforehand, is a bend.
 - An outline that covers no ground as it's drawn is refused, even if rounding would open a sliver in it.
+  One of over 1,000 bends, which fits only because rounding merges some, is judged just as it's rounded.
 - The 10 cm of a shared wall is one unbroken stretch. It may go around corners, and begin and end
   anywhere on a wall. 10 cm along either outline is enough.
 - Meeting at a corner isn't sharing a wall, unless the corner is so blunt (over about 136°) that it

@@ -1,6 +1,6 @@
 // Between the meters that are uploaded and shown, and the whole millimeters that are saved.
 import ./geometry { Edge, Point, map_reach, meter, undoes_itself }
-import ./outlines { Flaw, Outline }
+import ./outlines { Flaw, Outline, max_corners }
 
 const reach_in_meters = F64(map_reach / meter)
 
@@ -33,8 +33,12 @@ pub fn to_outline(drawn: [Position]) -> Outline {
   outline = Outline(kept.filter_map(corner => corner))
 
   // A drawing that covers no ground can gain a sliver, where one edge has another's bend on it and
-  // rounding parts them. This is tested last, once the number of bends is known to be limited.
-  if undoes_itself(bends.map(index => drawn[index]), are_same, are_in_line) { fail Flaw.no_area }
+  // rounding parts them. One with more bends than an outline may have is judged only as it's
+  // rounded, which merges them, since the work here can grow with their square.
+  if bends.size <= max_corners
+      and undoes_itself(bends.map(index => drawn[index]), are_same, are_in_line) {
+    fail Flaw.no_area
+  }
 
   outline
 }

@@ -1,6 +1,5 @@
 import math { tau }
 import random { Rng }
-import ./outlines { max_corners }
 
 // Three to eight corners around some spot on the map. Each is a clear bend.
 fn random_drawing(edit rng: Rng) -> List<Position> {
@@ -182,4 +181,10 @@ test "a bend is saved however slight it is, and however closely corners crowd it
   way_out.sort_by(it => it.0)
   expect to_outline(way_out).corners.has(to_point(bend))
   expect to_outline(way_out + [bend]) fails :no_area
+}
+
+test "a house is accepted promptly with 200,000 bends inside one millimeter" {
+  house: List<Position> = [(0.0, 0.0), (10.0, 0.0), (10.0, 10.0), (20.0, 20.0)]
+  jitter: List<Position> = List.filled_by(200_000, i => (20.0, 20.0 + F64(i % 2) / 10_000.0))
+  expect to_outline(house + jitter + [house[3], house[2]]).corners.size == 5
 }
