@@ -2,20 +2,18 @@
 
 ## Open questions
 
-- **Should the last manager be protected from `FORMER_MANAGER`?** Here they can be shut out, if
-  `MANAGER_NAME` is unset or adds nobody. A start with a new name then adds another. The alternative
-  is to refuse a start that would leave no manager who can log in.
-- **What about the contractors' passwords that a former manager chose?** Here they still work, so that
-  manager can sign in as a contractor until the password is changed or reset. The alternative is to
-  make contractors choose their own at their first login.
+None.
 
 ## Rules that must always hold
 
-1. Every unfinished building is in exactly one job, however jobs are split and merged.
+1. Every unfinished building is in exactly one job, however jobs are split and merged, and whatever
+   is rejected. That job has all the unfinished buildings that it shares a wall with.
 2. Unfinished buildings that share a wall are never given to different contractors. They share one if
    their outlines overlap, coincide for any length, or stay within 2 cm for at least 10 cm.
-3. Splitting or merging never changes the total credit available.
-4. A building is paid for once, in full, to the contractor who held it when it was finished.
+3. Splitting or merging never changes the total credit available. Available and earned credit add up to
+   what was uploaded.
+4. However often it's rejected and redone, a finished building has exactly one report that isn't rejected,
+   and an unfinished one has none. That report earns its full score, for the contractor who held it.
 5. Nobody but me or a manager can change a job that I hold, or take it from me.
 6. No job on offer is more than a day's work, unless shared walls make it impossible to cut.
 7. Drawing the same outline with more corners on its edges never changes which walls it shares.
@@ -23,11 +21,18 @@
 9. Someone who has been shut out, manager or contractor, can never again use any route that needs
    signing in.
 10. Resetting a password or shutting out a manager changes no job and nobody's credit.
+11. Only a manager decides a report. A decided report never changes or disappears, so nobody's accepted
+    credit ever falls.
 
 ## Other rules
 
 - One point of complexity is one unit of effort, and earns one credit.
-- A contractor's report is trusted, and it's final.
+- Reports are listed in the order that they were made, even if the clock was set back in between. Those
+  from one call have a fixed order, which needn't be the order that it named them in.
+- A filter of reports that's empty, as in `?building=`, is the same as none.
+- A repeated id counts toward a review's 1,000, and a refusal names its first place in the list.
+- A reason's characters are Unicode code points. It's kept as it was sent, even if it's only spaces.
+- Whoever had a report rejected may claim that building and report it again.
 - Working near earlier work is a preference: a contractor may ask for any open job.
 - Squares are cut into equal quarters, so a day is a ceiling on a job, and there's no floor.
 - An upload that shares a wall with a building in a claimed job is refused, until that neighbor is
@@ -63,11 +68,13 @@
   the nearest block, and a tie goes to the older job. A newcomer starts in the westernmost district
   that has open work.
 - A contractor can hold any number of jobs, for any length of time.
-- A report that names a finished building, or another job's, is refused whole. A building that's
-  named twice in one report is paid once.
+- A call that reports a finished building, or another job's, is refused whole. A building that's
+  named twice in one call gets one report.
 - Contractors see every job and its holder's id, but not one another's names or credit.
 - Managers can't claim jobs. Dismissal is permanent, and leaves earned credit on record.
 - A dismissal shuts the contractor out first, and takes back up to 1,000 buildings, or one job, at a
   time. If it's interrupted, some jobs can stay in their name until the manager sends it again.
 - A new `DAY_EFFORT` applies to open jobs at the next start, and to claimed ones when they come back.
 - An empty `FORMER_MANAGER` is the same as none. A start that refuses one adds no manager either.
+- `FORMER_MANAGER` can shut out the last manager. A start with a new `MANAGER_NAME` then adds another.
+- A contractor's password that a former manager chose still works, until it's changed or reset.
