@@ -2,10 +2,17 @@
 // calls the code that plans jobs.
 import ./state { State, manager_role }
 
-// The unique index of jobs by building sees to it that no building is in two.
+// Unique indexes see to it that no building is in two jobs, or has two reports that stand.
 pub fn each_building_has_its_place(before: State, after: State) -> Bool {
   after.survey.buildings.all_changes(before.survey.buildings, (id, _, _) => is_placed(after, id))
-    and after.finished.all_changes(before.finished, (id, _, _) => is_placed(after, id))
+    and after.reports.all_changes(
+      before.reports,
+      (_, _, now) => now is some(report) and is_placed(after, report.building),
+    )
+    and after.completions.all_changes(
+      before.completions,
+      (id, _, now) => now is none and is_placed(after, id),
+    )
     and after.board.jobs.all_old_rows(
       before.board.jobs,
       job => job.area.sites().all(site => is_placed(after, site.id)),
@@ -19,8 +26,8 @@ pub fn each_building_has_its_place(before: State, after: State) -> Bool {
 
 // Whether a building was uploaded, and is either finished or in a job, but not both.
 fn is_placed(city: State, building: Str) -> Bool {
-  city.survey.buildings.has(building)
-    and city.finished.has(building) == (city.board.job_of(building) is none)
+  is_finished = city.reports.count_by(it => it.finished, building) > 0
+  city.survey.buildings.has(building) and is_finished == (city.board.job_of(building) is none)
 }
 
 pub fn walls_stay_inside_jobs(before: State, after: State) -> Bool {
@@ -45,16 +52,21 @@ fn is_divided(city: State, a: Str, b: Str) -> Bool {
 pub fn credit_adds_up(before: State, after: State) -> Bool {
   uploaded = after.survey.buildings.total_change(before.survey.buildings, it => it.complexity)
   available = after.board.jobs.total_change(before.board.jobs, it => it.area.credit())
-  earned = after.finished.total_change(before.finished, it => it.credit)
+  earned = after.reports.total_change(before.reports, it => if it.stands() { it.credit } else { 0 })
+    + after.completions.total_change(before.completions, it => it.credit)
   available + earned == uploaded
 }
 
 pub fn holders_are_paid_once(before: State, after: State) -> Bool {
-  after.finished.all_changes(before.finished, (building, was, now) => {
+  after.reports.all_changes(before.reports, (_, was, now) => {
     (none, some(paid)) = (was, now) else return false
-    job_id = before.board.job_of(building) else return false
+    if before.completions.get(paid.building) is some(completion) {
+      return paid == completion.to_report(paid.building)
+    }
+
+    job_id = before.board.job_of(paid.building) else return false
     before.board.is_among_jobs_of(paid.contractor, job_id)
-      and paid.credit == before.survey.building(building).complexity
+      and paid.credit == before.survey.building(paid.building).complexity
   })
 }
 

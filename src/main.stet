@@ -53,6 +53,16 @@ fn not_a_manager() -> settings.Invalid {
   settings.invalid("FORMER_MANAGER", "isn't a manager's name")
 }
 
+// Gives a report to each building that an earlier build saved as finished. It goes from the oldest,
+// so the order is the same if a start is stopped partway through.
+fn convert_completions() {
+  oldest_first = database.state().completions.all().map(row => (row.value().at, row.key())).sorted()
+  for batch in oldest_first.chunks(1_000) {
+    buildings = batch.map(((_, building)) => building)
+    database.change(rules.no_caller(), (state, tx) => state.convert_completions(edit tx, buildings))
+  }
+}
+
 // Cuts the open jobs to suit the length of a day, in a change for each district. It looks at them
 // all even if the setting is as it was, since the last start may have been stopped partway through.
 fn apply_day_effort(day: DayEffort) {
@@ -79,6 +89,7 @@ fn main() {
   with saved_state.Store = database.open() {
     if former_manager is some(name) { shut_out_manager(name, manager) }
     members.add_admin_from_env("MANAGER_NAME", "MANAGER_PASSWORD", database, manager_role)
+    convert_completions()
     apply_day_effort(day)
     cores.each(config.core_count(port), _ => {
       http.serve(

@@ -7,6 +7,7 @@ import server/scenarios {
   Reply, TestClient, anonymous, as_user, kill, power_loss, run_command, served_routes, start,
 }
 import server/two_worlds
+import ./old_build
 
 const manager_settings: List<Text> = ["MANAGER_NAME=meg", "MANAGER_PASSWORD=meg password"]
 
@@ -499,6 +500,11 @@ test "an outline may be small, thin, crossed, traced twice or spiked" with scena
   })
 }
 
+// The id of a finished building's report.
+fn report_of(manager: TestClient, building: Str) -> Text {
+  manager.get("/buildings/{building}").text_at("finished.report")
+}
+
 test "the manager sees coverage, and what each contractor has earned" with scenarios {
   with_server(() => {
     meg = log_in("meg")
@@ -532,6 +538,8 @@ test "the manager sees coverage, and what each contractor has earned" with scena
     expect meg.get("/contractors").json_at("contractors") == "[{anns.body},{bobs.body}]"
 
     expect meg.get("/buildings/a").text_at("finished.contractor") == anns.text_at("id")
+    expect meg.get("/buildings/a").text_at("finished.status") == "pending"
+    expect report_of(meg, "a") != report_of(meg, "b")
     expect meg.get("/buildings/c").text_at("job") == job
   })
 }
@@ -1034,4 +1042,37 @@ test "no sequence of requests breaks a rule or gets a 500" (seed: request_search
     with scenarios {
   set_time_limit(120s)
   request_search.run(with_server, seed, set_up_contractor)
+}
+
+fn either_build() -> u8 {
+  house_count = Env.get("OLD_BUILD_FINISHES")?.to_int() else return main()
+  old_build.save_finished_city(house_count) catch e { panic("{e}") }
+  0
+}
+
+// The scene has to start the server.
+fn with_old_data(house_count: Size, scene: fn()) {
+  scenarios.run(either_build, autostart: false, settings: manager_settings, () => {
+    expect run_command("OLD_BUILD_FINISHES={house_count}").exit_code == 0
+    scene()
+  })
+}
+
+test "buildings that an earlier build saved as finished get one pending report each"
+    with scenarios {
+  with_old_data(3, () => {
+    start([])
+    (meg, ann) = (log_in("meg"), log_in("ann").get("/me"))
+    expect ann.int_at("credit_earned") == 6
+    buildings = List.filled_by(3, number => meg.get("/buildings/{number}"))
+    for number, building in buildings {
+      expect building.text_at("finished.contractor") == ann.text_at("id")
+      expect building.text_at("finished.status") == "pending"
+      expect building.json_at("finished.at") == json.encode(old_build.finished_at(number))
+    }
+
+    start([])
+    expect meg.get("/buildings/0").body == buildings[0].body
+    expect meg.get("/coverage").json_at("finished") == `{"buildings":3,"credit":6}`
+  })
 }

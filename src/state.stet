@@ -8,8 +8,9 @@ import ./blocks { Block, Site, Tally }
 import ./board { Board, Refusal }
 import ./geometry { Point }
 import ./invariants
+import ./reports { Completion, Report, ReportIndexes, Status }
 import ./squares { Square, district_of }
-import ./survey { Building, Complexity, Survey }
+import ./survey { Building, Survey }
 
 // Contractors have the role 0.
 pub const manager_role = 1
@@ -17,27 +18,17 @@ pub const manager_role = 1
 // `last_worked_at` is the center of the building that they finished most recently.
 pub data Contractor { name: Text, last_worked_at: Point? = none }
 
-// The record that a building was finished, and paid for.
-pub data Completion { contractor: Text, at: Moment, credit: Complexity, district: Square }
-
-pub data CompletionIndexes { contractor: store.Index<Text>, district: store.Index<Square> }
-
-pub CompletionIndexes is store.Indexes<Text, Completion> {
-  fn add_keys(edit self, _building: Text, completion: Completion) {
-    @contractor.add_amount(completion.contractor, completion.credit)
-    @district.add_amount(completion.district, completion.credit)
-  }
-}
-
 pub type State {
   pub readonly survey: Survey = Survey(),
   pub board: Board = Board(),
-  pub readonly finished: store.Table<Text, Completion, store.InMemory, CompletionIndexes> =
-    store.Table(),
+  // Their ids sort from the oldest to the newest.
+  pub readonly reports: store.Table<Text, Report, store.InMemory, ReportIndexes> = store.Table(),
   pub contractors: store.Table<Text, Contractor> = store.Table(),
+  // A start turns these into reports, so there are none while requests are served.
+  pub readonly completions: store.Table<Text, Completion> = store.Table(),
 }
 
-pub State is store.Tables
+pub State is store.Tables { completions as "finished" }
 
 pub fn State.new() -> State { State {} }
 
@@ -151,7 +142,15 @@ pub fn State.contractor(self, id: Str) -> Contractor {
 }
 
 pub fn State.earned_by(self, contractor: Str) -> Int {
-  @finished.sum_by(it => it.contractor, contractor)
+  @credit_of(contractor, :pending) + @credit_of(contractor, :accepted)
+}
+
+pub fn State.credit_of(self, contractor: Str, status: Status) -> Int {
+  @reports.sum_by(it => it.contractor_status, (contractor, status.name))
+}
+
+pub fn State.report_count(self, contractor: Str, status: Status) -> Int {
+  @reports.count_by(it => it.contractor_status, (contractor, status.name))
 }
 
 // Gives a contractor the job that they chose, or else the nearest to their earlier work. Returns
@@ -183,7 +182,7 @@ fn State.suggest_job(self, contractor: Str) -> Text? {
   @board.nearest_open(point)
 }
 
-// Pays a contractor for buildings in a job that they hold, and takes those off the board.
+// Makes a report for each of these buildings in the caller's job, and takes them off the board.
 pub fn State.finish(edit self, edit tx: Tx, job_id: Str, buildings: [Text]) {
   require not buildings.is_empty()
   claim @board.keeps_layout_of((old self).board, [])
@@ -195,20 +194,18 @@ pub fn State.finish(edit self, edit tx: Tx, job_id: Str, buildings: [Text]) {
     if (old self).contractors.row(id) is not none { @contractors.row(id) is not none }
   }
 
-  // A report is accepted just if it's from the holder, and names only that job's buildings.
+  // It succeeds just if it's from the holder, and names only that job's buildings.
   claim succeeds
     == ((old self).board.is_held_by(job_id, old tx.user_id)
       and every id in buildings { (old self).board.lists(job_id, id) })
 
-  // Those buildings are recorded as the holder's work, for the first time, and no others are.
-  claim if succeeds {
+  // Those buildings become finished, and no others do.
+  claim if succeeds and (old self).is_valid() {
     every id: Text {
       if buildings.has(id) {
-        not (old self).is_finished(id)
-          and @finished.row(id) is some(paid)
-          and paid.contractor == old tx.user_id
+        not (old self).is_finished(id) and @is_finished(id)
       } else {
-        identical(@finished.row(id), (old self).finished.row(id))
+        @is_finished(id) == (old self).is_finished(id)
       }
     }
   }
@@ -221,18 +218,8 @@ pub fn State.finish(edit self, edit tx: Tx, job_id: Str, buildings: [Text]) {
         == (old self).finished_tally(what) + sites[..done].sum(it => it.tally(what))
     }
 
-    invariant every id: Text {
-      if blocks.lists(sites[..done], id) {
-        not (old self).is_finished(id)
-          and @finished.row(id) is some(paid)
-          and paid.contractor == contractor
-          and any it in sites { it.id == id and it.complexity == paid.credit }
-      } else {
-        identical(@finished.row(id), (old self).finished.row(id))
-      }
-    }
-
-    @finished.insert(site.id, Completion {
+    @reports.insert(tx.new_id(), Report {
+      building: site.id,
       contractor,
       at: tx.now,
       credit: site.complexity,
@@ -261,6 +248,15 @@ pub fn State.finish(edit self, edit tx: Tx, job_id: Str, buildings: [Text]) {
   })
 }
 
+// Turns these buildings' completions into pending reports, whose ids are in the same order.
+pub fn State.convert_completions(edit self, edit tx: Tx, buildings: [Text]) {
+  for building in buildings {
+    completion = @completions.get(building) else panic("each is converted once")
+    @completions.remove(building)
+    @reports.insert(tx.new_id(), completion.to_report(building))
+  }
+}
+
 pub State is saved_state.Stored {
   keeps_members = true
 
@@ -286,6 +282,9 @@ pub State is saved_state.Stored {
       invariants.only_holders_change_jobs(before, after, tx.user_id, tx.role),
     )
 
+    reports_are_kept = after.reports.all_changes(before.reports, (_, was, _) => was is none)
+    tx.guard_rule("a report never changes", reports_are_kept)
+
     nobody_removed =
       after.contractors.all_changes(before.contractors, (_, _, now) => now is not none)
     tx.guard_rule("a contractor's record is never removed", nobody_removed)
@@ -296,6 +295,7 @@ pub State is saved_state.Stored {
       proved require if before.is_valid() { after.pays_fairly(before, tx.user_id) }
       proved require after.board.keeps_layout_of(before.board, [])
         or (after.board.day != before.board.day and tx.user_id == "")
+      proved require reports_are_kept
       proved require nobody_removed
       proved require after.survey.extends(before.survey)
       proved require tx.role >= manager_role

@@ -1,6 +1,7 @@
 // These tests break each rule in `State.rules` on purpose. The routes never do, so nothing else
 // would notice if a rule were weakened.
 import ./samples { house }
+import ./survey { Complexity }
 
 fn tx_for(user: Str) -> Tx {
   saved_state.fake_tx(user, Moment.epoch(), if user == "meg" { manager_role } else { 0 })
@@ -35,7 +36,8 @@ fn State.job_with(self, building: Str) -> Text {
 
 fn State.pay(edit self, building: Str, contractor: Str, credit: Complexity) {
   district = district_of(@survey.building(building).center())
-  @finished.put(building, Completion { contractor, at: Moment.epoch(), credit, district })
+  id = @reports.find(it => it.finished, building).map(((id, _)) => id) else "report of {building}"
+  @reports.put(id, Report { building, contractor, at: Moment.epoch(), credit, district })
 }
 
 test "a building can't be lost, left off the board, or finished and still on it" {
@@ -106,4 +108,31 @@ test "a record of pay can't be given to someone else" {
 test "a contractor can't be removed" {
   expect broken_by("meg", (city, _) => city.contractors.remove("ann"))
     == "a contractor's record is never removed"
+}
+
+test "a completion becomes a pending report, and can't be dropped or given to someone else" {
+  var before = State {}, tx = tx_for("")
+  completion = Completion {
+    contractor: "ann",
+    at: Moment.from_seconds(7),
+    credit: 30,
+    district: district_of(house(0, 0).center()),
+  }
+
+  before.survey.add("a", house(0, 0, 30))
+  before.completions.insert("a", completion)
+
+  var after = copy before
+  (payee, is_allowed) = each<(Text?, Bool)>(("ann", true), ("bob", false), (none, false))
+  after.completions.remove("a")
+  if payee is some(contractor) {
+    after.completions.insert("a", Completion { ..completion, contractor })
+    after.convert_completions(edit tx, ["a"])
+    expect after.reports.all().values() is [report]
+      and (report.building, report.at, report.credit) == ("a", completion.at, 30)
+    expect after.credit_of(contractor, :pending) == 30
+  }
+
+  saved_state.run_rules(before, after, edit tx)
+  expect (tx.broken_rule is none) == is_allowed
 }

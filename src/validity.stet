@@ -26,16 +26,15 @@ spec fn survey_tally(survey: Survey, what: Tally) -> Int {
 }
 
 spec fn State.finished_tally(self, what: Tally) -> Int {
-  match what {
-    :credit => @finished.sum(it => it.credit)
-    :building(id) => Int(@is_finished(id))
-  }
+  claim result >= 0
+
+  @reports.sum(it => it.tally(what))
 }
 
-spec fn State.is_finished(self, building: Text) -> Bool { @finished.row(building) is not none }
+spec fn State.is_finished(self, building: Text) -> Bool { @finished_tally(:building(building)) > 0 }
 
 // The credit that's still available, plus what has been earned.
-spec fn State.total_credit(self) -> Int { @board.tally(:credit) + @finished.sum(it => it.credit) }
+spec fn State.total_credit(self) -> Int { @board.tally(:credit) + @finished_tally(:credit) }
 
 spec fn State.has_sound_blocks(self) -> Bool {
   every block: Block {
@@ -57,18 +56,17 @@ spec fn State.has_neighbors_in(self, building: Text, sites: [Site]) -> Bool {
   }
 }
 
-// No record of pay is changed or removed. A new one is for the building's whole score, and goes to
-// the user, who held it.
+// A new report is for the building's whole score, and goes to the user, who held it.
 spec fn State.pays_fairly(self, before: State, user: Text) -> Bool {
   every id: Text {
-    identical(@finished.row(id), before.finished.row(id))
-      or (not before.is_finished(id)
-        and @finished.row(id) is some(paid)
-        and paid.contractor == user
-        and before.survey.is_worth(id, paid.credit)
+    if before.reports.row(id) is none and @reports.row(id) is some(new) {
+      not before.is_finished(new.building)
+        and new.contractor == user
+        and before.survey.is_worth(new.building, new.credit)
         and any job: Text {
-          before.board.is_held_by(job, user) and before.board.lists(job, id)
-        })
+          before.board.is_held_by(job, user) and before.board.lists(job, new.building)
+        }
+    }
   }
 }
 

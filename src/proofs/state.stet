@@ -64,7 +64,7 @@ spec fn is_midway(
 ) -> Bool {
   before.is_valid()
     and after.survey.is_valid()
-    and identical(after.finished, before.finished)
+    and identical(after.reports, before.reports)
     and has_added(after.survey, before.survey, buildings)
     and are_adjoining(closed, before.board, after.survey, before.survey)
     and has_gathered(sites, after.board, before.board, buildings, closed)

@@ -7,6 +7,7 @@ import server/verbs { Verbs }
 import /src/outlines { Flaw, max_corners, max_width }
 import /src/geometry { meter }
 import /src/positions { Position, to_outline }
+import /src/reports { Status }
 import /src/state { UploadRefusal, change_cpu, database }
 import /src/survey { Building, BuildingId, Complexity }
 import ./views { BuildingView }
@@ -67,7 +68,7 @@ fn refusal_error(refusal: UploadRefusal) -> error.Error {
   }
 }
 
-data Finished { contractor: Text, at: Moment }
+data Finished { contractor: Text, at: Moment, report: Text, status: Status }
 
 // Exactly one of `job` and `finished` is set.
 data BuildingStatus is Json { building: format.Flat<BuildingView>, job: Text?, finished: Finished? }
@@ -78,7 +79,9 @@ fn show(_: Staff<Text>, request: Request, id: Str) -> BuildingStatus {
     BuildingStatus {
       building: format.Flat { value: views.building_view(state.survey, id) },
       job: state.board.job_of(id),
-      finished: state.finished.get(id).map(it => Finished { contractor: it.contractor, at: it.at }),
+      finished: state.reports.find(it => it.finished, id).map(((report, it)) => {
+        Finished { contractor: it.contractor, at: it.at, report, status: it.status() }
+      }),
     }
   })
 }

@@ -36,7 +36,7 @@ fn view(state: State, id: Str) -> ContractorView {
     id,
     name: state.contractor(id).name,
     credit_earned: state.earned_by(id),
-    buildings_finished: state.finished.count_by(it => it.contractor, id),
+    buildings_finished: state.report_count(id, :pending) + state.report_count(id, :accepted),
     jobs_held: state.board.jobs.count_by(it => it.holder, id),
   }
 }

@@ -2,6 +2,7 @@
 import json { Json }
 import server/http { Request, Staff }
 import server/verbs { Verbs }
+import /src/reports { Status }
 import /src/squares { Square }
 import /src/state { State, database }
 
@@ -46,10 +47,14 @@ fn district_coverage(state: State, square: Square) -> DistrictCoverage {
       buildings: state.survey.buildings.count_by(it => it.district, square),
       credit: state.survey.buildings.sum_by(it => it.district, square),
     },
-    finished: Work {
-      buildings: state.finished.count_by(it => it.district, square),
-      credit: state.finished.sum_by(it => it.district, square),
-    },
+    finished: sum_of([reported_in(state, square, :pending), reported_in(state, square, :accepted)]),
+  }
+}
+
+fn reported_in(state: State, district: Square, status: Status) -> Work {
+  Work {
+    buildings: state.reports.count_by(it => it.district_status, (district, status.name)),
+    credit: state.reports.sum_by(it => it.district_status, (district, status.name)),
   }
 }
 
