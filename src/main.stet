@@ -17,6 +17,7 @@ import ./routes/contractors
 import ./routes/coverage
 import ./routes/jobs
 import ./routes/privacy
+import ./routes/reports
 import ./state { database, manager_role }
 
 fn add_routes(edit router: http.Router<Text>) {
@@ -25,6 +26,7 @@ fn add_routes(edit router: http.Router<Text>) {
   contractors.add_routes(edit router)
   coverage.add_routes(edit router)
   jobs.add_routes(edit router)
+  reports.add_routes(edit router)
   router.health("/healthz", () => true)
 }
 

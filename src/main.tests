@@ -1,5 +1,5 @@
 // These tests run the real server on a simulated network, disk and clock.
-import json
+import json { Json }
 import tasks
 import server/access_test { Customer }
 import server/request_search
@@ -1044,6 +1044,100 @@ test "no sequence of requests breaks a rule or gets a 500" (seed: request_search
   request_search.run(with_server, seed, set_up_contractor)
 }
 
+// Ann holds `job`, which is the terrace of a, b and c. The house d is on offer.
+data Terrace { meg: TestClient, ann: TestClient, bob: TestClient, job: Text }
+
+// Ann has reported these buildings, one at a time.
+fn set_up_terrace(reported: [Str]) -> Terrace {
+  meg = log_in("meg")
+  (ann, bob) = (hire(meg, "ann"), hire(meg, "bob"))
+  _ = upload(meg, [
+    house("a", 0, 0, 20),
+    house("b", 10, 0, 30),
+    house("c", 20, 0, 40),
+    house("d", 600, 600, 50),
+  ])
+  job = claim_job(ann, job_of(meg, "a")).text_at("id")
+  for building in reported { expect finish(ann, job, [building]).status() == 200 }
+  Terrace { meg, ann, bob, job }
+}
+
+fn job_of(manager: TestClient, building: Str) -> Text {
+  manager.get("/buildings/{building}").text_at("job")
+}
+
+fn id_of(contractor: TestClient) -> Text { contractor.get("/me").text_at("id") }
+
+data ListedReport { id: Text, building: Text, at: Moment }
+data ReportPage is Json { reports: List<ListedReport>, next: Text? }
+
+// Goes through every page.
+fn listed_reports(client: TestClient, filters: Str = "", limit: Int = 2) -> List<ListedReport> {
+  var listed = List<ListedReport>(), from = ""
+  loop {
+    page = json.decode<ReportPage>(client.get("/reports?limit={limit}&from={from}&{filters}").body)
+    expect page.reports.size == limit or (page.reports.size < limit and page.next is none)
+    listed.extend(page.reports)
+    from = page.next else return listed
+  }
+}
+
+// The building of each report that's listed, in order, such as "b a".
+fn reported(client: TestClient, filters: Str = "") -> Text {
+  listed_reports(client, filters).map(report => report.building).join(" ")
+}
+
+test "reports are listed from the oldest, and filters combine" with scenarios {
+  with_server(() => {
+    Terrace { meg, ann, bob, job } = set_up_terrace(["c"])
+    _ = finish(bob, claim_next(bob), ["d"])
+    _ = finish(ann, job, ["a", "b"])
+    anns = "contractor={id_of(ann)}"
+    cases: List<(Text, Text)> = [
+      ("", "c d a b"),
+      ("status=pending&building=", "c d a b"),
+      ("status=accepted", ""),
+      (anns, "c a b"),
+      ("{anns}&status=pending", "c a b"),
+      ("{anns}&status=rejected", ""),
+      ("building=d", "d"),
+      ("building=d&{anns}", ""),
+      ("building=d&status=accepted", ""),
+      ("building=a&{anns}&status=pending", "a"),
+      ("building=nothing", ""),
+      ("contractor=nobody", ""),
+      ("building={"x".repeat(20_000)}", ""),
+    ]
+    for (filters, expected) in cases { expect reported(meg, filters) == expected }
+    expect meg.get("/reports?status=maybe").status() == 400
+
+    page = meg.get("/reports?building=c")
+    expect page.text_at("reports.0.id") == report_of(meg, "c")
+    expect page.text_at("reports.0.contractor") == id_of(ann)
+    expect page.int_at("reports.0.credit") == 40
+    expect page.text_at("reports.0.at") == meg.get("/buildings/c").text_at("finished.at")
+    expect page.body.ends_with(`"status":"pending","decided_at":null,"reason":null}],"next":null}`)
+  })
+}
+
+test "a contractor sees only their own reports" with scenarios {
+  with_server(() => {
+    Terrace { meg, ann, bob, .. } = set_up_terrace(["a", "b"])
+    _ = finish(bob, claim_next(bob), ["d"])
+    for filters in ["", "status=pending", "contractor=", "contractor={id_of(bob)}"] {
+      expect reported(bob, filters) == "d"
+    }
+
+    expect reported(bob, "building=a") == ""
+    for other in [id_of(ann), "nobody"] {
+      expect bob.get("/reports?contractor={other}").status() == 403
+    }
+
+    anns_cursor = ann.get("/reports?limit=1").text_at("next")
+    expect not bob.get("/reports?from={anns_cursor}").contains(report_of(meg, "b"))
+  })
+}
+
 fn either_build() -> u8 {
   house_count = Env.get("OLD_BUILD_FINISHES")?.to_int() else return main()
   old_build.save_finished_city(house_count) catch e { panic("{e}") }
@@ -1074,5 +1168,23 @@ test "buildings that an earlier build saved as finished get one pending report e
     start([])
     expect meg.get("/buildings/0").body == buildings[0].body
     expect meg.get("/coverage").json_at("finished") == `{"buildings":3,"credit":6}`
+  })
+}
+
+// Each house is there once, with its original time, from the oldest.
+fn expect_old_reports(listed: [ListedReport], house_count: Size) {
+  expect listed.map(report => (report.at, report.building))
+    == List.filled_by(house_count, number => (old_build.finished_at(number), "{number}")).sorted()
+}
+
+// These are too many houses to convert in one change.
+test "whatever fails during the first start on old data, each building gets one report"
+    with scenarios {
+  set_time_limit(5m)
+  with_old_data(1_001, () => {
+    simulate(() => start([]))
+    power_loss()
+    start([])
+    expect_old_reports(listed_reports(log_in("meg"), limit: 200), 1_001)
   })
 }

@@ -41,6 +41,9 @@ pub spec fn Report.tally(self, what: Tally) -> Int {
 // A status is in a key by its name. `finished` has each finished building's standing report.
 pub data ReportIndexes {
   finished: store.Index<Text>,
+  building: store.Index<Text>,
+  contractor: store.Index<Text>,
+  status: store.Index<Text>,
   contractor_status: store.Index<(Text, Text)>,
   district_status: store.Index<(Square, Text)>,
 }
@@ -49,6 +52,9 @@ pub ReportIndexes is store.Indexes<Text, Report> {
   fn add_keys(edit self, _id: Text, report: Report) {
     status = report.status().name
     if report.stands() { @finished.add_unique(report.building) }
+    @building.add(report.building)
+    @contractor.add(report.contractor)
+    @status.add(status)
     @contractor_status.add_amount((report.contractor, status), report.credit)
     @district_status.add_amount((report.district, status), report.credit)
   }
