@@ -220,6 +220,31 @@ pub fn Area.split(self, wanted: Size) -> Split? {
   Split { kept: Area { square: Square.around(center, 1), blocks: [alone] }, released: others }
 }
 
+// Each block is in one of the `areas`, or has buildings of none, or is `contested` by several.
+pub data Regrouping { areas: List<Area>, unowned: List<Block>, contested: List<Block> }
+
+// Fills these areas again, in the same order and squares, with the blocks that have their
+// buildings.
+pub fn regroup(owners: [Area], blocks: [Block]) -> Regrouping {
+  var owner_of = Map<Text, Size>()
+  for owner, area in owners {
+    for site in area.sites() { owner_of[site.id] = owner }
+  }
+
+  var areas = owners.map(area => Area { square: area.square, blocks: [] })
+  var unowned = List<Block>(), contested = List<Block>()
+  for block in blocks {
+    found = block.sites.filter_map(site => owner_of.get(site.id))
+    match found.first() {
+      none => unowned.push(block)
+      some(owner) if found.all(it => it == owner) => areas[owner].blocks.push(block)
+      some(_) => contested.push(block)
+    }
+  }
+
+  Regrouping { areas, unowned, contested }
+}
+
 // Sorts blocks into the squares of this size that they're in.
 pub fn by_square(blocks: [Block], size: Side) -> List<Area> {
   claim every area in result { area.square.size == size and not area.blocks.is_empty() }

@@ -75,7 +75,7 @@ pub fn pick_out(sites: [Site], ids: [Text]) -> (List<Site>, List<Site>) {
 }
 
 // Every saved wall of these sites.
-fn walls_of(sites: [Site], survey: Survey) -> List<Wall> {
+pub fn walls_of(sites: [Site], survey: Survey) -> List<Wall> {
   claim every wall: Wall {
     result.has(wall) == (lists(sites, wall.0) and survey.has_wall(wall.0, wall.1))
   }

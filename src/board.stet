@@ -418,6 +418,45 @@ fn Board.reopen(edit self, edit tx: Tx, id: Str) {
   @offer(edit tx, area.blocks, [area.square])
 }
 
+// This has the position of the first returning building whose block has parts of two claimed jobs.
+pub data JoinsClaimedJobs { position: Size }
+
+// Puts finished buildings back on the board. Each one's block joins the claimed job that it has
+// part of, or else goes on offer. A refusal relies on the store to discard the change.
+pub fn Board.restore(edit self, edit tx: Tx, returning: [Site], survey: Survey) {
+  var sites = copy returning, closed = List<Square>(), claimed = List<(Text, Job)>()
+  for id in @jobs_adjoining(returning, survey) {
+    job = @job(id)
+    sites.append(@close(id).sites())
+    closed.push(job.area.square)
+    if job.holder is not none { claimed.push((id, job)) }
+  }
+
+  work = areas.regroup(claimed.map(((_, job)) => job.area), blocks.of(sites, survey))
+  if not work.contested.is_empty() {
+    fail JoinsClaimedJobs { position: find_first_in(work.contested, returning) }
+  }
+
+  for index, (id, job) in claimed {
+    @jobs.insert(id, Job { area: work.areas[index], holder: job.holder })
+  }
+
+  @offer(edit tx, work.unowned, closed)
+}
+
+// The ids of the jobs that share a wall with any of these sites.
+fn Board.jobs_adjoining(self, sites: [Site], survey: Survey) -> List<Text> {
+  var found = Set<Text>()
+  for (_, neighbor) in blocks.walls_of(sites, survey) { found.add(@job_of(neighbor) else continue) }
+
+  found.keys()
+}
+
+fn find_first_in(joined: [Block], returning: [Site]) -> Size {
+  buildings = Set.of(joined.flat_map(block => block.sites.map(site => site.id)))
+  returning.find_where(site => buildings.has(site.id)) else panic("nothing else joins two jobs")
+}
+
 pub spec fn Board.is_held_by(self, id: Str, contractor: Str) -> Bool {
   @jobs.row(id) is some(job) and job.holder == some(contractor)
 }
