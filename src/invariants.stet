@@ -1,14 +1,14 @@
 // The tests behind `State.rules`. Each looks only at the rows that a change has edited, and none
 // calls the code that plans jobs.
+import ./reports { Report }
 import ./state { State, manager_role }
 
 // Unique indexes see to it that no building is in two jobs, or has two reports that stand.
 pub fn each_building_has_its_place(before: State, after: State) -> Bool {
   after.survey.buildings.all_changes(before.survey.buildings, (id, _, _) => is_placed(after, id))
-    and after.reports.all_changes(
-      before.reports,
-      (_, _, now) => now is some(report) and is_placed(after, report.building),
-    )
+    and after.reports.all_changes(before.reports, (_, was, now) => {
+      (now else was) is some(report) and is_placed(after, report.building)
+    })
     and after.completions.all_changes(
       before.completions,
       (id, _, now) => now is none and is_placed(after, id),
@@ -57,9 +57,10 @@ pub fn credit_adds_up(before: State, after: State) -> Bool {
   available + earned == uploaded
 }
 
+// This is about new reports, and `may_become` is about the rest.
 pub fn holders_are_paid_once(before: State, after: State) -> Bool {
   after.reports.all_changes(before.reports, (_, was, now) => {
-    (none, some(paid)) = (was, now) else return false
+    (none, some(paid)) = (was, now) else return true
     if before.completions.get(paid.building) is some(completion) {
       return paid == completion.to_report(paid.building)
     }
@@ -68,6 +69,13 @@ pub fn holders_are_paid_once(before: State, after: State) -> Bool {
     before.board.is_among_jobs_of(paid.contractor, job_id)
       and paid.credit == before.survey.building(paid.building).complexity
   })
+}
+
+// A report begins as pending, and all that can happen to it is that a manager adds a decision.
+pub fn may_become(was: Report?, now: Report?, role: Int) -> Bool {
+  report = now else return false
+  earlier = was else return report.decision is none
+  role >= manager_role and earlier == Report { ..report, decision: none }
 }
 
 pub fn only_holders_change_jobs(before: State, after: State, user: Str, role: Int) -> Bool {

@@ -4,7 +4,7 @@ import tasks
 import server/access_test { Customer }
 import server/request_search
 import server/scenarios {
-  Reply, TestClient, anonymous, as_user, kill, power_loss, run_command, served_routes, start,
+  Reply, TestClient, anonymous, as_user, kill, power_loss, run_command, served_routes, start, wait,
 }
 import server/two_worlds
 import ./old_build
@@ -1003,6 +1003,8 @@ fn set_up_contractor(name: Str) -> Customer {
   whole = meg.get("/buildings/lot-0-{y}").text_at("job")
   _ = claim_job(contractor, whole)
   _ = finish(contractor, whole, ["lot-10-{y}"])
+  _ = reject(meg, [report_of(meg, "lot-10-{y}")])
+  _ = finish(contractor, whole, ["lot-10-{y}"])
   _ = contractor.post("/jobs/{whole}/split", `{}`)
   _ = hand_back(contractor, claim_next(contractor))
   _ = meg.post("/jobs/{claim_next(contractor)}/take-back", "")
@@ -1016,7 +1018,7 @@ fn set_up_contractor(name: Str) -> Customer {
   Customer {
     people: [log_in(name)],
     staff: [meg],
-    staff_only: ["/buildings/*", "/contractors/*", "/coverage", "/jobs/:id/take-back"],
+    staff_only: ["/buildings/*", "/contractors/*", "/coverage", "/jobs/:id/take-back", "/reviews"],
     leavers: [(spare, dismissal)],
   }
 }
@@ -1135,6 +1137,113 @@ test "a contractor sees only their own reports" with scenarios {
 
     anns_cursor = ann.get("/reports?limit=1").text_at("next")
     expect not bob.get("/reports?from={anns_cursor}").contains(report_of(meg, "b"))
+  })
+}
+
+data Review is Json { reports: List<Text>, verdict: Text, reason: Text? }
+
+fn review(client: TestClient, ids: List<Text>, verdict: Str, reason: Text? = none) -> Reply {
+  client.post("/reviews", json.encode(Review { reports: ids, verdict, reason }))
+}
+
+fn accept(client: TestClient, ids: List<Text>) -> Reply { review(client, ids, "accept") }
+
+fn reject(client: TestClient, ids: List<Text>) -> Reply {
+  review(client, ids, "reject", "Roof is missing")
+}
+
+fn expect_conflict(reply: Reply, code: Str, index: Int) {
+  expect reply.status() == 409 and reply.text_at("error") == code
+  expect reply.text_at("field") == "reports[{index}]"
+}
+
+fn totals(contractor: TestClient) -> List<Int> {
+  me = contractor.get("/me")
+  ["credit_earned", "credit_accepted", "buildings_finished", "reports_rejected"].map(
+    field => me.int_at(field)
+  )
+}
+
+test "a rejection takes back the credit, and the building is redone under a new report"
+    with scenarios {
+  with_server(() => {
+    Terrace { meg, ann, bob, .. } = set_up_terrace(["a", "b", "c"])
+    expect reported(meg) == "a b c" and reported(meg, "status=pending") == "a b c"
+    (a, b) = (report_of(meg, "a"), report_of(meg, "b"))
+    wait(1m)
+    expect accept(meg, [a, a]).body == `{"reports":1,"credit":20}`
+    expect reject(meg, [b]).body == `{"reports":1,"credit":30}`
+    expect totals(ann) == [60, 20, 2, 1]
+    expect meg.get("/buildings/a").text_at("finished.status") == "accepted"
+
+    expect listed_jobs(meg) == ["b+d"] and listed_jobs(meg, "/jobs?only=open") == ["b+d"]
+    job = meg.get("/jobs/{job_of(meg, "b")}")
+    expect job.int_at("credit") == 80 and job.int_at("square.size") == 1_024
+    expect not meg.get("/buildings/b").contains("finished")
+
+    city = meg.get("/coverage")
+    expect city.json_at("open") == `{"buildings":2,"credit":80}`
+    for place in ["", "districts.0."] {
+      expect city.json_at("{place}total") == `{"buildings":4,"credit":140}`
+      expect city.json_at("{place}finished") == `{"buildings":2,"credit":60}`
+      expect city.json_at("{place}accepted") == `{"buildings":1,"credit":20}`
+    }
+
+    expect finish(bob, claim_next(bob), ["b"]).int_at("earned") == 30
+    (redone, history) = (report_of(meg, "b"), meg.get("/reports?building=b"))
+    expect listed_reports(meg, "building=b").map(it => it.id) == [b, redone]
+    expect history.text_at("reports.0.status") == "rejected"
+    expect history.text_at("reports.0.reason") == "Roof is missing"
+    expect history.text_at("reports.0.decided_at").starts_with("2027-03-01T09:01:")
+    expect history.text_at("reports.1.status") == "pending"
+    expect listed_reports(ann, "building=b").map(it => it.id) == [b]
+    expect ann.get("/reports?contractor={id_of(bob)}").status() == 403
+    expect accept(ann, [redone]).status() == 403 and accept(bob, [redone]).status() == 403
+
+    expect_conflict(accept(meg, [b]), "already_decided", 0)
+    expect accept(meg, [redone]).status() == 200
+    expect_conflict(reject(meg, [redone]), "already_decided", 0)
+    expect ["pending", "accepted", "rejected"].map(it => reported(meg, "status={it}"))
+      == ["c", "a b", "b"]
+
+    earlier = meg.get("/reports")
+    power_loss()
+    start([])
+    expect earlier.int_at("reports.size") == 4 and meg.get("/reports").body == earlier.body
+  })
+}
+
+test "a review that's refused decides nothing" with scenarios {
+  with_server(() => {
+    Terrace { meg, ann, .. } = set_up_terrace(["a", "b"])
+    (a, b, jobs_before) = (report_of(meg, "a"), report_of(meg, "b"), meg.get("/jobs"))
+    expect accept(meg, [a]).status() == 200
+    expect_conflict(reject(meg, [b, a]), "already_decided", 1)
+    expect_conflict(reject(meg, [b, "nothing", a]), "no_such_report", 1)
+    expect_conflict(accept(meg, [b, b, a, "nothing"]), "already_decided", 2)
+    for id in ["", "x".repeat(60_000)] { expect_conflict(accept(meg, [id]), "no_such_report", 0) }
+
+    reasons: List<Text?> = [none, "", "x".repeat(501)]
+    for reason in reasons {
+      reply = review(meg, [b], "reject", reason)
+      expect reply.status() == 400 and reply.text_at("field") == "reason"
+    }
+
+    expect review(meg, [b], "accept", "").status() == 400
+    expect review(meg, [b], "maybe", "Roof is missing").status() == 400
+    for size in [0, 1_001] { expect reject(meg, List.filled(size, b)).status() == 400 }
+
+    expect reported(meg, "status=pending") == "b" and totals(ann) == [50, 20, 2, 0]
+    expect meg.get("/jobs").body == jobs_before.body
+  })
+}
+
+test "a review may have 1,000 ids, and a reason of 500 characters" with scenarios {
+  with_server(() => {
+    Terrace { meg, .. } = set_up_terrace(["a"])
+    (ids, reason) = (List.filled(1_000, report_of(meg, "a")), "🏠".repeat(500))
+    expect review(meg, ids, each("accept", "reject"), reason).body == `{"reports":1,"credit":20}`
+    expect meg.get("/reports").text_at("reports.0.reason") == reason
   })
 }
 

@@ -8,7 +8,7 @@ import ./blocks { Block, Site, Tally }
 import ./board { Board, Refusal }
 import ./geometry { Point }
 import ./invariants
-import ./reports { Completion, Report, ReportIndexes, Status }
+import ./reports { Completion, Decision, Report, ReportIndexes, Status, Verdict }
 import ./squares { Square, district_of }
 import ./survey { Building, Survey }
 
@@ -248,6 +248,40 @@ pub fn State.finish(edit self, edit tx: Tx, job_id: Str, buildings: [Text]) {
   })
 }
 
+// Each case has the report's position in the review.
+pub type ReviewRefusal = no_such_report(Size) | already_decided(Size) | joins_claimed_jobs(Size)
+
+// Decides pending reports, and returns their buildings. Rejected ones go back on the board. A
+// refusal can come partway through, and relies on the store to discard the change.
+pub fn State.review(
+  edit self,
+  edit tx: Tx,
+  ids: [Text],
+  verdict: Verdict,
+  reason: Text?,
+) -> List<Site> {
+  decision = Decision { verdict, at: tx.now, reason }
+  var sites = List<Site>(), positions = Map<Text, Size>()
+  for index, id in ids {
+    if positions.has(id) { continue }
+    report = @reports.get(id) else fail ReviewRefusal.no_such_report(index)
+    if report.decision is not none { fail ReviewRefusal.already_decided(index) }
+
+    center = @survey.building(report.building).center()
+    sites.push(Site { id: report.building, complexity: report.credit, center })
+    positions[id] = index
+    @reports.put(id, Report { ..report, decision })
+  }
+
+  if verdict is :reject {
+    @board.restore(edit tx, sites, @survey) catch refusal {
+      fail ReviewRefusal.joins_claimed_jobs(positions.values()[refusal.position])
+    }
+  }
+
+  sites
+}
+
 // Turns these buildings' completions into pending reports, whose ids are in the same order.
 pub fn State.convert_completions(edit self, edit tx: Tx, buildings: [Text]) {
   for building in buildings {
@@ -282,8 +316,11 @@ pub State is saved_state.Stored {
       invariants.only_holders_change_jobs(before, after, tx.user_id, tx.role),
     )
 
-    reports_are_kept = after.reports.all_changes(before.reports, (_, was, _) => was is none)
-    tx.guard_rule("a report never changes", reports_are_kept)
+    reports_are_kept = after.reports.all_changes(before.reports, (_, was, now) => {
+      invariants.may_become(was, now, tx.role)
+    })
+
+    tx.guard_rule("a report changes only when a manager decides it, once", reports_are_kept)
 
     nobody_removed =
       after.contractors.all_changes(before.contractors, (_, _, now) => now is not none)

@@ -7,8 +7,9 @@ fn tx_for(user: Str) -> Tx {
   saved_state.fake_tx(user, Moment.epoch(), if user == "meg" { manager_role } else { 0 })
 }
 
-// Ann has finished one house, and holds the terrace of a and b. The terrace of c and d is open, and
-// so is e. Returns the rule that `user` breaks by this change, or "".
+// Ann has a pending report, an accepted one and a rejected one, and holds the terrace of a and b.
+// The terrace of c and d is open, and so is e. Returns the rule that `user` breaks by this change,
+// or "".
 fn broken_by(user: Str, change: fn(edit State, edit Tx)) -> Text {
   var before = State {}, tx = tx_for(user)
   before.upload(edit tx, [
@@ -18,11 +19,15 @@ fn broken_by(user: Str, change: fn(edit State, edit Tx)) -> Text {
     ("d", house(610, 0, 30)),
     ("e", house(0, 600, 30)),
     ("done", house(50, 0)),
+    ("good", house(70, 0)),
+    ("bad", house(90, 0)),
   ])
   before.board.assign(before.job_with("a"), "ann")
   before.contractors.insert("ann", Contractor { name: "ann" })
   var report = tx_for("ann")
-  before.finish(edit report, before.job_with("a"), ["done"])
+  before.finish(edit report, before.job_with("a"), ["done", "good", "bad"])
+  _ = before.review(edit tx, [before.report_of("good")], :accept, none)
+  _ = before.review(edit tx, [before.report_of("bad")], :reject, none)
 
   var after = copy before
   change(edit after, edit tx)
@@ -100,9 +105,54 @@ test "a new building's wall can't be left between two jobs" {
   expect broken == "unfinished buildings that share a wall are in the same job"
 }
 
+const report_rule = "a report changes only when a manager decides it, once"
+
 test "a record of pay can't be given to someone else" {
-  expect broken_by("meg", (city, _) => city.pay("done", "bob", 1))
-    == "a building is paid for once, in full, to its holder"
+  expect broken_by("meg", (city, _) => city.pay("done", "bob", 1)) == report_rule
+}
+
+fn State.report_of(self, building: Str) -> Text {
+  @reports.all_with_key(it => it.building, building).keys()[0]
+}
+
+fn State.set_verdict(edit self, building: Str, verdict: Verdict?) {
+  decision = verdict.map(it => Decision { verdict: it, at: Moment.epoch(), reason: "forged" })
+  expect @reports.update(@report_of(building), report => report.decision = decision)
+}
+
+test "only a manager can decide a report" {
+  (user, expected) = each(("meg", ""), ("ann", report_rule))
+  broken = broken_by(user, (city, tx) => {
+    _ = city.review(edit tx, [city.report_of("done")], each(Verdict.all), none)
+  })
+
+  expect broken == expected
+}
+
+test "a report can't begin as accepted" {
+  broken = broken_by("ann", (city, tx) => {
+    city.finish(edit tx, city.job_with("a"), ["a"])
+    city.set_verdict("a", :accept)
+  })
+
+  expect broken == report_rule
+}
+
+test "a decision can't be undone, reworded, reversed or removed" {
+  expect broken_by("meg", (city, _) => city.set_verdict("good", none)) == report_rule
+  expect broken_by("meg", (city, _) => city.set_verdict("good", :accept)) == report_rule
+  expect broken_by("meg", (city, _) => city.reports.remove(city.report_of("bad"))) == report_rule
+  reversal = broken_by("meg", (city, _) => {
+    _ = city.board.close(city.job_with("bad"))
+    city.set_verdict("bad", :accept)
+  })
+
+  expect reversal == report_rule
+}
+
+test "a rejected building can't be left off the board" {
+  expect broken_by("meg", (city, _) => city.set_verdict("done", :reject))
+    == "every unfinished building is in exactly one job"
 }
 
 test "a contractor can't be removed" {

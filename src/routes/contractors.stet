@@ -27,7 +27,9 @@ data ContractorView is Json {
   id: Text,
   name: Text,
   credit_earned: Int,
+  credit_accepted: Int,
   buildings_finished: Int,
+  reports_rejected: Int,
   jobs_held: Int,
 }
 
@@ -36,7 +38,9 @@ fn view(state: State, id: Str) -> ContractorView {
     id,
     name: state.contractor(id).name,
     credit_earned: state.earned_by(id),
+    credit_accepted: state.credit_of(id, :accepted),
     buildings_finished: state.report_count(id, :pending) + state.report_count(id, :accepted),
+    reports_rejected: state.report_count(id, :rejected),
     jobs_held: state.board.jobs.count_by(it => it.holder, id),
   }
 }

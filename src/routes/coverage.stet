@@ -11,11 +11,12 @@ pub fn add_routes(edit router: http.Router<Text>) { router.read("GET /coverage",
 data Work { buildings: Int, credit: Int }
 
 // A building counts in the district that its own center is in.
-data DistrictCoverage { square: Square, total: Work, finished: Work }
+data DistrictCoverage { square: Square, total: Work, finished: Work, accepted: Work }
 
 data Coverage is Json {
   total: Work,
   finished: Work,
+  accepted: Work,  // This is part of `finished`.
   claimed: Work,
   open: Work,
   districts: List<DistrictCoverage>,
@@ -26,6 +27,7 @@ fn show(_: Staff<Text>, request: Request) -> Coverage {
     districts = state.survey.districts().map(square => district_coverage(state, square))
     total = sum_of(districts.map(district => district.total))
     finished = sum_of(districts.map(district => district.finished))
+    accepted = sum_of(districts.map(district => district.accepted))
     claimed = sum_of(state.board.jobs.all_by(it => it.holder).map(row => {
       area = row.value().area
       Work { buildings: area.building_count(), credit: area.credit() }
@@ -36,18 +38,20 @@ fn show(_: Staff<Text>, request: Request) -> Coverage {
       credit: total.credit - finished.credit - claimed.credit,
     }
 
-    Coverage { total, finished, claimed, open, districts }
+    Coverage { total, finished, accepted, claimed, open, districts }
   })
 }
 
 fn district_coverage(state: State, square: Square) -> DistrictCoverage {
+  accepted = reported_in(state, square, :accepted)
   DistrictCoverage {
     square,
     total: Work {
       buildings: state.survey.buildings.count_by(it => it.district, square),
       credit: state.survey.buildings.sum_by(it => it.district, square),
     },
-    finished: sum_of([reported_in(state, square, :pending), reported_in(state, square, :accepted)]),
+    finished: sum_of([reported_in(state, square, :pending), accepted]),
+    accepted,
   }
 }
 

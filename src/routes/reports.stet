@@ -1,13 +1,16 @@
-// The routes about reports.
+// The routes that list reports, and by which a manager decides them.
 import error
 import json { Json }
-import server/http { MaybeStaff, Request }
+import server/http { MaybeStaff, Request, Response, Staff }
 import server/verbs { Verbs }
-import /src/reports { Report, Status }
-import /src/state { State, database }
+import /src/reports { Report, Status, Verdict }
+import /src/state { ReviewRefusal, State, change_cpu, database }
 import ./views { PageSize }
 
-pub fn add_routes(edit router: http.Router<Text>) { router.read("GET /reports", list) }
+pub fn add_routes(edit router: http.Router<Text>) {
+  router.read("GET /reports", list)
+  router.with(http.Options { cpu: change_cpu }, group => group.write("POST /reviews", review))
+}
 
 data ReportView {
   id: Text,
@@ -80,4 +83,37 @@ fn report_page(state: State, listing: Listing) -> ReportPage {
 
   page = candidates.page(listing.from, listing.limit, (id, it) => listing.view(id, it))
   ReportPage { reports: page.items, next: page.next }
+}
+
+type ReportIds = List<Text> where 1 <= it.size <= 1_000
+type Reason = Text where 1 <= it.char_count() <= 500
+data Review is Json { reports: ReportIds, verdict: Verdict, reason: Reason? }
+data Reviewed is Json { reports: Int, credit: Int }
+
+fn review(manager: Staff<Text>, request: Request, body: Review) -> Response {
+  if body.verdict is :reject {
+    _ = error.check_field("reason", body.reason, "is needed to reject")
+  }
+
+  database.write(request, manager, (state, tx) => {
+    sites = state.review(edit tx, body.reports, body.verdict, body.reason) catch refusal {
+      fail refusal_error(refusal)
+    }
+
+    http.json_of(200, Reviewed { reports: sites.size, credit: sites.sum(site => site.complexity) })
+  })
+}
+
+fn refusal_error(refusal: ReviewRefusal) -> error.Error {
+  conflict = match refusal {
+    :no_such_report(_) => error.conflict("isn't a report's id", code: "no_such_report")
+    :already_decided(_) => error.conflict("has already been decided", code: "already_decided")
+    :joins_claimed_jobs(_) => error.conflict(
+      "would join claimed jobs by shared walls, so wait or take one back",
+      code: "joins_claimed_jobs",
+    )
+  }
+
+  :no_such_report(index) | :already_decided(index) | :joins_claimed_jobs(index) = refusal
+  error.with_field(conflict, "reports[{index}]")
 }
