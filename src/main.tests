@@ -8,6 +8,7 @@ import server/scenarios {
 }
 import server/two_worlds
 import ./old_build
+import ./squares { Square }
 
 const manager_settings: List<Text> = ["MANAGER_NAME=meg", "MANAGER_PASSWORD=meg password"]
 
@@ -1003,8 +1004,6 @@ fn set_up_contractor(name: Str) -> Customer {
   whole = meg.get("/buildings/lot-0-{y}").text_at("job")
   _ = claim_job(contractor, whole)
   _ = finish(contractor, whole, ["lot-10-{y}"])
-  _ = reject(meg, [report_of(meg, "lot-10-{y}")])
-  _ = finish(contractor, whole, ["lot-10-{y}"])
   _ = contractor.post("/jobs/{whole}/split", `{}`)
   _ = hand_back(contractor, claim_next(contractor))
   _ = meg.post("/jobs/{claim_next(contractor)}/take-back", "")
@@ -1015,8 +1014,11 @@ fn set_up_contractor(name: Str) -> Customer {
   _ = contractor.post("/password", same_password)
 
   dismissal = meg.new_request("POST", "/contractors/{spare.get("/me").text_at("id")}/dismiss", "")
+  session = log_in(name)
+  _ = reject(meg, [report_of(meg, "lot-10-{y}")])
+  _ = finish(session, job_of(meg, "lot-10-{y}"), ["lot-10-{y}"])
   Customer {
-    people: [log_in(name)],
+    people: [session],
     staff: [meg],
     staff_only: ["/buildings/*", "/contractors/*", "/coverage", "/jobs/:id/take-back", "/reviews"],
     leavers: [(spare, dismissal)],
@@ -1070,18 +1072,23 @@ fn job_of(manager: TestClient, building: Str) -> Text {
 
 fn id_of(contractor: TestClient) -> Text { contractor.get("/me").text_at("id") }
 
-data ListedReport { id: Text, building: Text, at: Moment }
-data ReportPage is Json { reports: List<ListedReport>, next: Text? }
-
-// Goes through every page.
-fn listed_reports(client: TestClient, filters: Str = "", limit: Int = 2) -> List<ListedReport> {
-  var listed = List<ListedReport>(), from = ""
+// Goes through every page of a list, such as "jobs".
+fn all_listed<T: Json + Owned>(client: TestClient, list: Str, filters: Str, limit: Int) -> List<T> {
+  var listed = List<T>(), from = ""
   loop {
-    page = json.decode<ReportPage>(client.get("/reports?limit={limit}&from={from}&{filters}").body)
-    expect page.reports.size == limit or (page.reports.size < limit and page.next is none)
-    listed.extend(page.reports)
-    from = page.next else return listed
+    page = client.get("/{list}?limit={limit}&from={from}&{filters}")
+    listed.append(json.decode<List<T>>(page.json_at(list)))
+    expect page.int_at("{list}.size") <= limit
+    if page.json_at("next") == "null" { return listed }
+    expect page.int_at("{list}.size") == limit
+    from = page.text_at("next")
   }
+}
+
+data ListedReport is Json { id: Text, building: Text, at: Moment }
+
+fn listed_reports(client: TestClient, filters: Str = "", limit: Int = 2) -> List<ListedReport> {
+  all_listed<ListedReport>(client, "reports", filters, limit)
 }
 
 // The building of each report that's listed, in order, such as "b a".
@@ -1247,6 +1254,102 @@ test "a review may have 1,000 ids, and a reason of 500 characters" with scenario
   })
 }
 
+// Ann reports b, and splits her job, keeping a. So c is on offer.
+fn set_up_parted_terrace() -> Terrace {
+  terrace = set_up_terrace(["b"])
+  kept = terrace.ann.post("/jobs/{terrace.job}/split", `{"keep":"a"}`)
+  expect kept.json_at("square") == `{"x":0,"y":0,"size":16}`
+  Terrace { ..terrace, job: kept.text_at("id") }
+}
+
+test "a rejected building joins the claimed job beside it, and brings its open neighbors"
+    with scenarios {
+  with_server(() => {
+    Terrace { meg, ann, job, .. } = set_up_parted_terrace()
+    offered = job_of(meg, "c")
+    expect reject(meg, [report_of(meg, "b")]).status() == 200
+
+    grown = meg.get("/jobs/{job}")
+    expect grown.json_at("square") == `{"x":0,"y":0,"size":16}`
+    expect grown.text_at("holder") == id_of(ann) and contents(meg, job) == "a+b+c"
+    expect grown.int_at("credit") == 90 and grown.int_at("block_count") == 1
+    expect totals(ann) == [0, 0, 0, 1]
+    expect meg.get("/jobs/{offered}").status() == 404
+    expect listed_jobs(meg, "/jobs?only=open") == ["d"]
+  })
+}
+
+test "a rejection can't join two claimed jobs, until one is taken back" with scenarios {
+  with_server(() => {
+    Terrace { meg, ann, bob, job } = set_up_parted_terrace()
+    other = claim_job([bob, ann][each(0, 1)], job_of(meg, "c")).text_at("id")
+    (b, earlier) = (report_of(meg, "b"), jobs_and_credit(meg))
+    expect_conflict(reject(meg, [b]), "joins_claimed_jobs", 0)
+    expect reported(meg, "status=pending") == "b" and totals(ann) == [30, 0, 1, 0]
+    expect jobs_and_credit(meg) == earlier
+
+    _ = finish(bob, claim_next(bob), ["d"])
+    d = report_of(meg, "d")
+    expect_conflict(reject(meg, [d, d, b, b]), "joins_claimed_jobs", 2)
+    expect_conflict(reject(meg, [b, "nothing"]), "no_such_report", 1)
+
+    expect meg.post("/jobs/{job}/take-back", "").status() == 204
+    expect reject(meg, [b]).status() == 200
+    expect meg.get("/jobs/{other}").json_at("square") == `{"x":16,"y":0,"size":16}`
+    expect contents(meg, other) == "a+b+c"
+  })
+}
+
+test "accepting changes no job, even between two claimed ones" with scenarios {
+  with_server(() => {
+    Terrace { meg, bob, .. } = set_up_parted_terrace()
+    _ = claim_job(bob, job_of(meg, "c"))
+    earlier = meg.get("/jobs")
+    expect accept(meg, [report_of(meg, "b")]).status() == 200
+    expect meg.get("/jobs").body == earlier.body
+  })
+}
+
+test "a rejected building joins the open jobs on either side, even past a day" with scenarios {
+  scenarios.run(main, settings: manager_settings + ["DAY_EFFORT=50"], () => {
+    Terrace { meg, ann, job, .. } = set_up_terrace(["b"])
+    _ = hand_back(ann, job)
+    expect listed_jobs(meg, "/jobs?only=open") == ["a", "c", "d"]
+    expect reject(meg, [report_of(meg, "b")]).status() == 200
+    expect listed_jobs(meg, "/jobs?only=open") == ["a+b+c", "d"]
+    expect ["b", "d"].map(id => meg.get("/jobs/{job_of(meg, id)}").int_at("credit")) == [90, 50]
+  })
+}
+
+test "a finished building keeps a rejected one from a claimed job, until it's rejected too"
+    with scenarios {
+  with_server(() => {
+    Terrace { meg, job, .. } = set_up_terrace(["a", "b"])
+    (a, b, earlier) = (report_of(meg, "a"), report_of(meg, "b"), meg.get("/jobs/{job}"))
+    last_call = each<List<Text>>([b], [a, b], [b, a])
+    if last_call.size == 1 {
+      expect reject(meg, [a]).status() == 200
+      expect meg.get("/jobs/{job}").body == earlier.body
+      expect listed_jobs(meg, "/jobs?only=open") == ["a", "d"]
+      expect meg.get("/jobs/{job_of(meg, "a")}").int_at("credit") == 20
+    }
+
+    expect reject(meg, last_call).status() == 200
+    expect contents(meg, job) == "a+b+c" and listed_jobs(meg, "/jobs?only=open") == ["d"]
+  })
+}
+
+test "a rejection doesn't move a contractor's place of earlier work" with scenarios {
+  with_server(() => {
+    meg = log_in("meg")
+    ann = hire(meg, "ann")
+    _ = upload(meg, [house("a", 0, 0, 60), house("b", 2_000, 0, 60)])
+    for id in ["a", "b"] { _ = finish(ann, claim_next(ann), [id]) }
+    expect reject(meg, [report_of(meg, "b"), report_of(meg, "a")]).status() == 200
+    expect contents(ann, claim_next(ann)) == "b"
+  })
+}
+
 fn either_build() -> u8 {
   house_count = Env.get("OLD_BUILD_FINISHES")?.to_int() else return main()
   old_build.save_finished_city(house_count) catch e { panic("{e}") }
@@ -1295,5 +1398,42 @@ test "whatever fails during the first start on old data, each building gets one 
     power_loss()
     start([])
     expect_old_reports(listed_reports(log_in("meg"), limit: 200), 1_001)
+  })
+}
+
+data ListedJob is Json { square: Square, credit: Int, building_count: Int }
+
+fn open_jobs(client: TestClient) -> List<ListedJob> {
+  all_listed<ListedJob>(client, "jobs", "only=open", 200).sorted_by(job => job.square)
+}
+
+test "a dismissed contractor's 5,000 old reports are rejected, and the city is cut as it was"
+    with scenarios {
+  set_time_limit(120s)
+  with_old_data(5_000, () => {
+    start([])
+    (meg, ann) = (log_in("meg"), id_of(log_in("ann")))
+    expect meg.post("/contractors/{ann}/dismiss", "").status() == 204
+    listed = listed_reports(meg, "status=pending&contractor={ann}", 200)
+    expect_old_reports(listed, 5_000)
+    for batch in listed.chunks(1_000) {
+      expect reject(meg, batch.map(report => report.id)).int_at("reports") == 1_000
+    }
+
+    expect meg.get("/contractors").int_at("contractors.0.credit_earned") == 0
+    expect meg.get("/contractors").int_at("contractors.0.reports_rejected") == 5_000
+    offered = open_jobs(meg)
+    expect offered.size == 1_238 and offered.sum(job => job.credit) == 52_500
+
+    start(["DATA=fresh"])
+    _ = upload(
+      log_in("meg"),
+      List.filled_by(5_000, number => {
+        (x, y, score) = old_build.lot(number)
+        house("{number}", x, y, score)
+      }),
+    )
+
+    expect open_jobs(log_in("meg")) == offered
   })
 }
