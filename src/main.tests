@@ -1350,6 +1350,55 @@ test "a rejection doesn't move a contractor's place of earlier work" with scenar
   })
 }
 
+test "when reviews of the same reports race, just one decides them" with scenarios {
+  with_server(() => {
+    Terrace { meg, ann, .. } = set_up_terrace(["a", "b"])
+    (a, b) = (report_of(meg, "a"), report_of(meg, "b"))
+    replies = simulate(only: [], () => tasks.map_index(3, i => {
+      if i == 0 { accept(meg, [a, b]) } else { reject(meg, [b, a]) }
+    }))
+
+    expect replies.map(reply => reply.status()).sorted() == [200, 409, 409]
+    expect totals(ann) == if replies[0].status() == 200 { [50, 50, 2, 0] } else { [0, 0, 0, 2] }
+  })
+}
+
+test "when a claim races a rejection, no wall ends up between contractors" with scenarios {
+  with_server(() => {
+    Terrace { meg, bob, .. } = set_up_parted_terrace()
+    (b, offered) = (report_of(meg, "b"), job_of(meg, "c"))
+    replies = simulate(only: [], () => tasks.map_index(2, i => {
+      if i == 0 { reject(meg, [b]) } else { claim_job(bob, offered) }
+    }))
+
+    claimed = listed_jobs(meg, "/jobs?only=claimed")
+    if replies[0].status() == 200 {
+      expect replies[1].status() == 404 and claimed == ["a+b+c"]
+    } else {
+      expect_conflict(replies[0], "joins_claimed_jobs", 0)
+      expect claimed == ["a", "c"]
+    }
+  })
+}
+
+test "whatever fails, a rejection is saved whole or not at all, and can be retried" with scenarios {
+  set_time_limit(120s)
+  with_server(() => {
+    Terrace { meg, ann, job, .. } = set_up_terrace(["a", "b"])
+    ids: List<Text> = [report_of(meg, "a"), report_of(meg, "b")]
+    retrying = meg.with_header("idempotency-key", "review")
+
+    reply = simulate(() => reject(retrying, ids))
+    is_saved = reported(meg, "status=rejected") != ""
+    if reply.end is :status(200) { expect is_saved }
+    expect totals(ann) == if is_saved { [0, 0, 0, 2] } else { [50, 0, 2, 0] }
+    expect contents(meg, job) == if is_saved { "a+b+c" } else { "c" }
+
+    expect reject(retrying, ids).body == `{"reports":2,"credit":50}`
+    expect totals(ann) == [0, 0, 0, 2] and contents(meg, job) == "a+b+c"
+  })
+}
+
 fn either_build() -> u8 {
   house_count = Env.get("OLD_BUILD_FINISHES")?.to_int() else return main()
   old_build.save_finished_city(house_count) catch e { panic("{e}") }

@@ -5,9 +5,10 @@
 import random
 import server/saved_state { Tx }
 import ./board { Job, Refusal }
+import ./reports { Status, Verdict }
 import ./samples { at, house }
 import ./squares { Square }
-import ./state { State, UploadRefusal, manager_role }
+import ./state { ReviewRefusal, State, UploadRefusal, manager_role }
 
 const manager = "meg"
 
@@ -16,10 +17,13 @@ data Lot { column: Int, row: Int, complexity: Int, finished_by: Text? = none }
 // Each of their `jobs` is a sorted list of buildings.
 data Worker { jobs: List<List<Text>> = [], last_reported: Text? = none, is_dismissed: Bool = false }
 
+data Filed { building: Text, worker: Text, status: Status = :pending }
+
 type Run {
   city: State,
   lots: Map<Text, Lot> = Map(),
   crew: Map<Text, Worker> = Map(),
+  reports: Map<Text, Filed> = Map(),
   day: Int = 100,
   changes: Int = 0,
   rng: random.Rng,
@@ -30,9 +34,10 @@ test "the rules hold through any sequence of work by contractors and managers" (
   var run = Run { city: State(), rng: random.new(seed) }
   for _ in 0..3 { run.hire() }
 
-  for _ in 0..150 {
-    run.take_step()
+  for _ in 0..170 {
+    if run.rng.below(8) == 0 { run.review_some() } else { run.take_step() }
     run.expect_spec_holds()
+    run.expect_reports_are_kept()
     run.expect_jobs_are_well_sized()
   }
 }
@@ -158,9 +163,75 @@ fn Run.report(edit self, user: Str, row: (Text, Job)) {
   }
 
   @change(user, (city, tx) => city.finish(edit tx, row.0, named))
-  for id in named { @lots[id].finished_by = user }
+  for building in named {
+    @lots[building].finished_by = user
+    (id, _) = @city.reports.find(it => it.finished, building) else panic("it has a report")
+    @reports[id] = Filed { building, worker: user }
+  }
+
   @crew[user].last_reported = named[named.size - 1]
   @crew[user].shrink_job(buildings, buildings.filter(id => not named.has(id)))
+}
+
+// Like a manager, it leaves out an id that's refused, and tries again.
+fn Run.review_some(edit self) {
+  known = @reports.keys() + ["nothing"]
+  var ids = List.filled_by(@pick([1, 2, 4, 8]), _ => @pick(known))
+  verdict = @pick([Verdict.accept, :reject, :reject, :reject])
+  while @review_refusal(ids, verdict) is some(refusal) {
+    expect @review(ids, verdict) fails ReviewRefusal(found) and found == refusal
+    :no_such_report(index) | :already_decided(index) | :joins_claimed_jobs(index) = refusal
+    ids.remove(index)
+  }
+
+  (jobs_before, squares_before) = (@rows(), @claimed_squares())
+  @review(ids, verdict)
+  expect @claimed_squares() == squares_before
+  if verdict is :accept {
+    expect @rows() == jobs_before
+    for id in ids { @reports[id].status = :accepted }
+    return
+  }
+
+  for block in @blocks_if_rejected(ids) {
+    for name in @crew.keys() {
+      for edit job in @crew[name].jobs {
+        if job.any(id => block.has(id)) { job = Set.of(job + block).keys().sorted() }
+      }
+    }
+  }
+
+  for id in ids {
+    @reports[id].status = :rejected
+    @lots[@reports[id].building].finished_by = none
+  }
+}
+
+fn Run.review(edit self, ids: [Text], verdict: Verdict) {
+  sites = @change(manager, (city, tx) => city.review(edit tx, ids, verdict, "a reason"))
+  expect sites.map(site => site.id) == Set.of(ids).keys().map(id => @reports[id].building)
+}
+
+fn Run.review_refusal(self, ids: [Text], verdict: Verdict) -> ReviewRefusal? {
+  for index, id in ids {
+    filed = @reports.get(id) else return :no_such_report(index)
+    if filed.status is not :pending { return :already_decided(index) }
+  }
+
+  if verdict is :accept { return none }
+  held = @crew.values().flat_map(worker => worker.jobs)
+  for index, block in @blocks_if_rejected(ids) {
+    if held.count(job => job.any(id => block.has(id))) > 1 { return :joins_claimed_jobs(index) }
+  }
+
+  none
+}
+
+// The block that each report's building would be in.
+fn Run.blocks_if_rejected(self, ids: [Text]) -> List<List<Text>> {
+  returning = ids.map(id => copy @reports[id].building)
+  blocks = @blocks_of(@lots.keys().filter(id => @lots[id].finished_by is none or returning.has(id)))
+  returning.flat_map(id => blocks.filter(block => block.has(id)))
 }
 
 fn Run.split(edit self, user: Str, row: (Text, Job)) {
@@ -234,6 +305,21 @@ fn Run.expect_spec_holds(self) {
   }
 }
 
+fn Run.expect_reports_are_kept(self) {
+  saved = Map.of(@city.reports.all().to_list(), ((id, it)) => {
+    (copy id, Filed { building: it.building, worker: it.contractor, status: it.status() })
+  })
+
+  expect saved == @reports
+  for name in @crew.keys() {
+    for status in Status.all {
+      theirs = @reports.values().filter(it => it.worker == name and it.status == status)
+      expect @city.report_count(name, status) == theirs.size
+      expect @city.credit_of(name, status) == theirs.sum(it => @lots[it.building].complexity)
+    }
+  }
+}
+
 fn Run.expect_jobs_are_well_sized(self) {
   jobs = @jobs()
   open = jobs.filter(job => job.holder is none)
@@ -298,6 +384,10 @@ fn Run.distance(self, building: Text, block: [Text]) -> Int {
 fn Run.jobs(self) -> List<Job> { @city.board.jobs.all().values() }
 
 fn Run.rows(self) -> List<(Text, Job)> { @city.board.jobs.all().to_list() }
+
+fn Run.claimed_squares(self) -> List<(Text, Text?, Square)> {
+  @held_by_others(manager).map(((id, job)) => (id, job.holder, job.area.square))
+}
 
 fn Run.held_by_others(self, user: Str) -> List<(Text, Job)> {
   @rows().filter(((_, job)) => job.holder is some(name) and name != user)
