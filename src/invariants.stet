@@ -3,31 +3,39 @@
 import ./reports { Report }
 import ./state { State, manager_role }
 
-// Unique indexes see to it that no building is in two jobs, or has two reports that stand.
+// The unique index of jobs by building sees to it that no building is in two.
 pub fn each_building_has_its_place(before: State, after: State) -> Bool {
-  after.survey.buildings.all_changes(before.survey.buildings, (id, _, _) => is_placed(after, id))
-    and after.reports.all_changes(before.reports, (_, was, now) => {
-      (now else was) is some(report) and is_placed(after, report.building)
-    })
+  // Most buildings are in two of the edited rows, so they're gathered and then looked up once.
+  var touched = Set<Text>()
+  _ = after.survey.buildings.all_changes(before.survey.buildings, (id, _, _) => {
+    touched.add(id)
+    true
+  })
+
+  _ = after.reports.all_changes(before.reports, (_, was, now) => {
+    if was is some(report) { touched.add(report.building) }
+    if now is some(report) { touched.add(report.building) }
+    true
+  })
+
+  _ = after.board.jobs.all_changes(before.board.jobs, (_, was, now) => {
+    if was is some(job) { touched.extend(job.area.sites().map(site => site.id)) }
+    if now is some(job) { touched.extend(job.area.sites().map(site => site.id)) }
+    true
+  })
+
+  touched.all(id => is_placed(after, id))
     and after.completions.all_changes(
       before.completions,
       (id, _, now) => now is none and is_placed(after, id),
     )
-    and after.board.jobs.all_old_rows(
-      before.board.jobs,
-      job => job.area.sites().all(site => is_placed(after, site.id)),
-    )
-    and after.board.jobs.all_new_values(
-      before.board.jobs,
-      job => job.area,
-      area => area.sites().all(site => is_placed(after, site.id)),
-    )
 }
 
-// Whether a building was uploaded, and is either finished or in a job, but not both.
+// Whether a building was uploaded, and has either one report that stands or a job, but not both.
 fn is_placed(city: State, building: Str) -> Bool {
-  is_finished = city.reports.count_by(it => it.finished, building) > 0
-  city.survey.buildings.has(building) and is_finished == (city.board.job_of(building) is none)
+  reports = city.reports.all_with_key(it => it.building, building).values()
+  city.survey.buildings.has(building)
+    and reports.count(report => report.stands()) == Int(city.board.job_of(building) is none)
 }
 
 pub fn walls_stay_inside_jobs(before: State, after: State) -> Bool {
@@ -59,16 +67,20 @@ pub fn credit_adds_up(before: State, after: State) -> Bool {
 
 // This is about new reports, and `may_become` is about the rest.
 pub fn holders_are_paid_once(before: State, after: State) -> Bool {
-  after.reports.all_changes(before.reports, (_, was, now) => {
+  var paid_from = Set<(Text, Text)>()  // Each is a contractor and a job.
+  are_in_full = after.reports.all_changes(before.reports, (_, was, now) => {
     (none, some(paid)) = (was, now) else return true
     if before.completions.get(paid.building) is some(completion) {
       return paid == completion.to_report(paid.building)
     }
 
     job_id = before.board.job_of(paid.building) else return false
-    before.board.is_among_jobs_of(paid.contractor, job_id)
-      and paid.credit == before.survey.building(paid.building).complexity
+    paid_from.add((paid.contractor, job_id))
+    paid.credit == before.survey.building(paid.building).complexity
   })
+
+  are_in_full
+    and paid_from.all(((contractor, job_id)) => before.board.is_among_jobs_of(contractor, job_id))
 }
 
 // A report begins as pending, and all that can happen to it is that a manager adds a decision.

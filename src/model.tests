@@ -165,7 +165,7 @@ fn Run.report(edit self, user: Str, row: (Text, Job)) {
   @change(user, (city, tx) => city.finish(edit tx, row.0, named))
   for building in named {
     @lots[building].finished_by = user
-    (id, _) = @city.reports.find(it => it.finished, building) else panic("it has a report")
+    (id, _) = @city.standing_report(building) else panic("it has a report")
     @reports[id] = Filed { building, worker: user }
   }
 

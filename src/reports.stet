@@ -38,9 +38,8 @@ pub spec fn Report.tally(self, what: Tally) -> Int {
   }
 }
 
-// A status is in a key by its name. `finished` has each finished building's standing report.
+// A status is in a key by its name.
 pub data ReportIndexes {
-  finished: store.Index<Text>,
   building: store.Index<Text>,
   contractor: store.Index<Text>,
   status: store.Index<Text>,
@@ -51,7 +50,6 @@ pub data ReportIndexes {
 pub ReportIndexes is store.Indexes<Text, Report> {
   fn add_keys(edit self, _id: Text, report: Report) {
     status = report.status().name
-    if report.stands() { @finished.add_unique(report.building) }
     @building.add(report.building)
     @contractor.add(report.contractor)
     @status.add(status)

@@ -153,6 +153,11 @@ pub fn State.report_count(self, contractor: Str, status: Status) -> Int {
   @reports.count_by(it => it.contractor_status, (contractor, status.name))
 }
 
+// The id and the record of the report that a building is finished by, if it's finished.
+pub fn State.standing_report(self, building: Str) -> (Text, Report)? {
+  @reports.all_with_key(it => it.building, building).to_list().first_where(((_, it)) => it.stands())
+}
+
 // Gives a contractor the job that they chose, or else the nearest to their earlier work. Returns
 // its id.
 pub fn State.claim_job(edit self, contractor: Str, chosen: Text?) -> Text {

@@ -41,7 +41,7 @@ fn State.job_with(self, building: Str) -> Text {
 
 fn State.pay(edit self, building: Str, contractor: Str, credit: Complexity) {
   district = district_of(@survey.building(building).center())
-  id = @reports.find(it => it.finished, building).map(((id, _)) => id) else "report of {building}"
+  id = @standing_report(building).map(((id, _)) => id) else "report of {building}"
   @reports.put(id, Report { building, contractor, at: Moment.epoch(), credit, district })
 }
 
@@ -148,6 +148,15 @@ test "a decision can't be undone, reworded, reversed or removed" {
   })
 
   expect reversal == report_rule
+}
+
+test "a building can't have two reports that stand" {
+  broken = broken_by("meg", (city, _) => {
+    (_, report) = city.standing_report("done") else panic("it's finished")
+    city.reports.insert("again", report)
+  })
+
+  expect broken == "every unfinished building is in exactly one job"
 }
 
 test "a rejected building can't be left off the board" {

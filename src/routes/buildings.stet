@@ -79,7 +79,7 @@ fn show(_: Staff<Text>, request: Request, id: Str) -> BuildingStatus {
     BuildingStatus {
       building: format.Flat { value: views.building_view(state.survey, id) },
       job: state.board.job_of(id),
-      finished: state.reports.find(it => it.finished, id).map(((report, it)) => {
+      finished: state.standing_report(id).map(((report, it)) => {
         Finished { contractor: it.contractor, at: it.at, report, status: it.status() }
       }),
     }
