@@ -226,6 +226,20 @@ pub data Regrouping { areas: List<Area>, unowned: List<Block>, contested: List<B
 // Fills these areas again, in the same order and squares, with the blocks that have their
 // buildings.
 pub fn regroup(owners: [Area], blocks: [Block]) -> Regrouping {
+  claim result.areas.size == owners.size
+  claim every i in 0..owners.size { result.areas[i].square == owners[i].square }
+  claim every block in result.unowned { blocks.has(block) }
+  claim every area in result.areas {
+    every block in area.blocks { blocks.has(block) }
+  }
+
+  claim every what: Tally {
+    result.areas.sum(area => area.tally(what))
+        + tally_of(result.unowned, what)
+        + tally_of(result.contested, what)
+      == tally_of(blocks, what)
+  }
+
   var owner_of = Map<Text, Size>()
   for owner, area in owners {
     for site in area.sites() { owner_of[site.id] = owner }
@@ -233,7 +247,14 @@ pub fn regroup(owners: [Area], blocks: [Block]) -> Regrouping {
 
   var areas = owners.map(area => Area { square: area.square, blocks: [] })
   var unowned = List<Block>(), contested = List<Block>()
-  for block in blocks {
+  for done, block in blocks {
+    invariant areas.size == owners.size
+    invariant every i in 0..owners.size { areas[i].square == owners[i].square }
+    invariant every what: Tally {
+      areas.sum(area => area.tally(what)) + tally_of(unowned, what) + tally_of(contested, what)
+        == tally_of(blocks[..done], what)
+    }
+
     found = block.sites.filter_map(site => owner_of.get(site.id))
     match found.first() {
       none => unowned.push(block)

@@ -3,7 +3,7 @@
 // A district's open jobs are always what `areas.cut` makes of its open blocks. So there's no code
 // just for merging: after work comes or goes, the district is cut again, and sparse squares come
 // out as one.
-part layout, proofs/board
+part layout, proofs/board, proofs/restoring
 
 import server/saved_state { Tx }
 import server/store
@@ -424,30 +424,106 @@ pub data JoinsClaimedJobs { position: Size }
 // Puts finished buildings back on the board. Each one's block joins the claimed job that it has
 // part of, or else goes on offer. A refusal relies on the store to discard the change.
 pub fn Board.restore(edit self, edit tx: Tx, returning: [Site], survey: Survey) {
+  claim if succeeds { @keeps_layout_of(old self, []) }
+  claim if succeeds { @keeps_holders_of(old self) }
+  claim if succeeds and (old self).can_restore(returning, survey) { @has_whole_blocks(survey) }
+  claim if succeeds {
+    every what: Tally {
+      @tally(what) == (old self).tally(what) + returning.sum(site => site.tally(what))
+    }
+  }
+
+  adjoining = @jobs_adjoining(returning, survey)
   var sites = copy returning, closed = List<Square>(), claimed = List<(Text, Job)>()
-  for id in @jobs_adjoining(returning, survey) {
+  for done, id in adjoining {
+    invariant @keeps_layout_of(old self, closed)
+    invariant @has_closed(old self, adjoining[..done])
+    invariant (old self).yields(sites, returning, adjoining[..done])
+    invariant every (held, job) in claimed {
+      identical((old self).jobs.row(held), some(job))
+        and job.holder is not none
+        and closed.has(job.area.square)
+    }
+
+    invariant every held in adjoining[..done] {
+      (old self).jobs.row(held)?.holder is none or any it in claimed { it.0 == held }
+    }
+
+    invariant every what: Tally {
+      @tally(what) + sites.sum(site => site.tally(what))
+        == (old self).tally(what) + returning.sum(site => site.tally(what))
+    }
+
     job = @job(id)
     sites.append(@close(id).sites())
     closed.push(job.area.square)
     if job.holder is not none { claimed.push((id, job)) }
   }
 
-  work = areas.regroup(claimed.map(((_, job)) => job.area), blocks.of(sites, survey))
+  joined = blocks.of(sites, survey)
+  work = areas.regroup(claimed.map(((_, job)) => job.area), joined)
   if not work.contested.is_empty() {
     fail JoinsClaimedJobs { position: find_first_in(work.contested, returning) }
   }
 
+  spec emptied = self
   for index, (id, job) in claimed {
+    invariant @keeps_layout_of(old self, closed)
+    invariant @draws_on(emptied, joined)
+    invariant every other: Text {
+      @has_same_holder(old self, other) or any i in index..claimed.size { claimed[i].0 == other }
+    }
+
+    invariant every what: Tally {
+      @tally(what) == emptied.tally(what) + work.areas[..index].sum(area => area.tally(what))
+    }
+
+    spec without_job = self
     @jobs.insert(id, Job { area: work.areas[index], holder: job.holder })
+    proof edit_spares_other_districts(without_job, self, id, job.area.square)
   }
 
   @offer(edit tx, work.unowned, closed)
+  prove if (old self).can_restore(returning, survey) { @has_whole_blocks(survey) } by {
+    restoring_leaves_whole_blocks(
+      old self,
+      emptied,
+      self,
+      returning,
+      adjoining,
+      sites,
+      joined,
+      survey,
+    )
+  }
+}
+
+// The same jobs are claimed, each with the id, the holder and the square that it had.
+pub spec fn Board.keeps_holders_of(self, was: Board) -> Bool {
+  every id: Text { @has_same_holder(was, id) }
+}
+
+spec fn Board.has_same_holder(self, was: Board, id: Text) -> Bool {
+  if was.jobs.row(id) is some(earlier) and earlier.holder is not none {
+    @jobs.row(id) is some(job)
+      and job.holder == earlier.holder
+      and job.area.square == earlier.area.square
+  } else {
+    @jobs.row(id)?.holder is none
+  }
 }
 
 // The ids of the jobs that share a wall with any of these sites.
 fn Board.jobs_adjoining(self, sites: [Site], survey: Survey) -> List<Text> {
+  claim @are_adjoining(result, sites, survey)
+
   var found = Set<Text>()
-  for (_, neighbor) in blocks.walls_of(sites, survey) { found.add(@job_of(neighbor) else continue) }
+  walls = blocks.walls_of(sites, survey)
+  for done, (_, neighbor) in walls {
+    invariant every wall in walls[..done] { has_job_of(wall.1, found.keys(), self) }
+
+    found.add(@job_of(neighbor) else continue)
+  }
 
   found.keys()
 }

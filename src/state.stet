@@ -5,7 +5,7 @@ import server/saved_state { Tx }
 import server/store
 import ./areas { Area }
 import ./blocks { Block, Site, Tally }
-import ./board { Board, Refusal }
+import ./board { Board, Refusal, has_job_of }
 import ./geometry { Point }
 import ./invariants
 import ./reports { Completion, Decision, Report, ReportIndexes, Status, Verdict }
@@ -190,6 +190,7 @@ fn State.suggest_job(self, contractor: Str) -> Text? {
 // Makes a report for each of these buildings in the caller's job, and takes them off the board.
 pub fn State.finish(edit self, edit tx: Tx, job_id: Str, buildings: [Text]) {
   require not buildings.is_empty()
+  claim @only_adds_reports_to(old self) and @honors_decisions_of(old self)
   claim @board.keeps_layout_of((old self).board, [])
   claim if succeeds and (old self).is_valid() { @pays_fairly(old self, old tx.user_id) }
   claim @board.is_changed_only_for(old tx.user_id, (old self).board)
@@ -204,7 +205,15 @@ pub fn State.finish(edit self, edit tx: Tx, job_id: Str, buildings: [Text]) {
     == ((old self).board.is_held_by(job_id, old tx.user_id)
       and every id in buildings { (old self).board.lists(job_id, id) })
 
-  // Those buildings become finished, and no others do.
+  // Those buildings are recorded as the holder's work, and no others are. They were unfinished.
+  claim if succeeds {
+    every id: Text {
+      every payee: Text {
+        @has_new_report(old self, id, payee) == (buildings.has(id) and payee == old tx.user_id)
+      }
+    }
+  }
+
   claim if succeeds and (old self).is_valid() {
     every id: Text {
       if buildings.has(id) {
@@ -218,9 +227,20 @@ pub fn State.finish(edit self, edit tx: Tx, job_id: Str, buildings: [Text]) {
   contractor = tx.user_id
   sites = @board.remove_finished(edit tx, job_id, buildings, @survey)
   for done, site in sites {
+    invariant @honors_decisions_of(old self)
+    invariant every earlier in sites[..done] { @has_new_report(old self, earlier.id, contractor) }
     invariant every what: Tally {
       @finished_tally(what)
         == (old self).finished_tally(what) + sites[..done].sum(it => it.tally(what))
+    }
+
+    invariant every id: Text {
+      identical(@reports.row(id), (old self).reports.row(id))
+        or ((old self).reports.row(id) is none
+          and @reports.row(id) is some(new)
+          and new.contractor == contractor
+          and new.decision is none
+          and any it in sites { it.id == new.building and it.complexity == new.credit })
     }
 
     @reports.insert(tx.new_id(), Report {
@@ -265,9 +285,38 @@ pub fn State.review(
   verdict: Verdict,
   reason: Text?,
 ) -> List<Site> {
+  claim if succeeds { @board.keeps_layout_of((old self).board, []) }
+  claim if succeeds { @board.keeps_holders_of((old self).board) }
+  claim if succeeds and (old self).is_valid() { @is_valid() }
+  claim if succeeds { @total_credit() == (old self).total_credit() }
+  claim if verdict is :accept { identical(@board, (old self).board) }
+  claim @honors_decisions_of(old self)
+  claim identical(@contractors, (old self).contractors)
+
+  // Every report has to be pending, and nothing else stops them from being accepted.
+  claim if succeeds or verdict is :accept {
+    succeeds == every id in ids { (old self).is_pending(id) }
+  }
+
+  claim if succeeds {
+    @has_decided(old self, ids, Decision { verdict, at: old tx.now, reason })
+  }
+
   decision = Decision { verdict, at: tx.now, reason }
   var sites = List<Site>(), positions = Map<Text, Size>()
   for index, id in ids {
+    invariant @honors_decisions_of(old self)
+    invariant @has_decided(old self, ids[..index], decision)
+    invariant every other: Text { positions.has(other) == ids[..index].has(other) }
+    invariant if (old self).is_valid() {
+      every site in sites { @survey.is_worth(site.id, site.complexity) }
+    }
+
+    invariant every what: Tally {
+      (old self).finished_tally(what) - @finished_tally(what)
+        == if verdict is :reject { sites.sum(site => site.tally(what)) } else { 0 }
+    }
+
     if positions.has(id) { continue }
     report = @reports.get(id) else fail ReviewRefusal.no_such_report(index)
     if report.decision is not none { fail ReviewRefusal.already_decided(index) }
@@ -284,12 +333,23 @@ pub fn State.review(
     }
   }
 
+  prove if (old self).is_valid() { @has_sound_blocks() } by {
+    sound_blocks_are_whole(old self)
+    sound_blocks_are_whole(self)
+  }
+
   sites
 }
 
 // Turns these buildings' completions into pending reports, whose ids are in the same order.
 pub fn State.convert_completions(edit self, edit tx: Tx, buildings: [Text]) {
+  claim @only_adds_reports_to(old self) and @honors_decisions_of(old self)
+  claim if (old self).is_valid() { identical(self, old self) }
+
   for building in buildings {
+    invariant @only_adds_reports_to(old self) and @honors_decisions_of(old self)
+    invariant if (old self).is_valid() { identical(self, old self) }
+
     completion = @completions.get(building) else panic("each is converted once")
     @completions.remove(building)
     @reports.insert(tx.new_id(), completion.to_report(building))
@@ -338,6 +398,8 @@ pub State is saved_state.Stored {
       proved require after.board.keeps_layout_of(before.board, [])
         or (after.board.day != before.board.day and tx.user_id == "")
       proved require reports_are_kept
+      proved require after.honors_decisions_of(before)
+      proved require tx.role >= manager_role or after.only_adds_reports_to(before)
       proved require nobody_removed
       proved require after.survey.extends(before.survey)
       proved require tx.role >= manager_role

@@ -3,7 +3,19 @@
 part of state
 
 pub spec fn State.is_valid(self) -> Bool {
-  @survey.is_valid() and @board.is_on_grid() and @adds_up() and @has_sound_blocks()
+  @survey.is_valid()
+    and @board.is_on_grid()
+    and @adds_up()
+    and @has_sound_blocks()
+    and @has_sound_reports()
+}
+
+// Each report has its building's score. Only an earlier build's data has completions.
+spec fn State.has_sound_reports(self) -> Bool {
+  every id: Text {
+    @completions.row(id) is none
+      and if @reports.row(id) is some(report) { @survey.is_worth(report.building, report.credit) }
+  }
 }
 
 pub proof fn new_state_is_valid() {
@@ -70,6 +82,60 @@ spec fn State.pays_fairly(self, before: State, user: Text) -> Bool {
   }
 }
 
+spec fn State.accepted_credit(self, contractor: Text) -> Int {
+  @reports.sum(it => if it.contractor == contractor and it.decision?.verdict == some(:accept) {
+    it.credit
+  } else {
+    0
+  })
+}
+
+// No decided report has changed or gone, and nobody's accepted credit has fallen.
+spec fn State.honors_decisions_of(self, before: State) -> Bool {
+  (every id: Text {
+    if before.reports.row(id)?.decision is not none {
+      identical(@reports.row(id), before.reports.row(id))
+    }
+  })
+    and every contractor: Text {
+      @accepted_credit(contractor) >= before.accepted_credit(contractor)
+    }
+}
+
+spec fn State.is_pending(self, id: Text) -> Bool {
+  @reports.row(id) is some(report) and report.decision is none
+}
+
+spec fn State.has_new_report(self, before: State, building: Text, contractor: Text) -> Bool {
+  any id: Text {
+    before.reports.row(id) is none
+      and @reports.row(id) is some(new)
+      and new.building == building
+      and new.contractor == contractor
+  }
+}
+
+spec fn State.only_adds_reports_to(self, before: State) -> Bool {
+  every id: Text {
+    identical(@reports.row(id), before.reports.row(id))
+      or (before.reports.row(id) is none and @is_pending(id))
+  }
+}
+
+// These reports were pending, and now have this decision. Nothing else about any report has
+// changed.
+spec fn State.has_decided(self, before: State, ids: [Text], decision: Decision) -> Bool {
+  every id: Text {
+    if ids.has(id) {
+      before.reports.row(id) is some(was)
+        and was.decision is none
+        and identical(@reports.row(id), some(Report { ..was, decision }))
+    } else {
+      identical(@reports.row(id), before.reports.row(id))
+    }
+  }
+}
+
 // ## The spec's rules, in its own words
 
 pub proof fn unfinished_building_is_in_exactly_one_job(city: State, building: Text) {
@@ -87,6 +153,37 @@ pub proof fn unfinished_building_is_in_exactly_one_job(city: State, building: Te
   board.tally_finds_job(city.board, building)
   prove every job: Text {
     if city.board.lists(job, building) { city.board.tally(:building(building)) > 0 }
+  }
+}
+
+spec fn State.is_finished_by(self, building: Text, id: Text) -> Bool {
+  @reports.row(id) is some(report)
+    and report.building == building
+    and report.decision?.verdict != some(:reject)
+}
+
+// An uploaded building that's in no job has exactly one report that isn't rejected. Any other has
+// none.
+pub proof fn finished_building_has_exactly_one_report(city: State, building: Text) {
+  require city.adds_up()
+  claim (any id: Text { city.is_finished_by(building, id) })
+    == (city.survey.has(building) and every job: Text { not city.board.lists(job, building) })
+  claim every one: Text {
+    every other: Text {
+      if city.is_finished_by(building, one) and city.is_finished_by(building, other) {
+        one == other
+      }
+    }
+  } by {
+    tally_counts_reports(city, building, one, other)
+  }
+
+  unfinished_building_is_in_exactly_one_job(city, building)
+  tally_finds_report(city, building)
+  prove every id: Text {
+    if city.is_finished_by(building, id) { city.is_finished(building) }
+  } by {
+    tally_counts_reports(city, building, id, id)
   }
 }
 

@@ -1,4 +1,5 @@
-// Why the two changes that make new blocks, an upload and a report, make sound ones.
+// Why the changes that make new blocks, which are an upload, a report and a rejection, make sound
+// ones.
 part of state
 
 // The survey is as it `was`, with just these buildings added.
@@ -23,11 +24,6 @@ spec fn are_adjoining(jobs: [Text], board: Board, survey: Survey, was: Survey) -
       }
     }
   }
-}
-
-spec fn has_job_of(building: Text, jobs: [Text], board: Board) -> Bool {
-  (any job in jobs { board.lists(job, building) })
-    or every job: Text { not board.lists(job, building) }
 }
 
 // The jobs in `closed` have left the board, and `sites` has just their buildings and the new ones.
@@ -141,4 +137,44 @@ proof fn report_leaves_sound_block(
 
   require before.board.has(block) or board.is_left_of(block, area, reported, before.survey)
   claim after.is_sound(block)
+}
+
+// A building is finished just if it isn't on the board.
+proof fn sound_blocks_are_whole(city: State) {
+  require city.survey.is_valid() and city.adds_up()
+  claim city.has_sound_blocks() == city.board.has_whole_blocks(city.survey)
+
+  prove every id: Text {
+    if city.survey.has(id) {
+      city.is_finished(id) == (city.board.tally(:building(id)) == 0)
+    }
+  }
+}
+
+proof fn tally_finds_report(city: State, building: Text) {
+  claim if city.is_finished(building) {
+    any id: Text { city.is_finished_by(building, id) }
+  }
+
+  entries = city.reports.contents().entry_list()
+  prove city.finished_tally(:building(building))
+    == entries.sum(entry => entry.value.tally(:building(building)))
+  if entries.first_where(entry => entry.value.tally(:building(building)) > 0) is some(found) {
+    prove identical(city.reports.row(found.key), some(found.value))
+    prove city.is_finished_by(building, found.key)
+  }
+}
+
+proof fn tally_counts_reports(city: State, building: Text, one: Text, other: Text) {
+  claim if city.is_finished_by(building, one) and city.is_finished_by(building, other) {
+    city.finished_tally(:building(building)) >= if one == other { 1 } else { 2 }
+  }
+
+  what = Tally.building(building)
+  if city.reports.row(one) is some(first) and city.reports.row(other) is some(second) {
+    rest = city.reports.contents().without(one)
+    prove city.finished_tally(what)
+      == first.tally(what) + rest.entry_list().sum(entry => entry.value.tally(what))
+    prove one == other or identical(rest.get(other), some(second))
+  }
 }

@@ -59,6 +59,8 @@ fn list(viewer: MaybeStaff<Text>, request: Request, asked: Listing) -> ReportPag
 }
 
 fn Listing.limited_to(self, contractor: Str) -> Listing {
+  claim if succeeds { result.contractor == some(contractor) }
+
   if @contractor is some(named) and named != contractor {
     fail error.forbidden("You can only see your own reports.")
   }
@@ -68,6 +70,10 @@ fn Listing.limited_to(self, contractor: Str) -> Listing {
 
 // A building has few reports, so the other filters need no index there.
 fn report_page(state: State, listing: Listing) -> ReportPage {
+  claim if listing.contractor is some(contractor) {
+    every shown in result.reports { state.reports.row(shown.id)?.contractor == some(contractor) }
+  }
+
   reports = state.reports
   candidates = match (listing.building, listing.contractor, listing.status) {
     (some(building), _, _) => reports.all_with_key(it => it.building, building)

@@ -1,0 +1,166 @@
+// Why putting buildings back on the board leaves no wall between two blocks.
+part of board
+
+pub spec fn Board.has_whole_blocks(self, survey: Survey) -> Bool {
+  every block: Block {
+    if @has(block) {
+      block.is_indivisible(survey) and @are_whole(block.sites, survey)
+    }
+  }
+}
+
+// The sites have their uploaded scores, and each neighbor that's on the board is among them.
+spec fn Board.are_whole(self, sites: [Site], survey: Survey) -> Bool {
+  every site in sites {
+    survey.is_worth(site.id, site.complexity) and every other: Text {
+      if survey.has_wall(site.id, other) and @tally(:building(other)) > 0 {
+        blocks.lists(sites, other)
+      }
+    }
+  }
+}
+
+pub spec fn Board.can_restore(self, returning: [Site], survey: Survey) -> Bool {
+  survey.is_valid()
+    and @has_whole_blocks(survey)
+    and (every building: Text { @tally(:building(building)) <= 1 })
+    and every site in returning { survey.is_worth(site.id, site.complexity) }
+}
+
+pub spec fn has_job_of(building: Text, jobs: [Text], board: Board) -> Bool {
+  (any job in jobs { board.lists(job, building) })
+    or every job: Text { not board.lists(job, building) }
+}
+
+spec fn Board.are_adjoining(self, jobs: [Text], sites: [Site], survey: Survey) -> Bool {
+  every site in sites {
+    every other: Text {
+      if survey.has_wall(site.id, other) { has_job_of(other, jobs, self) }
+    }
+  }
+}
+
+spec fn Board.has_closed(self, was: Board, ids: [Text]) -> Bool {
+  every id: Text {
+    if ids.has(id) { @jobs.row(id) is none } else { identical(@jobs.row(id), was.jobs.row(id)) }
+  }
+}
+
+// `sites` has just those that are `returning`, and those of these jobs.
+spec fn Board.yields(self, sites: [Site], returning: [Site], ids: [Text]) -> Bool {
+  (every site in returning { sites.has(site) })
+    and (every id in ids {
+      every building: Text {
+        if @lists(id, building) { blocks.lists(sites, building) }
+      }
+    })
+    and every site in sites {
+      returning.has(site) or any id in ids { @jobs.row(id) is some(job) and job.area.has(site) }
+    }
+}
+
+spec fn Board.has_gained(self, was: Board, returning: [Site]) -> Bool {
+  every building: Text {
+    if @tally(:building(building)) > 0 {
+      was.tally(:building(building)) > 0 or blocks.lists(returning, building)
+    }
+  }
+}
+
+proof fn restoring_leaves_whole_blocks(
+  was: Board,
+  emptied: Board,
+  board: Board,
+  returning: [Site],
+  adjoining: [Text],
+  sites: [Site],
+  joined: [Block],
+  survey: Survey,
+) {
+  require was.can_restore(returning, survey) and was.are_adjoining(adjoining, returning, survey)
+  require emptied.has_closed(was, adjoining) and was.yields(sites, returning, adjoining)
+  require board.draws_on(emptied, joined) and board.has_gained(was, returning)
+  require every block in joined {
+    block.is_indivisible(survey) and every a in block.sites {
+      sites.has(a) and every b in sites {
+        if survey.has_wall(a.id, b.id) { block.sites.has(b) }
+      }
+    }
+  }
+
+  claim board.has_whole_blocks(survey)
+
+  restoring_gathers_neighbors(was, board, returning, adjoining, sites, survey)
+  prove every block in joined { board.are_whole(block.sites, survey) }
+  prove every id: Text {
+    every block: Block {
+      if emptied.jobs.row(id) is some(job) and job.area.blocks.has(block) {
+        was.has(block) and board.are_whole(block.sites, survey)
+      }
+    }
+  } by {
+    restoring_spares_block(was, board, returning, adjoining, id, block, survey)
+  }
+}
+
+proof fn restoring_gathers_neighbors(
+  was: Board,
+  board: Board,
+  returning: [Site],
+  adjoining: [Text],
+  sites: [Site],
+  survey: Survey,
+) {
+  require was.can_restore(returning, survey) and was.are_adjoining(adjoining, returning, survey)
+  require was.yields(sites, returning, adjoining) and board.has_gained(was, returning)
+  claim board.are_whole(sites, survey)
+
+  prove every site in sites {
+    survey.is_worth(site.id, site.complexity) and every other: Text {
+      if survey.has_wall(site.id, other) and was.tally(:building(other)) > 0 {
+        blocks.lists(sites, other)
+      }
+    }
+  } by {
+    if adjoining.first_where(id => was.jobs.row(id) is some(job) and job.area.has(site)) is some(id)
+        and was.jobs.row(id) is some(job)
+        and job.area.blocks.first_where(block => block.sites.has(site)) is some(block) {
+      // Its neighbors were in its block, which was gathered whole.
+      prove was.has(block) and was.are_whole(block.sites, survey)
+    } else {
+      // It's returning, so its neighbors' jobs were closed.
+      prove every other: Text {
+        if survey.has_wall(site.id, other) and was.tally(:building(other)) > 0 {
+          blocks.lists(sites, other)
+        }
+      } by {
+        tally_finds_job(was, other)
+        prove has_job_of(other, adjoining, was)
+      }
+    }
+  }
+}
+
+// A block that stayed on the board has no returning neighbor, or its job would have been closed.
+proof fn restoring_spares_block(
+  was: Board,
+  board: Board,
+  returning: [Site],
+  adjoining: [Text],
+  id: Text,
+  block: Block,
+  survey: Survey,
+) {
+  require was.can_restore(returning, survey) and was.are_adjoining(adjoining, returning, survey)
+  require board.has_gained(was, returning) and not adjoining.has(id)
+  require was.jobs.row(id) is some(job) and job.area.blocks.has(block)
+  claim was.has(block) and board.are_whole(block.sites, survey)
+
+  prove was.has(block) and was.are_whole(block.sites, survey)
+  prove every site in block.sites { not has_job_of(site.id, adjoining, was) } by {
+    prove was.lists(id, site.id)
+    prove every other in adjoining { not was.lists(other, site.id) } by {
+      tally_counts_jobs(was, site.id, id, other)
+    }
+  }
+}
