@@ -240,15 +240,19 @@ pub fn regroup(owners: [Area], blocks: [Block]) -> Regrouping {
       == tally_of(blocks, what)
   }
 
-  var owner_of = Map<Text, Size>()
-  for owner, area in owners {
-    for site in area.sites() { owner_of[site.id] = owner }
+  claim if are_disjoint(owners) and result.contested.is_empty() {
+    keep_their_buildings(result.areas, owners, blocks)
   }
 
+  owner_of = positions_by_building(owners)
   var areas = owners.map(area => Area { square: area.square, blocks: [] })
   var unowned = List<Block>(), contested = List<Block>()
   for done, block in blocks {
     invariant areas.size == owners.size
+    invariant if are_disjoint(owners) and contested.is_empty() {
+      keep_their_buildings(areas, owners, blocks[..done])
+    }
+
     invariant every i in 0..owners.size { areas[i].square == owners[i].square }
     invariant every what: Tally {
       areas.sum(area => area.tally(what)) + tally_of(unowned, what) + tally_of(contested, what)
@@ -264,6 +268,60 @@ pub fn regroup(owners: [Area], blocks: [Block]) -> Regrouping {
   }
 
   Regrouping { areas, unowned, contested }
+}
+
+// The position of the area that each building is in.
+fn positions_by_building(areas: [Area]) -> Map<Text, Size> {
+  claim every id, position in result { position < areas.size and areas[position].lists(id) }
+  claim every area in areas {
+    every id: Text {
+      if area.lists(id) { result.has(id) }
+    }
+  }
+
+  var positions = Map<Text, Size>()
+  for position, area in areas {
+    invariant every id, at in positions { at < areas.size and areas[at].lists(id) }
+    invariant every earlier in areas[..position] {
+      every id: Text {
+        if earlier.lists(id) { positions.has(id) }
+      }
+    }
+
+    sites = area.sites()
+    spec so_far = positions
+    for done, site in sites {
+      invariant every id, at in positions { at < areas.size and areas[at].lists(id) }
+      invariant every id: Text {
+        if so_far.has(id) or lists(sites[..done], id) { positions.has(id) }
+      }
+
+      positions[site.id] = position
+    }
+  }
+
+  positions
+}
+
+pub spec fn are_disjoint(areas: [Area]) -> Bool {
+  every i in 0..areas.size {
+    every j in 0..areas.size {
+      every id: Text {
+        if areas[i].lists(id) and areas[j].lists(id) { i == j }
+      }
+    }
+  }
+}
+
+// Each area has those buildings of these blocks that the owner in its position had.
+spec fn keep_their_buildings(areas: [Area], owners: [Area], blocks: [Block]) -> Bool {
+  areas.size == owners.size and every i in 0..owners.size {
+    every block in blocks {
+      every site in block.sites {
+        if owners[i].lists(site.id) { areas[i].blocks.has(block) }
+      }
+    }
+  }
 }
 
 // Sorts blocks into the squares of this size that they're in.

@@ -426,7 +426,10 @@ pub data JoinsClaimedJobs { position: Size }
 pub fn Board.restore(edit self, edit tx: Tx, returning: [Site], survey: Survey) {
   claim if succeeds { @keeps_layout_of(old self, []) }
   claim if succeeds { @keeps_holders_of(old self) }
-  claim if succeeds and (old self).can_restore(returning, survey) { @has_whole_blocks(survey) }
+  claim if succeeds and (old self).can_restore(returning, survey) {
+    @has_whole_blocks(survey) and @keeps_claimed_work_of(old self)
+  }
+
   claim if succeeds {
     every what: Tally {
       @tally(what) == (old self).tally(what) + returning.sum(site => site.tally(what))
@@ -445,6 +448,8 @@ pub fn Board.restore(edit self, edit tx: Tx, returning: [Site], survey: Survey) 
         and closed.has(job.area.square)
     }
 
+    invariant (old self).has_each_once(claimed)
+      and every it in claimed { adjoining[..done].has(it.0) }
     invariant every held in adjoining[..done] {
       (old self).jobs.row(held)?.holder is none or any it in claimed { it.0 == held }
     }
@@ -461,15 +466,39 @@ pub fn Board.restore(edit self, edit tx: Tx, returning: [Site], survey: Survey) 
   }
 
   joined = blocks.of(sites, survey)
-  work = areas.regroup(claimed.map(((_, job)) => job.area), joined)
+  owners = claimed.map(((_, job)) => job.area)
+  work = areas.regroup(owners, joined)
   if not work.contested.is_empty() {
     fail JoinsClaimedJobs { position: find_first_in(work.contested, returning) }
+  }
+
+  prove every i in 0..claimed.size {
+    every building: Text {
+      if (old self).can_restore(returning, survey) and owners[i].lists(building) {
+        work.areas[i].lists(building)
+      }
+    }
+  } by {
+    jobs_are_disjoint(old self, claimed, owners)
+    prove (old self).lists(claimed[i].0, building)
+    prove sites.sum(site => site.tally(:building(building))) > 0
+    prove any block in joined { blocks.lists(block.sites, building) }
   }
 
   spec emptied = self
   for index, (id, job) in claimed {
     invariant @keeps_layout_of(old self, closed)
     invariant @draws_on(emptied, joined)
+    invariant every other: Text {
+      adjoining.has(other) or identical(@jobs.row(other), (old self).jobs.row(other))
+    }
+
+    invariant every i in 0..index {
+      @jobs.row(claimed[i].0) is some(now)
+        and now.holder is not none
+        and identical(now.area, work.areas[i])
+    }
+
     invariant every other: Text {
       @has_same_holder(old self, other) or any i in index..claimed.size { claimed[i].0 == other }
     }
@@ -483,6 +512,7 @@ pub fn Board.restore(edit self, edit tx: Tx, returning: [Site], survey: Survey) 
     proof edit_spares_other_districts(without_job, self, id, job.area.square)
   }
 
+  prove if (old self).can_restore(returning, survey) { @keeps_claimed_work_of(old self) }
   @offer(edit tx, work.unowned, closed)
   prove if (old self).can_restore(returning, survey) { @has_whole_blocks(survey) } by {
     restoring_leaves_whole_blocks(
@@ -501,6 +531,15 @@ pub fn Board.restore(edit self, edit tx: Tx, returning: [Site], survey: Survey) 
 // The same jobs are claimed, each with the id, the holder and the square that it had.
 pub spec fn Board.keeps_holders_of(self, was: Board) -> Bool {
   every id: Text { @has_same_holder(was, id) }
+}
+
+// No claimed job has lost a building.
+pub spec fn Board.keeps_claimed_work_of(self, was: Board) -> Bool {
+  every id: Text {
+    every building: Text {
+      if was.jobs.row(id)?.holder is not none and was.lists(id, building) { @lists(id, building) }
+    }
+  }
 }
 
 spec fn Board.has_same_holder(self, was: Board, id: Text) -> Bool {

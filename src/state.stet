@@ -289,6 +289,7 @@ pub fn State.review(
   claim if succeeds { @board.keeps_holders_of((old self).board) }
   claim if succeeds and (old self).is_valid() { @is_valid() }
   claim if succeeds { @total_credit() == (old self).total_credit() }
+  claim if succeeds and (old self).is_valid() { @board.keeps_claimed_work_of((old self).board) }
   claim if verdict is :accept { identical(@board, (old self).board) }
   claim @honors_decisions_of(old self)
   claim identical(@contractors, (old self).contractors)

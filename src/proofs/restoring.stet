@@ -164,3 +164,21 @@ proof fn restoring_spares_block(
     }
   }
 }
+
+proof fn jobs_are_disjoint(board: Board, jobs: [(Text, Job)], their_areas: [Area]) {
+  require board.has_each_once(jobs)
+    and every building: Text { board.tally(:building(building)) <= 1 }
+  require their_areas.size == jobs.size
+    and every i in 0..jobs.size { identical(their_areas[i], jobs[i].1.area) }
+  claim areas.are_disjoint(their_areas)
+
+  prove every i in 0..jobs.size {
+    every j in 0..jobs.size {
+      every id: Text {
+        if their_areas[i].lists(id) and their_areas[j].lists(id) { i == j }
+      }
+    }
+  } by {
+    tally_counts_jobs(board, id, jobs[i].0, jobs[j].0)
+  }
+}
