@@ -281,17 +281,9 @@ fn positions_by_building(areas: [Area]) -> Map<Text, Size> {
 
   var positions = Map<Text, Size>()
   for position, area in areas {
-    invariant every id, at in positions { at < areas.size and areas[at].lists(id) }
-    invariant every earlier in areas[..position] {
-      every id: Text {
-        if earlier.lists(id) { positions.has(id) }
-      }
-    }
-
     sites = area.sites()
     spec so_far = positions
     for done, site in sites {
-      invariant every id, at in positions { at < areas.size and areas[at].lists(id) }
       invariant every id: Text {
         if so_far.has(id) or lists(sites[..done], id) { positions.has(id) }
       }

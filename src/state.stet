@@ -348,9 +348,6 @@ pub fn State.convert_completions(edit self, edit tx: Tx, buildings: [Text]) {
   claim if (old self).is_valid() { identical(self, old self) }
 
   for building in buildings {
-    invariant @only_adds_reports_to(old self) and @honors_decisions_of(old self)
-    invariant if (old self).is_valid() { identical(self, old self) }
-
     completion = @completions.get(building) else panic("each is converted once")
     @completions.remove(building)
     @reports.insert(tx.new_id(), completion.to_report(building))

@@ -182,8 +182,6 @@ pub proof fn finished_building_has_exactly_one_report(city: State, building: Tex
   tally_finds_report(city, building)
   prove every id: Text {
     if city.is_finished_by(building, id) { city.is_finished(building) }
-  } by {
-    tally_counts_reports(city, building, id, id)
   }
 }
 

@@ -135,7 +135,6 @@ proof fn restoring_gathers_neighbors(
         }
       } by {
         tally_finds_job(was, other)
-        prove has_job_of(other, adjoining, was)
       }
     }
   }
@@ -156,9 +155,7 @@ proof fn restoring_spares_block(
   require was.jobs.row(id) is some(job) and job.area.blocks.has(block)
   claim was.has(block) and board.are_whole(block.sites, survey)
 
-  prove was.has(block) and was.are_whole(block.sites, survey)
   prove every site in block.sites { not has_job_of(site.id, adjoining, was) } by {
-    prove was.lists(id, site.id)
     prove every other in adjoining { not was.lists(other, site.id) } by {
       tally_counts_jobs(was, site.id, id, other)
     }

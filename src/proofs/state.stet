@@ -114,7 +114,6 @@ proof fn upload_spares_other_blocks(
       }
     }
   } by {
-    prove before.board.has(block) and before.is_sound(block) and not closed.has(id)
     prove every site in block.sites { after.has_neighbors_in(site.id, block.sites) } by {
       prove before.board.lists(id, site.id)
       unfinished_building_is_in_exactly_one_job(before, site.id)
@@ -143,12 +142,6 @@ proof fn report_leaves_sound_block(
 proof fn sound_blocks_are_whole(city: State) {
   require city.survey.is_valid() and city.adds_up()
   claim city.has_sound_blocks() == city.board.has_whole_blocks(city.survey)
-
-  prove every id: Text {
-    if city.survey.has(id) {
-      city.is_finished(id) == (city.board.tally(:building(id)) == 0)
-    }
-  }
 }
 
 proof fn tally_finds_report(city: State, building: Text) {
@@ -161,7 +154,6 @@ proof fn tally_finds_report(city: State, building: Text) {
     == entries.sum(entry => entry.value.tally(:building(building)))
   if entries.first_where(entry => entry.value.tally(:building(building)) > 0) is some(found) {
     prove identical(city.reports.row(found.key), some(found.value))
-    prove city.is_finished_by(building, found.key)
   }
 }
 
