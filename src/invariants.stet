@@ -6,7 +6,8 @@ import ./state { State, manager_role }
 // The unique index of jobs by building sees to it that no building is in two.
 pub fn each_building_has_its_place(before: State, after: State) -> Bool {
   // Most buildings are in two of the edited rows, so they're gathered and then looked up once.
-  var touched = Set<Text>()
+  // Those that an edited job now lists are known to have a job.
+  var touched = Set<Text>(), listed = Set<Text>()
   _ = after.survey.buildings.all_changes(before.survey.buildings, (id, _, _) => {
     touched.add(id)
     true
@@ -20,11 +21,12 @@ pub fn each_building_has_its_place(before: State, after: State) -> Bool {
 
   _ = after.board.jobs.all_changes(before.board.jobs, (_, was, now) => {
     if was is some(job) { touched.extend(job.area.sites().map(site => site.id)) }
-    if now is some(job) { touched.extend(job.area.sites().map(site => site.id)) }
+    if now is some(job) { listed.extend(job.area.sites().map(site => site.id)) }
     true
   })
 
-  touched.all(id => is_placed(after, id))
+  listed.all(id => after.survey.buildings.has(id) and standing_reports(after, id) == 0)
+    and touched.all(id => listed.has(id) or is_placed(after, id))
     and after.completions.all_changes(
       before.completions,
       (id, _, now) => now is none and is_placed(after, id),
@@ -33,9 +35,12 @@ pub fn each_building_has_its_place(before: State, after: State) -> Bool {
 
 // Whether a building was uploaded, and has either one report that stands or a job, but not both.
 fn is_placed(city: State, building: Str) -> Bool {
-  reports = city.reports.all_with_key(it => it.building, building).values()
   city.survey.buildings.has(building)
-    and reports.count(report => report.stands()) == Int(city.board.job_of(building) is none)
+    and standing_reports(city, building) == Int(city.board.job_of(building) is none)
+}
+
+fn standing_reports(city: State, building: Str) -> Int {
+  city.reports.all_with_key(it => it.building, building).values().count(report => report.stands())
 }
 
 pub fn walls_stay_inside_jobs(before: State, after: State) -> Bool {
@@ -44,10 +49,11 @@ pub fn walls_stay_inside_jobs(before: State, after: State) -> Bool {
       before.board.jobs,
       job => job.area,
       area => {
-        area.sites().all(
-          site => not after.survey.neighbors(site.id)
-            .any(other => is_divided(after, site.id, other))
-        )
+        inside = Set.of(area.sites().map(site => site.id))
+        inside.all(id => {
+          after.survey.neighbors(id)
+            .all(other => inside.has(other) or after.board.job_of(other) is none)
+        })
       },
     )
 }

@@ -13,7 +13,7 @@ pub data Job is Json { id: Text, building_count: Int }
 pub data Report is Json { buildings: List<Text> }
 pub data Receipt is Json { earned: Int }
 data Contractor is Json { id: Text }
-pub data Coverage is Json { finished: Work, claimed: Work, open: Work }
+pub data Coverage is Json { finished: Work, accepted: Work, claimed: Work, open: Work }
 
 // Starts the server, and waits until it says that it's ready.
 pub fn start(day: Int = 100) -> exec.Child {

@@ -32,7 +32,7 @@ fn main() {
   // All of that is really on the disk.
   _ = exec.stop(server, :kill, 0s)
   server = start()
-  Coverage { finished, claimed, open } = meg.get_json<Coverage>("/coverage")
+  Coverage { finished, claimed, open, .. } = meg.get_json<Coverage>("/coverage")
   if [finished.buildings, claimed.buildings, open.buildings]
       != [house_count / 2, kept, house_count / 2 - kept] {
     panic("work was lost")

@@ -4,12 +4,17 @@ import json { Json }
 import server/http { MaybeStaff, Request, Response, Staff }
 import server/verbs { Verbs }
 import /src/reports { Report, Status, Verdict }
-import /src/state { ReviewRefusal, State, change_cpu, database }
+import /src/state { ReviewRefusal, State, database }
 import ./views { PageSize }
 
 pub fn add_routes(edit router: http.Router<Text>) {
   router.read("GET /reports", list)
-  router.with(http.Options { cpu: change_cpu }, group => group.write("POST /reviews", review))
+
+  // Each rejected building may be in a different district, which is then cut again.
+  router.with(
+    http.Options { cpu: 60s, memory: 2 << 30, time_limit: 10m },
+    group => group.write("POST /reviews", review),
+  )
 }
 
 data ReportView {
