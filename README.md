@@ -3,8 +3,8 @@
 An HTTP service that cuts a city into modeling jobs. A manager uploads building outlines with
 complexity scores. The service finds the walls that they share, and divides the map into nested
 squares of up to a day's work. Contractors claim squares near their earlier work, report the
-buildings that they finish, split hard squares and hand back the rest. Sparse leftovers rejoin, and
-the manager sees coverage and each contractor's credit.
+buildings that they finish, split hard squares and hand back the rest. Sparse leftovers rejoin. The
+manager accepts or rejects each finished building, and sees coverage and each contractor's credit.
 
 ## Running it
 
@@ -40,6 +40,7 @@ job=$(call $ann /jobs/$job/split '{"keep": "bank"}' | field id)   # the bank, an
 call $ann /jobs/$job/finish '{"buildings": ["bakery"]}'           # earns 20
 call $ann /jobs/$job/hand-back '{}'                               # the bank rejoins the church
 call $meg /jobs
+call $meg '/reports?status=pending'
 call $meg /coverage
 ```
 
@@ -60,11 +61,33 @@ cut into quarters, and each block goes to the quarter that its center is in. Whe
 uploaded, split off or handed back, or a job is completed, the district's open work is cut again, so
 squares that now fit in one day come out as one job. Claimed jobs are left as they are.
 
+## Reports and reviews
+
+Each building that's reported finished gets a *report*, and earns its credit at once. The report is
+`pending` until a manager makes it `accepted` or `rejected`, for good. A contractor's `credit_earned` and
+`buildings_finished` count their pending and accepted reports, `credit_accepted` is what's safe to pay,
+and `reports_rejected` counts the rest. In coverage, `accepted` is part of `finished`.
+
+`POST /reviews` takes 1 to 1,000 ids, the verdict `accept` or `reject`, and a reason of 1 to 500
+characters, which is optional when accepting. It replies with `{"reports": count, "credit": sum}`. The
+first id that's unknown or decided gets 409 `no_such_report` or `already_decided`, and nothing is decided.
+
+A rejection takes the credit back, and the building is unfinished again. What happens to its block depends
+on how many claimed jobs have buildings in it:
+
+- With none, it goes on offer.
+- With one, the whole block joins that job, which keeps its id, square and holder, even past a day.
+- With more, the call gets 409 `joins_claimed_jobs`. Wait, or take a job back.
+
+The first start on data from before there were reports gives each finished building a pending one, before
+it serves anything. That takes about 12 s for 500,000, and carries on at the next start if it's stopped.
+Earlier builds can't open the data afterward, so take a backup first.
+
 ## Routes
 
-Bodies are JSON. Send the token from `/login` as `Authorization: Bearer TOKEN`. A write to jobs or
-buildings can be retried safely if it has an `Idempotency-Key` header. If the first reply was too
-large to keep, the retry gets 409 `already_done`.
+Bodies are JSON. Send the token from `/login` as `Authorization: Bearer TOKEN`. A write to jobs,
+buildings or reports can be retried safely if it has an `Idempotency-Key` header. If the first reply was
+too large to keep, the retry gets 409 `already_done`.
 
 | Route | Who | Body | What it does |
 |-|-|-|-|
@@ -72,8 +95,8 @@ large to keep, the retry gets 409 `already_done`.
 | `POST /logout` | both | | Ends the session |
 | `POST /password` | both | `password`, `new_password` | Changes the password, and returns a new `token` |
 | `POST /buildings` | manager | `buildings` | Adds all of the buildings, or none |
-| `GET /buildings/:id` | manager | | A building, its walls, and its job or who finished it |
-| `GET /coverage` | manager | | Finished, claimed and open work, and each district's progress |
+| `GET /buildings/:id` | manager | | A building, its walls, and its job or else who `finished` it, with that `report` and its `status` |
+| `GET /coverage` | manager | | Finished, accepted, claimed and open work, and each district's progress |
 | `POST /contractors` | manager | `name`, `password` | Adds a contractor |
 | `GET /contractors` | manager | | The credit that each contractor has earned |
 | `POST /contractors/:id/password` | manager | `password` | Sets their password, and ends their sessions. It doesn't undo a dismissal |
@@ -86,6 +109,8 @@ large to keep, the retry gets 409 `already_done`.
 | `POST /jobs/:id/split` | its holder | `keep`, optional | Returns the part with that building, or else the nearest part. The rest goes on offer |
 | `POST /jobs/:id/hand-back` | its holder | | Puts what's left back on offer |
 | `POST /jobs/:id/take-back` | manager | | The same, for anyone's job |
+| `GET /reports` | both | | Lists reports from the oldest, by any of `?status=`, `contractor` and `building`. A contractor sees only their own |
+| `POST /reviews` | manager | `reports`, `verdict`, `reason` | Accepts or rejects all of these reports, or none |
 | `GET /healthz` | anyone | | Says that the server is up |
 
 An outline is a list of `[x, y]` corners, **in meters** on a flat map such as UTM, and not in degrees.
@@ -104,11 +129,13 @@ what an id earns.
 Lists come in pages: pass `limit` (up to 200), and a page's `next` as `from`. An error looks like
 `{"error": "id_taken", "message": "…", "field": "buildings[3].id"}`.
 
-In a trial with 500,000 buildings, each upload of 5,000 took about 0.2 s, and a claim, split, report
-or hand-back a few milliseconds, in 170 MB of memory. Those grow with the district and the block: a
-hand-back takes 30 ms in a district of 40,000 jobs, and about 2 s for one block of 80,000 buildings.
+In a trial with 500,000 buildings, each upload of 5,000 took about 0.2 s, and a claim, split, report,
+hand-back, page of reports or review of a few took a few milliseconds at most. With all of them finished,
+it used 250 MB of memory. Changes to jobs grow with the district and the block: a hand-back takes 30 ms in
+a district of 40,000 jobs, and a hand-back or a rejection about 0.5 s for one block of 80,000 buildings.
 Other writers wait meanwhile. An upload of thousands of stacked or 2 km outlines may be refused with
-413, after holding up other writers for seconds.
+413, after holding up other writers for seconds. So may a rejection that would rewrite over 64 MiB of
+jobs, which takes hundreds of thousands of unfinished buildings with long ids. Send it in smaller calls.
 
 ## How sure it is
 
@@ -119,11 +146,15 @@ proofs, and src/validity.stet and src/layout.stet state them. They start from an
 don't vouch for data that an earlier build saved.
 
 - Every unfinished building is in exactly one job, and no finished one is in any.
+- A finished building has exactly one report that isn't rejected, and an unfinished one has none.
 - Unfinished buildings with a saved wall between them are in the same job.
 - A job counts each building at its uploaded score, and available and earned credit add up to what
   was uploaded.
-- A building is paid for once, in full, to the contractor who held it and reported it. That record
-  never changes, and nor does an uploaded building or a saved wall.
+- A new report is pending, and is for the building's whole score, to the contractor who held it and
+  reported it.
+- All that can happen to a report is that a manager decides it, once. None is removed, and nobody's
+  accepted credit falls.
+- An uploaded building or a saved wall never changes.
 - Only its holder or a manager changes a claimed job, and no contractor can give another a job.
 - No contractor's record is removed.
 - An open job is at most a day's work, or else it can't be divided without cutting a shared wall.
@@ -142,8 +173,14 @@ again is only tested.
 - Each step of a dismissal takes back the next of the contractor's jobs, and nobody else's: one job, or
   up to 1,000 buildings. The list that it works from has them all. That the route goes on to the end of
   the list is only tested.
-- A report is accepted just when it's from the holder and names only that job's buildings. It finishes
+- Reporting succeeds just when it's from the holder and names only that job's buildings. It finishes
   those buildings and no others.
+- A review gives its verdict, time and reason to just the reports that it names, which were all pending.
+  It moves nobody's place of earlier work. Accepting pending reports always succeeds, and changes no job.
+- After a rejection the same jobs are claimed, and each keeps its id, square, holder and buildings. That
+  it gains only the blocks that it should, and when a rejection is refused for joining two, are only tested.
+- A page of reports that's filtered by contractor has only their reports. That the route always applies
+  that filter for a contractor is only tested.
 - A split is accepted just when it's from the holder, and the job has several blocks and the building
   to keep, if one is named. They then hold a smaller part, with that building, in its place.
 - An upload adds just its own buildings and credit, and leaves every claimed job as it was.
@@ -158,18 +195,20 @@ again is only tested.
   record of pay.
 
 **Also checked before every change is saved** (src/invariants.stet), on the rows that it edits: each
-unfinished building is in exactly one job; the unfinished sides of each known wall are in the same job;
-available and earned credit add up to what was uploaded; a building is paid for once, in full, to its
-holder; and only its holder or a manager changes a claimed job. So is the rule that no contractor's
-record is removed.
+building has exactly one job, or else one report that isn't rejected; the unfinished sides of each known
+wall are in the same job; available and earned credit add up to what was uploaded; a new report pays its
+holder in full, or matches an earlier build's record; only a manager decides a report, once; and only its
+holder or a manager changes a claimed job. So is the rule that no contractor's record is removed.
 
 **Only tested:** telling from two outlines whether they share a wall, and from one whether it covers any
 ground, against plain models on random shapes; that more corners on an edge change neither, before or
 after rounding; which other uploads are accepted; working out a block's center; that an open job's
-square has no smaller open one inside it; choosing the nearest job; that routes pass on what was asked,
-and the figures in their replies; which role may call each route; that every route refuses someone who's
-shut out (package.stet also forbids the library's call that lets them back in); that no other reply
-tells a contractor another's name or credit; and what survives races, crashes and disk faults.
+square has no smaller open one inside it; choosing the nearest job; giving reports to an earlier build's
+data; the order and the other filters of reports; which id a refused review names; that routes pass on
+what was asked, and the figures in their replies; which role may call each route; that every route
+refuses someone who's shut out (package.stet also forbids the library's call that lets them back in);
+that no other reply tells a contractor another's name or credit; and what survives races, crashes and
+disk faults.
 
 The gate doesn't run slow/crowded.stet, which compares timings in crowded districts. On a quiet machine:
 
