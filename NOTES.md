@@ -2,7 +2,10 @@
 
 ## Open questions
 
-None.
+- What should handing back just part of a terrace do? The ticket puts the named buildings on offer and
+  leaves me the rest, but rules 1 and 2 forbid that when a shared wall joins the two. For now the call
+  gets 409 `shares_wall` and changes nothing, so I name the whole block, or finish the neighbors first.
+  The other choice is to hand back the whole block, which would take buildings that I didn't name.
 
 ## Rules that must always hold
 
@@ -23,6 +26,9 @@ None.
 10. Resetting a password or shutting out a manager changes no job and nobody's credit.
 11. Only a manager decides a report. A decided report never changes or disappears, so nobody's accepted
     credit ever falls.
+12. Handing back changes no report, nobody's credit and nobody's place of earlier work. The total credit
+    available stays the same.
+13. A hand-back that's refused changes nothing.
 
 ## Other rules
 
@@ -36,7 +42,7 @@ None.
 - Working near earlier work is a preference: a contractor may ask for any open job.
 - Squares are cut into equal quarters, so a day is a ceiling on a job, and there's no floor.
 - An upload that shares a wall with a building in a claimed job is refused, until that neighbor is
-  finished or its job is handed or taken back.
+  finished, handed back or taken back.
 - A split doesn't change scores. Once the contractor's part is finished or handed back, the parts
   that are still open rejoin if they fit in a day.
 - An uploaded building can't be changed or removed.
@@ -61,8 +67,12 @@ None.
 - A job is never larger than a district, and squares don't rejoin around a claimed one.
 - Work that lands in a claimed square is offered as a separate job, so those two squares can overlap.
 - Blocks that are centered in the same square meter can be separate jobs with the same square.
-- A job keeps its id while it's claimed and worked on. Splitting, merging or handing back makes new
-  ids, and the old one gets 404.
+- A job keeps its id while it's claimed and worked on, even if some of it is handed back. Splitting,
+  merging or handing back all of it makes new ids, and the old one gets 404.
+- A hand-back's body is checked first, then the job and its holder, then every id, and walls last.
+  `shares_wall` names the first id whose block is only partly named.
+- A hand-back with an unknown field gets 400, so a misspelled `buildings` can't give up the whole job.
+- A building that I handed back returns to my job if it's still open when a rejection joins the two.
 - Any job of two or more blocks can be split, whatever its size.
 - A contractor's earlier work is the last building that they reported. The nearest job is the one with
   the nearest block, and a tie goes to the older job. A newcomer starts in the westernmost district
