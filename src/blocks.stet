@@ -74,6 +74,15 @@ pub fn pick_out(sites: [Site], ids: [Text]) -> (List<Site>, List<Site>) {
   (sites.filter(site => wanted.has(site.id)), sites.filter(site => not wanted.has(site.id)))
 }
 
+// Returns the blocks whose buildings are all among these ids, and the rest.
+pub fn pick_out_whole(blocks: [Block], ids: [Text]) -> (List<Block>, List<Block>) {
+  wanted = Set.of(ids)
+  (
+    blocks.filter(block => block.sites.all(site => wanted.has(site.id))),
+    blocks.filter(block => not block.sites.all(site => wanted.has(site.id))),
+  )
+}
+
 // Every saved wall of these sites.
 pub fn walls_of(sites: [Site], survey: Survey) -> List<Wall> {
   claim every wall: Wall {

@@ -135,7 +135,8 @@ pub type Refusal =
   | already_claimed
   | not_claimed
   | not_holder
-  | not_in_job(Size)  // This has the building's position in the report.
+  | not_in_job(Size)   // This has the building's position in the caller's list.
+  | shares_wall(Size)  // So does this.
   | cannot_keep
   | indivisible
 
@@ -192,6 +193,13 @@ fn Board.held_job(self, id: Str, contractor: Str) -> Job {
   job
 }
 
+fn check_in_job(buildings: [Text], sites: [Site]) {
+  in_job = Set.of(sites.map(site => site.id))
+  if buildings.find_where(building => not in_job.has(building)) is some(index) {
+    fail Refusal.not_in_job(index)
+  }
+}
+
 // Takes buildings out of the caller's job, and returns them. The job ends with its last building.
 pub fn Board.remove_finished(
   edit self,
@@ -229,10 +237,7 @@ pub fn Board.remove_finished(
 
   job = @held_job(id, tx.user_id)
   sites = job.area.sites()
-  in_job = Set.of(sites.map(site => site.id))
-  if buildings.find_where(building => not in_job.has(building)) is some(index) {
-    fail Refusal.not_in_job(index)
-  }
+  check_in_job(buildings, sites)
 
   (finished, left) = blocks.pick_out(sites, buildings)
   if left.is_empty() {
@@ -334,6 +339,20 @@ pub fn Board.take_back(edit self, edit tx: Tx, id: Str) {
   job = @jobs.get(id) else fail Refusal.no_such_job
   if job.holder is none { fail Refusal.not_claimed }
   @reopen(edit tx, id)
+}
+
+// Puts these buildings of the caller's job back on offer, and leaves them the rest. They have to be
+// whole blocks, or the two sides of a wall could go to different contractors.
+pub fn Board.hand_back_buildings(edit self, edit tx: Tx, id: Str, buildings: [Text]) {
+  Job { area, holder } = @held_job(id, tx.user_id)
+  check_in_job(buildings, area.sites())
+
+  (released, kept) = blocks.pick_out_whole(area.blocks, buildings)
+  if find_first_in(kept, buildings) is some(index) { fail Refusal.shares_wall(index) }
+  if kept.is_empty() { return @reopen(edit tx, id) }
+
+  @jobs.put(id, Job { area: Area { square: area.square, blocks: kept }, holder })
+  @offer(edit tx, released, [area.square])
 }
 
 // The ids of a contractor's jobs, with each district's together.
@@ -469,7 +488,9 @@ pub fn Board.restore(edit self, edit tx: Tx, returning: [Site], survey: Survey) 
   owners = claimed.map(((_, job)) => job.area)
   work = areas.regroup(owners, joined)
   if not work.contested.is_empty() {
-    fail JoinsClaimedJobs { position: find_first_in(work.contested, returning) }
+    position = find_first_in(work.contested, returning.map(site => site.id))
+      else panic("nothing else joins two jobs")
+    fail JoinsClaimedJobs { position }
   }
 
   prove every i in 0..claimed.size {
@@ -567,9 +588,10 @@ fn Board.jobs_adjoining(self, sites: [Site], survey: Survey) -> List<Text> {
   found.keys()
 }
 
-fn find_first_in(joined: [Block], returning: [Site]) -> Size {
-  buildings = Set.of(joined.flat_map(block => block.sites.map(site => site.id)))
-  returning.find_where(site => buildings.has(site.id)) else panic("nothing else joins two jobs")
+// The position of the first of these buildings that's in one of the blocks.
+fn find_first_in(work: [Block], buildings: [Text]) -> Size? {
+  inside = Set.of(work.flat_map(block => block.sites.map(site => site.id)))
+  buildings.find_where(building => inside.has(building))
 }
 
 pub spec fn Board.is_held_by(self, id: Str, contractor: Str) -> Bool {

@@ -46,7 +46,7 @@ fn Run.take_step(edit self) {
   user = @pick(@crew.keys().filter(name => not @crew[name].is_dismissed))
   others_jobs = @held_by_others(user)
   mine = @rows().filter(((_, job)) => job.holder == some(user))
-  match @rng.below(if mine.is_empty() { 10 } else { 26 }) {
+  match @rng.below(if mine.is_empty() { 10 } else { 32 }) {
     0..=3 => @upload_houses()
     4..=6 => @claim_any_job(user)
     7 | 8 => @claim_nearest_job(user)
@@ -55,6 +55,7 @@ fn Run.take_step(edit self) {
     13..=18 => @split(user, @pick(mine))
     19..=22 => @hand_back(user, @pick(mine))
     23 | 24 => @take_back(user, @pick(mine))
+    25..=30 => @hand_back_some(user, @pick(mine))
     else => @dismiss(user)
   }
 
@@ -254,6 +255,49 @@ fn Run.split(edit self, user: Str, row: (Text, Job)) {
 fn Run.hand_back(edit self, user: Str, row: (Text, Job)) {
   @change(user, (city, tx) => city.board.hand_back(edit tx, row.0))
   @crew[user].shrink_job(buildings_of(row.1), [])
+}
+
+// It may name a building twice, or one from elsewhere. Like a contractor, it then leaves out one
+// that isn't in the job, or adds the rest of a block, and tries again.
+fn Run.hand_back_some(edit self, user: Str, row: (Text, Job)) {
+  (id, job) = row
+  buildings = buildings_of(job)
+  var named = List.filled_by(@pick([1, 1, 2, 4]), _ => @pick(buildings))
+  named.insert(@rng.below(named.size + 1), @pick(@lots.keys()))
+  while @hand_back_refusal(buildings, named) is some(refusal) {
+    expect @hand_back_buildings(user, id, named) fails Refusal(found) and found == refusal
+    if refusal is :shares_wall(index) {
+      named += @blocks_of(buildings).filter(it => it.has(named[index]))[0]
+    } else {
+      named.retain(it => buildings.has(it))
+    }
+  }
+
+  @hand_back_buildings(user, id, named)
+  left = buildings.filter(it => not named.has(it))
+  if left.is_empty() {
+    expect not @city.board.jobs.has(id)
+  } else {
+    kept = @city.board.job(id)
+    expect buildings_of(kept) == left and kept.area.square == job.area.square
+  }
+
+  @crew[user].shrink_job(buildings, left)
+}
+
+fn Run.hand_back_buildings(edit self, user: Str, id: Str, named: [Text]) {
+  @change(user, (city, tx) => city.board.hand_back_buildings(edit tx, id, named))
+}
+
+fn Run.hand_back_refusal(self, job: [Text], named: [Text]) -> Refusal? {
+  if named.find_where(id => not job.has(id)) is some(index) { return :not_in_job(index) }
+  for index, id in named {
+    for block in @blocks_of(job) {
+      if block.has(id) and block.any(other => not named.has(other)) { return :shares_wall(index) }
+    }
+  }
+
+  none
 }
 
 fn Run.take_back(edit self, holder: Str, row: (Text, Job)) {

@@ -149,6 +149,13 @@ fn refusal_error(refusal: Refusal) -> error.Error {
     )
     :cannot_keep => not_in_job("keep")
     :not_in_job(index) => not_in_job("buildings[{index}]")
+    :shares_wall(index) => error.with_field(
+      error.conflict(
+        "is joined by shared walls to a building that you'd keep",
+        code: "shares_wall",
+      ),
+      "buildings[{index}]",
+    )
   }
 }
 
