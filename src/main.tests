@@ -1004,7 +1004,8 @@ fn set_up_contractor(name: Str) -> Customer {
   whole = meg.get("/buildings/lot-0-{y}").text_at("job")
   _ = claim_job(contractor, whole)
   _ = finish(contractor, whole, ["lot-10-{y}"])
-  _ = contractor.post("/jobs/{whole}/split", `{}`)
+  _ = hand_back_some(contractor, whole, ["lot-100-{y}", "lot-200-{y}"])
+  _ = contractor.post("/jobs/{whole}/split", json.object().put("keep", "lot-0-{y}").finish())
   _ = hand_back(contractor, claim_next(contractor))
   _ = meg.post("/jobs/{claim_next(contractor)}/take-back", "")
   _ = claim_next(spare)
@@ -1159,9 +1160,9 @@ fn reject(client: TestClient, ids: List<Text>) -> Reply {
   review(client, ids, "reject", "Roof is missing")
 }
 
-fn expect_conflict(reply: Reply, code: Str, index: Int) {
+fn expect_conflict(reply: Reply, code: Str, index: Int, list: Str = "reports") {
   expect reply.status() == 409 and reply.text_at("error") == code
-  expect reply.text_at("field") == "reports[{index}]"
+  expect reply.text_at("field") == "{list}[{index}]"
 }
 
 fn totals(contractor: TestClient) -> List<Int> {
@@ -1484,5 +1485,169 @@ test "a dismissed contractor's 5,000 old reports are rejected, and the city is c
     )
 
     expect open_jobs(log_in("meg")) == offered
+  })
+}
+
+fn hand_back_some(contractor: TestClient, job_id: Str, buildings: List<Text>) -> Reply {
+  contractor.post("/jobs/{job_id}/hand-back", json.object().put("buildings", buildings).finish())
+}
+
+// Ann holds `job`, which has the detached houses a, b, c and d.
+data Houses { meg: TestClient, ann: TestClient, bob: TestClient, job: Text }
+
+fn set_up_houses() -> Houses {
+  meg = log_in("meg")
+  (ann, bob) = (hire(meg, "ann"), hire(meg, "bob"))
+  _ = upload(meg, [
+    house("a", 0, 0, 20),
+    house("b", 20, 0, 30),
+    house("c", 600, 0, 10),
+    house("d", 600, 600, 40),
+  ])
+  Houses { meg, ann, bob, job: claim_next(ann) }
+}
+
+const first_district = Square { x: 0, y: 0, size: 1_024 }
+
+test "a contractor hands back some buildings, and carries on with the rest" with scenarios {
+  with_server(() => {
+    Houses { meg, ann, bob, job } = set_up_houses()
+    retrying = ann.with_header("idempotency-key", "scaffolding")
+    reply = hand_back_some(retrying, job, ["b", "b"])
+    expect reply.status() == 200
+    expect reply.text_at("job.id") == job and reply.text_at("job.holder") == id_of(ann)
+    expect reply.json_at("job.square") == `{"x":0,"y":0,"size":1024}`
+    expect reply.int_at("job.credit") == 70 and reply.int_at("job.building_count") == 3
+    expect open_jobs(meg) == [ListedJob { square: first_district, credit: 30, building_count: 1 }]
+    expect job_of(meg, "b") == meg.get("/jobs?only=open").text_at("jobs.0.id")
+    expect meg.get("/coverage").json_at("claimed") == `{"buildings":3,"credit":70}`
+    expect meg.get("/coverage").json_at("open") == `{"buildings":1,"credit":30}`
+    again = hand_back_some(retrying, job, ["b", "b"])
+    expect again.status() == 200 and again.body == reply.body
+
+    expect_conflict(finish(ann, job, ["b"]), "not_in_job", 0, "buildings")
+    expect hand_back_some(ann, job, ["d"]).int_at("job.credit") == 30
+    expect open_jobs(meg) == [ListedJob { square: first_district, credit: 70, building_count: 2 }]
+    expect contents(bob, claim_next(bob)) == "b+d"
+
+    kill()
+    start([])
+    expect listed_jobs(ann, "/jobs?only=mine") == ["a+c"]
+    expect listed_jobs(bob, "/jobs?only=mine") == ["b+d"]
+  })
+}
+
+test "a contractor may claim what they handed back" with scenarios {
+  with_server(() => {
+    Houses { ann, job, .. } = set_up_houses()
+    _ = hand_back_some(ann, job, ["b"])
+    _ = claim_next(ann)
+    expect listed_jobs(ann, "/jobs?only=mine") == ["a+c+d", "b"]
+  })
+}
+
+test "naming every building hands back the whole job, and leaves its reports alone" with scenarios {
+  with_server(() => {
+    Houses { meg, ann, job, .. } = set_up_houses()
+    _ = finish(ann, job, ["a"])
+    reply = hand_back_some(ann, job, ["d", "b", "c"])
+    expect reply.status() == 200 and reply.body == `{"job":null}`
+    expect ann.get("/jobs/{job}").status() == 404 and listed_jobs(meg) == ["b+c+d"]
+    expect open_jobs(meg) == [ListedJob { square: first_district, credit: 80, building_count: 3 }]
+    expect totals(ann) == [20, 0, 1, 0] and reported(ann, "status=pending") == "a"
+  })
+}
+
+test "a building that's handed back rejoins the others once its old job is finished"
+    with scenarios {
+  with_server(() => {
+    Houses { meg, ann, job, .. } = set_up_houses()
+    kept = ann.post("/jobs/{job}/split", `{"keep":"a"}`).text_at("id")
+    expect hand_back_some(ann, kept, ["b"]).json_at("job.square") == `{"x":0,"y":0,"size":512}`
+    expect open_jobs(meg) == [
+      ListedJob { square: Square { x: 0, y: 0, size: 512 }, credit: 30, building_count: 1 },
+      ListedJob { square: Square { x: 512, y: 0, size: 512 }, credit: 10, building_count: 1 },
+      ListedJob { square: Square { x: 512, y: 512, size: 512 }, credit: 40, building_count: 1 },
+    ]
+
+    _ = finish(ann, kept, ["a"])
+    expect open_jobs(meg) == [ListedJob { square: first_district, credit: 80, building_count: 3 }]
+  })
+}
+
+test "a hand-back that's refused changes nothing" with scenarios {
+  bad_bodies: List<Text> = [
+    `{"buildings": []}`,
+    `{"buildings": "b"}`,
+    `{"buildings": ["b"`,
+    `{"buildings": ["b", null]}`,
+    `{"building": ["b"]}`,
+  ]
+  with_server(() => {
+    Houses { meg, ann, bob, job } = set_up_houses()
+    _ = finish(ann, job, ["a"])
+    earlier = jobs_and_credit(meg)
+    expect_conflict(hand_back_some(ann, job, ["b", "a"]), "not_in_job", 1, "buildings")
+    expect_conflict(hand_back_some(ann, job, ["nothing", "b"]), "not_in_job", 0, "buildings")
+    for body in bad_bodies {
+      expect ann.post("/jobs/{job}/hand-back", body).status() == 400
+    }
+
+    expect ann.post("/jobs/{job}/hand-back", "buildings=b", :form).status() == 400
+
+    from_bob = hand_back_some(bob, job, ["b"])
+    expect from_bob.status() == 403 and from_bob.text_at("error") == "not_holder"
+    expect hand_back_some(meg, job, ["b"]).status() == 403
+    expect hand_back_some(ann, "nothing", ["b"]).status() == 404
+    expect jobs_and_credit(meg) == earlier
+    expect listed_jobs(ann, "/jobs?only=mine") == ["b+c+d"] and open_jobs(meg) == []
+  })
+}
+
+test "a hand-back with no list of buildings is of the whole job" with scenarios {
+  with_server(() => {
+    Houses { meg, ann, job, .. } = set_up_houses()
+    (body, body_type) =
+      (each(`{}`, `{"buildings": null}`, ""), each(scenarios.BodyType.json, :form))
+    expect ann.post("/jobs/{job}/hand-back", body, body_type).status() == 204
+    expect open_jobs(meg) == [ListedJob { square: first_district, credit: 100, building_count: 4 }]
+  })
+}
+
+test "part of a terrace can't be handed back, until a finished building parts it from the rest"
+    with scenarios {
+  with_server(() => {
+    Terrace { meg, ann, job, .. } = set_up_terrace([])
+    earlier = jobs_and_credit(meg)
+    expect_conflict(hand_back_some(ann, job, ["c"]), "shares_wall", 0, "buildings")
+    expect_conflict(hand_back_some(ann, job, ["a", "b", "b"]), "shares_wall", 0, "buildings")
+    expect_conflict(hand_back_some(ann, job, ["c", "d"]), "not_in_job", 1, "buildings")
+    expect jobs_and_credit(meg) == earlier
+
+    _ = finish(ann, job, ["b"])
+    expect hand_back_some(ann, job, ["c"]).status() == 200
+    expect contents(meg, job) == "a" and listed_jobs(meg, "/jobs?only=open") == ["c", "d"]
+
+    // A rejection joins them again.
+    expect reject(meg, [report_of(meg, "b")]).status() == 200
+    expect contents(meg, job) == "a+b+c"
+    expect hand_back_some(ann, job, ["c", "a", "b"]).body == `{"job":null}`
+  })
+}
+
+test "a building that's handed back goes to the district that it's centered in" with scenarios {
+  with_server(() => {
+    meg = log_in("meg")
+    ann = hire(meg, "ann")
+    _ = upload(meg, [
+      house("a", 1_000, 0, 1),
+      house("b", 1_010, 0, 1),
+      house("c", 1_020, 0, 1),
+      house("d", 2_000, 0, 1),
+    ])
+    job = claim_next(ann)
+    _ = finish(ann, job, ["b"])
+    expect hand_back_some(ann, job, ["c"]).status() == 200
+    expect contents(meg, job) == "a" and listed_jobs(meg, "/jobs?only=open") == ["c+d"]
   })
 }

@@ -122,10 +122,31 @@ fn split(contractor: AsContractor, request: Request, id: Str, choice: SplitChoic
   })
 }
 
-fn hand_back(contractor: AsContractor, request: Request, id: Str) -> Response {
+data HandBack is Json { buildings: BuildingIds? }
+
+// `job` is what's left of it, if anything is.
+data Remainder { job: JobSummary? }
+Remainder is Json { writes_null = true }
+
+fn hand_back(
+  contractor: AsContractor,
+  request: Request,
+  id: Str,
+  body: http.Body,
+  choice: http.Later<HandBack>,
+) -> Response {
+  named = if body.bytes.is_empty() { none } else { choice.read().buildings }
   database.write(request, contractor.caller, (state, tx) => {
-    state.board.hand_back(edit tx, id) catch refusal { fail refusal_error(refusal) }
-    http.empty(204)
+    buildings = named else {
+      state.board.hand_back(edit tx, id) catch refusal { fail refusal_error(refusal) }
+      return http.empty(204)
+    }
+
+    state.board.hand_back_buildings(edit tx, id, buildings) catch refusal {
+      fail refusal_error(refusal)
+    }
+
+    http.json_of(200, Remainder { job: state.board.jobs.get(id).map(job => summary(id, job)) })
   })
 }
 
