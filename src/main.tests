@@ -1651,3 +1651,52 @@ test "a building that's handed back goes to the district that it's centered in" 
     expect contents(meg, job) == "a" and listed_jobs(meg, "/jobs?only=open") == ["c+d"]
   })
 }
+
+test "when a hand-back races a report and a claim, the building goes to just one contractor"
+    with scenarios {
+  with_server(() => {
+    Houses { meg, ann, bob, job } = set_up_houses()
+    replies = simulate(only: [], () => tasks.map_index(3, i => match i {
+      0 => hand_back_some(ann, job, ["b"])
+      1 => finish(ann, job, ["b"])
+      else => bob.post("/claims", `{}`)
+    }))
+
+    expect replies[..2].map(reply => reply.status()).sorted() == [200, 409]
+    is_paid = replies[1].status() == 200
+    expect ann.get("/me").int_at("credit_earned") == if is_paid { 30 } else { 0 }
+    expect listed_jobs(meg).join(" ") == if is_paid { "a+c+d" } else { "a+c+d b" }
+    expect listed_jobs(bob, "/jobs?only=mine").has("b") == (replies[2].status() == 200)
+  })
+}
+
+test "when a hand-back races a rejection that joins it to the rest, the terrace stays whole"
+    with scenarios {
+  with_server(() => {
+    Terrace { meg, ann, job, .. } = set_up_terrace(["b"])
+    b = report_of(meg, "b")
+    replies = simulate(only: [], () => tasks.map_index(2, i => {
+      if i == 0 { reject(meg, [b]) } else { hand_back_some(ann, job, ["c"]) }
+    }))
+
+    expect replies[0].status() == 200 and contents(meg, job) == "a+b+c"
+    if replies[1].status() != 200 { expect_conflict(replies[1], "shares_wall", 0, "buildings") }
+  })
+}
+
+test "whatever fails, some buildings are handed back together or not at all, and a retry works"
+    with scenarios {
+  set_time_limit(120s)
+  with_server(() => {
+    Houses { meg, ann, job, .. } = set_up_houses()
+    retrying = ann.with_header("idempotency-key", "scaffolding")
+
+    reply = simulate(() => hand_back_some(retrying, job, ["b", "d"]))
+    is_saved = job_of(meg, "b") != job
+    if reply.end is :status(200) { expect is_saved }
+    expect listed_jobs(meg).join(" ") == if is_saved { "a+c b+d" } else { "a+b+c+d" }
+
+    expect hand_back_some(retrying, job, ["b", "d"]).int_at("job.credit") == 30
+    expect listed_jobs(meg, "/jobs?only=open") == ["b+d"]
+  })
+}
