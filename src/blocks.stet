@@ -42,6 +42,14 @@ spec fn Block.is_divided_by(self, part: SpecSet<Text>) -> Bool {
   (any site in @sites { part.has(site.id) }) and (any site in @sites { not part.has(site.id) })
 }
 
+pub spec fn Block.is_wholly_in(self, ids: [Text]) -> Bool {
+  every site in @sites { ids.has(site.id) }
+}
+
+pub spec fn Block.is_partly_in(self, ids: [Text]) -> Bool {
+  not @is_wholly_in(ids) and any site in @sites { ids.has(site.id) }
+}
+
 // However the block is divided, that cuts a saved wall between two of its buildings.
 pub spec fn Block.is_indivisible(self, survey: Survey) -> Bool {
   opaque
@@ -76,6 +84,16 @@ pub fn pick_out(sites: [Site], ids: [Text]) -> (List<Site>, List<Site>) {
 
 // Returns the blocks whose buildings are all among these ids, and the rest.
 pub fn pick_out_whole(blocks: [Block], ids: [Text]) -> (List<Block>, List<Block>) {
+  claim every what: Tally {
+    result.0.sum(it => it.tally(what)) + result.1.sum(it => it.tally(what))
+      == blocks.sum(it => it.tally(what))
+  }
+
+  claim every block: Block {
+    result.0.has(block) == (blocks.has(block) and block.is_wholly_in(ids))
+      and result.1.has(block) == (blocks.has(block) and not block.is_wholly_in(ids))
+  }
+
   wanted = Set.of(ids)
   (
     blocks.filter(block => block.sites.all(site => wanted.has(site.id))),

@@ -321,6 +321,7 @@ pub fn Board.hand_back(edit self, edit tx: Tx, id: Str) {
   claim @is_changed_only_for(old tx.user_id, old self)
   claim @draws_on(old self, [])
   claim succeeds == (old self).is_held_by(id, old tx.user_id)
+  claim if fails { identical(self, old self) }
   claim if succeeds { @keeps_claims_of(old self, [id]) }
   claim every what: Tally { @tally(what) == (old self).tally(what) }
 
@@ -344,6 +345,34 @@ pub fn Board.take_back(edit self, edit tx: Tx, id: Str) {
 // Puts these buildings of the caller's job back on offer, and leaves them the rest. They have to be
 // whole blocks, or the two sides of a wall could go to different contractors.
 pub fn Board.hand_back_buildings(edit self, edit tx: Tx, id: Str, buildings: [Text]) {
+  claim @keeps_layout_of(old self, [])
+  claim @is_changed_only_for(old tx.user_id, old self)
+  claim @draws_on(old self, [])
+  claim succeeds
+    == ((old self).is_held_by(id, old tx.user_id)
+      and (old self).jobs.row(id) is some(was)
+      and (every building in buildings { was.area.lists(building) })
+      and every block in was.area.blocks { not block.is_partly_in(buildings) })
+  claim if fails { identical(self, old self) }
+  claim every what: Tally { @tally(what) == (old self).tally(what) }
+
+  // They're left with just what they didn't name, under the same id and square.
+  claim if succeeds {
+    every building: Text {
+      (@is_held_by(id, old tx.user_id) and @lists(id, building))
+        == ((old self).lists(id, building) and not buildings.has(building))
+    }
+  }
+
+  claim @has_same_holder(old self, id) or @jobs.row(id)?.holder is none
+
+  // No other claimed job changes, and nobody gains one.
+  claim every other: Text {
+    other == id
+      or identical(@jobs.row(other), (old self).jobs.row(other))
+      or (@jobs.row(other)?.holder is none and (old self).jobs.row(other)?.holder is none)
+  }
+
   Job { area, holder } = @held_job(id, tx.user_id)
   check_in_job(buildings, area.sites())
 
@@ -352,6 +381,7 @@ pub fn Board.hand_back_buildings(edit self, edit tx: Tx, id: Str, buildings: [Te
   if kept.is_empty() { return @reopen(edit tx, id) }
 
   @jobs.put(id, Job { area: Area { square: area.square, blocks: kept }, holder })
+  proof edit_spares_other_districts(old self, self, id, area.square)
   @offer(edit tx, released, [area.square])
 }
 
@@ -590,6 +620,11 @@ fn Board.jobs_adjoining(self, sites: [Site], survey: Survey) -> List<Text> {
 
 // The position of the first of these buildings that's in one of the blocks.
 fn find_first_in(work: [Block], buildings: [Text]) -> Size? {
+  claim if result is some(position) { position < buildings.size }
+  claim (result is none) == every block in work {
+    every site in block.sites { not buildings.has(site.id) }
+  }
+
   inside = Set.of(work.flat_map(block => block.sites.map(site => site.id)))
   buildings.find_where(building => inside.has(building))
 }

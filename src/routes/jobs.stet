@@ -137,6 +137,10 @@ fn hand_back(
 ) -> Response {
   named = if body.bytes.is_empty() { none } else { choice.read().buildings }
   database.write(request, contractor.caller, (state, tx) => {
+    claim identical(state.reports, (old state).reports)
+    claim identical(state.contractors, (old state).contractors)
+    claim state.board.tally(:credit) == (old state).board.tally(:credit)
+
     buildings = named else {
       state.board.hand_back(edit tx, id) catch refusal { fail refusal_error(refusal) }
       return http.empty(204)
