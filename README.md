@@ -61,6 +61,16 @@ cut into quarters, and each block goes to the quarter that its center is in. Whe
 uploaded, split off or handed back, or a job is completed, the district's open work is cut again, so
 squares that now fit in one day come out as one job. Claimed jobs are left as they are.
 
+## Handing back
+
+A hand-back with no body, with `{}` or with `buildings` null gives up the whole job, and gets 204. With
+`{"buildings": ["church"]}`, just those go on offer, and the job keeps its id and square. The reply is
+then 200 with `{"job": …}`, which shows what's left, or is null if everything was named.
+
+An empty list or any other body gets 400. The first id that isn't an unfinished building of the job gets
+409 `not_in_job`. Naming just part of a block gets 409 `shares_wall`, since a wall could then end up between
+two contractors. Name the whole block, or finish the neighbors first.
+
 ## Reports and reviews
 
 Each building that's reported finished gets a *report*, and earns its credit at once. The report is
@@ -107,8 +117,8 @@ too large to keep, the retry gets 409 `already_done`.
 | `POST /claims` | contractor | `job`, optional | Claims that job, or else the nearest to their earlier work |
 | `POST /jobs/:id/finish` | its holder | `buildings` | Reports these ids as finished, and earns their credit |
 | `POST /jobs/:id/split` | its holder | `keep`, optional | Returns the part with that building, or else the nearest part. The rest goes on offer |
-| `POST /jobs/:id/hand-back` | its holder | | Puts what's left back on offer |
-| `POST /jobs/:id/take-back` | manager | | The same, for anyone's job |
+| `POST /jobs/:id/hand-back` | its holder | `buildings`, optional | Puts these ids back on offer, or else all that's left |
+| `POST /jobs/:id/take-back` | manager | | Puts all that's left of anyone's job back on offer |
 | `GET /reports` | both | | Lists reports from the oldest, by any of `?status=`, `contractor` and `building`. A contractor sees only their own |
 | `POST /reviews` | manager | `reports`, `verdict`, `reason` | Accepts or rejects all of these reports, or none |
 | `GET /healthz` | anyone | | Says that the server is up |
@@ -116,7 +126,7 @@ too large to keep, the retry gets 409 `already_done`.
 An outline is a list of `[x, y]` corners, **in meters** on a flat map such as UTM, and not in degrees.
 It may have 1,000 corners and be 2 km wide. A complexity is a whole number from 1 to 1,000,000. One
 upload may have 5,000 buildings and 8 MiB, so send a city in several. Walls are found across uploads.
-Any other body may have 64 KiB, so report thousands of buildings in several calls.
+Any other body may have 64 KiB, so report or hand back thousands of buildings in several calls.
 
 An outline gets 400 `no_area` if, once it's rounded to the millimeter, it spans under 10 cm both from
 west to east and from south to north, or covers no ground because it goes back over every stretch as
@@ -168,8 +178,13 @@ again is only tested.
 
 **Proved of single steps:**
 
-- A claim of a chosen job is accepted just when the job is open, a hand-back just when it's from the
-  holder, and a take-back just when the job is claimed. None of them changes who holds any other job.
+- A claim of a chosen job is accepted just when the job is open, a whole hand-back just when it's from
+  the holder, and a take-back just when the job is claimed. None of them changes who holds any other job.
+- A hand-back of some buildings is accepted just when it's from the holder, and names only whole blocks
+  of that job. They're left with just the rest, under the same id and square. No other claimed job
+  changes, and nobody gains one.
+- No hand-back changes a report, a contractor's credit or place of earlier work, or the total credit
+  available. One that's refused changes no job either.
 - Each step of a dismissal takes back the next of the contractor's jobs, and nobody else's: one job, or
   up to 1,000 buildings. The list that it works from has them all. That the route goes on to the end of
   the list is only tested.
@@ -204,11 +219,11 @@ holder or a manager changes a claimed job. So is the rule that no contractor's r
 ground, against plain models on random shapes; that more corners on an edge change neither, before or
 after rounding; which other uploads are accepted; working out a block's center; that an open job's
 square has no smaller open one inside it; choosing the nearest job; giving reports to an earlier build's
-data; the order and the other filters of reports; which id a refused review names; that routes pass on
-what was asked, and the figures in their replies; which role may call each route; that every route
-refuses someone who's shut out (package.stet also forbids the library's call that lets them back in);
-that no other reply tells a contractor another's name or credit; and what survives races, crashes and
-disk faults.
+data; the order and the other filters of reports; which id a refused review or hand-back names; that
+naming every building offers the same jobs as a whole hand-back; that routes pass on what was asked, and
+the figures in their replies; which role may call each route; that every route refuses someone who's shut
+out (package.stet also forbids the library's call that lets them back in); that no other reply tells a
+contractor another's name or credit; and what survives races, crashes and disk faults.
 
 The gate doesn't run slow/crowded.stet, which compares timings in crowded districts. On a quiet machine:
 
