@@ -149,7 +149,8 @@ jobs, which takes hundreds of thousands of unfinished buildings with long ids. S
 
 ## How sure it is
 
-The proofs cover the calls that return, and take the store's tables and sign-in on trust.
+The proofs take the store and signing in on trust. Where they say that a call is accepted, it can still be
+refused for its caller's role or a bad body, or for passing a limit on size, time or memory.
 
 **Proved of every change,** by any route, including one that's added later. `State.rules` asks for the
 proofs, and src/validity.stet and src/layout.stet state them. They start from an empty store, so they
@@ -157,14 +158,15 @@ don't vouch for data that an earlier build saved.
 
 - Every unfinished building is in exactly one job, and no finished one is in any.
 - A finished building has exactly one report that isn't rejected, and an unfinished one has none.
-- Unfinished buildings with a saved wall between them are in the same job.
+- Unfinished buildings that were found to share a wall are in the same job. Telling whether two outlines
+  share one is only tested.
 - A job counts each building at its uploaded score, and available and earned credit add up to what
   was uploaded.
 - A new report is pending, and is for the building's whole score, to the contractor who held it and
   reported it.
 - All that can happen to a report is that a manager decides it, once. None is removed, and nobody's
   accepted credit falls.
-- An uploaded building or a saved wall never changes.
+- An uploaded building never changes, nor does a shared wall once it's found.
 - Only its holder or a manager changes a claimed job, and no contractor can give another a job.
 - No contractor's record is removed.
 - An open job is at most a day's work, or else it can't be divided without cutting a shared wall.
@@ -172,9 +174,8 @@ don't vouch for data that an earlier build saved.
   them is claimed.
 - Each block of an open job is centered in the job's square. What's left of a claimed one may not be.
 
-A new `DAY_EFFORT` interrupts the two rules about a day, and no change that's made for a signed-in user
-can set one. Cutting a district again is proved to restore them there. That a start cuts every district
-again is only tested.
+No signed-in user can change the length of a day. After a start with a new `DAY_EFFORT`, the two rules about
+a day hold in each district once it's cut again. That a start cuts every district again is only tested.
 
 **Proved of single steps:**
 
@@ -185,29 +186,26 @@ again is only tested.
   changes, and nobody gains one.
 - No hand-back changes a report, a contractor's credit or place of earlier work, or the total credit
   available. One that's refused changes no job either.
-- Each step of a dismissal takes back the next of the contractor's jobs, and nobody else's: one job, or
-  up to 1,000 buildings. The list that it works from has them all. That the route goes on to the end of
-  the list is only tested.
+- A dismissal finds all of the contractor's jobs, and each batch takes back some of those and nobody
+  else's. That it goes on until none is left is only tested.
 - Reporting succeeds just when it's from the holder and names only that job's buildings. It finishes
   those buildings and no others.
 - A review gives its verdict, time and reason to just the reports that it names, which were all pending.
   It moves nobody's place of earlier work. Accepting pending reports always succeeds, and changes no job.
-- After a rejection the same jobs are claimed, and each keeps its id, square, holder and buildings. That
-  it gains only the blocks that it should, and when a rejection is refused for joining two, are only tested.
+- After a rejection the same jobs are claimed, and each keeps its id, square, holder and buildings. It's
+  only tested that a job gains just the blocks that it should, and that rejecting pending reports succeeds
+  unless it would join two claimed jobs.
 - A page of reports that's filtered by contractor has only their reports. That the route always applies
   that filter for a contractor is only tested.
 - A split is accepted just when it's from the holder, and the job has several blocks and the building
   to keep, if one is named. They then hold a smaller part, with that building, in its place.
 - An upload adds just its own buildings and credit, and leaves every claimed job as it was.
 - A new outline spans at least 10 cm, from west to east or from south to north.
-- A new building gets a wall, saved from both sides, with just those buildings whose outlines
-  `shares_wall` accepts. The grid misses none of them, and the shortcuts by bounding box never skip
-  two walls that the test for crossing or coinciding would accept. Whether those two tests are right
-  about a pair of shapes is only tested.
-- The change that resets a password, or shuts out a manager, leaves every building, job and record of
-  pay as it was.
-- What `GET /jobs` and `GET /jobs/:id` read from the store doesn't depend on any contractor's name or
-  record of pay.
+- The search for a new building's neighbors finds the same shared walls as comparing it with every other
+  building would. It compares outlines as they're saved, after rounding, and not as they were drawn.
+- Resetting a password, or shutting out a manager, changes no building, job or report.
+- The replies to `GET /jobs` and `GET /jobs/:id` use no contractor's name or reports. Someone who keeps
+  watching them can still work out what an id earns.
 
 **Also checked before every change is saved** (src/invariants.stet), on the rows that it edits: each
 building has exactly one job, or else one report that isn't rejected; the unfinished sides of each known
@@ -215,15 +213,19 @@ wall are in the same job; available and earned credit add up to what was uploade
 holder in full, or matches an earlier build's record; only a manager decides a report, once; and only its
 holder or a manager changes a claimed job. So is the rule that no contractor's record is removed.
 
-**Only tested:** telling from two outlines whether they share a wall, and from one whether it covers any
-ground, against plain models on random shapes; that more corners on an edge change neither, before or
-after rounding; which other uploads are accepted; working out a block's center; that an open job's
-square has no smaller open one inside it; choosing the nearest job; giving reports to an earlier build's
-data; the order and the other filters of reports; which id a refused review or hand-back names; that
-naming every building offers the same jobs as a whole hand-back; that routes pass on what was asked, and
-the figures in their replies; which role may call each route; that every route refuses someone who's shut
-out (package.stet also forbids the library's call that lets them back in); that no other reply tells a
-contractor another's name or credit; and what survives races, crashes and disk faults.
+**Only tested,** besides what's named above:
+
+- Outlines: rounding them, whether two share a wall, whether one covers any ground, and which other
+  uploads are accepted. More corners on an edge should change none of that, but near a very slight bend
+  they can lose a shared wall, or get a line accepted. REVIEWS.md has both bugs.
+- Jobs: working out a block's center, choosing the nearest job, that an open job's square has no smaller
+  open one inside it, and that handing back every building by name is the same as a whole hand-back.
+- Reports: their order, their other filters, and making them for an earlier build's data.
+- Routes: that they pass on what was asked, the figures in their replies, and which id a refusal names.
+- Access: which role may call each route, that every route refuses someone who's shut out, and that no
+  other reply tells a contractor another's name or credit. package.stet also forbids the library's call
+  that lets someone back in.
+- What survives races, crashes and disk faults.
 
 The gate doesn't run slow/crowded.stet, which compares timings in crowded districts. On a quiet machine:
 
