@@ -83,3 +83,86 @@ Neither file mentions these:
   body, or a take-back with `{"buildings": ["b"]}`.
 - **A huge job can be claimed, but not read again.** For one block of 3,000 outlines of 1,000 corners,
   `GET /jobs/:id` gets 500 `over_cpu`.
+
+## 2027-01-08, of commit a0bbaa8
+
+A second look at the same code, where the first review didn't look. Two more bugs, both in uploads, and
+neither loses data or credit. The numbers go on from above, since bugs 1 and 2 are still open.
+
+### What I tried, on the built server
+
+- Cities of 500,000 to 1,000,000 buildings uploaded in random order, and the corners of the map.
+- About 110,000 pairs of outlines in whole millimeters, against a separate test of overlapping, coinciding
+  and facing. They had spikes, crossings, and corners within 2 cm. No shared wall was missed.
+- Each data file removed, emptied or with a bit flipped; the folder linked, or replaced while in use; and
+  writes that fail for want of room. Each time it kept the data, or refused to start or to write.
+- One `Idempotency-Key` across callers, routes and bodies, and 100,000 keyed claims with 500 MB of memory.
+- Hand-back bodies that are chunked, cut off, compressed, or have `buildings` twice.
+- Paging with another caller's or another list's `next`, and across a kill. Nobody saw another's reports.
+- Several sessions through a logout and a new password, guessed passwords, and odd settings.
+
+### Bug 3: a large city in random order takes ten times as long to upload, and can be refused
+
+With a day of 100, upload these 500,000 terraced houses in 100 calls of 5,000:
+
+```python
+import random
+
+def house(i):
+    x, y = i % 1000 * 10 + i % 1000 // 100 * 20, i // 1000 * 20
+    return {"id": f"{i:036}", "complexity": 1 + i % 20,
+            "outline": [[x, y], [x + 10, y], [x + 10, y + 10], [x, y + 10]]}
+
+order = list(range(500_000))
+random.Random(1).shuffle(order)
+bodies = [{"buildings": [house(i) for i in order[k:k + 5000]]} for k in range(0, 500_000, 5000)]
+```
+
+**Right:** 201 for each, since each is within README.md's limits, and no outline is stacked or large. For a
+city of this size it gives about 0.2 s an upload, and it asks for no order. An export that's sorted by
+UUID is in random order on the map. Without the shuffle, all get 201, in 15 s in all.
+
+**The program:** 150 s in all, and the last call got 413 `over_memory`. Its buildings were accepted in five
+calls of 1,000. Other shuffled cities of 500,000:
+
+- Terraces of 50 were all accepted, in 153 s, against 15 s in order. The last call took 5 s.
+- Detached houses were all accepted, in 85 s.
+- With detached houses, scores of 1 to 3 and a day of 500, the 413s began after 450,000.
+
+### Bug 4: one extra corner on the far side of a house loses a shared wall
+
+It's rare, and like bug 1 it needs a wall that's all but straight. But here the extra corner is on another
+edge, 10 m away. With a day of 100, upload this, and have ann and then bob claim with `{}`:
+
+```json
+{"buildings": [
+  {"id": "house", "complexity": 60,
+    "outline": [[0, 0], [0.05, 0.001], [19.999, 0.4], [19.999, 10], [9.9995, 10], [0, 10]]},
+  {"id": "next", "complexity": 60, "outline": [[0, 0], [-5, -5], [5, -5], [0.05, 0.001]]}]}
+```
+
+**Right:** both outlines have the edge from `[0, 0]` to `[0.05, 0.001]`, so ann gets both and bob gets 409.
+See rules 2 and 7 in NOTES.md. The program gives that answer without `[9.9995, 10]`, which is the middle of
+the north wall, and also with `[10, 10]` in its place.
+
+**The program:** `shares_wall_with` is empty, ann gets `next`, and bob gets `house`, whichever is listed
+first. The saved house has lost `[0.05, 0.001]`, though that needed no rounding.
+
+It can make a wall too. `[[0, 0], [10.001, 10], [20.001, 19.999], [0, 19.999]]` and
+`[[10.001, 10], [10.001, 0], [20, 0], [20, 10]]` only meet at a corner, and are two jobs. With
+`[5.0005, 19.999]` added to the first one's north wall, they share a wall and are one job.
+
+### For the owner to decide
+
+I saw each of these, and count none as a bug.
+
+- **A wrong `from` silently starts the list again.** With `next` cut short by a character, or a report's id
+  in its place, `GET /reports` gave 200 and the first page. A script that adds up pay could count those twice.
+- **A new `MANAGER_PASSWORD` is silently ignored** for a manager who exists, and the old one still works.
+  README.md says that it's only used the first time, but someone replacing a leaked password gets no warning.
+- **Promoting a contractor can leave no manager.** With `FORMER_MANAGER=meg` and a contractor's name in
+  `MANAGER_NAME`, it shut meg out, logged a warning and served. The contractor stayed a contractor.
+- **A job can be too large to claim.** One block of 9,000 outlines of 1,000 corners was accepted, and claiming
+  it got 413 `over_memory`. So did a newcomer's claims with `{}`, though another job was open. 8,500 worked.
+- **A line of no width can join buildings.** Two wings that were drawn as one outline, with a line between
+  them, shared a wall with a house that the line crossed, 10 m from each.
