@@ -1700,3 +1700,37 @@ test "whatever fails, some buildings are handed back together or not at all, and
     expect listed_jobs(meg, "/jobs?only=open") == ["b+d"]
   })
 }
+
+test "a take-back that names buildings is refused, after the role and before the job is looked up"
+    with scenarios {
+  with_server(() => {
+    Houses { meg, ann, job, .. } = set_up_houses()
+    naming_b = `{"buildings": ["b"]}`
+    for body in [naming_b, `{"buildings": null}`, `{"buil`] {
+      expect meg.post("/jobs/{job}/take-back", body).status() == 400
+    }
+
+    expect meg.post("/jobs/{job}/take-back?buildings=b", "").status() == 400
+    expect meg.post("/jobs/nothing/take-back", naming_b).status() == 400
+    expect ann.post("/jobs/{job}/take-back", naming_b).status() == 403
+    expect contents(meg, job) == "a+b+c+d" and open_jobs(meg) == []
+
+    expect meg.post("/jobs/{job}/take-back", `{}`).status() == 204
+    expect listed_jobs(meg, "/jobs?only=open") == ["a+b+c+d"]
+    expect meg.call_with_bytes("POST", "/jobs/{claim_next(ann)}/take-back", []).status() == 204
+    expect listed_jobs(meg, "/jobs?only=open") == ["a+b+c+d"]
+  })
+}
+
+test "a hand-back with a query is refused" with scenarios {
+  with_server(() => {
+    Houses { meg, ann, job, .. } = set_up_houses()
+    for body in ["", `{}`, `{"buildings": ["b"]}`] {
+      expect ann.post("/jobs/{job}/hand-back?buildings=b", body).status() == 400
+    }
+
+    expect ann.post("/jobs/{job}/hand-back?building=b", "").status() == 400
+    expect contents(meg, job) == "a+b+c+d" and open_jobs(meg) == []
+    expect hand_back_some(ann, job, ["b"]).int_at("job.credit") == 70
+  })
+}
