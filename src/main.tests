@@ -1734,3 +1734,57 @@ test "a hand-back with a query is refused" with scenarios {
     expect hand_back_some(ann, job, ["b"]).int_at("job.credit") == 70
   })
 }
+
+// Bodies and queries that name the house b, and no other.
+const bodies_naming_b: List<Text> = [
+  `{"buildings": ["b"]}`,
+  `{"buildings": "b"}`,
+  `{"building": "b"}`,
+  `{"Buildings": ["b"]}`,
+  `{"job": {"buildings": ["b"]}}`,
+  `{"buildings": ["b"], "buildings": null}`,
+  `{} {"buildings": ["b"]}`,
+  `["b"]`,
+  `"b"`,
+  "buildings=b",
+]
+
+const queries_naming_b: List<Text> = [
+  "?buildings=b", "?buildings%5B%5D=b", "?id=b", "?b", "?=b", "?&buildings=b", "??b",
+]
+
+test "wherever a hand-back or take-back names a building, it gives up no other" with scenarios {
+  with_server(() => {
+    Houses { meg, ann, job, .. } = set_up_houses()
+    (caller, action) = each((ann, "hand-back"), (meg, "take-back"))
+    body_type = each(scenarios.BodyType.json, :form, :text)
+    for query in queries_naming_b + [""] {
+      others: List<Text> = if query.is_empty() { [] } else { ["", `{}`, `{"buildings": null}`] }
+      for body in others + bodies_naming_b.reversed() {
+        earlier = meg.get("/jobs").body
+        status = caller.post("/jobs/{job}/{action}" + query, body, body_type).status()
+        if status == 200 {
+          expect contents(meg, job) == "a+c+d"
+        } else {
+          expect status == 400 and meg.get("/jobs").body == earlier
+        }
+      }
+    }
+  })
+}
+
+test "a stray query is refused after the caller's role is checked, and before the job is looked up"
+    with scenarios {
+  with_server(() => {
+    Houses { meg, ann, job, .. } = set_up_houses()
+    (caller, other, action) = each((ann, meg, "hand-back"), (meg, ann, "take-back"))
+    expect other.post("/jobs/{job}/{action}?buildings=", "").status() == 403
+    expect caller.post("/jobs/nothing/{action}?buildings=", "").status() == 400
+    for body in ["null", "[]", " "] {
+      expect caller.post("/jobs/{job}/{action}", body).status() == 400
+    }
+
+    // This has no parameter.
+    expect caller.post("/jobs/{job}/{action}?", `{ }`).status() == 204
+  })
+}
