@@ -2,10 +2,7 @@
 
 ## Open questions
 
-- What should handing back just part of a terrace do? The ticket puts the named buildings on offer and
-  leaves me the rest, but rules 1 and 2 forbid that when a shared wall joins the two. For now the call
-  gets 409 `shares_wall` and changes nothing, so I name the whole block, or finish the neighbors first.
-  The other choice is to hand back the whole block, which would take buildings that I didn't name.
+None.
 
 ## Rules that must always hold
 
@@ -28,7 +25,9 @@
     credit ever falls.
 12. Handing back changes no report, nobody's credit and nobody's place of earlier work. The total credit
     available stays the same.
-13. A hand-back that's refused changes nothing.
+13. A hand-back or take-back that's refused changes nothing.
+14. A hand-back or take-back that names buildings never gives up one that it didn't name. So handing back
+    part of a terrace gets 409 `shares_wall`.
 
 ## Other rules
 
@@ -69,8 +68,9 @@
 - Blocks that are centered in the same square meter can be separate jobs with the same square.
 - A job keeps its id while it's claimed and worked on, even if some of it is handed back. Splitting,
   merging or handing back all of it makes new ids, and the old one gets 404.
-- A hand-back's body is checked first, then the job and its holder, then every id, and walls last.
-  `shares_wall` names the first id whose block is only partly named.
+- A hand-back or take-back checks the caller's role first, then the query and the body, then the job and
+  its holder, then every id, and walls last. `shares_wall` names the first id whose block is only partly
+  named. A `?` with nothing after it isn't a query.
 - A hand-back with an unknown field gets 400, so a misspelled `buildings` can't give up the whole job.
 - A building that I handed back returns to my job if it's still open when a rejection joins the two.
 - Any job of two or more blocks can be split, whatever its size.

@@ -71,6 +71,9 @@ An empty list or any other body gets 400. The first id that isn't an unfinished 
 409 `not_in_job`. Naming just part of a block gets 409 `shares_wall`, since a wall could then end up between
 two contractors. Name the whole block, or finish the neighbors first.
 
+A manager's take-back is always of the whole job, so any body but none or `{}` gets 400. So does a
+hand-back or take-back with any query parameter.
+
 ## Reports and reviews
 
 Each building that's reported finished gets a *report*, and earns its credit at once. The report is

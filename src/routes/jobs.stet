@@ -135,6 +135,7 @@ fn hand_back(
   body: http.Body,
   choice: http.Later<HandBack>,
 ) -> Response {
+  refuse_query(request)
   named = if body.bytes.is_empty() { none } else { choice.read().buildings }
   database.write(request, contractor.caller, (state, tx) => {
     claim identical(state.reports, (old state).reports)
@@ -154,11 +155,29 @@ fn hand_back(
   })
 }
 
-fn take_back(manager: Staff<Text>, request: Request, id: Str) -> Response {
+// It has no fields, so a body that names buildings is refused.
+data TakeBack is Json {}
+
+fn take_back(
+  manager: Staff<Text>,
+  request: Request,
+  id: Str,
+  body: http.Body,
+  choice: http.Later<TakeBack>,
+) -> Response {
+  refuse_query(request)
+  if not body.bytes.is_empty() { _ = choice.read() }
   database.write(request, manager, (state, tx) => {
     state.board.take_back(edit tx, id) catch refusal { fail refusal_error(refusal) }
     http.empty(204)
   })
+}
+
+// If buildings that were named there were ignored, the whole job would be given up.
+fn refuse_query(request: Request) {
+  if request.target().cut('?') is (_, some(query)) and not query.is_empty() {
+    fail error.bad_request("This route takes no query parameters.")
+  }
 }
 
 fn refusal_error(refusal: Refusal) -> error.Error {
