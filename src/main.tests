@@ -425,6 +425,33 @@ test "a corner that touches a slanted wall shares nothing, even with a corner dr
   })
 }
 
+test "houses that are 2 cm apart go together, even with corners beside a slight bend in the wall"
+    with scenarios {
+  (before, after) =
+    each(("", ""), ("[515012.274713,5819705.202792],", "[515012.298466,5819705.21286],"))
+  outline = "[[515000,5819700],{before}[515012.287,5819705.208],{after}[515023.753,5819710.068],[515000,5819710.068]]"
+  next =
+    "[[515007.393,5819703.112],[515011.701,5819704.938],[515011.701,5819695],[515007.393,5819695]]"
+  with_server(() => expect_one_contractor_gets_both(outline, next))
+}
+
+test "a corner on the far side of a house loses no wall" with scenarios {
+  middle = each("", "[9.9995,10],")
+  outline = "[[0,0],[0.05,0.001],[19.999,0.4],[19.999,10],{middle}[0,10]]"
+  with_server(() => expect_one_contractor_gets_both(outline, "[[0,0],[-5,-5],[5,-5],[0.05,0.001]]"))
+}
+
+test "a corner on the far side of a house makes no wall" with scenarios {
+  middle = each("", "[5.0005,19.999],")
+  outline = "[[0,0],[10.001,10],[20.001,19.999],{middle}[0,19.999]]"
+  with_server(() => {
+    meg = log_in("meg")
+    upload_pair(meg, outline, "[[10.001,10],[10.001,0],[20,0],[20,10]]")
+    expect meg.get("/buildings/a").json_at("shares_wall_with") == "[]"
+    expect listed_jobs(meg) == ["a", "b"]
+  })
+}
+
 test "houses are separate jobs if they're 3 cm apart, or come close only at corners"
     with scenarios {
   neighbor =
@@ -484,6 +511,48 @@ test "an outline is refused if it's under 10 cm both ways, or covers no ground" 
       reply = upload(meg, [drawn("a", outline)])
       expect reply.status() == 400 and reply.text_at("error") == "no_area"
     }
+  })
+}
+
+// The same outline, with each edge cut into equal parts of at least 10 cm.
+fn cut_evenly(outline: [(F64, F64)]) -> List<(F64, F64)> {
+  var corners = List<(F64, F64)>()
+  for i, (x, y) in outline {
+    next = outline[(i + 1) % outline.size]
+    (east, north) = (next.0 - x, next.1 - y)
+    count = (east.hypot(north) / 0.1).floor().to_int() else panic("it's finite")
+    for step in 0..count {
+      corners.push((x + east * F64(step) / F64(count), y + north * F64(step) / F64(count)))
+    }
+  }
+
+  corners
+}
+
+test "a bent line is refused, even with more corners on its edges" with scenarios {
+  short: List<(F64, F64)> = [
+    (520_000.0, 5_802_200.0),
+    (520_010.034_64, 5_802_205.165_82),
+    (520_010.136, 5_802_205.218),
+    (520_010.154_716, 5_802_205.227_635),
+    (520_028.852, 5_802_214.853),
+    (520_010.136, 5_802_205.218),
+  ]
+  long: List<(F64, F64)> = [
+    (507_000.0, 5_801_600.0),
+    (507_009.969, 5_801_604.421),
+    (507_037.346, 5_801_616.562),
+    (507_009.969, 5_801_604.421),
+  ]
+  with_server(() => {
+    meg = log_in("meg")
+    for line in [[0, 2, 4, 5].map(i => short[i]), short, long, cut_evenly(long)] {
+      reply = upload(meg, [drawn("a", json.encode(line))])
+      expect reply.status() == 400 and reply.text_at("error") == "no_area"
+      expect reply.text_at("field") == "buildings[0].outline"
+    }
+
+    expect meg.get("/coverage").int_at("total.buildings") == 0
   })
 }
 
