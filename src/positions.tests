@@ -29,12 +29,9 @@ fn with_more_corners(edit rng: Rng, drawn: [Position]) -> List<Position> {
   busy[first..] + busy[..first]
 }
 
-// outlines.tests takes it from here, and shows that such corners change no wall.
-test "more corners on the edges are saved exactly on them, or not at all" (seed: u64) {
-  var rng = random.new(seed)
-  drawn = random_drawing(edit rng)
-  bends = drawn.map(to_point)
-  saved = to_outline(with_more_corners(edit rng, drawn)).corners
+// outlines.tests takes it from here, and shows that corners exactly on an edge change no wall.
+fn expect_same_shape(outline: Outline, bends: [Point]) {
+  saved = outline.corners
   first = saved.find(bends[0]) else panic("a bend was lost")
 
   var reached = 0
@@ -45,6 +42,74 @@ test "more corners on the edges are saved exactly on them, or not at all" (seed:
   }
 
   expect reached == bends.size - 1
+}
+
+test "more corners on the edges are saved exactly on them, or not at all" (seed: u64) {
+  var rng = random.new(seed)
+  drawn = random_drawing(edit rng)
+  expect_same_shape(to_outline(with_more_corners(edit rng, drawn)), drawn.map(to_point))
+}
+
+// A wall that goes north-east, and bends as slightly as whole millimeters allow.
+fn all_but_straight_wall(edit rng: Rng) -> List<Position> {
+  // The parallelogram between these two steps is always one square millimeter.
+  var steps: List<(Int, Int)> = [(1, 0), (0, 1)]
+  length = [200, 2_000, 40_000][rng.below(3)]
+  while steps.all(((x, y)) => x + y < length) {
+    steps[rng.below(2)] = (steps[0].0 + steps[1].0, steps[0].1 + steps[1].1)
+  }
+
+  (x, y) = [(0.0, 0.0), (515_000.0, 5_819_700.0), (-99_999_000.0, 99_998_000.0)][rng.below(3)]
+  var wall: List<Point> = [to_point((x, y))]
+  for i in 0..rng.between(2, 6) {
+    (step, times) = (steps[i % 2], rng.between(1, 3))
+    wall.push(Point { x: wall[i].x + times * step.0, y: wall[i].y + times * step.1 })
+  }
+
+  wall.map(to_position)
+}
+
+// The same drawing from any corner, with more on some edges. Most of them are close to a bend.
+fn with_crowded_bends(edit rng: Rng, drawn: [Position]) -> List<Position> {
+  var busy = List<Position>()
+  for i, (x, y) in drawn {
+    next = drawn[(i + 1) % drawn.size]
+    shares = List.filled_by([0, 1, 20][rng.below(3)], _ => {
+      near = rng.float().powi(8)
+      if rng.chance(0.5) { near } else { 1.0 - near }
+    })
+
+    busy.push((x, y))
+    for share in shares.sorted_by(it => it) {
+      busy.push((x + (next.0 - x) * share, y + (next.1 - y) * share))
+    }
+  }
+
+  first = rng.below(busy.size)
+  busy[first..] + busy[..first]
+}
+
+test "a wall in whole millimeters keeps just its own bends, whatever corners are added" (
+  seed: u64,
+) {
+  var rng = random.new(seed)
+  for _ in 0..10 {
+    var drawn = all_but_straight_wall(edit rng)
+    drawn.push((drawn[0].0 - [10.0, 10.000_3][rng.below(2)], drawn[0].1 + 10.0))
+    expect_same_shape(to_outline(with_crowded_bends(edit rng, drawn)), drawn.map(to_point))
+  }
+}
+
+test "a line is refused, however slightly it bends and whatever corners are added" (seed: u64) {
+  var rng = random.new(seed)
+  for _ in 0..10 {
+    // None, some or all of its bends are between millimeters.
+    (chance, shift) = (F64(rng.below(3)) / 2.0, rng.float().powi(8) / 1_000.0)
+    way_out: List<Position> = all_but_straight_wall(edit rng)
+      .map(((x, y)) => (if rng.chance(chance) { x + shift } else { x }, y))
+    line = way_out + way_out[1..way_out.size - 1].reversed()
+    expect to_outline(with_crowded_bends(edit rng, line)) fails :no_area
+  }
 }
 
 test "every corner of a curve is saved, even if it bends by less than a millimeter at each" {
