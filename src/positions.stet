@@ -17,7 +17,7 @@ const float_error = 1e-7
 // edge, since the new bend could make or break a shared wall.
 pub fn to_outline(drawn: [Position]) -> Outline {
   rounded = drawn.map(to_point)
-  if rounded.map(to_position) == drawn { return Outline(rounded) }
+  if drawn.all(is_whole) { return Outline(rounded) }
 
   var kept = rounded.map(corner => some(corner))
   bends = find_bends(drawn)
@@ -44,32 +44,55 @@ pub fn to_outline(drawn: [Position]) -> Outline {
 }
 
 // The indexes of the corners where the drawing changes direction, in order around it.
+//
+// A slight bend can look straight between two corners that crowd it. So corners are passed over one
+// at a time, from the least likely to be a bend, and each is judged between those that are left.
 fn find_bends(drawn: [Position]) -> List<Size> {
-  // The furthest corner from another can't be in the middle of an edge.
-  first = drawn.find_max_by(it => distance(it, drawn[0])) else return []
-  var bends: List<Size> = [first]
+  var previous = List.filled_by(drawn.size, i => (i - 1).floor_mod(drawn.size))
+  var next = List.filled_by(drawn.size, i => (i + 1) % drawn.size)
+  var is_left = List.filled(drawn.size, true), waiting = Heap<(Straightness, Size)>()
+  for i, corner in drawn {
+    waiting.push(
+      (straightness(corner, drawn[previous[i]], drawn[next[i]]) else continue, i),
+      (a, b) => a < b,
+    )
+  }
 
-  // A slight bend may show only when the drawing is several corners past it. So this remembers the
-  // corner that has stood out most since the last bend.
-  var suspect = first
-  for step in 1..drawn.size {
-    index = (first + step) % drawn.size
-    (from, to) = (drawn[bends[bends.size - 1]], drawn[(index + 1) % drawn.size])
-    offset = distance_to_edge(drawn[suspect], from, to)
-    if offset <= distance_to_edge(drawn[index], from, to) {
-      suspect = index
-    } else if offset > float_error {
-      bends.push(suspect)
-      suspect = index
-    }
+  while waiting.pop((a, b) => a < b) is some((judged, index)) {
+    (from, to) = (previous[index], next[index])
+    is_current =
+      is_left[index] and straightness(drawn[index], drawn[from], drawn[to]) == some(judged)
+    if not is_current { continue }
 
-    if distance_to_edge(drawn[index], drawn[bends[bends.size - 1]], to) > float_error {
-      bends.push(index)
+    is_left[index] = false
+    next[from] = to
+    previous[to] = from
+    for i in [from, to] {
+      waiting.push(
+        (straightness(drawn[i], drawn[previous[i]], drawn[next[i]]) else continue, i),
+        (a, b) => a < b,
+      )
     }
   }
 
-  bends
+  List.filled_by(drawn.size, i => Size(i)).filter(i => is_left[i])
 }
+
+// Whether a corner is in whole millimeters, and how far it is off its edge. The lesser of two is
+// the less likely to be a bend.
+type Straightness = (Bool, F64)
+
+// This is none if the corner is a bend between these two. Whole millimeters settle that exactly.
+fn straightness(corner: Position, from: Position, to: Position) -> Straightness? {
+  offset = distance_to_edge(corner, from, to)
+  if offset > float_error { return none }
+  if not [corner, from, to].all(is_whole) { return (is_whole(corner), offset) }
+
+  edge = Edge { start: to_point(from), end: to_point(to) }
+  if edge.has(to_point(corner)) { (true, 0.0) } else { none }
+}
+
+fn is_whole(position: Position) -> Bool { to_position(to_point(position)) == position }
 
 // `hypot` is slower, and nothing on the map can overflow.
 fn distance(a: Position, b: Position) -> F64 {
