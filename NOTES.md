@@ -17,6 +17,7 @@ None.
 5. Nobody but me or a manager can change a job that I hold, or take it from me.
 6. No job on offer is more than a day's work, unless shared walls make it impossible to cut.
 7. Drawing the same outline with more corners on its edges never changes which walls it shares.
+   README.md says what counts as a bend, where the numbers can't settle that.
 8. No upload adds an outline that covers no ground, however many corners are drawn on its edges.
 9. Someone who has been shut out, manager or contractor, can never again use any route that needs
    signing in.
@@ -45,9 +46,7 @@ None.
 - A split doesn't change scores. Once the contractor's part is finished or handed back, the parts
   that are still open rejoin if they fit in a day.
 - An uploaded building can't be changed or removed.
-- Corners are rounded to the millimeter. One that's drawn along an edge is left out of the saved
-  outline if that would move it off the edge. One that's uploaded more than 0.0001 mm off its edge,
-  as when it was rounded beforehand, is a bend.
+- A corner that isn't a bend is left out of the saved outline only if rounding would move it off its edge.
 - An outline that covers no ground as it's drawn is refused, even if rounding would open a sliver in it.
   One of over 1,000 bends, which fits only because rounding merges some, is judged just as it's rounded.
 - The 10 cm of a shared wall is one unbroken stretch. It may go around corners, and begin and end

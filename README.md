@@ -136,6 +136,19 @@ west to east and from south to north, or covers no ground because it goes back o
 often as it goes forward. It may be thin, or have a spike, a crossing or two laps. Buildings that are
 already saved aren't tested again.
 
+More corners on an outline's edges change none of its walls, and get no line accepted. An upload's numbers
+can't always settle whether a corner is on an edge or is a bend, so there's one rule: **a corner within
+0.0001 mm of the edge between its neighbors is on that edge, unless all three are in whole millimeters,**
+which are taken exactly. Such corners are passed over one at a time, from the straightest, with those
+between millimeters first. The rest are bends, and are rounded to the millimeter. So:
+
+- An outline in whole millimeters keeps just its own bends, however slight, whatever is added on its edges.
+- A bend that's between millimeters, or is next to one that is, has to be more than 0.0001 mm off the edge
+  between the corners on either side. Otherwise one of those can take its place, and move the wall by up to 1 mm.
+- An extra corner that was rounded beforehand is a bend, if that moved it off its edge by this rule.
+- If any corner is between millimeters, ground within 0.0001 mm of an edge doesn't count, and a sliver
+  under 0.001 mm wide may be refused as a line.
+
 Contractors see each job's credit and its holder's id, so one who keeps watching the jobs can work out
 what an id earns.
 
@@ -219,8 +232,7 @@ holder or a manager changes a claimed job. So is the rule that no contractor's r
 **Only tested,** besides what's named above:
 
 - Outlines: rounding them, whether two share a wall, whether one covers any ground, and which other
-  uploads are accepted. More corners on an edge should change none of that, but near a very slight bend
-  they can lose a shared wall, or get a line accepted. REVIEWS.md has both bugs.
+  uploads are accepted. So is the rule that more corners on an edge change no wall, and get no line accepted.
 - Jobs: working out a block's center, choosing the nearest job, that an open job's square has no smaller
   open one inside it, and that handing back every building by name is the same as a whole hand-back.
 - Reports: their order, their other filters, and making them for an earlier build's data.

@@ -35,13 +35,9 @@ pub fn Outline.new(take corners: List<Point>) -> Outline {
   bounds = Bounds.around(corners)
   if bounds.longer_side() > max_width { fail Flaw.too_wide }
   if bounds.longer_side() < min_width { fail Flaw.no_area }
-  if covers_no_ground(corners) { fail Flaw.no_area }
+  if undoes_itself(corners) { fail Flaw.no_area }
 
   Outline { corners, bounds }
-}
-
-fn covers_no_ground(corners: [Point]) -> Bool {
-  undoes_itself(corners, (a, b) => a == b, (a, b, c) => Edge { start: a, end: b }.side_of(c) == 0)
 }
 
 pub spec fn Outline.is_bounded(self) -> Bool {

@@ -1,5 +1,6 @@
 // Between the meters that are uploaded and shown, and the whole millimeters that are saved.
-import ./geometry { Edge, Point, map_reach, meter, undoes_itself }
+import math { pi }
+import ./geometry { Edge, Point, map_reach, meter }
 import ./outlines { Flaw, Outline, max_corners }
 
 const reach_in_meters = F64(map_reach / meter)
@@ -32,15 +33,46 @@ pub fn to_outline(drawn: [Position]) -> Outline {
 
   outline = Outline(kept.filter_map(corner => corner))
 
-  // A drawing that covers no ground can gain a sliver, where one edge has another's bend on it and
-  // rounding parts them. One with more bends than an outline may have is judged only as it's
-  // rounded, which merges them, since the work here can grow with their square.
-  if bends.size <= max_corners
-      and undoes_itself(bends.map(index => drawn[index]), are_same, are_in_line) {
-    fail Flaw.no_area
-  }
+  // A drawing that covers no ground can gain a sliver, if rounding parts its way out from its way
+  // back. One with more bends than an outline may have is judged only as it's rounded, which merges
+  // them, since the work here can grow with their square.
+  if bends.size <= max_corners and not goes_around_ground(drawn, bends) { fail Flaw.no_area }
 
   outline
+}
+
+// Whether the drawing goes around some spot that's clear of all its edges. Whichever corners were
+// taken for its bends, a line can't. They only say where to look, which is along one line from
+// south to north in each strip between them.
+fn goes_around_ground(drawn: [Position], bends: [Size]) -> Bool {
+  edges = List.filled_by(drawn.size, i => (drawn[i], drawn[(i + 1) % drawn.size]))
+  var borders = bends.map(index => drawn[index].0).sorted()
+  borders.dedup()
+  for i in 1..borders.size {
+    // It's at an odd share of the way, since edges could well cross halfway.
+    x = borders[i - 1] + (borders[i] - borders[i - 1]) * (pi / 6.0)
+    crossings = edges.filter_map(((from, to)) => crossing(x, from, to)).sorted_by(it => it.y)
+    var turns = 0
+    for j in 1..crossings.size {
+      (south, north) = (crossings[j - 1], crossings[j])
+      turns += if south.goes_east { 1 } else { -1 }
+      if turns == 0 or north.y - south.y <= 2.0 * float_error { continue }
+
+      spot: Position = (x, (south.y + north.y) / 2.0)
+      if edges.all(((from, to)) => distance_to_edge(spot, from, to) > float_error) { return true }
+    }
+  }
+
+  false
+}
+
+data Crossing { y: F64, goes_east: Bool }
+
+// Where an edge crosses the line from south to north at x.
+fn crossing(x: F64, from: Position, to: Position) -> Crossing? {
+  if (from.0 < x) == (to.0 < x) { return none }
+  share = (x - from.0) / (to.0 - from.0)
+  Crossing { y: from.1 + (to.1 - from.1) * share, goes_east: from.0 < x }
 }
 
 // The indexes of the corners where the drawing changes direction, in order around it.
@@ -106,13 +138,6 @@ fn distance_to_edge(position: Position, from: Position, to: Position) -> F64 {
   if progress <= 0.0 { return distance(position, from) }
   if progress >= whole { return distance(position, to) }
   (east * y - north * x).abs() / whole.sqrt()
-}
-
-fn are_same(a: Position, b: Position) -> Bool { distance(a, b) <= float_error }
-
-fn are_in_line(a: Position, b: Position, c: Position) -> Bool {
-  twice_area = (b.0 - a.0) * (c.1 - a.1) - (b.1 - a.1) * (c.0 - a.0)
-  twice_area.abs() <= float_error * max(distance(a, b), distance(a, c))
 }
 
 fn to_point(position: Position) -> Point {

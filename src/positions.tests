@@ -248,6 +248,22 @@ test "a bend is saved however slight it is, and however closely corners crowd it
   expect to_outline(way_out + [bend]) fails :no_area
 }
 
+test "a needle is accepted however it's turned, even at the edge of the map" {
+  needle: List<Position> = [
+    (0.0, 0.0),
+    (1_999.000_3, 0.001),
+    (1_999.000_3, 0.0),
+    (each(0.0, 1_000.0), 0.001),
+  ]
+  is_upright = each(false, true)
+  drawn: List<Position> = needle.map(((x, y)) => {
+    (long, short) = (reach_in_meters - x, reach_in_meters - y)
+    if is_upright { (short, long) } else { (long, short) }
+  })
+
+  expect to_outline(drawn).corners == drawn.map(to_point)
+}
+
 test "a house is accepted promptly with 200,000 bends inside one millimeter" {
   house: List<Position> = [(0.0, 0.0), (10.0, 0.0), (10.0, 10.0), (20.0, 20.0)]
   jitter: List<Position> = List.filled_by(200_000, i => (20.0, 20.0 + F64(i % 2) / 10_000.0))
