@@ -7,7 +7,7 @@ import web
 data Login is Json { name: Text, password: Text }
 data Session is Json { token: Text }
 pub data House is Json { id: Text, outline: List<(Int, Int)>, complexity: Int }
-data Upload is Json { buildings: List<House> }
+pub data Upload is Json { buildings: List<House> }
 pub data Work is Json { buildings: Int, credit: Int }
 pub data Job is Json { id: Text, building_count: Int }
 pub data Report is Json { buildings: List<Text> }
@@ -16,7 +16,7 @@ data Contractor is Json { id: Text }
 pub data Coverage is Json { finished: Work, accepted: Work, claimed: Work, open: Work }
 
 // Starts the server, and waits until it says that it's ready.
-pub fn start(day: Int = 100) -> exec.Child {
+pub fn start(day: Int = 100, data: Str = "data") -> exec.Child {
   program = settings.program("PROGRAM") else panic("PROGRAM isn't set")
   options = exec.Start {
     output: :pipe,
@@ -25,6 +25,7 @@ pub fn start(day: Int = 100) -> exec.Child {
       exec.Variable { name: "MANAGER_NAME", value: "meg" },
       exec.Variable { name: "MANAGER_PASSWORD", value: "meg password" },
       exec.Variable { name: "DAY_EFFORT", value: "{day}" },
+      exec.Variable { name: "DATA", value: data },
     ],
     overrides: exec.any_environment(),
   }
@@ -66,5 +67,18 @@ pub fn square_house(id: Str, x: Int, y: Int, width: Int, complexity: Int) -> Hou
     id,
     outline: [(x, y), (x + width, y), (x + width, y + width), (x, y + width)],
     complexity,
+  }
+}
+
+pub const city_size = 500_000
+
+// A city has 1,000 houses to a row. They stand apart, or in terraces of 100.
+pub type City = detached | terraced
+
+pub fn City.house(self, number: Int) -> House {
+  (id, column, y) = (number.zero_pad(36), number % 1_000, 20 * (number / 1_000))
+  match self {
+    :detached => square_house(id, 20 * column, y, 10, 1 + number % 3)
+    :terraced => square_house(id, 10 * column + 20 * (column / 100), y, 10, 1 + number % 20)
   }
 }
