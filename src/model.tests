@@ -42,6 +42,30 @@ test "the rules hold through any sequence of work by contractors and managers" (
   }
 }
 
+test "a city is cut into the same jobs, in whatever order and batches it's uploaded" (seed: u64) {
+  var rng = random.new(seed)
+  grid = List.filled_by(100, i => Lot {
+    column: i % 10 - 2,
+    row: i / 10 - 2,
+    complexity: 1 + rng.below(30),
+  })
+
+  lots = rng.sample(grid, rng.between(1, 70))
+
+  var at_once = Run { city: State(), rng }, scattered = Run { city: State(), rng }
+  at_once.upload(lots.sorted_by(lot => (lot.row, lot.column)))
+  for batch in lots.chunks(rng.between(1, 20)) { scattered.upload(batch) }
+  expect scattered.offers() == at_once.offers()
+
+  for lot in lots { scattered.lots[lot.id()] = lot }
+  scattered.expect_spec_holds()
+  scattered.expect_jobs_are_well_sized()
+}
+
+fn Run.offers(self) -> List<(Square, List<Text>)> {
+  @jobs().map(job => (job.area.square, buildings_of(job))).sorted()
+}
+
 fn Run.take_step(edit self) {
   user = @pick(@crew.keys().filter(name => not @crew[name].is_dismissed))
   others_jobs = @held_by_others(user)
