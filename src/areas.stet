@@ -25,6 +25,8 @@ pub fn Area.sites(self) -> List<Site> {
   sites
 }
 
+pub fn Area.first_building(self) -> Str { @blocks[0].sites[0].id }
+
 pub fn Area.find_nearest_block(self, point: Point) -> Size {
   @blocks.find_min_by(block => block.center.squared_distance(point)) else panic("no job is empty")
 }
@@ -93,7 +95,7 @@ fn credit_of(blocks: [Block]) -> Int {
 
 // Shares out the blocks in `square` among the largest squares that are each at most a day's work. A
 // square that surrounds one of those in `held` is always cut, since part of it is someone's job.
-pub fn cut(square: Square, blocks: [Block], held: [Square], day: DayEffort) -> List<Area> {
+pub fn cut(square: Square, take blocks: List<Block>, held: [Square], day: DayEffort) -> List<Area> {
   claim every what: Tally {
     result.sum(area => area.tally(what)) == tally_of(blocks, what)
   }
@@ -125,45 +127,45 @@ pub fn cut(square: Square, blocks: [Block], held: [Square], day: DayEffort) -> L
   // No square can part blocks with the same center, such as a ring of houses and a kiosk inside it.
   if square.size == 1 { return blocks.map(block => Area { square, blocks: [block] }) }
 
+  spec are_centered = are_centered_in(square, blocks)
   quarters = by_square(blocks, square.size / 2)
+  spec all = quarters
   var areas = List<Area>()
-  for done, quarter in quarters {
+  for done, quarter in take quarters {
     invariant every what: Tally {
-      areas.sum(area => area.tally(what)) == quarters[..done].sum(area => area.tally(what))
+      areas.sum(area => area.tally(what)) == all[..done].sum(area => area.tally(what))
     }
 
-    invariant if are_centered_in(square, blocks) {
+    invariant if are_centered {
       every area in areas { area.is_centered() and square.covers(area.square) }
     }
 
     invariant every inner: Square {
-      if are_centered_in(square, blocks) and inner.is_on_grid() and inner.size < square.size {
+      if are_centered and inner.is_on_grid() and inner.size < square.size {
         not is_needlessly_cut(inner, areas, held, day)
           and (measure_of(areas, :jobs(inner)) == 0
-            or any i in 0..done { quarters[i].square.covers(inner) })
+            or any i in 0..done { all[i].square.covers(inner) })
       }
     }
 
-    parts = cut(quarter.square, quarter.blocks, held_inside, day)
-    prove if are_centered_in(square, blocks) {
-      quarter.is_centered() and square.covers(quarter.square)
-    } by {
+    prove if are_centered { quarter.is_centered() and square.covers(quarter.square) } by {
       squares_nest(quarter.square, square)
       prove square.has(quarter.blocks[0].center)
     }
 
+    parts = cut(quarter.square, take quarter.blocks, held_inside, day)
     prove every inner: Square {
-      if are_centered_in(square, blocks) and inner.is_on_grid() and inner.size < square.size {
-        if quarter.square.covers(inner) {
-          every i in 0..done { not quarters[i].square.covers(inner) }
+      if are_centered and inner.is_on_grid() and inner.size < square.size {
+        if all[done].square.covers(inner) {
+          every i in 0..done { not all[i].square.covers(inner) }
         } else {
           measure_of(parts, :jobs(inner)) == 0
         }
       }
     } by {
-      squares_nest(inner, quarter.square)
-      prove every i in 0..done { not quarters[i].square.overlaps(quarter.square) } by {
-        squares_nest(quarters[i].square, quarter.square)
+      squares_nest(inner, all[done].square)
+      prove every i in 0..done { not all[i].square.overlaps(all[done].square) } by {
+        squares_nest(all[i].square, all[done].square)
       }
     }
 
@@ -317,7 +319,7 @@ spec fn keep_their_buildings(areas: [Area], owners: [Area], blocks: [Block]) -> 
 }
 
 // Sorts blocks into the squares of this size that they're in.
-pub fn by_square(blocks: [Block], size: Side) -> List<Area> {
+pub fn by_square(take blocks: List<Block>, size: Side) -> List<Area> {
   claim every area in result { area.square.size == size and not area.blocks.is_empty() }
   claim if is_halving(size) {
     every area in result { area.is_centered() }
@@ -336,9 +338,9 @@ pub fn by_square(blocks: [Block], size: Side) -> List<Area> {
   }
 
   var areas = List<Area>()
-  for done, block in blocks {
+  for done, block in take blocks {
     invariant every what: Tally {
-      areas.sum(area => area.tally(what)) == tally_of(blocks[..done], what)
+      areas.sum(area => area.tally(what)) == tally_of((old blocks)[..done], what)
     }
 
     square = Square.around(block.center, size)

@@ -13,8 +13,8 @@ import ./geometry { Point }
 import ./squares { Square, district_size }
 import ./survey { Survey }
 
-// A job is open until a contractor holds it.
-pub data Job { area: Area, holder: Text? = none }
+// A job is open until a contractor holds it. Its area is frozen, so reading a job doesn't copy it.
+pub data Job { area: Frozen<Area>, holder: Text? = none }
 
 pub data JobIndexes {
   building: store.Index<Text>,
@@ -251,7 +251,7 @@ pub fn Board.remove_finished(
     }
 
     prove every block in area.blocks { is_left_of(block, job.area, buildings, survey) }
-    @jobs.put(id, Job { area, holder: job.holder })
+    @jobs.put(id, Job { area: Frozen.of(area), holder: job.holder })
   }
 
   finished
@@ -309,7 +309,7 @@ pub fn Board.split(edit self, edit tx: Tx, id: Str, keep: Text?, last_worked_at:
   _ = @close(id)
   kept_id = tx.new_id()
   spec without_job = self
-  @jobs.insert(kept_id, Job { area: parts.kept, holder })
+  @jobs.insert(kept_id, Job { area: Frozen.of(parts.kept), holder })
   proof edit_spares_other_districts(without_job, self, kept_id, parts.kept.square)
   @offer(edit tx, parts.released, [area.square, parts.kept.square])
   kept_id
@@ -380,7 +380,7 @@ pub fn Board.hand_back_buildings(edit self, edit tx: Tx, id: Str, buildings: [Te
   if find_first_in(kept, buildings) is some(index) { fail Refusal.shares_wall(index) }
   if kept.is_empty() { return @reopen(edit tx, id) }
 
-  @jobs.put(id, Job { area: Area { square: area.square, blocks: kept }, holder })
+  @jobs.put(id, Job { area: Frozen.of(Area { square: area.square, blocks: kept }), holder })
   proof edit_spares_other_districts(old self, self, id, area.square)
   @offer(edit tx, released, [area.square])
 }
@@ -515,7 +515,7 @@ pub fn Board.restore(edit self, edit tx: Tx, returning: [Site], survey: Survey) 
   }
 
   joined = blocks.of(sites, survey)
-  owners = claimed.map(((_, job)) => job.area)
+  owners = claimed.map(((_, job)) => job.area.value)
   work = areas.regroup(owners, joined)
   if not work.contested.is_empty() {
     position = find_first_in(work.contested, returning.map(site => site.id))
@@ -559,7 +559,7 @@ pub fn Board.restore(edit self, edit tx: Tx, returning: [Site], survey: Survey) 
     }
 
     spec without_job = self
-    @jobs.insert(id, Job { area: work.areas[index], holder: job.holder })
+    @jobs.insert(id, Job { area: Frozen.of(work.areas[index]), holder: job.holder })
     proof edit_spares_other_districts(without_job, self, id, job.area.square)
   }
 
@@ -649,7 +649,7 @@ pub fn Board.close(edit self, id: Str) -> Area {
 
 // Puts blocks on offer, and plans again both where they land and around the squares whose jobs have
 // just `changed`.
-pub fn Board.offer(edit self, edit tx: Tx, work: [Block], changed: [Square]) {
+pub fn Board.offer(edit self, edit tx: Tx, take work: List<Block>, changed: [Square]) {
   claim @keeps_layout_of(old self, [])
   claim if (old self).is_on_grid() {
     every square in changed { @is_well_cut_around(square) }
@@ -662,22 +662,23 @@ pub fn Board.offer(edit self, edit tx: Tx, work: [Block], changed: [Square]) {
   }
 
   arrivals = by_district(work, changed)
-  for done, arrival in arrivals {
+  spec all = arrivals
+  for done, arrival in take arrivals {
     invariant @keeps_layout_of(old self, [])
     invariant if (old self).is_on_grid() {
-      every area in arrivals[..done] { @is_well_cut_around(area.square) }
+      every area in all[..done] { @is_well_cut_around(area.square) }
     }
 
     invariant every what: Tally {
-      @tally(what) == (old self).tally(what) + arrivals[..done].sum(area => area.tally(what))
+      @tally(what) == (old self).tally(what) + all[..done].sum(area => area.tally(what))
     }
 
-    @plan(edit tx, arrival.square, arrival.blocks)
+    @plan(edit tx, arrival.square, take arrival.blocks)
   }
 }
 
 // Sorts work into its districts, and adds an empty area for any other district that has `changed`.
-fn by_district(work: [Block], changed: [Square]) -> List<Area> {
+fn by_district(take work: List<Block>, changed: [Square]) -> List<Area> {
   claim every area in result { area.square.is_district() and area.is_centered() }
   claim every area in result {
     every block in area.blocks { work.has(block) }
@@ -705,7 +706,7 @@ fn by_district(work: [Block], changed: [Square]) -> List<Area> {
 // Cuts a district's open work again, along with the blocks that are arriving. A job that comes out
 // the same is left alone, and any other gets a new id, so nobody claims a job that has changed
 // since they looked.
-fn Board.plan(edit self, edit tx: Tx, district: Square, arriving: [Block]) {
+fn Board.plan(edit self, edit tx: Tx, district: Square, take arriving: List<Block>) {
   proved require district.is_district() and areas.are_centered_in(district, arriving)
   claim @keeps_layout_of(old self, [])
   claim if (old self).is_on_grid() { @is_well_cut_around(district) }
@@ -717,13 +718,13 @@ fn Board.plan(edit self, edit tx: Tx, district: Square, arriving: [Block]) {
 
   current = @jobs.all_with_key(it => it.district, district).to_list()
   prove lists_district(current, old self, district)
-  var open = copy arriving, held = List<Square>()
+  var open = arriving, held = List<Square>()
   for done, (_, job) in current {
     invariant if @is_on_grid() { areas.are_centered_in(district, open) }
     invariant every square in held { @is_claimed(square) }
-    invariant every block in open { (old self).has(block) or arriving.has(block) }
+    invariant every block in open { (old self).has(block) or (old arriving).has(block) }
     invariant every what: Tally {
-      tally_of(open, what) == tally_of(arriving, what) + open_tally(current[..done], what)
+      tally_of(open, what) == tally_of(old arriving, what) + open_tally(current[..done], what)
     }
 
     proof {
@@ -734,6 +735,7 @@ fn Board.plan(edit self, edit tx: Tx, district: Square, arriving: [Block]) {
   }
 
   planned = areas.cut(district, open, held, @day)
+  spec cut = planned
   missing = @close_unplanned(current, planned)
   @add_open_jobs(edit tx, missing)
 
@@ -745,36 +747,42 @@ fn Board.plan(edit self, edit tx: Tx, district: Square, arriving: [Block]) {
       @is_well_cut_in(square)
     }
   } by {
-    plan_cuts_well(old self, self, district, current, planned, held, square)
+    plan_cuts_well(old self, self, district, current, cut, held, square)
   }
 }
 
 // Closes those of the `current` jobs that are open and aren't in the plan. Returns the areas of the
 // plan that have no job yet.
-fn Board.close_unplanned(edit self, current: [(Text, Job)], planned: [Area]) -> List<Area> {
+fn Board.close_unplanned(
+  edit self,
+  current: [(Text, Job)],
+  take planned: List<Area>,
+) -> List<Area> {
   proved require @has_each_once(current) and every area in planned { area.fits(@day) }
   claim @has_dropped_open_jobs(old self, current) and every area in result { planned.has(area) }
   claim @is_on_course(old self, current, planned, result)
 
-  var positions = Map<Area, Size>(), missing = Map<Size, Area>()
-  for position, area in planned {
-    invariant every earlier, it in missing { earlier < position and planned.has(it) }
-    invariant @is_on_course(old self, [], planned[..position], missing.values())
+  var positions = Map<Text, Size>(), missing = Map<Size, Area>()
+  for position, area in take planned {
+    invariant every earlier, it in missing { earlier < position and (old planned).has(it) }
+    invariant @is_on_course(old self, [], (old planned)[..position], missing.values())
 
-    positions[area] = position
+    positions[area.first_building()] = position
     missing[position] = area
   }
 
   for done, (id, job) in current {
-    invariant every _, area in missing { planned.has(area) }
+    invariant every _, area in missing { (old planned).has(area) }
     invariant every i in done..current.size {
       identical(@jobs.row(current[i].0), some(current[i].1))
     }
 
-    invariant @is_on_course(old self, current[..done], planned, missing.values())
+    invariant @is_on_course(old self, current[..done], old planned, missing.values())
 
     if job.holder is not none { continue }
-    if positions.get(job.area) is some(position) and missing.get(position) == some(job.area) {
+    if positions.get(job.area.first_building()) is some(position)
+        and missing.get(position) is some(area)
+        and area == job.area.value {
       _ = missing.swap_remove(position)
     } else {
       @jobs.remove(id)
@@ -782,16 +790,21 @@ fn Board.close_unplanned(edit self, current: [(Text, Job)], planned: [Area]) -> 
   }
 
   // They go back into the plan's order, which decides the order of their ids.
-  missing.entry_list().sorted_by(entry => entry.key).map(entry => entry.value)
+  var in_order = List<Area>()
+  for position in missing.keys().sorted() {
+    in_order.push(missing.swap_remove(position) else panic("each key comes once"))
+  }
+
+  in_order
 }
 
-fn Board.add_open_jobs(edit self, edit tx: Tx, new: [Area]) {
+fn Board.add_open_jobs(edit self, edit tx: Tx, take new: List<Area>) {
   claim @has_added(old self, new)
 
-  for done, area in new {
-    invariant @has_added(old self, new[..done])
+  for done, area in take new {
+    invariant @has_added(old self, (old new)[..done])
 
-    @jobs.insert(tx.new_id(), Job { area })
+    @jobs.insert(tx.new_id(), Job { area: Frozen.of(area) })
   }
 }
 
