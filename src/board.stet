@@ -121,11 +121,6 @@ pub fn Board.job_of(self, building: Str) -> Text? {
   @jobs.all_with_key(it => it.building, building).keys().first()
 }
 
-// This asks the index, so it costs the same however large the job is.
-pub fn Board.is_among_jobs_of(self, contractor: Str, id: Str) -> Bool {
-  @jobs.all_with_key(it => it.holder, contractor).from(id).through(id).count() == 1
-}
-
 // Looks up a job by an id that was just read from the board.
 pub fn Board.job(self, id: Str) -> Job { @jobs.get(id) else panic("the job is on the board") }
 

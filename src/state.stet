@@ -11,6 +11,7 @@ import ./invariants
 import ./reports { Completion, Decision, Report, ReportIndexes, Status, Verdict }
 import ./squares { Square, district_of }
 import ./survey { Building, Survey }
+import ./turnover { Turnover }
 
 // Contractors have the role 0.
 pub const manager_role = 1
@@ -358,21 +359,22 @@ pub State is saved_state.Stored {
   keeps_members = true
 
   fn rules(before: State, after: State, edit tx: Tx) {
+    jobs = Turnover.between(before.board, after.board)
     tx.guard_rule(
       "every unfinished building is in exactly one job",
-      invariants.each_building_has_its_place(before, after),
+      invariants.each_building_has_its_place(before, after, jobs),
     )
     tx.guard_rule(
       "unfinished buildings that share a wall are in the same job",
-      invariants.walls_stay_inside_jobs(before, after),
+      invariants.walls_stay_inside_jobs(before, after, jobs),
     )
     tx.guard_rule(
       "the credit that's available or earned is what was uploaded",
-      invariants.credit_adds_up(before, after),
+      invariants.credit_adds_up(before, after, jobs),
     )
     tx.guard_rule(
       "a building is paid for once, in full, to its holder",
-      invariants.holders_are_paid_once(before, after),
+      invariants.holders_are_paid_once(before, after, jobs),
     )
     tx.guard_rule(
       "only its holder or a manager changes a claimed job",

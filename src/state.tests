@@ -63,6 +63,32 @@ test "a terrace can't be cut through a wall" {
   expect broken == "unfinished buildings that share a wall are in the same job"
 }
 
+test "a building can't be in two jobs, or twice in one, or stand in for another" {
+  broken = broken_by("meg", (city, tx) => {
+    twin =
+      city.board.job(city.job_with(each("a", "c"))).area.blocks.filter(it => it.sites.size == 2)
+    if each(false, true) { _ = city.board.close(city.job_with("e")) }
+    city.board.offer(edit tx, blocks.group(twin[0].sites[..1], []), [])
+  })
+
+  expect broken == "every unfinished building is in exactly one job"
+}
+
+test "a rejected building can't come back apart from its neighbor" {
+  var before = State {}, tx = tx_for("meg"), report = tx_for("ann")
+  before.upload(edit tx, [("a", house(0, 0)), ("b", house(10, 0))])
+  before.contractors.insert("ann", Contractor { name: "ann" })
+  before.finish(edit report, before.claim_job("ann", none), ["a"])
+
+  var after = copy before
+  after.set_verdict("a", :reject)
+  site = Site { id: "a", complexity: 1, center: house(0, 0).center() }
+  after.board.offer(edit tx, blocks.group([site], []), [])
+  saved_state.run_rules(before, after, edit tx)
+  expect tx.broken_rule.map(rule => "{rule.text()}")
+    == "unfinished buildings that share a wall are in the same job"
+}
+
 test "a job can't gain or lose credit" {
   broken = broken_by("meg", (city, tx) => {
     site = city.board.close(city.job_with("e")).sites()[0]
