@@ -1,7 +1,7 @@
 // How blocks are shared out among squares. Nothing here is stored, and no block is ever opened.
 import ./blocks { Block, Site, Tally, lists }
 import ./geometry { Point }
-import ./squares { Side, Square, is_halving, squares_nest }
+import ./squares { Side, Square, cell_sizes, is_halving, squares_nest }
 
 // How many points of complexity make a day's work.
 pub type DayEffort = Int where it >= 1
@@ -23,6 +23,22 @@ pub fn Area.sites(self) -> List<Site> {
   var sites = List<Site>()
   for block in @blocks { sites.extend(block.sites) }
   sites
+}
+
+// The cells that its buildings are centered in.
+pub fn Area.cells(self) -> List<Square> {
+  claim every site: Site {
+    if @has(site) {
+      any size in cell_sizes { result.has(Square.around(site.center, size)) }
+    }
+  }
+
+  var centers = List<Point>()
+  for block in @blocks {
+    for site in block.sites { centers.push(site.center) }
+  }
+
+  squares.cells_around(centers)
 }
 
 pub fn Area.first_building(self) -> Str { @blocks[0].sites[0].id }

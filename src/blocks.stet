@@ -9,6 +9,10 @@ import ./survey { Complexity, Survey }
 // As much of an unfinished building as planning needs.
 pub data Site { id: Text, complexity: Complexity, center: Point }
 
+pub spec fn Site.agrees_with(self, survey: Survey) -> Bool {
+  survey.buildings.row(@id) is some(it) and it.complexity == @complexity and it.center() == @center
+}
+
 // The ids of two buildings that share a wall.
 pub type Wall = (Text, Text)
 

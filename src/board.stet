@@ -8,25 +8,27 @@ part layout, proofs/board, proofs/restoring
 import server/saved_state { Tx }
 import server/store
 import ./areas { Area, DayEffort, Measure, measure_of, tally_of }
-import ./blocks { Block, Site, Tally }
-import ./geometry { Point }
+import ./blocks { Block, Site, Tally, Wall }
+import ./geometry { Bounds, Point }
 import ./squares { Square, district_size }
 import ./survey { Survey }
 
 // A job is open until a contractor holds it. Its area is frozen, so reading a job doesn't copy it.
 pub data Job { area: Frozen<Area>, holder: Text? = none }
 
+// A job gets a new id whenever it gains a building, and all of its keys are then written again. So
+// it has only a few, and none for each building.
 pub data JobIndexes {
-  building: store.Index<Text>,
-  district: store.Index<Square>,
+  cell: store.Index<Square>,
+  claimed_in: store.Index<Square>,
   open_in: store.Index<Square>,
   holder: store.Index<Text>,
 }
 
 pub JobIndexes is store.Indexes<Text, Job> {
   fn add_keys(edit self, _id: Text, job: Job) {
-    claim every id: Text {
-      @building.has(id) == ((old self).building.has(id) or job.area.lists(id))
+    claim every key: Square {
+      @cell.has(key) == ((old self).cell.has(key) or job.area.cells().has(key))
     }
 
     claim every id: Text {
@@ -34,24 +36,33 @@ pub JobIndexes is store.Indexes<Text, Job> {
     }
 
     claim every key: Square {
-      @district.has(key)
-        == ((old self).district.has(key)
-          or (key.is_district() and key.shares_district(job.area.square)))
+      @claimed_in.has(key)
+          == ((old self).claimed_in.has(key) or (job.holder is not none and job.is_in(key)))
+        and @open_in.has(key)
+          == ((old self).open_in.has(key) or (job.holder is none and job.is_in(key)))
     }
 
-    sites = job.area.sites()
-    for done, site in sites {
-      invariant every id: Text {
-        @building.has(id) == ((old self).building.has(id) or blocks.lists(sites[..done], id))
+    cells = job.area.cells()
+    for done, cell in cells {
+      invariant every key: Square {
+        @cell.has(key) == ((old self).cell.has(key) or cells[..done].has(key))
       }
 
-      @building.add_unique(site.id)
+      @cell.add(cell)
     }
 
     district = job.area.square.district()
-    @district.add(district)
-    if job.holder is some(contractor) { @holder.add(contractor) } else { @open_in.add(district) }
+    if job.holder is some(contractor) {
+      @claimed_in.add(district)
+      @holder.add(contractor)
+    } else {
+      @open_in.add(district)
+    }
   }
+}
+
+spec fn Job.is_in(self, district: Square) -> Bool {
+  district.is_district() and district.shares_district(@area.square)
 }
 
 pub const default_day = 100
@@ -110,15 +121,73 @@ pub spec fn Board.draws_on(self, was: Board, arriving: [Block]) -> Bool {
   }
 }
 
-// The id of the job that lists this building.
-pub fn Board.job_of(self, building: Str) -> Text? {
+// Each building is listed with its uploaded score and center.
+pub spec fn Board.agrees_with(self, survey: Survey) -> Bool {
+  every id: Text {
+    every site: Site {
+      if @jobs.row(id) is some(job) and job.area.has(site) { site.agrees_with(survey) }
+    }
+  }
+}
+
+// The id of the job that lists this uploaded building.
+pub fn Board.job_of(self, building: Str, survey: Survey) -> Text? {
   claim if result is some(id) {
     @lists(id, building)
-  } else {
+  } else if @agrees_with(survey) {
     every id: Text { not @lists(id, building) }
   }
 
-  @jobs.all_with_key(it => it.building, building).keys().first()
+  @find_jobs([building], survey).get(building)
+}
+
+// The same for many buildings. It reads each job around them just once.
+pub fn Board.find_jobs(self, buildings: [Text], survey: Survey) -> Map<Text, Text> {
+  claim every building, id in result { @lists(id, building) }
+  claim if @agrees_with(survey) {
+    every building in buildings {
+      every id: Text {
+        if @lists(id, building) { result.has(building) }
+      }
+    }
+  }
+
+  var found = Map<Text, Text>()
+  if buildings.is_empty() { return found }
+
+  wanted = Set.of(buildings)
+  centers = wanted.keys().map(id => survey.building(id).center())
+  bounds = Bounds.around(centers)
+  for id in @jobs_around(centers) {
+    for block in @job(id).area.blocks {
+      for site in block.sites {
+        if bounds.has(site.center) and wanted.has(site.id) { found[site.id] = id }
+      }
+    }
+  }
+
+  found
+}
+
+// Every job that has a building centered at one of these points, and perhaps some others.
+fn Board.jobs_around(self, points: [Point]) -> List<Text> {
+  claim every id: Text {
+    every site: Site {
+      if @jobs.row(id) is some(job) and job.area.has(site) and points.has(site.center) {
+        result.has(id)
+      }
+    }
+  }
+
+  var nearby = Set<Text>()
+  cells = Set.of(
+    points.flat_map(point => squares.cell_sizes.map(size => Square.around(point, size)))
+  ).keys()
+  for cell in cells {
+    nearby.extend(@jobs.all_with_key(it => it.cell, cell).keys())
+  }
+
+  nearby.keys()
 }
 
 // Looks up a job by an id that was just read from the board.
@@ -480,7 +549,7 @@ pub fn Board.restore(edit self, edit tx: Tx, returning: [Site], survey: Survey) 
     }
   }
 
-  adjoining = @jobs_adjoining(returning, survey)
+  adjoining = @jobs_across(blocks.walls_of(returning, survey), survey)
   var sites = copy returning, closed = List<Square>(), claimed = List<(Text, Job)>()
   for done, id in adjoining {
     invariant @keeps_layout_of(old self, closed)
@@ -598,19 +667,15 @@ spec fn Board.has_same_holder(self, was: Board, id: Text) -> Bool {
   }
 }
 
-// The ids of the jobs that share a wall with any of these sites.
-fn Board.jobs_adjoining(self, sites: [Site], survey: Survey) -> List<Text> {
-  claim @are_adjoining(result, sites, survey)
-
-  var found = Set<Text>()
-  walls = blocks.walls_of(sites, survey)
-  for done, (_, neighbor) in walls {
-    invariant every wall in walls[..done] { has_job_of(wall.1, found.keys(), self) }
-
-    found.add(@job_of(neighbor) else continue)
+// The ids of the jobs on the far sides of these walls.
+pub fn Board.jobs_across(self, walls: [Wall], survey: Survey) -> List<Text> {
+  claim if @agrees_with(survey) {
+    every wall in walls { has_job_of(wall.1, result, self) }
   }
 
-  found.keys()
+  neighbors = walls.map(((_, neighbor)) => neighbor)
+  found = @find_jobs(neighbors, survey)
+  Set.of(neighbors.filter_map(neighbor => found.get(neighbor))).keys()
 }
 
 // The position of the first of these buildings that's in one of the blocks.
@@ -711,8 +776,7 @@ fn Board.plan(edit self, edit tx: Tx, district: Square, take arriving: List<Bloc
     @tally(what) == (old self).tally(what) + tally_of(arriving, what)
   }
 
-  current = @jobs.all_with_key(it => it.district, district).to_list()
-  prove lists_district(current, old self, district)
+  current = @jobs_in(district)
   var open = arriving, held = List<Square>()
   for done, (_, job) in current {
     invariant if @is_on_grid() { areas.are_centered_in(district, open) }
@@ -744,6 +808,14 @@ fn Board.plan(edit self, edit tx: Tx, district: Square, take arriving: List<Bloc
   } by {
     plan_cuts_well(old self, self, district, current, cut, held, square)
   }
+}
+
+fn Board.jobs_in(self, district: Square) -> List<(Text, Job)> {
+  claim if district.is_district() { lists_district(result, self, district) }
+
+  var found = @jobs.all_with_key(it => it.open_in, district).to_list()
+  found.append(@jobs.all_with_key(it => it.claimed_in, district).to_list())
+  found
 }
 
 // Closes those of the `current` jobs that are open and aren't in the plan. Returns the areas of the

@@ -39,7 +39,7 @@ fn after_restoring(returning: [Size], claimed: [Size]) -> Text {
 
   board.offer(edit tx, blocks.of([sites[1], sites[3], sites[5]], survey), [])
   for i in claimed {
-    board.assign(board.job_of("{i}") else panic("it's on the board"), "ann")
+    board.assign(board.job_of("{i}", survey) else panic("it's on the board"), "ann")
   }
 
   board.restore(edit tx, returning.map(i => sites[i]), survey)
@@ -63,4 +63,20 @@ test "restored buildings can't join claimed jobs, even through an open one" {
 
   // 6 shares a wall with just one of the jobs, but it's in the block that joins them.
   expect after_restoring([0, 6, 4], [3, 5]) fails JoinsClaimedJobs { position: 1 }
+}
+
+test "a building's job is found, however far it is from the job's square" {
+  var survey = Survey(), board = Board(), tx = saved_state.fake_tx("meg", Moment.epoch())
+  (west, length) = (each(-1_500, 0, 1_010), each(1, 2, 6, 25, 100, 300))
+  sites = List.filled_by(2 * length, i => {
+    building = house(west + 10 * (i / 2), 20 * (i % 2), default_day)
+    survey.add("{i}", building)
+    Site { id: "{i}", complexity: default_day, center: building.center() }
+  })
+
+  board.offer(edit tx, blocks.of(sites[1..], survey), [])
+  expect board.job_of("0", survey) is none
+  for (id, job) in board.jobs.all().to_list() {
+    for site in job.area.sites() { expect board.job_of(site.id, survey) == some(id) }
+  }
 }

@@ -34,7 +34,7 @@ pub fn Bounds.around(points: [Point]) -> Bounds {
   Bounds { low, high }
 }
 
-pub spec fn Bounds.has(self, point: Point) -> Bool {
+pub fn Bounds.has(self, point: Point) -> Bool {
   @low.x <= point.x <= @high.x and @low.y <= point.y <= @high.y
 }
 

@@ -365,6 +365,9 @@ fn Run.expect_spec_holds(self) {
     }
   }
 
+  homes = @rows().flat_map(((id, job)) => buildings_of(job).map(building => (building, id)))
+  expect @city.board.find_jobs(@lots.keys(), @city.survey) == Map.of_pairs(homes)
+
   for name, worker in @crew {
     expect jobs.filter(job => job.holder == some(name)).map(buildings_of).sorted()
       == worker.jobs.sorted()

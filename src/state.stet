@@ -54,13 +54,20 @@ pub fn State.upload(edit self, edit tx: Tx, buildings: [(Text, Building)]) {
     }
   }
 
-  adjoining_jobs = add_to_survey(edit @survey, buildings, @board)
-
-  // A new building can join blocks that were in different jobs, so those jobs are made again.
-  var sites = buildings.map(((id, building)) => {
+  // A building that's refused for its wall may come before the first whose id is taken.
+  taken = find_taken_id(buildings, @survey)
+  new = buildings[..taken else buildings.size]
+  add_to_survey(edit @survey, new)
+  var sites = new.map(((id, building)) => {
     Site { id, complexity: building.complexity, center: building.center() }
   })
 
+  walls = blocks.walls_of(sites, @survey)
+  adjoining_jobs = @board.jobs_across(walls, @survey)
+  @check_open(adjoining_jobs, sites)
+  if taken is some(index) { fail UploadRefusal.id_taken(index) }
+
+  // A new building can join blocks that were in different jobs, so those jobs are made again.
   var closed = List<Square>()
   for done, job_id in adjoining_jobs {
     invariant @board.keeps_layout_of((old self).board, closed)
@@ -87,47 +94,44 @@ pub fn State.upload(edit self, edit tx: Tx, buildings: [(Text, Building)]) {
   @board.offer(edit tx, work, closed)
 }
 
-// Returns the ids of the jobs that the new buildings share walls with. They have to be open.
-fn add_to_survey(edit survey: Survey, buildings: [(Text, Building)], board: Board) -> List<Text> {
-  claim if succeeds and (old survey).is_valid() { survey.is_valid() }
-  claim if succeeds { has_added(survey, old survey, buildings) }
-  claim if succeeds {
-    every job in result { board.jobs.row(job)?.holder is none }
+// The position of the first building whose id is in the survey, or earlier in the list.
+fn find_taken_id(buildings: [(Text, Building)], survey: Survey) -> Size? {
+  var seen = Set<Text>()
+  for index, (id, _) in buildings {
+    if survey.buildings.has(id) or not seen.add(id) { return index }
   }
 
-  claim if succeeds and (old survey).is_valid() { are_adjoining(result, board, survey, old survey) }
-  claim if succeeds {
-    every what: Tally {
-      survey_tally(survey, what) == survey_tally(old survey, what) + upload_tally(buildings, what)
-    }
+  none
+}
+
+fn add_to_survey(edit survey: Survey, buildings: [(Text, Building)]) {
+  claim if (old survey).is_valid() { survey.is_valid() }
+  claim has_added(survey, old survey, buildings)
+  claim every what: Tally {
+    survey_tally(survey, what) == survey_tally(old survey, what) + upload_tally(buildings, what)
   }
 
-  var adjoining_jobs = Set<Text>()
-  for index, (id, building) in buildings {
+  for done, (id, building) in buildings {
     invariant if (old survey).is_valid() { survey.is_valid() }
-    invariant has_added(survey, old survey, buildings[..index])
-    invariant every job in adjoining_jobs.keys() { board.jobs.row(job)?.holder is none }
-    invariant if (old survey).is_valid() {
-      are_adjoining(adjoining_jobs.keys(), board, survey, old survey)
-    }
+    invariant has_added(survey, old survey, buildings[..done])
 
-    if survey.buildings.has(id) { fail UploadRefusal.id_taken(index) }
     survey.add(id, building)
-    spec so_far = adjoining_jobs.keys()
-    neighbors = survey.neighbors(id)
-    for done, neighbor in neighbors {
-      invariant every job in adjoining_jobs.keys() { board.jobs.row(job)?.holder is none }
-      invariant every job in so_far { adjoining_jobs.keys().has(job) }
-      invariant every other in neighbors[..done] { has_job_of(other, adjoining_jobs.keys(), board) }
+  }
+}
 
-      job_id = board.job_of(neighbor) else continue
-      if adjoining_jobs.add(job_id) and board.job(job_id).holder is not none {
-        fail UploadRefusal.adjoins_claimed_job(index)
-      }
-    }
+// Refuses an upload if any of the jobs that its sites adjoin is claimed.
+fn State.check_open(self, adjoining_jobs: [Text], sites: [Site]) {
+  claim if succeeds {
+    every id in adjoining_jobs { @board.jobs.row(id)?.holder is none }
   }
 
-  adjoining_jobs.keys()
+  claimed = adjoining_jobs.filter(id => @board.job(id).holder is not none)
+  if claimed.is_empty() { return }
+
+  held = Set.of(claimed.flat_map(id => @board.job(id).area.sites().map(site => site.id)))
+  index = sites.find_where(site => @survey.neighbors(site.id).any(other => held.has(other)))
+    else panic("one of them adjoins each of the jobs")
+  fail UploadRefusal.adjoins_claimed_job(index)
 }
 
 spec fn upload_tally(buildings: [(Text, Building)], what: Tally) -> Int {

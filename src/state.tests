@@ -36,7 +36,7 @@ fn broken_by(user: Str, change: fn(edit State, edit Tx)) -> Text {
 }
 
 fn State.job_with(self, building: Str) -> Text {
-  @board.job_of(building) else panic("it's unfinished")
+  @board.job_of(building, @survey) else panic("it's unfinished")
 }
 
 fn State.pay(edit self, building: Str, contractor: Str, credit: Complexity) {

@@ -78,7 +78,7 @@ fn show(_: Staff<Text>, request: Request, id: Str) -> BuildingStatus {
     if not state.survey.buildings.has(id) { fail error.not_found() }
     BuildingStatus {
       building: format.Flat { value: views.building_view(state.survey, id) },
-      job: state.board.job_of(id),
+      job: state.board.job_of(id, state.survey),
       finished: state.standing_report(id).map(((report, it)) => {
         Finished { contractor: it.contractor, at: it.at, report, status: it.status() }
       }),
