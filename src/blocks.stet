@@ -138,6 +138,44 @@ pub fn of(sites: [Site], survey: Survey) -> List<Block> {
   group(sites, walls_of(sites, survey))
 }
 
+// Joins the blocks that these walls are between. Their own walls aren't looked at again, so adding
+// a house to a long terrace costs little.
+pub fn join(take parts: List<Block>, walls: [Wall]) -> List<Block> {
+  labels = part_labels(parts, walls)
+  var groups = List<List<Site>>(), positions = Map<Size, Size>()
+  for done, part in take parts {
+    if positions.get(labels[done]) is some(position) {
+      groups[position].append(take part.sites)
+    } else {
+      positions[labels[done]] = groups.size
+      groups.push(take part.sites)
+    }
+  }
+
+  var joined = List<Block>()
+  for sites in take groups { joined.push(Block { center: center_of(sites), sites }) }
+  joined
+}
+
+// Labels each block with a number, which is the same for those that walls join.
+fn part_labels(parts: [Block], walls: [Wall]) -> List<Size> {
+  // A block is linked from its first site to each one that's at a wall.
+  at_wall = Set.of(walls.flat_map(((a, b)) => [a, b]))
+  var ends = List<Site>(), links = copy walls
+  for part in parts {
+    ends.push(part.sites[0])
+    for site in part.sites[1..] {
+      if at_wall.has(site.id) {
+        ends.push(site)
+        links.push((part.sites[0].id, site.id))
+      }
+    }
+  }
+
+  labels = block_labels(ends, links)
+  parts.map(part => labels[part.sites[0].id])
+}
+
 // Groups sites into the smallest blocks that keep each wall inside one. A wall joins nothing unless
 // both of its buildings are among `sites`, so a finished building cuts its terrace in two.
 pub fn group(sites: [Site], walls: [Wall]) -> List<Block> {

@@ -28,3 +28,22 @@ test "walls join buildings through those between them" {
 test "a missing building cuts a terrace in two" {
   expect names(grouped("acd", [("a", "b"), ("b", "c"), ("c", "d")])) == ["a", "cd"]
 }
+
+type Letter = Int where 0 <= it < 10
+
+fn walls_between(pairs: [(Letter, Letter)]) -> List<Wall> {
+  pairs.map(((a, b)) => (copy "abcdefghij"[a..a + 1], copy "abcdefghij"[b..b + 1]))
+}
+
+fn in_any_order(blocks: [Block]) -> Set<Block> {
+  Set.of(blocks.map(block => Block { ..block, sites: block.sites.sorted_by(site => site.id[..]) }))
+}
+
+test "joining blocks by more walls is the same as grouping their sites by all of the walls" (
+  earlier: List<(Letter, Letter)>,
+  later: List<(Letter, Letter)>,
+) {
+  parts = grouped("abcdefghi", walls_between(earlier))
+  expect in_any_order(join(parts, walls_between(later)))
+    == in_any_order(grouped("abcdefghi", walls_between(earlier + later)))
+}

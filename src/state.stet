@@ -58,7 +58,7 @@ pub fn State.upload(edit self, edit tx: Tx, buildings: [(Text, Building)]) {
   taken = find_taken_id(buildings, @survey)
   new = buildings[..taken else buildings.size]
   add_to_survey(edit @survey, new)
-  var sites = new.map(((id, building)) => {
+  sites = new.map(((id, building)) => {
     Site { id, complexity: building.complexity, center: building.center() }
   })
 
@@ -68,22 +68,23 @@ pub fn State.upload(edit self, edit tx: Tx, buildings: [(Text, Building)]) {
   if taken is some(index) { fail UploadRefusal.id_taken(index) }
 
   // A new building can join blocks that were in different jobs, so those jobs are made again.
+  var parts = sites.map(site => Block { sites: [site], center: site.center })
   var closed = List<Square>()
   for done, job_id in adjoining_jobs {
     invariant @board.keeps_layout_of((old self).board, closed)
     invariant @board.keeps_claims_of((old self).board, [])
     invariant has_gathered(sites, @board, (old self).board, buildings, adjoining_jobs[..done])
     invariant every what: Tally {
-      @board.tally(what) + sites.sum(site => site.tally(what))
+      @board.tally(what) + areas.tally_of(parts, what)
         == (old self).board.tally(what) + upload_tally(buildings, what)
     }
 
     area = @board.close(job_id)
-    sites.append(area.sites())
     closed.push(area.square)
+    parts.append(take area.blocks)
   }
 
-  work = blocks.of(sites, @survey)
+  work = blocks.join(parts, walls)
   prove if (old self).is_valid() {
     @has_sound_blocks() and every block in work { @is_sound(block) }
   } by {
