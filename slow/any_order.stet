@@ -4,6 +4,7 @@ import json { Json }
 import random
 import web
 import /test/harness { City, Coverage, House, Upload, Work, city_size, log_in, start, upload }
+import /test/scattered
 
 type Order = by_map | by_stride | at_random
 
@@ -83,6 +84,7 @@ fn upload_city(city: City, order: Order) -> (List<Job>, Duration) {
 }
 
 fn main() {
+  scattered.fill_gaps_last(:terraced)
   for city in City.all {
     (expected, best_time) = upload_city(city, :by_map)
     for order in [Order.by_stride, :at_random] {

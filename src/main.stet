@@ -88,7 +88,10 @@ fn main() {
 
   // Check the settings first, since opening the data may upgrade it, and that can't be undone.
   http_config.validate(host)
-  with saved_state.Store = database.open() {
+
+  // A scattered upload can write every open job again. The request's memory limits that.
+  with saved_state.Store =
+      database.open(saved_state.Options { max_change_bytes: system.no_limit }) {
     if former_manager is some(name) { shut_out_manager(name, manager) }
     members.add_admin_from_env("MANAGER_NAME", "MANAGER_PASSWORD", database, manager_role)
     convert_completions()
