@@ -1,7 +1,7 @@
 // How blocks are shared out among squares. Nothing here is stored, and no block is ever opened.
 import ./blocks { Block, Site, Tally, lists }
-import ./geometry { Point }
-import ./squares { Side, Square, cell_sizes, is_halving, squares_nest }
+import ./geometry { Bounds, Point }
+import ./squares { Side, Square, is_halving, squares_nest }
 
 // How many points of complexity make a day's work.
 pub type DayEffort = Int where it >= 1
@@ -25,20 +25,21 @@ pub fn Area.sites(self) -> List<Site> {
   sites
 }
 
-// The cells that its buildings are centered in.
-pub fn Area.cells(self) -> List<Square> {
+// Those of these buildings that it has. The bounds of their centers only save time.
+pub fn Area.buildings_among(self, ids: Set<Text>, bounds: Bounds) -> List<Text> {
+  claim every id in result { @lists(id) }
   claim every site: Site {
-    if @has(site) {
-      any size in cell_sizes { result.has(Square.around(site.center, size)) }
+    if @has(site) and bounds.has(site.center) and ids.has(site.id) { result.has(site.id) }
+  }
+
+  var found = List<Text>()
+  for block in @blocks {
+    for site in block.sites {
+      if bounds.has(site.center) and ids.has(site.id) { found.push(site.id) }
     }
   }
 
-  var centers = List<Point>()
-  for block in @blocks {
-    for site in block.sites { centers.push(site.center) }
-  }
-
-  squares.cells_around(centers)
+  found
 }
 
 pub fn Area.first_building(self) -> Str { @blocks[0].sites[0].id }

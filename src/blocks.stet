@@ -140,40 +140,119 @@ pub fn of(sites: [Site], survey: Survey) -> List<Block> {
 
 // Joins the blocks that these walls are between. Their own walls aren't looked at again, so adding
 // a house to a long terrace costs little.
-pub fn join(take parts: List<Block>, walls: [Wall]) -> List<Block> {
-  labels = part_labels(parts, walls)
-  var groups = List<List<Site>>(), positions = Map<Size, Size>()
-  for done, part in take parts {
-    if positions.get(labels[done]) is some(position) {
-      groups[position].append(take part.sites)
-    } else {
-      positions[labels[done]] = groups.size
-      groups.push(take part.sites)
-    }
+pub fn join(take pieces: List<Block>, walls: [Wall]) -> List<Block> {
+  claim every what: Tally {
+    result.sum(block => block.tally(what)) == pieces.sum(piece => piece.tally(what))
   }
 
-  var joined = List<Block>()
-  for sites in take groups { joined.push(Block { center: center_of(sites), sites }) }
+  claim every block in result { block.is_joined_from(pieces, walls) }
+
+  labels = piece_labels(pieces, walls)
+  joined = merge(pieces, labels)
+  prove every block in joined { block.is_joined_from(old pieces, walls) } by {
+    merging_joins(block, old pieces, labels, walls)
+  }
+
   joined
 }
 
-// Labels each block with a number, which is the same for those that walls join.
-fn part_labels(parts: [Block], walls: [Wall]) -> List<Size> {
-  // A block is linked from its first site to each one that's at a wall.
-  at_wall = Set.of(walls.flat_map(((a, b)) => [a, b]))
-  var ends = List<Site>(), links = copy walls
-  for part in parts {
-    ends.push(part.sites[0])
-    for site in part.sites[1..] {
-      if at_wall.has(site.id) {
-        ends.push(site)
-        links.push((part.sites[0].id, site.id))
+pub spec fn any_lists(blocks: [Block], id: Text) -> Bool {
+  any block in blocks { lists(block.sites, id) }
+}
+
+// It's made of whole pieces, and none of the walls between pieces leads out of it. If they can't be
+// divided, nor can it.
+pub spec fn Block.is_joined_from(self, pieces: [Block], walls: [Wall]) -> Bool {
+  (every site in @sites {
+    any piece in pieces {
+      piece.sites.has(site) and every other in piece.sites { @sites.has(other) }
+    }
+  })
+    and (every wall in walls {
+      if any_lists(pieces, wall.0) and any_lists(pieces, wall.1) {
+        lists(@sites, wall.0) == lists(@sites, wall.1)
       }
+    })
+    and every survey: Survey {
+      if (every piece in pieces { piece.is_indivisible(survey) })
+          and (every wall in walls { survey.has_wall(wall.0, wall.1) }) {
+        @is_indivisible(survey)
+      }
+    }
+}
+
+// Labels each piece with a number, which is the same for those that walls join.
+fn piece_labels(pieces: [Block], walls: [Wall]) -> List<Size> {
+  claim result.size == pieces.size and labels_follow_walls(pieces, result, walls)
+  claim every part: SpecSet<Text> {
+    every i in 0..pieces.size {
+      every j in 0..pieces.size { are_linked(i, j, part, pieces, result, walls) }
     }
   }
 
+  // A piece's first site stands for it, and is linked to each of its sites that's at a wall.
+  at_wall = Set.of(walls.map(wall => wall.0) + walls.map(wall => wall.1))
+  var ends = List<Site>(), links = copy walls
+  for done, piece in pieces {
+    invariant are_stand_ins(ends, links, pieces[..done], walls)
+
+    first = piece.sites[0].id
+    its_ends = piece.sites.filter(site => site.id == first or at_wall.has(site.id))
+    links.append(its_ends.map(site => (first, site.id)))
+    ends.append(its_ends)
+  }
+
   labels = block_labels(ends, links)
-  parts.map(part => labels[part.sites[0].id])
+  numbers = pieces.map(piece => labels[piece.sites[0].id])
+  prove every part: SpecSet<Text> {
+    every i in 0..pieces.size {
+      every j in 0..pieces.size { are_linked(i, j, part, pieces, numbers, walls) }
+    }
+  } by {
+    stand_ins_link_pieces(i, j, part, pieces, numbers, walls, ends, links, labels)
+  }
+
+  numbers
+}
+
+// Makes one block of the pieces with each label.
+fn merge(take pieces: List<Block>, labels: [Size]) -> List<Block> {
+  require labels.size == pieces.size
+  claim every what: Tally {
+    result.sum(block => block.tally(what)) == pieces.sum(piece => piece.tally(what))
+  }
+
+  claim every block in result {
+    any label in labels { is_union(block.sites, pieces, labels, label) }
+  }
+
+  var merged = List<Block>(), positions = Map<Size, Size>()
+  spec var their_labels = List<Size>()
+  for done, piece in take pieces {
+    invariant every what: Tally {
+      merged.sum(block => block.tally(what)) == (old pieces)[..done].sum(it => it.tally(what))
+    }
+
+    invariant their_labels.size == merged.size
+    invariant every label, at in positions { at < their_labels.size and their_labels[at] == label }
+    invariant every label in labels[..done] { positions.has(label) }
+    invariant every at in 0..merged.size {
+      labels.has(their_labels[at])
+        and positions.get(their_labels[at]) == some(at)
+        and is_union(merged[at].sites, (old pieces)[..done], labels, their_labels[at])
+    }
+
+    if positions.get(labels[done]) is some(position) {
+      merged[position].sites.append(take piece.sites)
+    } else {
+      positions[labels[done]] = merged.size
+      merged.push(piece)
+      spec their_labels = their_labels + [labels[done]]
+    }
+  }
+
+  for edit block in merged { block.center = center_of(block.sites) }
+  merged
 }
 
 // Groups sites into the smallest blocks that keep each wall inside one. A wall joins nothing unless

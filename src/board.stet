@@ -9,6 +9,7 @@ import server/saved_state { Tx }
 import server/store
 import ./areas { Area, DayEffort, Measure, measure_of, tally_of }
 import ./blocks { Block, Site, Tally, Wall }
+import ./cells { is_cell_of }
 import ./geometry { Bounds, Point }
 import ./squares { Square, district_size }
 import ./survey { Survey }
@@ -28,7 +29,7 @@ pub data JobIndexes {
 pub JobIndexes is store.Indexes<Text, Job> {
   fn add_keys(edit self, _id: Text, job: Job) {
     claim every key: Square {
-      @cell.has(key) == ((old self).cell.has(key) or job.area.cells().has(key))
+      @cell.has(key) == ((old self).cell.has(key) or is_cell_of(key, job.area))
     }
 
     claim every id: Text {
@@ -42,10 +43,10 @@ pub JobIndexes is store.Indexes<Text, Job> {
           == ((old self).open_in.has(key) or (job.holder is none and job.is_in(key)))
     }
 
-    cells = job.area.cells()
-    for done, cell in cells {
+    keys = cells.of(job.area)
+    for done, cell in keys {
       invariant every key: Square {
-        @cell.has(key) == ((old self).cell.has(key) or cells[..done].has(key))
+        @cell.has(key) == ((old self).cell.has(key) or keys[..done].has(key))
       }
 
       @cell.add(cell)
@@ -123,9 +124,9 @@ pub spec fn Board.draws_on(self, was: Board, arriving: [Block]) -> Bool {
 
 // Each building is listed with its uploaded score and center.
 pub spec fn Board.agrees_with(self, survey: Survey) -> Bool {
-  every id: Text {
-    every site: Site {
-      if @jobs.row(id) is some(job) and job.area.has(site) { site.agrees_with(survey) }
+  every block: Block {
+    if @has(block) {
+      every site in block.sites { site.agrees_with(survey) }
     }
   }
 }
@@ -158,11 +159,33 @@ pub fn Board.find_jobs(self, buildings: [Text], survey: Survey) -> Map<Text, Tex
   wanted = Set.of(buildings)
   centers = wanted.keys().map(id => survey.building(id).center())
   bounds = Bounds.around(centers)
-  for id in @jobs_around(centers) {
-    for block in @job(id).area.blocks {
-      for site in block.sites {
-        if bounds.has(site.center) and wanted.has(site.id) { found[site.id] = id }
+  nearby = @jobs_around(centers)
+  for done, id in nearby {
+    invariant every building, job in found { @lists(job, building) }
+    invariant every earlier in nearby[..done] {
+      every site: Site {
+        if @jobs.row(earlier) is some(job)
+            and job.area.has(site)
+            and bounds.has(site.center)
+            and wanted.has(site.id) {
+          found.has(site.id)
+        }
       }
+    }
+
+    for building in @job(id).area.buildings_among(wanted, bounds) { found[building] = id }
+  }
+
+  prove every building in buildings {
+    every id: Text {
+      if @agrees_with(survey) and @lists(id, building) { found.has(building) }
+    }
+  } by {
+    if @jobs.row(id) is some(job)
+        and job.area.blocks.first_where(it => blocks.lists(it.sites, building)) is some(block)
+        and block.sites.first_where(it => it.id == building) is some(site) {
+      prove @has(block) and job.area.has(site) and site.agrees_with(survey)
+      prove centers.has(site.center) and nearby.has(id)
     }
   }
 
@@ -172,18 +195,18 @@ pub fn Board.find_jobs(self, buildings: [Text], survey: Survey) -> Map<Text, Tex
 // Every job that has a building centered at one of these points, and perhaps some others.
 fn Board.jobs_around(self, points: [Point]) -> List<Text> {
   claim every id: Text {
-    every site: Site {
-      if @jobs.row(id) is some(job) and job.area.has(site) and points.has(site.center) {
-        result.has(id)
-      }
-    }
+    if @jobs.row(id) is some(job) and cells.is_at_any(job.area, points) { result.has(id) }
   }
 
   var nearby = Set<Text>()
-  cells = Set.of(
-    points.flat_map(point => squares.cell_sizes.map(size => Square.around(point, size)))
-  ).keys()
-  for cell in cells {
+  keys = cells.at(points)
+  for done, cell in keys {
+    invariant every id: Text {
+      every searched in keys[..done] {
+        if @jobs.row(id) is some(job) and is_cell_of(searched, job.area) { nearby.has(id) }
+      }
+    }
+
     nearby.extend(@jobs.all_with_key(it => it.cell, cell).keys())
   }
 
@@ -829,6 +852,7 @@ fn Board.close_unplanned(
   claim @has_dropped_open_jobs(old self, current) and every area in result { planned.has(area) }
   claim @is_on_course(old self, current, planned, result)
 
+  count = planned.size
   var positions = Map<Text, Size>(), missing = Map<Size, Area>()
   for position, area in take planned {
     invariant every earlier, it in missing { earlier < position and (old planned).has(it) }
@@ -839,7 +863,7 @@ fn Board.close_unplanned(
   }
 
   for done, (id, job) in current {
-    invariant every _, area in missing { (old planned).has(area) }
+    invariant every position, area in missing { position < count and (old planned).has(area) }
     invariant every i in done..current.size {
       identical(@jobs.row(current[i].0), some(current[i].1))
     }
@@ -858,8 +882,11 @@ fn Board.close_unplanned(
 
   // They go back into the plan's order, which decides the order of their ids.
   var in_order = List<Area>()
-  for position in missing.keys().sorted() {
-    in_order.push(missing.swap_remove(position) else panic("each key comes once"))
+  for position in 0..count {
+    invariant every later, area in missing { position <= later < count and (old planned).has(area) }
+    invariant @is_on_course(old self, current, old planned, in_order + missing.values())
+
+    in_order.push(missing.swap_remove(position) else continue)
   }
 
   in_order

@@ -1,6 +1,6 @@
 // The nested squares that the map is divided into. The largest are districts, and each square has
 // four quarters, down to those of one meter.
-import ./geometry { Bounds, Point, meter }
+import ./geometry { Point, meter }
 
 pub const district_size = 1_024
 
@@ -23,25 +23,6 @@ pub fn Square.around(point: Point, size: Side) -> Square {
 }
 
 pub fn district_of(point: Point) -> Square { Square.around(point, district_size) }
-
-// Jobs are looked up by squares of these sizes, which affect only the speed.
-pub const cell_sizes: List<Side> = [16, 64, 256, district_size]
-
-// The smallest cell that has all of the points, or else each of their districts.
-pub fn cells_around(points: [Point]) -> List<Square> {
-  claim every point in points {
-    any size in cell_sizes { result.has(Square.around(point, size)) }
-  }
-
-  if points.is_empty() { return [] }
-
-  Bounds { low, high } = Bounds.around(points)
-  size = cell_sizes.first_where(it => Square.around(low, it) == Square.around(high, it))
-    else district_size
-  var cells = points.map(point => Square.around(point, size))
-  cells.dedup()  // This only saves time.
-  Set.of(cells).keys()
-}
 
 pub fn Square.district(self) -> Square {
   claim result.is_district() and result.shares_district(self)

@@ -4,7 +4,7 @@ part validity, proofs/state
 import server/saved_state { Tx }
 import server/store
 import ./areas { Area }
-import ./blocks { Block, Site, Tally }
+import ./blocks { Block, Site, Tally, Wall }
 import ./board { Board, Refusal, has_job_of }
 import ./geometry { Point }
 import ./invariants
@@ -57,39 +57,39 @@ pub fn State.upload(edit self, edit tx: Tx, buildings: [(Text, Building)]) {
   // A building that's refused for its wall may come before the first whose id is taken.
   taken = find_taken_id(buildings, @survey)
   new = buildings[..taken else buildings.size]
-  add_to_survey(edit @survey, new)
-  sites = new.map(((id, building)) => {
-    Site { id, complexity: building.complexity, center: building.center() }
-  })
-
+  sites = add_to_survey(edit @survey, new)
   walls = blocks.walls_of(sites, @survey)
   adjoining_jobs = @board.jobs_across(walls, @survey)
   @check_open(adjoining_jobs, sites)
   if taken is some(index) { fail UploadRefusal.id_taken(index) }
 
   // A new building can join blocks that were in different jobs, so those jobs are made again.
-  var parts = sites.map(site => Block { sites: [site], center: site.center })
+  var pieces = sites.map(site => Block { sites: [site], center: site.center })
   var closed = List<Square>()
   for done, job_id in adjoining_jobs {
     invariant @board.keeps_layout_of((old self).board, closed)
     invariant @board.keeps_claims_of((old self).board, [])
-    invariant has_gathered(sites, @board, (old self).board, buildings, adjoining_jobs[..done])
+    invariant has_gathered(pieces, @board, (old self).board, sites, adjoining_jobs[..done])
     invariant every what: Tally {
-      @board.tally(what) + areas.tally_of(parts, what)
+      @board.tally(what) + areas.tally_of(pieces, what)
         == (old self).board.tally(what) + upload_tally(buildings, what)
     }
 
     area = @board.close(job_id)
     closed.push(area.square)
-    parts.append(take area.blocks)
+    pieces.append(take area.blocks)
   }
 
-  work = blocks.join(parts, walls)
+  spec gathered = pieces
+  work = blocks.join(pieces, walls)
   prove if (old self).is_valid() {
     @has_sound_blocks() and every block in work { @is_sound(block) }
   } by {
-    upload_gathers_neighbors(old self, self, buildings, adjoining_jobs, sites)
-    upload_spares_other_blocks(old self, self, buildings, adjoining_jobs, sites)
+    upload_finds_neighbors(old self, @survey, sites, walls, adjoining_jobs)
+    upload_spares_other_blocks(old self, self, sites, adjoining_jobs, gathered)
+    prove every block in work { @is_sound(block) } by {
+      upload_makes_sound_block(old self, self, sites, adjoining_jobs, gathered, walls, block)
+    }
   }
 
   @board.offer(edit tx, work, closed)
@@ -105,19 +105,30 @@ fn find_taken_id(buildings: [(Text, Building)], survey: Survey) -> Size? {
   none
 }
 
-fn add_to_survey(edit survey: Survey, buildings: [(Text, Building)]) {
+// Returns their sites.
+fn add_to_survey(edit survey: Survey, buildings: [(Text, Building)]) -> List<Site> {
   claim if (old survey).is_valid() { survey.is_valid() }
-  claim has_added(survey, old survey, buildings)
+  claim has_added(survey, old survey, result)
   claim every what: Tally {
     survey_tally(survey, what) == survey_tally(old survey, what) + upload_tally(buildings, what)
+      and result.sum(site => site.tally(what)) == upload_tally(buildings, what)
   }
 
+  var sites = List<Site>()
   for done, (id, building) in buildings {
     invariant if (old survey).is_valid() { survey.is_valid() }
-    invariant has_added(survey, old survey, buildings[..done])
+    invariant has_added(survey, old survey, sites)
+    invariant every what: Tally {
+      survey_tally(survey, what)
+          == survey_tally(old survey, what) + upload_tally(buildings[..done], what)
+        and sites.sum(site => site.tally(what)) == upload_tally(buildings[..done], what)
+    }
 
     survey.add(id, building)
+    sites.push(Site { id, complexity: building.complexity, center: building.center() })
   }
+
+  sites
 }
 
 // Refuses an upload if any of the jobs that its sites adjoin is claimed.
@@ -316,7 +327,7 @@ pub fn State.review(
     invariant @has_decided(old self, ids[..index], decision)
     invariant every other: Text { positions.has(other) == ids[..index].has(other) }
     invariant if (old self).is_valid() {
-      every site in sites { @survey.is_worth(site.id, site.complexity) }
+      every site in sites { site.agrees_with(@survey) }
     }
 
     invariant every what: Tally {

@@ -58,7 +58,7 @@ spec fn State.has_sound_blocks(self) -> Bool {
 // neighbors.
 spec fn State.is_sound(self, block: Block) -> Bool {
   block.is_indivisible(@survey) and every site in block.sites {
-    @survey.is_worth(site.id, site.complexity) and @has_neighbors_in(site.id, block.sites)
+    site.agrees_with(@survey) and @has_neighbors_in(site.id, block.sites)
   }
 }
 

@@ -12,7 +12,7 @@ pub spec fn Board.has_whole_blocks(self, survey: Survey) -> Bool {
 // The sites have their uploaded scores, and each neighbor that's on the board is among them.
 spec fn Board.are_whole(self, sites: [Site], survey: Survey) -> Bool {
   every site in sites {
-    survey.is_worth(site.id, site.complexity) and every other: Text {
+    site.agrees_with(survey) and every other: Text {
       if survey.has_wall(site.id, other) and @tally(:building(other)) > 0 {
         blocks.lists(sites, other)
       }
@@ -24,7 +24,7 @@ pub spec fn Board.can_restore(self, returning: [Site], survey: Survey) -> Bool {
   survey.is_valid()
     and @has_whole_blocks(survey)
     and (every building: Text { @tally(:building(building)) <= 1 })
-    and every site in returning { survey.is_worth(site.id, site.complexity) }
+    and every site in returning { site.agrees_with(survey) }
 }
 
 pub spec fn has_job_of(building: Text, jobs: [Text], board: Board) -> Bool {
@@ -116,7 +116,7 @@ proof fn restoring_gathers_neighbors(
   claim board.are_whole(sites, survey)
 
   prove every site in sites {
-    survey.is_worth(site.id, site.complexity) and every other: Text {
+    site.agrees_with(survey) and every other: Text {
       if survey.has_wall(site.id, other) and was.tally(:building(other)) > 0 {
         blocks.lists(sites, other)
       }

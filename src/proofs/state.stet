@@ -2,16 +2,12 @@
 // ones.
 part of state
 
-// The survey is as it `was`, with just these buildings added.
-spec fn has_added(survey: Survey, was: Survey, buildings: [(Text, Building)]) -> Bool {
+// The survey is as it `was`, with just these sites' buildings added.
+spec fn has_added(survey: Survey, was: Survey, sites: [Site]) -> Bool {
   survey.extends(was)
-    and (every (id, building) in buildings {
-      not was.has(id) and survey.is_worth(id, building.complexity)
-    })
+    and (every site in sites { not was.has(site.id) and site.agrees_with(survey) })
     and every id: Text {
-      if survey.has(id) {
-        was.has(id) or any new in buildings { new.0 == id }
-      }
+      if survey.has(id) { was.has(id) or blocks.lists(sites, id) }
     }
 }
 
@@ -26,71 +22,116 @@ spec fn are_adjoining(jobs: [Text], board: Board, survey: Survey, was: Survey) -
   }
 }
 
-// The jobs in `closed` have left the board, and `sites` has just their buildings and the new ones.
-spec fn has_gathered(
+proof fn upload_finds_neighbors(
+  before: State,
+  survey: Survey,
   sites: [Site],
+  walls: [Wall],
+  jobs: [Text],
+) {
+  require before.has_sound_blocks()
+    and survey.is_valid()
+    and has_added(survey, before.survey, sites)
+  require are_walls_of(walls, sites, survey)
+  require if before.board.agrees_with(survey) {
+    every wall in walls { has_job_of(wall.1, jobs, before.board) }
+  }
+
+  claim are_adjoining(jobs, before.board, survey, before.survey)
+
+  prove before.board.agrees_with(survey)
+}
+
+spec fn are_walls_of(walls: [Wall], sites: [Site], survey: Survey) -> Bool {
+  every wall: Wall {
+    walls.has(wall) == (blocks.lists(sites, wall.0) and survey.has_wall(wall.0, wall.1))
+  }
+}
+
+// The jobs in `closed` have left the board, and `pieces` has just their blocks, and one for each
+// new site.
+spec fn has_gathered(
+  pieces: [Block],
   board: Board,
   was: Board,
-  buildings: [(Text, Building)],
+  sites: [Site],
   closed: [Text],
 ) -> Bool {
   (every id: Text {
     board.jobs.row(id) is none
       or (not closed.has(id) and identical(board.jobs.row(id), was.jobs.row(id)))
   })
-    and (every new in buildings { blocks.lists(sites, new.0) })
+    and (every site in sites { blocks.any_lists(pieces, site.id) })
     and (every id in closed {
-      every building: Text {
-        if was.lists(id, building) { blocks.lists(sites, building) }
+      if was.jobs.row(id) is some(job) {
+        every block in job.area.blocks { pieces.has(block) }
       }
     })
-    and every site in sites {
-      (any new in buildings { new.0 == site.id and new.1.complexity == site.complexity })
-        or any id in closed { was.jobs.row(id) is some(job) and job.area.has(site) }
+    and every piece in pieces {
+      was.has(piece) or (piece.sites is [site] and sites.has(site))
     }
 }
 
-// `after` is an upload's State, just before it offers `sites`.
+// `after` is an upload's State, just before it joins the `pieces` and offers them.
 spec fn is_midway(
   before: State,
   after: State,
-  buildings: [(Text, Building)],
-  closed: [Text],
   sites: [Site],
+  closed: [Text],
+  pieces: [Block],
 ) -> Bool {
   before.is_valid()
     and after.survey.is_valid()
     and identical(after.reports, before.reports)
-    and has_added(after.survey, before.survey, buildings)
+    and has_added(after.survey, before.survey, sites)
     and are_adjoining(closed, before.board, after.survey, before.survey)
-    and has_gathered(sites, after.board, before.board, buildings, closed)
+    and has_gathered(pieces, after.board, before.board, sites, closed)
 }
 
-proof fn upload_gathers_neighbors(
+proof fn upload_makes_sound_block(
   before: State,
   after: State,
-  buildings: [(Text, Building)],
-  closed: [Text],
   sites: [Site],
+  closed: [Text],
+  pieces: [Block],
+  walls: [Wall],
+  block: Block,
 ) {
-  require is_midway(before, after, buildings, closed, sites)
-  claim every site in sites {
-    after.survey.is_worth(site.id, site.complexity) and after.has_neighbors_in(site.id, sites)
+  require is_midway(before, after, sites, closed, pieces)
+  require are_walls_of(walls, sites, after.survey) and block.is_joined_from(pieces, walls)
+  claim after.is_sound(block)
+
+  prove every piece in pieces {
+    piece.is_indivisible(after.survey)
+      and every site in piece.sites { site.agrees_with(after.survey) }
   } by {
-    if closed.first_where(id => before.board.jobs.row(id) is some(job) and job.area.has(site))
-          is some(id)
-        and before.board.jobs.row(id) is some(job)
-        and job.area.blocks.first_where(block => block.sites.has(site)) is some(block) {
-      // An old building's old neighbors were in its block, which was gathered whole.
-      prove before.board.has(block) and before.is_sound(block)
+    if before.board.has(piece) { prove before.is_sound(piece) }
+  }
+
+  // A new building's unfinished neighbors were each in a job, which was closed.
+  prove every wall in walls {
+    blocks.any_lists(pieces, wall.0)
+      and (after.is_finished(wall.1) or blocks.any_lists(pieces, wall.1))
+  } by {
+    unfinished_building_is_in_exactly_one_job(before, wall.1)
+  }
+
+  prove every site in block.sites {
+    every other: Text {
+      if after.survey.has_wall(site.id, other) {
+        after.is_finished(other) or blocks.lists(block.sites, other)
+      }
+    }
+  } by {
+    prove blocks.any_lists(pieces, site.id)
+    if not before.survey.has(site.id) {
+      prove walls.has((site.id, other))
+    } else if not before.survey.has(other) {
+      prove walls.has((other, site.id))
     } else {
-      // A new building's unfinished neighbors were each in a job, which was closed.
-      prove every other: Text {
-        if after.survey.has_wall(site.id, other) {
-          after.is_finished(other) or blocks.lists(sites, other)
-        }
-      } by {
-        unfinished_building_is_in_exactly_one_job(before, other)
+      // An old building's old neighbors were in its block, which was joined whole.
+      prove every piece in pieces {
+        if piece.sites.has(site) { before.is_sound(piece) }
       }
     }
   }
@@ -100,11 +141,11 @@ proof fn upload_gathers_neighbors(
 proof fn upload_spares_other_blocks(
   before: State,
   after: State,
-  buildings: [(Text, Building)],
-  closed: [Text],
   sites: [Site],
+  closed: [Text],
+  pieces: [Block],
 ) {
-  require is_midway(before, after, buildings, closed, sites)
+  require is_midway(before, after, sites, closed, pieces)
   claim after.has_sound_blocks()
 
   prove every id: Text {
