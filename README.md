@@ -139,8 +139,8 @@ already saved aren't tested again.
 More corners on an outline's edges change none of its walls, and get no line accepted. An upload's numbers
 can't always settle whether a corner is on an edge or is a bend, so there's one rule: **a corner within
 0.0001 mm of the edge between its neighbors is on that edge, unless all three are in whole millimeters,**
-which are taken exactly. Such corners are passed over one at a time, from the straightest, with those
-between millimeters first. The rest are bends, and are rounded to the millimeter. So:
+which are taken exactly. Such corners are passed over one at a time. Of two neighbors, one that's between
+millimeters goes first, or else the straighter. The rest are bends, and are rounded to the millimeter. So:
 
 - An outline in whole millimeters keeps just its own bends, however slight, whatever is added on its edges.
 - A bend that's between millimeters, or is next to one that is, has to be more than 0.0001 mm off the edge

@@ -78,33 +78,28 @@ fn crossing(x: F64, from: Position, to: Position) -> Crossing? {
 // The indexes of the corners where the drawing changes direction, in order around it.
 //
 // A slight bend can look straight between two corners that crowd it. So corners are passed over one
-// at a time, from the least likely to be a bend, and each is judged between those that are left.
+// at a time, each is judged between those that are left, and none goes before a neighbor that's
+// less likely to be a bend.
 fn find_bends(drawn: [Position]) -> List<Size> {
   var previous = List.filled_by(drawn.size, i => (i - 1).floor_mod(drawn.size))
   var next = List.filled_by(drawn.size, i => (i + 1) % drawn.size)
-  var is_left = List.filled(drawn.size, true), waiting = Heap<(Straightness, Size)>()
-  for i, corner in drawn {
-    waiting.push(
-      (straightness(corner, drawn[previous[i]], drawn[next[i]]) else continue, i),
-      (a, b) => a < b,
-    )
-  }
-
-  while waiting.pop((a, b) => a < b) is some((judged, index)) {
+  var judged =
+    List.filled_by(drawn.size, i => straightness(drawn[i], drawn[previous[i]], drawn[next[i]]))
+  var is_left = List.filled(drawn.size, true), waiting = List.filled_by(drawn.size, i => i)
+  while waiting.pop() is some(index) {
+    if not is_left[index] { continue }
+    own = judged[index] else continue
     (from, to) = (previous[index], next[index])
-    is_current =
-      is_left[index] and straightness(drawn[index], drawn[from], drawn[to]) == some(judged)
-    if not is_current { continue }
+    if [from, to].any(i => judged[i] is some(other) and other < own) { continue }
 
     is_left[index] = false
     next[from] = to
     previous[to] = from
     for i in [from, to] {
-      waiting.push(
-        (straightness(drawn[i], drawn[previous[i]], drawn[next[i]]) else continue, i),
-        (a, b) => a < b,
-      )
+      judged[i] = straightness(drawn[i], drawn[previous[i]], drawn[next[i]])
     }
+
+    waiting.extend([previous[from], next[to], from, to])
   }
 
   List.filled_by(drawn.size, i => Size(i)).filter(i => is_left[i])
