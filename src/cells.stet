@@ -2,21 +2,22 @@
 // own square wouldn't do, since a block can reach outside it.
 import ./areas { Area }
 import ./geometry { Point }
-import ./squares { Side, Square, district_size }
+import ./squares { Side, Square }
 
 // These affect only the speed.
-const sizes: List<Side> = [16, 64, 256, district_size]
+const largest = 256
+const sizes: List<Side> = [16, 64, largest]
 
-// The smallest size at which the area has just one cell, or else that of a district.
+// The smallest size at which the area has just one cell, or else the largest.
 fn size_for(area: Area) -> Side {
   claim never panics
   claim sizes.has(result)
 
-  first = area.blocks.first()?.sites.first() else return district_size
+  first = area.blocks.first()?.sites.first() else return largest
   sizes.first_where(size => {
     cell = Square.around(first.center, size)
     area.blocks.all(block => block.sites.all(site => Square.around(site.center, size) == cell))
-  }) else district_size
+  }) else largest
 }
 
 pub spec fn is_cell_of(cell: Square, area: Area) -> Bool {
