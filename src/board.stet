@@ -775,8 +775,6 @@ fn by_district(take work: List<Block>, changed: [Square]) -> List<Area> {
 
   var arrivals = areas.by_square(work, district_size)
   for square in changed {
-    invariant every area in arrivals { area.square.is_district() and area.is_centered() }
-
     district = square.district()
     if not arrivals.any(area => area.square == district) {
       arrivals.push(Area { square: district, blocks: [] })
@@ -803,7 +801,6 @@ fn Board.plan(edit self, edit tx: Tx, district: Square, take arriving: List<Bloc
   var open = arriving, held = List<Square>()
   for done, (_, job) in current {
     invariant if @is_on_grid() { areas.are_centered_in(district, open) }
-    invariant every square in held { @is_claimed(square) }
     invariant every block in open { (old self).has(block) or (old arriving).has(block) }
     invariant every what: Tally {
       tally_of(open, what) == tally_of(old arriving, what) + open_tally(current[..done], what)
@@ -863,7 +860,6 @@ fn Board.close_unplanned(
   }
 
   for done, (id, job) in current {
-    invariant every position, area in missing { position < count and (old planned).has(area) }
     invariant every i in done..current.size {
       identical(@jobs.row(current[i].0), some(current[i].1))
     }

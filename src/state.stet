@@ -67,9 +67,9 @@ pub fn State.upload(edit self, edit tx: Tx, buildings: [(Text, Building)]) {
   var pieces = sites.map(site => Block { sites: [site], center: site.center })
   var closed = List<Square>()
   for done, job_id in adjoining_jobs {
-    invariant @board.keeps_layout_of((old self).board, closed)
-    invariant @board.keeps_claims_of((old self).board, [])
+    // The lemmas below start from this.
     invariant has_gathered(pieces, @board, (old self).board, sites, adjoining_jobs[..done])
+    invariant @board.keeps_layout_of((old self).board, closed)
     invariant every what: Tally {
       @board.tally(what) + areas.tally_of(pieces, what)
         == (old self).board.tally(what) + upload_tally(buildings, what)
@@ -116,8 +116,6 @@ fn add_to_survey(edit survey: Survey, buildings: [(Text, Building)]) -> List<Sit
 
   var sites = List<Site>()
   for done, (id, building) in buildings {
-    invariant if (old survey).is_valid() { survey.is_valid() }
-    invariant has_added(survey, old survey, sites)
     invariant every what: Tally {
       survey_tally(survey, what)
           == survey_tally(old survey, what) + upload_tally(buildings[..done], what)

@@ -231,7 +231,6 @@ proof fn union_is_indivisible(
   require every wall in walls { survey.has_wall(wall.0, wall.1) }
   claim block.is_indivisible(survey)
 
-  prove pieces[first].sites.first() is some(site) and block.sites.has(site)
   prove every part: SpecSet<Text> {
     if block.is_divided_by(part) {
       any wall: Wall {
@@ -247,11 +246,13 @@ proof fn union_is_indivisible(
     }
 
     if members.first_where(k => pieces[k].is_divided_by(part)) is some(divided) {
+      // It cuts one of that piece's own walls.
       prove any wall: Wall {
         survey.has_wall(wall.0, wall.1) and pieces[divided].encloses(wall) and is_cut(wall, part)
       }
     } else if members.first_where(k => pieces[k].sites.any(it => part.has(it.id))) is some(i)
         and members.first_where(k => pieces[k].sites.any(it => not part.has(it.id))) is some(j) {
+      // It comes between whole pieces, so it cuts a wall that joined them.
       prove are_linked(i, j, part, pieces, labels, walls)
       prove any wall in walls { block.encloses(wall) and is_cut(wall, part) }
     }

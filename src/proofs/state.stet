@@ -38,8 +38,6 @@ proof fn upload_finds_neighbors(
   }
 
   claim are_adjoining(jobs, before.board, survey, before.survey)
-
-  prove before.board.agrees_with(survey)
 }
 
 spec fn are_walls_of(walls: [Wall], sites: [Site], survey: Survey) -> Bool {
