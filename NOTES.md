@@ -29,6 +29,8 @@ None.
 13. A hand-back or take-back that's refused changes nothing.
 14. A hand-back or take-back that names buildings never gives up one that it didn't name. So handing back
     part of a terrace gets 409 `shares_wall`.
+15. Until something is claimed, the order in which a city is uploaded never changes which buildings are
+    offered together.
 
 ## Other rules
 
@@ -43,6 +45,7 @@ None.
 - Squares are cut into equal quarters, so a day is a ceiling on a job, and there's no floor.
 - An upload that shares a wall with a building in a claimed job is refused, until that neighbor is
   finished, handed back or taken back.
+- If several buildings of an upload have a taken id or adjoin a claimed job, the refusal names the first.
 - A split doesn't change scores. Once the contractor's part is finished or handed back, the parts
   that are still open rejoin if they fit in a day.
 - An uploaded building can't be changed or removed.

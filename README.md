@@ -155,13 +155,25 @@ what an id earns.
 Lists come in pages: pass `limit` (up to 200), and a page's `next` as `from`. An error looks like
 `{"error": "id_taken", "message": "…", "field": "buildings[3].id"}`.
 
-In a trial with 500,000 buildings, each upload of 5,000 took about 0.2 s, and a claim, split, report,
-hand-back, page of reports or review of a few took a few milliseconds at most. With all of them finished,
-it used 250 MB of memory. Changes to jobs grow with the district and the block: a hand-back takes 30 ms in
-a district of 40,000 jobs, and a hand-back or a rejection about 0.5 s for one block of 80,000 buildings.
-Other writers wait meanwhile. An upload of thousands of stacked or 2 km outlines may be refused with
-413, after holding up other writers for seconds. So may a rejection that would rewrite over 64 MiB of
-jobs, which takes hundreds of thousands of unfinished buildings with long ids. Send it in smaller calls.
+A city can be uploaded in any order. Until something is claimed, it ends with the same open jobs, apart from
+their ids. These are the times for 500,000 houses, in 100 uploads of 5,000:
+
+| City | In map order | Scattered evenly | In random order |
+|-|-|-|-|
+| Detached houses, with a day of 500 | 12 s | 47 s | 52 s |
+| Terraces of 100, with a day of 100 | 22 s | 83 s | 112 s |
+
+An upload saves again each job that it adds to, so a scattered one grows with the city's open work. Here
+the slowest took about 2 s, against 0.2 s in map order. Scattered uploads were also accepted in a city of
+1,000,000 with the longest ids. In a much larger one they could get 413, so send that in smaller calls.
+
+In a trial with 500,000 buildings, a claim, split, report, hand-back, page of reports or review of a few
+took a few milliseconds at most. With all of them finished, it used 250 MB of memory. Changes to jobs grow
+with the district and the block: a hand-back takes 45 ms in a district of 40,000 jobs, and a hand-back or a
+rejection up to 0.5 s for one block of 80,000 buildings. Other writers wait meanwhile. An upload of thousands
+of stacked or 2 km outlines may be refused with 413, after holding up other writers for seconds. So may a
+rejection that needs over 256 MiB of memory, which takes hundreds of thousands of unfinished buildings in
+the jobs that it touches. Send it in smaller calls.
 
 ## How sure it is
 
@@ -176,8 +188,8 @@ don't vouch for data that an earlier build saved.
 - A finished building has exactly one report that isn't rejected, and an unfinished one has none.
 - Unfinished buildings that were found to share a wall are in the same job. Telling whether two outlines
   share one is only tested.
-- A job counts each building at its uploaded score, and available and earned credit add up to what
-  was uploaded.
+- A job counts each building at its uploaded score and place, and available and earned credit add up to
+  what was uploaded.
 - A new report is pending, and is for the building's whole score, to the contractor who held it and
   reported it.
 - All that can happen to a report is that a manager decides it, once. None is removed, and nobody's
@@ -223,26 +235,30 @@ a day hold in each district once it's cut again. That a start cuts every distric
 - The replies to `GET /jobs` and `GET /jobs/:id` use no contractor's name or reports. Someone who keeps
   watching them can still work out what an id earns.
 
-**Also checked before every change is saved** (src/invariants.stet), on the rows that it edits: each
-building has exactly one job, or else one report that isn't rejected; the unfinished sides of each known
-wall are in the same job; available and earned credit add up to what was uploaded; a new report pays its
-holder in full, or matches an earlier build's record; only a manager decides a report, once; and only its
-holder or a manager changes a claimed job. So is the rule that no contractor's record is removed.
+**Also checked before every change is saved** (src/invariants.stet), on what it edits: a building gains a
+job when it's uploaded, and after that gains a job or a report that isn't rejected only by losing another;
+the unfinished sides of each known wall stay in the same job; available and earned credit add up to what was
+uploaded; a new report pays its holder in full, or matches an earlier build's record; only a manager decides
+a report, once; and only its holder or a manager changes a claimed job. So is the rule that no contractor's
+record is removed.
 
 **Only tested,** besides what's named above:
 
 - Outlines: rounding them, whether two share a wall, whether one covers any ground, and which other
   uploads are accepted. So is the rule that more corners on an edge change no wall, and get no line accepted.
 - Jobs: working out a block's center, choosing the nearest job, that an open job's square has no smaller
-  open one inside it, and that handing back every building by name is the same as a whole hand-back.
+  open one inside it, that handing back every building by name is the same as a whole hand-back, and that
+  the order of a city's uploads doesn't change its jobs.
 - Reports: their order, their other filters, and making them for an earlier build's data.
-- Routes: that they pass on what was asked, the figures in their replies, and which id a refusal names.
+- Routes: that they pass on what was asked, the figures in their replies, which id a refusal names, and
+  that a hand-back or take-back that names buildings in the wrong place is refused.
 - Access: which role may call each route, that every route refuses someone who's shut out, and that no
   other reply tells a contractor another's name or credit. package.stet also forbids the library's call
   that lets someone back in.
 - What survives races, crashes and disk faults.
 
-The gate doesn't run slow/crowded.stet, which compares timings in crowded districts. On a quiet machine:
+The gate doesn't run the scripts in slow/. crowded.stet compares timings in crowded districts, and
+any_order.stet uploads the cities in the table above, which takes about seven minutes. On a quiet machine:
 
-    stet build && stet build slow/crowded.stet -o tmp/crowded
-    (top=$PWD; cd "$(mktemp -d)"; PROGRAM=$top/tmp/main PORT=8111 URL=http://127.0.0.1:8111 $top/tmp/crowded)
+    stet build && stet build slow/any_order.stet -o tmp/slow
+    (top=$PWD; cd "$(mktemp -d)"; PROGRAM=$top/tmp/main PORT=8111 URL=http://127.0.0.1:8111 $top/tmp/slow)

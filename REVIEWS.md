@@ -1,5 +1,7 @@
 # Reviews
 
+Bugs 1 to 4 have since been fixed, and so has naming buildings in the wrong place.
+
 ## 2027-01-08, of commit 2260978
 
 Two bugs, both in uploads of outlines with extra corners on their edges. Both are rare: they showed only

@@ -1,5 +1,5 @@
-// Dismisses a contractor who has claimed every job in a city of 600,000 buildings, which is more
-// than the store can rewrite in one change.
+// Dismisses a contractor who has claimed every job in a city of 600,000 buildings, which takes many
+// changes.
 import exec
 import web
 import ./harness { Coverage, Job, hire, log_in, post, square_house, start, upload }
