@@ -1,5 +1,5 @@
 // These tests run the real server on a simulated network, disk and clock.
-import json { Json }
+import json
 import tasks
 import server/access_test { Customer }
 import server/request_search
@@ -9,22 +9,22 @@ import server/scenarios {
 import server/two_worlds
 import ./old_build
 import ./squares { Square }
-
-const manager_settings: List<Text> = ["MANAGER_NAME=meg", "MANAGER_PASSWORD=meg password"]
-
-fn with_server(scene: fn()) { scenarios.run(main, settings: manager_settings, scene) }
-
-fn credentials(name: Str) -> Text {
-  json.object().put("name", name).put("password", "{name} password").finish()
+import ./scenes/calls {
+  accept, claim_job, claim_next, credentials, dismiss, expect_conflict, finish, hand_back,
+  hand_back_some, hire, house, log_in, reject, review, take_back, upload,
+}
+import ./scenes/cities { Crew, set_up_houses, set_up_parted_terrace, set_up_terrace }
+import ./scenes/views {
+  ListedJob, ListedReport, contents, id_of, job_of, jobs_and_credit, listed_jobs, listed_reports,
+  open_jobs, report_of, reported, totals,
 }
 
-fn log_in(name: Str) -> TestClient {
-  as_user(name).with_login(anonymous().post("/login", credentials(name)))
-}
+pub const manager_settings: List<Text> = ["MANAGER_NAME=meg", "MANAGER_PASSWORD=meg password"]
 
-fn hire(manager: TestClient, name: Str) -> TestClient {
-  expect manager.post("/contractors", credentials(name)).status() == 201
-  log_in(name)
+pub fn with_server(scene: fn()) { scenarios.run(main, settings: manager_settings, scene) }
+
+pub fn with_day(effort: Int, scene: fn()) {
+  scenarios.run(main, settings: manager_settings + ["DAY_EFFORT={effort}"], scene)
 }
 
 test "only a manager adds contractors, and each has their own name" with scenarios {
@@ -45,16 +45,6 @@ test "a contractor replaces the password that the manager chose" with scenarios 
     expect anonymous().post("/login", credentials("ann")).status() == 401
     expect anonymous().post("/login", `{"name":"ann","password":"only mine now"}`).status() == 200
   })
-}
-
-// The JSON for a building of 10 m by 10 m, with its south-west corner at (x, y).
-fn house(id: Str, x: Int, y: Int, complexity: Int) -> Text {
-  outline: List<(Int, Int)> = [(x, y), (x + 10, y), (x + 10, y + 10), (x, y + 10)]
-  json.object().put("id", id).put("outline", outline).put("complexity", complexity).finish()
-}
-
-fn upload(manager: TestClient, buildings: [Text]) -> Reply {
-  manager.post("/buildings", `{"buildings":[` + buildings.join(",") + "]}")
 }
 
 test "uploaded buildings and their walls outlast a crash" with scenarios {
@@ -93,22 +83,6 @@ test "an upload with one bad building names it, and saves nothing" with scenario
   })
 }
 
-// Each job that a path lists, as its buildings' ids, such as "a+b".
-fn listed_jobs(client: TestClient, path: Str = "/jobs") -> List<Text> {
-  page = client.get(path)
-  List
-    .filled_by(page.int_at("jobs.size"), i => contents(client, page.text_at("jobs.{i}.id")))
-    .sorted()
-}
-
-fn contents(client: TestClient, job_id: Str) -> Text {
-  job = client.get("/jobs/{job_id}")
-  List
-    .filled_by(job.int_at("buildings.size"), i => job.text_at("buildings.{i}.id"))
-    .sorted()
-    .join("+")
-}
-
 test "uploads are cut into jobs of a day, and a terrace across two districts stays whole"
     with scenarios {
   with_server(() => {
@@ -139,13 +113,6 @@ test "a building that fills a gap joins the jobs on either side, and leaves the 
   })
 }
 
-fn claim_job(contractor: TestClient, job_id: Str) -> Reply {
-  contractor.post("/claims", json.object().put("job", job_id).finish())
-}
-
-// Lets the service choose a job, and returns its id.
-fn claim_next(contractor: TestClient) -> Text { contractor.post("/claims", `{}`).text_at("id") }
-
 test "a contractor claims a job, and then nobody else can" with scenarios {
   with_server(() => {
     meg = log_in("meg")
@@ -156,10 +123,8 @@ test "a contractor claims a job, and then nobody else can" with scenarios {
     job = claim_next(ann)
     expect claim_job(bob, job).text_at("error") == "already_claimed"
     expect claim_job(bob, "nothing").status() == 404
-    expect listed_jobs(ann, "/jobs?only=mine") == ["a"]
-      and listed_jobs(bob, "/jobs?only=mine") == []
-    expect listed_jobs(meg, "/jobs?only=claimed") == ["a"]
-      and listed_jobs(bob, "/jobs?only=open") == ["b"]
+    expect listed_jobs(ann, "only=mine") == ["a"] and listed_jobs(bob, "only=mine") == []
+    expect listed_jobs(meg, "only=claimed") == ["a"] and listed_jobs(bob, "only=open") == ["b"]
 
     expect claim_job(bob, bob.get("/jobs?only=open").text_at("jobs.0.id")).status() == 200
     expect ann.post("/claims", `{}`).text_at("error") == "no_open_job"
@@ -194,12 +159,8 @@ test "a new building in a claimed square is offered as a job of its own" with sc
     _ = upload(meg, [house("a", 0, 0, 1)])
     job = claim_next(hire(meg, "ann"))
     _ = upload(meg, [house("b", 30, 0, 1)])
-    expect contents(meg, job) == "a" and listed_jobs(meg, "/jobs?only=open") == ["b"]
+    expect contents(meg, job) == "a" and listed_jobs(meg, "only=open") == ["b"]
   })
-}
-
-fn finish(contractor: TestClient, job_id: Str, buildings: List<Text>) -> Reply {
-  contractor.post("/jobs/{job_id}/finish", json.object().put("buildings", buildings).finish())
 }
 
 test "a building is paid for once, and only to the contractor who holds it" with scenarios {
@@ -234,10 +195,6 @@ test "a contractor's next job is the nearest to the building that they finished 
   })
 }
 
-fn hand_back(contractor: TestClient, job_id: Str) -> Reply {
-  contractor.post("/jobs/{job_id}/hand-back", "")
-}
-
 test "sparse leftovers rejoin" with scenarios {
   with_server(() => {
     meg = log_in("meg")
@@ -253,7 +210,7 @@ test "sparse leftovers rejoin" with scenarios {
     expect hand_back(bob, anns).status() == 403
 
     expect hand_back(ann, anns).status() == 204
-    expect listed_jobs(meg, "/jobs?only=open") == ["b"] and contents(meg, bobs) == "d"
+    expect listed_jobs(meg, "only=open") == ["b"] and contents(meg, bobs) == "d"
     expect hand_back(bob, bobs).status() == 204
     expect listed_jobs(meg) == ["b+d"]
   })
@@ -276,11 +233,11 @@ test "a manager takes back a job, and its holder can't be paid for it afterward"
     ann = hire(meg, "ann")
     _ = upload(meg, [house("a", 0, 0, 90)])
     job = meg.get("/jobs").text_at("jobs.0.id")
-    expect meg.post("/jobs/{job}/take-back", "").text_at("error") == "not_claimed"
+    expect take_back(meg, job).text_at("error") == "not_claimed"
     _ = claim_job(ann, job)
-    expect meg.post("/jobs/{job}/take-back", "").status() == 204
+    expect take_back(meg, job).status() == 204
     expect finish(ann, job, ["a"]).status() == 404
-    expect listed_jobs(meg, "/jobs?only=open") == ["a"]
+    expect listed_jobs(meg, "only=open") == ["a"]
   })
 }
 
@@ -302,8 +259,8 @@ test "a contractor splits a hard square, and keeps the part that they choose" wi
 
     kept = ann.post("/jobs/{job}/split", `{"keep":"b"}`)
     expect kept.json_at("square") == `{"x":512,"y":0,"size":512}`
-    expect listed_jobs(ann, "/jobs?only=mine") == ["b+c"]
-    expect listed_jobs(ann, "/jobs?only=open") == ["a", "d"]
+    expect listed_jobs(ann, "only=mine") == ["b+c"]
+    expect listed_jobs(ann, "only=open") == ["a", "d"]
   })
 }
 
@@ -322,8 +279,8 @@ test "a terrace can be split only once a building in its middle is finished" wit
 
     _ = finish(ann, job, ["c"])
     expect ann.post("/jobs/{job}/split", `{}`).status() == 200
-    expect listed_jobs(ann, "/jobs?only=mine") == ["d"]  // It's the nearer part to c.
-    expect listed_jobs(ann, "/jobs?only=open") == ["a+b"]
+    expect listed_jobs(ann, "only=mine") == ["d"]  // It's the nearer part to c.
+    expect listed_jobs(ann, "only=open") == ["a+b"]
   })
 }
 
@@ -570,11 +527,6 @@ test "an outline may be small, thin, crossed, traced twice or spiked" with scena
   })
 }
 
-// The id of a finished building's report.
-fn report_of(manager: TestClient, building: Str) -> Text {
-  manager.get("/buildings/{building}").text_at("finished.report")
-}
-
 test "the manager sees coverage, and what each contractor has earned" with scenarios {
   with_server(() => {
     meg = log_in("meg")
@@ -610,7 +562,7 @@ test "the manager sees coverage, and what each contractor has earned" with scena
     expect meg.get("/buildings/a").text_at("finished.contractor") == anns.text_at("id")
     expect meg.get("/buildings/a").text_at("finished.status") == "pending"
     expect report_of(meg, "a") != report_of(meg, "b")
-    expect meg.get("/buildings/c").text_at("job") == job
+    expect job_of(meg, "c") == job
   })
 }
 
@@ -623,10 +575,10 @@ test "a dismissed contractor loses their jobs and their login, and keeps their c
     _ = finish(ann, claim_next(ann), ["a"])
     _ = claim_next(ann)
 
-    expect meg.post("/contractors/{ann.get("/me").text_at("id")}/dismiss", "").status() == 204
+    expect dismiss(meg, id_of(ann)).status() == 204
     expect ann.get("/jobs").status() == 401
     expect anonymous().post("/login", credentials("ann")).status() == 403
-    expect listed_jobs(meg, "/jobs?only=open") == ["b", "c"]
+    expect listed_jobs(meg, "only=open") == ["b", "c"]
     expect meg.get("/contractors").int_at("contractors.0.credit_earned") == 5
   })
 }
@@ -642,17 +594,13 @@ fn set_up_hoarder(manager: TestClient, ann: TestClient) -> Text {
     _ = claim_next(ann)
   }
 
-  "/contractors/{ann.get("/me").text_at("id")}/dismiss"
-}
-
-fn with_long_days(scene: fn()) {
-  scenarios.run(main, settings: manager_settings + ["DAY_EFFORT=1000"], scene)
+  "/contractors/{id_of(ann)}/dismiss"
 }
 
 test "whatever fails, a long dismissal shuts them out first, and a retry finishes it"
     with scenarios {
   set_time_limit(5m)
-  with_long_days(() => {
+  with_day(1_000, () => {
     meg = log_in("meg")
     ann = hire(meg, "ann")
     (path, retrying) = (set_up_hoarder(meg, ann), meg.with_header("idempotency-key", "dismissal"))
@@ -669,14 +617,14 @@ test "whatever fails, a long dismissal shuts them out first, and a retry finishe
 
 test "a long dismissal spares a job that someone else gets in the meantime" with scenarios {
   set_time_limit(5m)
-  with_long_days(() => {
+  with_day(1_000, () => {
     meg = log_in("meg")
     (ann, bob) = (hire(meg, "ann"), hire(meg, "bob"))
     path = set_up_hoarder(meg, ann)
-    last = meg.get("/buildings/2-0").text_at("job")
+    last = job_of(meg, "2-0")
     replies = simulate(only: [], () => tasks.map_index(2, i => {
       if i == 0 { return meg.post(path, "") }
-      _ = meg.post("/jobs/{last}/take-back", "")
+      _ = take_back(meg, last)
       bob.post("/claims", `{}`)
     }))
 
@@ -692,9 +640,8 @@ test "a dismissal that's refused takes nothing back" with scenarios {
     ann = hire(log_in("meg"), "ann")
     _ = upload(meg, [house("a", 0, 0, 5)])
     _ = claim_next(ann)
-    expect meg.post("/contractors/{ann.get("/me").text_at("id")}/dismiss", "").text_at("error")
-      == "key_reused"
-    expect listed_jobs(ann, "/jobs?only=mine") == ["a"]
+    expect dismiss(meg, id_of(ann)).text_at("error") == "key_reused"
+    expect listed_jobs(ann, "only=mine") == ["a"]
   })
 }
 
@@ -721,10 +668,6 @@ fn set_up_half_done_job(manager: TestClient) -> (TestClient, Text) {
   job = claim_next(ann)
   expect finish(ann, job, ["a"]).status() == 200
   (ann, job)
-}
-
-fn jobs_and_credit(manager: TestClient) -> List<Text> {
-  ["/jobs", "/contractors", "/coverage"].map(path => manager.get(path).body)
 }
 
 const max_replaces_meg: List<Text> = [
@@ -776,7 +719,7 @@ test "a manager can't dismiss another" with scenarios {
   with_server(() => {
     id = anonymous().post("/login", credentials("meg")).text_at("id")
     start(max_replaces_meg[..2])
-    expect log_in("max").post("/contractors/{id}/dismiss", "").status() == 404
+    expect dismiss(log_in("max"), id).status() == 404
     expect log_in("meg").get("/coverage").status() == 200
   })
 }
@@ -827,7 +770,7 @@ test "a reset that's refused changes nothing" with scenarios {
     login = anonymous().post("/login", credentials("meg"))
     meg = as_user("meg").with_login(login)
     (ann, bob) = (hire(meg, "ann"), hire(meg, "bob"))
-    id = ann.get("/me").text_at("id")
+    id = id_of(ann)
 
     short = set_password(meg, id, "short")
     expect short.status() == 400 and short.text_at("error") == "bad_password"
@@ -844,8 +787,8 @@ test "a reset doesn't let a dismissed contractor back in" with scenarios {
   with_server(() => {
     meg = log_in("meg")
     ann = hire(meg, "ann")
-    id = ann.get("/me").text_at("id")
-    expect meg.post("/contractors/{id}/dismiss", "").status() == 204
+    id = id_of(ann)
+    expect dismiss(meg, id).status() == 204
     expect set_password(meg, id).status() == 204
     expect_shut_out(ann, fresh_login)
 
@@ -860,7 +803,7 @@ test "when a reset races uses of the old password, only the new one works afterw
   with_server(() => {
     meg = log_in("meg")
     ann = hire(meg, "ann")
-    id = ann.get("/me").text_at("id")
+    id = id_of(ann)
     replies = simulate(only: [], () => tasks.map_index(3, i => match i {
       0 => anonymous().post("/login", credentials("ann"))
       1 => ann.post("/password", `{"password":"ann password","new_password":"only mine now"}`)
@@ -880,9 +823,9 @@ test "when a reset and a login race a dismissal, the contractor ends up shut out
   with_server(() => {
     meg = log_in("meg")
     ann = hire(meg, "ann")
-    id = ann.get("/me").text_at("id")
+    id = id_of(ann)
     replies = simulate(only: [], () => tasks.map_index(2, i => {
-      if i == 0 { return meg.post("/contractors/{id}/dismiss", "") }
+      if i == 0 { return dismiss(meg, id) }
       expect set_password(meg, id).status() == 204
       anonymous().post("/login", fresh_login)
     }))
@@ -921,12 +864,12 @@ test "when a report races a take-back, the building is either paid for or on off
     _ = upload(meg, [house("a", 0, 0, 5), house("b", 10, 0, 7)])
     job = claim_next(ann)
     replies = simulate(only: [], () => tasks.map_index(3, i => {
-      if i == 0 { meg.post("/jobs/{job}/take-back", "") } else { finish(ann, job, ["a"]) }
+      if i == 0 { take_back(meg, job) } else { finish(ann, job, ["a"]) }
     }))
 
     times_paid = replies.count(reply => reply.status() == 200)
     expect times_paid <= 1 and ann.get("/me").int_at("credit_earned") == 5 * times_paid
-    expect listed_jobs(meg, "/jobs?only=open") == [if times_paid == 1 { "b" } else { "a+b" }]
+    expect listed_jobs(meg, "only=open") == [if times_paid == 1 { "b" } else { "a+b" }]
   })
 }
 
@@ -940,7 +883,7 @@ test "when claims race an upload that joins their jobs, no wall ends up between 
       if i == 0 { upload(meg, [house("b", 10, 0, 1)]) } else { crew[i - 1].post("/claims", `{}`) }
     }))
 
-    claimed = listed_jobs(meg, "/jobs?only=claimed")
+    claimed = listed_jobs(meg, "only=claimed")
     expect replies.count(reply => reply.status() == 200) == claimed.size
     if replies[0].status() == 201 {
       expect claimed == ["a+b+c"]
@@ -954,14 +897,14 @@ test "when claims race a dismissal, the contractor is left with no job" with sce
   with_server(() => {
     meg = log_in("meg")
     ann = hire(meg, "ann")
-    id = ann.get("/me").text_at("id")
+    id = id_of(ann)
     _ = upload(meg, [house("a", 0, 0, 60), house("b", 600, 0, 60)])
     replies = simulate(only: [], () => tasks.map_index(3, i => {
-      if i == 0 { meg.post("/contractors/{id}/dismiss", "") } else { ann.post("/claims", `{}`) }
+      if i == 0 { dismiss(meg, id) } else { ann.post("/claims", `{}`) }
     }))
 
     expect replies[0].status() == 204 and replies[1..].all(reply => reply.status() is 200 | 401)
-    expect listed_jobs(meg, "/jobs?only=open") == ["a", "b"]
+    expect listed_jobs(meg, "only=open") == ["a", "b"]
   })
 }
 
@@ -1000,8 +943,7 @@ test "whatever fails, acknowledged work is kept and a retry doesn't do it twice"
     (again, split) = finish_b_and_split(ann, job)
     expect again.status() == 200 and split.status() == 200
     expect ann.get("/me").int_at("credit_earned") == 2
-    expect listed_jobs(ann, "/jobs?only=mine") == ["c"]
-      and listed_jobs(meg, "/jobs?only=open") == ["a"]
+    expect listed_jobs(ann, "only=mine") == ["c"] and listed_jobs(meg, "only=open") == ["a"]
   })
 }
 
@@ -1070,20 +1012,20 @@ fn set_up_contractor(name: Str) -> Customer {
   (contractor, spare) = (hire(meg, name), hire(meg, "{name}-spare"))
   y = 2_048 * meg.get("/contractors").int_at("contractors.size")
   _ = upload(meg, [0, 10, 20, 100, 200, 600, 1_100].map(x => house("lot-{x}-{y}", x, y, 15)))
-  whole = meg.get("/buildings/lot-0-{y}").text_at("job")
+  whole = job_of(meg, "lot-0-{y}")
   _ = claim_job(contractor, whole)
   _ = finish(contractor, whole, ["lot-10-{y}"])
   _ = hand_back_some(contractor, whole, ["lot-100-{y}", "lot-200-{y}"])
   _ = contractor.post("/jobs/{whole}/split", json.object().put("keep", "lot-0-{y}").finish())
   _ = hand_back(contractor, claim_next(contractor))
-  _ = meg.post("/jobs/{claim_next(contractor)}/take-back", "")
+  _ = take_back(meg, claim_next(contractor))
   _ = claim_next(spare)
 
   same_password =
     json.object().put("password", "{name} password").put("new_password", "{name} password").finish()
   _ = contractor.post("/password", same_password)
 
-  dismissal = meg.new_request("POST", "/contractors/{spare.get("/me").text_at("id")}/dismiss", "")
+  dismissal = meg.new_request("POST", "/contractors/{id_of(spare)}/dismiss", "")
   session = log_in(name)
   _ = reject(meg, [report_of(meg, "lot-10-{y}")])
   _ = finish(session, job_of(meg, "lot-10-{y}"), ["lot-10-{y}"])
@@ -1118,57 +1060,9 @@ test "no sequence of requests breaks a rule or gets a 500" (seed: request_search
   request_search.run(with_server, seed, set_up_contractor)
 }
 
-// Ann holds `job`, which is the terrace of a, b and c. The house d is on offer.
-data Terrace { meg: TestClient, ann: TestClient, bob: TestClient, job: Text }
-
-// Ann has reported these buildings, one at a time.
-fn set_up_terrace(reported: [Str]) -> Terrace {
-  meg = log_in("meg")
-  (ann, bob) = (hire(meg, "ann"), hire(meg, "bob"))
-  _ = upload(meg, [
-    house("a", 0, 0, 20),
-    house("b", 10, 0, 30),
-    house("c", 20, 0, 40),
-    house("d", 600, 600, 50),
-  ])
-  job = claim_job(ann, job_of(meg, "a")).text_at("id")
-  for building in reported { expect finish(ann, job, [building]).status() == 200 }
-  Terrace { meg, ann, bob, job }
-}
-
-fn job_of(manager: TestClient, building: Str) -> Text {
-  manager.get("/buildings/{building}").text_at("job")
-}
-
-fn id_of(contractor: TestClient) -> Text { contractor.get("/me").text_at("id") }
-
-// Goes through every page of a list, such as "jobs".
-fn all_listed<T: Json + Owned>(client: TestClient, list: Str, filters: Str, limit: Int) -> List<T> {
-  var listed = List<T>(), from = ""
-  loop {
-    page = client.get("/{list}?limit={limit}&from={from}&{filters}")
-    listed.append(json.decode<List<T>>(page.json_at(list)))
-    expect page.int_at("{list}.size") <= limit
-    if page.json_at("next") == "null" { return listed }
-    expect page.int_at("{list}.size") == limit
-    from = page.text_at("next")
-  }
-}
-
-data ListedReport is Json { id: Text, building: Text, at: Moment }
-
-fn listed_reports(client: TestClient, filters: Str = "", limit: Int = 2) -> List<ListedReport> {
-  all_listed<ListedReport>(client, "reports", filters, limit)
-}
-
-// The building of each report that's listed, in order, such as "b a".
-fn reported(client: TestClient, filters: Str = "") -> Text {
-  listed_reports(client, filters).map(report => report.building).join(" ")
-}
-
 test "reports are listed from the oldest, and filters combine" with scenarios {
   with_server(() => {
-    Terrace { meg, ann, bob, job } = set_up_terrace(["c"])
+    Crew { meg, ann, bob, job } = set_up_terrace(["c"])
     _ = finish(bob, claim_next(bob), ["d"])
     _ = finish(ann, job, ["a", "b"])
     anns = "contractor={id_of(ann)}"
@@ -1201,7 +1095,7 @@ test "reports are listed from the oldest, and filters combine" with scenarios {
 
 test "a contractor sees only their own reports" with scenarios {
   with_server(() => {
-    Terrace { meg, ann, bob, .. } = set_up_terrace(["a", "b"])
+    Crew { meg, ann, bob, .. } = set_up_terrace(["a", "b"])
     _ = finish(bob, claim_next(bob), ["d"])
     for filters in ["", "status=pending", "contractor=", "contractor={id_of(bob)}"] {
       expect reported(bob, filters) == "d"
@@ -1217,34 +1111,10 @@ test "a contractor sees only their own reports" with scenarios {
   })
 }
 
-data Review is Json { reports: List<Text>, verdict: Text, reason: Text? }
-
-fn review(client: TestClient, ids: List<Text>, verdict: Str, reason: Text? = none) -> Reply {
-  client.post("/reviews", json.encode(Review { reports: ids, verdict, reason }))
-}
-
-fn accept(client: TestClient, ids: List<Text>) -> Reply { review(client, ids, "accept") }
-
-fn reject(client: TestClient, ids: List<Text>) -> Reply {
-  review(client, ids, "reject", "Roof is missing")
-}
-
-fn expect_conflict(reply: Reply, code: Str, index: Int, list: Str = "reports") {
-  expect reply.status() == 409 and reply.text_at("error") == code
-  expect reply.text_at("field") == "{list}[{index}]"
-}
-
-fn totals(contractor: TestClient) -> List<Int> {
-  me = contractor.get("/me")
-  ["credit_earned", "credit_accepted", "buildings_finished", "reports_rejected"].map(
-    field => me.int_at(field)
-  )
-}
-
 test "a rejection takes back the credit, and the building is redone under a new report"
     with scenarios {
   with_server(() => {
-    Terrace { meg, ann, bob, .. } = set_up_terrace(["a", "b", "c"])
+    Crew { meg, ann, bob, .. } = set_up_terrace(["a", "b", "c"])
     expect reported(meg) == "a b c" and reported(meg, "status=pending") == "a b c"
     (a, b) = (report_of(meg, "a"), report_of(meg, "b"))
     wait(1m)
@@ -1253,7 +1123,7 @@ test "a rejection takes back the credit, and the building is redone under a new 
     expect totals(ann) == [60, 20, 2, 1]
     expect meg.get("/buildings/a").text_at("finished.status") == "accepted"
 
-    expect listed_jobs(meg) == ["b+d"] and listed_jobs(meg, "/jobs?only=open") == ["b+d"]
+    expect listed_jobs(meg) == ["b+d"] and listed_jobs(meg, "only=open") == ["b+d"]
     job = meg.get("/jobs/{job_of(meg, "b")}")
     expect job.int_at("credit") == 80 and job.int_at("square.size") == 1_024
     expect not meg.get("/buildings/b").contains("finished")
@@ -1292,7 +1162,7 @@ test "a rejection takes back the credit, and the building is redone under a new 
 
 test "a review that's refused decides nothing" with scenarios {
   with_server(() => {
-    Terrace { meg, ann, .. } = set_up_terrace(["a", "b"])
+    Crew { meg, ann, .. } = set_up_terrace(["a", "b"])
     (a, b, jobs_before) = (report_of(meg, "a"), report_of(meg, "b"), meg.get("/jobs"))
     expect accept(meg, [a]).status() == 200
     expect_conflict(reject(meg, [b, a]), "already_decided", 1)
@@ -1317,25 +1187,17 @@ test "a review that's refused decides nothing" with scenarios {
 
 test "a review may have 1,000 ids, and a reason of 500 characters" with scenarios {
   with_server(() => {
-    Terrace { meg, .. } = set_up_terrace(["a"])
+    Crew { meg, .. } = set_up_terrace(["a"])
     (ids, reason) = (List.filled(1_000, report_of(meg, "a")), "🏠".repeat(500))
     expect review(meg, ids, each("accept", "reject"), reason).body == `{"reports":1,"credit":20}`
     expect meg.get("/reports").text_at("reports.0.reason") == reason
   })
 }
 
-// Ann reports b, and splits her job, keeping a. So c is on offer.
-fn set_up_parted_terrace() -> Terrace {
-  terrace = set_up_terrace(["b"])
-  kept = terrace.ann.post("/jobs/{terrace.job}/split", `{"keep":"a"}`)
-  expect kept.json_at("square") == `{"x":0,"y":0,"size":16}`
-  Terrace { ..terrace, job: kept.text_at("id") }
-}
-
 test "a rejected building joins the claimed job beside it, and brings its open neighbors"
     with scenarios {
   with_server(() => {
-    Terrace { meg, ann, job, .. } = set_up_parted_terrace()
+    Crew { meg, ann, job, .. } = set_up_parted_terrace()
     offered = job_of(meg, "c")
     expect reject(meg, [report_of(meg, "b")]).status() == 200
 
@@ -1345,13 +1207,13 @@ test "a rejected building joins the claimed job beside it, and brings its open n
     expect grown.int_at("credit") == 90 and grown.int_at("block_count") == 1
     expect totals(ann) == [0, 0, 0, 1]
     expect meg.get("/jobs/{offered}").status() == 404
-    expect listed_jobs(meg, "/jobs?only=open") == ["d"]
+    expect listed_jobs(meg, "only=open") == ["d"]
   })
 }
 
 test "a rejection can't join two claimed jobs, until one is taken back" with scenarios {
   with_server(() => {
-    Terrace { meg, ann, bob, job } = set_up_parted_terrace()
+    Crew { meg, ann, bob, job } = set_up_parted_terrace()
     other = claim_job([bob, ann][each(0, 1)], job_of(meg, "c")).text_at("id")
     (b, earlier) = (report_of(meg, "b"), jobs_and_credit(meg))
     expect_conflict(reject(meg, [b]), "joins_claimed_jobs", 0)
@@ -1363,7 +1225,7 @@ test "a rejection can't join two claimed jobs, until one is taken back" with sce
     expect_conflict(reject(meg, [d, d, b, b]), "joins_claimed_jobs", 2)
     expect_conflict(reject(meg, [b, "nothing"]), "no_such_report", 1)
 
-    expect meg.post("/jobs/{job}/take-back", "").status() == 204
+    expect take_back(meg, job).status() == 204
     expect reject(meg, [b]).status() == 200
     expect meg.get("/jobs/{other}").json_at("square") == `{"x":16,"y":0,"size":16}`
     expect contents(meg, other) == "a+b+c"
@@ -1372,7 +1234,7 @@ test "a rejection can't join two claimed jobs, until one is taken back" with sce
 
 test "accepting changes no job, even between two claimed ones" with scenarios {
   with_server(() => {
-    Terrace { meg, bob, .. } = set_up_parted_terrace()
+    Crew { meg, bob, .. } = set_up_parted_terrace()
     _ = claim_job(bob, job_of(meg, "c"))
     earlier = meg.get("/jobs")
     expect accept(meg, [report_of(meg, "b")]).status() == 200
@@ -1381,12 +1243,12 @@ test "accepting changes no job, even between two claimed ones" with scenarios {
 }
 
 test "a rejected building joins the open jobs on either side, even past a day" with scenarios {
-  scenarios.run(main, settings: manager_settings + ["DAY_EFFORT=50"], () => {
-    Terrace { meg, ann, job, .. } = set_up_terrace(["b"])
+  with_day(50, () => {
+    Crew { meg, ann, job, .. } = set_up_terrace(["b"])
     _ = hand_back(ann, job)
-    expect listed_jobs(meg, "/jobs?only=open") == ["a", "c", "d"]
+    expect listed_jobs(meg, "only=open") == ["a", "c", "d"]
     expect reject(meg, [report_of(meg, "b")]).status() == 200
-    expect listed_jobs(meg, "/jobs?only=open") == ["a+b+c", "d"]
+    expect listed_jobs(meg, "only=open") == ["a+b+c", "d"]
     expect ["b", "d"].map(id => meg.get("/jobs/{job_of(meg, id)}").int_at("credit")) == [90, 50]
   })
 }
@@ -1394,18 +1256,18 @@ test "a rejected building joins the open jobs on either side, even past a day" w
 test "a finished building keeps a rejected one from a claimed job, until it's rejected too"
     with scenarios {
   with_server(() => {
-    Terrace { meg, job, .. } = set_up_terrace(["a", "b"])
+    Crew { meg, job, .. } = set_up_terrace(["a", "b"])
     (a, b, earlier) = (report_of(meg, "a"), report_of(meg, "b"), meg.get("/jobs/{job}"))
     last_call = each<List<Text>>([b], [a, b], [b, a])
     if last_call.size == 1 {
       expect reject(meg, [a]).status() == 200
       expect meg.get("/jobs/{job}").body == earlier.body
-      expect listed_jobs(meg, "/jobs?only=open") == ["a", "d"]
+      expect listed_jobs(meg, "only=open") == ["a", "d"]
       expect meg.get("/jobs/{job_of(meg, "a")}").int_at("credit") == 20
     }
 
     expect reject(meg, last_call).status() == 200
-    expect contents(meg, job) == "a+b+c" and listed_jobs(meg, "/jobs?only=open") == ["d"]
+    expect contents(meg, job) == "a+b+c" and listed_jobs(meg, "only=open") == ["d"]
   })
 }
 
@@ -1422,7 +1284,7 @@ test "a rejection doesn't move a contractor's place of earlier work" with scenar
 
 test "when reviews of the same reports race, just one decides them" with scenarios {
   with_server(() => {
-    Terrace { meg, ann, .. } = set_up_terrace(["a", "b"])
+    Crew { meg, ann, .. } = set_up_terrace(["a", "b"])
     (a, b) = (report_of(meg, "a"), report_of(meg, "b"))
     replies = simulate(only: [], () => tasks.map_index(3, i => {
       if i == 0 { accept(meg, [a, b]) } else { reject(meg, [b, a]) }
@@ -1435,13 +1297,13 @@ test "when reviews of the same reports race, just one decides them" with scenari
 
 test "when a claim races a rejection, no wall ends up between contractors" with scenarios {
   with_server(() => {
-    Terrace { meg, bob, .. } = set_up_parted_terrace()
+    Crew { meg, bob, .. } = set_up_parted_terrace()
     (b, offered) = (report_of(meg, "b"), job_of(meg, "c"))
     replies = simulate(only: [], () => tasks.map_index(2, i => {
       if i == 0 { reject(meg, [b]) } else { claim_job(bob, offered) }
     }))
 
-    claimed = listed_jobs(meg, "/jobs?only=claimed")
+    claimed = listed_jobs(meg, "only=claimed")
     if replies[0].status() == 200 {
       expect replies[1].status() == 404 and claimed == ["a+b+c"]
     } else {
@@ -1454,7 +1316,7 @@ test "when a claim races a rejection, no wall ends up between contractors" with 
 test "whatever fails, a rejection is saved whole or not at all, and can be retried" with scenarios {
   set_time_limit(120s)
   with_server(() => {
-    Terrace { meg, ann, job, .. } = set_up_terrace(["a", "b"])
+    Crew { meg, ann, job, .. } = set_up_terrace(["a", "b"])
     ids: List<Text> = [report_of(meg, "a"), report_of(meg, "b")]
     retrying = meg.with_header("idempotency-key", "review")
 
@@ -1520,19 +1382,13 @@ test "whatever fails during the first start on old data, each building gets one 
   })
 }
 
-data ListedJob is Json { square: Square, credit: Int, building_count: Int }
-
-fn open_jobs(client: TestClient) -> List<ListedJob> {
-  all_listed<ListedJob>(client, "jobs", "only=open", 200).sorted_by(job => job.square)
-}
-
 test "a dismissed contractor's 5,000 old reports are rejected, and the city is cut as it was"
     with scenarios {
   set_time_limit(120s)
   with_old_data(5_000, () => {
     start([])
     (meg, ann) = (log_in("meg"), id_of(log_in("ann")))
-    expect meg.post("/contractors/{ann}/dismiss", "").status() == 204
+    expect dismiss(meg, ann).status() == 204
     listed = listed_reports(meg, "status=pending&contractor={ann}", 200)
     expect_old_reports(listed, 5_000)
     for batch in listed.chunks(1_000) {
@@ -1557,30 +1413,11 @@ test "a dismissed contractor's 5,000 old reports are rejected, and the city is c
   })
 }
 
-fn hand_back_some(contractor: TestClient, job_id: Str, buildings: List<Text>) -> Reply {
-  contractor.post("/jobs/{job_id}/hand-back", json.object().put("buildings", buildings).finish())
-}
-
-// Ann holds `job`, which has the detached houses a, b, c and d.
-data Houses { meg: TestClient, ann: TestClient, bob: TestClient, job: Text }
-
-fn set_up_houses() -> Houses {
-  meg = log_in("meg")
-  (ann, bob) = (hire(meg, "ann"), hire(meg, "bob"))
-  _ = upload(meg, [
-    house("a", 0, 0, 20),
-    house("b", 20, 0, 30),
-    house("c", 600, 0, 10),
-    house("d", 600, 600, 40),
-  ])
-  Houses { meg, ann, bob, job: claim_next(ann) }
-}
-
 const first_district = Square { x: 0, y: 0, size: 1_024 }
 
 test "a contractor hands back some buildings, and carries on with the rest" with scenarios {
   with_server(() => {
-    Houses { meg, ann, bob, job } = set_up_houses()
+    Crew { meg, ann, bob, job } = set_up_houses()
     retrying = ann.with_header("idempotency-key", "scaffolding")
     reply = hand_back_some(retrying, job, ["b", "b"])
     expect reply.status() == 200
@@ -1601,23 +1438,23 @@ test "a contractor hands back some buildings, and carries on with the rest" with
 
     kill()
     start([])
-    expect listed_jobs(ann, "/jobs?only=mine") == ["a+c"]
-    expect listed_jobs(bob, "/jobs?only=mine") == ["b+d"]
+    expect listed_jobs(ann, "only=mine") == ["a+c"]
+    expect listed_jobs(bob, "only=mine") == ["b+d"]
   })
 }
 
 test "a contractor may claim what they handed back" with scenarios {
   with_server(() => {
-    Houses { ann, job, .. } = set_up_houses()
+    Crew { ann, job, .. } = set_up_houses()
     _ = hand_back_some(ann, job, ["b"])
     _ = claim_next(ann)
-    expect listed_jobs(ann, "/jobs?only=mine") == ["a+c+d", "b"]
+    expect listed_jobs(ann, "only=mine") == ["a+c+d", "b"]
   })
 }
 
 test "naming every building hands back the whole job, and leaves its reports alone" with scenarios {
   with_server(() => {
-    Houses { meg, ann, job, .. } = set_up_houses()
+    Crew { meg, ann, job, .. } = set_up_houses()
     _ = finish(ann, job, ["a"])
     reply = hand_back_some(ann, job, ["d", "b", "c"])
     expect reply.status() == 200 and reply.body == `{"job":null}`
@@ -1630,7 +1467,7 @@ test "naming every building hands back the whole job, and leaves its reports alo
 test "a building that's handed back rejoins the others once its old job is finished"
     with scenarios {
   with_server(() => {
-    Houses { meg, ann, job, .. } = set_up_houses()
+    Crew { meg, ann, job, .. } = set_up_houses()
     kept = ann.post("/jobs/{job}/split", `{"keep":"a"}`).text_at("id")
     expect hand_back_some(ann, kept, ["b"]).json_at("job.square") == `{"x":0,"y":0,"size":512}`
     expect open_jobs(meg) == [
@@ -1653,7 +1490,7 @@ test "a hand-back that's refused changes nothing" with scenarios {
     `{"building": ["b"]}`,
   ]
   with_server(() => {
-    Houses { meg, ann, bob, job } = set_up_houses()
+    Crew { meg, ann, bob, job } = set_up_houses()
     _ = finish(ann, job, ["a"])
     earlier = jobs_and_credit(meg)
     expect_conflict(hand_back_some(ann, job, ["b", "a"]), "not_in_job", 1, "buildings")
@@ -1669,13 +1506,13 @@ test "a hand-back that's refused changes nothing" with scenarios {
     expect hand_back_some(meg, job, ["b"]).status() == 403
     expect hand_back_some(ann, "nothing", ["b"]).status() == 404
     expect jobs_and_credit(meg) == earlier
-    expect listed_jobs(ann, "/jobs?only=mine") == ["b+c+d"] and open_jobs(meg) == []
+    expect listed_jobs(ann, "only=mine") == ["b+c+d"] and open_jobs(meg) == []
   })
 }
 
 test "a hand-back with no list of buildings is of the whole job" with scenarios {
   with_server(() => {
-    Houses { meg, ann, job, .. } = set_up_houses()
+    Crew { meg, ann, job, .. } = set_up_houses()
     (body, body_type) =
       (each(`{}`, `{"buildings": null}`, ""), each(scenarios.BodyType.json, :form))
     expect ann.post("/jobs/{job}/hand-back", body, body_type).status() == 204
@@ -1686,7 +1523,7 @@ test "a hand-back with no list of buildings is of the whole job" with scenarios 
 test "part of a terrace can't be handed back, until a finished building parts it from the rest"
     with scenarios {
   with_server(() => {
-    Terrace { meg, ann, job, .. } = set_up_terrace([])
+    Crew { meg, ann, job, .. } = set_up_terrace([])
     earlier = jobs_and_credit(meg)
     expect_conflict(hand_back_some(ann, job, ["c"]), "shares_wall", 0, "buildings")
     expect_conflict(hand_back_some(ann, job, ["a", "b", "b"]), "shares_wall", 0, "buildings")
@@ -1695,7 +1532,7 @@ test "part of a terrace can't be handed back, until a finished building parts it
 
     _ = finish(ann, job, ["b"])
     expect hand_back_some(ann, job, ["c"]).status() == 200
-    expect contents(meg, job) == "a" and listed_jobs(meg, "/jobs?only=open") == ["c", "d"]
+    expect contents(meg, job) == "a" and listed_jobs(meg, "only=open") == ["c", "d"]
 
     // A rejection joins them again.
     expect reject(meg, [report_of(meg, "b")]).status() == 200
@@ -1717,14 +1554,14 @@ test "a building that's handed back goes to the district that it's centered in" 
     job = claim_next(ann)
     _ = finish(ann, job, ["b"])
     expect hand_back_some(ann, job, ["c"]).status() == 200
-    expect contents(meg, job) == "a" and listed_jobs(meg, "/jobs?only=open") == ["c+d"]
+    expect contents(meg, job) == "a" and listed_jobs(meg, "only=open") == ["c+d"]
   })
 }
 
 test "when a hand-back races a report and a claim, the building goes to just one contractor"
     with scenarios {
   with_server(() => {
-    Houses { meg, ann, bob, job } = set_up_houses()
+    Crew { meg, ann, bob, job } = set_up_houses()
     replies = simulate(only: [], () => tasks.map_index(3, i => match i {
       0 => hand_back_some(ann, job, ["b"])
       1 => finish(ann, job, ["b"])
@@ -1735,14 +1572,14 @@ test "when a hand-back races a report and a claim, the building goes to just one
     is_paid = replies[1].status() == 200
     expect ann.get("/me").int_at("credit_earned") == if is_paid { 30 } else { 0 }
     expect listed_jobs(meg).join(" ") == if is_paid { "a+c+d" } else { "a+c+d b" }
-    expect listed_jobs(bob, "/jobs?only=mine").has("b") == (replies[2].status() == 200)
+    expect listed_jobs(bob, "only=mine").has("b") == (replies[2].status() == 200)
   })
 }
 
 test "when a hand-back races a rejection that joins it to the rest, the terrace stays whole"
     with scenarios {
   with_server(() => {
-    Terrace { meg, ann, job, .. } = set_up_terrace(["b"])
+    Crew { meg, ann, job, .. } = set_up_terrace(["b"])
     b = report_of(meg, "b")
     replies = simulate(only: [], () => tasks.map_index(2, i => {
       if i == 0 { reject(meg, [b]) } else { hand_back_some(ann, job, ["c"]) }
@@ -1757,7 +1594,7 @@ test "whatever fails, some buildings are handed back together or not at all, and
     with scenarios {
   set_time_limit(120s)
   with_server(() => {
-    Houses { meg, ann, job, .. } = set_up_houses()
+    Crew { meg, ann, job, .. } = set_up_houses()
     retrying = ann.with_header("idempotency-key", "scaffolding")
 
     reply = simulate(() => hand_back_some(retrying, job, ["b", "d"]))
@@ -1766,14 +1603,14 @@ test "whatever fails, some buildings are handed back together or not at all, and
     expect listed_jobs(meg).join(" ") == if is_saved { "a+c b+d" } else { "a+b+c+d" }
 
     expect hand_back_some(retrying, job, ["b", "d"]).int_at("job.credit") == 30
-    expect listed_jobs(meg, "/jobs?only=open") == ["b+d"]
+    expect listed_jobs(meg, "only=open") == ["b+d"]
   })
 }
 
 test "a take-back that names buildings is refused, after the role and before the job is looked up"
     with scenarios {
   with_server(() => {
-    Houses { meg, ann, job, .. } = set_up_houses()
+    Crew { meg, ann, job, .. } = set_up_houses()
     naming_b = `{"buildings": ["b"]}`
     for body in [naming_b, `{"buildings": null}`, `{"buil`] {
       expect meg.post("/jobs/{job}/take-back", body).status() == 400
@@ -1785,15 +1622,15 @@ test "a take-back that names buildings is refused, after the role and before the
     expect contents(meg, job) == "a+b+c+d" and open_jobs(meg) == []
 
     expect meg.post("/jobs/{job}/take-back", `{}`).status() == 204
-    expect listed_jobs(meg, "/jobs?only=open") == ["a+b+c+d"]
+    expect listed_jobs(meg, "only=open") == ["a+b+c+d"]
     expect meg.call_with_bytes("POST", "/jobs/{claim_next(ann)}/take-back", []).status() == 204
-    expect listed_jobs(meg, "/jobs?only=open") == ["a+b+c+d"]
+    expect listed_jobs(meg, "only=open") == ["a+b+c+d"]
   })
 }
 
 test "a hand-back with a query is refused" with scenarios {
   with_server(() => {
-    Houses { meg, ann, job, .. } = set_up_houses()
+    Crew { meg, ann, job, .. } = set_up_houses()
     for body in ["", `{}`, `{"buildings": ["b"]}`] {
       expect ann.post("/jobs/{job}/hand-back?buildings=b", body).status() == 400
     }
@@ -1824,7 +1661,7 @@ const queries_naming_b: List<Text> = [
 
 test "wherever a hand-back or take-back names a building, it gives up no other" with scenarios {
   with_server(() => {
-    Houses { meg, ann, job, .. } = set_up_houses()
+    Crew { meg, ann, job, .. } = set_up_houses()
     (caller, action) = each((ann, "hand-back"), (meg, "take-back"))
     body_type = each(scenarios.BodyType.json, :form, :text)
     for query in queries_naming_b + [""] {
@@ -1845,7 +1682,7 @@ test "wherever a hand-back or take-back names a building, it gives up no other" 
 test "a stray query is refused after the caller's role is checked, and before the job is looked up"
     with scenarios {
   with_server(() => {
-    Houses { meg, ann, job, .. } = set_up_houses()
+    Crew { meg, ann, job, .. } = set_up_houses()
     (caller, other, action) = each((ann, meg, "hand-back"), (meg, ann, "take-back"))
     expect other.post("/jobs/{job}/{action}?buildings=", "").status() == 403
     expect caller.post("/jobs/nothing/{action}?buildings=", "").status() == 400
