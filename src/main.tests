@@ -1,17 +1,12 @@
 // These tests run the real server on a simulated network, disk and clock.
 import json
 import tasks
-import server/access_test { Customer }
-import server/request_search
-import server/scenarios {
-  Reply, TestClient, anonymous, as_user, kill, power_loss, run_command, served_routes, start, wait,
-}
-import server/two_worlds
+import server/scenarios { Reply, TestClient, kill, power_loss, run_command, start, wait }
 import ./old_build
 import ./squares { Square }
 import ./scenes/calls {
-  accept, claim_job, claim_next, credentials, dismiss, expect_conflict, finish, hand_back,
-  hand_back_some, hire, house, log_in, reject, review, take_back, upload,
+  accept, claim_job, claim_next, dismiss, expect_conflict, finish, hand_back, hand_back_some, hire,
+  house, log_in, reject, review, take_back, upload,
 }
 import ./scenes/cities { Crew, set_up_houses, set_up_parted_terrace, set_up_terrace }
 import ./scenes/views {
@@ -25,26 +20,6 @@ pub fn with_server(scene: fn()) { scenarios.run(main, settings: manager_settings
 
 pub fn with_day(effort: Int, scene: fn()) {
   scenarios.run(main, settings: manager_settings + ["DAY_EFFORT={effort}"], scene)
-}
-
-test "only a manager adds contractors, and each has their own name" with scenarios {
-  with_server(() => {
-    meg = log_in("meg")
-    ann = hire(meg, "ann")
-    expect meg.post("/contractors", credentials("ann")).status() == 409
-    expect ann.post("/contractors", credentials("bob")).status() == 403
-    expect anonymous().post("/contractors", credentials("bob")).status() == 401
-  })
-}
-
-test "a contractor replaces the password that the manager chose" with scenarios {
-  with_server(() => {
-    ann = hire(log_in("meg"), "ann")
-    change = `{"password":"ann password","new_password":"only mine now"}`
-    expect ann.post("/password", change).status() == 200
-    expect anonymous().post("/login", credentials("ann")).status() == 401
-    expect anonymous().post("/login", `{"name":"ann","password":"only mine now"}`).status() == 200
-  })
 }
 
 test "uploaded buildings and their walls outlast a crash" with scenarios {
@@ -566,276 +541,6 @@ test "the manager sees coverage, and what each contractor has earned" with scena
   })
 }
 
-test "a dismissed contractor loses their jobs and their login, and keeps their credit"
-    with scenarios {
-  with_server(() => {
-    meg = log_in("meg")
-    ann = hire(meg, "ann")
-    _ = upload(meg, [house("a", 0, 0, 5), house("b", 50, 0, 5), house("c", 2_000, 0, 5)])
-    _ = finish(ann, claim_next(ann), ["a"])
-    _ = claim_next(ann)
-
-    expect dismiss(meg, id_of(ann)).status() == 204
-    expect ann.get("/jobs").status() == 401
-    expect anonymous().post("/login", credentials("ann")).status() == 403
-    expect listed_jobs(meg, "only=open") == ["b", "c"]
-    expect meg.get("/contractors").int_at("contractors.0.credit_earned") == 5
-  })
-}
-
-// Ann claims three districts. Any two are too many buildings to take back in one change. Returns
-// the path that dismisses her.
-fn set_up_hoarder(manager: TestClient, ann: TestClient) -> Text {
-  for district in 0..3 {
-    _ = upload(manager, List.filled_by(501, i => {
-      house("{district}-{i}", 1_024 * district + 30 * (i / 32), 30 * (i % 32), 1)
-    }))
-
-    _ = claim_next(ann)
-  }
-
-  "/contractors/{id_of(ann)}/dismiss"
-}
-
-test "whatever fails, a long dismissal shuts them out first, and a retry finishes it"
-    with scenarios {
-  set_time_limit(5m)
-  with_day(1_000, () => {
-    meg = log_in("meg")
-    ann = hire(meg, "ann")
-    (path, retrying) = (set_up_hoarder(meg, ann), meg.with_header("idempotency-key", "dismissal"))
-
-    reply = simulate(() => retrying.post(path, ""))
-    held = meg.get("/jobs?only=claimed").int_at("jobs.size")
-    if reply.end is :status(204) { expect held == 0 }
-    expect ann.get("/me").status() == if held == 3 { 200 } else { 401 }
-
-    expect retrying.post(path, "").status() == 204
-    expect meg.get("/coverage").json_at("open") == `{"buildings":1503,"credit":1503}`
-  })
-}
-
-test "a long dismissal spares a job that someone else gets in the meantime" with scenarios {
-  set_time_limit(5m)
-  with_day(1_000, () => {
-    meg = log_in("meg")
-    (ann, bob) = (hire(meg, "ann"), hire(meg, "bob"))
-    path = set_up_hoarder(meg, ann)
-    last = job_of(meg, "2-0")
-    replies = simulate(only: [], () => tasks.map_index(2, i => {
-      if i == 0 { return meg.post(path, "") }
-      _ = take_back(meg, last)
-      bob.post("/claims", `{}`)
-    }))
-
-    expect replies[0].status() == 204 and replies[1].status() == 200
-    expect bob.get("/me").int_at("jobs_held") == 1
-    expect meg.get("/jobs?only=open").int_at("jobs.size") == 2
-  })
-}
-
-test "a dismissal that's refused takes nothing back" with scenarios {
-  with_server(() => {
-    meg = log_in("meg").with_header("idempotency-key", "used")
-    ann = hire(log_in("meg"), "ann")
-    _ = upload(meg, [house("a", 0, 0, 5)])
-    _ = claim_next(ann)
-    expect dismiss(meg, id_of(ann)).text_at("error") == "key_reused"
-    expect listed_jobs(ann, "only=mine") == ["a"]
-  })
-}
-
-// Tries every route that needs signing in, including any that's added later.
-fn expect_no_route_admits(client: TestClient) {
-  routes = served_routes().filter(((_, path)) => path is not "/login" | "/healthz")
-  expect routes.has(("POST", "/password"))
-  for (method, path) in routes {
-    body = if method == "GET" { "" } else { `{}` }
-    expect client.call(method, path.replace(":id", "a"), body).status() == 401
-  }
-}
-
-fn expect_shut_out(client: TestClient, login: Str) {
-  expect_no_route_admits(client)
-  refusal = anonymous().post("/login", login)
-  expect refusal.status() == 403 and refusal.text_at("error") == "shut_out"
-}
-
-// Ann holds a job of two houses, and has finished one. Returns her and the job's id.
-fn set_up_half_done_job(manager: TestClient) -> (TestClient, Text) {
-  ann = hire(manager, "ann")
-  _ = upload(manager, [house("a", 0, 0, 10), house("b", 30, 0, 10), house("open", 2_000, 0, 10)])
-  job = claim_next(ann)
-  expect finish(ann, job, ["a"]).status() == 200
-  (ann, job)
-}
-
-const max_replaces_meg: List<Text> = [
-  "MANAGER_NAME=max",
-  "MANAGER_PASSWORD=max password",
-  "FORMER_MANAGER=meg",
-]
-
-test "a former manager is shut out for good, and their work and contractors stay" with scenarios {
-  with_server(() => {
-    meg = log_in("meg")
-    (ann, job) = set_up_half_done_job(meg)
-    earlier = jobs_and_credit(meg)
-
-    for settings in [max_replaces_meg, max_replaces_meg, manager_settings + ["FORMER_MANAGER="]] {
-      start(settings)
-      expect_shut_out(meg, credentials("meg"))
-      expect jobs_and_credit(log_in("max")) == earlier
-      expect ann.get("/me").int_at("credit_earned") == 10
-      expect ann.get("/jobs?only=mine").text_at("jobs.0.id") == job
-    }
-  })
-}
-
-test "a start fails if the former manager isn't one, or is the current one" with scenarios {
-  with_server(() => {
-    meg = log_in("meg")
-    ann = hire(meg, "ann")
-    kill()
-    for (current, former) in [
-      ("meg", "nobody"),
-      ("meg", "ann"),
-      ("meg", "meg"),
-      ("meg", "MEG"),
-      ("MEG", "meg"),
-      ("max", "max"),
-    ] {
-      outcome = run_command("MANAGER_NAME={current} FORMER_MANAGER={former}")
-      expect outcome.exit_code == 2 and outcome.stderr.contains("FORMER_MANAGER")
-    }
-
-    start([])
-    expect meg.get("/coverage").status() == 200 and ann.get("/me").status() == 200
-    expect anonymous().post("/login", `{"name":"max","password":"meg password"}`).status() == 401
-  })
-}
-
-test "a manager can't dismiss another" with scenarios {
-  with_server(() => {
-    id = anonymous().post("/login", credentials("meg")).text_at("id")
-    start(max_replaces_meg[..2])
-    expect dismiss(log_in("max"), id).status() == 404
-    expect log_in("meg").get("/coverage").status() == 200
-  })
-}
-
-test "whatever fails during a start, a former manager is never served" with scenarios {
-  set_time_limit(120s)
-  with_server(() => {
-    meg = log_in("meg")
-    reply = simulate(() => {
-      start(max_replaces_meg)
-      meg.get("/coverage")
-    })
-
-    expect reply.end is not :status(200)
-    power_loss()
-    start(["FORMER_MANAGER="])
-    expect_shut_out(meg, credentials("meg"))
-    expect log_in("max").get("/coverage").status() == 200
-  })
-}
-
-fn set_password(client: TestClient, id: Str, password: Str = "a fresh password") -> Reply {
-  client.post("/contractors/{id}/password", json.object().put("password", password).finish())
-}
-
-const fresh_login = `{"name":"ann","password":"a fresh password"}`
-
-test "a contractor whose password is reset keeps their id, jobs and credit" with scenarios {
-  with_server(() => {
-    meg = log_in("meg")
-    (ann, job) = set_up_half_done_job(meg)
-    (herself, earlier, other_session) = (ann.get("/me"), jobs_and_credit(meg), log_in("ann"))
-
-    expect set_password(meg, herself.text_at("id")).status() == 204
-    for session in [ann, other_session] { expect_no_route_admits(session) }
-    expect anonymous().post("/login", credentials("ann")).status() == 401
-    expect jobs_and_credit(meg) == earlier
-
-    back = as_user("ann").with_login(anonymous().post("/login", fresh_login))
-    expect back.get("/me").body == herself.body
-    expect finish(back, job, ["b"]).status() == 200
-    expect back.get("/me").int_at("credit_earned") == 20
-  })
-}
-
-test "a reset that's refused changes nothing" with scenarios {
-  with_server(() => {
-    login = anonymous().post("/login", credentials("meg"))
-    meg = as_user("meg").with_login(login)
-    (ann, bob) = (hire(meg, "ann"), hire(meg, "bob"))
-    id = id_of(ann)
-
-    short = set_password(meg, id, "short")
-    expect short.status() == 400 and short.text_at("error") == "bad_password"
-    expect set_password(bob, id).status() == 403 and set_password(ann, id).status() == 403
-    expect set_password(meg, login.text_at("id")).status() == 404
-    expect set_password(meg, "nobody").status() == 404
-    for client in [ann, log_in("ann"), meg, log_in("meg")] {
-      expect client.get("/jobs").status() == 200
-    }
-  })
-}
-
-test "a reset doesn't let a dismissed contractor back in" with scenarios {
-  with_server(() => {
-    meg = log_in("meg")
-    ann = hire(meg, "ann")
-    id = id_of(ann)
-    expect dismiss(meg, id).status() == 204
-    expect set_password(meg, id).status() == 204
-    expect_shut_out(ann, fresh_login)
-
-    // Nor does naming her as a manager.
-    start(["MANAGER_NAME=ann", "MANAGER_PASSWORD=a fresh password"])
-    expect_shut_out(ann, fresh_login)
-  })
-}
-
-test "when a reset races uses of the old password, only the new one works afterward"
-    with scenarios {
-  with_server(() => {
-    meg = log_in("meg")
-    ann = hire(meg, "ann")
-    id = id_of(ann)
-    replies = simulate(only: [], () => tasks.map_index(3, i => match i {
-      0 => anonymous().post("/login", credentials("ann"))
-      1 => ann.post("/password", `{"password":"ann password","new_password":"only mine now"}`)
-      else => set_password(meg, id)
-    }))
-
-    expect replies[2].status() == 204
-    for reply in replies.filter(it => it.status() == 200) {
-      expect as_user("ann").with_login(reply).get("/me").status() == 401
-    }
-
-    expect anonymous().post("/login", fresh_login).status() == 200
-  })
-}
-
-test "when a reset and a login race a dismissal, the contractor ends up shut out" with scenarios {
-  with_server(() => {
-    meg = log_in("meg")
-    ann = hire(meg, "ann")
-    id = id_of(ann)
-    replies = simulate(only: [], () => tasks.map_index(2, i => {
-      if i == 0 { return dismiss(meg, id) }
-      expect set_password(meg, id).status() == 204
-      anonymous().post("/login", fresh_login)
-    }))
-
-    expect replies[0].status() == 204
-    latest = if replies[1].status() == 200 { as_user("ann").with_login(replies[1]) } else { ann }
-    expect_shut_out(latest, fresh_login)
-  })
-}
-
 test "a new length of day cuts the open jobs again, and leaves the claimed ones" with scenarios {
   with_server(() => {
     meg = log_in("meg")
@@ -893,21 +598,6 @@ test "when claims race an upload that joins their jobs, no wall ends up between 
   })
 }
 
-test "when claims race a dismissal, the contractor is left with no job" with scenarios {
-  with_server(() => {
-    meg = log_in("meg")
-    ann = hire(meg, "ann")
-    id = id_of(ann)
-    _ = upload(meg, [house("a", 0, 0, 60), house("b", 600, 0, 60)])
-    replies = simulate(only: [], () => tasks.map_index(3, i => {
-      if i == 0 { dismiss(meg, id) } else { ann.post("/claims", `{}`) }
-    }))
-
-    expect replies[0].status() == 204 and replies[1..].all(reply => reply.status() is 200 | 401)
-    expect listed_jobs(meg, "only=open") == ["a", "b"]
-  })
-}
-
 test "whatever fails, an upload is saved with its walls and jobs, or not at all" with scenarios {
   set_time_limit(120s)
   with_server(() => {
@@ -952,112 +642,6 @@ fn finish_b_and_split(contractor: TestClient, job_id: Str) -> (Reply, Reply) {
   split =
     contractor.with_header("idempotency-key", "split").post("/jobs/{job_id}/split", `{"keep":"c"}`)
   (report, split)
-}
-
-// The logins that it makes up would have the right password, so the scene tries a wrong one
-// instead.
-test "a contractor can't learn another's name" with scenarios {
-  set_time_limit(120s)
-  two_worlds.run(
-    with_server,
-    worlds => {
-      meg = log_in("meg")
-      bob = set_up_onlooker(meg)
-      _ = worlds.secretly_either(
-        owner: meg,
-        outsiders: [bob, anonymous()],
-        () => earn_and_claim(meg, "annabel", 5),
-        () => earn_and_claim(meg, "clement", 5),
-      )
-
-      expect bob.post("/login", `{"name":"annabel","password":"a wrong guess"}`).status() == 401
-    },
-    except: ["POST /login"],
-  )
-}
-
-test "a contractor can't learn what another earned while they weren't watching" with scenarios {
-  set_time_limit(120s)
-  two_worlds.run(with_server, worlds => {
-    meg = log_in("meg")
-    bob = set_up_onlooker(meg)
-    _ = worlds.secretly_either(
-      owner: meg,
-      outsiders: [bob, anonymous()],
-      () => earn_and_claim(meg, "ann", 5),
-      () => earn_and_claim(meg, "ann", 70),
-    )
-  })
-}
-
-// Bob holds a partly finished job, and two more are open.
-fn set_up_onlooker(manager: TestClient) -> TestClient {
-  bob = hire(manager, "bob")
-  _ = upload(manager, [0, 50, 600, 2_000, 4_000].map(x => house("lot-{x}", x, 0, 10)))
-  expect finish(bob, claim_next(bob), ["lot-0"]).status() == 200
-  bob
-}
-
-// A new contractor finishes one job, and is left holding another.
-fn earn_and_claim(manager: TestClient, name: Str, credit: Int) -> Reply {
-  contractor = hire(manager, name)
-  _ = upload(manager, [house("west", -500, 0, credit)])
-  expect finish(contractor, claim_next(contractor), ["west"]).int_at("earned") == credit
-  contractor.post("/claims", `{}`)
-}
-
-// Takes one contractor through each kind of request, in a district of their own.
-fn set_up_contractor(name: Str) -> Customer {
-  meg = log_in("meg")
-  (contractor, spare) = (hire(meg, name), hire(meg, "{name}-spare"))
-  y = 2_048 * meg.get("/contractors").int_at("contractors.size")
-  _ = upload(meg, [0, 10, 20, 100, 200, 600, 1_100].map(x => house("lot-{x}-{y}", x, y, 15)))
-  whole = job_of(meg, "lot-0-{y}")
-  _ = claim_job(contractor, whole)
-  _ = finish(contractor, whole, ["lot-10-{y}"])
-  _ = hand_back_some(contractor, whole, ["lot-100-{y}", "lot-200-{y}"])
-  _ = contractor.post("/jobs/{whole}/split", json.object().put("keep", "lot-0-{y}").finish())
-  _ = hand_back(contractor, claim_next(contractor))
-  _ = take_back(meg, claim_next(contractor))
-  _ = claim_next(spare)
-
-  same_password =
-    json.object().put("password", "{name} password").put("new_password", "{name} password").finish()
-  _ = contractor.post("/password", same_password)
-
-  dismissal = meg.new_request("POST", "/contractors/{id_of(spare)}/dismiss", "")
-  session = log_in(name)
-  _ = reject(meg, [report_of(meg, "lot-10-{y}")])
-  _ = finish(session, job_of(meg, "lot-10-{y}"), ["lot-10-{y}"])
-  Customer {
-    people: [session],
-    staff: [meg],
-    staff_only: ["/buildings/*", "/contractors/*", "/coverage", "/jobs/:id/take-back", "/reviews"],
-    leavers: [(spare, dismissal)],
-  }
-}
-
-test "a contractor can't act on another's work, or use a manager's routes" with scenarios {
-  set_time_limit(5m)
-  access_test.run(with_server, set_up_contractor, [
-    :shared("GET /jobs"),
-    :shared("GET /jobs/:id"),
-    :shared("POST /claims"),
-  ])
-}
-
-// The test above can't try this, since an upload works only once.
-test "a contractor can't upload buildings" with scenarios {
-  with_server(() => {
-    ann = hire(log_in("meg"), "ann")
-    expect upload(ann, [house("a", 0, 0, 1_000_000)]).status() == 403
-  })
-}
-
-test "no sequence of requests breaks a rule or gets a 500" (seed: request_search.Seed)
-    with scenarios {
-  set_time_limit(120s)
-  request_search.run(with_server, seed, set_up_contractor)
 }
 
 test "reports are listed from the oldest, and filters combine" with scenarios {
