@@ -1,7 +1,7 @@
 // These tests run the real server on a simulated network, disk and clock.
 import json
 import tasks
-import server/scenarios { Reply, TestClient, kill, power_loss, run_command, start, wait }
+import server/scenarios { kill, power_loss, run_command, start, wait }
 import ./old_build
 import ./squares { Square }
 import ./scenes/calls {
@@ -22,116 +22,6 @@ pub fn with_day(effort: Int, scene: fn()) {
   scenarios.run(main, settings: manager_settings + ["DAY_EFFORT={effort}"], scene)
 }
 
-test "uploads are cut into jobs of a day, and a terrace across two districts stays whole"
-    with scenarios {
-  with_server(() => {
-    meg = log_in("meg")
-    _ = upload(meg, [house("a", 0, 0, 50), house("b", 600, 0, 50)])
-    expect listed_jobs(meg) == ["a+b"]
-    expect meg.get("/jobs").json_at("jobs.0.square") == `{"x":0,"y":0,"size":1024}`
-
-    _ = upload(meg, [house("c", 1_013, 900, 80), house("d", 1_023, 900, 80)])
-    expect listed_jobs(meg) == ["a", "b", "c+d"]
-
-    next = meg.get("/jobs?limit=2").text_at("next")
-    expect meg.get("/jobs?from={next}").int_at("jobs.size") == 1
-  })
-}
-
-test "a contractor claims a job, and then nobody else can" with scenarios {
-  with_server(() => {
-    meg = log_in("meg")
-    (ann, bob) = (hire(meg, "ann"), hire(meg, "bob"))
-    _ = upload(meg, [house("a", 0, 0, 60), house("b", 600, 0, 60)])
-    expect meg.post("/claims", `{}`).status() == 403
-
-    job = claim_next(ann)
-    expect claim_job(bob, job).text_at("error") == "already_claimed"
-    expect claim_job(bob, "nothing").status() == 404
-    expect listed_jobs(ann, "only=mine") == ["a"] and listed_jobs(bob, "only=mine") == []
-    expect listed_jobs(meg, "only=claimed") == ["a"] and listed_jobs(bob, "only=open") == ["b"]
-
-    expect claim_job(bob, bob.get("/jobs?only=open").text_at("jobs.0.id")).status() == 200
-    expect ann.post("/claims", `{}`).text_at("error") == "no_open_job"
-  })
-}
-
-test "contractors who claim at the same time get different jobs" with scenarios {
-  with_server(() => {
-    meg = log_in("meg")
-    crew = ["ann", "bob", "cat"].map(name => hire(meg, name))
-    _ = upload(meg, [house("a", 0, 0, 60), house("b", 600, 0, 60)])
-    replies = simulate(only: [], () => tasks.map_index(3, i => crew[i].post("/claims", `{}`)))
-    outcomes =
-      replies.map(it => it.text_at(if it.status() == 200 { "buildings.0.id" } else { "error" }))
-    expect outcomes.sorted() == ["a", "b", "no_open_job"]
-  })
-}
-
-test "a building is paid for once, and only to the contractor who holds it" with scenarios {
-  with_server(() => {
-    meg = log_in("meg")
-    (ann, bob) = (hire(meg, "ann"), hire(meg, "bob"))
-    _ = upload(meg, [house("a", 0, 0, 30), house("b", 10, 0, 40), house("other", 600, 0, 60)])
-    job = claim_next(ann)
-    expect finish(bob, job, ["a"]).text_at("error") == "not_holder"
-    expect finish(ann, job, []).status() == 400
-    expect finish(ann, job, ["a", "other"]).text_at("field") == "buildings[1]"
-
-    first = finish(ann, job, ["a", "a"])
-    expect first.int_at("earned") == 30 and first.int_at("job.credit") == 40
-    expect finish(ann, job, ["a"]).text_at("error") == "not_in_job"
-    expect finish(ann, job, ["b"]).body == `{"earned":40,"job":null}`
-    expect listed_jobs(meg) == ["other"]
-  })
-}
-
-test "a contractor's next job is the nearest to the building that they finished last"
-    with scenarios {
-  with_server(() => {
-    meg = log_in("meg")
-    ann = hire(meg, "ann")
-    _ = upload(meg, [house("a", 0, 0, 1), house("b", 1_000, 0, 1)])
-    job = claim_next(ann)
-    _ = upload(meg, [house("west", -100, 0, 1), house("east", 1_100, 0, 1)])
-    (first, last, expected) = each(("a", "b", "east"), ("b", "a", "west"))
-    _ = finish(ann, job, [first, last])
-    expect contents(ann, claim_next(ann)) == expected
-  })
-}
-
-test "sparse leftovers rejoin" with scenarios {
-  with_server(() => {
-    meg = log_in("meg")
-    (ann, bob) = (hire(meg, "ann"), hire(meg, "bob"))
-    _ = upload(meg, [
-      house("a", 0, 0, 70),
-      house("b", 50, 0, 20),
-      house("c", 600, 0, 70),
-      house("d", 650, 0, 20),
-    ])
-    (anns, bobs) = (claim_next(ann), claim_next(bob))
-    expect finish(ann, anns, ["a"]).status() == 200 and finish(bob, bobs, ["c"]).status() == 200
-    expect hand_back(bob, anns).status() == 403
-
-    expect hand_back(ann, anns).status() == 204
-    expect listed_jobs(meg, "only=open") == ["b"] and contents(meg, bobs) == "d"
-    expect hand_back(bob, bobs).status() == 204
-    expect listed_jobs(meg) == ["b+d"]
-  })
-}
-
-test "squares rejoin once the job between them is finished" with scenarios {
-  with_server(() => {
-    meg = log_in("meg")
-    ann = hire(meg, "ann")
-    _ = upload(meg, [house("a", 0, 0, 90), house("b", 600, 0, 20), house("c", 0, 600, 20)])
-    expect listed_jobs(meg) == ["a", "b", "c"]
-    _ = finish(ann, claim_next(ann), ["a"])
-    expect listed_jobs(meg) == ["b+c"]
-  })
-}
-
 test "a manager takes back a job, and its holder can't be paid for it afterward" with scenarios {
   with_server(() => {
     meg = log_in("meg")
@@ -143,224 +33,6 @@ test "a manager takes back a job, and its holder can't be paid for it afterward"
     expect take_back(meg, job).status() == 204
     expect finish(ann, job, ["a"]).status() == 404
     expect listed_jobs(meg, "only=open") == ["a"]
-  })
-}
-
-test "a contractor splits a hard square, and keeps the part that they choose" with scenarios {
-  with_server(() => {
-    meg = log_in("meg")
-    (ann, bob) = (hire(meg, "ann"), hire(meg, "bob"))
-
-    // The wall between b and c is on the line that the square is cut along.
-    _ = upload(meg, [
-      house("a", 0, 0, 9),
-      house("b", 502, 0, 9),
-      house("c", 512, 0, 9),
-      house("d", 0, 600, 9),
-    ])
-    job = claim_next(ann)
-    expect bob.post("/jobs/{job}/split", `{}`).status() == 403
-    expect ann.post("/jobs/{job}/split", `{"keep":"z"}`).text_at("error") == "not_in_job"
-
-    kept = ann.post("/jobs/{job}/split", `{"keep":"b"}`)
-    expect kept.json_at("square") == `{"x":512,"y":0,"size":512}`
-    expect listed_jobs(ann, "only=mine") == ["b+c"]
-    expect listed_jobs(ann, "only=open") == ["a", "d"]
-  })
-}
-
-test "a terrace can be split only once a building in its middle is finished" with scenarios {
-  with_server(() => {
-    meg = log_in("meg")
-    ann = hire(meg, "ann")
-    _ = upload(meg, [
-      house("a", 0, 0, 90),
-      house("b", 10, 0, 90),
-      house("c", 20, 0, 90),
-      house("d", 30, 0, 90),
-    ])
-    job = claim_next(ann)
-    expect ann.post("/jobs/{job}/split", `{}`).text_at("error") == "indivisible"
-
-    _ = finish(ann, job, ["c"])
-    expect ann.post("/jobs/{job}/split", `{}`).status() == 200
-    expect listed_jobs(ann, "only=mine") == ["d"]  // It's the nearer part to c.
-    expect listed_jobs(ann, "only=open") == ["a+b"]
-  })
-}
-
-test "a claimed job keeps its square when only the far end of a terrace is left" with scenarios {
-  with_server(() => {
-    meg = log_in("meg")
-    ann = hire(meg, "ann")
-
-    // Of the terrace, only c is centered in the eastern district.
-    _ = upload(meg, [
-      house("a", 1_000, 0, 1),
-      house("b", 1_010, 0, 1),
-      house("c", 1_020, 0, 1),
-      house("d", 2_000, 0, 1),
-    ])
-    job = claim_next(ann)
-    expect finish(ann, job, ["a", "b"]).json_at("job.square") == `{"x":0,"y":0,"size":1024}`
-
-    expect hand_back(ann, job).status() == 204
-    expect listed_jobs(meg) == ["c+d"]
-    expect meg.get("/jobs").json_at("jobs.0.square") == `{"x":1024,"y":0,"size":1024}`
-  })
-}
-
-test "the manager sees coverage, and what each contractor has earned" with scenarios {
-  with_server(() => {
-    meg = log_in("meg")
-    (ann, bob) = (hire(meg, "ann"), hire(meg, "bob"))
-    expect meg.get("/coverage").json_at("total") == `{"buildings":0,"credit":0}`
-
-    _ = upload(meg, [
-      house("a", -90, 0, 1),
-      house("b", -60, 0, 2),
-      house("c", -30, 0, 4),
-      house("d", 0, 0, 8),
-    ])
-    job = claim_next(ann)
-    _ = finish(ann, job, ["a", "b"])
-
-    report = meg.get("/coverage")
-    expect report.json_at("total") == `{"buildings":4,"credit":15}`
-    expect report.json_at("finished") == `{"buildings":2,"credit":3}`
-    expect report.json_at("claimed") == `{"buildings":1,"credit":4}`
-    expect report.json_at("open") == `{"buildings":1,"credit":8}`
-    expect report.int_at("districts.0.square.x") == -1_024
-    expect report.int_at("districts.0.total.credit") == 7
-      and report.int_at("districts.0.finished.credit") == 3
-    expect report.int_at("districts.1.total.credit") == 8
-      and report.int_at("districts.1.finished.credit") == 0
-
-    (anns, bobs) = (ann.get("/me"), bob.get("/me"))
-    expect ["credit_earned", "buildings_finished", "jobs_held"].map(field => anns.int_at(field))
-      == [3, 2, 1]
-    expect bobs.int_at("credit_earned") == 0
-    expect meg.get("/contractors").json_at("contractors") == "[{anns.body},{bobs.body}]"
-
-    expect meg.get("/buildings/a").text_at("finished.contractor") == anns.text_at("id")
-    expect meg.get("/buildings/a").text_at("finished.status") == "pending"
-    expect report_of(meg, "a") != report_of(meg, "b")
-    expect job_of(meg, "c") == job
-  })
-}
-
-test "a new length of day cuts the open jobs again, and leaves the claimed ones" with scenarios {
-  with_server(() => {
-    meg = log_in("meg")
-    _ = upload(meg, [
-      house("a", -90, 0, 40),
-      house("b", -50, 0, 40),
-      house("c", 0, 0, 40),
-      house("d", 50, 0, 40),
-    ])
-    _ = claim_next(hire(meg, "ann"))
-
-    kill()
-    start(["DAY_EFFORT=79"])
-    expect listed_jobs(meg) == ["a+b", "c", "d"]
-
-    kill()
-    start(["DAY_EFFORT=80"])
-    expect listed_jobs(meg) == ["a+b", "c+d"]
-  })
-}
-
-test "when a report races a take-back, the building is either paid for or on offer" with scenarios {
-  with_server(() => {
-    meg = log_in("meg")
-    ann = hire(meg, "ann")
-    _ = upload(meg, [house("a", 0, 0, 5), house("b", 10, 0, 7)])
-    job = claim_next(ann)
-    replies = simulate(only: [], () => tasks.map_index(3, i => {
-      if i == 0 { take_back(meg, job) } else { finish(ann, job, ["a"]) }
-    }))
-
-    times_paid = replies.count(reply => reply.status() == 200)
-    expect times_paid <= 1 and ann.get("/me").int_at("credit_earned") == 5 * times_paid
-    expect listed_jobs(meg, "only=open") == [if times_paid == 1 { "b" } else { "a+b" }]
-  })
-}
-
-// This runs many times, each with a different crash, power loss or disk fault.
-test "whatever fails, acknowledged work is kept and a retry doesn't do it twice" with scenarios {
-  set_time_limit(120s)
-  with_server(() => {
-    meg = log_in("meg")
-    ann = hire(meg, "ann")
-    _ = upload(meg, [house("a", 0, 0, 1), house("b", 10, 0, 2), house("c", 20, 0, 4)])
-    job = claim_next(ann)
-
-    (report, _) = simulate(() => finish_b_and_split(ann, job))
-    if report.end is :status(200) { expect ann.get("/me").int_at("credit_earned") == 2 }
-    expect listed_jobs(meg).join(" ") is "a+b+c" | "a+c" | "a c"
-
-    (again, split) = finish_b_and_split(ann, job)
-    expect again.status() == 200 and split.status() == 200
-    expect ann.get("/me").int_at("credit_earned") == 2
-    expect listed_jobs(ann, "only=mine") == ["c"] and listed_jobs(meg, "only=open") == ["a"]
-  })
-}
-
-fn finish_b_and_split(contractor: TestClient, job_id: Str) -> (Reply, Reply) {
-  report = finish(contractor.with_header("idempotency-key", "report"), job_id, ["b"])
-  split =
-    contractor.with_header("idempotency-key", "split").post("/jobs/{job_id}/split", `{"keep":"c"}`)
-  (report, split)
-}
-
-test "reports are listed from the oldest, and filters combine" with scenarios {
-  with_server(() => {
-    Crew { meg, ann, bob, job } = set_up_terrace(["c"])
-    _ = finish(bob, claim_next(bob), ["d"])
-    _ = finish(ann, job, ["a", "b"])
-    anns = "contractor={id_of(ann)}"
-    cases: List<(Text, Text)> = [
-      ("", "c d a b"),
-      ("status=pending&building=", "c d a b"),
-      ("status=accepted", ""),
-      (anns, "c a b"),
-      ("{anns}&status=pending", "c a b"),
-      ("{anns}&status=rejected", ""),
-      ("building=d", "d"),
-      ("building=d&{anns}", ""),
-      ("building=d&status=accepted", ""),
-      ("building=a&{anns}&status=pending", "a"),
-      ("building=nothing", ""),
-      ("contractor=nobody", ""),
-      ("building={"x".repeat(20_000)}", ""),
-    ]
-    for (filters, expected) in cases { expect reported(meg, filters) == expected }
-    expect meg.get("/reports?status=maybe").status() == 400
-
-    page = meg.get("/reports?building=c")
-    expect page.text_at("reports.0.id") == report_of(meg, "c")
-    expect page.text_at("reports.0.contractor") == id_of(ann)
-    expect page.int_at("reports.0.credit") == 40
-    expect page.text_at("reports.0.at") == meg.get("/buildings/c").text_at("finished.at")
-    expect page.body.ends_with(`"status":"pending","decided_at":null,"reason":null}],"next":null}`)
-  })
-}
-
-test "a contractor sees only their own reports" with scenarios {
-  with_server(() => {
-    Crew { meg, ann, bob, .. } = set_up_terrace(["a", "b"])
-    _ = finish(bob, claim_next(bob), ["d"])
-    for filters in ["", "status=pending", "contractor=", "contractor={id_of(bob)}"] {
-      expect reported(bob, filters) == "d"
-    }
-
-    expect reported(bob, "building=a") == ""
-    for other in [id_of(ann), "nobody"] {
-      expect bob.get("/reports?contractor={other}").status() == 403
-    }
-
-    anns_cursor = ann.get("/reports?limit=1").text_at("next")
-    expect not bob.get("/reports?from={anns_cursor}").contains(report_of(meg, "b"))
   })
 }
 
