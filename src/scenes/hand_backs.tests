@@ -27,6 +27,16 @@ test "a hand-back with no list of buildings is of the whole job" with scenarios 
   })
 }
 
+test "a take-back may have no body, or an empty object" with scenarios {
+  with_server(() => {
+    Crew { meg, ann, job, .. } = set_up_houses()
+    expect meg.post("/jobs/{job}/take-back", `{}`).status() == 204
+    expect listed_jobs(meg, "only=open") == ["a+b+c+d"]
+    expect meg.call_with_bytes("POST", "/jobs/{claim_next(ann)}/take-back", []).status() == 204
+    expect listed_jobs(meg, "only=open") == ["a+b+c+d"]
+  })
+}
+
 test "a manager takes back a job, and its holder can't be paid for it afterward" with scenarios {
   with_server(() => {
     meg = log_in("meg")
@@ -229,43 +239,10 @@ test "a hand-back that's refused changes nothing" with scenarios {
   })
 }
 
-test "a take-back that names buildings is refused, after the role and before the job is looked up"
-    with scenarios {
-  with_server(() => {
-    Crew { meg, ann, job, .. } = set_up_houses()
-    naming_b = `{"buildings": ["b"]}`
-    for body in [naming_b, `{"buildings": null}`, `{"buil`] {
-      expect meg.post("/jobs/{job}/take-back", body).status() == 400
-    }
+// This is the one right way to name the house b, and only a hand-back takes it.
+const naming_b = `{"buildings": ["b"]}`
 
-    expect meg.post("/jobs/{job}/take-back?buildings=b", "").status() == 400
-    expect meg.post("/jobs/nothing/take-back", naming_b).status() == 400
-    expect ann.post("/jobs/{job}/take-back", naming_b).status() == 403
-    expect contents(meg, job) == "a+b+c+d" and open_jobs(meg) == []
-
-    expect meg.post("/jobs/{job}/take-back", `{}`).status() == 204
-    expect listed_jobs(meg, "only=open") == ["a+b+c+d"]
-    expect meg.call_with_bytes("POST", "/jobs/{claim_next(ann)}/take-back", []).status() == 204
-    expect listed_jobs(meg, "only=open") == ["a+b+c+d"]
-  })
-}
-
-test "a hand-back with a query is refused" with scenarios {
-  with_server(() => {
-    Crew { meg, ann, job, .. } = set_up_houses()
-    for body in ["", `{}`, `{"buildings": ["b"]}`] {
-      expect ann.post("/jobs/{job}/hand-back?buildings=b", body).status() == 400
-    }
-
-    expect ann.post("/jobs/{job}/hand-back?building=b", "").status() == 400
-    expect contents(meg, job) == "a+b+c+d" and open_jobs(meg) == []
-    expect hand_back_some(ann, job, ["b"]).int_at("job.credit") == 70
-  })
-}
-
-// Bodies and queries that name the house b, and no other.
-const bodies_naming_b: List<Text> = [
-  `{"buildings": ["b"]}`,
+const wrong_bodies: List<Text> = [
   `{"buildings": "b"}`,
   `{"building": "b"}`,
   `{"Buildings": ["b"]}`,
@@ -275,44 +252,51 @@ const bodies_naming_b: List<Text> = [
   `["b"]`,
   `"b"`,
   "buildings=b",
+  `{"buil`,
+  "null",
+  "[]",
+  " ",
 ]
 
-const queries_naming_b: List<Text> = [
-  "?buildings=b", "?buildings%5B%5D=b", "?id=b", "?b", "?=b", "?&buildings=b", "??b",
+const wrong_queries: List<Text> = [
+  "?buildings=b", "?building=b", "?buildings%5B%5D=b", "?id=b", "?b", "?=b", "?&buildings=b", "??b",
 ]
 
 test "wherever a hand-back or take-back names a building, it gives up no other" with scenarios {
   with_server(() => {
     Crew { meg, ann, job, .. } = set_up_houses()
     (caller, action) = each((ann, "hand-back"), (meg, "take-back"))
+    (path, earlier) = ("/jobs/{job}/{action}", meg.get("/jobs").body)
     body_type = each(scenarios.BodyType.json, :form, :text)
-    for query in queries_naming_b + [""] {
-      others: List<Text> = if query.is_empty() { [] } else { ["", `{}`, `{"buildings": null}`] }
-      for body in others + bodies_naming_b.reversed() {
-        earlier = meg.get("/jobs").body
-        status = caller.post("/jobs/{job}/{action}" + query, body, body_type).status()
-        if status == 200 {
-          expect contents(meg, job) == "a+c+d"
-        } else {
-          expect status == 400 and meg.get("/jobs").body == earlier
-        }
+    hand_back_bodies: List<Text> = [naming_b, `{"buildings": null}`]
+    for query in wrong_queries + [""] {
+      var bodies = copy wrong_bodies
+      if query != "" { bodies.extend(["", `{}`]) }
+      if query != "" or action == "take-back" { bodies.extend(hand_back_bodies) }
+      for body in bodies {
+        expect caller.post(path + query, body, body_type).status() == 400
+        expect meg.get("/jobs").body == earlier
       }
     }
+
+    expect contents(meg, job) == "a+b+c+d" and open_jobs(meg) == []
+    expect ann.post("/jobs/{job}/hand-back", naming_b, body_type).int_at("job.credit") == 70
+    expect contents(meg, job) == "a+c+d"
   })
 }
 
-test "a stray query is refused after the caller's role is checked, and before the job is looked up"
+test "the query and the body are checked after the caller's role, and before the job is looked up"
     with scenarios {
   with_server(() => {
     Crew { meg, ann, job, .. } = set_up_houses()
-    (caller, other, action) = each((ann, meg, "hand-back"), (meg, ann, "take-back"))
-    expect other.post("/jobs/{job}/{action}?buildings=", "").status() == 403
-    expect caller.post("/jobs/nothing/{action}?buildings=", "").status() == 400
-    for body in ["null", "[]", " "] {
-      expect caller.post("/jobs/{job}/{action}", body).status() == 400
+    (caller, other, action, wrong_body) =
+      each((ann, meg, "hand-back", wrong_bodies[0][..]), (meg, ann, "take-back", naming_b))
+    for (query, body) in [("?buildings=", ""), ("", wrong_body)] {
+      expect other.post("/jobs/{job}/{action}" + query, body).status() == 403
+      expect caller.post("/jobs/nothing/{action}" + query, body).status() == 400
     }
 
-    // This has no parameter.
+    // A bare `?` isn't a query.
     expect caller.post("/jobs/{job}/{action}?", `{ }`).status() == 204
   })
 }
