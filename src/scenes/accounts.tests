@@ -44,6 +44,20 @@ test "a contractor replaces the password that the manager chose" with scenarios 
   })
 }
 
+test "logging out ends just that session" with scenarios {
+  with_server(() => {
+    meg = log_in("meg")
+    (first, second) = (hire(meg, "ann"), log_in("ann"))
+    _ = upload(meg, [house("a", 0, 0, 20)])
+    _ = claim_next(first)
+
+    expect first.post("/logout", "").status() == 204
+    expect first.get("/me").status() == 401 and first.post("/logout", "").status() == 401
+    me = second.get("/me")
+    expect me.status() == 200 and me.int_at("jobs_held") == 1
+  })
+}
+
 // ## Resetting a password
 
 // Ann holds a job of two houses, and has finished one. Returns her and the job's id.
@@ -194,6 +208,33 @@ test "a start fails if the former manager isn't one, or is the current one" with
     start([])
     expect meg.get("/coverage").status() == 200 and ann.get("/me").status() == 200
     expect anonymous().post("/login", `{"name":"max","password":"meg password"}`).status() == 401
+  })
+}
+
+test "a new MANAGER_PASSWORD is ignored for a manager who exists" with scenarios {
+  with_server(() => {
+    start(["MANAGER_PASSWORD=another password"])
+    expect anonymous().post("/login", credentials("meg")).status() == 200
+    expect anonymous().post("/login", `{"name":"meg","password":"another password"}`).status()
+      == 401
+  })
+}
+
+test "a successor with a bad password or a contractor's name isn't added, until another start"
+    with scenarios {
+  with_server(() => {
+    meg = log_in("meg")
+    ann = hire(meg, "ann")
+    (name, password) = each(("max", "short"), ("ann", "a new password"))
+    start(["FORMER_MANAGER=meg", "MANAGER_NAME={name}", "MANAGER_PASSWORD={password}"])
+    expect_shut_out(meg, credentials("meg"))
+    login = json.object().put("name", name).put("password", password).finish()
+    expect anonymous().post("/login", login).status() == 401
+    expect ann.get("/coverage").status() == 403
+
+    start(["FORMER_MANAGER=", "MANAGER_NAME=max", "MANAGER_PASSWORD=max password"])
+    expect log_in("max").get("/coverage").status() == 200
+    expect_shut_out(meg, credentials("meg"))
   })
 }
 

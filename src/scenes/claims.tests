@@ -48,3 +48,18 @@ test "a contractor's next job is the nearest to the building that they finished 
     expect contents(ann, claim_next(ann)) == expected
   })
 }
+
+test "of two jobs that are equally near, a contractor gets the older" with scenarios {
+  with_server(() => {
+    meg = log_in("meg")
+    ann = hire(meg, "ann")
+    _ = upload(meg, [house("home", 500, 0, 10)])
+    _ = finish(ann, claim_next(ann), ["home"])
+
+    west = ("west", -500)
+    east = ("east", 1_500)
+    order = each([west, east], [east, west])
+    for (id, x) in order { _ = upload(meg, [house(id, x, 0, 10)]) }
+    expect contents(ann, claim_next(ann)) == order[0].0
+  })
+}

@@ -1,4 +1,5 @@
 // Dismissing a contractor, which takes back all of their jobs.
+import json
 import tasks
 import server/scenarios { TestClient, anonymous }
 import /src/main { with_day, with_server }
@@ -19,6 +20,21 @@ test "a dismissed contractor loses their jobs and their login, and keeps their c
     expect anonymous().post("/login", credentials("ann")).status() == 403
     expect listed_jobs(meg, "only=open") == ["b", "c"]
     expect meg.get("/contractors").int_at("contractors.0.credit_earned") == 5
+  })
+}
+
+test "a dismissal takes back every job, whatever its body and query name, and can be repeated"
+    with scenarios {
+  with_server(() => {
+    meg = log_in("meg")
+    ann = hire(meg, "ann")
+    _ = upload(meg, [house("a", 0, 0, 60), house("b", 600, 0, 60)])
+    (id, first, _) = (id_of(ann), claim_next(ann), claim_next(ann))
+
+    body = json.object().put("job", first).finish()
+    expect meg.post("/contractors/{id}/dismiss?job={first}", body).status() == 204
+    expect listed_jobs(meg, "only=open") == ["a", "b"] and ann.get("/me").status() == 401
+    expect dismiss(meg, id).status() == 204
   })
 }
 

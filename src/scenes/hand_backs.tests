@@ -157,6 +157,23 @@ test "part of a terrace can't be handed back, until a finished building parts it
   })
 }
 
+test "a block whose ids don't fit in one body can only be handed back with the whole job"
+    with scenarios {
+  with_server(() => {
+    meg = log_in("meg")
+    ann = hire(meg, "ann")
+    ids = List.filled_by(2_000, i => i.zero_pad(36))
+    _ = upload(meg, List.filled_by(ids.size, i => house(ids[i], 10 * (i % 50), 10 * (i / 50), 1)))
+    job = claim_next(ann)
+
+    all = hand_back_some(ann, job, ids)
+    expect all.status() == 413 and all.text_at("error") == "too_large"
+    expect_conflict(hand_back_some(ann, job, ids[..1_000]), "shares_wall", 0, "buildings")
+    expect ann.post("/jobs/{job}/hand-back", `{}`).status() == 204
+    expect open_jobs(meg).map(it => it.credit) == [2_000]
+  })
+}
+
 // ## Races and faults
 
 test "when a hand-back races a report and a claim, the building goes to just one contractor"

@@ -1,10 +1,11 @@
 // Reporting finished buildings, and reading back the reports and the credit.
+import json
 import tasks
 import server/scenarios { Reply, TestClient }
 import /src/main { with_server }
 import ./calls { claim_next, finish, hire, house, log_in, take_back, upload }
 import ./cities { Crew, set_up_terrace }
-import ./views { id_of, job_of, listed_jobs, report_of, reported }
+import ./views { ListedReport, id_of, job_of, listed_jobs, report_of, reported }
 
 test "a building is paid for once, and only to the contractor who holds it" with scenarios {
   with_server(() => {
@@ -138,6 +139,34 @@ test "reports are listed from the oldest, and filters combine" with scenarios {
     expect page.int_at("reports.0.credit") == 40
     expect page.text_at("reports.0.at") == meg.get("/buildings/c").text_at("finished.at")
     expect page.body.ends_with(`"status":"pending","decided_at":null,"reason":null}],"next":null}`)
+  })
+}
+
+test "a page has 1 to 200 reports, and a wrong cursor or a misspelled filter is ignored"
+    with scenarios {
+  with_server(() => {
+    meg = log_in("meg")
+    ann = hire(meg, "ann")
+    _ = upload(meg, [house("a", 0, 0, 20), house("b", 20, 0, 30), house("c", 40, 0, 40)])
+    job = claim_next(ann)
+    for building in ["a", "b", "c"] { _ = finish(ann, job, [building]) }
+
+    cases: List<(Text, Text)> = [
+      ("limit=2", "a b"),
+      ("limit=2&from=junk", "a b"),
+      ("status=accepted", ""),
+      ("staus=accepted", "a b c"),
+      ("limit=200", "a b c"),
+    ]
+    for (query, expected) in cases {
+      page = json.decode<List<ListedReport>>(meg.get("/reports?{query}").json_at("reports"))
+      expect page.map(report => report.building).join(" ") == expected
+    }
+
+    for limit in [0, 201] {
+      reply = meg.get("/reports?limit={limit}")
+      expect reply.status() == 400 and reply.text_at("field") == "limit"
+    }
   })
 }
 

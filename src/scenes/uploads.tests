@@ -3,7 +3,7 @@ import tasks
 import server/scenarios { kill, start }
 import /src/main { with_server }
 import ./calls { claim_next, hire, house, log_in, upload }
-import ./views { contents, listed_jobs }
+import ./views { contents, listed_jobs, open_jobs }
 
 test "uploaded buildings and their walls outlast a crash" with scenarios {
   with_server(() => {
@@ -38,6 +38,29 @@ test "an upload with one bad building names it, and saves nothing" with scenario
       expect reply.status() == status and reply.text_at("field") == "buildings[1].{field}"
       expect meg.get("/buildings/new").status() == 404
     }
+  })
+}
+
+test "an upload may have 0 to 5,000 buildings, with ids of 100 letters and scores of 1,000,000"
+    with scenarios {
+  with_server(() => {
+    meg = log_in("meg")
+    empty = upload(meg, [])
+    expect empty.status() == 201 and empty.body == `{"buildings":0,"credit":0}`
+
+    too_much: List<(List<Text>, Text)> = [
+      (List.filled_by(5_001, i => house("{i}", 20 * i, 0, 1)), "buildings"),
+      ([house("a".repeat(101), 0, 0, 1)], "buildings[0].id"),
+      ([house("a", 0, 0, 1_000_001)], "buildings[0].complexity"),
+    ]
+    for (buildings, field) in too_much {
+      reply = upload(meg, buildings)
+      expect reply.status() == 400 and reply.text_at("field") == field
+    }
+
+    expect meg.get("/coverage").int_at("total.buildings") == 0
+    expect upload(meg, [house("a".repeat(100), 0, 0, 1_000_000)]).status() == 201
+    expect open_jobs(meg).map(job => job.credit) == [1_000_000]
   })
 }
 
