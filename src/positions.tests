@@ -13,20 +13,35 @@ fn random_drawing(edit rng: Rng) -> List<Position> {
   if rng.chance(0.5) { drawn } else { drawn.map(it => to_position(to_point(it))) }
 }
 
-// The same drawing from any corner, with up to 20 more on each edge.
-fn with_more_corners(edit rng: Rng, drawn: [Position]) -> List<Position> {
+// The same drawing from any corner, with more on its edges. For each edge, `place` chooses their
+// shares of the way along it.
+fn with_more_corners(
+  edit rng: Rng,
+  drawn: [Position],
+  place: fn(edit Rng) -> List<F64>,
+) -> List<Position> {
   var busy = List<Position>()
   for i, (x, y) in drawn {
     next = drawn[(i + 1) % drawn.size]
     busy.push((x, y))
-    for step in List.filled_by(rng.below(21), _ => rng.below(3_000)).sorted() {
-      share = F64(step) / 3_000.0
+    for share in place(edit rng).sorted_by(it => it) {
       busy.push((x + (next.0 - x) * share, y + (next.1 - y) * share))
     }
   }
 
   first = rng.below(busy.size)
   busy[first..] + busy[..first]
+}
+
+fn anywhere(edit rng: Rng) -> List<F64> {
+  List.filled_by(rng.below(21), _ => F64(rng.below(3_000)) / 3_000.0)
+}
+
+fn crowding_the_bends(edit rng: Rng) -> List<F64> {
+  List.filled_by([0, 1, 20][rng.below(3)], _ => {
+    near = rng.float().powi(8)
+    if rng.chance(0.5) { near } else { 1.0 - near }
+  })
 }
 
 // outlines.tests takes it from here, and shows that corners exactly on an edge change no wall.
@@ -47,7 +62,8 @@ fn expect_same_shape(outline: Outline, bends: [Point]) {
 test "more corners on the edges are saved exactly on them, or not at all" (seed: u64) {
   var rng = random.new(seed)
   drawn = random_drawing(edit rng)
-  expect_same_shape(to_outline(with_more_corners(edit rng, drawn)), drawn.map(to_point))
+  busy = with_more_corners(edit rng, drawn, anywhere)
+  expect_same_shape(to_outline(busy), drawn.map(to_point))
 }
 
 // A wall that goes north-east, and bends as slightly as whole millimeters allow.
@@ -69,26 +85,6 @@ fn all_but_straight_wall(edit rng: Rng) -> List<Position> {
   wall.map(to_position)
 }
 
-// The same drawing from any corner, with more on some edges. Most of them are close to a bend.
-fn with_crowded_bends(edit rng: Rng, drawn: [Position]) -> List<Position> {
-  var busy = List<Position>()
-  for i, (x, y) in drawn {
-    next = drawn[(i + 1) % drawn.size]
-    shares = List.filled_by([0, 1, 20][rng.below(3)], _ => {
-      near = rng.float().powi(8)
-      if rng.chance(0.5) { near } else { 1.0 - near }
-    })
-
-    busy.push((x, y))
-    for share in shares.sorted_by(it => it) {
-      busy.push((x + (next.0 - x) * share, y + (next.1 - y) * share))
-    }
-  }
-
-  first = rng.below(busy.size)
-  busy[first..] + busy[..first]
-}
-
 test "a wall in whole millimeters keeps just its own bends, whatever corners are added" (
   seed: u64,
 ) {
@@ -96,7 +92,8 @@ test "a wall in whole millimeters keeps just its own bends, whatever corners are
   for _ in 0..10 {
     var drawn = all_but_straight_wall(edit rng)
     drawn.push((drawn[0].0 - [10.0, 10.000_3][rng.below(2)], drawn[0].1 + 10.0))
-    expect_same_shape(to_outline(with_crowded_bends(edit rng, drawn)), drawn.map(to_point))
+    busy = with_more_corners(edit rng, drawn, crowding_the_bends)
+    expect_same_shape(to_outline(busy), drawn.map(to_point))
   }
 }
 
@@ -108,7 +105,7 @@ test "a line is refused, however slightly it bends and whatever corners are adde
     way_out: List<Position> = all_but_straight_wall(edit rng)
       .map(((x, y)) => (if rng.chance(chance) { x + shift } else { x }, y))
     line = way_out + way_out[1..way_out.size - 1].reversed()
-    expect to_outline(with_crowded_bends(edit rng, line)) fails :no_area
+    expect to_outline(with_more_corners(edit rng, line, crowding_the_bends)) fails :no_area
   }
 }
 
@@ -213,7 +210,7 @@ test "a drawing is refused just if it covers no ground, with any corners on its 
     path = random_scribble(edit rng)
     plain = placed(edit rng, path)
     is_building = covers_ground(path)
-    for drawn in [with_more_corners(edit rng, plain), plain] {
+    for drawn in [with_more_corners(edit rng, plain, anywhere), plain] {
       if is_building { _ = to_outline(drawn) } else { expect to_outline(drawn) fails :no_area }
     }
   }

@@ -3,6 +3,14 @@
 import ./samples { house }
 import ./survey { Complexity }
 
+const one_job_rule = "every unfinished building is in exactly one job"
+const wall_rule = "unfinished buildings that share a wall are in the same job"
+const credit_rule = "the credit that's available or earned is what was uploaded"
+const pay_rule = "a building is paid for once, in full, to its holder"
+const holder_rule = "only its holder or a manager changes a claimed job"
+const report_rule = "a report changes only when a manager decides it, once"
+const contractor_rule = "a contractor's record is never removed"
+
 fn tx_for(user: Str) -> Tx {
   saved_state.fake_tx(user, Moment.epoch(), if user == "meg" { manager_role } else { 0 })
 }
@@ -29,6 +37,11 @@ fn broken_by(user: Str, change: fn(edit State, edit Tx)) -> Text {
   _ = before.review(edit tx, [before.report_of("good")], :accept, none)
   _ = before.review(edit tx, [before.report_of("bad")], :reject, none)
 
+  broken_from(before, edit tx, change)
+}
+
+// The same for a change to any city.
+fn broken_from(before: State, edit tx: Tx, change: fn(edit State, edit Tx)) -> Text {
   var after = copy before
   change(edit after, edit tx)
   saved_state.run_rules(before, after, edit tx)
@@ -39,6 +52,15 @@ fn State.job_with(self, building: Str) -> Text {
   @board.job_of(building, @survey) else panic("it's unfinished")
 }
 
+fn State.report_of(self, building: Str) -> Text {
+  @reports.all_with_key(it => it.building, building).keys()[0]
+}
+
+fn State.set_verdict(edit self, building: Str, verdict: Verdict?) {
+  decision = verdict.map(it => Decision { verdict: it, at: Moment.epoch(), reason: "forged" })
+  expect @reports.update(@report_of(building), report => report.decision = decision)
+}
+
 fn State.pay(edit self, building: Str, contractor: Str, credit: Complexity) {
   district = district_of(@survey.building(building).center())
   id = @standing_report(building).map(((id, _)) => id) else "report of {building}"
@@ -46,10 +68,9 @@ fn State.pay(edit self, building: Str, contractor: Str, credit: Complexity) {
 }
 
 test "a building can't be lost, left off the board, or finished and still on it" {
-  rule = "every unfinished building is in exactly one job"
-  expect broken_by("meg", (city, _) => { _ = city.board.close(city.job_with("e")) }) == rule
-  expect broken_by("meg", (city, _) => city.survey.add("f", house(90, 90))) == rule
-  expect broken_by("ann", (city, _) => city.pay("a", "ann", 30)) == rule
+  expect broken_by("meg", (city, _) => { _ = city.board.close(city.job_with("e")) }) == one_job_rule
+  expect broken_by("meg", (city, _) => city.survey.add("f", house(90, 90))) == one_job_rule
+  expect broken_by("ann", (city, _) => city.pay("a", "ann", 30)) == one_job_rule
 }
 
 test "a terrace can't be cut through a wall" {
@@ -60,7 +81,7 @@ test "a terrace can't be cut through a wall" {
     city.board.offer(edit tx, blocks.group(sites[1..], []), [])
   })
 
-  expect broken == "unfinished buildings that share a wall are in the same job"
+  expect broken == wall_rule
 }
 
 test "a building can't be in two jobs, or twice in one, or stand in for another" {
@@ -71,7 +92,7 @@ test "a building can't be in two jobs, or twice in one, or stand in for another"
     city.board.offer(edit tx, blocks.group(twin[0].sites[..1], []), [])
   })
 
-  expect broken == "every unfinished building is in exactly one job"
+  expect broken == one_job_rule
 }
 
 test "a rejected building can't come back apart from its neighbor" {
@@ -80,13 +101,13 @@ test "a rejected building can't come back apart from its neighbor" {
   before.contractors.insert("ann", Contractor { name: "ann" })
   before.finish(edit report, before.claim_job("ann", none), ["a"])
 
-  var after = copy before
-  after.set_verdict("a", :reject)
-  site = Site { id: "a", complexity: 1, center: house(0, 0).center() }
-  after.board.offer(edit tx, blocks.group([site], []), [])
-  saved_state.run_rules(before, after, edit tx)
-  expect tx.broken_rule.map(rule => "{rule.text()}")
-    == "unfinished buildings that share a wall are in the same job"
+  broken = broken_from(before, edit tx, (city, change) => {
+    city.set_verdict("a", :reject)
+    site = Site { id: "a", complexity: 1, center: house(0, 0).center() }
+    city.board.offer(edit change, blocks.group([site], []), [])
+  })
+
+  expect broken == wall_rule
 }
 
 test "a job can't gain or lose credit" {
@@ -95,12 +116,11 @@ test "a job can't gain or lose credit" {
     city.board.offer(edit tx, blocks.group([Site { ..site, complexity: each(29, 31) }], []), [])
   })
 
-  expect broken == "the credit that's available or earned is what was uploaded"
+  expect broken == credit_rule
 }
 
 test "only the holder can be paid, and only what each building is worth" {
-  rule = "a building is paid for once, in full, to its holder"
-  (payee, for_a, expected) = each(("ann", 30, ""), ("bob", 30, rule), ("ann", 29, rule))
+  (payee, for_a, expected) = each(("ann", 30, ""), ("bob", 30, pay_rule), ("ann", 29, pay_rule))
   broken = broken_by("ann", (city, tx) => {
     _ = city.board.remove_finished(edit tx, city.job_with("a"), ["a", "b"], city.survey)
     city.pay("a", payee, for_a)
@@ -111,9 +131,9 @@ test "only the holder can be paid, and only what each building is worth" {
 }
 
 test "a contractor can't take away another's job, or give them one" {
-  rule = "only its holder or a manager changes a claimed job"
-  expect broken_by("bob", (city, tx) => city.board.take_back(edit tx, city.job_with("a"))) == rule
-  expect broken_by("bob", (city, _) => city.board.assign(city.job_with("e"), "ann")) == rule
+  expect broken_by("bob", (city, tx) => city.board.take_back(edit tx, city.job_with("a")))
+    == holder_rule
+  expect broken_by("bob", (city, _) => city.board.assign(city.job_with("e"), "ann")) == holder_rule
   expect broken_by(
     each("ann", "meg"),
     (city, tx) => city.board.take_back(edit tx, city.job_with("a")),
@@ -128,22 +148,11 @@ test "a new building's wall can't be left between two jobs" {
     city.board.offer(edit tx, blocks.of([site], city.survey), [])
   })
 
-  expect broken == "unfinished buildings that share a wall are in the same job"
+  expect broken == wall_rule
 }
-
-const report_rule = "a report changes only when a manager decides it, once"
 
 test "a record of pay can't be given to someone else" {
   expect broken_by("meg", (city, _) => city.pay("done", "bob", 1)) == report_rule
-}
-
-fn State.report_of(self, building: Str) -> Text {
-  @reports.all_with_key(it => it.building, building).keys()[0]
-}
-
-fn State.set_verdict(edit self, building: Str, verdict: Verdict?) {
-  decision = verdict.map(it => Decision { verdict: it, at: Moment.epoch(), reason: "forged" })
-  expect @reports.update(@report_of(building), report => report.decision = decision)
 }
 
 test "only a manager can decide a report" {
@@ -182,17 +191,15 @@ test "a building can't have two reports that stand" {
     city.reports.insert("again", report)
   })
 
-  expect broken == "every unfinished building is in exactly one job"
+  expect broken == one_job_rule
 }
 
 test "a rejected building can't be left off the board" {
-  expect broken_by("meg", (city, _) => city.set_verdict("done", :reject))
-    == "every unfinished building is in exactly one job"
+  expect broken_by("meg", (city, _) => city.set_verdict("done", :reject)) == one_job_rule
 }
 
 test "a contractor can't be removed" {
-  expect broken_by("meg", (city, _) => city.contractors.remove("ann"))
-    == "a contractor's record is never removed"
+  expect broken_by("meg", (city, _) => city.contractors.remove("ann")) == contractor_rule
 }
 
 test "a completion becomes a pending report, and can't be dropped or given to someone else" {
@@ -207,17 +214,16 @@ test "a completion becomes a pending report, and can't be dropped or given to so
   before.survey.add("a", house(0, 0, 30))
   before.completions.insert("a", completion)
 
-  var after = copy before
-  (payee, is_allowed) = each<(Text?, Bool)>(("ann", true), ("bob", false), (none, false))
-  after.completions.remove("a")
-  if payee is some(contractor) {
-    after.completions.insert("a", Completion { ..completion, contractor })
-    after.convert_completions(edit tx, ["a"])
-    expect after.reports.all().values() is [report]
+  (payee, expected) = each<(Text?, Str)>(("ann", ""), ("bob", pay_rule), (none, one_job_rule))
+  broken = broken_from(before, edit tx, (city, change) => {
+    city.completions.remove("a")
+    contractor = payee else return
+    city.completions.insert("a", Completion { ..completion, contractor })
+    city.convert_completions(edit change, ["a"])
+    expect city.reports.all().values() is [report]
       and (report.building, report.at, report.credit) == ("a", completion.at, 30)
-    expect after.credit_of(contractor, :pending) == 30
-  }
+    expect city.credit_of(contractor, :pending) == 30
+  })
 
-  saved_state.run_rules(before, after, edit tx)
-  expect (tx.broken_rule is none) == is_allowed
+  expect broken == expected
 }
