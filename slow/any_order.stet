@@ -1,10 +1,9 @@
 // Uploads two cities of 500,000 houses in several orders, and compares their jobs and the times.
-import exec
 import json { Json }
 import random
 import web
-import /test/harness { City, Coverage, House, Upload, Work, city_size, log_in, start, upload }
-import /test/scattered
+import /test/cities { City, city_size }
+import /test/harness { Coverage, House, Upload, Work, log_in, start, stop, upload }
 
 type Order = by_map | by_stride | at_random
 
@@ -79,12 +78,12 @@ fn upload_city(city: City, order: Order) -> (List<Job>, Duration) {
     panic("a terrace isn't one job")
   }
 
-  if exec.stop(server, :term, 10s) is not :exited(0) { panic("the server didn't stop cleanly") }
+  stop(server)
   (jobs, time)
 }
 
 fn main() {
-  scattered.fill_gaps_last(:terraced)
+  cities.fill_gaps_last(:terraced)
   for city in City.all {
     (expected, best_time) = upload_city(city, :by_map)
     for order in [Order.by_stride, :at_random] {

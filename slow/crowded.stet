@@ -1,13 +1,12 @@
 // Works on jobs where each change has the most to do: in a district of 62,500 jobs, and in a block
 // of 80,000 buildings.
-import exec
 import json { Json }
 import web
-import /test/harness { Job, Receipt, Report, hire, log_in, post, square_house, start, upload }
+import /test/harness {
+  Job, claim_job, finish, hire, log_in, post, square_house, start, stop, upload,
+}
 
 data Place is Json { job: Text }
-
-fn claim_job(contractor: web.Client) -> Job { contractor.post_json<Job>("/claims", `{}`) }
 
 // Each hut is a job of its own.
 fn fill_district(manager: web.Client, x: Int, per_row: Int) {
@@ -56,9 +55,7 @@ fn main() {
   post(ann, "/jobs/{claim_job(ann).id}/hand-back")
 
   hut = ann.post_json<Job>("/claims", json.encode(meg.get_json<Place>("/buildings/0-0")))
-  receipt =
-    ann.post_json<Receipt>("/jobs/{hut.id}/finish", json.encode(Report { buildings: ["0-0"] }))
-  if receipt.earned != 60 { panic("the pay is wrong") }
+  if finish(ann, hut, ["0-0"]) != 60 { panic("the pay is wrong") }
 
-  if exec.stop(server, :term, 10s) is not :exited(0) { panic("the server didn't stop cleanly") }
+  stop(server)
 }

@@ -1,8 +1,7 @@
 // Dismisses a contractor who has claimed every job in a city of 600,000 buildings, which takes many
 // changes.
-import exec
 import web
-import ./harness { Coverage, Job, hire, log_in, post, square_house, start, upload }
+import ./harness { Coverage, claim_job, hire, log_in, post, square_house, start, stop, upload }
 
 const district_count = 600
 const houses_per_district = 1_000
@@ -19,7 +18,7 @@ fn main() {
       square_house(name, 1_024 * district + 30 * (i / 32), 30 * (i % 32), 10, 1)
     }))
 
-    _ = ann.post_json<Job>("/claims", `{}`)
+    _ = claim_job(ann)
   }
 
   post(meg, "/contractors/{id}/dismiss")
@@ -31,5 +30,5 @@ fn main() {
     panic("some of her work isn't on offer")
   }
 
-  if exec.stop(server, :term, 10s) is not :exited(0) { panic("the server didn't stop cleanly") }
+  stop(server)
 }

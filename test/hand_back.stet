@@ -1,7 +1,6 @@
 // Hands back 10,000 buildings, which is nearly all that a body can name, from a job of 20,000.
-import exec
 import json { Json }
-import ./harness { Coverage, Job, hire, log_in, post, square_house, start, upload }
+import ./harness { Coverage, Job, claim_job, hire, log_in, post, square_house, start, stop, upload }
 
 const named_count = 10_000
 
@@ -18,7 +17,7 @@ fn main() {
   })
 
   upload(meg, houses)
-  job = ann.post_json<Job>("/claims", `{}`)
+  job = claim_job(ann)
   body = json.encode(HandBack { buildings: houses[..named_count].map(house => house.id) })
   left = ann.post_json<Remainder>("/jobs/{job.id}/hand-back", body).job
   open = meg.get_json<Coverage>("/coverage").open
@@ -31,5 +30,5 @@ fn main() {
     panic("the rest isn't on offer")
   }
 
-  if exec.stop(server, :term, 10s) is not :exited(0) { panic("the server didn't stop cleanly") }
+  stop(server)
 }

@@ -1,4 +1,4 @@
-// What the scripts share: starting the built server, and the JSON that they exchange with it.
+// What the scripts share: running the built server, and the JSON that they exchange with it.
 import exec
 import json { Json }
 import settings
@@ -10,8 +10,8 @@ pub data House is Json { id: Text, outline: List<(Int, Int)>, complexity: Int }
 pub data Upload is Json { buildings: List<House> }
 pub data Work is Json { buildings: Int, credit: Int }
 pub data Job is Json { id: Text, building_count: Int }
-pub data Report is Json { buildings: List<Text> }
-pub data Receipt is Json { earned: Int }
+data Finish is Json { buildings: List<Text> }
+data Receipt is Json { earned: Int }
 data Contractor is Json { id: Text }
 pub data Coverage is Json { finished: Work, accepted: Work, claimed: Work, open: Work }
 
@@ -33,6 +33,10 @@ pub fn start(day: Int = 100, data: Str = "data") -> exec.Child {
   :started(server) = exec.start(program, options) else panic("the server didn't start")
   if Exec.stream(server, :output)?.next() is none { panic("the server didn't start") }
   server
+}
+
+pub fn stop(take server: exec.Child) {
+  if exec.stop(server, :term, 10s) is not :exited(0) { panic("the server didn't stop cleanly") }
 }
 
 fn credentials(name: Str) -> Login { Login { name, password: "{name} password" } }
@@ -57,6 +61,14 @@ pub fn upload(manager: web.Client, houses: [House]) {
   }
 }
 
+// Lets the server choose the job.
+pub fn claim_job(contractor: web.Client) -> Job { contractor.post_json<Job>("/claims", `{}`) }
+
+// Returns the credit that they earn.
+pub fn finish(contractor: web.Client, job: Job, take buildings: List<Text>) -> Int {
+  contractor.post_json<Receipt>("/jobs/{job.id}/finish", json.encode(Finish { buildings })).earned
+}
+
 // For the routes that have no body, in the request or the reply.
 pub fn post(client: web.Client, path: Url) {
   _ = client.request(path, web.Request { method: "POST" })
@@ -67,18 +79,5 @@ pub fn square_house(id: Str, x: Int, y: Int, width: Int, complexity: Int) -> Hou
     id,
     outline: [(x, y), (x + width, y), (x + width, y + width), (x, y + width)],
     complexity,
-  }
-}
-
-pub const city_size = 500_000
-
-// A city has 1,000 houses to a row. They stand apart, or in terraces of 100.
-pub type City = detached | terraced
-
-pub fn City.house(self, number: Int) -> House {
-  (id, column, y) = (number.zero_pad(36), number % 1_000, 20 * (number / 1_000))
-  match self {
-    :detached => square_house(id, 20 * column, y, 10, 1 + number % 3)
-    :terraced => square_house(id, 10 * column + 20 * (column / 100), y, 10, 1 + number % 20)
   }
 }

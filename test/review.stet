@@ -1,9 +1,8 @@
 // Sends the largest reviews, in a city of 500,000 buildings: each has a report from each of 1,000
 // districts, so the rejection makes every job again.
-import exec
 import json { Json }
 import web
-import ./harness { Coverage, Job, Receipt, Report, hire, log_in, square_house, start, upload }
+import ./harness { Coverage, claim_job, finish, hire, log_in, square_house, start, stop, upload }
 
 const district_count = 1_000
 const houses_per_district = 500
@@ -36,9 +35,7 @@ fn main() {
       square_house("{district}-{i}", 1_024 * district + 10 * (i % 50), 20 * (i / 50), 10, 1)
     }))
 
-    job = ann.post_json<Job>("/claims", `{}`)
-    first_two = Report { buildings: ["{district}-0", "{district}-1"] }
-    _ = ann.post_json<Receipt>("/jobs/{job.id}/finish", json.encode(first_two))
+    _ = finish(ann, claim_job(ann), ["{district}-0", "{district}-1"])
   }
 
   review(meg, 0, "accept")
@@ -49,5 +46,5 @@ fn main() {
     panic("the rejected houses aren't back in her jobs")
   }
 
-  if exec.stop(server, :term, 10s) is not :exited(0) { panic("the server didn't stop cleanly") }
+  stop(server)
 }

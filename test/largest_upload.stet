@@ -1,7 +1,6 @@
 // Runs the built server on the largest upload: one terrace of 5,000 houses, in nearly 8 MiB.
 import exec
-import json
-import ./harness { Coverage, House, Job, Receipt, Report, hire, log_in, start, upload }
+import ./harness { Coverage, House, Job, claim_job, finish, hire, log_in, start, stop, upload }
 
 const house_count = 5_000
 
@@ -20,12 +19,11 @@ fn main() {
   ann = log_in("ann")
 
   upload(meg, List.filled_by(house_count, number => house(number)))
-  job = ann.post_json<Job>("/claims", `{}`)
+  job = claim_job(ann)
   if job.building_count != house_count { panic("the terrace isn't one job") }
 
-  every_other = Report { buildings: List.filled_by(house_count / 2, i => "{2 * i}") }
-  receipt = ann.post_json<Receipt>("/jobs/{job.id}/finish", json.encode(every_other))
-  if receipt.earned != house_count { panic("the pay is wrong") }
+  every_other = List.filled_by(house_count / 2, i => "{2 * i}")
+  if finish(ann, job, every_other) != house_count { panic("the pay is wrong") }
 
   kept = ann.post_json<Job>("/jobs/{job.id}/split", `{}`).building_count
 
@@ -38,5 +36,5 @@ fn main() {
     panic("work was lost")
   }
 
-  if exec.stop(server, :term, 10s) is not :exited(0) { panic("the server didn't stop cleanly") }
+  stop(server)
 }
