@@ -482,8 +482,8 @@ pub fn Board.jobs_of(self, contractor: Str) -> List<Text> {
     .sorted_by(id => @job(id).area.square.district())
 }
 
-// A contractor can hold more than the store can rewrite in one change. So a change takes back at
-// most this many buildings, or else a single job.
+// A contractor can hold the whole city, and other writers wait for each change. So one takes back
+// at most this many buildings, or else a single job.
 const take_back_limit = 1_000
 
 // Takes back the first of these jobs, up to `take_back_limit`, and returns how many it got through.

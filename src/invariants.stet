@@ -1,5 +1,6 @@
 // The tests behind `State.rules`. Each looks only at what a change has edited, to see that it keeps
 // the rule true, and none calls the code that plans jobs.
+import ./changes { for_each_change }
 import ./reports { Report }
 import ./state { State, manager_role }
 import ./turnover { Turnover }
@@ -8,12 +9,11 @@ import ./turnover { Turnover }
 // uploaded, and after that only by losing another.
 pub fn each_building_has_its_place(before: State, after: State, jobs: Turnover) -> Bool {
   var listings_due = Map<Text, Int>()
-  _ = after.survey.buildings.all_changes(before.survey.buildings, (id, was, now) => {
+  for_each_change(before.survey.buildings, after.survey.buildings, (id, was, now) => {
     listings_due[id] = Int(now is not none) - Int(was is not none)
-    true
   })
 
-  _ = after.reports.all_changes(before.reports, (_, was, now) => {
+  for_each_change(before.reports, after.reports, (_, was, now) => {
     if was is some(report) and report.stands() {
       listings_due.get_or_insert(report.building, 0) += 1
     }
@@ -21,13 +21,10 @@ pub fn each_building_has_its_place(before: State, after: State, jobs: Turnover) 
     if now is some(report) and report.stands() {
       listings_due.get_or_insert(report.building, 0) -= 1
     }
-
-    true
   })
 
-  _ = after.completions.all_changes(before.completions, (id, _, _) => {
+  for_each_change(before.completions, after.completions, (id, _, _) => {
     listings_due.get_or_insert(id, 0) += 1
-    true
   })
 
   jobs.moves.all((id, move) => move.listings == (listings_due.get(id) else 0))

@@ -48,16 +48,16 @@ pub spec fn Outline.is_bounded(self) -> Bool {
 pub fn Outline.shares_wall(self, other: Outline) -> Bool {
   claim if result { @bounds.is_near(other.bounds, wall_gap) }
 
-  // The shortcuts by bounds never pass over two walls that cross or coincide.
+  // The shortcuts by bounds never pass over two edges that cross or coincide.
   claim if @is_bounded() and other.is_bounded() and not result {
-    every a in @walls() {
-      every b in other.walls() { not a.crosses_or_coincides_with(b) }
+    every a in @straight_edges() {
+      every b in other.straight_edges() { not a.crosses_or_coincides_with(b) }
     }
   }
 
   if not @bounds.is_near(other.bounds, wall_gap) { return false }
 
-  (mine, theirs) = (@walls(), other.walls())
+  (mine, theirs) = (@straight_edges(), other.straight_edges())
   (my_nearby, their_nearby) = (positions_near(mine, other.bounds), positions_near(theirs, @bounds))
   var pairs = List<Pair>()
   for done, i in my_nearby {
@@ -83,14 +83,14 @@ pub fn Outline.shares_wall(self, other: Outline) -> Bool {
     or their_nearby.any(j => @encloses_part_of(theirs[j]))
 }
 
-fn positions_near(walls: [Edge], bounds: Bounds) -> List<Size> {
+fn positions_near(edges: [Edge], bounds: Bounds) -> List<Size> {
   claim every i: Size {
-    result.has(i) == (i < walls.size and walls[i].bounds().is_near(bounds, wall_gap))
+    result.has(i) == (i < edges.size and edges[i].bounds().is_near(bounds, wall_gap))
   }
 
   var positions = List<Size>()
-  for position, wall in walls {
-    if wall.bounds().is_near(bounds, wall_gap) { positions.push(position) }
+  for position, edge in edges {
+    if edge.bounds().is_near(bounds, wall_gap) { positions.push(position) }
   }
 
   positions
@@ -101,8 +101,8 @@ fn Outline.edge(self, index: Size) -> Edge {
 }
 
 // The edges from each bend to the next. Corners that are drawn along the way make no difference.
-fn Outline.walls(self) -> List<Edge> {
-  claim every wall in result { @corners.has(wall.start) and @corners.has(wall.end) }
+fn Outline.straight_edges(self) -> List<Edge> {
+  claim every edge in result { @corners.has(edge.start) and @corners.has(edge.end) }
 
   var bends = List<Point>(), arriving = @edge(@corners.size - 1)
   for index in 0..@corners.size {

@@ -7,7 +7,7 @@
 // A stretch can end between millimeters, so it's measured in floating point.
 import ./geometry { Edge, Point }
 
-// Surveyed corners are a little off, so walls this close count as one...
+// Surveyed corners are a little off, so edges this close count as one wall...
 pub const wall_gap = 20
 
 // ...if they stay that close for this long. Otherwise they only meet at a corner.
@@ -18,47 +18,47 @@ const gap = F64(wall_gap)
 // Limits are eased by a nanometer, so that rounding can't fail what's exactly on one.
 const slack = 1e-6
 
-// The positions of two walls, one in each outline.
+// The positions of two edges, one in each outline.
 pub type Pair = (Size, Size)
 
-// Whether one outline has a long enough stretch beside another, given their walls in order. `pairs`
+// Whether one outline has a long enough stretch beside another, given their edges in order. `pairs`
 // has to include all that come within 2 cm.
-pub fn runs_beside(walls: [Edge], others: [Edge], pairs: [Pair]) -> Bool {
-  is_counterclockwise = walls.sum(wall => wall.side_of(walls[0].start)) > 0
+pub fn runs_beside(edges: [Edge], others: [Edge], pairs: [Pair]) -> Bool {
+  is_counterclockwise = edges.sum(edge => edge.side_of(edges[0].start)) > 0
   outside = if is_counterclockwise { Side.right } else { Side.left }
 
-  // This only saves time, since one pair of walls usually settles it.
+  // This only saves time, since one pair of edges usually settles it.
   for (i, j) in pairs {
-    if part_facing(walls[i], others[j], outside) is some(span) and is_long_enough(span.length()) {
+    if part_facing(edges[i], others[j], outside) is some(span) and is_long_enough(span.length()) {
       return true
     }
   }
 
-  close = spans_around(walls, pairs, ((i, j)) => close_parts(walls[i], others[j]))
+  close = spans_around(edges, pairs, ((i, j)) => close_parts(edges[i], others[j]))
     .filter(span => is_long_enough(span.length()))
   if close.is_empty() { return false }
 
   // Where an outline crosses itself, its outside changes sides.
-  perimeter = walls.sum(length_of)
+  perimeter = edges.sum(length_of)
   Side.all.any(side => {
-    facing = spans_around(walls, pairs, ((i, j)) => {
-      facing_parts(walls[i], walls[(i + 1) % walls.size], others[j], side)
+    facing = spans_around(edges, pairs, ((i, j)) => {
+      facing_parts(edges[i], edges[(i + 1) % edges.size], others[j], side)
     })
 
     close.any(span => is_long_enough(stretch_in(span, facing, perimeter)))
-      and (side == outside or meets_itself(walls))
+      and (side == outside or meets_itself(edges))
   })
 }
 
 fn is_long_enough(length: F64) -> Bool { length >= shortest_stretch - slack }
 
-fn meets_itself(walls: [Edge]) -> Bool {
-  for i, wall in walls {
-    for j, other in walls {
-      if i != j and wall.crosses_or_coincides_with(other) { return true }
+fn meets_itself(edges: [Edge]) -> Bool {
+  for i, edge in edges {
+    for j, other in edges {
+      if i != j and edge.crosses_or_coincides_with(other) { return true }
     }
 
-    if walls.count(other => other.has(wall.start)) > 2 { return true }
+    if edges.count(other => other.has(edge.start)) > 2 { return true }
   }
 
   false
@@ -76,13 +76,13 @@ fn stretch_in(close: Span, facing: [Span], perimeter: F64) -> F64 {
   perimeter - blind
 }
 
-// Gathers parts of each pair's first wall into unbroken spans, by their distance along the outline.
+// Gathers parts of each pair's first edge into unbroken spans, by their distance along the outline.
 // It goes around twice, so that the first corner doesn't break one.
-fn spans_around(walls: [Edge], pairs: [Pair], parts: fn(Pair) -> [Span?; 2]) -> List<Span> {
+fn spans_around(edges: [Edge], pairs: [Pair], parts: fn(Pair) -> [Span?; 2]) -> List<Span> {
   var starts = List<F64>(), walked = 0.0
-  for wall in walls {
+  for edge in edges {
     starts.push(walked)
-    walked += length_of(wall)
+    walked += length_of(edge)
   }
 
   var spans = List<Span>()
@@ -96,9 +96,9 @@ fn spans_around(walls: [Edge], pairs: [Pair], parts: fn(Pair) -> [Span?; 2]) -> 
   merged(lap + lap.map(span => span.moved(walked)))
 }
 
-// What's close to the other wall's side, and to its start. Its end is the start of another.
-fn close_parts(wall: Edge, other: Edge) -> [Span?; 2] {
-  [part_beside(wall, other, -gap, gap), part_near(wall, other.start)]
+// What's close to the other edge's side, and to its start. Its end is the start of another.
+fn close_parts(edge: Edge, other: Edge) -> [Span?; 2] {
+  [part_beside(edge, other, -gap, gap), part_near(edge, other.start)]
 }
 
 table Side | sign: Int {
@@ -106,25 +106,25 @@ table Side | sign: Int {
   right    | -1
 }
 
-// What faces the other wall, if the outside is on this side: part of the wall, and its last corner.
-fn facing_parts(wall: Edge, next: Edge, other: Edge, side: Side) -> [Span?; 2] {
-  opposite = part_facing(wall, other, side)
-  juts_out = wall.side_of(next.end) * side.sign <= 0
-  if not juts_out or part_off_corner(other, wall, next) is none { return [opposite, none] }
-  [opposite, Span { from: length_of(wall), to: length_of(wall) }]
+// What faces the other edge, if the outside is on this side: part of the edge, and its last corner.
+fn facing_parts(edge: Edge, next: Edge, other: Edge, side: Side) -> [Span?; 2] {
+  opposite = part_facing(edge, other, side)
+  juts_out = edge.side_of(next.end) * side.sign <= 0
+  if not juts_out or part_off_corner(other, edge, next) is none { return [opposite, none] }
+  [opposite, Span { from: length_of(edge), to: length_of(edge) }]
 }
 
-fn part_facing(wall: Edge, other: Edge, side: Side) -> Span? {
+fn part_facing(edge: Edge, other: Edge, side: Side) -> Span? {
   outward = F64(side.sign) * gap
-  seen = try part_beside(other, wall, min(outward, 0.0), max(outward, 0.0))
-  position = ahead(other, wall)
+  seen = try part_beside(other, edge, min(outward, 0.0), max(outward, 0.0))
+  position = ahead(other, edge)
   Span.between(position.at(seen.from), position.at(seen.to))
 }
 
-// The part of an edge that's level with a wall, and between these distances to its left.
-fn part_beside(edge: Edge, wall: Edge, low: F64, high: F64) -> Span? {
-  level = try ahead(edge, wall).between(0.0, length_of(wall))
-  level.common(try leftward(edge, wall).between(low, high))
+// The part of an edge that's level with the base, and between these distances to its left.
+fn part_beside(edge: Edge, base: Edge, low: F64, high: F64) -> Span? {
+  level = try ahead(edge, base).between(0.0, length_of(base))
+  level.common(try leftward(edge, base).between(low, high))
 }
 
 // The part of an edge that's close to a point.
@@ -137,7 +137,7 @@ fn part_near(edge: Edge, point: Point) -> Span? {
   Span { from: middle - half, to: middle + half }.common(Span { from: 0.0, to: length_of(edge) })
 }
 
-// The part of an edge that a jutting corner faces. That's the wedge between what its walls face.
+// The part of an edge that a jutting corner faces. That's the wedge between what its edges face.
 fn part_off_corner(edge: Edge, arriving: Edge, leaving: Edge) -> Span? {
   near = try part_near(edge, arriving.end)
   past = try ahead(edge, arriving).between(length_of(arriving), F64.infinity())
@@ -147,31 +147,31 @@ fn part_off_corner(edge: Edge, arriving: Edge, leaving: Edge) -> Span? {
 
 fn length_of(edge: Edge) -> F64 { F64(Int(edge.start.squared_distance(edge.end))).sqrt() }
 
-fn distance_ahead(point: Point, wall: Edge) -> F64 {
-  F64(Int(wall.progress_of(point))) / length_of(wall)
+fn distance_ahead(point: Point, edge: Edge) -> F64 {
+  F64(Int(edge.progress_of(point))) / length_of(edge)
 }
 
-fn distance_left(point: Point, wall: Edge) -> F64 {
-  F64(Int(wall.side_of(point))) / length_of(wall)
+fn distance_left(point: Point, edge: Edge) -> F64 {
+  F64(Int(edge.side_of(point))) / length_of(edge)
 }
 
 // A distance that changes steadily from one end of an edge to the other.
 data Ramp { first: F64, last: F64, length: F64 }
 
-// How far an edge is ahead of a wall's start.
-fn ahead(edge: Edge, wall: Edge) -> Ramp {
+// How far an edge is ahead of the base's start.
+fn ahead(edge: Edge, base: Edge) -> Ramp {
   Ramp {
-    first: distance_ahead(edge.start, wall),
-    last: distance_ahead(edge.end, wall),
+    first: distance_ahead(edge.start, base),
+    last: distance_ahead(edge.end, base),
     length: length_of(edge),
   }
 }
 
-// How far an edge is to the left of a wall's line.
-fn leftward(edge: Edge, wall: Edge) -> Ramp {
+// How far an edge is to the left of the base's line.
+fn leftward(edge: Edge, base: Edge) -> Ramp {
   Ramp {
-    first: distance_left(edge.start, wall),
-    last: distance_left(edge.end, wall),
+    first: distance_left(edge.start, base),
+    last: distance_left(edge.end, base),
     length: length_of(edge),
   }
 }

@@ -22,57 +22,57 @@ pub data Building { outline: Outline, complexity: Complexity }
 
 pub fn Building.center(self) -> Point { @outline.bounds.center() }
 
-// Neighbors are looked up in a grid. Its cells' size affects only the speed.
-const cell_size = 50 * meter
+// Neighbors are looked up in a grid of tiles. Their size affects only the speed.
+const tile_size = 50 * meter
 
-// A cell's column and row.
-pub type Cell = (Int, Int)
+// A tile's column and row.
+pub type Tile = (Int, Int)
 
-// Whether some part of the cell is at most `gap` from the bounds, along both axes.
-spec fn is_cell_near(cell: Cell, bounds: Bounds, gap: Int) -> Bool {
-  cell.0 * cell_size <= bounds.high.x + gap
-    and bounds.low.x - gap < (cell.0 + 1) * cell_size
-    and cell.1 * cell_size <= bounds.high.y + gap
-    and bounds.low.y - gap < (cell.1 + 1) * cell_size
+// Whether some part of the tile is at most `gap` from the bounds, along both axes.
+spec fn is_tile_near(tile: Tile, bounds: Bounds, gap: Int) -> Bool {
+  tile.0 * tile_size <= bounds.high.x + gap
+    and bounds.low.x - gap < (tile.0 + 1) * tile_size
+    and tile.1 * tile_size <= bounds.high.y + gap
+    and bounds.low.y - gap < (tile.1 + 1) * tile_size
 }
 
-fn cells_near(bounds: Bounds, gap: Int) -> List<Cell> {
-  claim every cell: Cell { result.has(cell) == is_cell_near(cell, bounds, gap) }
+fn tiles_near(bounds: Bounds, gap: Int) -> List<Tile> {
+  claim every tile: Tile { result.has(tile) == is_tile_near(tile, bounds, gap) }
 
-  var cells = List<Cell>()
-  for column in (bounds.low.x - gap).floor_div(cell_size)..=(bounds.high.x + gap).floor_div(
-    cell_size
+  var tiles = List<Tile>()
+  for column in (bounds.low.x - gap).floor_div(tile_size)..=(bounds.high.x + gap).floor_div(
+    tile_size
   ) {
-    for row in (bounds.low.y - gap).floor_div(cell_size)..=(bounds.high.y + gap).floor_div(
-      cell_size
+    for row in (bounds.low.y - gap).floor_div(tile_size)..=(bounds.high.y + gap).floor_div(
+      tile_size
     ) {
-      invariant every cell: Cell {
-        cells.has(cell) == (is_cell_near(cell, bounds, gap) and cell < (column, row))
+      invariant every tile: Tile {
+        tiles.has(tile) == (is_tile_near(tile, bounds, gap) and tile < (column, row))
       }
 
-      cells.push((column, row))
+      tiles.push((column, row))
     }
   }
 
-  cells
+  tiles
 }
 
-pub data BuildingIndexes { cell: store.Index<Cell>, district: store.Index<Square> }
+pub data BuildingIndexes { tile: store.Index<Tile>, district: store.Index<Square> }
 
 pub BuildingIndexes is store.Indexes<Text, Building> {
   fn add_keys(edit self, _id: Text, building: Building) {
-    claim every cell: Cell {
-      @cell.has(cell)
-        == ((old self).cell.has(cell) or is_cell_near(cell, building.outline.bounds, 0))
+    claim every tile: Tile {
+      @tile.has(tile)
+        == ((old self).tile.has(tile) or is_tile_near(tile, building.outline.bounds, 0))
     }
 
-    cells = cells_near(building.outline.bounds, 0)
-    for done, cell in cells {
-      invariant every key: Cell {
-        @cell.has(key) == ((old self).cell.has(key) or cells[..done].has(key))
+    tiles = tiles_near(building.outline.bounds, 0)
+    for done, tile in tiles {
+      invariant every key: Tile {
+        @tile.has(key) == ((old self).tile.has(key) or tiles[..done].has(key))
       }
 
-      @cell.add(cell)
+      @tile.add(tile)
     }
 
     @district.add_amount(district_of(building.center()), building.complexity)
@@ -228,17 +228,17 @@ fn Survey.near(self, bounds: Bounds) -> List<Text> {
   }
 
   var nearby = Set<Text>()
-  cells = cells_near(bounds, wall_gap)
-  for done, cell in cells {
+  tiles = tiles_near(bounds, wall_gap)
+  for done, tile in tiles {
     invariant every id: Text {
-      every searched in cells[..done] {
-        if @buildings.row(id) is some(it) and is_cell_near(searched, it.outline.bounds, 0) {
+      every searched in tiles[..done] {
+        if @buildings.row(id) is some(it) and is_tile_near(searched, it.outline.bounds, 0) {
           nearby.has(id)
         }
       }
     }
 
-    nearby.extend(@buildings.all_with_key(it => it.cell, cell).keys())
+    nearby.extend(@buildings.all_with_key(it => it.tile, tile).keys())
   }
 
   prove every id: Text {
@@ -246,22 +246,22 @@ fn Survey.near(self, bounds: Bounds) -> List<Text> {
         and it.outline.bounds.is_near(bounds, wall_gap)
         and @has_bounds(id)
         and not bounds.is_empty() {
-      cells.has(meeting_cell(it.outline.bounds, bounds)) and nearby.has(id)
+      tiles.has(meeting_tile(it.outline.bounds, bounds)) and nearby.has(id)
     }
   }
 
   nearby.keys()
 }
 
-// A cell that the first is listed in, and that a search around the second looks in.
-spec fn meeting_cell(listed: Bounds, sought: Bounds) -> Cell {
+// A tile that the first is listed in, and that a search around the second looks in.
+spec fn meeting_tile(listed: Bounds, sought: Bounds) -> Tile {
   claim if listed.is_near(sought, wall_gap) and not listed.is_empty() and not sought.is_empty() {
-    is_cell_near(result, listed, 0) and is_cell_near(result, sought, wall_gap)
+    is_tile_near(result, listed, 0) and is_tile_near(result, sought, wall_gap)
   }
 
   (
-    max(listed.low.x, sought.low.x - wall_gap).floor_div(cell_size),
-    max(listed.low.y, sought.low.y - wall_gap).floor_div(cell_size),
+    max(listed.low.x, sought.low.x - wall_gap).floor_div(tile_size),
+    max(listed.low.y, sought.low.y - wall_gap).floor_div(tile_size),
   )
 }
 

@@ -1,7 +1,7 @@
 import random
 import ./samples { at, house }
 
-test "a wall is found when its gap lies across two cells of the grid" {
+test "a wall is found when its gap lies across two tiles of the grid" {
   east = house(0, 0)
   corners = [Point { x: -1, y: 0 }, Point { x: -1, y: 10 * meter }, at(-10, 0)]
   west = Building { outline: Outline(copy corners[..]), complexity: 1 }

@@ -2,6 +2,7 @@
 // again to add a house to each, so this leaves out the blocks that it finds were just carried over.
 import ./blocks { Block }
 import ./board { Board, Job }
+import ./changes { for_each_change }
 import ./squares { Square }
 
 // How many more times a building is listed than it was, and the numbers of the blocks that it left
@@ -17,7 +18,7 @@ pub type Turnover {
 
 pub fn Turnover.between(before: Board, after: Board) -> Turnover {
   var turnover = Turnover {}, replaced = Map<Square, Job>()
-  _ = after.jobs.all_changes(before.jobs, (_, was, now) => {
+  for_each_change(before.jobs, after.jobs, (_, was, now) => {
     if was is some(job) {
       if replaced.has(job.area.square) {
         turnover.take_away_all(job)
@@ -27,7 +28,6 @@ pub fn Turnover.between(before: Board, after: Board) -> Turnover {
     }
 
     if now is some(job) { turnover.add_job(job, replaced.swap_remove(job.area.square)) }
-    true
   })
 
   for _, job in replaced { turnover.take_away_all(job) }

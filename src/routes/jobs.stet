@@ -91,16 +91,16 @@ fn claim_job(contractor: AsContractor, request: Request, new: NewClaim) -> Respo
 }
 
 type BuildingIds = List<Text> where not it.is_empty(), "must name a building"
-data Report is Json { buildings: BuildingIds }
+data Finish is Json { buildings: BuildingIds }
 
 // `job` is what's left of it, if anything is.
 data Receipt { earned: Int, job: JobSummary? }
 Receipt is Json { writes_null = true }
 
-fn finish(contractor: AsContractor, request: Request, id: Str, report: Report) -> Response {
+fn finish(contractor: AsContractor, request: Request, id: Str, body: Finish) -> Response {
   database.write(request, contractor.caller, (state, tx) => {
     earned_before = state.earned_by(tx.user_id)
-    state.finish(edit tx, id, report.buildings) catch refusal { fail refusal_error(refusal) }
+    state.finish(edit tx, id, body.buildings) catch refusal { fail refusal_error(refusal) }
     earned = state.earned_by(tx.user_id) - earned_before
     http.json_of(200, Receipt {
       earned,
