@@ -4,9 +4,10 @@ import format
 import json { Json }
 import server/http { Created, Request, Response, Staff }
 import server/verbs { Verbs }
-import /src/outlines { Flaw, max_corners, max_width }
+import /src/drawings { to_outline }
 import /src/geometry { meter }
-import /src/positions { Position, to_outline }
+import /src/outlines { Flaw, max_corners, max_width }
+import /src/positions { Position }
 import /src/reports { Status }
 import /src/state { UploadRefusal, change_cpu, database }
 import /src/survey { Building, BuildingId, Complexity }

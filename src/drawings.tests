@@ -1,5 +1,7 @@
 import math { tau }
 import random { Rng }
+import ./geometry { Point }
+import ./positions { reach_in_meters, to_position }
 
 // Three to eight corners around some spot on the map. Each is a clear bend.
 fn random_drawing(edit rng: Rng) -> List<Position> {
