@@ -1,6 +1,7 @@
 import math { tau }
 import random { Rng }
 import ./geometry { Point }
+import ./outlines { max_corners }
 import ./positions { reach_in_meters, to_position }
 
 // Three to eight corners around some spot on the map. Each is a clear bend.

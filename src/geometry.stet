@@ -101,23 +101,3 @@ fn Edge.separates_ends_of(self, other: Edge) -> Bool {
   (first, second) = (@side_of(other.start), @side_of(other.end))
   min(first, second) < 0 < max(first, second)
 }
-
-// Whether a closed path goes back over every stretch as often as it goes forward, and so covers no
-// ground. It does just if it leaves each corner along any one line as often as it arrives along it,
-// however its stretches are divided into edges. No corner may be the same as the next.
-pub fn undoes_itself(path: [Point]) -> Bool {
-  for i, corner in path {
-    ahead = Edge { start: corner, end: path[(i + 1) % path.size] }
-    var arrivals = 0, departures = 0
-    for j, other in path {
-      if other != corner { continue }
-      if ahead.side_of(path[(j - 1).floor_mod(path.size)]) == 0 { arrivals += 1 }
-      if ahead.side_of(path[(j + 1) % path.size]) == 0 { departures += 1 }
-    }
-
-    // An ordinary outline stops here at its first bend.
-    if arrivals != departures { return false }
-  }
-
-  true
-}

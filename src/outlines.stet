@@ -1,6 +1,8 @@
 // A building's outline, and the test of whether two buildings share a wall.
 import server/store
-import ./geometry { Bounds, Edge, Point, meter, undoes_itself }
+import ./drawings { Drawing }
+import ./geometry { Bounds, Edge, Point, meter }
+import ./ground { goes_around_ground, undoes_itself }
 import ./stretches { Pair, runs_beside, wall_gap }
 
 pub const max_corners = 1_000
@@ -16,8 +18,9 @@ pub Outline is store.Row
 
 pub type Flaw = too_many_corners | no_area | too_wide
 
-// The list may end by repeating its first corner, as a ring in GeoJSON does.
-pub fn Outline.new(take corners: List<Point>) -> Outline {
+// Every reason to refuse an outline is here. The list may end by repeating its first corner, as a
+// ring in GeoJSON does. If rounding moved any corner, pass the `drawing` that it came from.
+pub fn Outline.new(take corners: List<Point>, drawing: Drawing? = none) -> Outline {
   claim if succeeds { result.is_bounded() }
 
   // It spans at least 10 cm, from west to east or from south to north.
@@ -36,6 +39,13 @@ pub fn Outline.new(take corners: List<Point>) -> Outline {
   if bounds.longer_side() > max_width { fail Flaw.too_wide }
   if bounds.longer_side() < min_width { fail Flaw.no_area }
   if undoes_itself(corners) { fail Flaw.no_area }
+
+  // A drawing that covers no ground can gain a sliver, if rounding parts its way out from its way
+  // back. One with more bends than an outline may have is judged only as it's rounded, which merges
+  // them, since the work here can grow with their square.
+  if drawing is some(drawn) and drawn.bends.size <= max_corners and not goes_around_ground(drawn) {
+    fail Flaw.no_area
+  }
 
   Outline { corners, bounds }
 }
