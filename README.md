@@ -181,7 +181,7 @@ The proofs take the store and signing in on trust. Where they say that a call is
 refused for its caller's role or a bad body, or for passing a limit on size, time or memory.
 
 **Proved of every change,** by any route, including one that's added later. `State.rules` asks for the
-proofs, and src/validity.stet and src/layout.stet state them. They start from an empty store, so they
+proofs, and src/validity.stet and src/board/specs.stet state them. They start from an empty store, so they
 don't vouch for data that an earlier build saved.
 
 - Every unfinished building is in exactly one job, and no finished one is in any.

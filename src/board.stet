@@ -3,7 +3,7 @@
 // A district's open jobs are always what `areas.cut` makes of its open blocks. So there's no code
 // just for merging: after work comes or goes, the district is cut again, and sparse squares come
 // out as one.
-part layout, proofs/board, proofs/restoring
+part board/specs, proofs/board, proofs/restoring
 
 import server/saved_state { Tx }
 import server/store
@@ -62,10 +62,6 @@ pub JobIndexes is store.Indexes<Text, Job> {
   }
 }
 
-spec fn Job.is_in(self, district: Square) -> Bool {
-  district.is_district() and district.shares_district(@area.square)
-}
-
 pub const default_day = 100
 
 pub type Board {
@@ -76,60 +72,6 @@ pub type Board {
 pub Board is store.Tables
 
 pub fn Board.new() -> Board { Board {} }
-
-pub spec fn Board.tally(self, what: Tally) -> Int {
-  claim result >= 0
-
-  @jobs.sum(job => job.area.tally(what))
-}
-
-pub spec fn Board.lists(self, id: Text, building: Text) -> Bool {
-  @jobs.row(id) is some(job) and job.area.lists(building)
-}
-
-pub spec fn Board.has(self, block: Block) -> Bool {
-  any id: Text { @jobs.row(id) is some(job) and job.area.blocks.has(block) }
-}
-
-// Every job that anyone but this contractor holds, or held, is as it was.
-pub spec fn Board.is_changed_only_for(self, contractor: Text, was: Board) -> Bool {
-  every id: Text {
-    identical(@jobs.row(id), was.jobs.row(id))
-      or not (@is_held_by_another(id, contractor) or was.is_held_by_another(id, contractor))
-  }
-}
-
-// Nobody has gained a job, and every claimed one but those that are `released` is as it was.
-pub spec fn Board.keeps_claims_of(self, was: Board, released: [Text]) -> Bool {
-  every id: Text {
-    if released.has(id) {
-      @jobs.row(id)?.holder is none
-    } else {
-      identical(@jobs.row(id), was.jobs.row(id))
-        or (@jobs.row(id)?.holder is none and was.jobs.row(id)?.holder is none)
-    }
-  }
-}
-
-spec fn Board.is_held_by_another(self, id: Text, contractor: Text) -> Bool {
-  @jobs.row(id)?.holder is some(holder) and holder != contractor
-}
-
-// Each block was already on the board, or is one of those `arriving`.
-pub spec fn Board.draws_on(self, was: Board, arriving: [Block]) -> Bool {
-  every block: Block {
-    if @has(block) { was.has(block) or arriving.has(block) }
-  }
-}
-
-// Each building is listed with its uploaded score and center.
-pub spec fn Board.agrees_with(self, survey: Survey) -> Bool {
-  every block: Block {
-    if @has(block) {
-      every site in block.sites { site.agrees_with(survey) }
-    }
-  }
-}
 
 // The id of the job that lists this uploaded building.
 pub fn Board.job_of(self, building: Str, survey: Survey) -> Text? {
@@ -342,17 +284,6 @@ pub fn Board.remove_finished(
   }
 
   finished
-}
-
-// Whether this is a block of the area, once the `finished` buildings are gone.
-pub spec fn is_left_of(block: Block, area: Area, finished: [Text], survey: Survey) -> Bool {
-  block.is_indivisible(survey) and every site in block.sites {
-    area.has(site) and every other: Text {
-      if survey.has_wall(site.id, other) and area.lists(other) {
-        finished.has(other) or blocks.lists(block.sites, other)
-      }
-    }
-  }
 }
 
 // Splits the caller's job, and returns the id of the part that they keep. That's the part with the
@@ -666,30 +597,6 @@ pub fn Board.restore(edit self, edit tx: Tx, returning: [Site], survey: Survey) 
   }
 }
 
-// The same jobs are claimed, each with the id, the holder and the square that it had.
-pub spec fn Board.keeps_holders_of(self, was: Board) -> Bool {
-  every id: Text { @has_same_holder(was, id) }
-}
-
-// No claimed job has lost a building.
-pub spec fn Board.keeps_claimed_work_of(self, was: Board) -> Bool {
-  every id: Text {
-    every building: Text {
-      if was.jobs.row(id)?.holder is not none and was.lists(id, building) { @lists(id, building) }
-    }
-  }
-}
-
-spec fn Board.has_same_holder(self, was: Board, id: Text) -> Bool {
-  if was.jobs.row(id) is some(earlier) and earlier.holder is not none {
-    @jobs.row(id) is some(job)
-      and job.holder == earlier.holder
-      and job.area.square == earlier.area.square
-  } else {
-    @jobs.row(id)?.holder is none
-  }
-}
-
 // The ids of the jobs on the far sides of these walls.
 pub fn Board.jobs_across(self, walls: [Wall], survey: Survey) -> List<Text> {
   claim if @agrees_with(survey) {
@@ -710,10 +617,6 @@ fn find_first_in(work: [Block], buildings: [Text]) -> Size? {
 
   inside = Set.of(work.flat_map(block => block.sites.map(site => site.id)))
   buildings.find_where(building => inside.has(building))
-}
-
-pub spec fn Board.is_held_by(self, id: Str, contractor: Str) -> Bool {
-  @jobs.row(id) is some(job) and job.holder == some(contractor)
 }
 
 // Removes a job, and leaves it to the caller to find a place for its work.
@@ -896,18 +799,4 @@ fn Board.add_open_jobs(edit self, edit tx: Tx, take new: List<Area>) {
 
     @jobs.insert(tx.new_id(), Job { area: Frozen.of(area) })
   }
-}
-
-// Every claimed job is as it was, and every new job is open, and is one block or at most a day's
-// work.
-pub spec fn Board.is_replanned_from(self, was: Board) -> Bool {
-  @day == was.day and every id: Text {
-    identical(@jobs.row(id), was.jobs.row(id))
-      or (was.jobs.row(id)?.holder is none
-        and if @jobs.row(id) is some(job) { job.holder is none and job.area.fits(@day) })
-  }
-}
-
-spec fn open_tally(jobs: [(Text, Job)], what: Tally) -> Int {
-  jobs.sum(((_, job)) => if job.holder is none { job.area.tally(what) } else { 0 })
 }

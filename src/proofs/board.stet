@@ -68,85 +68,6 @@ proof fn edit_spares_other_districts(was: Board, board: Board, id: Text, place: 
   }
 }
 
-// Whether `current` has each of the district's jobs, once.
-spec fn lists_district(current: [(Text, Job)], board: Board, district: Square) -> Bool {
-  board.has_each_once(current)
-    and (every (_, job) in current { district.shares_district(job.area.square) })
-    and every id: Text {
-      if board.jobs.row(id) is some(job) and district.shares_district(job.area.square) {
-        any it in current { it.0 == id }
-      }
-    }
-}
-
-spec fn Board.has_each_once(self, jobs: [(Text, Job)]) -> Bool {
-  (every (id, job) in jobs { identical(@jobs.row(id), some(job)) }) and every j in 0..jobs.size {
-    every i in 0..j { jobs[i].0 != jobs[j].0 }
-  }
-}
-
-// Only open jobs have gone, and among them are any of those `seen` that were too large.
-spec fn Board.has_dropped_open_jobs(self, was: Board, seen: [(Text, Job)]) -> Bool {
-  (every id: Text {
-    identical(@jobs.row(id), was.jobs.row(id))
-      or (@jobs.row(id) is none and was.jobs.row(id)?.holder is none)
-  })
-    and every (id, _) in seen {
-      if @jobs.row(id) is some(job) and job.holder is none { job.area.fits(@day) }
-    }
-}
-
-// With the `missing` areas, the totals would be those of swapping the open jobs in `seen` for the
-// `planned` ones.
-spec fn Board.is_on_course(
-  self,
-  was: Board,
-  seen: [(Text, Job)],
-  planned: [Area],
-  missing: [Area],
-) -> Bool {
-  keeps_tallies = every what: Tally {
-    @tally(what) + missing.sum(area => area.tally(what)) + open_tally(seen, what)
-      == was.tally(what) + planned.sum(area => area.tally(what))
-  }
-
-  keeps_tallies and every what: Measure {
-    @measure(what) + measure_of(missing, what) + open_measure(seen, what)
-      == was.measure(what) + measure_of(planned, what)
-  }
-}
-
-// The board is as it `was`, with an open job for each of these areas.
-spec fn Board.has_added(self, was: Board, new: [Area]) -> Bool {
-  @is_on_course(was, [], new, []) and every id: Text {
-    identical(@jobs.row(id), was.jobs.row(id))
-      or (was.jobs.row(id) is none
-        and @jobs.row(id) is some(job)
-        and job.holder is none
-        and new.has(job.area))
-  }
-}
-
-spec fn Board.is_claimed(self, square: Square) -> Bool {
-  any id: Text {
-    @jobs.row(id) is some(job) and job.holder is not none and job.area.square == square
-  }
-}
-
-spec fn Board.fits_in(self, district: Square) -> Bool {
-  every id: Text {
-    if @jobs.row(id) is some(job)
-        and job.holder is none
-        and district.shares_district(job.area.square) {
-      job.area.fits(@day)
-    }
-  }
-}
-
-spec fn open_measure(jobs: [(Text, Job)], what: Measure) -> Int {
-  jobs.sum(((_, job)) => if job.holder is none { job.area.measure(what) } else { 0 })
-}
-
 // Planning swaps a district's open jobs for the areas of a `cut`. So a square there with no claimed
 // job has just what the cut gave it, and a square elsewhere has what it had.
 proof fn plan_cuts_well(

@@ -1,72 +1,6 @@
 // Why putting buildings back on the board leaves no wall between two blocks.
 part of board
 
-pub spec fn Board.has_whole_blocks(self, survey: Survey) -> Bool {
-  every block: Block {
-    if @has(block) {
-      block.is_indivisible(survey) and @are_whole(block.sites, survey)
-    }
-  }
-}
-
-// The sites have their uploaded scores, and each neighbor that's on the board is among them.
-spec fn Board.are_whole(self, sites: [Site], survey: Survey) -> Bool {
-  every site in sites {
-    site.agrees_with(survey) and every other: Text {
-      if survey.has_wall(site.id, other) and @tally(:building(other)) > 0 {
-        blocks.lists(sites, other)
-      }
-    }
-  }
-}
-
-pub spec fn Board.can_restore(self, returning: [Site], survey: Survey) -> Bool {
-  survey.is_valid()
-    and @has_whole_blocks(survey)
-    and (every building: Text { @tally(:building(building)) <= 1 })
-    and every site in returning { site.agrees_with(survey) }
-}
-
-pub spec fn has_job_of(building: Text, jobs: [Text], board: Board) -> Bool {
-  (any job in jobs { board.lists(job, building) })
-    or every job: Text { not board.lists(job, building) }
-}
-
-spec fn Board.are_adjoining(self, jobs: [Text], sites: [Site], survey: Survey) -> Bool {
-  every site in sites {
-    every other: Text {
-      if survey.has_wall(site.id, other) { has_job_of(other, jobs, self) }
-    }
-  }
-}
-
-spec fn Board.has_closed(self, was: Board, ids: [Text]) -> Bool {
-  every id: Text {
-    if ids.has(id) { @jobs.row(id) is none } else { identical(@jobs.row(id), was.jobs.row(id)) }
-  }
-}
-
-// `sites` has just those that are `returning`, and those of these jobs.
-spec fn Board.yields(self, sites: [Site], returning: [Site], ids: [Text]) -> Bool {
-  (every site in returning { sites.has(site) })
-    and (every id in ids {
-      every building: Text {
-        if @lists(id, building) { blocks.lists(sites, building) }
-      }
-    })
-    and every site in sites {
-      returning.has(site) or any id in ids { @jobs.row(id) is some(job) and job.area.has(site) }
-    }
-}
-
-spec fn Board.has_gained(self, was: Board, returning: [Site]) -> Bool {
-  every building: Text {
-    if @tally(:building(building)) > 0 {
-      was.tally(:building(building)) > 0 or blocks.lists(returning, building)
-    }
-  }
-}
-
 proof fn restoring_leaves_whole_blocks(
   was: Board,
   emptied: Board,
