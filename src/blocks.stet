@@ -119,7 +119,8 @@ pub fn walls_of(sites: [Site], survey: Survey) -> List<Wall> {
   walls
 }
 
-// The smallest blocks that keep each saved wall between these sites inside one.
+// The smallest blocks that keep each saved wall between these sites inside one. It reads all of
+// their walls, as it has to where a finished building may have cut a block in two.
 pub fn of(sites: [Site], survey: Survey) -> List<Block> {
   claim every what: Tally {
     result.sum(block => block.tally(what)) == sites.sum(site => site.tally(what))

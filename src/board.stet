@@ -3,7 +3,7 @@
 // This file has what a board is, and each file in board/ has one kind of work on it.
 part board/indexes, board/finding, board/nearest
 part board/holding, board/releasing, board/joining, board/planning
-part board/specs, proofs/board, proofs/restoring
+part board/specs, proofs/board, proofs/joining
 
 import server/saved_state { Tx }
 import server/store

@@ -5,7 +5,7 @@ import server/saved_state { Tx }
 import server/store
 import ./areas { Area }
 import ./blocks { Block, Site, Tally, Wall }
-import ./board { Board, Refusal, has_job_of }
+import ./board { Board, Refusal }
 import ./geometry { Point }
 import ./invariants
 import ./reports { Completion, Decision, Report, ReportIndexes, Status, Verdict }
@@ -58,41 +58,15 @@ pub fn State.upload(edit self, edit tx: Tx, buildings: [(Text, Building)]) {
   taken = find_taken_id(buildings, @survey)
   new = buildings[..taken else buildings.size]
   sites = add_to_survey(edit @survey, new)
-  walls = blocks.walls_of(sites, @survey)
-  adjoining_jobs = @board.jobs_across(walls, @survey)
-  @check_open(adjoining_jobs, sites)
+  border = @board.border_of(sites, @survey)
+  @check_open(border.jobs, sites)
   if taken is some(index) { fail UploadRefusal.id_taken(index) }
 
-  // A new building can join blocks that were in different jobs, so those jobs are made again.
-  var pieces = sites.map(site => Block { sites: [site], center: site.center })
-  var closed = List<Square>()
-  for done, job_id in adjoining_jobs {
-    // The lemmas below start from this.
-    invariant has_gathered(pieces, @board, (old self).board, sites, adjoining_jobs[..done])
-    invariant @board.keeps_layout_of((old self).board, closed)
-    invariant every what: Tally {
-      @board.tally(what) + areas.tally_of(pieces, what)
-        == (old self).board.tally(what) + upload_tally(buildings, what)
-    }
-
-    area = @board.close(job_id)
-    closed.push(area.square)
-    pieces.append(take area.blocks)
+  prove if (old self).is_valid() { @board.can_take(sites, @survey) } by {
+    new_buildings_leave_blocks_sound(old self, @survey)
   }
 
-  spec gathered = pieces
-  work = blocks.join(pieces, walls)
-  prove if (old self).is_valid() {
-    @has_sound_blocks() and every block in work { @is_sound(block) }
-  } by {
-    upload_finds_neighbors(old self, @survey, sites, walls, adjoining_jobs)
-    upload_spares_other_blocks(old self, self, sites, adjoining_jobs, gathered)
-    prove every block in work { @is_sound(block) } by {
-      upload_makes_sound_block(old self, self, sites, adjoining_jobs, gathered, walls, block)
-    }
-  }
-
-  @board.offer(edit tx, work, closed)
+  @board.add(edit tx, sites, border)
 }
 
 // The position of the first building whose id is in the survey, or earlier in the list.
@@ -267,16 +241,16 @@ pub fn State.finish(edit self, edit tx: Tx, job_id: Str, buildings: [Text]) {
     })
   }
 
-  prove if (old self).is_valid() { @has_sound_blocks() } by {
+  prove if (old self).is_valid() { @board.has_sound_blocks(@survey) } by {
     if (old self).board.jobs.row(job_id) is some(job) {
       prove every block in job.area.blocks {
-        (old self).board.has(block) and (old self).is_sound(block)
+        (old self).board.has(block) and (old self).board.is_sound(block, [], @survey)
       }
 
       prove every block: Block {
-        if @board.has(block) { @is_sound(block) }
+        if @board.has(block) { @board.is_sound(block, [], @survey) }
       } by {
-        report_leaves_sound_block(old self, self, job.area, buildings, block)
+        report_leaves_sound_block((old self).board, @board, job.area, buildings, block, @survey)
       }
     }
   }
@@ -347,11 +321,6 @@ pub fn State.review(
     @board.restore(edit tx, sites, @survey) catch refusal {
       fail ReviewRefusal.joins_claimed_jobs(positions.values()[refusal.position])
     }
-  }
-
-  prove if (old self).is_valid() { @has_sound_blocks() } by {
-    sound_blocks_are_whole(old self)
-    sound_blocks_are_whole(self)
   }
 
   sites

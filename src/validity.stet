@@ -6,7 +6,7 @@ pub spec fn State.is_valid(self) -> Bool {
   @survey.is_valid()
     and @board.is_on_grid()
     and @adds_up()
-    and @has_sound_blocks()
+    and @board.has_sound_blocks(@survey)
     and @has_sound_reports()
 }
 
@@ -37,6 +37,15 @@ spec fn survey_tally(survey: Survey, what: Tally) -> Int {
   }
 }
 
+// The survey is as it `was`, with just these sites' buildings added.
+spec fn has_added(survey: Survey, was: Survey, sites: [Site]) -> Bool {
+  survey.extends(was)
+    and (every site in sites { not was.has(site.id) and site.agrees_with(survey) })
+    and every id: Text {
+      if survey.has(id) { was.has(id) or blocks.lists(sites, id) }
+    }
+}
+
 spec fn State.finished_tally(self, what: Tally) -> Int {
   claim result >= 0
 
@@ -47,26 +56,6 @@ spec fn State.is_finished(self, building: Text) -> Bool { @finished_tally(:build
 
 // The credit that's still available, plus what has been earned.
 spec fn State.total_credit(self) -> Int { @board.tally(:credit) + @finished_tally(:credit) }
-
-spec fn State.has_sound_blocks(self) -> Bool {
-  every block: Block {
-    if @board.has(block) { @is_sound(block) }
-  }
-}
-
-// A block can't be cut, has its buildings at their uploaded scores, and has all of their unfinished
-// neighbors.
-spec fn State.is_sound(self, block: Block) -> Bool {
-  block.is_indivisible(@survey) and every site in block.sites {
-    site.agrees_with(@survey) and @has_neighbors_in(site.id, block.sites)
-  }
-}
-
-spec fn State.has_neighbors_in(self, building: Text, sites: [Site]) -> Bool {
-  every other: Text {
-    if @survey.has_wall(building, other) { @is_finished(other) or blocks.lists(sites, other) }
-  }
-}
 
 // A new report is for the building's whole score, and goes to the user, who held it.
 spec fn State.pays_fairly(self, before: State, user: Text) -> Bool {

@@ -82,14 +82,3 @@ fn Board.jobs_around(self, points: [Point]) -> List<Text> {
 
   nearby.keys()
 }
-
-// The ids of the jobs on the far sides of these walls.
-pub fn Board.jobs_across(self, walls: [Wall], survey: Survey) -> List<Text> {
-  claim if @agrees_with(survey) {
-    every wall in walls { has_job_of(wall.1, result, self) }
-  }
-
-  neighbors = walls.map(((_, neighbor)) => neighbor)
-  found = @find_jobs(neighbors, survey)
-  Set.of(neighbors.filter_map(neighbor => found.get(neighbor))).keys()
-}

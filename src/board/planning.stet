@@ -164,10 +164,10 @@ fn Board.close_unplanned(
 }
 
 fn Board.add_open_jobs(edit self, edit tx: Tx, take new: List<Area>) {
-  claim @has_added(old self, new)
+  claim @has_opened(old self, new)
 
   for done, area in take new {
-    invariant @has_added(old self, (old new)[..done])
+    invariant @has_opened(old self, (old new)[..done])
 
     @jobs.insert(tx.new_id(), Job { area: Frozen.of(area) })
   }

@@ -48,17 +48,6 @@ pub spec fn Board.draws_on(self, was: Board, arriving: [Block]) -> Bool {
   }
 }
 
-// Whether this is a block of the area, once the `finished` buildings are gone.
-pub spec fn is_left_of(block: Block, area: Area, finished: [Text], survey: Survey) -> Bool {
-  block.is_indivisible(survey) and every site in block.sites {
-    area.has(site) and every other: Text {
-      if survey.has_wall(site.id, other) and area.lists(other) {
-        finished.has(other) or blocks.lists(block.sites, other)
-      }
-    }
-  }
-}
-
 // ## What a change does to claimed jobs
 
 // Every job that anyone but this contractor holds, or held, is as it was.
@@ -109,44 +98,67 @@ pub spec fn Board.keeps_claimed_work_of(self, was: Board) -> Bool {
   }
 }
 
-// ## Blocks and the walls between them
+// ## Sound blocks
 
-pub spec fn Board.has_whole_blocks(self, survey: Survey) -> Bool {
+pub spec fn Board.has_sound_blocks(self, survey: Survey) -> Bool {
   every block: Block {
-    if @has(block) {
-      block.is_indivisible(survey) and @are_whole(block.sites, survey)
-    }
+    if @has(block) { @is_sound(block, [], survey) }
   }
 }
 
-// The sites have their uploaded scores, and each neighbor that's on the board is among them.
-spec fn Board.are_whole(self, sites: [Site], survey: Survey) -> Bool {
-  every site in sites {
+// A sound block can't be cut, has its buildings at their uploaded scores, and has each of their
+// neighbors that's on the board or `arriving`.
+pub spec fn Board.is_sound(self, block: Block, arriving: [Site], survey: Survey) -> Bool {
+  block.is_indivisible(survey) and every site in block.sites {
     site.agrees_with(survey) and every other: Text {
-      if survey.has_wall(site.id, other) and @tally(:building(other)) > 0 {
-        blocks.lists(sites, other)
+      if survey.has_wall(site.id, other)
+          and (@tally(:building(other)) > 0 or blocks.lists(arriving, other)) {
+        blocks.lists(block.sites, other)
       }
     }
   }
 }
 
-pub spec fn Board.can_restore(self, returning: [Site], survey: Survey) -> Bool {
-  survey.is_valid()
-    and @has_whole_blocks(survey)
-    and (every building: Text { @tally(:building(building)) <= 1 })
-    and every site in returning { site.agrees_with(survey) }
-}
-
-pub spec fn has_job_of(building: Text, jobs: [Text], board: Board) -> Bool {
-  (any job in jobs { board.lists(job, building) })
-    or every job: Text { not board.lists(job, building) }
-}
-
-spec fn Board.are_adjoining(self, jobs: [Text], sites: [Site], survey: Survey) -> Bool {
-  every site in sites {
-    every other: Text {
-      if survey.has_wall(site.id, other) { has_job_of(other, jobs, self) }
+// Whether this is a block of the area, once the `finished` buildings are gone.
+pub spec fn is_left_of(block: Block, area: Area, finished: [Text], survey: Survey) -> Bool {
+  block.is_indivisible(survey) and every site in block.sites {
+    area.has(site) and every other: Text {
+      if survey.has_wall(site.id, other) and area.lists(other) {
+        finished.has(other) or blocks.lists(block.sites, other)
+      }
     }
+  }
+}
+
+// ## Buildings that arrive
+
+// What has to be true beforehand, for the blocks to be sound once these buildings have arrived.
+pub spec fn Board.can_take(self, arriving: [Site], survey: Survey) -> Bool {
+  survey.is_valid()
+    and @has_sound_blocks(survey)
+    and (every building: Text { @tally(:building(building)) <= 1 })
+    and every site in arriving { site.agrees_with(survey) }
+}
+
+// The border has just these sites' walls, and the job of each neighbor that's on the board.
+pub spec fn Board.is_border(self, border: Border, sites: [Site], survey: Survey) -> Bool {
+  (every wall: Wall {
+    border.walls.has(wall) == (blocks.lists(sites, wall.0) and survey.has_wall(wall.0, wall.1))
+  })
+    and if @agrees_with(survey) {
+      every wall in border.walls { @has_job_among(wall.1, border.jobs) }
+    }
+}
+
+// The building is in one of these jobs, if it's in any.
+spec fn Board.has_job_among(self, building: Text, ids: [Text]) -> Bool {
+  (any id in ids { @lists(id, building) }) or every id: Text { not @lists(id, building) }
+}
+
+// Each total has grown by just these sites.
+pub spec fn Board.has_gained(self, was: Board, sites: [Site]) -> Bool {
+  every what: Tally {
+    @tally(what) == was.tally(what) + sites.sum(site => site.tally(what))
   }
 }
 
@@ -156,25 +168,37 @@ spec fn Board.has_closed(self, was: Board, ids: [Text]) -> Bool {
   }
 }
 
-// `sites` has just those that are `returning`, and those of these jobs.
-spec fn Board.yields(self, sites: [Site], returning: [Site], ids: [Text]) -> Bool {
-  (every site in returning { sites.has(site) })
+// `pieces` has just a block for each site that's `arriving`, and the blocks of these jobs.
+spec fn Board.yields(self, pieces: [Block], arriving: [Site], ids: [Text]) -> Bool {
+  (every site in arriving { blocks.any_lists(pieces, site.id) })
     and (every id in ids {
-      every building: Text {
-        if @lists(id, building) { blocks.lists(sites, building) }
+      if @jobs.row(id) is some(job) {
+        every block in job.area.blocks { pieces.has(block) }
       }
     })
-    and every site in sites {
-      returning.has(site) or any id in ids { @jobs.row(id) is some(job) and job.area.has(site) }
+    and every piece in pieces {
+      @has(piece) or (piece.sites is [site] and arriving.has(site))
     }
 }
 
-spec fn Board.has_gained(self, was: Board, returning: [Site]) -> Bool {
-  every building: Text {
-    if @tally(:building(building)) > 0 {
-      was.tally(:building(building)) > 0 or blocks.lists(returning, building)
+// The board is as it `was`, and also has these claimed jobs, each with the area in its position.
+spec fn Board.has_put_back(self, was: Board, jobs: [(Text, Job)], grown: [Area]) -> Bool {
+  jobs.size == grown.size
+    and @day == was.day
+    and (every i in 0..jobs.size {
+      @jobs.row(jobs[i].0) is some(now)
+        and now.holder == jobs[i].1.holder
+        and identical(now.area, grown[i])
+    })
+    and (every id: Text {
+      identical(@jobs.row(id), was.jobs.row(id)) or any i in 0..jobs.size { jobs[i].0 == id }
+    })
+    and (every what: Tally {
+      @tally(what) == was.tally(what) + grown.sum(it => it.tally(what))
+    })
+    and if every area in grown { area.square.is_on_grid() } {
+      @keeps_layout_of(was, grown.map(area => area.square))
     }
-  }
 }
 
 // ## The squares and sizes of jobs
@@ -281,7 +305,7 @@ spec fn Board.is_on_course(
 }
 
 // The board is as it `was`, with an open job for each of these areas.
-spec fn Board.has_added(self, was: Board, new: [Area]) -> Bool {
+spec fn Board.has_opened(self, was: Board, new: [Area]) -> Bool {
   @is_on_course(was, [], new, []) and every id: Text {
     identical(@jobs.row(id), was.jobs.row(id))
       or (was.jobs.row(id) is none
