@@ -21,15 +21,15 @@ pub fn find_bends(drawn: [Position]) -> List<Size> {
     waiting.extend([ring.corners[previous].previous, ring.corners[next].next, previous, next])
   }
 
-  List.filled_by(drawn.size, i => Size(i)).filter(i => ring.corners[i].is_left)
+  List.filled_by(drawn.size, i => Size(i)).filter(i => not ring.corners[i].is_passed_over)
 }
 
-// A drawing's corners, by their indexes in it. Each that's left is linked to the nearest that's
-// left on either side.
+// A drawing's corners, by their indexes in it. Those that haven't been passed over are linked to
+// one another, in order around it.
 type Ring { corners: List<Corner> }
 
 // `on_edge` is none if it's a bend between `previous` and `next`.
-data Corner { previous: Size, next: Size, on_edge: OnEdge?, is_left: Bool = true }
+data Corner { previous: Size, next: Size, on_edge: OnEdge?, is_passed_over: Bool = false }
 
 fn Ring.new(drawn: [Position]) -> Ring {
   Ring {
@@ -42,8 +42,9 @@ fn Ring.new(drawn: [Position]) -> Ring {
 
 fn Ring.can_pass_over(self, index: Size) -> Bool {
   corner = @corners[index]
+  if corner.is_passed_over { return false }
   own = corner.on_edge else return false
-  corner.is_left and not [corner.previous, corner.next].any(i => {
+  not [corner.previous, corner.next].any(i => {
     @corners[i].on_edge is some(other) and other.goes_before(own)
   })
 }
@@ -51,7 +52,7 @@ fn Ring.can_pass_over(self, index: Size) -> Bool {
 // Links the corner's two neighbors to each other, and judges them again.
 fn Ring.pass_over(edit self, index: Size, drawn: [Position]) {
   Corner { previous, next, .. } = @corners[index]
-  @corners[index].is_left = false
+  @corners[index].is_passed_over = true
   @corners[previous].next = next
   @corners[next].previous = previous
   for i in [previous, next] {

@@ -1,5 +1,4 @@
-// A drawing is an outline as it's uploaded, with its corners in meters. This makes an Outline of
-// it.
+// Makes an Outline from a drawing, which is its corners in meters, just as they were uploaded.
 import ./bends { find_bends }
 import ./geometry { Edge }
 import ./outlines { Outline }
