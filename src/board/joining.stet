@@ -56,12 +56,22 @@ pub fn Board.restore(edit self, edit tx: Tx, returning: [Site], survey: Survey) 
   claimed = @claimed_among(border.jobs)
   joined = @join(returning, border)
   work = share_out(joined.blocks, claimed, returning)
-  proof {
-    if (old self).can_take(returning, survey) { jobs_are_disjoint(old self, claimed) }
-  }
-
+  spec emptied = self
   @put_back(claimed, work.areas)
   @offer(edit tx, take work.unowned, joined.closed)
+
+  prove if (old self).can_take(returning, survey) { @has_sound_blocks(survey) } by {
+    arrival_leaves_sound_blocks(old self, emptied, self, returning, joined.blocks, survey)
+  }
+
+  prove if (old self).can_take(returning, survey) { @keeps_claimed_work_of(old self) } by {
+    jobs_are_disjoint(old self, claimed)
+    prove every i in 0..claimed.size {
+      every building: Text {
+        if (old self).lists(claimed[i].0, building) { @lists(claimed[i].0, building) }
+      }
+    }
+  }
 }
 
 // These blocks are off the board, and `closed` has the squares of the jobs that they came from.
@@ -98,10 +108,6 @@ fn Board.join(edit self, arriving: [Site], border: Border) -> Joined {
   for done, id in border.jobs {
     invariant @has_closed(old self, border.jobs[..done]) and @keeps_layout_of(old self, closed)
     invariant (old self).yields(pieces, arriving, border.jobs[..done])
-    invariant every earlier in border.jobs[..done] {
-      (old self).jobs.row(earlier) is some(job) and closed.has(job.area.square)
-    }
-
     invariant every what: Tally {
       @tally(what) + tally_of(pieces, what)
         == (old self).tally(what) + arriving.sum(site => site.tally(what))
@@ -132,11 +138,7 @@ fn Board.claimed_among(self, ids: [Text]) -> List<(Text, Job)> {
 
   var claimed = List<(Text, Job)>()
   for done, id in ids {
-    invariant @has_each_once(claimed)
     invariant every (held, job) in claimed { ids[..done].has(held) and job.holder is not none }
-    invariant every held in ids[..done] {
-      @jobs.row(held)?.holder is none or any it in claimed { it.0 == held }
-    }
 
     job = @job(id)
     if job.holder is not none { claimed.push((id, job)) }

@@ -101,16 +101,28 @@ proof fn spared_block_is_sound(
   require was.jobs.row(id) is some(job) and job.area.blocks.has(block)
   claim was.is_sound(block, arriving, survey)
 
-  prove was.has(block) and was.is_sound(block, [], survey)
   prove every site in block.sites { not was.has_job_among(site.id, border.jobs) } by {
     prove every other in border.jobs { not was.lists(other, site.id) } by {
       tally_counts_jobs(was, site.id, id, other)
     }
   }
+}
 
-  prove every site in block.sites {
-    every other: Text { not border.walls.has((other, site.id)) }
+// Joining made the blocks sound for the buildings that were arriving, and now those have arrived.
+proof fn arrival_leaves_sound_blocks(
+  was: Board,
+  emptied: Board,
+  board: Board,
+  arriving: [Site],
+  joined: [Block],
+  survey: Survey,
+) {
+  require board.has_gained(was, arriving) and board.draws_on(emptied, joined)
+  require every block: Block {
+    if emptied.has(block) or joined.has(block) { was.is_sound(block, arriving, survey) }
   }
+
+  claim board.has_sound_blocks(survey)
 }
 
 proof fn joining_loses_no_building(pieces: [Block], joined: [Block]) {
@@ -119,17 +131,17 @@ proof fn joining_loses_no_building(pieces: [Block], joined: [Block]) {
     if blocks.any_lists(pieces, building) { blocks.any_lists(joined, building) }
   } by {
     prove blocks.any_lists(pieces, building) == (tally_of(pieces, :building(building)) > 0)
-    prove blocks.any_lists(joined, building) == (tally_of(joined, :building(building)) > 0)
   }
 }
 
 proof fn jobs_are_disjoint(board: Board, jobs: [(Text, Job)]) {
   require board.has_each_once(jobs)
-    and every building: Text { board.tally(:building(building)) <= 1 }
   claim every i in 0..jobs.size {
     every j in 0..jobs.size {
       every id: Text {
-        if jobs[i].1.area.lists(id) and jobs[j].1.area.lists(id) { i == j }
+        if jobs[i].1.area.lists(id) and jobs[j].1.area.lists(id) {
+          i == j or board.tally(:building(id)) > 1
+        }
       }
     }
   } by {

@@ -6,12 +6,6 @@ part of state
 proof fn new_buildings_leave_blocks_sound(before: State, survey: Survey) {
   require before.is_valid() and survey.extends(before.survey)
   claim before.board.has_sound_blocks(survey)
-
-  prove every block: Block {
-    if before.board.has(block) { before.board.is_sound(block, [], survey) }
-  } by {
-    prove before.board.is_sound(block, [], before.survey)
-  }
 }
 
 proof fn report_leaves_sound_block(
