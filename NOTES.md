@@ -38,7 +38,15 @@ None.
 - An upload that shares a wall with a building in a claimed job is refused, until that neighbor is
   finished, handed back or taken back.
 - If several buildings of an upload have a taken id or adjoin a claimed job, the refusal names the first.
+- An outline in whole millimeters keeps just its own bends, however slight, whatever is added on its edges.
+- A bend that's between millimeters, or is next to one that is, has to be more than 0.0001 mm off the edge
+  between the corners on either side. Otherwise one of those can take its place, and move the wall by up
+  to 1 mm.
+- An extra corner that was rounded beforehand is a bend, if that moved it off its edge by README.md's rule.
 - A corner that isn't a bend is left out of the saved outline only if rounding would move it off its edge.
+- An outline covers no ground if it goes back over every stretch as often as it goes forward. If any corner
+  is between millimeters, ground within 0.0001 mm of an edge doesn't count, and a sliver under 0.001 mm wide
+  may be refused as a line. Buildings that are already saved aren't tested again.
 - An outline that covers no ground as it's drawn is refused, even if rounding would open a sliver in it.
   One of over 1,000 bends, which fits only because rounding merges some, is judged just as it's rounded.
 
@@ -75,9 +83,13 @@ None.
   the nearest block, and a tie goes to the older job. A newcomer starts in the westernmost district
   that has open work.
 - A contractor can hold any number of jobs, for any length of time.
+- A hand-back whose `buildings` is null is of the whole job. One with a list gets 200, or 409 `not_in_job` for
+  the first id that isn't an unfinished building of the job. An empty list or any other body gets 400.
+- A take-back with any body but none or `{}` gets 400. So does a hand-back or take-back with any query
+  parameter, but a `?` with nothing after it isn't one.
 - A hand-back or take-back checks the caller's role first, then the query and the body, then the job and
   its holder, then every id, and walls last. `shares_wall` names the first id whose block is only partly
-  named. A `?` with nothing after it isn't a query.
+  named.
 
 ### Reports and reviews
 
@@ -87,14 +99,18 @@ None.
 - Reports are listed in the order that they were made, even if the clock was set back in between. Those
   from one call have a fixed order, which needn't be the order that it named them in.
 - A filter of reports that's empty, as in `?building=`, is the same as none.
+- A review's first id that's unknown or decided gets 409 `no_such_report` or `already_decided`.
 - A repeated id counts toward a review's 1,000, and a refusal names its first place in the list.
 - A reason's characters are Unicode code points. It's kept as it was sent, even if it's only spaces.
+- Old data gets its reports before anything is served. If that start is stopped, the next one carries on.
 - Whoever had a report rejected may claim that building and report it again.
 
-### Accounts
+### Accounts and retries
 
-- A dismissal leaves earned credit on record.
+- A dismissal ignores its body and query, and leaves earned credit on record.
 - A dismissal shuts the contractor out first, and takes back up to 1,000 buildings, or one job, at a
   time. If it's interrupted, some jobs can stay in their name until the manager sends it again.
-- An empty `FORMER_MANAGER` is the same as none. A start that refuses one adds no manager either.
-- `FORMER_MANAGER` can shut out the last manager. A start with a new `MANAGER_NAME` then adds another.
+- A start fails if `FORMER_MANAGER` isn't a manager's name, or is the same account as `MANAGER_NAME`. It then
+  shuts nobody out, and adds no manager. An empty one is the same as none.
+- `FORMER_MANAGER` can shut out the last manager.
+- A retry with an `Idempotency-Key` gets 409 `already_done` if the first reply was too large to keep.

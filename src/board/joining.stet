@@ -2,8 +2,8 @@
 //
 // An arriving building can join blocks that were in different jobs. So both begin by closing the
 // jobs across its walls, and joining their blocks. They differ only where one of those jobs is
-// claimed. An upload is refused before it gets here, since nobody agreed to model the new building.
-// A rejected building is work that has to be done again, so it goes to that job's holder.
+// claimed. An upload may not change a claimed job, so `State.upload` refuses it before it gets
+// here. A rejection may add to one, so `restore` also gives each such job back to its holder.
 part of board
 
 // The saved walls of some buildings, and the ids of the jobs on their far sides.
